@@ -1,0 +1,59 @@
+const small = Plot { width: 1000, height: 500 }
+
+test "columns are found by name, and species are listed commonest first" {
+  text = "\u{feff}Tag, Y ,X,Species\r\n1,5,10,oak\r\n2,0,0, pine \r\n\r\n3,1.256,2,pine\r\n"
+  expect parse(text, small) == Census {
+    plot: small,
+    species: [Species { name: "pine", stems: 2 }, Species { name: "oak", stems: 1 }],
+    points: [Point { x: 0, y: 0 }, Point { x: 200, y: 126 }, Point { x: 1000, y: 500 }],
+    labels: [0, 0, 1],
+  }
+}
+
+test "tabs and semicolons separate cells too" {
+  text = "species,x,y\noak,1,2\n"
+  expect parse(text.replace(",", each("\t", ";")), small) == parse(text, small)
+}
+
+test "a bad row is refused by its line" {
+  start = "species,x,y\noak,1,1\n"
+  expect parse(start + " ,1,1", small) fails Problem.no_species(3)
+  expect parse(start + "oak,NA,1", small) fails Problem.not_meters(3, "x", "NA")
+  expect parse(start + "oak,1,", small) fails Problem.not_meters(3, "y", "")
+  expect parse(start + "oak,10.01,1", small) fails Problem.outside(3, "10.01", "1")
+  expect parse(start + "oak,1,5.01", small) fails Problem.outside(3, "1", "5.01")
+  expect parse(start + "oak,-0.01,1", small) fails Problem.outside(3, "-0.01", "1")
+  expect parse(start + "oak,1", small) fails csv.ParseError { line: 3, .. }
+}
+
+test "a census needs its three columns and a stem" {
+  expect parse("species,x\noak,1\n", small) fails Problem.no_column("y")
+  expect parse(each("", "species,x,y\n"), small) fails Problem.no_stems
+}
+
+type Kind = oak | pine | ash
+type Coordinate = Int where 0 <= it <= 3
+
+test "every stem is kept, whatever the order of the rows" (
+  first: (Kind, Coordinate, Coordinate),
+  others: List<(Kind, Coordinate, Coordinate)>,
+) {
+  rows = (others + [first]).map(((kind, x, y)) => "{kind.name},{x},{y}")
+  census = parse("species,x,y\n" + rows.join("\n"), small)
+  expect parse("species,x,y\n" + rows.reversed().join("\n"), small) == census
+
+  var found = List<Text>()
+  for stem, point in census.points {
+    found.push("{census.species[census.labels[stem]].name},{point.x / 100},{point.y / 100}")
+  }
+
+  expect found.sorted() == rows.sorted()
+  for label, each in census.species { expect each.stems == census.labels.count(l => l == label) }
+}
+
+test "a damaged census is read or refused, without a panic" (position: u8, byte: u8?) {
+  var damaged = copy "species,x,y\n\"oak, red\",1.25,2e0\r\npine,10,5\n".bytes
+  at = Int(position) % damaged.size
+  if byte is some(other) { damaged[at] = other } else { damaged.truncate(at) }
+  _ = parse(damaged.utf8_lossy(), small) catch _ { return }
+}
