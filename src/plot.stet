@@ -29,3 +29,36 @@ pub fn Plot.point_at(self, x: Int, y: Int) -> Point? {
 }
 
 pub fn Plot.square_meters(self) -> F64 { F64(@width * @height) / 10_000.0 }
+
+// Returns the distance from a point to the nearest edge.
+pub fn Plot.margin(self, point: Point) -> Int {
+  min(min(point.x, @width - point.x), min(point.y, @height - point.y))
+}
+
+spec fn holds_circle(plot: Plot, center: Point, radius: Int) -> Bool {
+  0 <= center.x - radius
+    and center.x + radius <= plot.width
+    and 0 <= center.y - radius
+    and center.y + radius <= plot.height
+}
+
+// The distances to count neighbors within, smallest first.
+pub type Radii = List<Centimeters> where it.size > 0 and it.is_sorted()
+
+// Returns how many of the circles a stem at `center` serves for. They're the smallest ones.
+pub fn Plot.reach(self, center: Point, radii: Radii) -> Size {
+  claim result <= radii.size
+  claim every k in 0..radii.size { (k < result) == holds_circle(self, center, radii[k]) }
+
+  // No circle that's counted covers ground that nobody mapped.
+  claim every k in 0..result {
+    every dx: Int, dy: Int {
+      if dx * dx + dy * dy <= radii[k] * radii[k] {
+        0 <= center.x + dx <= @width and 0 <= center.y + dy <= @height
+      }
+    }
+  }
+
+  margin = @margin(center)
+  radii.partition_point(radius => radius <= margin)
+}
