@@ -1,0 +1,59 @@
+import ./census { Species }
+import ./plain
+import ./plot { Plot, Point, Radii }
+
+const square = Plot { width: 1000, height: 1000 }
+
+test "K of a plot that's worked out by hand" {
+  stand =
+    census.parse("species,x,y\noak,5,5\noak,5,6\noak,1,5\npine,6,5\npine,0,0\nash,9,9", square)
+  layout = Layout.new(square, stand.points, [100, 400, 500])
+  wanted = [Pair { a: 0, b: 0 }, Pair { a: 0, b: 1 }, Pair { a: 1, b: 1 }, Pair { a: 2, b: 2 }]
+  [real] = measure(stand, layout, wanted, 0, 1) else panic("there are no shuffles")
+
+  // Within 1 m, three centers have 2 of their 6 possible neighbors, in 100 square meters.
+  expect real.curve(0).map(k => k.to_fixed(2)) == ["33.33", "75.00", "100.00"]
+  expect real.curve(1).map(k => k.to_fixed(2)) == ["22.22", "57.14", "50.00"]
+
+  // No pine is 5 m from every edge, and a single ash has no possible neighbor.
+  expect real.curve(2) == [0.0, 0.0]
+  expect real.curve(3).is_empty()
+}
+
+fn plain_k(stand: Census, labels: [Label], pair: Pair, radius: Int) -> F32? {
+  var found = 0, possible = 0
+  for (center, neighbor) in [(pair.a, pair.b), (pair.b, pair.a)] {
+    centers = plain.centers(square, stand.points, labels, center, radius)
+    found += plain.pairs(stand.points, labels, centers, neighbor, radius)
+    possible += plain.pairs(stand.points, labels, centers, neighbor, 2000)
+  }
+
+  if possible == 0 { none } else { F32(F64(found) / F64(possible) * 100.0) }
+}
+
+test "each forest's curves are the plain version's, across batches" (seed: u32) {
+  var rng = random.new(seed), text = "species,x,y\n"
+  for stem in 0..24 { text.add("s{stem % 4},{rng.below(11)},{rng.below(11)}\n") }
+  stand = census.parse(text, square)
+  radii: Radii = [100, 300, 400]
+  wanted = [Pair { a: 0, b: 0 }, Pair { a: 0, b: 1 }, Pair { a: 1, b: 1 }]
+  forests = measure(stand, Layout.new(square, stand.points, radii), wanted, 19, seed)
+
+  expect forests.size == 20
+  for forest, curves in forests {
+    labels = forest_labels(stand.labels, seed, forest)
+    for position, pair in wanted {
+      expected = radii.filter_map(radius => plain_k(stand, labels, pair, radius))
+      expect curves.curve(position).map(k => F32(k)) == expected
+    }
+  }
+}
+
+test "every order of the labels is about as likely, and the seed changes them" {
+  var seen = Map<List<Label>, Int>()
+  for forest in 1..=6000 { seen.increment(forest_labels([0, 1, 2], 1, forest)) }
+  expect seen.size == 6 and seen.all((_, times) => 900 <= times <= 1100)
+
+  labels = List.filled_by(20, label => Label(label))
+  expect forest_labels(labels, 1, 1) != forest_labels(labels, 2, 1)
+}
