@@ -4,20 +4,37 @@ import csv
 import io
 import system
 import ./census { Census }
-import ./plot { Meters, Plot }
+import ./distances
+import ./pairs { Layout }
+import ./plot { Centimeters, Meters, Plot }
+import ./report
+import ./study { Settings }
 
 type Length = Meters where 0 < it <= 10_000_000, "must be from 0.01 to 10,000,000 meters"
+
+// With fewer than 19, no forest could be 1 in 20.
+type Shuffles = Int where 19 <= it <= 1_000_000_000
+type MinStems = Int where 2 <= it <= 1_000_000_000
 
 // Shows where a plot's tree species cluster or avoid each other. CENSUS is a CSV file, or - for
 // standard input, with the columns species, x and y, in meters from the plot's corner.
 data Options {
   census: cli.FileOrDash,
-  width: Length,   // the plot's size along x
+  width: Length,  // the plot's size along x
   height: Length,  // the plot's size along y
+  up_to: Length?,  // the largest distance (default: 25, or a quarter of the shorter side if less)
+  step: Length?,  // the gap between distances (default: a round number that gives up to 25)
+  shuffles: Shuffles = 999,  // how many times to shuffle the species labels
+  seed: Int = 1,  // another seed gives other shuffles
+  min_stems: MinStems = 30,  // species with fewer stems get no verdict
 }
 
 Options is cli.Cli {
-  census as "CENSUS", width as "--width METERS", height as "--height METERS"
+  census as "CENSUS",
+  width as "--width METERS",
+  height as "--height METERS",
+  up_to as "--up-to METERS",
+  step as "--step METERS"
 }
 
 table Trouble | exit_code: u8 {
@@ -46,8 +63,22 @@ fn read_census(file: cli.FileOrDash, plot: Plot) -> Census {
 
 fn run(options: Options) {
   plot = Plot { width: options.width.units, height: options.height.units }
-  forest = read_census(options.census, plot)
-  io.with_stdout(add => for each in forest.species { add("{each.name} {each.stems}\n") }) catch e {
+  up_to = options.up_to.map(length => Centimeters(length.units))
+  step = options.step.map(length => Centimeters(length.units))
+  radii = distances.choose(plot, up_to, step) catch e {
+    fail Failure { trouble: :bad_usage, message: e.message() }
+  }
+
+  stand = read_census(options.census, plot)
+  layout = Layout.new(plot, stand.points, radii)
+  settings = Settings {
+    shuffles: options.shuffles,
+    seed: options.seed,
+    min_stems: options.min_stems,
+  }
+
+  findings = study.run(stand, layout, settings)
+  io.with_stdout(add => add(report.summary(stand, radii, settings, findings))) catch e {
     fail Failure { trouble: :lost_output, message: "the report is incomplete: {e}" }
   }
 }

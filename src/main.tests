@@ -14,8 +14,46 @@ fn refusal(exit_code: u8, message: Str) -> CommandResult {
 
 test "the census comes from a file or standard input" with scenarios {
   with_tool(() => {
-    expect run_command("plot.csv {size}") == CommandResult { stdout: "oak 2\npine 1\n" }
+    expect run_command("plot.csv {size}").stdout.starts_with("3 stems of 2 species in 10 m by 10 m")
     expect run_command("- {size}", input: three_stems) == run_command("plot.csv {size}")
+  })
+}
+
+// Oaks fill a grid on the left, and pines one on the right. The two yews stand side by side.
+fn two_groves() -> Text {
+  var text = "species,x,y\nyew,10,1\nyew,10,1.1\n"
+  for x in 0..6 {
+    for y in 7..13 { text.add("oak,{3 + x},{y}\npine,{12 + x},{y}\n") }
+  }
+
+  text
+}
+
+const groves = "- --width 20 --height 20 --up-to 3 --step 1 --shuffles 199 --seed 4"
+
+test "two groves cluster and avoid each other, and the yews get no verdict" with scenarios {
+  stdout = """
+    74 stems of 3 species in 20 m by 20 m, against 199 shuffles (seed 4).
+    Each mark is a distance, 1-3 m in steps of 1 m. Within it there are:
+      +  more neighbors than in the shuffles   .  about as many
+      -  fewer neighbors                       ?  too few centers to say
+
+    Species  Stems  Marks  Verdict
+    oak         36  +++    clusters at 1-3 m (p = 0.005)
+    pine        36  +++    clusters at 1-3 m (p = 0.005)
+    yew          2         no verdict: fewer than 30 stems
+
+    Pair        Marks  Verdict
+    oak & pine  ---    avoid each other at 1-3 m (p = 0.005)
+
+    Even with no pattern, up to 1 in 20 species and pairs stand out by luck.
+
+    """
+
+  with_tool(() => {
+    expect run_command(groves, input: two_groves()) == CommandResult { stdout }
+    expect not run_command("{groves} --min-stems 37", input: two_groves()).stdout
+      .contains("cluster")
   })
 }
 
@@ -34,5 +72,10 @@ test "a bad command line exits with 2" with scenarios {
     expect run_command("lost.csv {size}") == refusal(2, "\"lost.csv\": no such file or folder")
     expect run_command("plot.csv --width 10").exit_code == 2
     expect run_command("plot.csv --width 10 --height 0").exit_code == 2
+    expect run_command(
+      "plot.csv {size} {each("--shuffles 18", "--min-stems 1", "--step 0")}"
+    ).exit_code == 2
+    expect run_command("plot.csv {size} --up-to 5.01")
+      == refusal(2, "no circle of radius 5.01 m fits in the plot. Give a smaller --up-to")
   })
 }

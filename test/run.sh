@@ -20,7 +20,7 @@ expect_text() {
 
 printf 'species,x,y\noak,5,5\noak,5,6\npine,1,5\n' > plot.csv
 expect_exit 0 "$PROGRAM" plot.csv --width 10 --height 10
-expect_text out 'oak 2'
+expect_text out '3 stems of 2 species'
 
 expect_exit 2 "$PROGRAM" missing --width 10 --height 10
 expect_text err 'no such file or folder'

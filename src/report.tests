@@ -1,0 +1,81 @@
+import ./band { Band }
+import ./census { Species }
+import ./plot { Plot }
+import ./ripley { K }
+import ./study { Reading }
+
+// Makes a finding from its marks, which are half a meter apart.
+fn finding_of(a: Size, b: Size, strip: Str, p_value: F64 = 0.01) -> Finding {
+  readings = List.filled_by(strip.size, k => {
+    real: K = match strip[k] {
+      '-' => 0.0
+      '+' => 3.0
+      else => 1.5
+    }
+
+    Reading { distance: 50 * (k + 1), real, band: Band { low: 1.0, high: 2.0 } }
+  })
+
+  Finding { pair: Pair { a, b }, readings, p_value }
+}
+
+test "a verdict names each run of distances" {
+  expect verdict(finding_of(0, 0, "+++.+.")) == "clusters at 0.5-1.5, 2.5 m (p = 0.010)"
+  expect verdict(finding_of(0, 0, "-.++"))
+    == "avoids itself at 0.5 m; clusters at 1.5-2 m (p = 0.010)"
+  expect verdict(finding_of(0, 1, ".--", 0.0001)) == "avoid each other at 1-1.5 m (p < 0.001)"
+  expect verdict(finding_of(0, 1, "+", 0.001)) == "cluster together at 0.5 m (p = 0.001)"
+  expect verdict(finding_of(0, 0, "...")) == "like the shuffles"
+  expect verdict(finding_of(0, 0, "")) == "no verdict: too few centers away from the edge"
+}
+
+fn census_of(species: [(Str, Size)]) -> Census {
+  Census {
+    plot: Plot { width: 2000, height: 1250 },
+    species: species.map(((name, stems)) => Species { name, stems }),
+    points: List.filled(species.sum(each => each.1), plot.Point { x: 0, y: 0 }),
+    labels: [],
+  }
+}
+
+const settings = Settings { shuffles: 99, seed: 7, min_stems: 30 }
+
+test "the summary lists every species, and the pairs that stand out" {
+  stand = census_of([("oak", 1200), ("hêtre", 50), ("ash", 30), ("yew\u{1b}", 29)])
+  findings = [
+    finding_of(0, 0, "++........"),
+    finding_of(0, 1, "...---...."),
+    finding_of(0, 2, ".........."),
+    finding_of(1, 1, "......"),
+    finding_of(1, 2, ""),
+    finding_of(2, 2, ""),
+  ]
+
+  expect summary(stand, List.filled_by(10, k => Centimeters(50 * (k + 1))), settings, findings)
+    == """
+      1,309 stems of 4 species in 20 m by 12.5 m, against 99 shuffles (seed 7).
+      Each mark is a distance, 0.5-5 m in steps of 0.5 m. Within it there are:
+        +  more neighbors than in the shuffles   .  about as many
+        -  fewer neighbors                       ?  too few centers to say
+
+      Species  Stems  0.5 m  5 m  Verdict
+      oak      1,200  ++........  clusters at 0.5-1 m (p = 0.010)
+      hêtre       50  ......????  like the shuffles
+      ash         30  ??????????  no verdict: too few centers away from the edge
+      yew\u{fffd}        29              no verdict: fewer than 30 stems
+
+      Pair         0.5 m  5 m  Verdict
+      oak & hêtre  ...---....  avoid each other at 2-3 m (p = 0.010)
+      hêtre & ash  ??????????  no verdict: too few centers away from the edge
+      Pairs that don't stand out: 1 of 3.
+
+      Even with no pattern, up to 1 in 20 species and pairs stand out by luck.
+      A pattern at only a few distances may be missed with under 399 shuffles.
+
+      """
+}
+
+test "a plot of one species is told that shuffles can't help" {
+  text = summary(census_of([("oak", 40)]), [50], settings, [finding_of(0, 0, ".")])
+  expect text.ends_with("like the shuffles\n\nWith only one species, a shuffle changes nothing.\n")
+}
