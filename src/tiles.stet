@@ -46,7 +46,7 @@ pub fn Strips.new(plot: Plot, points: [Point], take stems: List<Size>) -> Strips
   }
 }
 
-// Replaces `tiles` with tiles that hold each stem in the largest circle once, apart from those in
+// Adds tiles that hold each stem in the largest circle once, apart from those in
 // `skipped`. They also hold a few stems from just outside it, whose ring is `radii.size`.
 pub fn Strips.find_tiles(
   self,
@@ -55,7 +55,7 @@ pub fn Strips.find_tiles(
   skipped: Slots,
   edit tiles: List<Tile>,
 ) {
-  tiles.clear()
+  first_tile = tiles.size
   radius = radii.last() else return
   first_strip = max(center.y - radius, 0) / @height
   last_strip = min((center.y + radius) / @height, @starts.size - 2)
@@ -68,7 +68,7 @@ pub fn Strips.find_tiles(
     add_tiles(max(run.start, skipped.end), run.end, edit tiles)
   }
 
-  compare_tiles(@xs, @ys, center, radii, edit tiles)
+  compare_tiles(@xs, @ys, center, radii, edit tiles[first_tile..])
 }
 
 // Returns the slots that lie along the circle's longest chord in this strip.
