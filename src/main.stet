@@ -27,6 +27,7 @@ data Options {
   shuffles: Shuffles = 999,  // how many times to shuffle the species labels
   seed: Int = 1,  // another seed gives other shuffles
   min_stems: MinStems = 30,  // species with fewer stems get no verdict
+  chart: List<Text>,  // chart these species and their pairs (default: the 3 commonest)
 }
 
 Options is cli.Cli {
@@ -34,7 +35,8 @@ Options is cli.Cli {
   width as "--width METERS",
   height as "--height METERS",
   up_to as "--up-to METERS",
-  step as "--step METERS"
+  step as "--step METERS",
+  chart as "--chart SPECIES"
 }
 
 table Trouble | exit_code: u8 {
@@ -61,6 +63,21 @@ fn read_census(file: cli.FileOrDash, plot: Plot) -> Census {
   }
 }
 
+// Returns the positions of the species to chart.
+fn charted_species(stand: Census, options: Options) -> List<Size> {
+  if options.chart.is_empty() { return [0, 1, 2] }
+
+  options.chart.map(name => {
+    position = stand.species.find_where(species => species.name == name)
+      else fail Failure { trouble: :bad_usage, message: "--chart: no species is named \"{name}\"" }
+    if stand.species[position].stems < options.min_stems {
+      fail Failure { trouble: :bad_usage, message: "--chart: {name} has too few stems to judge" }
+    }
+
+    position
+  })
+}
+
 fn run(options: Options) {
   plot = Plot { width: options.width.units, height: options.height.units }
   up_to = options.up_to.map(length => Centimeters(length.units))
@@ -70,6 +87,7 @@ fn run(options: Options) {
   }
 
   stand = read_census(options.census, plot)
+  charted = charted_species(stand, options)
   layout = Layout.new(plot, stand.points, radii)
   settings = Settings {
     shuffles: options.shuffles,
@@ -78,7 +96,8 @@ fn run(options: Options) {
   }
 
   findings = study.run(stand, layout, settings)
-  io.with_stdout(add => add(report.summary(stand, radii, settings, findings))) catch e {
+  text = report.summary(stand, radii, settings, findings) + report.charts(stand, findings, charted)
+  io.with_stdout(add => add(text)) catch e {
     fail Failure { trouble: :lost_output, message: "the report is incomplete: {e}" }
   }
 }

@@ -32,7 +32,7 @@ fn two_groves() -> Text {
 const groves = "- --width 20 --height 20 --up-to 3 --step 1 --shuffles 199 --seed 4"
 
 test "two groves cluster and avoid each other, and the yews get no verdict" with scenarios {
-  stdout = """
+  summary = """
     74 stems of 3 species in 20 m by 20 m, against 199 shuffles (seed 4).
     Each mark is a distance, 1-3 m in steps of 1 m. Within it there are:
       +  more neighbors than in the shuffles   .  about as many
@@ -51,9 +51,31 @@ test "two groves cluster and avoid each other, and the yews get no verdict" with
     """
 
   with_tool(() => {
-    expect run_command(groves, input: two_groves()) == CommandResult { stdout }
+    result = run_command(groves, input: two_groves())
+    expect result.exit_code == 0 and result.stderr == ""
+    expect result.stdout.cut_text("\nThe charts show").0 == summary
     expect not run_command("{groves} --min-stems 37", input: two_groves()).stdout
       .contains("cluster")
+  })
+}
+
+// Returns the name over each chart.
+fn charted(options: Str) -> List<Text> {
+  report = run_command("{groves} {options}", input: two_groves()).stdout
+  charts = report.cut_text("below it\n\n").1 else return []
+  charts.split_text("\n\n").map(chart => Text(chart.cut(':').0))
+}
+
+test "--chart picks the species, and their pairs come too" with scenarios {
+  with_tool(() => {
+    expect charted("") == ["oak", "pine", "oak & pine"]
+    expect charted("--chart pine") == ["pine"]
+    expect charted("--chart yew --chart oak --min-stems 2") == ["oak", "yew", "oak & yew"]
+    expect charted("--min-stems 37").is_empty()
+    expect run_command("{groves} --chart elm", input: two_groves())
+      == refusal(2, "--chart: no species is named \"elm\"")
+    expect run_command("{groves} --chart yew", input: two_groves())
+      == refusal(2, "--chart: yew has too few stems to judge")
   })
 }
 

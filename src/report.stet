@@ -3,6 +3,7 @@ import printf
 import unicode
 import ./band { Side }
 import ./census { Census }
+import ./chart
 import ./plot { Centimeters, Radii, in_meters }
 import ./ripley { Pair }
 import ./study { Finding, Settings }
@@ -18,8 +19,21 @@ pub fn summary(census: Census, radii: Radii, settings: Settings, findings: [Find
   sections.filter(section => not section.is_empty()).join("\n")
 }
 
+// Charts each of these species, and each pair of them, under its verdict.
+pub fn charts(census: Census, findings: [Finding], species: [Size]) -> Text {
+  shown = findings.filter(finding => species.has(finding.pair.a) and species.has(finding.pair.b))
+  if shown.is_empty() { return "" }
+
+  var text = "\n{chart.legend}"
+  for finding in shown.sorted_by(each => each.pair.a != each.pair.b) {
+    text.add("\n{title(census, finding.pair)}: {verdict(finding)}\n{chart.draw(finding.readings)}")
+  }
+
+  text
+}
+
 // Names a species or a pair, in a way that's safe to print.
-pub fn title(census: Census, pair: Pair) -> Text {
+fn title(census: Census, pair: Pair) -> Text {
   (a, b) = (census.species[pair.a].name, census.species[pair.b].name)
   printf.replace_control_chars(if pair.a == pair.b { a } else { "{a} & {b}" })
 }
@@ -109,7 +123,7 @@ table pattern(side: Side, is_one_species: Bool) -> Str? {
 }
 
 // Says at what distances a finding stands out, as in "clusters at 1-8, 12 m (p = 0.004)".
-pub fn verdict(finding: Finding) -> Text {
+fn verdict(finding: Finding) -> Text {
   if finding.readings.is_empty() { return "no verdict: too few centers away from the edge" }
 
   var spans = Map<Text, List<Text>>()
