@@ -8,6 +8,7 @@ import ./distances
 import ./pairs { Layout }
 import ./plot { Centimeters, Meters, Plot }
 import ./report
+import ./sheet
 import ./study { Settings }
 
 type Length = Meters where 0 < it <= 10_000_000, "must be from 0.01 to 10,000,000 meters"
@@ -28,6 +29,7 @@ data Options {
   seed: Int = 1,  // another seed gives other shuffles
   min_stems: MinStems = 30,  // species with fewer stems get no verdict
   chart: List<Text>,  // chart these species and their pairs (default: the 3 commonest)
+  csv: cli.File?,  // also save every count and K to this file
 }
 
 Options is cli.Cli {
@@ -47,8 +49,25 @@ table Trouble | exit_code: u8 {
 
 type Failure { trouble: Trouble, message: Text }
 
-fn read_census(file: cli.FileOrDash, plot: Plot) -> Census {
-  bytes = io.reader_or_stdin(file.path()).read_all() catch e {
+// Reads the census, unless --csv would overwrite it, as it could even after `- < FILE`.
+fn read_input(options: Options) -> List<u8> {
+  would_overwrite = Failure { trouble: :bad_usage, message: "--csv would overwrite the census" }
+  output = options.csv else return io.reader_or_stdin(options.census.path()).read_all()
+  if options.census.path() is some(path) {
+    if io.is_same_file(path, output.path()) { fail would_overwrite }
+    return io.reader(path).read_all()
+  }
+
+  input = io.open_stdin() else return io.read_stdin()
+  if io.stat(output.path()) is some(stat) and stat.is_same_file(input.stat()) {
+    fail would_overwrite
+  }
+
+  input.read_all()
+}
+
+fn read_census(options: Options, plot: Plot) -> Census {
+  bytes = read_input(options) catch io.Error(e) {
     fail Failure { trouble: :bad_usage, message: "{e}" }
   }
 
@@ -86,7 +105,7 @@ fn run(options: Options) {
     fail Failure { trouble: :bad_usage, message: e.message() }
   }
 
-  stand = read_census(options.census, plot)
+  stand = read_census(options, plot)
   charted = charted_species(stand, options)
   layout = Layout.new(plot, stand.points, radii)
   settings = Settings {
@@ -96,6 +115,14 @@ fn run(options: Options) {
   }
 
   findings = study.run(stand, layout, settings)
+
+  // The file comes first, since a reader that closes the report early ends the program.
+  if options.csv is some(file) {
+    io.save_or_print(file.path(), add => sheet.write(stand, layout, findings, add)) catch e {
+      fail Failure { trouble: :lost_output, message: "{e}" }
+    }
+  }
+
   text = report.summary(stand, radii, settings, findings) + report.charts(stand, findings, charted)
   io.with_stdout(add => add(text)) catch e {
     fail Failure { trouble: :lost_output, message: "the report is incomplete: {e}" }

@@ -79,6 +79,18 @@ test "--chart picks the species, and their pairs come too" with scenarios {
   })
 }
 
+test "--csv saves the counts, but never over the census" with scenarios {
+  with_tool(() => {
+    expect run_command("plot.csv {size} --step 1 --csv k.csv")
+      == run_command("plot.csv {size} --step 1")
+    expect scenarios.read_file("k.csv")?.lines().get(1) == "oak,oak,1,2,2,2,2,100,,,,"
+    expect run_command("plot.csv {size} --csv ./plot.csv")
+      == refusal(2, "--csv would overwrite the census")
+    expect scenarios.read_file("plot.csv") == three_stems
+    expect run_command("plot.csv {size} --csv lost/k.csv").exit_code == 3
+  })
+}
+
 test "a bad census exits with 1" with scenarios {
   with_tool(() => {
     expect run_command("plot.csv --width 10 --height 5.5")

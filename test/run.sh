@@ -22,6 +22,12 @@ printf 'species,x,y\noak,5,5\noak,5,6\npine,1,5\n' > plot.csv
 expect_exit 0 "$PROGRAM" plot.csv --width 10 --height 10
 expect_text out '3 stems of 2 species'
 
+expect_exit 2 "$PROGRAM" - --width 10 --height 10 --csv plot.csv < plot.csv
+expect_text err 'would overwrite the census'
+
+expect_exit 0 "$PROGRAM" - --width 10 --height 10 --step 1 --csv k.csv < plot.csv
+expect_text k.csv 'oak,oak,1,2,2,2,2,100,,,,'
+
 expect_exit 2 "$PROGRAM" missing --width 10 --height 10
 expect_text err 'no such file or folder'
 
