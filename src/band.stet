@@ -30,8 +30,22 @@ pub data Envelope {
   p_value: F64,       // The share of the forests that are at least as extreme as the real one.
 }
 
+spec fn is_stray(columns: [Column], bands: [Band], forest: Int) -> Bool {
+  any k in 0..min(columns.size, bands.size) {
+    0 <= forest < columns[k].size and bands[k].side(columns[k][forest]) != :within
+  }
+}
+
+spec fn strays(columns: [Column], bands: [Band], forests: Int) -> Int {
+  range_list(0, forests).count(forest => is_stray(columns, bands, forest))
+}
+
 pub fn envelope(columns: [Column], forests: Size) -> Envelope {
   require forests > 0, columns.all(column => column.size == forests)
+
+  // However many distances there are, at most 1 forest in 20 stands out at any of them.
+  claim result.bands.size == columns.size
+  claim 20 * strays(columns, result.bands, forests) <= forests
 
   ranks = rank_forests(columns, forests)
   Envelope { bands: bands_around(columns, ranks), p_value: F64(ranks[0]) / F64(forests) }
@@ -41,17 +55,44 @@ pub fn envelope(columns: [Column], forests: Size) -> Envelope {
 // Forests that tie at the cutoff all stay in.
 fn bands_around(columns: [Column], ranks: [Size]) -> List<Band> {
   require ranks.size > 0, columns.all(column => column.size == ranks.size)
+  claim result.size == columns.size
+  claim 20 * strays(columns, result, ranks.size) <= ranks.size
 
-  cutoff = ranks.sorted()[ranks.size / odds]
-  columns.map(column => band_around(column, ranks, cutoff))
+  cutoff = cutoff_rank(ranks)
+  bands = columns.map(column => band_around(column, ranks, cutoff))
+  prove every forest in 0..ranks.size {
+    if is_stray(columns, bands, forest) { ranks[forest] < cutoff }
+  }
+
+  prove strays(columns, bands, ranks.size) <= ranks.count(rank => rank < cutoff)
+  bands
+}
+
+fn cutoff_rank(ranks: [Size]) -> Size {
+  require ranks.size > 0
+  claim 20 * ranks.count(rank => rank < result) <= ranks.size
+
+  sorted = ranks.sorted()
+  at = ranks.size / odds
+  prove sorted[at..].count(rank => rank < sorted[at]) == 0
+  prove sorted.count(rank => rank < sorted[at]) <= at
+  sorted[at]
 }
 
 fn band_around(column: Column, ranks: [Size], cutoff: Size) -> Band {
   require column.size == ranks.size
+  claim every forest in 0..ranks.size {
+    if ranks[forest] >= cutoff { result.low <= column[forest] <= result.high }
+  }
 
   first = ranks.find_where(rank => rank >= cutoff) else panic("some forest has the cutoff's rank")
   var low = column[first], high = column[first]
   for forest, value in column {
+    invariant 0.0 <= low <= high
+    invariant every done in 0..forest {
+      if ranks[done] >= cutoff { low <= column[done] <= high }
+    }
+
     if ranks[forest] < cutoff { continue }
     if value < low { low = value }
     if value > high { high = value }
@@ -63,6 +104,8 @@ fn band_around(column: Column, ranks: [Size], cutoff: Size) -> Band {
 // Returns, for each forest, how many are at least as extreme, counting itself. Forests are compared
 // by their least depth at any distance, then by their next least, and so on.
 fn rank_forests(columns: [Column], forests: Size) -> List<Size> {
+  claim result.size == forests
+
   by_distance = columns.map(column => depths(column))
   profiles = List.filled_by(forests, forest => by_distance.map(each => each[forest]).sorted())
   var order = List.filled_by(forests, forest => forest)

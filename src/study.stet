@@ -24,10 +24,12 @@ pub fn Finding.stands_out(self) -> Bool { @readings.any(reading => reading.side(
 
 // Returns a finding for each species and pair that gets a verdict.
 pub fn run(census: Census, layout: Layout, settings: Settings) -> List<Finding> {
-  // A species with too few stems is in no finding.
-  claim every finding in result {
-    has_enough(census.species, finding.pair.a, settings.min_stems)
-      and has_enough(census.species, finding.pair.b, settings.min_stems)
+  // A species with too few stems is in no finding, and no species or pair with enough is left out.
+  claim every finding in result { is_judged(census.species, finding.pair, settings.min_stems) }
+  claim every pair: Pair {
+    if is_judged(census.species, pair, settings.min_stems) {
+      any finding in result { finding.pair == pair }
+    }
   }
 
   judged = judged_pairs(census.species, settings.min_stems)
@@ -37,15 +39,28 @@ pub fn run(census: Census, layout: Layout, settings: Settings) -> List<Finding> 
   parallel.filled_by(judged.size, at => judge(judged[at], forests, at, layout.radii))
 }
 
-spec fn has_enough(species: [Species], position: Int, min_stems: Int) -> Bool {
-  0 <= position < species.size and species[position].stems >= min_stems
+spec fn is_judged(species: [Species], pair: Pair, min_stems: Int) -> Bool {
+  pair.a <= pair.b < species.size
+    and species[pair.a].stems >= min_stems
+    and species[pair.b].stems >= min_stems
 }
 
 fn judged_pairs(species: [Species], min_stems: Size) -> List<Pair> {
+  claim every pair: Pair { result.has(pair) == is_judged(species, pair, min_stems) }
+
   var judged = List<Pair>()
   for a, first in species {
+    invariant every pair: Pair {
+      judged.has(pair) == (is_judged(species, pair, min_stems) and pair.a < a)
+    }
+
     if first.stems < min_stems { continue }
     for b in a..species.size {
+      invariant every pair: Pair {
+        judged.has(pair)
+          == (is_judged(species, pair, min_stems) and (pair.a < a or (pair.a == a and pair.b < b)))
+      }
+
       if species[b].stems >= min_stems { judged.push(Pair { a, b }) }
     }
   }
@@ -54,6 +69,8 @@ fn judged_pairs(species: [Species], min_stems: Size) -> List<Pair> {
 }
 
 fn judge(pair: Pair, forests: [Curves], position: Size, radii: [Centimeters]) -> Finding {
+  claim result.pair == pair
+
   curves = forests.map(forest => forest.curve(position))
   distances = curves.map(curve => curve.size).min() else panic("the real forest is always there")
   columns = List.filled_by(distances, k => curves.map(curve => curve[k]))
