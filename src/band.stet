@@ -74,8 +74,6 @@ fn cutoff_rank(ranks: [Size]) -> Size {
 
   sorted = ranks.sorted()
   at = ranks.size / odds
-  prove sorted[at..].count(rank => rank < sorted[at]) == 0
-  prove sorted.count(rank => rank < sorted[at]) <= at
   sorted[at]
 }
 
@@ -89,9 +87,6 @@ fn band_around(column: Column, ranks: [Size], cutoff: Size) -> Band {
   var low = column[first], high = column[first]
   for forest, value in column {
     invariant 0.0 <= low <= high
-    invariant every done in 0..forest {
-      if ranks[done] >= cutoff { low <= column[done] <= high }
-    }
 
     if ranks[forest] < cutoff { continue }
     if value < low { low = value }

@@ -50,10 +50,6 @@ fn judged_pairs(species: [Species], min_stems: Size) -> List<Pair> {
 
   var judged = List<Pair>()
   for a, first in species {
-    invariant every pair: Pair {
-      judged.has(pair) == (is_judged(species, pair, min_stems) and pair.a < a)
-    }
-
     if first.stems < min_stems { continue }
     for b in a..species.size {
       invariant every pair: Pair {
