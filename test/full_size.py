@@ -1,0 +1,70 @@
+#!/usr/bin/env python3
+"""Runs the built program, $PROGRAM, at full size, on plots whose counts are known."""
+import csv
+import os
+import random
+import subprocess
+from collections import Counter
+
+
+def run(stems, options, cores=None):
+    """Returns the report and the saved rows. Each stem is (species, x, y), in centimeters."""
+    census = "species,x,y\n" + "".join(f"{s},{x / 100},{y / 100}\n" for s, x, y in stems)
+    command = [os.environ["PROGRAM"], "-", "--csv", "k.csv", *options.split()]
+    env = os.environ | ({"STET_CORES": str(cores)} if cores else {})
+    report = subprocess.run(command, input=census.encode(), stdout=subprocess.PIPE, env=env, check=True)
+    with open("k.csv", newline="") as file:
+        return report.stdout, list(csv.DictReader(file))
+
+
+def scattered_stems_match_a_plain_count():
+    rng = random.Random(1)
+    stems = [(rng.choice("aaabbc"), rng.randint(0, 6000), rng.randint(0, 4000)) for _ in range(1500)]
+    radii = range(150, 1501, 150)
+    expected = Counter()
+    for i, (a, x, y) in enumerate(stems):
+        fitting = [r for r in radii if r <= x <= 6000 - r and r <= y <= 4000 - r]
+        expected.update((a, r) for r in fitting)
+        for j, (b, u, v) in enumerate(stems):
+            square = (x - u) ** 2 + (y - v) ** 2
+            if i != j and square <= radii[-1] ** 2:
+                expected.update((a, b, r) for r in fitting if square <= r * r)
+
+    options = "--width 60 --height 40 --up-to 15 --step 1.5"
+    report, rows = run(stems, options)
+    assert len(rows) == 6 * len(radii)
+    for row in rows:
+        a, b, r = row["species_a"], row["species_b"], round(float(row["distance_m"]) * 100)
+        found = [int(row[name]) for name in ["centers_a", "centers_b", "b_around_a", "a_around_b"]]
+        assert found == [expected[a, r], expected[b, r], expected[a, b, r], expected[b, a, r]], row
+
+    # Neither the order of the rows nor the number of cores changes anything.
+    assert run(stems[::-1], options, cores=1) == (report, rows)
+
+
+def a_35_hectare_orchard_has_a_lattices_counts():
+    rng = random.Random(2)
+    stems = [
+        (f"sp{rng.randrange(40)}", x, y) for x in range(0, 70001, 175) for y in range(0, 50001, 175)
+    ]
+    _, rows = run(stems, "--width 700 --height 500 --shuffles 63")
+    totals = Counter()
+    for row in rows:
+        totals[int(row["distance_m"]) * 100] += int(row["b_around_a"])
+        if row["species_a"] != row["species_b"]:
+            totals[int(row["distance_m"]) * 100] += int(row["a_around_b"])
+
+    offsets = range(-15 * 175, 15 * 175 + 1, 175)
+    for r in range(100, 2501, 100):
+        across = sum(r <= x <= 70000 - r for x in range(0, 70001, 175))
+        along = sum(r <= y <= 50000 - r for y in range(0, 50001, 175))
+        neighbors = sum(dx * dx + dy * dy <= r * r for dx in offsets for dy in offsets) - 1
+        assert totals[r] == across * along * neighbors, r
+
+    # The labels are only luck, so about 3 in 64 of the 820 species and pairs should stand out.
+    flagged = {(row["species_a"], row["species_b"]) for row in rows if row["side"] != "within"}
+    assert 15 <= len(flagged) <= 60, len(flagged)
+
+
+scattered_stems_match_a_plain_count()
+a_35_hectare_orchard_has_a_lattices_counts()
