@@ -47,6 +47,7 @@ test "two groves cluster and avoid each other, and the yews get no verdict" with
     oak & pine  ---    avoid each other at 1-3 m (p = 0.005)
 
     Even with no pattern, up to 1 in 20 species and pairs stand out by luck.
+    A species with a strong pattern of its own can make its pairs stand out too.
 
     """
 

@@ -89,6 +89,10 @@ fn cautions(census: Census, radii: Radii, settings: Settings, findings: [Finding
   if census.species.size == 1 { return "With only one species, a shuffle changes nothing.\n" }
 
   var text = "Even with no pattern, up to 1 in {band.odds} species and pairs stand out by luck.\n"
+  if findings.any(finding => finding.pair.a == finding.pair.b and finding.stands_out()) {
+    text.add("A species with a strong pattern of its own can make its pairs stand out too.\n")
+  }
+
   needed = band.shuffles_needed(radii.size)
   if settings.shuffles < needed {
     text.add("A pattern at only a few distances may be missed with under {needed} shuffles.\n")
