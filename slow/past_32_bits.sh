@@ -1,6 +1,6 @@
 #!/bin/sh
 # Puts 93,000 stems at one spot, so that their pairs fill a 32-bit tally. $PROGRAM is the built
-# program. This takes most of a minute.
+# program. This keeps one core busy for up to a minute.
 set -eu
 
 folder=$(mktemp -d)

@@ -2,7 +2,6 @@
 //
 // A forest is one labeling: the real one, or a shuffle. Shuffling moves no stem, so a center's
 // tiles are compared with the thresholds once, and then tallied for each forest.
-import arrays
 import ./census { Label }
 import ./plot { Plot, Point, Radii }
 import ./tiles { Slots, Strips, Tile, tile_size }
@@ -180,9 +179,8 @@ fn Tally.new(layout: Layout, labels: [Label], species: Size) -> Tally {
   require labels.size == layout.points.size, labels.all(label => label < species)
 
   distances = layout.radii.size
-  spare = [Label(0); tile_size]
   Tally {
-    labels: arrays.map(layout.zones, strips => strips.stems.map(stem => labels[stem]) + spare),
+    labels: [by_slot(labels, layout.stems(:inner)), by_slot(labels, layout.stems(:rim))],
     recent: List.filled(species, List.filled((distances + 1) * species, u32(0))),
     is_used: List.filled(species, false),
     counts: Counts {
@@ -192,6 +190,10 @@ fn Tally.new(layout: Layout, labels: [Label], species: Size) -> Tally {
       all_pairs: List.filled(species * distances * species, 0),
     },
   }
+}
+
+fn by_slot(labels: [Label], stems: [Size]) -> List<Label> {
+  stems.map(stem => labels[stem]) + [Label(0); tile_size]
 }
 
 fn count_centers(layout: Layout, labels: [Label], species: Size) -> List<Int> {
