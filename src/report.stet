@@ -39,8 +39,7 @@ fn title(census: Census, pair: Pair) -> Text {
 }
 
 fn introduction(census: Census, radii: Radii, settings: Settings) -> Text {
-  stems =
-    "{census.points.size.with_commas()} {if census.points.size == 1 { "stem" } else { "stems" }}"
+  stems = census.points.size.with_noun("stem")
   size = "{in_meters(census.plot.width)} m by {in_meters(census.plot.height)} m"
   shuffles = "{settings.shuffles.with_commas()} shuffles (seed {settings.seed})"
   """
