@@ -18,3 +18,24 @@
 6. A shuffle changes only which stem has which label, and the same census and seed always give me
    the same answer.
 7. No stem of mine is silently dropped or moved into the plot. A bad row stops the run, by its line.
+
+## Other rules
+- Coordinates are rounded to the nearest centimeter, with halves away from 0, before they're checked
+  against the plot. Lengths in options must be whole centimeters, and at most 10,000 km.
+- A neighbor exactly on a circle is inside it. Two stems at the same place count each other, so a
+  tree that's mapped as several stems looks like a clump.
+- The census is UTF-8, with commas, semicolons, tabs or bars between cells, and decimal points.
+  Column names may be in any case, and other columns are ignored.
+- Spaces around a cell are dropped. Otherwise species names match exactly, so Oak isn't oak.
+- Species that are too rare for a verdict still take part in the shuffles.
+- A species or pair is judged only at distances where the real forest and every shuffle have a
+  center. If there are none, it gets no verdict.
+- Distances are the multiples of `--step` up to `--up-to`, which is refused if it's more than half
+  the shorter side.
+- With fewer than 40 forests for each distance, a pattern at only a few distances may be missed, and
+  the report says so. The default shuffles are enough for the default distances.
+- If forests tie for the most extreme K, a p-value may be 0.05 or less with no distance standing
+  out. The verdict goes by the band.
+- K is kept to about 7 significant digits. Counts are exact.
+- `--chart` refuses a species that's unknown or has too few stems.
+- `--csv` refuses to overwrite the census. It puts a ' before a name that a spreadsheet would run.

@@ -1,4 +1,88 @@
 # Do These Trees Cluster
 
-`trees` reads a map of every stem in a rectangular plot, and shows at what distances its species
-cluster or avoid each other.
+This command reads a map of every stem in a rectangular plot. It computes Ripley's K for each
+species and each pair of species, compares it with 999 shuffles of the species labels, charts the
+results, and says at what distances the real pattern stands out.
+
+## Run it
+
+    stet build -o tmp/trees
+    tmp/trees example/woodlot.csv --width 100 --height 80
+
+The census is a CSV file with the columns `species`, `x` and `y`, in meters from the plot's corner.
+The example is made up. Here's part of its report, in which each mark is one distance:
+
+    Species  Stems  1 m             20 m  Verdict
+    maple      260  ....................  like the shuffles
+    pawpaw     130  ++++++++++++++++++++  clusters at 1-20 m (p = 0.001)
+    oak        110  .-------............  avoids itself at 2-8 m (p = 0.002)
+    yew          8                        no verdict: fewer than 30 stems
+
+    oak & dogwood     +++.................  cluster together at 1-3 m (p = 0.003)
+
+    oak: avoids itself at 2-8 m (p = 0.002)
+           2 ┤         ░░░                           ░░░░░░░░░░░░░░░░░░░░░
+           1 ┤░░░░░░░░░░░░░░░░░░░░░░░░░░░░░░░░░░░░░░░░░░░░░░░░░░░░░░░░░░░░
+           0 ┤░░░░░░░░░░░░░░░░░░░░░░░░░░░░░░░░░░░░░░░░░░░o░░o░░░░░o░░o░░o░
+          -1 ┤░o░░░░░░░░░░░░░░░░░░░░-░░o░░o░░o░░o░░o░░o░░░░░░░░o░░░░░░░░░░
+          -2 ┤    -           -  -             ░░░░░░░░░░░░░░░░░░░░░░░░░░░
+          -3 ┤       -
+          -4 ┤          -
+          -5 ┤             -
+             └─────────────┬──────────────┬──────────────┬──────────────┬─
+                           5              10             15             20 m
+
+The three commonest species are charted unless you name others. This looks closer at two, and saves
+every count and K. `--help` lists all the options.
+
+    tmp/trees example/woodlot.csv --width 100 --height 80 --up-to 10 --step 0.5 \
+      --chart oak --chart dogwood --csv tmp/k.csv
+
+It exits with 1 for a bad census, 2 for a bad option or an unreadable file, and 3 if it couldn't
+write the results.
+
+## Reading the results
+
+- **K** is the plot's area, times the share of a center's possible neighbors that are within the
+  distance. For two species, each takes a turn as the centers, and the counts are pooled.
+- **A circle holds all the smaller ones,** so tight clumps still show at longer distances.
+- **A shuffle moves labels and not stems.** So "clusters" means more than the stems as a whole do,
+  and an evenly scattered species "avoids itself" in a forest that's otherwise clumped.
+- **The band** holds at least 95% of the forests at all distances at once. It's a global envelope,
+  by extreme rank length. The p-value is for the whole curve.
+- **The CSV** has a row for each pair and distance, even for rare species. `b_around_a` counts the
+  stems of `species_b` in the circles of the `centers_a` centers of `species_a`. `side` says whether
+  K is below, within or above the band, and is blank where there's no verdict.
+
+## Speed
+
+Vectors compare tiles of 16 stems with every distance, and 16 forests share each comparison. These
+times are for made-up plots, with the default options, on four cores.
+
+| Stems | Species | Plot | Time | Memory |
+|-:|-:|-:|-:|-:|
+| 20,000 | 25 | 16 ha | 2 s | 70 MB |
+| 116,000 | 50 | 35 ha | 22 s | 290 MB |
+| 250,000 | 300 | 50 ha | 160 s | 6.6 GB |
+
+Time grows with the square of `--up-to`. Memory grows with the shuffles, and with the square of the
+number of species that get a verdict, so raise `--min-stems` if it runs short.
+
+## What's proved, and what's tested
+
+Proved, for every input:
+- The distances that a stem is given as a center are exactly those whose circle is wholly inside
+  the plot. That the counting keeps to them is only tested.
+- The species and pairs that are judged are exactly those with enough stems. Counting the stems, and
+  printing the verdicts, are only tested.
+- At most 1 forest in 20 lies outside a band at any of its distances. That the band is no wider than
+  it should be, and that the real forest is treated like any other, are only tested.
+- A shuffle has the same labels as the real forest, in some order. That it's fair is only tested.
+
+Only tested:
+- Pair counts, and that a tree never counts itself. They're compared with a plain version
+  (src/plain.tests) on generated plots. The built vector code is compared with a count in Python,
+  and with a lattice of 115,000 stems (test/full_size.py). slow/past_32_bits.sh tries a count of
+  over 8 billion.
+- K, the ranking, reading the census, the report, the charts and the CSV.
+- That neither the order of the rows nor the number of cores changes the results.
