@@ -5,7 +5,7 @@ import ./plot { Centimeters }
 const square = Plot { width: 1000, height: 1000 }
 
 fn count_one(points: [Point], labels: List<Label>, radii: Radii) -> Counts {
-  count(Layout.new(square, points, radii), [labels], 2)[0]
+  count(Layout.new(square, points, radii), labels, 2)
 }
 
 test "a stem never counts itself, but counts another at the same place" {
@@ -23,10 +23,8 @@ test "a stem near an edge is a neighbor at distances where it's no center" {
 }
 
 fn expect_plain_counts(layout: Layout, forests: [List<Label>], species: Size, capacity: u32) {
-  all_counts = count(layout, forests, species, capacity)
-  expect all_counts.size == forests.size
-  for forest, labels in forests {
-    counts = all_counts[forest]
+  for labels in forests {
+    counts = count(layout, labels, species, capacity)
     for k, radius in layout.radii {
       for a in 0..species {
         centers = plain.centers(layout.plot, layout.points, labels, a, radius)
@@ -48,12 +46,14 @@ type Stems = Int where 1 <= it <= 100
 table Scale | factor: Int {
   tiny      | 1
   ordinary  | 250
+  large     | 1200
   largest   | 25_000_000
 }
 
 test "the counts are the plain version's" (
   sides: (Side, Side),
   sizes: [Radius; 3],
+  is_even: Bool,
   scale: Scale,
   stems: Stems,
   species: Few,
@@ -67,7 +67,9 @@ test "the counts are the plain version's" (
     y: rng.between(0, sides.1) * scale.factor,
   })
 
-  radii = sizes.map(size => Centimeters(size * scale.factor)).sorted()
+  step = sizes[0].ceil_div(3)
+  spaced = if is_even { [step, 2 * step, 3 * step] } else { [Int(sizes[0]), sizes[1], sizes[2]] }
+  radii = spaced.map(size => Centimeters(size * scale.factor)).sorted()
   forests = List.filled_by(2, _ => List.filled_by(stems, _ => Label(rng.below(species))))
   capacity = if fills_tallies { u32(stems) } else { u32.max_value() }
   expect_plain_counts(Layout.new(plot, points, radii), forests, species, capacity)
@@ -81,6 +83,6 @@ test "a dense stand, with many tiles in a strip, has the plain version's counts"
   })
 
   labels = List.filled_by(points.size, _ => Label(rng.below(2)))
-  layout = Layout.new(square, points, [5, 50, 200, 400])
+  layout = Layout.new(square, points, each([5, 50, 200, 400], [100, 200, 300, 400]))
   expect_plain_counts(layout, [labels], 2, each(u32(600), u32.max_value()))
 }

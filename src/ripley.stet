@@ -4,10 +4,6 @@ import random
 import ./census { Census, Label }
 import ./pairs { Counts, Layout }
 
-// This many forests share each comparison of the tiles. More would crowd their tallies out of the
-// cache.
-const forests_per_batch = 16
-
 // In square meters. There's one for each forest, pair and distance, so it's kept small.
 pub type K = F32 where it >= 0.0
 
@@ -64,18 +60,10 @@ pub fn measure(
   others = wanted.map(pair => max(pair.a, pair.b) + 1).max() else 0
   labels = census.labels.map(label => min(label, Label(others)))
 
-  forests = shuffles + 1
-  batches = parallel.filled_by(forests.ceil_div(forests_per_batch), batch => {
-    first = batch * forests_per_batch
-    size = min(forests - first, forests_per_batch)
-    labelings = List.filled_by(size, at => forest_labels(labels, seed, first + at))
-    all_counts = pairs.count(layout, labelings, others + 1)
-    all_counts.map(counts => Curves.new(census, counts, wanted, layout.radii.size))
+  parallel.filled_by(shuffles + 1, forest => {
+    counts = pairs.count(layout, forest_labels(labels, seed, forest), others + 1)
+    Curves.new(census, counts, wanted, layout.radii.size)
   })
-
-  var curves = List<Curves>()
-  for batch in take batches { curves.append(batch) }
-  curves
 }
 
 // Forest 0 is the real one. Each of the others has its own generator, so the answer doesn't depend

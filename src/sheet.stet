@@ -14,8 +14,7 @@ const header: List<Text> = [
 
 // Passes `add` a row for each pair of species and each distance.
 pub fn write(census: Census, layout: Layout, findings: [Finding], add: fn([u8]) fails io.Error) {
-  [counts] =
-    pairs.count(layout, [census.labels], census.species.size) else panic("one forest was counted")
+  counts = pairs.count(layout, census.labels, census.species.size)
   var positions = Map<(Size, Size), Size>()
   for position, finding in findings { positions[(finding.pair.a, finding.pair.b)] = position }
 

@@ -1,119 +1,332 @@
 // Finds the stems around a center, and compares them with the distance thresholds a tile at a time.
 //
-// The plot is cut into strips along x, and each strip's stems are sorted by x. So the stems that a
-// circle may hold are one run in each strip that it crosses, and a run loads straight into vectors.
-import ./plot { Centimeters, Plot, Point }
+// The plot is cut into strips along x, and each strip into narrow columns. Stems are kept in that
+// order, so those that a circle may hold are one run in each strip that it crosses, and a run loads
+// straight into vectors.
+import hint
+import ./plot { Centimeters, Plot, Point, Radii }
 
-pub const tile_size = 16
+// Most runs fit in one tile, which saves a branch that would be hard to predict.
+const tile_size = 64
 
-// A strip is as high as a square that holds this many stems. Thinner strips follow a circle more
-// closely, but there are more of them to search.
-const stems_per_square = 5
+// Thinner strips follow a circle more closely, but there are more of them to search. A strip is
+// about as high as a square that holds this many stems, unless that's tiny beside the circle.
+const stems_per_square = 7
+const most_strips_per_radius = 12
 
-// Some of a plot's stems. A slot is a stem's position in this order.
+// Which columns a circle covers depends on its center's height in the strip, to this many levels.
+const levels = 8
+
+// Stems that are this near along each axis can be measured by the low 16 bits of their coordinates.
+const near_limit = 32_767
+
+// The columns that a circle covers in one strip, counted from its center's column.
+data Chord { start: i32, end: i32 }
+
+// How a plot is cut up, and the circles to look in. Columns are numbered through all the strips,
+// and there's an empty border that's wide enough for any circle.
+pub type Grid {
+  radii: Radii,
+  near_step: u32?,  // The radii's step, if they're evenly spaced and all that they cover is near.
+  strip_height: Int where it > 0,
+  column_width: Int where it > 0,
+  columns_per_strip: Size,
+  columns: Size,
+  corner_column: Size,
+  chords: List<List<Chord>> = [],          // By circle, and then by level.
+  forward_chords: List<List<Chord>> = [],  // The same, from the center's strip on.
+}
+
+// The grid suits about this many stems, and works for any number.
+pub fn Grid.new(plot: Plot, radii: Radii, stems: Size) -> Grid {
+  (step, largest) = (radii[0], radii[radii.size - 1])
+  (width, height) = (plot.width + 2 * largest, plot.height + 2 * largest)
+
+  // Any finer, and a spot might not fit in 32 bits.
+  parts = stems.clamp(1, 1 << 24)
+  area_each = width * height / parts
+  ideal = max(area_each.isqrt() * (100 * stems_per_square).isqrt() / 10, height / parts) + 1
+  per_radius = min((largest + ideal / 2) / ideal, most_strips_per_radius)
+  strip_height = if per_radius == 0 { ideal } else { largest.ceil_div(per_radius) }
+  column_width = max(area_each / strip_height, width / parts) + 1
+
+  (border_strips, border_columns) = (largest / strip_height + 1, largest / column_width + 1)
+  columns_per_strip = plot.width / column_width + 1 + 2 * border_columns
+  is_near = largest + 2 * max(strip_height, column_width) <= near_limit
+  is_even = step > 0 and radii == List.filled_by(radii.size, k => (k + 1) * step)
+  var grid = Grid {
+    radii,
+    near_step: if is_near and is_even { u32(step) } else { none },
+    strip_height,
+    column_width,
+    columns_per_strip,
+    columns: (plot.height / strip_height + 1 + 2 * border_strips) * columns_per_strip,
+    corner_column: border_strips * columns_per_strip + border_columns,
+  }
+
+  grid.chords = radii.flat_map(radius => List.filled_by(levels, at => grid.chords_of(radius, at)))
+  grid.forward_chords = grid.chords.map(all => all.filter(chord => chord.end > 0))
+  grid
+}
+
+// Covers a circle wherever its center is in a column, at this level.
+fn Grid.chords_of(self, radius: Centimeters, level: Size) -> List<Chord> {
+  height = @strip_height
+  (lowest, highest) = (level * height / levels, ((level + 1) * height - 1) / levels)
+  var chords = List<Chord>()
+  for strip in (lowest - radius).floor_div(height)..=(highest + radius) / height {
+    gap = max(max(strip * height - highest, lowest - (strip + 1) * height + 1), 0)
+    each_way = (radius * radius - gap * gap).isqrt().ceil_div(@column_width)
+    middle = strip * @columns_per_strip
+    chords.push(Chord { start: i32(middle - each_way), end: i32(middle + each_way + 1) })
+  }
+
+  chords
+}
+
+// A point's column times `levels`, plus its level.
+type Spot = u32
+
+fn Grid.spot(self, point: Point) -> Spot {
+  column = @corner_column + point.y / @strip_height * @columns_per_strip + point.x / @column_width
+  Spot(column * levels + point.y % @strip_height * levels / @strip_height)
+}
+
+// Returns how many of the spots come before each column, and then how many there are.
+fn Grid.column_starts(self, spots: [Spot]) -> List<u32> {
+  var starts = List.filled(@columns + 1, u32(0)), total: u32 = 0
+  for spot in spots { starts[spot / levels] += 1 }
+  for edit start in starts { total += replace(edit start, total) }
+  starts
+}
+
+// Some of a plot's stems, in the order of their columns.
 pub type Strips {
-  pub readonly stems: List<Size>,  // For each slot, the stem's position in the census.
-  xs: List<i32>,                   // Both end with a spare tile, so that any slot can start one.
-  ys: List<i32>,
-  height: Int where it > 0,
-  starts: List<Size>,  // Each strip's first slot, and then the number of slots.
+  pub readonly stems: List<u32>,  // Each one's position in the census.
+  points: List<Point>,
+  spots: List<Spot>,
+  places: List<[i16; 2]>,  // The low bits of x and y.
 }
 
-// Up to `tile_size` stems in consecutive slots. A stem's ring is the number of circles that it's
-// outside of, so it's 0 within the smallest. Lanes from `size` on mean nothing.
-pub data Tile { slot: Size, size: Size, rings: [u32; tile_size] }
-
-// The slots from `start` up to, but not including, `end`.
-pub data Slots { start: Size = 0, end: Size = 0 }
-
-pub fn Strips.new(plot: Plot, points: [Point], take stems: List<Size>) -> Strips {
-  require not points.is_empty()
-
-  square_side = (plot.width * plot.height / points.size * stems_per_square).isqrt()
-  height = max(square_side, plot.height / points.size) + 1
-  stems.sort_by(stem => (points[stem].y / height, points[stem].x))
-
-  spare = [i32(0); tile_size]
-  Strips {
-    xs: stems.map(stem => i32(points[stem].x)) + spare,
-    ys: stems.map(stem => i32(points[stem].y)) + spare,
-    starts: List.filled_by(
-      plot.height / height + 2,
-      strip => stems.partition_point(stem => points[stem].y / height < strip),
-    ),
-    height,
-    stems,
+pub fn Strips.new(grid: Grid, points: [Point], chosen: [u32]) -> Strips {
+  unsorted = chosen.map(stem => grid.spot(points[stem]))
+  var next = grid.column_starts(unsorted), stems = copy chosen, spots = copy unsorted
+  for at, spot in unsorted {
+    edit position = next[spot / levels]
+    (stems[position], spots[position]) = (chosen[at], spot)
+    position += 1
   }
+
+  sorted = stems.map(stem => points[stem])
+  places = sorted.map(point => [i16.wrap(point.x), i16.wrap(point.y)])
+  Strips { stems, points: sorted, spots, places }
 }
 
-// Adds tiles that hold each stem in the largest circle once, apart from those in
-// `skipped`. They also hold a few stems from just outside it, whose ring is `radii.size`.
-pub fn Strips.find_tiles(
-  self,
-  center: Point,
-  radii: [Centimeters],
-  skipped: Slots,
-  edit tiles: List<Tile>,
+// Stems that can be searched, each with a number of the caller's, which is its tag. A slot is a
+// stem's position among them.
+pub type Selection {
+  grid: read Grid,
+  strips: read Strips,
+  pub readonly positions: List<u32>,  // Where each is in the strips.
+  spots: List<Spot>,
+  starts: List<u32>,  // Each column's first slot.
+  places: List<i16>,  // These two end with a spare tile, so that any slot can start one.
+  padded_tags: List<u16>,
+}
+
+// Selects the stems at these positions in the strips.
+pub fn Selection.new(
+  grid: Grid,
+  strips: Strips,
+  take positions: List<u32>,
+  take tags: List<u16>,
+) -> Selection {
+  require positions.is_sorted(), tags.size == positions.size
+
+  var places = List.filled(2 * (positions.size + tile_size), i16(0))
+  for slot, at in positions { places.chunk(slot, 2).copy_from(strips.places[at]) }
+  tags.grow_by(tile_size, 0)
+  spots = positions.map(at => strips.spots[at])
+  starts = grid.column_starts(spots)
+  Selection { grid, strips, positions, spots, starts, places, padded_tags: tags }
+}
+
+pub fn Selection.tags(self) -> [u16] { @padded_tags[..@positions.size] }
+
+// Where to look around each center.
+pub data Search {
+  from: read Selection,  // The centers are slots of this.
+  among: read Selection,
+  circle: Size,
+  is_forward: Bool = false,  // Whether to look only at the slots after the center's.
+}
+
+// Consecutive slots that lie along a chord of one center's circle.
+data Run { center: u32 = 0, start: u32 = 0, end: u32 = 0, origin: [i16; 2] = [0, 0] }
+
+// The stems that a search found. Its lists are used again by the next search.
+pub type Finds {
+  stride: u32,
+  size: Size = 0,
+  runs: List<Run> = [],
+  squares: List<i32> = [],  // These three may be longer than `size`.
+  tags: List<u16> = [],
+  padded_cells: List<u32> = [],
+}
+
+pub fn Finds.new(stride: u32) -> Finds { Finds { stride } }
+
+// A stem's cell is its ring times the stride, plus its tag. Its ring is the number of circles that
+// it's outside of, so that's 0 within the smallest.
+pub fn Finds.cells(self) -> [u32] { @padded_cells[..@size] }
+
+// Finds each stem in the circle around each center, and a few from just outside it.
+pub fn Finds.search(edit self, search: Search, centers: [u32]) {
+  require (search.among.grid.radii.size + 1) * @stride <= u32.max_value()
+
+  (from, among, grid) = (search.from, search.among, search.among.grid)
+  chords =
+    (if search.is_forward { grid.forward_chords } else { grid.chords }).chunk(search.circle, levels)
+  @runs.grow_to(centers.size * (2 * most_strips_per_radius + 2), Run {})
+  (count, found) =
+    list_runs(centers, from.spots, from.places, chords, among.starts, search.is_forward, edit @runs)
+  @size = found
+  size = found.round_up(tile_size)
+  @padded_cells.grow_to(size, 0)
+  step = grid.near_step else return compare_far(search, @runs[..count], @stride, edit @padded_cells)
+
+  @squares.grow_to(size + tile_size, 0)
+  @tags.grow_to(size + tile_size, 0)
+  measure(@runs[..count], among.places, among.padded_tags, edit @squares, edit @tags)
+  circles = u32(grid.radii.size)
+  compare(@squares[..size], @tags[..size], step, circles, @stride, edit @padded_cells[..size])
+}
+
+// Returns how many runs there are that aren't empty, and how many stems they hold.
+fn list_runs(
+  centers: [u32],
+  spots: [Spot],
+  places: [i16],
+  chords: [List<Chord>],
+  starts: [u32],
+  is_forward: Bool,
+  edit runs: [Run],
+) -> (Size, Size) {
+  require chords.size == levels
+
+  hint.no_inline()
+  var count: Size = 0, stems = 0
+  for center in centers {
+    spot = spots[center]
+    origin = [places[2 * Int(center)], places[2 * Int(center) + 1]]
+    (column, least) = (Int(spot / levels), if is_forward { center + 1 } else { 0 })
+    for chord in chords[spot % levels] {
+      (start, end) = (max(starts[column + chord.start], least), starts[column + chord.end])
+      runs[count] = Run { center, start, end, origin }
+      count += Int(start < end)
+      stems += Int(end) - start
+    }
+  }
+
+  (count, stems)
+}
+
+// Lists each stem's tag and squared distance. Each tile is stored over the unused lanes of the one
+// before, and only those lanes can overflow.
+simd fn measure(
+  runs: [Run],
+  all_places: [i16],
+  all_tags: [u16],
+  edit all_squares: [i32],
+  edit tags: [u16],
 ) {
-  first_tile = tiles.size
-  radius = radii.last() else return
-  first_strip = max(center.y - radius, 0) / @height
-  last_strip = min((center.y + radius) / @height, @starts.size - 2)
-  for strip in first_strip..=last_strip {
-    (start, end) = (@starts[strip], @starts[strip + 1])
-    if start == end or (skipped.start <= start and end <= skipped.end) { continue }
+  require all_places.size == 2 * all_tags.size, tags.size == all_squares.size
 
-    run = @run_in_circle(strip, center, radius)
-    add_tiles(run.start, min(run.end, skipped.start), edit tiles)
-    add_tiles(max(run.start, skipped.end), run.end, edit tiles)
-  }
+  var size: Size = 0
+  for run in runs {
+    var origin = [i16(0); 32], slot = Int(run.start)
+    for lane in 0..32 { origin[lane] = run.origin[lane % 2] }
+    loop {
+      tags[size..size + tile_size].copy_from(all_tags[slot..slot + tile_size])
+      places = all_places[2 * slot..2 * slot + 2 * tile_size]
+      edit squares = all_squares[size..size + tile_size]
+      for part in 0..tile_size / 16 {
+        var gaps = [i16(0); 32], row = [i32(0); 16]
+        for lane in 0..32 { gaps[lane] = places[32 * part + lane] -% origin[lane] }
+        for lane in 0..16 {
+          (dx, dy) = (i32(gaps[2 * lane]), i32(gaps[2 * lane + 1]))
+          row[lane] = dx * dx +% dy * dy
+        }
 
-  compare_tiles(@xs, @ys, center, radii, edit tiles[first_tile..])
-}
+        for lane in 0..16 { squares[16 * part + lane] = row[lane] }
+      }
 
-// Returns the slots that lie along the circle's longest chord in this strip.
-fn Strips.run_in_circle(self, strip: Size, center: Point, radius: Centimeters) -> Slots {
-  bottom = strip * @height
-  gap = center.y.clamp(bottom, bottom + @height - 1) - center.y
-  half_chord = (radius * radius - gap * gap).isqrt()
-  first = @starts[strip]
-  xs = @xs[first..@starts[strip + 1]]
-  Slots {
-    start: first + xs.partition_point(x => x < center.x - half_chord),
-    end: first + xs.partition_point(x => x <= center.x + half_chord),
-  }
-}
-
-fn add_tiles(start: Size, end: Size, edit tiles: List<Tile>) {
-  for slot in start..end by tile_size {
-    tiles.push(Tile { slot, size: min(end - slot, tile_size), rings: [0; tile_size] })
+      size += min(run.end - slot, tile_size)
+      slot += tile_size
+      if slot >= run.end { break }
+    }
   }
 }
 
-// Sets the rings of every tile. Nothing wraps, since coordinates are at most a billion, but the
-// wrapping operators keep overflow checks out of the vector code.
-simd fn compare_tiles(
-  xs: [i32],
-  ys: [i32],
-  center: Point,
-  radii: [Centimeters],
-  edit tiles: [Tile],
+// A square root picks the circle whose edge is nearest to each stem, give or take far less than a
+// step. Comparing with that circle's threshold, in whole numbers, then gives the exact ring.
+simd fn compare(
+  squares: [i32],
+  tags: [u16],
+  step: u32,
+  circles: u32,
+  stride: u32,
+  edit cells: [u32],
 ) {
-  for edit tile in tiles {
-    tile_xs = xs[tile.slot..tile.slot + tile_size]
-    tile_ys = ys[tile.slot..tile.slot + tile_size]
-    var squares = [0; tile_size], rings = [0; tile_size]
+  require tags.size == squares.size, cells.size == squares.size
+
+  per_step = 1.0 / F32(step)
+  for tile in 0..squares.size / tile_size {
+    first = tile * tile_size
+    var nearest = [u32(0); tile_size], found = [u32(0); tile_size]
     for lane in 0..tile_size {
-      dx = Int(tile_xs[lane] -% i32(center.x))
-      dy = Int(tile_ys[lane] -% i32(center.y))
-      squares[lane] = dx *% dx +% dy *% dy
+      steps = F32(squares[first + lane]).sqrt().mul_add(per_step, -0.5)
+      nearest[lane] = u32(steps.to_int_clamped(0, 1 << 16))
     }
 
-    for radius in radii {
-      threshold = radius * radius
-      for lane in 0..tile_size { rings[lane] +%= Int(squares[lane] > threshold) }
+    for lane in 0..tile_size {
+      radius = nearest[lane] *% step +% step
+      is_outside = u32.wrap(squares[first + lane]) > radius *% radius
+      ring = min(if is_outside { nearest[lane] +% 1 } else { nearest[lane] }, circles)
+      found[lane] = ring *% stride +% u32(tags[first + lane])
     }
 
-    for lane in 0..tile_size { tile.rings[lane] = u32.wrap(rings[lane]) }
+    for lane in 0..tile_size { cells[first + lane] = found[lane] }
   }
 }
+
+// Compares each tile with every threshold, which works for any radii. Nothing wraps, since
+// coordinates are at most a billion, but the operators keep overflow checks out of the vector code.
+simd fn compare_far(search: Search, runs: [Run], stride: u32, edit cells: [u32]) {
+  among = search.among
+  var size: Size = 0
+  for run in runs {
+    origin = search.from.point(run.center)
+    for slot in run.start..run.end by tile_size {
+      stems = min(Int(run.end) - slot, tile_size)
+      var squares = [0; tile_size], rings = [0; tile_size]
+      for lane in 0..stems {
+        point = among.point(slot + lane)
+        squares[lane] = (point.x - origin.x).pow(2) + (point.y - origin.y).pow(2)
+      }
+
+      for radius in among.grid.radii {
+        threshold = radius * radius
+        for lane in 0..tile_size { rings[lane] +%= Int(squares[lane] > threshold) }
+      }
+
+      for lane in 0..stems {
+        cells[size + lane] = u32(rings[lane] * stride + among.padded_tags[slot + lane])
+      }
+
+      size += stems
+    }
+  }
+}
+
+fn Selection.point(self, slot: Size) -> Point { @strips.points[@positions[slot]] }
