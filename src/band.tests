@@ -36,7 +36,8 @@ test "when every forest is the same, none stands out" {
 }
 
 test "having no neighbors isn't extreme if most shuffles have none" {
-  expect depths(column_of([0, 0, 0, 5, 0, 3])) == [4, 4, 4, 1, 4, 2]
+  column = column_of([0, 0, 0, 5, 0, 3])
+  expect column.map(value => Sorted.new(column).depth(value)) == [4, 4, 4, 1, 4, 2]
 }
 
 // The definition, with nothing sorted but each forest's depths.
