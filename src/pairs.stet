@@ -3,7 +3,9 @@
 //
 // Centers are taken a species at a time, so that the tally of their neighbors stays in the cache.
 import hint
+import parallel
 import ./census { Label }
+import ./packed { Totals }
 import ./plot { Plot, Point, Radii }
 import ./tiles { Finds, Grid, Search, Selection, Strips }
 
@@ -41,11 +43,14 @@ pub fn Layout.new(plot: Plot, points: [Point], radii: Radii) -> Layout {
 
 // One forest's counts. `k` is always a position in the radii.
 pub type Counts {
-  species: Size,
   distances: Size,
   all_centers: List<Int>,  // By species, and then by distance.
-  all_pairs: List<Int>,    // By the center's species, the neighbor's species and the distance.
+  found: List<Found>,      // By species.
 }
+
+// The pairs that one species' stems found, by distance and the other stem's species. A pair is
+// outward if the stem that looked is its center, and inward if the other one is.
+data Found { stride: Size, outward: List<Int>, inward: List<Int> }
 
 // Returns how many stems of a species have their circle wholly inside the plot.
 pub fn Counts.centers(self, species: Size, k: Size) -> Int {
@@ -54,7 +59,8 @@ pub fn Counts.centers(self, species: Size, k: Size) -> Int {
 
 // Returns how many stems of `neighbor` are in those circles, over all the centers of `center`.
 pub fn Counts.pairs(self, center: Size, neighbor: Size, k: Size) -> Int {
-  @all_pairs[(center * @species + neighbor) * @distances + k]
+  row = k * @found[center].stride
+  @found[center].outward[row + neighbor] + @found[neighbor].inward[row + center]
 }
 
 // A forest has a label below `species` for each of the layout's stems. `capacity` is how many pairs
@@ -67,40 +73,70 @@ pub fn count(
 ) -> Counts {
   require labels.size == layout.points.size, labels.all(label => label < species)
 
+  (counter, distances) = (Counter.new(layout, labels, 0, species), layout.radii.size)
+  found = parallel.filled_by(species, center => {
+    var tally = Tally.new(species, distances, capacity)
+    counter.count_around(center, edit tally)
+    take tally.found
+  })
+
+  Counts { distances, all_centers: count_centers(layout, labels, stems_of(labels, species)), found }
+}
+
+// Returns how many stems each of the first species has.
+pub fn stems_of(labels: [Label], species: Size) -> List<Int> {
+  var stems = List.filled(species, 0)
+  for label in labels {
+    if label < species { stems[label] += 1 }
+  }
+
+  stems
+}
+
+// Returns the centers of each species that `stems` lists, and then of each distance.
+pub fn count_centers(layout: Layout, labels: [Label], stems: [Int]) -> List<Int> {
   distances = layout.radii.size
-  var all_pairs = List.filled(species * species * distances, 0)
-  var counter = Counter.new(layout, labels, species, capacity)
+  var centers = List.filled(stems.size * distances, 0)
+  for at, stem in layout.rim.stems {
+    label = labels[stem]
+    if label < stems.size { centers[label * distances + layout.rim_reaches[at]] -= 1 }
+  }
+
+  for species, all in stems {
+    edit own = centers.chunk(species, distances)
+    own[0] += all
+    for k in 1..distances { own[k] += own[k - 1] }
+  }
+
+  centers
+}
+
+// Numbers the pairs of species, either way around, by their later species and then their earlier.
+pub fn pair_number(a: Size, b: Size) -> Size { pairs_among(max(a, b)) + min(a, b) }
+
+pub fn pairs_among(species: Size) -> Size { species * (species + 1) / 2 }
+
+// Counts only what K needs, for `species` of the species from `first` on, which it numbers from 0.
+// Two species' centers are pooled. The cells are by the pair's number and then by distance, and
+// each has how many more pairs there are than at the distance before.
+pub fn count_pooled(layout: Layout, labels: [Label], first: Size, species: Size) -> Totals {
+  (counter, distances) = (Counter.new(layout, labels, first, species), layout.radii.size)
+  var tally = Tally.new(species, distances, u32.max_value())
+  var totals = Totals.new(pairs_among(species) * distances)
   for a in 0..species {
-    counter.count_around(a)
+    counter.count_around(a, edit tally)
+    Found { stride, outward, inward } = tally.found
     for b in 0..species {
+      cell = pair_number(a, b) * distances
+      var before = 0
       for k in 0..distances {
-        all_pairs[(a * species + b) * distances + k] += counter.tally.outward[k
-            * counter.tally.stride
-          + b]
-        all_pairs[(b * species + a) * distances + k] += counter.tally.inward[k
-            * counter.tally.stride
-          + b]
+        pooled = outward[k * stride + b] + inward[k * stride + b]
+        totals.add(cell + k, pooled - replace(edit before, pooled))
       }
     }
   }
 
-  Counts { species, distances, all_centers: count_centers(layout, labels, species), all_pairs }
-}
-
-fn count_centers(layout: Layout, labels: [Label], species: Size) -> List<Int> {
-  distances = layout.radii.size
-  var centers = List.filled(species * distances, 0)
-  for stem in layout.inner.stems { centers[labels[stem] * distances + distances - 1] += 1 }
-  for slot, stem in layout.rim.stems {
-    reach = layout.rim_reaches[slot]
-    if reach > 0 { centers[labels[stem] * distances + reach - 1] += 1 }
-  }
-
-  for first in 0..centers.size by distances {
-    for at in reverse first..first + distances - 1 { centers[at] += centers[at + 1] }
-  }
-
-  centers
+  totals
 }
 
 // Which stem of a pair is its center: the one that looked, the one that it found, or each in turn.
@@ -111,24 +147,37 @@ type Counter {
   rim: Selection,
   inner_centers: Groups,  // By species.
   rim_centers: Groups,    // By species, and then by reach.
-  tally: Tally,
 }
 
-fn Counter.new(layout: Layout, labels: [Label], species: Size, capacity: u32) -> Counter {
-  (inner, rim) =
-    (select(layout.grid, layout.inner, labels), select(layout.grid, layout.rim, labels))
+fn Counter.new(layout: Layout, labels: [Label], first: Size, species: Size) -> Counter {
+  inner = select(layout.grid, layout.inner, labels, first, species)
+  rim = select(layout.grid, layout.rim, labels, first, species)
   distances = layout.radii.size
   inner_centers = Groups.new(inner.tags().size, species, slot => inner.tags()[slot])
   rim_centers = Groups.new(rim.tags().size, species * distances, slot => {
     rim.tags()[slot] * distances + layout.rim_reaches[rim.positions[slot]]
   })
 
-  Counter { inner, rim, inner_centers, rim_centers, tally: Tally.new(species, distances, capacity) }
+  Counter { inner, rim, inner_centers, rim_centers }
 }
 
-fn select(grid: Grid, strips: Strips, labels: [Label]) -> Selection {
-  tags = strips.stems.map(stem => u16(labels[stem]))
-  Selection.new(grid, strips, List.filled_by(tags.size, at => u32(at)), tags)
+// Selects `species` of the species from `first` on, and tags them from 0.
+fn select(grid: Grid, strips: Strips, labels: [Label], first: Size, species: Size) -> Selection {
+  require species <= u16.max_value()
+
+  size = strips.stems.size
+  var positions = List.filled(size, u32(0)), tags = List.filled(size, u16(0)), kept: Size = 0
+
+  // A stem that's left out is overwritten by the next, since a branch would be hard to predict.
+  for position, stem in strips.stems {
+    tag = Int(labels[stem]) - first
+    (positions[kept], tags[kept]) = (u32(position), u16.wrap(tag))
+    kept += Int((tag >= 0) & (tag < species))
+  }
+
+  positions.truncate(kept)
+  tags.truncate(kept)
+  Selection.new(grid, strips, positions, tags)
 }
 
 // Slots, in the order of their keys.
@@ -151,11 +200,10 @@ fn Groups.get(self, first: Size, keys: Size = 1) -> [u32] {
   @slots[@starts[first]..@starts[first + keys]]
 }
 
-fn Counter.count_around(edit self, species: Size) {
-  edit tally = @tally
+fn Counter.count_around(self, species: Size, edit tally: Tally) {
   distances = tally.distances
-  tally.outward.fill(0)
-  tally.inward.fill(0)
+  tally.found.outward.fill(0)
+  tally.found.inward.fill(0)
 
   // Two inner stems count each other at the same distances, so only the earlier one looks.
   forward = Search { from: @inner, among: @inner, circle: distances - 1, is_forward: true }
@@ -171,10 +219,10 @@ fn Counter.count_around(edit self, species: Size) {
     first = species * distances + circle + 1
     tally.add(Search { from: @rim, among: @inner, circle }, @rim_centers.get(first), :outward)
     tally.add(Search { from: @rim, among: @rim, circle }, @rim_centers.get(first), :outward)
-    add_circles(tally.rings, tally.stride, circle, circle + 1, edit tally.outward)
+    add_circles(tally.rings, tally.found.stride, circle, circle + 1, edit tally.found.outward)
 
     // Each of them has found itself.
-    tally.outward[circle * tally.stride + species] -= @rim_centers.get(
+    tally.found.outward[circle * tally.found.stride + species] -= @rim_centers.get(
       first,
       distances - circle - 1,
     ).size
@@ -183,28 +231,25 @@ fn Counter.count_around(edit self, species: Size) {
   tally.settle(0, :outward)
 }
 
-// What the centers of one species have found. Each list is by distance and the neighbor's species.
+// One species' pairs in the making.
 type Tally {
   distances: Size,
-  stride: Size,
   finds: Finds,
   rings: List<u32>,  // Pairs go here first, which takes just one addition for each.
   unsettled: Size = 0,
   capacity: Size,
-  outward: List<Int>,
-  inward: List<Int>,
+  found: Found,
 }
 
 fn Tally.new(species: Size, distances: Size, capacity: u32) -> Tally {
   stride = species.round_up(lanes)
+  zeros = List.filled(distances * stride, 0)
   Tally {
     distances,
-    stride,
     finds: Finds.new(u32(stride)),
     rings: List.filled((distances + 1) * stride, u32(0)),
     capacity,
-    outward: List.filled(distances * stride, 0),
-    inward: List.filled(distances * stride, 0),
+    found: Found { stride, outward: zeros, inward: zeros },
   }
 }
 
@@ -235,8 +280,14 @@ fn add_cells(cells: [u32], edit tally: [u32]) {
 
 // Empties the tally into the counts of the first `reach` circles.
 fn Tally.settle(edit self, reach: Size, direction: Direction) {
-  if direction != :inward { add_circles(@rings, @stride, 0, reach, edit @outward) }
-  if direction != :outward { add_circles(@rings, @stride, 0, reach, edit @inward) }
+  if direction != :inward {
+    add_circles(@rings, @found.stride, 0, reach, edit @found.outward)
+  }
+
+  if direction != :outward {
+    add_circles(@rings, @found.stride, 0, reach, edit @found.inward)
+  }
+
   @rings.fill(0)
   @unsettled = 0
 }

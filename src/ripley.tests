@@ -9,15 +9,16 @@ test "K of a plot that's worked out by hand" {
     census.parse("species,x,y\noak,5,5\noak,5,6\noak,1,5\npine,6,5\npine,0,0\nash,9,9", square)
   layout = Layout.new(square, stand.points, [100, 400, 500])
   wanted = [Pair { a: 0, b: 0 }, Pair { a: 0, b: 1 }, Pair { a: 1, b: 1 }, Pair { a: 2, b: 2 }]
-  [real] = measure(stand, layout, wanted, 0, 1) else panic("there are no shuffles")
+  real = measure(stand, layout, wanted, 0, 1)
+  curves = wanted.map(pair => real.columns(stand, pair).flatten())
 
   // Within 1 m, three centers have 2 of their 6 possible neighbors, in 100 square meters.
-  expect real.curve(0).map(k => k.to_fixed(2)) == ["33.33", "75.00", "100.00"]
-  expect real.curve(1).map(k => k.to_fixed(2)) == ["22.22", "57.14", "50.00"]
+  expect curves[0].map(k => k.to_fixed(2)) == ["33.33", "75.00", "100.00"]
+  expect curves[1].map(k => k.to_fixed(2)) == ["22.22", "57.14", "50.00"]
 
   // No pine is 5 m from every edge, and a single ash has no possible neighbor.
-  expect real.curve(2) == [0.0, 0.0]
-  expect real.curve(3).is_empty()
+  expect curves[2] == [0.0, 0.0]
+  expect curves[3].is_empty()
 }
 
 fn plain_k(stand: Census, labels: [Label], pair: Pair, radius: Int) -> F32? {
@@ -37,15 +38,15 @@ test "each forest's curves are the plain version's, across batches" (seed: u32) 
   stand = census.parse(text, square)
   radii: Radii = [100, 300, 400]
   wanted = [Pair { a: 0, b: 0 }, Pair { a: 0, b: 1 }, Pair { a: 1, b: 1 }]
-  forests = measure(stand, Layout.new(square, stand.points, radii), wanted, 19, seed)
+  forests = measure(stand, Layout.new(square, stand.points, radii), wanted, 34, seed)
 
-  expect forests.size == 20
-  for forest, curves in forests {
-    labels = forest_labels(stand.labels, seed, forest)
-    for position, pair in wanted {
-      expected = radii.filter_map(radius => plain_k(stand, labels, pair, radius))
-      expect curves.curve(position).map(k => F32(k)) == expected
-    }
+  expect forests.size == 35
+  labelings = List.filled_by(35, forest => forest_labels(stand.labels, seed, forest))
+  for pair in wanted {
+    expected = radii
+      .map(radius => labelings.filter_map(labels => plain_k(stand, labels, pair, radius)))
+      .filter(column => column.size == 35)
+    expect forests.columns(stand, pair).map(column => column.map(k => F32(k))) == expected
   }
 }
 

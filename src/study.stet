@@ -4,7 +4,7 @@ import ./band { Band, Side }
 import ./census { Census, Species }
 import ./pairs { Layout }
 import ./plot { Centimeters }
-import ./ripley { Curves, K, Pair }
+import ./ripley { Forests, K, Pair }
 
 pub data Settings { shuffles: Size, seed: Int, min_stems: Size }
 
@@ -36,7 +36,7 @@ pub fn run(census: Census, layout: Layout, settings: Settings) -> List<Finding> 
   if judged.is_empty() { return [] }
 
   forests = ripley.measure(census, layout, judged, settings.shuffles, settings.seed)
-  parallel.filled_by(judged.size, at => judge(judged[at], forests, at, layout.radii))
+  parallel.filled_by(judged.size, at => judge(census, judged[at], forests, layout.radii))
 }
 
 spec fn is_judged(species: [Species], pair: Pair, min_stems: Int) -> Bool {
@@ -64,16 +64,14 @@ fn judged_pairs(species: [Species], min_stems: Size) -> List<Pair> {
   judged
 }
 
-fn judge(pair: Pair, forests: [Curves], position: Size, radii: [Centimeters]) -> Finding {
+fn judge(census: Census, pair: Pair, forests: Forests, radii: [Centimeters]) -> Finding {
   claim result.pair == pair
 
-  curves = forests.map(forest => forest.curve(position))
-  distances = curves.map(curve => curve.size).min() else panic("the real forest is always there")
-  columns = List.filled_by(distances, k => curves.map(curve => curve[k]))
+  columns = forests.columns(census, pair)
   envelope = band.envelope(columns, forests.size)
-  readings = List.filled_by(distances, k => Reading {
+  readings = List.filled_by(columns.size, k => Reading {
     distance: radii[k],
-    real: curves[0][k],
+    real: columns[k][0],
     band: envelope.bands[k],
   })
 
