@@ -16,10 +16,10 @@ const lanes = 16
 
 // Where the stems are, which all forests share.
 pub type Layout {
-  plot: Plot,
-  points: List<Point>,
+  pub readonly plot: Plot,
+  pub readonly points: List<Point>,
   pub readonly radii: Radii,
-  grid: Grid,
+  pub readonly grid: Grid,
   inner: Strips,            // These stems serve as centers for every circle.
   rim: Strips,              // These are too near an edge for that.
   rim_reaches: List<Size>,  // For each stem of the rim, how many circles it's a center for.

@@ -1,6 +1,6 @@
 import random
 import ./plain
-import ./plot { Centimeters }
+import ./stands { Stand }
 
 const square = Plot { width: 1000, height: 1000 }
 
@@ -37,52 +37,24 @@ fn expect_plain_counts(layout: Layout, forests: [List<Label>], species: Size, ca
   }
 }
 
-// Small whole numbers put many stems exactly on a circle, on an edge or on one another.
-type Side = Int where 1 <= it <= 40
-type Radius = Int where 1 <= it <= 13
 type Few = Int where 1 <= it <= 3
-type Stems = Int where 1 <= it <= 100
-
-table Scale | factor: Int {
-  tiny      | 1
-  ordinary  | 250
-  large     | 1200
-  largest   | 25_000_000
-}
 
 test "the counts are the plain version's" (
-  sides: (Side, Side),
-  sizes: [Radius; 3],
-  is_even: Bool,
-  scale: Scale,
-  stems: Stems,
+  stand: Stand,
   species: Few,
   fills_tallies: Bool,
   seed: u32,
 ) {
   var rng = random.new(seed)
-  plot = Plot { width: sides.0 * scale.factor, height: sides.1 * scale.factor }
-  points = List.filled_by(stems, _ => Point {
-    x: max(rng.between(0, sides.0) * scale.factor - rng.below(2), 0),
-    y: rng.between(0, sides.1) * scale.factor,
-  })
-
-  step = sizes[0].ceil_div(3)
-  spaced = if is_even { [step, 2 * step, 3 * step] } else { [Int(sizes[0]), sizes[1], sizes[2]] }
-  radii = spaced.map(size => Centimeters(size * scale.factor)).sorted()
+  (layout, stems) = (stand.layout(edit rng), stand.stems)
   forests = List.filled_by(2, _ => List.filled_by(stems, _ => Label(rng.below(species))))
   capacity = if fills_tallies { u32(stems) } else { u32.max_value() }
-  expect_plain_counts(Layout.new(plot, points, radii), forests, species, capacity)
+  expect_plain_counts(layout, forests, species, capacity)
 }
 
 test "a dense stand, with many tiles in a strip, has the plain version's counts" {
   var rng = random.new(1)
-  points = List.filled_by(600, stem => {
-    spread = if stem % 3 == 0 { 500 } else { 120 }
-    Point { x: 500 + rng.between(-spread, spread), y: 500 + rng.between(-spread, spread) }
-  })
-
-  labels = List.filled_by(points.size, _ => Label(rng.below(2)))
-  layout = Layout.new(square, points, each([5, 50, 200, 400], [100, 200, 300, 400]))
+  layout = stands.dense(each([5, 50, 200, 400], [100, 200, 300, 400]), edit rng)
+  labels = List.filled_by(layout.points.size, _ => Label(rng.below(2)))
   expect_plain_counts(layout, [labels], 2, each(u32(600), u32.max_value()))
 }

@@ -1,0 +1,219 @@
+// Lists each stem's neighbors by distance. Shuffling moves no stem, so all forests share the lists.
+// They'd take too much memory for a whole plot, so they're made for one block of it at a time.
+//
+// K pools two species' centers, so a pair of stems counts once for each that's a center. That's 2
+// at the first distance that holds the pair, and 1 less whenever a stem's circle has left the plot.
+// So each distance has a list of the neighbors that arrive there, and one of those that drop by 1.
+import parallel
+import ./pairs { Layout }
+import ./plot { Point }
+import ./tiles { Finds, Search, Selection, Strips }
+
+// A block has at most this many neighbors, so that what's known about them stays in the cache.
+pub const most_neighbors = 8191
+
+// A neighbor's position in its block, counting from 1. Lists are padded to whole groups with 0.
+pub type Neighbor = u16 where it <= most_neighbors
+
+pub const group_size = 8
+
+// A longer list is shared among several jobs, so that a job's counts fit in 7 bits.
+const most_per_job = 120
+
+// So few jobs can't overflow a count of 16 bits.
+const jobs_per_page = 512
+
+const centers_per_part = 256
+
+// Some stems, and some or all of those that are near them. Both are positions in the census.
+pub data Block { centers: List<u32>, neighbors: List<u32> }
+
+// Returns blocks that have each center with each of its neighbors once. Only tests lower `limit`.
+pub fn blocks(layout: Layout, limit: Size = most_neighbors) -> List<Block> {
+  require 8 <= limit <= most_neighbors
+
+  stems = List.filled_by(layout.points.size, stem => u32(stem))
+  var waiting: List<Block> = [Block { centers: stems, neighbors: stems }], done = List<Block>()
+  while waiting.pop() is some(block) {
+    // A small block's neighbors are mostly outside it, so halving it would hardly lose any.
+    if block.neighbors.size > limit and block.centers.size > limit / 8 {
+      waiting.append(block.halves(layout))
+    } else {
+      size = block.neighbors.size.ceil_div(block.neighbors.size.ceil_div(limit))
+      for part in block.neighbors.chunks(size) {
+        done.push(Block { ..block, neighbors: part.list() })
+      }
+    }
+  }
+
+  done
+}
+
+// The least rectangle around some stems.
+data Bounds { low: Point, high: Point }
+
+fn Bounds.new(points: [Point], stems: [u32]) -> Bounds {
+  var low = points[stems[0]], high = points[stems[0]]
+  for stem in stems {
+    Point { x, y } = points[stem]
+    low = Point { x: min(low.x, x), y: min(low.y, y) }
+    high = Point { x: max(high.x, x), y: max(high.y, y) }
+  }
+
+  Bounds { low, high }
+}
+
+fn Bounds.is_within(self, radius: Int, point: Point) -> Bool {
+  dx = point.x - point.x.clamp(@low.x, @high.x)
+  dy = point.y - point.y.clamp(@low.y, @high.y)
+  dx * dx + dy * dy <= radius * radius
+}
+
+// Cuts a block across its longer side.
+fn Block.halves(self, layout: Layout) -> List<Block> {
+  (points, largest) = (layout.points[..], layout.radii[layout.radii.size - 1])
+  Bounds { low, high } = Bounds.new(points, @centers)
+  is_wide = high.x - low.x >= high.y - low.y
+  var sorted = copy @centers
+  sorted.sort_by_int(stem => if is_wide { points[stem].x } else { points[stem].y })
+  sorted.chunks(sorted.size.ceil_div(2)).map(half => {
+    bounds = Bounds.new(points, half)
+    Block {
+      centers: half.list(),
+      neighbors: @neighbors.filter(stem => bounds.is_within(largest, points[stem])),
+    }
+  })
+}
+
+// A block's lists. Its stems are in the order that the jobs and lists number them in.
+pub data Lists { block: Block, passes: List<Pass> }
+
+pub table Change | amount: i32 {
+  arrive         | 2
+  drop           | -1
+}
+
+// The lists of one kind for two distances in a row, which are counted together. The pairs of
+// distances are numbered from 0.
+pub data Pass {
+  change: Change,
+  distance_pair: Size,
+  longest: Size = 0,  // No center has more neighbors than this at either distance.
+  pages: List<Page> = [],
+}
+
+// Jobs, and their lists one after another. Neither distance has more than `size` neighbors in all.
+pub data Page { jobs: List<Job> = [], neighbors: List<Neighbor> = [], size: u16 = 0 }
+
+// A center, and how many groups of neighbors it has at each of the two distances.
+pub data Job { center: u16, groups: [u8; 2] }
+
+pub fn Lists.new(layout: Layout, block: Block) -> Lists {
+  centers = Strips.new(layout.grid, layout.points, block.centers)
+  around = Strips.new(layout.grid, layout.points, block.neighbors)
+  (from, among) = (numbered(layout, centers), numbered(layout, around))
+  search = Search { from, among, circle: layout.radii.size - 1 }
+  ordered = Block { centers: centers.stems, neighbors: around.stems }
+  reaches = around.stems.map(stem => layout.plot.reach(layout.points[stem], layout.radii))
+
+  parts = parallel.filled_by(block.centers.size.ceil_div(centers_per_part), part => {
+    list_part(layout, ordered, search, reaches, part * centers_per_part)
+  })
+
+  var passes = empty_passes(layout.radii.size)
+  for part in take parts {
+    for at, pass in take part {
+      passes[at].longest = max(passes[at].longest, pass.longest)
+      passes[at].pages.append(take pass.pages)
+    }
+  }
+
+  passes.retain(pass => pass.longest > 0)
+  Lists { block: ordered, passes }
+}
+
+fn numbered(layout: Layout, strips: Strips) -> Selection {
+  positions = List.filled_by(strips.stems.size, at => u32(at))
+  Selection.new(layout.grid, strips, positions, positions.map(at => u16(at + 1)))
+}
+
+fn empty_passes(distances: Size) -> List<Pass> {
+  Change.all.flat_map(change => {
+    List.filled_by(distances.ceil_div(2), distance_pair => Pass { change, distance_pair })
+  })
+}
+
+fn list_part(
+  layout: Layout,
+  block: Block,
+  search: Search,
+  reaches: [Size],
+  first: Size,
+) -> List<Pass> {
+  (radii, distances) = (layout.radii[..], layout.radii.size)
+  stride = u32(most_neighbors + 1)
+  var passes = empty_passes(distances), finds = Finds.new(stride)
+  var arrivals = List.filled(distances + 1, List<Neighbor>()), drops = copy arrivals
+  for center in first..min(first + centers_per_part, block.centers.size) {
+    finds.search(search, [u32(center)])
+    for cell in finds.cells() { arrivals[cell / stride].push(u16(cell % stride)) }
+
+    // The center has found itself, and a few stems outside every circle.
+    stem = block.centers[center]
+    arrivals[0].retain(neighbor => block.neighbors[neighbor - 1] != stem)
+    arrivals[distances].clear()
+
+    point = layout.points[stem]
+    if layout.plot.margin(point) < 2 * radii[distances - 1] {
+      list_drops(layout.plot.reach(point, layout.radii), reaches, edit arrivals, edit drops)
+    }
+
+    for edit pass in passes {
+      edit lists = if pass.change == :arrive { arrivals } else { drops }
+      k = 2 * pass.distance_pair
+      pass.add(u16(center), lists[k], lists[k + 1])
+      lists[k].clear()
+      lists[k + 1].clear()
+    }
+  }
+
+  passes
+}
+
+// Lists where each stem of a pair stops being its center, and forgets the pairs where neither ever
+// is.
+fn list_drops(
+  reach: Size,
+  reaches: [Size],
+  edit arrivals: [List<Neighbor>],
+  edit drops: [List<Neighbor>],
+) {
+  for ring, edit arrived in arrivals {
+    if ring >= reach { arrived.retain(neighbor => ring < reaches[neighbor - 1]) }
+    drops[max(ring, reach)].extend(arrived)
+    for neighbor in arrived { drops[max(ring, reaches[neighbor - 1])].push(neighbor) }
+  }
+
+  // These are centers at every distance.
+  drops[drops.size - 1].clear()
+}
+
+fn Pass.add(edit self, center: u16, nearer: [Neighbor], further: [Neighbor]) {
+  longest = max(nearer.size, further.size)
+  @longest = max(@longest, longest)
+  for first in 0..longest by most_per_job {
+    if (@pages.last()?.jobs.size else jobs_per_page) == jobs_per_page { @pages.push(Page {}) }
+    edit page = @pages[@pages.size - 1]
+    groups = [page.add_groups(nearer, first), page.add_groups(further, first)]
+    page.jobs.push(Job { center, groups })
+    page.size += u16(min(longest - first, most_per_job))
+  }
+}
+
+// Adds one job's share of a list, and returns how many groups that took.
+fn Page.add_groups(edit self, list: [Neighbor], first: Size) -> u8 {
+  share = list[min(first, list.size)..].first_items(most_per_job)
+  @neighbors.extend(share)
+  @neighbors.grow_to(@neighbors.size.round_up(group_size), 0)
+  u8(share.size.ceil_div(group_size))
+}
