@@ -88,7 +88,7 @@ fn Block.halves(self, layout: Layout) -> List<Block> {
 // A block's lists. Its stems are in the order that the jobs and lists number them in.
 pub data Lists { block: Block, passes: List<Pass> }
 
-pub table Change | amount: i32 {
+pub table Change | amount: i16 {
   arrive         | 2
   drop           | -1
 }

@@ -21,6 +21,22 @@ pub inline fn Totals.add(edit self, cell: Size, amount: Int) {
   if i16.of(total) is some(low) { @lows[cell] = low } else { @spill(cell, total) }
 }
 
+// Adds a multiple of each count to a row of cells.
+pub inline fn Totals.add_row(edit self, first: Size, counts: [u16; 32], times: i16) {
+  var totals = [i32(0); 32]
+  lows = @lows[first..first + 32]
+  for lane in 0..32 {
+    totals[lane] = i32(lows[lane]) + i32(counts[lane]) * i32(times)
+  }
+
+  if masks.bitmask_x32(lane => i32(i16.wrap(totals[lane])) != totals[lane]) == 0 {
+    edit fitting = @lows[first..first + 32]
+    for lane in 0..32 { fitting[lane] = i16.wrap(totals[lane]) }
+  } else {
+    for lane, count in counts { @add(first + lane, Int(count) * times) }
+  }
+}
+
 fn Totals.spill(edit self, cell: Size, amount: Int) {
   @lows[cell] = 0
   @spills.push(Spill { cell, amount })

@@ -4,7 +4,7 @@
 // Centers are taken a species at a time, so that the tally of their neighbors stays in the cache.
 import hint
 import parallel
-import ./census { Label }
+import ./census { AnyLabel, Label }
 import ./packed { Totals }
 import ./plot { Plot, Point, Radii }
 import ./tiles { Finds, Grid, Search, Selection, Strips }
@@ -35,7 +35,8 @@ pub fn Layout.new(plot: Plot, points: [Point], radii: Radii) -> Layout {
     }
   }
 
-  grid = Grid.new(plot, radii, points.size)
+  // Most searches leave out the common species.
+  grid = Grid.new(plot, radii, points.size / 3)
   rim = Strips.new(grid, points, outer)
   rim_reaches = rim.stems.map(stem => plot.reach(points[stem], radii))
   Layout { plot, points, radii, inner: Strips.new(grid, points, inner), grid, rim, rim_reaches }
@@ -94,11 +95,11 @@ pub fn stems_of(labels: [Label], species: Size) -> List<Int> {
 }
 
 // Returns the centers of each species that `stems` lists, and then of each distance.
-pub fn count_centers(layout: Layout, labels: [Label], stems: [Int]) -> List<Int> {
+pub fn count_centers<L: AnyLabel + Plain>(layout: Layout, labels: [L], stems: [Int]) -> List<Int> {
   distances = layout.radii.size
   var centers = List.filled(stems.size * distances, 0)
   for at, stem in layout.rim.stems {
-    label = labels[stem]
+    label = Int(labels[stem].number())
     if label < stems.size { centers[label * distances + layout.rim_reaches[at]] -= 1 }
   }
 
@@ -119,7 +120,12 @@ pub fn pairs_among(species: Size) -> Size { species * (species + 1) / 2 }
 // Counts only what K needs, for `species` of the species from `first` on, which it numbers from 0.
 // Two species' centers are pooled. The cells are by the pair's number and then by distance, and
 // each has how many more pairs there are than at the distance before.
-pub fn count_pooled(layout: Layout, labels: [Label], first: Size, species: Size) -> Totals {
+pub fn count_pooled<L: AnyLabel + Plain>(
+  layout: Layout,
+  labels: [L],
+  first: Size,
+  species: Size,
+) -> Totals {
   (counter, distances) = (Counter.new(layout, labels, first, species), layout.radii.size)
   var tally = Tally.new(species, distances, u32.max_value())
   var totals = Totals.new(pairs_among(species) * distances)
@@ -149,7 +155,12 @@ type Counter {
   rim_centers: Groups,    // By species, and then by reach.
 }
 
-fn Counter.new(layout: Layout, labels: [Label], first: Size, species: Size) -> Counter {
+fn Counter.new<L: AnyLabel + Plain>(
+  layout: Layout,
+  labels: [L],
+  first: Size,
+  species: Size,
+) -> Counter {
   inner = select(layout.grid, layout.inner, labels, first, species)
   rim = select(layout.grid, layout.rim, labels, first, species)
   distances = layout.radii.size
@@ -162,7 +173,13 @@ fn Counter.new(layout: Layout, labels: [Label], first: Size, species: Size) -> C
 }
 
 // Selects `species` of the species from `first` on, and tags them from 0.
-fn select(grid: Grid, strips: Strips, labels: [Label], first: Size, species: Size) -> Selection {
+fn select<L: AnyLabel + Plain>(
+  grid: Grid,
+  strips: Strips,
+  labels: [L],
+  first: Size,
+  species: Size,
+) -> Selection {
   require species <= u16.max_value()
 
   size = strips.stems.size
@@ -170,7 +187,7 @@ fn select(grid: Grid, strips: Strips, labels: [Label], first: Size, species: Siz
 
   // A stem that's left out is overwritten by the next, since a branch would be hard to predict.
   for position, stem in strips.stems {
-    tag = Int(labels[stem]) - first
+    tag = Int(labels[stem].number()) - first
     (positions[kept], tags[kept]) = (u32(position), u16.wrap(tag))
     kept += Int((tag >= 0) & (tag < species))
   }

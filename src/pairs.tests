@@ -58,3 +58,24 @@ test "a dense stand, with many tiles in a strip, has the plain version's counts"
   labels = List.filled_by(layout.points.size, _ => Label(rng.below(2)))
   expect_plain_counts(layout, [labels], 2, each(u32(600), u32.max_value()))
 }
+
+test "pooled counts are the plain version's, and leave out the other species" (
+  stand: Stand,
+  seed: u32,
+) {
+  var rng = random.new(seed)
+  layout = stand.layout(edit rng)
+  labels = List.filled_by(stand.stems, _ => Label(rng.below(4)))
+  cells = List.filled_by(3 * pairs_among(2), cell => u32(cell))
+  pooled = packed.Packed.new([count_pooled(layout, labels, 1, 2)], cells, 3)
+  var rows = List.filled(3, [0; packed.batch_size])
+  for (a, b) in [(1, 1), (1, 2), (2, 2)] {
+    pooled.running_sums(pair_number(a - 1, b - 1), edit rows)
+    for k, radius in layout.radii {
+      expect rows[k][0] == Set.of([(a, b), (b, a)]).keys().sum(((center, neighbor)) => {
+        centers = plain.centers(layout.plot, layout.points, labels, center, radius)
+        plain.pairs(layout.points, labels, centers, neighbor, radius)
+      })
+    }
+  }
+}

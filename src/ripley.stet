@@ -1,11 +1,16 @@
 // Ripley's K, for the real forest and for shuffles of its labels.
 import parallel
 import random
-import ./census { Census, Label }
+import ./census { AnyLabel, Census }
+import ./common
+import ./neighbors { Lists }
 import ./packed { Packed, Row, Totals, batch_size }
 import ./pairs { Counts, Layout }
 
-// In square meters. There's one for each forest, pair and distance, so it's kept small.
+// This many forests share the making of the neighbor lists, and have their labels kept meanwhile.
+const forests_per_round = 32 * batch_size
+
+// In square meters.
 pub type K = F32 where it >= 0.0
 
 // Two positions in the census's species. A species with itself is a pair too.
@@ -41,7 +46,8 @@ pub type Forests { pub readonly size: Size, distances: Size, batches: List<Batch
 // A series has how much a count grows at each distance.
 data Batch {
   centers: Packed,  // By species.
-  pairs: Packed,    // By the pair's number.
+  common: Packed,   // By a species, and then by a common one that's no later.
+  rare: Packed,     // The pairs of the other species, by their number among those.
 }
 
 pub fn measure(
@@ -54,27 +60,98 @@ pub fn measure(
   // The rarer species that no pair names are shuffled too, but aren't counted.
   species = wanted.map(pair => max(pair.a, pair.b) + 1).max() else 0
   stems = pairs.stems_of(census.labels, species)
-  (size, distances) = (shuffles + 1, layout.radii.size)
-  cells = List.filled_by(pairs.pairs_among(species) * distances, cell => u32(cell))
+  labels = census.labels.map(label => u16(min(Int(label), species)))
 
-  batches = parallel.filled_by(size.ceil_div(batch_size), batch => {
-    first = batch * batch_size
-    forests = List.filled_by(
-      min(size - first, batch_size),
-      at => forest_labels(census.labels, seed, first + at),
+  size = shuffles + 1
+  var batches = List<Batch>()
+  for first in 0..size by forests_per_round {
+    round = Round { layout, stems, seed, first, size: min(size - first, forests_per_round) }
+    batches.append(
+      if species <= u8.max_value() {
+        round.count(labels.map(label => u8(label)))
+      } else {
+        round.count(labels)
+      }
     )
-    centers = forests.map(labels => center_totals(layout, labels, stems))
-    pooled = parallel.map(forests, labels => pairs.count_pooled(layout, labels, 0, species))
-    Batch {
-      centers: Packed.new(centers, cells[..species * distances], distances),
-      pairs: Packed.new(pooled, cells, distances),
+  }
+
+  Forests { size, distances: layout.radii.size, batches }
+}
+
+// Forests that are counted together. `stems` has the size of each species that's wanted.
+type Round { layout: read Layout, stems: [Int], seed: Int, first: Size, size: Size }
+
+// A batch whose common species are being counted.
+data Draft<L> { forests: List<List<L>>, totals: List<Totals> }
+
+fn Round.count<L: AnyLabel + Plain + Equal>(self, real: [L]) -> List<Batch> {
+  var drafts = parallel.filled_by(@size.ceil_div(batch_size), batch => {
+    first = batch * batch_size
+    size = min(@size - first, batch_size)
+    Draft {
+      forests: List.filled_by(size, at => forest_labels(real, @seed, @first + first + at)),
+      totals: List.filled_by(size, _ => common.new_totals(@stems.size, @layout.radii.size)),
     }
   })
 
-  Forests { size, distances, batches }
+  for block in neighbors.blocks(@layout) {
+    lists = Lists.new(@layout, block)
+    drafts.parallel_each(
+      (_, edit draft) => common.count(lists, draft.forests, @stems, edit draft.totals)
+    )
+  }
+
+  // Each draft is freed as it's finished, to make room for the next batch.
+  bounds = List.filled_by(drafts.size + 1, at => at)
+  parallel.map_parts(edit drafts, bounds, (_, edit one) => {
+    @finish(replace(edit one[0], Draft { forests: [], totals: [] }))
+  })
 }
 
-fn center_totals(layout: Layout, labels: [Label], stems: [Int]) -> Totals {
+// Counts the rest of a batch, and packs it.
+fn Round.finish<L: AnyLabel + Plain>(self, take draft: Draft<L>) -> Batch {
+  (species, distances) = (@stems.size, @layout.radii.size)
+  var cells = List<u32>()
+  for b in 0..species {
+    for a in 0..min(b + 1, common.species_limit) {
+      for k in 0..distances { cells.push(u32(common.cell(species, a, b, k))) }
+    }
+  }
+
+  rare_species = max(species - common.species_limit, 0)
+  packed_common = Packed.new(replace(edit draft.totals, []), cells, distances)
+  centers = draft.forests.map(labels => center_totals(@layout, labels, @stems))
+  rare = parallel.map(replace(edit draft.forests, []), labels => {
+    pairs.count_pooled(@layout, labels, common.species_limit, rare_species)
+  })
+
+  Batch {
+    centers: pack_all(centers, species, distances),
+    common: packed_common,
+    rare: pack_all(rare, pairs.pairs_among(rare_species), distances),
+  }
+}
+
+fn pack_all(forests: [Totals], series: Size, distances: Size) -> Packed {
+  Packed.new(forests, List.filled_by(series * distances, cell => u32(cell)), distances)
+}
+
+// Sets `found` to a pair's pooled counts at each distance.
+fn Batch.read_pair(self, pair: Pair, edit found: [Row]) {
+  (a, b, limit) = (min(pair.a, pair.b), max(pair.a, pair.b), common.species_limit)
+  if a >= limit {
+    return @rare.running_sums(pairs.pair_number(a - limit, b - limit), edit found)
+  }
+
+  @common.running_sums(pairs.pair_number(a, b) - pairs.pairs_among(max(b - limit, 0)), edit found)
+  if a == b {
+    for edit row in found {
+      for edit count in row { count /= 2 }
+    }
+  }
+}
+
+fn center_totals<L: AnyLabel + Plain>(layout: Layout, labels: [L], stems: [Int]) -> Totals {
   centers = pairs.count_centers(layout, labels, stems)
   var totals = Totals.new(centers.size)
   for cell, count in centers {
@@ -94,7 +171,7 @@ pub fn Forests.columns(self, census: Census, pair: Pair) -> List<List<K>> {
   for edit column in columns { column.reserve(@batches.size * batch_size) }
 
   for batch in @batches {
-    batch.pairs.running_sums(pairs.pair_number(pair.a, pair.b), edit found)
+    batch.read_pair(pair, edit found)
     batch.centers.running_sums(pair.a, edit centers_a)
     batch.centers.running_sums(pair.b, edit centers_b)
     for k in 0..columns.size {
@@ -133,7 +210,7 @@ simd fn add_ks(
 
 // Forest 0 is the real one. Each of the others has its own generator, so the answer doesn't depend
 // on how the work is shared among cores.
-fn forest_labels(real: [Label], seed: Int, forest: Size) -> List<Label> {
+fn forest_labels<L: Plain + Equal>(real: [L], seed: Int, forest: Size) -> List<L> {
   claim is_permutation(result, real)
   claim if forest == 0 { result == real }
 

@@ -1,4 +1,4 @@
-import ./census { Species }
+import ./census { Label }
 import ./plain
 import ./plot { Plot, Point, Radii }
 
@@ -32,27 +32,49 @@ fn plain_k(stand: Census, labels: [Label], pair: Pair, radius: Int) -> F32? {
   if possible == 0 { none } else { F32(F64(found) / F64(possible) * 100.0) }
 }
 
-test "each forest's curves are the plain version's, across batches" (seed: u32) {
+fn expect_plain_columns(species: Size, stems: Size, wanted: [Pair], shuffles: Size, seed: u32) {
   var rng = random.new(seed), text = "species,x,y\n"
-  for stem in 0..24 { text.add("s{stem % 4},{rng.below(11)},{rng.below(11)}\n") }
+  for stem in 0..stems {
+    text.add("s{stem % species},{rng.below(11)},{rng.below(11)}\n")
+  }
+
   stand = census.parse(text, square)
   radii: Radii = [100, 300, 400]
-  wanted = [Pair { a: 0, b: 0 }, Pair { a: 0, b: 1 }, Pair { a: 1, b: 1 }]
-  forests = measure(stand, Layout.new(square, stand.points, radii), wanted, 34, seed)
+  forests = measure(stand, Layout.new(square, stand.points, radii), wanted, shuffles, seed)
 
-  expect forests.size == 35
-  labelings = List.filled_by(35, forest => forest_labels(stand.labels, seed, forest))
+  expect forests.size == shuffles + 1
+  labelings = List.filled_by(forests.size, forest => forest_labels(stand.labels, seed, forest))
   for pair in wanted {
     expected = radii
       .map(radius => labelings.filter_map(labels => plain_k(stand, labels, pair, radius)))
-      .filter(column => column.size == 35)
+      .filter(column => column.size == forests.size)
     expect forests.columns(stand, pair).map(column => column.map(k => F32(k))) == expected
   }
 }
 
+fn pairs_of(species: [Size]) -> List<Pair> {
+  species.flat_map(b => species.filter(a => a <= b).map(a => Pair { a, b }))
+}
+
+test "each forest's curves are the plain version's, across batches" (seed: u32) {
+  expect_plain_columns(4, 24, pairs_of([0, 1]), 34, seed)
+}
+
+test "so are those of common and rare species alike" (seed: u32) {
+  expect_plain_columns(20, 240, pairs_of([0, 15, 16, 18]), 2, seed)
+}
+
+test "so are those of the forests in a second round" {
+  expect_plain_columns(2, 40, pairs_of([0, 1]), forests_per_round + 1, 1)
+}
+
+test "so are those of more species than a byte can label" {
+  expect_plain_columns(258, 1032, pairs_of([0, 16, each(254, 255, 256)]), 1, 1)
+}
+
 test "every order of the labels is about as likely, and the seed changes them" {
   var seen = Map<List<Label>, Int>()
-  for forest in 1..=6000 { seen.increment(forest_labels([0, 1, 2], 1, forest)) }
+  for forest in 1..=6000 { seen.increment(forest_labels([Label(0), 1, 2], 1, forest)) }
   expect seen.size == 6 and seen.all((_, times) => 900 <= times <= 1100)
 
   labels = List.filled_by(20, label => Label(label))

@@ -1,0 +1,227 @@
+// Counts the pairs that have a stem of one of the commonest species, for a batch of forests at
+// once. In a real forest, that's nearly all of the pairs.
+//
+// Each neighbor has a vector of 512 bits, which say for 32 forests and 16 species whether it's of
+// that species in that forest. Adding up a list of neighbors is then 512 sums side by side. They're
+// done as a circuit would, with one vector for each binary digit, in about two instructions for
+// each neighbor. Only the totals are spread out into ordinary numbers, and added to the center's
+// species.
+import masks
+import ./census { AnyLabel }
+import ./neighbors { Lists, Neighbor, Page, Pass, group_size, most_neighbors }
+import ./packed { Totals, batch_size }
+
+// This many species are common.
+pub const species_limit = 16
+
+const lanes = 2 * species_limit
+const lane_bits = 16
+
+// Each half has a lane for each common species. In a neighbor's bits and in a sum's digits, a lane
+// has a bit for each of 16 forests, and the halves are for the halves of the batch. In a tally, a
+// lane is one forest's count, and the halves are for a pass's two distances.
+type Vector = [u16; lanes]
+
+const zero: Vector = [0; lanes]
+
+// The binary digits of a job's sums, from the lowest.
+const digit_count = 7
+type Digits = [Vector; digit_count]
+
+// The labels go up to `species`, which stands for all those that aren't wanted.
+pub fn new_totals(species: Size, distances: Size) -> Totals {
+  Totals.new(distances.ceil_div(2) * species * lanes)
+}
+
+// This cell of a forest's totals has how many more pairs there are at distance `k` than at the one
+// before. Both species take a turn as the centers, even if they're the same one.
+pub fn cell(species: Size, common: Size, other: Size, k: Size) -> Size {
+  (k / 2 * species + other) * lanes + k % 2 * species_limit + common
+}
+
+// Adds one block's pairs to the totals of each forest in a batch. `stems` has the size of each
+// species that's wanted, and the label after those is for all the others.
+pub fn count<L: AnyLabel + Plain>(
+  lists: Lists,
+  forests: [List<L>],
+  stems: [Int],
+  edit totals: [Totals],
+) {
+  require forests.size <= batch_size, totals.size == forests.size
+
+  bits = species_bits(labels_of(lists.block.neighbors, forests))
+  centers = labels_of(lists.block.centers, forests)
+  var tally = List.filled(stems.size + 1, [zero; batch_size])
+  for pass in lists.passes {
+    var unsettled = 0
+    for page in pass.pages {
+      unsettled += page.size
+      if unsettled > u16.max_value() {
+        // The other species have too few stems to fill a count in a whole pass.
+        at_risk = stems.find_last_where(size => size * pass.longest > u16.max_value()) else -1
+        settle(pass, stems.size, edit tally[..at_risk + 1], edit totals)
+        unsettled = page.size
+      }
+
+      add_page(page, bits, centers, edit tally)
+    }
+
+    settle(pass, stems.size, edit tally[..stems.size], edit totals)
+  }
+}
+
+// Returns each stem's label in each forest.
+fn labels_of<L: AnyLabel + Plain>(stems: [u32], forests: [List<L>]) -> List<[u16; batch_size]> {
+  var labels = List.filled(stems.size, [u16(0); batch_size])
+  for first in 0..stems.size by 128 {
+    part = stems[first..].first_items(128)
+    edit rows = labels[first..first + part.size]
+    for lane, forest in forests {
+      for at, stem in part { rows[at][lane] = u16(forest[stem].number()) }
+    }
+  }
+
+  labels
+}
+
+// Returns the bits of each neighbor. Those of neighbor 0, which is padding, are all clear.
+simd fn species_bits(labels: [[u16; batch_size]]) -> List<Vector> {
+  var bits = List.filled(most_neighbors + 1, zero)
+  for at, own in labels {
+    edit vector = bits[at + 1]
+    for species in 0..species_limit {
+      forests = masks.bitmask_x32(forest => own[forest] == u16(species))
+      vector[species] = u16.wrap(forests)
+      vector[species_limit + species] = u16(forests >> lane_bits)
+    }
+  }
+
+  bits
+}
+
+// The tally is by the center's species and then by forest.
+simd fn add_page(
+  page: Page,
+  bits: [Vector],
+  centers: [[u16; batch_size]],
+  edit tally: [[Vector; batch_size]],
+) {
+  require bits.size == most_neighbors + 1
+
+  var start: Size = 0
+  for job in page.jobs {
+    middle = start + Int(job.groups[0]) * group_size
+    end = middle + Int(job.groups[1]) * group_size
+    nearer = sum(page.neighbors[start..middle], bits)
+    further = sum(page.neighbors[middle..end], bits)
+    start = end
+
+    labels = centers[job.center][..]
+    add_digits(join_halves(nearer, further, 0), labels, 0, edit tally)
+    add_digits(join_halves(nearer, further, species_limit), labels, lane_bits, edit tally)
+  }
+}
+
+inline fn sum(list: [Neighbor], bits: [Vector]) -> Digits {
+  var digits = [zero; digit_count]
+  for first in 0..list.size / group_size {
+    group = list.chunk(first, group_size)
+    (ones_a, twos_a) = add_three(digits[0], bits[group[0]], bits[group[1]])
+    (ones_b, twos_b) = add_three(bits[group[2]], bits[group[3]], bits[group[4]])
+    (ones_c, twos_c) = add_three(bits[group[5]], bits[group[6]], bits[group[7]])
+    (ones, twos_d) = add_three(ones_a, ones_b, ones_c)
+    (twos_e, fours_a) = add_three(twos_a, twos_b, twos_c)
+    (twos, fours_b) = add_three(digits[1], twos_d, twos_e)
+    (fours, eights) = add_three(digits[2], fours_a, fours_b)
+    (digits[0], digits[1], digits[2]) = (ones, twos, fours)
+
+    var carry = copy eights
+    for digit in 3..digit_count {
+      (digits[digit], carry) = add_three(digits[digit], carry, zero)
+    }
+  }
+
+  digits
+}
+
+// Returns the low and high digits of each sum of three bits. The high one is worked out from the
+// low one, since `a` can then be overwritten, which saves copying it.
+inline fn add_three(a: Vector, b: Vector, c: Vector) -> (Vector, Vector) {
+  var low = zero, high = zero
+  for lane in 0..lanes {
+    low[lane] = a[lane] ^ b[lane] ^ c[lane]
+    high[lane] = (b[lane] & c[lane]) | (~low[lane] & (b[lane] | c[lane]))
+  }
+
+  (low, high)
+}
+
+// Puts the same half of two distances' sums side by side.
+inline fn join_halves(nearer: Digits, further: Digits, first_lane: Size) -> Digits {
+  var joined = [zero; digit_count]
+  for digit in 0..digit_count {
+    for lane in 0..lanes {
+      source = first_lane + lane % species_limit
+      joined[digit][lane] = if lane < species_limit {
+        nearer[digit][source]
+      } else {
+        further[digit][source]
+      }
+    }
+  }
+
+  joined
+}
+
+// Spreads out the sums of 16 forests, and adds each to its center's species. The sums' digits are
+// gathered in twos, fours and eights, until each lane has the sums of two forests as its bytes.
+inline fn add_digits(
+  digits: Digits,
+  labels: [u16],
+  first: Size,
+  edit tally: [[Vector; batch_size]],
+) {
+  var rows = [zero; 8]
+  for digit in 0..digit_count { rows[digit] = digits[digit] }
+  weave(edit rows, 1, 0x5555)
+  weave(edit rows, 2, 0x3333)
+  weave(edit rows, 4, 0x0f0f)
+  for row in 0..8 {
+    add_bytes(rows[row], 0, edit tally[labels[first + row]][first + row])
+    add_bytes(rows[row], 8, edit tally[labels[first + row + 8]][first + row + 8])
+  }
+}
+
+// Swaps each odd field of a row with the even one below it, in the row that's `width` further on.
+inline fn weave(edit rows: [Vector; 8], width: Size, even_fields: u16) {
+  for pair in 0..4 {
+    row = pair / width * 2 * width + pair % width
+    for lane in 0..lanes {
+      (a, b) = (rows[row][lane], rows[row + width][lane])
+      rows[row][lane] = (a & even_fields) | ((b <<% width) & ~even_fields)
+      rows[row + width][lane] = ((a >> width) & even_fields) | (b & ~even_fields)
+    }
+  }
+}
+
+// No count that's wanted wraps, since a tally is settled before it can fill.
+inline fn add_bytes(sums: Vector, shift: Size, edit counts: Vector) {
+  for lane in 0..lanes { counts[lane] +%= (sums[lane] >> shift) & 0xff }
+}
+
+// Empties the first species' tallies into the totals.
+simd fn settle(
+  pass: Pass,
+  species: Size,
+  edit tally: [[Vector; batch_size]],
+  edit totals: [Totals],
+) {
+  (first, amount) = (cell(species, 0, 0, 2 * pass.distance_pair), pass.change.amount)
+  for forest, edit own in totals {
+    for other in 0..tally.size {
+      own.add_row(first + other * lanes, tally[other][forest], amount)
+    }
+  }
+
+  tally.fill([zero; batch_size])
+}
