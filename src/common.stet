@@ -116,6 +116,9 @@ simd fn add_page(
     further = sum(page.neighbors[middle..end], bits)
     start = end
 
+    // The lists come from main memory, at up to five cache lines for a usual job.
+    for line in 0..5 { page.neighbors.prefetch(end + 512 + 32 * line) }
+
     labels = centers[job.center][..]
     add_digits(join_halves(nearer, further, 0), labels, 0, edit tally)
     add_digits(join_halves(nearer, further, species_limit), labels, lane_bits, edit tally)
@@ -124,24 +127,31 @@ simd fn add_page(
 
 inline fn sum(list: [Neighbor], bits: [Vector]) -> Digits {
   var digits = [zero; digit_count]
-  for first in 0..list.size / group_size {
-    group = list.chunk(first, group_size)
-    (ones_a, twos_a) = add_three(digits[0], bits[group[0]], bits[group[1]])
-    (ones_b, twos_b) = add_three(bits[group[2]], bits[group[3]], bits[group[4]])
-    (ones_c, twos_c) = add_three(bits[group[5]], bits[group[6]], bits[group[7]])
-    (ones, twos_d) = add_three(ones_a, ones_b, ones_c)
-    (twos_e, fours_a) = add_three(twos_a, twos_b, twos_c)
-    (twos, fours_b) = add_three(digits[1], twos_d, twos_e)
-    (fours, eights) = add_three(digits[2], fours_a, fours_b)
-    (digits[0], digits[1], digits[2]) = (ones, twos, fours)
+  if list.size < group_size { return digits }
 
-    var carry = copy eights
-    for digit in 3..digit_count {
-      (digits[digit], carry) = add_three(digits[digit], carry, zero)
-    }
+  // Adding the first group to digits that are known to be 0 takes fewer instructions.
+  add_group(list[..group_size], bits, edit digits)
+  for first in 1..list.size / group_size {
+    add_group(list.chunk(first, group_size), bits, edit digits)
   }
 
   digits
+}
+
+inline fn add_group(group: [Neighbor], bits: [Vector], edit digits: Digits) {
+  (ones_a, twos_a) = add_three(digits[0], bits[group[0]], bits[group[1]])
+  (ones_b, twos_b) = add_three(bits[group[2]], bits[group[3]], bits[group[4]])
+  (ones_c, twos_c) = add_three(bits[group[5]], bits[group[6]], bits[group[7]])
+  (ones, twos_d) = add_three(ones_a, ones_b, ones_c)
+  (twos_e, fours_a) = add_three(twos_a, twos_b, twos_c)
+  (twos, fours_b) = add_three(digits[1], twos_d, twos_e)
+  (fours, eights) = add_three(digits[2], fours_a, fours_b)
+  (digits[0], digits[1], digits[2]) = (ones, twos, fours)
+
+  var carry = copy eights
+  for digit in 3..digit_count {
+    (digits[digit], carry) = add_three(digits[digit], carry, zero)
+  }
 }
 
 // Returns the low and high digits of each sum of three bits. The high one is worked out from the
@@ -217,9 +227,11 @@ simd fn settle(
   edit totals: [Totals],
 ) {
   (first, amount) = (cell(species, 0, 0, 2 * pass.distance_pair), pass.change.amount)
-  for forest, edit own in totals {
+  for forest in 0..totals.size {
+    next = (forest + 1) % totals.size
     for other in 0..tally.size {
-      own.add_row(first + other * lanes, tally[other][forest], amount)
+      totals[next].prefetch(first + other * lanes)
+      totals[forest].add_row(first + other * lanes, tally[other][forest], amount)
     }
   }
 

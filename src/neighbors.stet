@@ -10,7 +10,7 @@ import ./plot { Point }
 import ./tiles { Finds, Search, Selection, Strips }
 
 // A block has at most this many neighbors, so that what's known about them stays in the cache.
-pub const most_neighbors = 8191
+pub const most_neighbors = 16_383
 
 // A neighbor's position in its block, counting from 1. Lists are padded to whole groups with 0.
 pub type Neighbor = u16 where it <= most_neighbors

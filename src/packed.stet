@@ -1,5 +1,6 @@
 // Keeps the counts of many forests in little memory. There's one for each forest, pair of species
 // and distance, and all are needed until the last forest has been counted.
+import hint
 import masks
 
 // Forests are counted and kept in batches of this many, with one in each lane of a vector.
@@ -37,7 +38,10 @@ pub inline fn Totals.add_row(edit self, first: Size, counts: [u16; 32], times: i
   }
 }
 
+pub inline fn Totals.prefetch(self, cell: Size) { @lows.prefetch(cell) }
+
 fn Totals.spill(edit self, cell: Size, amount: Int) {
+  hint.no_inline()
   @lows[cell] = 0
   @spills.push(Spill { cell, amount })
 }
