@@ -8,7 +8,7 @@
 // species.
 import masks
 import ./census { AnyLabel }
-import ./neighbors { Lists, Neighbor, Page, Pass, group_size, most_neighbors }
+import ./neighbors { Lists, Member, Neighbor, Page, Pass, group_size, most_neighbors }
 import ./packed { Totals, batch_size }
 
 // This many species are common.
@@ -16,6 +16,9 @@ pub const species_limit = 16
 
 const lanes = 2 * species_limit
 const lane_bits = 16
+
+// This many stems' labels are read from one forest before the next.
+const members_at_once = 64
 
 // Each half has a lane for each common species. In a neighbor's bits and in a sum's digits, a lane
 // has a bit for each of 16 forests, and the halves are for the halves of the batch. In a tally, a
@@ -49,8 +52,10 @@ pub fn count<L: AnyLabel + Plain>(
 ) {
   require forests.size <= batch_size, totals.size == forests.size
 
-  bits = species_bits(labels_of(lists.block.neighbors, forests))
-  centers = labels_of(lists.block.centers, forests)
+  bits = species_bits(lists.neighbors, forests)
+  var centers = List.filled(lists.centers.size, [forests[0][0]; batch_size])
+  each_labels(lists.centers, forests, (number, labels) => { centers[number] = labels })
+
   var tally = List.filled(stems.size + 1, [zero; batch_size])
   for pass in lists.passes {
     var unsettled = 0
@@ -70,40 +75,44 @@ pub fn count<L: AnyLabel + Plain>(
   }
 }
 
-// Returns each stem's label in each forest.
-fn labels_of<L: AnyLabel + Plain>(stems: [u32], forests: [List<L>]) -> List<[u16; batch_size]> {
-  var labels = List.filled(stems.size, [u16(0); batch_size])
-  for first in 0..stems.size by 128 {
-    part = stems[first..].first_items(128)
-    edit rows = labels[first..first + part.size]
+// Passes `visit` each member's number, and its label in each forest.
+inline fn each_labels<L: AnyLabel + Plain>(
+  members: [Member],
+  forests: [List<L>],
+  visit: fn(u16, [L; batch_size]),
+) {
+  var rows = List.filled(members_at_once, [forests[0][0]; batch_size])
+  for part in members.chunks(members_at_once) {
+    (first, last) = (Int(part[0].stem), Int(part[part.size - 1].stem))
     for lane, forest in forests {
-      for at, stem in part { rows[at][lane] = u16(forest[stem].number()) }
+      for ahead in last..2 * last - first by 64 { forest.prefetch(ahead + 64) }
+      for at, member in part { rows[at][lane] = forest[member.stem] }
     }
-  }
 
-  labels
+    for at, member in part { visit(member.number, rows[at]) }
+  }
 }
 
 // Returns the bits of each neighbor. Those of neighbor 0, which is padding, are all clear.
-simd fn species_bits(labels: [[u16; batch_size]]) -> List<Vector> {
+simd fn species_bits<L: AnyLabel + Plain>(members: [Member], forests: [List<L>]) -> List<Vector> {
   var bits = List.filled(most_neighbors + 1, zero)
-  for at, own in labels {
-    edit vector = bits[at + 1]
+  each_labels(members, forests, (number, labels) => {
+    edit vector = bits[number]
     for species in 0..species_limit {
-      forests = masks.bitmask_x32(forest => own[forest] == u16(species))
-      vector[species] = u16.wrap(forests)
-      vector[species_limit + species] = u16(forests >> lane_bits)
+      has_it = masks.bitmask_x32(forest => labels[forest].number() == u32(species))
+      vector[species] = u16.wrap(has_it)
+      vector[species_limit + species] = u16(has_it >> lane_bits)
     }
-  }
+  })
 
   bits
 }
 
 // The tally is by the center's species and then by forest.
-simd fn add_page(
+simd fn add_page<L: AnyLabel + Plain>(
   page: Page,
   bits: [Vector],
-  centers: [[u16; batch_size]],
+  centers: [[L; batch_size]],
   edit tally: [[Vector; batch_size]],
 ) {
   require bits.size == most_neighbors + 1
@@ -185,9 +194,9 @@ inline fn join_halves(nearer: Digits, further: Digits, first_lane: Size) -> Digi
 
 // Spreads out the sums of 16 forests, and adds each to its center's species. The sums' digits are
 // gathered in twos, fours and eights, until each lane has the sums of two forests as its bytes.
-inline fn add_digits(
+inline fn add_digits<L: AnyLabel + Plain>(
   digits: Digits,
-  labels: [u16],
+  labels: [L],
   first: Size,
   edit tally: [[Vector; batch_size]],
 ) {
@@ -197,8 +206,8 @@ inline fn add_digits(
   weave(edit rows, 2, 0x3333)
   weave(edit rows, 4, 0x0f0f)
   for row in 0..8 {
-    add_bytes(rows[row], 0, edit tally[labels[first + row]][first + row])
-    add_bytes(rows[row], 8, edit tally[labels[first + row + 8]][first + row + 8])
+    add_bytes(rows[row], 0, edit tally[labels[first + row].number()][first + row])
+    add_bytes(rows[row], 8, edit tally[labels[first + row + 8].number()][first + row + 8])
   }
 }
 

@@ -85,8 +85,11 @@ fn Block.halves(self, layout: Layout) -> List<Block> {
   })
 }
 
-// A block's lists. Its stems are in the order that the jobs and lists number them in.
-pub data Lists { block: Block, passes: List<Pass> }
+// A stem's position in the census, and the number that a block's jobs or lists know it by.
+pub data Member { stem: u32, number: u16 }
+
+// A block's lists. Its members are in the census's order, so that their labels are quick to read.
+pub data Lists { centers: List<Member>, neighbors: List<Member>, passes: List<Pass> }
 
 pub table Change | amount: i16 {
   arrive         | 2
@@ -129,7 +132,17 @@ pub fn Lists.new(layout: Layout, block: Block) -> Lists {
   }
 
   passes.retain(pass => pass.longest > 0)
-  Lists { block: ordered, passes }
+  Lists { centers: members(centers, 0), neighbors: members(around, 1), passes }
+}
+
+fn members(strips: Strips, first_number: Size) -> List<Member> {
+  var all = List.filled_by(strips.stems.size, at => Member {
+    stem: strips.stems[at],
+    number: u16(first_number + at),
+  })
+
+  all.sort_by_int(member => member.stem)
+  all
 }
 
 fn numbered(layout: Layout, strips: Strips) -> Selection {
@@ -175,6 +188,10 @@ fn list_part(
       lists[k].clear()
       lists[k + 1].clear()
     }
+  }
+
+  for edit pass in passes {
+    for edit page in pass.pages { page.neighbors.shrink_to_fit() }
   }
 
   passes

@@ -5,17 +5,20 @@ import ./stands { Stand }
 // Returns how much each pair's count changes, by its two stems and the distance.
 fn changes(layout: Layout, limit: Size) -> Map<(Int, Int, Int), Int> {
   var found = Map<(Int, Int, Int), Int>()
-  for each_block in blocks(layout, limit) {
-    expect each_block.neighbors.size <= limit
-    Lists { block, passes } = Lists.new(layout, each_block)
-    for pass in passes {
+  for block in blocks(layout, limit) {
+    expect block.neighbors.size <= limit
+    lists = Lists.new(layout, block)
+    centers = Map.of(lists.centers, member => (member.number, Int(member.stem)))
+    around = Map.of(lists.neighbors, member => (member.number, Int(member.stem)))
+    for pass in lists.passes {
       for page in pass.pages {
         var at = 0
         for job in page.jobs {
           for half, groups in job.groups {
             for neighbor in page.neighbors[at..at + Int(groups) * group_size] {
               if neighbor == 0 { continue }
-              (center, other) = (Int(block.centers[job.center]), Int(block.neighbors[neighbor - 1]))
+              center = centers.get(job.center) else panic("the center is a member")
+              other = around.get(neighbor) else panic("the neighbor is a member")
               found.get_or_insert(
                 (center, other, 2 * pass.distance_pair + half),
                 0,

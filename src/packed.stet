@@ -60,8 +60,7 @@ pub type Packed {
 const width_limit = 64
 const digit_bits = 16
 
-// Packs these cells of a batch's totals, in this order, with `length` in each series. If the batch
-// isn't full, its first forest fills the other lanes.
+// Packs these cells of a batch's totals, in this order, with `length` in each series.
 pub simd fn Packed.new(forests: [Totals], cells: [u32], length: Size) -> Packed {
   require 0 < forests.size <= batch_size, length > 0
 
@@ -76,7 +75,10 @@ pub simd fn Packed.new(forests: [Totals], cells: [u32], length: Size) -> Packed 
   var words = List<u32>(), starts = List<Size>(), rows = List.filled(length, [0; batch_size])
   for series in cells.chunks(length) {
     for lane, own in lows[..batch_size] {
-      for at, cell in series { rows[at][lane] = own[cell] }
+      for at, cell in series {
+        rows[at][lane] = own[cell]
+        own.prefetch(Int(cell) + 32)
+      }
     }
 
     starts.push(words.size)
@@ -93,7 +95,8 @@ pub simd fn Packed.new(forests: [Totals], cells: [u32], length: Size) -> Packed 
   Packed { length, words, starts }
 }
 
-fn lane_forest(lane: Size, forests: Size) -> Size {
+// If a batch isn't full, its first forest fills the other lanes.
+pub fn lane_forest(lane: Size, forests: Size) -> Size {
   if lane < forests { lane } else { 0 }
 }
 

@@ -182,18 +182,21 @@ fn select<L: AnyLabel + Plain>(
 ) -> Selection {
   require species <= u16.max_value()
 
-  size = strips.stems.size
-  var positions = List.filled(size, u32(0)), tags = List.filled(size, u16(0)), kept: Size = 0
+  var positions = List<u32>(), tags = List<u16>()
+  var kept_positions = [u32(0); 256], kept_tags = [u16(0); 256]
+  for start in 0..strips.stems.size by 255 {
+    // A stem that's left out is overwritten by the next, since a branch would be hard to predict.
+    var kept: u8 = 0
+    for at, stem in strips.stems[start..].first_items(255) {
+      tag = Int(labels[stem].number()) - first
+      (kept_positions[kept], kept_tags[kept]) = (u32(start + at), u16.wrap(tag))
+      kept += u8((tag >= 0) & (tag < species))
+    }
 
-  // A stem that's left out is overwritten by the next, since a branch would be hard to predict.
-  for position, stem in strips.stems {
-    tag = Int(labels[stem].number()) - first
-    (positions[kept], tags[kept]) = (u32(position), u16.wrap(tag))
-    kept += Int((tag >= 0) & (tag < species))
+    positions.extend(kept_positions[..kept])
+    tags.extend(kept_tags[..kept])
   }
 
-  positions.truncate(kept)
-  tags.truncate(kept)
   Selection.new(grid, strips, positions, tags)
 }
 

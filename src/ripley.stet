@@ -43,11 +43,14 @@ inline fn share_of(area: F64, found: Int, possible: Int) -> F32 {
 // The counts of the real forest, and then of each shuffle.
 pub type Forests { pub readonly size: Size, distances: Size, batches: List<Batch> }
 
-// A series has how much a count grows at each distance.
+// Each forest's count of one species' centers, at one distance.
+type Centers = [u32; batch_size]
+
+// A packed series has how much a pair's count grows at each distance.
 data Batch {
-  centers: Packed,  // By species.
-  common: Packed,   // By a species, and then by a common one that's no later.
-  rare: Packed,     // The pairs of the other species, by their number among those.
+  centers: List<Centers>,  // By species, and then by distance.
+  common: Packed,          // By a species, and then by a common one that's no later.
+  rare: Packed,            // The pairs of the other species, by their number among those.
 }
 
 pub fn measure(
@@ -120,20 +123,20 @@ fn Round.finish<L: AnyLabel + Plain>(self, take draft: Draft<L>) -> Batch {
 
   rare_species = max(species - common.species_limit, 0)
   packed_common = Packed.new(replace(edit draft.totals, []), cells, distances)
-  centers = draft.forests.map(labels => center_totals(@layout, labels, @stems))
+  var centers = List.filled(species * distances, [u32(0); batch_size])
+  for lane in 0..batch_size {
+    labels = draft.forests[packed.lane_forest(lane, draft.forests.size)]
+    for cell, count in pairs.count_centers(@layout, labels, @stems) {
+      centers[cell][lane] = u32(count)
+    }
+  }
+
   rare = parallel.map(replace(edit draft.forests, []), labels => {
     pairs.count_pooled(@layout, labels, common.species_limit, rare_species)
   })
 
-  Batch {
-    centers: pack_all(centers, species, distances),
-    common: packed_common,
-    rare: pack_all(rare, pairs.pairs_among(rare_species), distances),
-  }
-}
-
-fn pack_all(forests: [Totals], series: Size, distances: Size) -> Packed {
-  Packed.new(forests, List.filled_by(series * distances, cell => u32(cell)), distances)
+  rare_cells = List.filled_by(pairs.pairs_among(rare_species) * distances, cell => u32(cell))
+  Batch { centers, common: packed_common, rare: Packed.new(rare, rare_cells, distances) }
 }
 
 // Sets `found` to a pair's pooled counts at each distance.
@@ -151,29 +154,18 @@ fn Batch.read_pair(self, pair: Pair, edit found: [Row]) {
   }
 }
 
-fn center_totals<L: AnyLabel + Plain>(layout: Layout, labels: [L], stems: [Int]) -> Totals {
-  centers = pairs.count_centers(layout, labels, stems)
-  var totals = Totals.new(centers.size)
-  for cell, count in centers {
-    totals.add(cell, if cell % layout.radii.size == 0 { count } else { count - centers[cell - 1] })
-  }
-
-  totals
-}
-
 // Returns every forest's K at each distance, up to the first where some forest has none.
 pub fn Forests.columns(self, census: Census, pair: Pair) -> List<List<K>> {
   (per_a, per_b) = possible_neighbors(census, pair)
   area = census.plot.square_meters()
-  blank = List.filled(@distances, [0; batch_size])
-  var found = copy blank, centers_a = copy blank, centers_b = copy blank
+  var found = List.filled(@distances, [0; batch_size])
   var columns = List.filled(@distances, List<K>())
   for edit column in columns { column.reserve(@batches.size * batch_size) }
 
   for batch in @batches {
     batch.read_pair(pair, edit found)
-    batch.centers.running_sums(pair.a, edit centers_a)
-    batch.centers.running_sums(pair.b, edit centers_b)
+    centers_a = batch.centers.chunk(pair.a, @distances)
+    centers_b = batch.centers.chunk(pair.b, @distances)
     for k in 0..columns.size {
       if not add_ks(found[k], centers_a[k], per_a, centers_b[k], per_b, area, edit columns[k]) {
         columns.truncate(k)
@@ -189,16 +181,16 @@ pub fn Forests.columns(self, census: Census, pair: Pair) -> List<List<K>> {
 // Returns false, and adds nothing, if some forest has no K.
 simd fn add_ks(
   found: Row,
-  centers_a: Row,
+  centers_a: Centers,
   per_a: u32,
-  centers_b: Row,
+  centers_b: Centers,
   per_b: u32,
   area: F64,
   edit column: List<K>,
 ) -> Bool {
   var possible = [0; batch_size], ks: [K; batch_size] = [0.0; batch_size], least = 1
   for lane in 0..batch_size {
-    possible[lane] = Int(u32(centers_a[lane])) * per_a + Int(u32(centers_b[lane])) * per_b
+    possible[lane] = Int(centers_a[lane]) * per_a + Int(centers_b[lane]) * per_b
     least = min(least, possible[lane])
   }
 
