@@ -1,5 +1,6 @@
 // Reads the students' map of the stems from CSV.
 import csv
+import parallel
 import unicode
 import ./plot { Plot, Point }
 
@@ -48,57 +49,73 @@ pub fn Problem.message(self) -> Text {
   }
 }
 
-data Stem { species: Text, point: Point }
+data Stem { label: Label, point: Point }
 
 pub fn parse(text: Str, plot: Plot) -> Census {
-  var stems = read_stems(text, plot)
+  var first_labels = Map<Text, Label>()
+  var stems = read_stems(text, plot, edit first_labels)
   if stems.is_empty() { fail Problem.no_stems }
-  stems.sort_by(stem => (stem.point.x, stem.point.y, stem.species[..]))
 
-  species = list_species(stems)
-  var label_of = Map<Text, Label>()
-  for label, each in species { label_of[each.name] = Label(label) }
-
-  labels = stems.map(stem => label_of.get(stem.species) else panic("every species is listed"))
-  Census { plot, species, points: stems.map(stem => stem.point), labels }
+  names = first_labels.keys()
+  sort_stems(plot, names, edit stems)
+  species = rank_species(names, edit stems)
+  Census {
+    plot,
+    species,
+    points: stems.map(stem => stem.point),
+    labels: stems.map(stem => stem.label),
+  }
 }
 
-fn list_species(stems: [Stem]) -> List<Species> {
-  var totals = Map<Text, Int>()
-  for stem in stems { totals.increment(stem.species) }
-  var species = totals.map((name, total) => Species { name, stems: total })
-  species.sort_by(each => (-each.stems, each.name[..]))
-  species
+// Sorts by x, then by y, and then by the species' name.
+fn sort_stems(plot: Plot, names: [Text], edit stems: [Stem]) {
+  sorted = names.sorted()
+  name_order = names.map(name => sorted.partition_point(other => other < name))
+  parallel.sort_by_int(edit stems, stem => name_order[stem.label])
+  parallel.sort_by_int(edit stems, stem => stem.point.x * (plot.height + 1) + stem.point.y)
 }
 
-fn read_stems(text: Str, plot: Plot) -> List<Stem> {
+// Returns the species in the census's order, and changes the stems' labels to match.
+fn rank_species(names: [Text], edit stems: [Stem]) -> List<Species> {
+  var species = names.map(name => Species { name, stems: 0 })
+  for stem in stems { species[stem.label].stems += 1 }
+
+  var order = List.filled_by(species.size, label => label)
+  var ranks = List.filled(species.size, Label(0))
+  order.sort_by(label => (-species[label].stems, species[label].name[..]))
+  for rank, label in order { ranks[label] = Label(rank) }
+  for edit stem in stems { stem.label = ranks[stem.label] }
+  order.map(label => species[label])
+}
+
+// Labels the species in the order that they're first met.
+fn read_stems(text: Str, plot: Plot, edit labels: Map<Text, Label>) -> List<Stem> {
   if text.is_blank() { fail Problem.no_stems }
   var reader = csv.named_reader(text, csv.guess_separator(text))
   reader.rename_columns(name => name.trim().lower_ascii())
-  for name in ["species", "x", "y"] {
-    if not reader.names.has(name) { fail Problem.no_column(name) }
-  }
+  (species_at, x_at, y_at) = (column(reader, "species"), column(reader, "x"), column(reader, "y"))
 
   var stems = List<Stem>()
-  while reader.next() { stems.push(read_stem(reader, plot)) }
+  while reader.next() {
+    (line, row) = (reader.line, reader.row[..])
+    (species, x, y) =
+      (unicode.trim(row[species_at]), unicode.trim(row[x_at]), unicode.trim(row[y_at]))
+    if species.is_empty() { fail Problem.no_species(line) }
+    point = plot.point_at(coordinate(line, "x", x), coordinate(line, "y", y))
+      else fail Problem.outside(line, x, y)
+    unused = Label(labels.size)
+    stems.push(Stem { label: labels.get_or_insert(species, unused), point })
+  }
+
   stems
 }
 
-fn read_stem(reader: csv.Reader, plot: Plot) -> Stem {
-  species = cell(reader, "species")
-  if species.is_empty() { fail Problem.no_species(reader.line) }
-  point = plot.point_at(coordinate(reader, "x"), coordinate(reader, "y"))
-    else fail Problem.outside(reader.line, cell(reader, "x"), cell(reader, "y"))
-  Stem { species, point }
+fn column(reader: csv.Reader, name: Str) -> Size {
+  reader.names.find(name) else fail Problem.no_column(name)
 }
 
 // Returns a cell's number of meters in centimeters.
-fn coordinate(reader: csv.Reader, column: Str) -> Int {
-  text = cell(reader, column)
-  meters = plot.read_meters(text) else fail Problem.not_meters(reader.line, column, text)
+fn coordinate(line: Int, heading: Str, cell: Str) -> Int {
+  meters = plot.read_meters(cell) else fail Problem.not_meters(line, heading, cell)
   meters.units
-}
-
-fn cell(reader: csv.Reader, column: Str) -> Text {
-  unicode.trim(reader.get(column) else panic("the columns were checked"))
 }

@@ -57,3 +57,10 @@ test "a damaged census is read or refused, without a panic" (position: u8, byte:
   if byte is some(other) { damaged[at] = other } else { damaged.truncate(at) }
   _ = parse(damaged.utf8_lossy(), small) catch _ { return }
 }
+
+// A seed's shuffles depend on this order.
+test "stems at the same place go by their species' names" {
+  stand =
+    parse("species,x,y\nyew,1,1\nash,1,1\nyew,1,0\noak,1,1\n", Plot { width: 100, height: 100 })
+  expect stand.labels.map(label => stand.species[label].name) == ["yew", "ash", "oak", "yew"]
+}

@@ -8,6 +8,12 @@ test "meters are rounded to the nearest centimeter" {
   expect read_meters(each("", "NA", "nan", "inf", "1,5", "3 m", "1e300")) is none
 }
 
+test "the shortcut for whole centimeters changes no number" (whole: u32, decimals: u8) {
+  text = each("", "0", "-", "{whole}", "{whole % 1000}")
+    + each("", ".", ".{decimals}", ".0{decimals}", ".e1", ".-1")
+  expect read_meters(text) == read_any_meters(text)
+}
+
 test "a length reads back as it was written" (length: Centimeters) {
   expect read_meters(in_meters(length)) == Meters.units(length)
 }
