@@ -1,6 +1,7 @@
 // Writes every count and K as CSV, including those of species that are too rare for a verdict.
 import csv
 import io
+import parallel
 import ./census { Census }
 import ./pairs { Counts, Layout }
 import ./plot { in_meters }
@@ -12,45 +13,76 @@ const header: List<Text> = [
   "k_m2", "band_low_m2", "band_high_m2", "side", "p_value",
 ]
 
+// This many pairs' rows are written on all cores, and then passed on.
+const pairs_at_once = 512
+
 // Passes `add` a row for each pair of species and each distance.
 pub fn write(census: Census, layout: Layout, findings: [Finding], add: fn([u8]) fails io.Error) {
   counts = pairs.count(layout, census.labels, census.species.size)
   var positions = Map<(Size, Size), Size>()
   for position, finding in findings { positions[(finding.pair.a, finding.pair.b)] = position }
 
-  var writer = csv.Writer.for_people(',', line_ending: :lf)
-  writer.write_row(header)
+  distances = layout.radii.map(radius => in_meters(radius))
+  var all = List<Pair>(), writer = csv.Writer.for_people(',', line_ending: :lf)
   for a in 0..census.species.size {
-    for b in a..census.species.size {
-      position = positions.get((a, b))
-      for k, radius in layout.radii {
-        names = [census.species[a].name, census.species[b].name, in_meters(radius)]
-        verdict = if position is some(at) { verdict_cells(findings[at], k) } else { no_verdict }
-        writer.write_row(names + count_cells(census, counts, Pair { a, b }, k) + verdict)
-      }
+    for b in a..census.species.size { all.push(Pair { a, b }) }
+  }
 
-      add(writer.take_text())
-    }
+  writer.write_row(header)
+  add(writer.take_text())
+  for part in all.chunks(pairs_at_once) {
+    texts = parallel.map(part, pair => {
+      finding = positions.get((pair.a, pair.b)).map(position => findings[position])
+      pair_rows(census, counts, distances, pair, finding, copy writer)
+    })
+
+    for text in texts { add(text) }
   }
 }
 
-fn count_cells(census: Census, counts: Counts, pair: Pair, k: Size) -> List<Text> {
+// The writer is a copy of the one that wrote the header, since a file's first cell is special.
+fn pair_rows(
+  census: Census,
+  counts: Counts,
+  distances: [Text],
+  pair: Pair,
+  finding: Finding?,
+  take writer: csv.Writer,
+) -> Text {
   Pair { a, b } = pair
-  [
-    "{counts.centers(a, k)}",
-    "{counts.centers(b, k)}",
-    "{counts.pairs(a, b, k)}",
-    "{counts.pairs(b, a, k)}",
-    ripley.k_value(census, counts, pair, k).map(value => k_text(value)) else "",
-  ]
+  p_value = finding.map(each => "{each.p_value}") else ""
+  for k, distance in distances {
+    writer.write_cell(census.species[a].name)
+    writer.write_cell(census.species[b].name)
+    writer.write_cell(distance)
+    for count in [
+      counts.centers(a, k),
+      counts.centers(b, k),
+      counts.pairs(a, b, k),
+      counts.pairs(b, a, k),
+    ] {
+      writer.write_cell("{count}")
+    }
+
+    writer.write_cell(ripley.k_value(census, counts, pair, k).map(value => k_text(value)) else "")
+    verdict = match finding?.readings.get(k) {
+      some(reading) => [
+        k_text(reading.band.low),
+        k_text(reading.band.high),
+        reading.side().name,
+        p_value,
+      ]
+      none => no_verdict
+    }
+
+    for cell in verdict { writer.write_cell(cell) }
+    writer.end_row()
+  }
+
+  writer.take_text()
 }
 
-const no_verdict: List<Text> = ["", "", "", ""]
-
-fn verdict_cells(finding: Finding, k: Size) -> List<Text> {
-  reading = finding.readings.get(k) else return no_verdict
-  [k_text(reading.band.low), k_text(reading.band.high), reading.side().name, "{finding.p_value}"]
-}
+const no_verdict: [Text; 4] = ["", "", "", ""]
 
 // This is the shortest text that reads back exactly, so K compares with its band as it did here.
 fn k_text(value: K) -> Text { "{value}" }
