@@ -12,8 +12,8 @@ pub type Row = [Int; batch_size]
 // One forest's counts in the making, by cell. Nearly all of them fit in 16 bits.
 pub type Totals { lows: List<i16>, spills: List<Spill> = [] }
 
-// An amount that was moved out of a cell because it didn't fit.
-data Spill { cell: Size, amount: Int }
+// A multiple of 2 to the 16th that was moved out of a cell because it didn't fit.
+data Spill { cell: u32, high: i32 }
 
 pub fn Totals.new(cells: Size) -> Totals { Totals { lows: List.filled(cells, i16(0)) } }
 
@@ -40,10 +40,16 @@ pub inline fn Totals.add_row(edit self, first: Size, counts: [u16; 32], times: i
 
 pub inline fn Totals.prefetch(self, cell: Size) { @lows.prefetch(cell) }
 
-fn Totals.spill(edit self, cell: Size, amount: Int) {
+fn Totals.spill(edit self, cell: Size, total: Int) {
   hint.no_inline()
-  @lows[cell] = 0
-  @spills.push(Spill { cell, amount })
+  low = i16.wrap(total)
+  @lows[cell] = low
+  var rest = (total - low) >> 16
+  while rest != 0 {
+    high = i32(rest.clamp(i32.min_value(), i32.max_value()))
+    @spills.push(Spill { cell: u32(cell), high })
+    rest -= high
+  }
 }
 
 // Series of rows, all of one length. Shuffles have much the same counts, so a row is kept as its
@@ -67,7 +73,7 @@ pub simd fn Packed.new(forests: [Totals], cells: [u32], length: Size) -> Packed 
   var spilled = Map<Int, Row>()
   for lane in 0..batch_size {
     for spill in forests[lane_forest(lane, forests.size)].spills {
-      spilled.get_or_insert(spill.cell, [0; batch_size])[lane] += spill.amount
+      spilled.get_or_insert(spill.cell, [0; batch_size])[lane] += Int(spill.high) << 16
     }
   }
 

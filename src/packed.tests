@@ -36,3 +36,11 @@ test "a row takes only as many bits as its counts differ by" {
   for lane in 0..batch_size { forests[lane].add(0, 9_000_000_000 + lane) }
   expect Packed.new(forests, [0], 1).words.size == 2 + 5
 }
+
+test "a count that's too large for one spill takes several" {
+  var totals = Totals.new(1), sums = [[0; batch_size]]
+  count = each(1 << 48, -(1 << 48)) + 7
+  totals.add(0, count)
+  Packed.new([totals], [0], 1).running_sums(0, edit sums)
+  expect sums[0][0] == count
+}

@@ -40,18 +40,18 @@ inline fn share_of(area: F64, found: Int, possible: Int) -> F32 {
   F32(F64(found) / F64(possible) * area)
 }
 
-// The counts of the real forest, and then of each shuffle.
-pub type Forests { pub readonly size: Size, distances: Size, batches: List<Batch> }
+// The counts of the real forest, and then of each shuffle. Each list has an item for each batch,
+// and a packed series has how much a pair's count grows at each distance.
+pub type Forests {
+  pub readonly size: Size,
+  distances: Size,
+  centers: List<List<Centers>> = [],  // By species, and then by distance.
+  common: List<Packed> = [],  // By a species, and then by a common one that's no later.
+  rare: List<Packed> = [],  // The pairs of the other species, by their number among those.
+}
 
 // Each forest's count of one species' centers, at one distance.
 type Centers = [u32; batch_size]
-
-// A packed series has how much a pair's count grows at each distance.
-data Batch {
-  centers: List<Centers>,  // By species, and then by distance.
-  common: Packed,          // By a species, and then by a common one that's no later.
-  rare: Packed,            // The pairs of the other species, by their number among those.
-}
 
 pub fn measure(
   census: Census,
@@ -66,19 +66,17 @@ pub fn measure(
   labels = census.labels.map(label => u16(min(Int(label), species)))
 
   size = shuffles + 1
-  var batches = List<Batch>()
+  var forests = Forests { size, distances: layout.radii.size }
   for first in 0..size by forests_per_round {
     round = Round { layout, stems, seed, first, size: min(size - first, forests_per_round) }
-    batches.append(
-      if species <= u8.max_value() {
-        round.count(labels.map(label => u8(label)))
-      } else {
-        round.count(labels)
-      }
-    )
+    if species <= u8.max_value() {
+      round.count(labels.map(label => u8(label)), edit forests)
+    } else {
+      round.count(labels, edit forests)
+    }
   }
 
-  Forests { size, distances: layout.radii.size, batches }
+  forests
 }
 
 // Forests that are counted together. `stems` has the size of each species that's wanted.
@@ -87,7 +85,7 @@ type Round { layout: read Layout, stems: [Int], seed: Int, first: Size, size: Si
 // A batch whose common species are being counted.
 data Draft<L> { forests: List<List<L>>, totals: List<Totals> }
 
-fn Round.count<L: AnyLabel + Plain + Equal>(self, real: [L]) -> List<Batch> {
+fn Round.count<L: AnyLabel + Plain + Equal>(self, real: [L], edit forests: Forests) {
   var drafts = parallel.filled_by(@size.ceil_div(batch_size), batch => {
     first = batch * batch_size
     size = min(@size - first, batch_size)
@@ -104,16 +102,26 @@ fn Round.count<L: AnyLabel + Plain + Equal>(self, real: [L]) -> List<Batch> {
     )
   }
 
-  // Each draft is freed as it's finished, to make room for the next batch.
+  // The totals and then the labels are freed as they're finished with, to make room for the rest.
+  cells = common_cells(@stems.size, @layout.radii.size)
   bounds = List.filled_by(drafts.size + 1, at => at)
-  parallel.map_parts(edit drafts, bounds, (_, edit one) => {
-    @finish(replace(edit one[0], Draft { forests: [], totals: [] }))
+  commons = parallel.map_parts(edit drafts, bounds, (_, edit one) => {
+    Packed.new(replace(edit one[0].totals, []), cells, @layout.radii.size)
   })
+
+  rests = parallel.map_parts(edit drafts, bounds, (_, edit one) => {
+    labels = replace(edit one[0].forests, [])
+    (@count_centers(labels), @count_rare(labels))
+  })
+
+  forests.common.append(commons)
+  for (centers, rare) in take rests {
+    forests.centers.push(centers)
+    forests.rare.push(rare)
+  }
 }
 
-// Counts the rest of a batch, and packs it.
-fn Round.finish<L: AnyLabel + Plain>(self, take draft: Draft<L>) -> Batch {
-  (species, distances) = (@stems.size, @layout.radii.size)
+fn common_cells(species: Size, distances: Size) -> List<u32> {
   var cells = List<u32>()
   for b in 0..species {
     for a in 0..min(b + 1, common.species_limit) {
@@ -121,32 +129,40 @@ fn Round.finish<L: AnyLabel + Plain>(self, take draft: Draft<L>) -> Batch {
     }
   }
 
-  rare_species = max(species - common.species_limit, 0)
-  packed_common = Packed.new(replace(edit draft.totals, []), cells, distances)
-  var centers = List.filled(species * distances, [u32(0); batch_size])
+  cells
+}
+
+fn Round.count_centers<L: AnyLabel + Plain>(self, forests: [List<L>]) -> List<Centers> {
+  var centers = List.filled(@stems.size * @layout.radii.size, [u32(0); batch_size])
   for lane in 0..batch_size {
-    labels = draft.forests[packed.lane_forest(lane, draft.forests.size)]
+    labels = forests[packed.lane_forest(lane, forests.size)]
     for cell, count in pairs.count_centers(@layout, labels, @stems) {
       centers[cell][lane] = u32(count)
     }
   }
 
-  rare = parallel.map(replace(edit draft.forests, []), labels => {
-    pairs.count_pooled(@layout, labels, common.species_limit, rare_species)
-  })
+  centers
+}
 
-  rare_cells = List.filled_by(pairs.pairs_among(rare_species) * distances, cell => u32(cell))
-  Batch { centers, common: packed_common, rare: Packed.new(rare, rare_cells, distances) }
+fn Round.count_rare<L: AnyLabel + Plain>(self, forests: [List<L>]) -> Packed {
+  (first, distances) = (common.species_limit, @layout.radii.size)
+  species = max(@stems.size - first, 0)
+  totals = parallel.map(forests, labels => pairs.count_pooled(@layout, labels, first, species))
+  cells = List.filled_by(pairs.pairs_among(species) * distances, cell => u32(cell))
+  Packed.new(totals, cells, distances)
 }
 
 // Sets `found` to a pair's pooled counts at each distance.
-fn Batch.read_pair(self, pair: Pair, edit found: [Row]) {
+fn Forests.read_pair(self, batch: Size, pair: Pair, edit found: [Row]) {
   (a, b, limit) = (min(pair.a, pair.b), max(pair.a, pair.b), common.species_limit)
   if a >= limit {
-    return @rare.running_sums(pairs.pair_number(a - limit, b - limit), edit found)
+    return @rare[batch].running_sums(pairs.pair_number(a - limit, b - limit), edit found)
   }
 
-  @common.running_sums(pairs.pair_number(a, b) - pairs.pairs_among(max(b - limit, 0)), edit found)
+  @common[batch].running_sums(
+    pairs.pair_number(a, b) - pairs.pairs_among(max(b - limit, 0)),
+    edit found,
+  )
   if a == b {
     for edit row in found {
       for edit count in row { count /= 2 }
@@ -160,12 +176,12 @@ pub fn Forests.columns(self, census: Census, pair: Pair) -> List<List<K>> {
   area = census.plot.square_meters()
   var found = List.filled(@distances, [0; batch_size])
   var columns = List.filled(@distances, List<K>())
-  for edit column in columns { column.reserve(@batches.size * batch_size) }
+  for edit column in columns { column.reserve(@centers.size * batch_size) }
 
-  for batch in @batches {
-    batch.read_pair(pair, edit found)
-    centers_a = batch.centers.chunk(pair.a, @distances)
-    centers_b = batch.centers.chunk(pair.b, @distances)
+  for batch, centers in @centers {
+    @read_pair(batch, pair, edit found)
+    centers_a = centers.chunk(pair.a, @distances)
+    centers_b = centers.chunk(pair.b, @distances)
     for k in 0..columns.size {
       if not add_ks(found[k], centers_a[k], per_a, centers_b[k], per_b, area, edit columns[k]) {
         columns.truncate(k)
