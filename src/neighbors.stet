@@ -25,28 +25,52 @@ const jobs_per_page = 512
 
 const centers_per_part = 256
 
+// A block is halved if a sample of its centers suggests that it has more pairs than this.
+const pairs_per_block = 10_000_000
+const sample_size = 16
+
 // Some stems, and some or all of those that are near them. Both are positions in the census.
 pub data Block { centers: List<u32>, neighbors: List<u32> }
 
-// Returns blocks that have each center with each of its neighbors once. Only tests lower `limit`.
-pub fn blocks(layout: Layout, limit: Size = most_neighbors) -> List<Block> {
-  require 8 <= limit <= most_neighbors
+// Returns blocks that have each center with each of its neighbors once. Only tests lower the
+// limits.
+pub fn blocks(
+  layout: Layout,
+  neighbor_limit: Size = most_neighbors,
+  pair_limit: Size = pairs_per_block,
+) -> List<Block> {
+  require 8 <= neighbor_limit <= most_neighbors, pair_limit >= neighbor_limit
 
+  // A ring and a neighbor's number have to share 32 bits.
+  limit = min(neighbor_limit, (1 << 31) / (layout.radii.size + 2))
   stems = List.filled_by(layout.points.size, stem => u32(stem))
   var waiting: List<Block> = [Block { centers: stems, neighbors: stems }], done = List<Block>()
   while waiting.pop() is some(block) {
+    parts = block.neighbors.size.ceil_div(limit)
+
     // A small block's neighbors are mostly outside it, so halving it would hardly lose any.
-    if block.neighbors.size > limit and block.centers.size > limit / 8 {
+    is_wide = parts > 1 and block.centers.size > limit.ceil_div(8)
+    if is_wide or block.estimate_pairs(layout) > parts * pair_limit {
       waiting.append(block.halves(layout))
     } else {
-      size = block.neighbors.size.ceil_div(block.neighbors.size.ceil_div(limit))
-      for part in block.neighbors.chunks(size) {
-        done.push(Block { ..block, neighbors: part.list() })
+      for part in block.neighbors.chunks(block.neighbors.size.ceil_div(parts)) {
+        done.push(Block { centers: block.centers, neighbors: part.list() })
       }
     }
   }
 
   done
+}
+
+fn Block.estimate_pairs(self, layout: Layout) -> Int {
+  (points, largest) = (layout.points[..], layout.radii[layout.radii.size - 1])
+  var found = 0
+  for at in 0..sample_size {
+    center = Bounds.new(points, [@centers[at * @centers.size / sample_size]])
+    found += @neighbors.count(stem => center.is_within(largest, points[stem]))
+  }
+
+  found * @centers.size / sample_size
 }
 
 // The least rectangle around some stems.
@@ -164,12 +188,13 @@ fn list_part(
   first: Size,
 ) -> List<Pass> {
   (radii, distances) = (layout.radii[..], layout.radii.size)
-  stride = u32(most_neighbors + 1)
+  tag_bits = u16(block.neighbors.size).bit_width()
+  stride = u32(1) << tag_bits
   var passes = empty_passes(distances), finds = Finds.new(stride)
   var arrivals = List.filled(distances + 1, List<Neighbor>()), drops = copy arrivals
   for center in first..min(first + centers_per_part, block.centers.size) {
     finds.search(search, [u32(center)])
-    for cell in finds.cells() { arrivals[cell / stride].push(u16(cell % stride)) }
+    for cell in finds.cells() { arrivals[cell >> tag_bits].push(u16(cell & (stride - 1))) }
 
     // The center has found itself, and a few stems outside every circle.
     stem = block.centers[center]
@@ -184,6 +209,8 @@ fn list_part(
     for edit pass in passes {
       edit lists = if pass.change == :arrive { arrivals } else { drops }
       k = 2 * pass.distance_pair
+      if lists[k].is_empty() and lists[k + 1].is_empty() { continue }
+
       pass.add(u16(center), lists[k], lists[k + 1])
       lists[k].clear()
       lists[k + 1].clear()

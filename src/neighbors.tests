@@ -3,9 +3,9 @@ import ./plain
 import ./stands { Stand }
 
 // Returns how much each pair's count changes, by its two stems and the distance.
-fn changes(layout: Layout, limit: Size) -> Map<(Int, Int, Int), Int> {
+fn changes(layout: Layout, limit: Size, pair_limit: Size) -> Map<(Int, Int, Int), Int> {
   var found = Map<(Int, Int, Int), Int>()
-  for block in blocks(layout, limit) {
+  for block in blocks(layout, limit, pair_limit) {
     expect block.neighbors.size <= limit
     lists = Lists.new(layout, block)
     centers = Map.of(lists.centers, member => (member.number, Int(member.stem)))
@@ -44,7 +44,7 @@ test "a pair counts once for each of its stems whose circle holds the other" (
 ) {
   var rng = random.new(seed)
   layout = stand.layout(edit rng)
-  (points, found) = (layout.points[..], changes(layout, limit))
+  (points, found) = (layout.points[..], changes(layout, limit, limit << rng.below(8)))
   var counts = List.filled(points.size, List.filled(points.size, 0))
   for k, radius in layout.radii {
     centers =

@@ -9,6 +9,9 @@ import ./plot { Centimeters, Plot, Point, Radii }
 // Most runs fit in one tile, which saves a branch that would be hard to predict.
 const tile_size = 64
 
+// Where each lane meets every threshold, the unused ones cost more than that branch.
+const far_tile_size = 16
+
 // Thinner strips follow a circle more closely, but there are more of them to search. A strip is
 // about as high as a square that holds this many stems, unless that's tiny beside the circle.
 const stems_per_square = 7
@@ -307,9 +310,9 @@ simd fn compare_far(search: Search, runs: [Run], stride: u32, edit cells: [u32])
   var size: Size = 0
   for run in runs {
     origin = search.from.point(run.center)
-    for slot in run.start..run.end by tile_size {
-      stems = min(Int(run.end) - slot, tile_size)
-      var squares = [0; tile_size], rings = [0; tile_size]
+    for slot in run.start..run.end by far_tile_size {
+      stems = min(Int(run.end) - slot, far_tile_size)
+      var squares = [0; far_tile_size], rings = [0; far_tile_size]
       for lane in 0..stems {
         point = among.point(slot + lane)
         squares[lane] = (point.x - origin.x).pow(2) + (point.y - origin.y).pow(2)
@@ -317,7 +320,7 @@ simd fn compare_far(search: Search, runs: [Run], stride: u32, edit cells: [u32])
 
       for radius in among.grid.radii {
         threshold = radius * radius
-        for lane in 0..tile_size { rings[lane] +%= Int(squares[lane] > threshold) }
+        for lane in 0..far_tile_size { rings[lane] +%= Int(squares[lane] > threshold) }
       }
 
       for lane in 0..stems {
