@@ -1,6 +1,7 @@
 #!/usr/bin/env python3
 """Runs the built program, $PROGRAM, at full size, on plots whose counts are known."""
 import csv
+import hashlib
 import os
 import random
 import subprocess
@@ -66,5 +67,22 @@ def a_35_hectare_orchard_has_a_lattices_counts():
     assert 15 <= len(flagged) <= 60, len(flagged)
 
 
+def a_research_plot_keeps_its_answers():
+    """The digest is from before the tuning, when every forest's pairs were tallied one by one."""
+    rng = random.Random(3)
+    stems = []
+    for rank in range(1, 101):
+        clumps = [(rng.randint(0, 70000), rng.randint(0, 50000)) for _ in range(3 + 400 // rank)]
+        for _ in range(23000 // rank):
+            x, y = (middle + rng.randint(-2000, 2000) for middle in rng.choice(clumps))
+            stems.append((f"sp{rank}", x % 70001, y % 50001))
+
+    report, rows = run(stems, "--width 700 --height 500")
+    cells = ",".join(cell for row in rows for cell in row.values())
+    digest = hashlib.sha256(report + cells.encode()).hexdigest()
+    assert digest == "4307f3722a3c6883a8730a9457c3e1b014bcae58c2047a44c94b16dc82459ccf", digest
+
+
 scattered_stems_match_a_plain_count()
 a_35_hectare_orchard_has_a_lattices_counts()
+a_research_plot_keeps_its_answers()
