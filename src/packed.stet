@@ -1,6 +1,5 @@
 // Keeps the counts of many forests in little memory. There's one for each forest, pair of species
 // and distance, and all are needed until the last forest has been counted.
-import hint
 import masks
 
 // Forests are counted and kept in batches of this many, with one in each lane of a vector.
@@ -41,7 +40,6 @@ pub inline fn Totals.add_row(edit self, first: Size, counts: [u16; 32], times: i
 pub inline fn Totals.prefetch(self, cell: Size) { @lows.prefetch(cell) }
 
 fn Totals.spill(edit self, cell: Size, total: Int) {
-  hint.no_inline()
   low = i16.wrap(total)
   @lows[cell] = low
   var rest = (total - low) >> 16

@@ -2,7 +2,6 @@
 // stems: the real one, or a shuffle.
 //
 // Centers are taken a species at a time, so that the tally of their neighbors stays in the cache.
-import hint
 import parallel
 import ./census { AnyLabel, Label }
 import ./packed { Totals }
@@ -148,6 +147,7 @@ pub fn count_pooled<L: AnyLabel + Plain>(
 // Which stem of a pair is its center: the one that looked, the one that it found, or each in turn.
 type Direction = outward | inward | mutual
 
+// The stems of one forest that are to be counted.
 type Counter {
   inner: Selection,
   rim: Selection,
@@ -242,10 +242,8 @@ fn Counter.count_around(self, species: Size, edit tally: Tally) {
     add_circles(tally.rings, tally.found.stride, circle, circle + 1, edit tally.found.outward)
 
     // Each of them has found itself.
-    tally.found.outward[circle * tally.found.stride + species] -= @rim_centers.get(
-      first,
-      distances - circle - 1,
-    ).size
+    centers = @rim_centers.get(first, distances - circle - 1).size
+    tally.found.outward[circle * tally.found.stride + species] -= centers
   }
 
   tally.settle(0, :outward)
@@ -287,8 +285,7 @@ fn Tally.add(edit self, search: Search, centers: [u32], direction: Direction) {
 }
 
 // Nothing wraps, since the counter settles a tally before it can fill.
-fn add_cells(cells: [u32], edit tally: [u32]) {
-  hint.no_inline()
+simd fn add_cells(cells: [u32], edit tally: [u32]) {
   whole = cells.size - cells.size % 8
   for first in 0..whole by 8 {
     eight = cells[first..first + 8]

@@ -3,7 +3,6 @@
 // The plot is cut into strips along x, and each strip into narrow columns. Stems are kept in that
 // order, so those that a circle may hold are one run in each strip that it crosses, and a run loads
 // straight into vectors.
-import hint
 import ./plot { Centimeters, Plot, Point, Radii }
 
 // Most runs fit in one tile, which saves a branch that would be hard to predict.
@@ -188,8 +187,8 @@ pub fn Finds.search(edit self, search: Search, centers: [u32]) {
   require (search.among.grid.radii.size + 1) * @stride <= u32.max_value()
 
   (from, among, grid) = (search.from, search.among, search.among.grid)
-  chords =
-    (if search.is_forward { grid.forward_chords } else { grid.chords }).chunk(search.circle, levels)
+  all_chords = if search.is_forward { grid.forward_chords[..] } else { grid.chords[..] }
+  chords = all_chords.chunk(search.circle, levels)
   @runs.grow_to(centers.size * (2 * most_strips_per_radius + 2), Run {})
   (count, found) =
     list_runs(centers, from.spots, from.places, chords, among.starts, search.is_forward, edit @runs)
@@ -206,7 +205,7 @@ pub fn Finds.search(edit self, search: Search, centers: [u32]) {
 }
 
 // Returns how many runs there are that aren't empty, and how many stems they hold.
-fn list_runs(
+simd fn list_runs(
   centers: [u32],
   spots: [Spot],
   places: [i16],
@@ -217,7 +216,6 @@ fn list_runs(
 ) -> (Size, Size) {
   require chords.size == levels
 
-  hint.no_inline()
   var count: Size = 0, stems = 0
   for center in centers {
     spot = spots[center]
