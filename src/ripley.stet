@@ -95,11 +95,17 @@ fn Round.count<L: AnyLabel + Plain + Equal>(self, real: [L], edit forests: Fores
     }
   })
 
-  for block in neighbors.blocks(@layout) {
-    lists = Lists.new(@layout, block)
-    drafts.parallel_each(
-      (_, edit draft) => common.count(lists, draft.forests, @stems, edit draft.totals)
+  // Each block is listed while the one before is counted, so that no core waits between the two.
+  blocks = neighbors.blocks(@layout)
+  var next: Lists? = Lists.new(@layout, blocks[0]), listed = 1
+  while next.take() is some(lists) {
+    (_, next) = parallel.both_complete(
+      () => drafts.parallel_each((_, edit draft) => {
+        common.count(lists, draft.forests, @stems, edit draft.totals)
+      }),
+      () => blocks.get(listed).map(block => Lists.new(@layout, block)),
     )
+    listed += 1
   }
 
   // The totals and then the labels are freed as they're finished with, to make room for the rest.
