@@ -31,7 +31,7 @@ const zero: Vector = [0; lanes]
 const digit_count = 7
 type Digits = [Vector; digit_count]
 
-// The labels go up to `species`, which stands for all those that aren't wanted.
+// Returns one forest's totals, for this many wanted species.
 pub fn new_totals(species: Size, distances: Size) -> Totals {
   Totals.new(distances.ceil_div(2) * species * lanes)
 }

@@ -234,19 +234,26 @@ fn Counter.count_around(self, species: Size, edit tally: Tally) {
   tally.add(from_rim, @rim_centers.get(species * distances, distances), :inward)
   tally.settle(distances, :inward)
 
-  // The centers of a circle are those of the next larger one and a few more, so the tally is kept.
+  // The centers of a circle are those of the next larger one and maybe a few more. So the tally is
+  // kept, and is added to a run of circles each time that it's about to change.
+  var end = distances - 1
   for circle in reverse 0..distances - 1 {
     first = species * distances + circle + 1
-    tally.add(Search { from: @rim, among: @inner, circle }, @rim_centers.get(first), :outward)
-    tally.add(Search { from: @rim, among: @rim, circle }, @rim_centers.get(first), :outward)
-    add_circles(tally.rings, tally.found.stride, circle, circle + 1, edit tally.found.outward)
 
-    // Each of them has found itself.
-    centers = @rim_centers.get(first, distances - circle - 1).size
-    tally.found.outward[circle * tally.found.stride + species] -= centers
+    // Each center will find itself.
+    selves = @rim_centers.get(first, distances - circle - 1).size
+    tally.found.outward[circle * tally.found.stride + species] -= selves
+
+    more = @rim_centers.get(first)
+    if more.is_empty() { continue }
+
+    add_circles(tally.rings, tally.found.stride, circle + 1, end, edit tally.found.outward)
+    end = circle + 1
+    tally.add(Search { from: @rim, among: @inner, circle }, more, :outward)
+    tally.add(Search { from: @rim, among: @rim, circle }, more, :outward)
   }
 
-  tally.settle(0, :outward)
+  tally.settle(end, :outward)
 }
 
 // One species' pairs in the making.

@@ -79,3 +79,11 @@ test "pooled counts are the plain version's, and leave out the other species" (
     }
   }
 }
+
+test "circles that have the same centers as the next are counted too" (seed: u32) {
+  var rng = random.new(seed)
+  points = List.filled_by(12, _ => Point { x: rng.between(0, 1000), y: rng.between(0, 1000) })
+  labels = List.filled_by(points.size, _ => Label(rng.below(2)))
+  layout = Layout.new(square, points, List.filled_by(20, k => plot.Centimeters(20 * (k + 1))))
+  expect_plain_counts(layout, [labels], 2, each(u32(3), u32.max_value()))
+}
