@@ -56,17 +56,23 @@ write the results.
 
 ## Speed
 
-Vectors compare tiles of 16 stems with every distance, and 16 forests share each comparison. These
-times are for made-up plots, with the default options, on four cores.
+These times are for plots made up by bench/census.py, with the default options and `--csv`, on four
+cores with AVX-512. The middle one takes 4.7 s with only AVX2.
 
 | Stems | Species | Plot | Time | Memory |
 |-:|-:|-:|-:|-:|
-| 20,000 | 25 | 16 ha | 2 s | 70 MB |
-| 116,000 | 50 | 35 ha | 22 s | 290 MB |
-| 250,000 | 300 | 50 ha | 160 s | 6.6 GB |
+| 20,000 | 25 | 16 ha | 0.25 s | 80 MB |
+| 120,000 | 100 | 35 ha | 3.3 s | 285 MB |
+| 250,000 | 300 | 50 ha | 18 s | 1.4 GB |
 
 Time grows with the square of `--up-to`. Memory grows with the shuffles, and with the square of the
 number of species that get a verdict, so raise `--min-stems` if it runs short.
+
+- Vectors compare tiles of stems with the distance thresholds (src/tiles.stet).
+- Pairs with one of the 16 commonest species are counted for 32 forests at once, in bit vectors
+  (src/common.stet), from lists of neighbors that the forests share (src/neighbors.stet).
+- The other pairs are counted a forest at a time, as are the CSV's counts (src/pairs.stet).
+- Each shuffle's counts are kept in about 9 bits apiece until they're ranked (src/packed.stet).
 
 ## What's proved, and what's tested
 
@@ -82,7 +88,7 @@ Proved, for every input:
 Only tested:
 - Pair counts, and that a tree never counts itself. They're compared with a plain version
   (src/plain.tests) on generated plots. The built vector code is compared with a count in Python,
-  and with a lattice of 115,000 stems (test/full_size.py). slow/past_32_bits.sh tries a count of
-  over 8 billion.
-- K, the ranking, reading the census, the report, the charts and the CSV.
+  with a lattice of 115,000 stems, and with the untuned program's results for 119,000 stems of 100
+  species (test/full_size.py). slow/past_32_bits.sh tries a count of over 8 billion.
+- Packing the counts, K, the ranking, reading the census, the report, the charts and the CSV.
 - That neither the order of the rows nor the number of cores changes the results.
