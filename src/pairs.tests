@@ -66,9 +66,9 @@ test "pooled counts are the plain version's, and leave out the other species" (
   var rng = random.new(seed)
   layout = stand.layout(edit rng)
   labels = List.filled_by(stand.stems, _ => Label(rng.below(4)))
-  cells = List.filled_by(3 * pairs_among(2), cell => u32(cell))
-  pooled = packed.Packed.new([count_pooled(layout, labels, 1, 2)], cells, 3)
-  var rows = List.filled(3, [0; packed.batch_size])
+  cells = List.filled_by(stand.distances * pairs_among(2), cell => u32(cell))
+  pooled = packed.Packed.new([count_pooled(layout, labels, 1, 2)], cells, stand.distances)
+  var rows = List.filled(stand.distances, [0; packed.batch_size])
   for (a, b) in [(1, 1), (1, 2), (2, 2)] {
     pooled.running_sums(pair_number(a - 1, b - 1), edit rows)
     for k, radius in layout.radii {

@@ -24,12 +24,13 @@ test "K of a plot that's worked out by hand" {
 fn plain_k(stand: Census, labels: [Label], pair: Pair, radius: Int) -> F32? {
   var found = 0, possible = 0
   for (center, neighbor) in [(pair.a, pair.b), (pair.b, pair.a)] {
-    centers = plain.centers(square, stand.points, labels, center, radius)
+    centers = plain.centers(stand.plot, stand.points, labels, center, radius)
     found += plain.pairs(stand.points, labels, centers, neighbor, radius)
-    possible += plain.pairs(stand.points, labels, centers, neighbor, 2000)
+    possible += plain.pairs(stand.points, labels, centers, neighbor, 1_000_000)
   }
 
-  if possible == 0 { none } else { F32(F64(found) / F64(possible) * 100.0) }
+  area = F64(stand.plot.width * stand.plot.height / 10_000)
+  if possible == 0 { none } else { F32(F64(found) / F64(possible) * area) }
 }
 
 fn expect_plain_columns(species: Size, stems: Size, wanted: [Pair], shuffles: Size, seed: u32) {
@@ -70,6 +71,40 @@ test "so are those of the forests in a second round" {
 
 test "so are those of more species than a byte can label" {
   expect_plain_columns(258, 1032, pairs_of([0, 16, each(254, 255, 256)]), 1, 1)
+}
+
+// Makes a census like a real one: 100 m by 80 m, with 22 species that each have a clump.
+fn woodlot(edit rng: random.Rng) -> Census {
+  var text = "species,x,y\n"
+  for species in 0..22 {
+    (x, y) = (rng.between(0, 10_000), rng.between(0, 8000))
+    for stem in 0..25 + 200 / (species + 1) {
+      spread = if stem % 2 == 0 { 2000 } else { 40_000 }
+      (across, along) = ((x + rng.below(spread)) % 10_001, (y + rng.below(spread)) % 8001)
+      text.add("s{species},{plot.in_meters(across)},{plot.in_meters(along)}\n")
+    }
+  }
+
+  census.parse(text, Plot { width: 10_000, height: 8000 })
+}
+
+test "so are those of an ordinary run, with 25 distances and over a thousand stems" {
+  seed = each(0..8)
+  var rng = random.new(seed)
+  stand = woodlot(edit rng)
+  radii: Radii = List.filled_by(25, k => plot.Centimeters(100 * (k + 1)))
+  wanted = pairs_of([0, rng.between(1, 15), rng.between(16, 20), 21])
+  forests = measure(stand, Layout.new(stand.plot, stand.points, radii), wanted, 33, seed)
+  for pair in wanted {
+    // Checking one forest for each count reaches every lane, in far less time.
+    for k, column in forests.columns(stand, pair) {
+      forest = rng.below(forests.size)
+      labels = forest_labels(stand.labels, seed, forest)
+      expect F32(column[forest]) == plain_k(stand, labels, pair, radii[k])
+    }
+  }
+
+  expect forests.columns(stand, wanted[0]).size == 25
 }
 
 test "every order of the labels is about as likely, and the seed changes them" {

@@ -6,7 +6,8 @@ import ./plot { Centimeters, Plot, Point, Radii }
 // Small whole numbers put many stems exactly on a circle, on an edge or on one another.
 pub type Side = Int where 1 <= it <= 40
 pub type Radius = Int where 1 <= it <= 13
-pub type Stems = Int where 1 <= it <= 100
+pub type Stems = Int where 1 <= it <= 300
+pub type Distances = Int where 1 <= it <= 30
 
 pub table Scale | factor: Int {
   tiny          | 1
@@ -18,24 +19,28 @@ pub table Scale | factor: Int {
 pub data Stand {
   sides: (Side, Side),
   sizes: [Radius; 3],
+  distances: Distances,
   is_even: Bool,
   scale: Scale,
   stems: Stems,
 }
 
 pub fn Stand.layout(self, edit rng: random.Rng) -> Layout {
-  factor = @scale.factor
-  plot = Plot { width: @sides.0 * factor, height: @sides.1 * factor }
+  // The plot grows with the distances, so that the largest circle still fits about as often.
+  stretch = @distances.ceil_div(3)
+  (across, along) = (@sides.0 * stretch, @sides.1 * stretch)
+  factor = min(@scale.factor, Scale.largest.factor / stretch)
+  plot = Plot { width: across * factor, height: along * factor }
   points = List.filled_by(@stems, _ => Point {
-    x: max(rng.between(0, @sides.0) * factor - rng.below(2), 0),
-    y: rng.between(0, @sides.1) * factor,
+    x: max(rng.between(0, across) * factor - rng.below(2), 0),
+    y: rng.between(0, along) * factor,
   })
 
   step = @sizes[0].ceil_div(3)
-  radii = List.filled_by(
-    3,
-    k => Centimeters(factor * (if @is_even { (k + 1) * step } else { @sizes[k] })),
-  )
+  radii = List.filled_by(@distances, k => {
+    Centimeters(factor * (if @is_even { (k + 1) * step } else { @sizes[k % 3] * (k / 3 + 1) }))
+  })
+
   Layout.new(plot, points, radii.sorted())
 }
 
