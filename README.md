@@ -89,6 +89,6 @@ Only tested:
 - Pair counts, and that a tree never counts itself. They're compared with a plain version
   (src/plain.tests) on generated plots. The built vector code is compared with a count in Python,
   with a lattice of 115,000 stems, and with the untuned program's results for 119,000 stems of 100
-  species (test/full_size.py). slow/past_32_bits.sh tries a count of over 8 billion.
+  species (test/full_size.py). test/past_32_bits.sh tries a count of over 8 billion.
 - Packing the counts, K, the ranking, reading the census, the report, the charts and the CSV.
 - That neither the order of the rows nor the number of cores changes the results.
