@@ -38,6 +38,7 @@ pub type Problem =
   | no_species(line: Int)
   | not_meters(line: Int, column: Text, cell: Text)
   | outside(line: Int, x: Text, y: Text)
+  | joined_rows(line: Int)
 
 pub fn Problem.message(self) -> Text {
   match self {
@@ -46,8 +47,12 @@ pub fn Problem.message(self) -> Text {
     :no_species(line) => "line {line}: the species is blank"
     :not_meters(line, column, cell) => "line {line}: {column} is \"{cell}\", not a number of meters"
     :outside(line, x, y) => "line {line}: the stem at x = {x}, y = {y} is outside the plot"
+    :joined_rows(line) => "line {line}: a \" joins this row to the next, which would lose a stem"
   }
 }
+
+// Which of a row's cells are read.
+data Columns { species: Size, x: Size, y: Size }
 
 data Stem { label: Label, point: Point }
 
@@ -91,15 +96,21 @@ fn rank_species(names: [Text], edit stems: [Stem]) -> List<Species> {
 // Labels the species in the order that they're first met.
 fn read_stems(text: Str, plot: Plot, edit labels: Map<Text, Label>) -> List<Stem> {
   if text.is_blank() { fail Problem.no_stems }
-  var reader = csv.named_reader(text, csv.guess_separator(text))
+  separator = csv.guess_separator(text)
+  var reader = csv.named_reader(text, separator)
   reader.rename_columns(name => name.trim().lower_ascii())
-  (species_at, x_at, y_at) = (column(reader, "species"), column(reader, "x"), column(reader, "y"))
+  columns = Columns {
+    species: column(reader, "species"),
+    x: column(reader, "x"),
+    y: column(reader, "y"),
+  }
 
   var stems = List<Stem>()
   while reader.next() {
     (line, row) = (reader.line, reader.row[..])
-    (species, x, y) =
-      (unicode.trim(row[species_at]), unicode.trim(row[x_at]), unicode.trim(row[y_at]))
+    if holds_several_stems(row, columns, separator) { fail Problem.joined_rows(line) }
+    species = unicode.trim(row[columns.species])
+    (x, y) = (unicode.trim(row[columns.x]), unicode.trim(row[columns.y]))
     if species.is_empty() { fail Problem.no_species(line) }
     point = plot.point_at(coordinate(line, "x", x), coordinate(line, "y", y))
       else fail Problem.outside(line, x, y)
@@ -108,6 +119,21 @@ fn read_stems(text: Str, plot: Plot, edit labels: Map<Text, Label>) -> List<Stem
   }
 
   stems
+}
+
+// To CSV, a ditto mark opens a cell that runs on to the next one, and so makes one row of several.
+// A note may really have several lines, but then only one of them has coordinates.
+fn holds_several_stems(row: [Text], columns: Columns, separator: csv.Separator) -> Bool {
+  if not row.any(cell => cell.has('\n')) { return false }
+
+  stems = row.join("{Char(separator)}").lines().count(line => {
+    [columns.x, columns.y].all(at => {
+      line.split(separator).get(at) is some(cell)
+        and plot.read_meters(unicode.trim(cell)) is not none
+    })
+  })
+
+  stems > 1
 }
 
 fn column(reader: csv.Reader, name: Str) -> Size {

@@ -26,6 +26,19 @@ test "a bad row is refused by its line" {
   expect parse(start + "oak,1", small) fails csv.ParseError { line: 3, .. }
 }
 
+test "ditto marks are refused, since they would make one row of two" {
+  start = "species,x,y,note\noak,1,1,leaning\n"
+  expect parse(start + "\",2,2,\n\",3,3,\n", small) fails Problem.joined_rows(3)
+  expect parse(start + "oak,2,2,\"\noak,3,3,\"\n", small) fails Problem.joined_rows(3)
+  expect parse(start + "oak,2,2,\"\r\nash,4,4,\r\noak,3,3,\"", small) fails Problem.joined_rows(3)
+}
+
+test "a note may have several lines" {
+  expect parse("species,x,y,note\noak,1,1,\"leaning,\nhollow, 2 m, dead\"\n", small).points.size
+    == 1
+  expect parse("note,species,x,y\n\"leaning,\nhollow\",oak,1,1\n", small).points.size == 1
+}
+
 test "a census needs its three columns and a stem" {
   expect parse("species,x\noak,1\n", small) fails Problem.no_column("y")
   expect parse(each("", "species,x,y\n"), small) fails Problem.no_stems
