@@ -25,12 +25,18 @@ u32 is AnyLabel {
 pub data Species { name: Text, stems: Size }
 
 // Neither order depends on the order of the file's rows, so sorting a file can't change a result.
-pub data Census {
-  plot: Plot,
-  species: List<Species>,  // The commonest comes first, and ties go by name.
-  points: List<Point>,     // These are sorted by x, and then by y.
-  labels: List<Label>,     // The species of the stem at each point.
+pub type Census {
+  pub readonly plot: Plot,
+  pub readonly species: List<Species>,  // The commonest comes first, and ties go by name.
+  pub readonly points: List<Point>,     // These are sorted by x, and then by y.
+  pub readonly labels: List<Label>,     // The species of the stem at each point.
 }
+  claim @labels.size == @points.size
+  claim every label in @labels { label < @species.size }
+  claim every point in @points { point.x <= @plot.width and point.y <= @plot.height }
+  // Each species is listed once, with the number of stems that have its label.
+  claim @species.all_distinct(species => species.name)
+  claim every label, species in @species { species.stems == @labels.count(each => each == label) }
 
 pub type Problem =
   | no_column(Text)
@@ -56,45 +62,28 @@ data Columns { species: Size, x: Size, y: Size }
 
 data Stem { label: Label, point: Point }
 
+// What the census says of one stem: its species' name, and its x and y in centimeters.
+spec data Entry { name: List<u8>, x: Int, y: Int }
+
+spec fn entry_at(name: [u8], point: Point) -> Entry { Entry { name, x: point.x, y: point.y } }
+
+spec fn entry_of(row: [List<u8>], columns: Columns) -> Entry? {
+  name = try trimmed(try row.get(columns.species))
+  x = try plot.read_meters(try trimmed(try row.get(columns.x)))
+  y = try plot.read_meters(try trimmed(try row.get(columns.y)))
+  Entry { name: name.bytes, x: x.units, y: y.units }
+}
+
+spec fn trimmed(cell: [u8]) -> Str? {
+  if is_utf8(cell) and cell.size <= 1 << 48 { unicode.trim(cell) } else { none }
+}
+
+// The rows that a reader has yet to read.
+spec fn rows_left(reader: csv.Reader) -> List<List<List<u8>>> {
+  csv.table_of(reader.remaining(), reader.separator_byte())
+}
+
 pub fn parse(text: Str, plot: Plot) -> Census {
-  var first_labels = Map<Text, Label>()
-  var stems = read_stems(text, plot, edit first_labels)
-  if stems.is_empty() { fail Problem.no_stems }
-
-  names = first_labels.keys()
-  sort_stems(plot, names, edit stems)
-  species = rank_species(names, edit stems)
-  Census {
-    plot,
-    species,
-    points: stems.map(stem => stem.point),
-    labels: stems.map(stem => stem.label),
-  }
-}
-
-// Sorts by x, then by y, and then by the species' name.
-fn sort_stems(plot: Plot, names: [Text], edit stems: [Stem]) {
-  sorted = names.sorted()
-  name_order = names.map(name => sorted.partition_point(other => other < name))
-  parallel.sort_by_int(edit stems, stem => name_order[stem.label])
-  parallel.sort_by_int(edit stems, stem => stem.point.x * (plot.height + 1) + stem.point.y)
-}
-
-// Returns the species in the census's order, and changes the stems' labels to match.
-fn rank_species(names: [Text], edit stems: [Stem]) -> List<Species> {
-  var species = names.map(name => Species { name, stems: 0 })
-  for stem in stems { species[stem.label].stems += 1 }
-
-  var order = List.filled_by(species.size, label => label)
-  var ranks = List.filled(species.size, Label(0))
-  order.sort_by(label => (-species[label].stems, species[label].name[..]))
-  for rank, label in order { ranks[label] = Label(rank) }
-  for edit stem in stems { stem.label = ranks[stem.label] }
-  order.map(label => species[label])
-}
-
-// Labels the species in the order that they're first met.
-fn read_stems(text: Str, plot: Plot, edit labels: Map<Text, Label>) -> List<Stem> {
   if text.is_blank() { fail Problem.no_stems }
   separator = csv.guess_separator(text)
   var reader = csv.named_reader(text, separator)
@@ -105,20 +94,189 @@ fn read_stems(text: Str, plot: Plot, edit labels: Map<Text, Label>) -> List<Stem
     y: column(reader, "y"),
   }
 
+  read_rows(edit reader, separator, columns, plot)
+}
+
+fn read_rows(
+  edit reader: csv.Reader,
+  separator: csv.Separator,
+  columns: Columns,
+  plot: Plot,
+) -> Census {
+  proved require not reader.is_exact()
+
+  // Each row becomes one stem, with its own species and place, and there are no other stems.
+  claim if succeeds {
+    is_permutation(
+      range_list(0, result.points.size).map(stem => {
+        some(entry_at(result.species[result.labels[stem]].name.bytes, result.points[stem]))
+      }),
+      rows_left(old reader).map(row => entry_of(row, columns)),
+    )
+  }
+
+  claim if succeeds { result.plot == plot }
+
+  var first_labels = Map<Text, Label>()
+  var stems = read_stems(edit reader, separator, columns, plot, edit first_labels)
+  if stems.is_empty() { fail Problem.no_stems }
+
+  names = first_labels.keys()
+  spec unsorted = stems
+  sort_stems(plot, names, edit stems)
+  spec unranked = stems
+  species = rank_species(names, edit stems)
+  census = Census {
+    plot,
+    species,
+    points: stems.map(stem => stem.point),
+    labels: stems.map(stem => stem.label),
+  }
+
+  proof permutation_map(unranked, unsorted, stem => named(names, stem))
+  prove unsorted.map(stem => named(names, stem))
+    == rows_left(old reader).map(row => entry_of(row, columns))
+  prove unranked.map(stem => named(names, stem)) == range_list(0, census.points.size).map(stem => {
+    some(entry_at(census.species[census.labels[stem]].name.bytes, census.points[stem]))
+  })
+
+  census
+}
+
+spec fn named(names: [Text], stem: Stem) -> Entry? {
+  entry_at((try names.get(stem.label)).bytes, stem.point)
+}
+
+// Sorts by x, then by y, and then by the species' name.
+fn sort_stems(plot: Plot, names: [Text], edit stems: [Stem]) {
+  claim is_permutation(stems, old stems)
+
+  sorted = names.sorted()
+  name_order = names.map(name => sorted.partition_point(other => other < name))
+  parallel.sort_by_int(edit stems, stem => name_order[stem.label])
+  parallel.sort_by_int(edit stems, stem => stem.point.x * (plot.height + 1) + stem.point.y)
+}
+
+// Returns the species in the census's order, and changes the stems' labels to match.
+fn rank_species(names: [Text], edit stems: [Stem]) -> List<Species> {
+  proved require names.all_distinct(name => name), every stem in stems { stem.label < names.size }
+  claim stems.size == old stems.size
+  claim every at, stem in stems {
+    stem.point == (old stems)[at].point
+      and stem.label < result.size
+      and result[stem.label].name == names[(old stems)[at].label]
+  }
+
+  claim result.all_distinct(species => species.name)
+  claim every label, species in result { species.stems == stems.count(stem => stem.label == label) }
+
+  var species = names.map(name => Species { name, stems: 0 })
+  for at, stem in stems {
+    invariant species.size == names.size
+    invariant every label, each in species {
+      each.name == names[label] and each.stems == stems[..at].count(one => one.label == label)
+    }
+
+    species[stem.label].stems += 1
+  }
+
+  var order = List.filled_by(species.size, label => label)
+  spec labels = order
+  order.sort_by(label => (-species[label].stems, species[label].name[..]))
+  proof permutation_distinct(order, labels, label => label)
+  proof permutation_has_same_items(order, labels)
+  prove every label in 0..species.size { order.has(label) } by { prove labels[label] == label }
+  ranks = inverse(order)
+  prove every label in 0..species.size {
+    ranks[label] < order.size and order[ranks[label]] == label
+  }
+
+  for at, edit stem in stems {
+    invariant stems.size == old stems.size
+    invariant every i, was in old stems {
+      stems[i].point == was.point
+        and stems[i].label == if i < at { ranks[was.label] } else { was.label }
+    }
+
+    stem.label = ranks[stem.label]
+  }
+
+  prove every rank, label in order {
+    stems.count(stem => stem.label == rank) == (old stems).count(stem => stem.label == label)
+  } by {
+    prove every i, was in old stems { (stems[i].label == rank) == (was.label == label) }
+  }
+
+  order.map(label => species[label])
+}
+
+// Returns where each label is in the order.
+fn inverse(order: [Int]) -> List<Label> {
+  proved require order.all_distinct(label => label)
+  claim result.size == order.size
+  claim every rank, label in order { 0 <= label < order.size and result[label] == rank }
+
+  var ranks = List.filled(order.size, Label(0))
+  for rank, label in order { ranks[label] = Label(rank) }
+  ranks
+}
+
+// Labels the species in the order that they're first met.
+fn read_stems(
+  edit reader: csv.Reader,
+  separator: csv.Separator,
+  columns: Columns,
+  plot: Plot,
+  edit labels: Map<Text, Label>,
+) -> List<Stem> {
+  proved require not reader.is_exact(), labels.is_empty()
+  claim if succeeds {
+    result.size == rows_left(old reader).size and every at, stem in result {
+      stem.label < labels.size
+        and stem.point.x <= plot.width
+        and stem.point.y <= plot.height
+        and entry_of(rows_left(old reader)[at], columns)
+          == entry_at(labels.entry_list()[stem.label].key.bytes, stem.point)
+    }
+  }
+
+  spec rows = rows_left(reader)
   var stems = List<Stem>()
   while reader.next() {
+    invariant not reader.is_exact()
+    invariant stems.size <= rows.size and rows_left(reader) == rows[stems.size..]
+    invariant every at, entry in labels.entry_list() { entry.value == at }
+    invariant every at, stem in stems {
+      stem.label < labels.size
+        and stem.point.x <= plot.width
+        and stem.point.y <= plot.height
+        and entry_of(rows[at], columns)
+          == entry_at(labels.entry_list()[stem.label].key.bytes, stem.point)
+    }
+
     (line, row) = (reader.line, reader.row[..])
     if holds_several_stems(row, columns, separator) { fail Problem.joined_rows(line) }
-    species = unicode.trim(row[columns.species])
-    (x, y) = (unicode.trim(row[columns.x]), unicode.trim(row[columns.y]))
-    if species.is_empty() { fail Problem.no_species(line) }
-    point = plot.point_at(coordinate(line, "x", x), coordinate(line, "y", y))
-      else fail Problem.outside(line, x, y)
+    prove row.map(cell => cell.bytes) == rows[stems.size]
+    (species, point) = read_stem(line, row, columns, plot)
     unused = Label(labels.size)
     stems.push(Stem { label: labels.get_or_insert(species, unused), point })
   }
 
   stems
+}
+
+fn read_stem(line: Int, row: [Text], columns: Columns, plot: Plot) -> (Str, Point) {
+  claim if succeeds { result.1.x <= plot.width and result.1.y <= plot.height }
+  claim if succeeds {
+    entry_of(row.map(cell => cell.bytes), columns) == entry_at(result.0.bytes, result.1)
+  }
+
+  species = unicode.trim(row[columns.species])
+  (x, y) = (unicode.trim(row[columns.x]), unicode.trim(row[columns.y]))
+  if species.is_empty() { fail Problem.no_species(line) }
+  point = plot.point_at(coordinate(line, "x", x), coordinate(line, "y", y))
+    else fail Problem.outside(line, x, y)
+  (species, point)
 }
 
 // To CSV, a ditto mark opens a cell that runs on to the next one, and so makes one row of several.

@@ -1,5 +1,4 @@
 import ./band { Band }
-import ./census { Species }
 import ./plot { Plot }
 import ./ripley { K }
 import ./study { Reading }
@@ -30,12 +29,8 @@ test "a verdict names each run of distances" {
 }
 
 fn census_of(species: [(Str, Size)]) -> Census {
-  Census {
-    plot: Plot { width: 2000, height: 1250 },
-    species: species.map(((name, stems)) => Species { name, stems }),
-    points: List.filled(species.sum(each => each.1), plot.Point { x: 0, y: 0 }),
-    labels: [],
-  }
+  rows = species.map(((name, stems)) => "{name},0,0\n".repeat(stems))
+  census.parse("species,x,y\n" + rows.join(""), Plot { width: 2000, height: 1250 })
 }
 
 const settings = Settings { shuffles: 99, seed: 7, min_stems: 30 }
