@@ -33,7 +33,7 @@ pub type Census {
 }
   claim @labels.size == @points.size
   claim every label in @labels { label < @species.size }
-  claim every point in @points { point.x <= @plot.width and point.y <= @plot.height }
+  claim every point in @points { @plot.holds(point) }
   // Each species is listed once, with the number of stems that have its label.
   claim @species.all_distinct(species => species.name)
   claim every label, species in @species { species.stems == @labels.count(each => each == label) }
@@ -233,8 +233,7 @@ fn read_stems(
   claim if succeeds {
     result.size == rows_left(old reader).size and every at, stem in result {
       stem.label < labels.size
-        and stem.point.x <= plot.width
-        and stem.point.y <= plot.height
+        and plot.holds(stem.point)
         and entry_of(rows_left(old reader)[at], columns)
           == entry_at(labels.entry_list()[stem.label].key.bytes, stem.point)
     }
@@ -248,8 +247,7 @@ fn read_stems(
     invariant every at, entry in labels.entry_list() { entry.value == at }
     invariant every at, stem in stems {
       stem.label < labels.size
-        and stem.point.x <= plot.width
-        and stem.point.y <= plot.height
+        and plot.holds(stem.point)
         and entry_of(rows[at], columns)
           == entry_at(labels.entry_list()[stem.label].key.bytes, stem.point)
     }
@@ -266,7 +264,7 @@ fn read_stems(
 }
 
 fn read_stem(line: Int, row: [Text], columns: Columns, plot: Plot) -> (Str, Point) {
-  claim if succeeds { result.1.x <= plot.width and result.1.y <= plot.height }
+  claim if succeeds { plot.holds(result.1) }
   claim if succeeds {
     entry_of(row.map(cell => cell.bytes), columns) == entry_at(result.0.bytes, result.1)
   }

@@ -32,6 +32,8 @@ pub fn in_meters(length: Centimeters) -> Text {
   Meters.units(length).text().without_trailing_zeros()
 }
 
+pub spec fn Plot.holds(self, point: Point) -> Bool { point.x <= @width and point.y <= @height }
+
 // Returns the point at these coordinates, or none if it's outside. The edge is part of the plot.
 pub fn Plot.point_at(self, x: Int, y: Int) -> Point? {
   claim (result is not none) == (0 <= x <= @width and 0 <= y <= @height)

@@ -3,6 +3,9 @@
 // The plot is cut into strips along x, and each strip into narrow columns. Stems are kept in that
 // order, so those that a circle may hold are one run in each strip that it crosses, and a run loads
 // straight into vectors.
+part proofs/grid
+
+import ./model { is_near }
 import ./plot { Centimeters, Plot, Point, Radii }
 
 // Most runs fit in one tile, which saves a branch that would be hard to predict.
@@ -25,22 +28,39 @@ const near_limit = 32_767
 // The columns that a circle covers in one strip, counted from its center's column.
 data Chord { start: i32, end: i32 }
 
-// How a plot is cut up, and the circles to look in. Columns are numbered through all the strips,
-// and there's an empty border that's wide enough for any circle.
-pub type Grid {
-  radii: Radii,
-  near_step: u32?,  // The radii's step, if they're evenly spaced and all that they cover is near.
+// How a plot is cut up. Columns are numbered through all the strips.
+data Cuts {
   strip_height: Int where it > 0,
   column_width: Int where it > 0,
   columns_per_strip: Size,
+}
+
+// A plot's columns, and the circles to look in. There's an empty border that's wide enough for any
+// circle.
+pub type Grid {
+  pub readonly plot: Plot,
+  pub readonly radii: Radii,
+  near_step: u32?,  // The radii's step, if they're evenly spaced and all that they cover is near.
+  cuts: Cuts,
   columns: Size,
   corner_column: Size,
-  chords: List<List<Chord>> = [],          // By circle, and then by level.
-  forward_chords: List<List<Chord>> = [],  // The same, from the center's strip on.
+  chords: List<List<Chord>>,          // By circle, and then by level.
+  forward_chords: List<List<Chord>>,  // The same, from the center's strip on.
 }
+  claim @chords.size == @radii.size * levels, @forward_chords.size == @chords.size
+  claim every at, all in @chords {
+    @cuts.are_chords(all, @radii[at / levels], at % levels)
+      and @forward_chords[at] == all.filter(chord => chord.end > 0)
+  }
+  claim every radius in @radii { @cuts.has_border(@plot, radius) }
+  claim if @near_step is some(step) {
+    step > 0 and every k, radius in @radii { radius == (k + 1) * step and @cuts.stays_near(radius) }
+  }
 
 // The grid suits about this many stems, and works for any number.
 pub fn Grid.new(plot: Plot, radii: Radii, stems: Size) -> Grid {
+  claim result.plot == plot, result.radii == radii
+
   (step, largest) = (radii[0], radii[radii.size - 1])
   (width, height) = (plot.width + 2 * largest, plot.height + 2 * largest)
 
@@ -54,33 +74,45 @@ pub fn Grid.new(plot: Plot, radii: Radii, stems: Size) -> Grid {
 
   (border_strips, border_columns) = (largest / strip_height + 1, largest / column_width + 1)
   columns_per_strip = plot.width / column_width + 1 + 2 * border_columns
-  is_near = largest + 2 * max(strip_height, column_width) <= near_limit
+  fits_16_bits = largest + 2 * max(strip_height, column_width) <= near_limit
   is_even = step > 0 and radii == List.filled_by(radii.size, k => (k + 1) * step)
-  var grid = Grid {
+  cuts = Cuts { strip_height, column_width, columns_per_strip }
+  chords =
+    List.filled_by(radii.size * levels, at => cuts.chords_of(radii[at / levels], at % levels))
+  prove every radius in radii { radius <= largest }
+  prove every radius in radii { cuts.has_border(plot, radius) }
+  Grid {
+    plot,
     radii,
-    near_step: if is_near and is_even { u32(step) } else { none },
-    strip_height,
-    column_width,
-    columns_per_strip,
+    near_step: if fits_16_bits and is_even { u32(step) } else { none },
+    cuts,
     columns: (plot.height / strip_height + 1 + 2 * border_strips) * columns_per_strip,
     corner_column: border_strips * columns_per_strip + border_columns,
+    forward_chords: chords.map(all => all.filter(chord => chord.end > 0)),
+    chords,
   }
-
-  grid.chords = radii.flat_map(radius => List.filled_by(levels, at => grid.chords_of(radius, at)))
-  grid.forward_chords = grid.chords.map(all => all.filter(chord => chord.end > 0))
-  grid
 }
 
 // Covers a circle wherever its center is in a column, at this level.
-fn Grid.chords_of(self, radius: Centimeters, level: Size) -> List<Chord> {
+fn Cuts.chords_of(self, radius: Centimeters, level: Size) -> List<Chord> {
+  claim @are_chords(result, radius, level)
+
   height = @strip_height
   (lowest, highest) = (level * height / levels, ((level + 1) * height - 1) / levels)
   var chords = List<Chord>()
-  for strip in (lowest - radius).floor_div(height)..=(highest + radius) / height {
+  for strip in (lowest - radius).floor_div(height)..(highest + radius) / height + 1 {
+    invariant chords.size == strip - @first_strip(radius, level)
+    invariant every at, chord in chords {
+      @is_chord(chord, radius, level, @first_strip(radius, level) + at)
+    }
+
     gap = max(max(strip * height - highest, lowest - (strip + 1) * height + 1), 0)
-    each_way = (radius * radius - gap * gap).isqrt().ceil_div(@column_width)
+    half = (radius * radius - gap * gap).isqrt()
+    each_way = half.ceil_div(@column_width)
     middle = strip * @columns_per_strip
-    chords.push(Chord { start: i32(middle - each_way), end: i32(middle + each_way + 1) })
+    chord = Chord { start: i32(middle - each_way), end: i32(middle + each_way + 1) }
+    proof chord_from_root(self, chord, radius, level, strip, half, each_way)
+    chords.push(chord)
   }
 
   chords
@@ -90,8 +122,11 @@ fn Grid.chords_of(self, radius: Centimeters, level: Size) -> List<Chord> {
 type Spot = u32
 
 fn Grid.spot(self, point: Point) -> Spot {
-  column = @corner_column + point.y / @strip_height * @columns_per_strip + point.x / @column_width
-  Spot(column * levels + point.y % @strip_height * levels / @strip_height)
+  claim result / levels == @column_of(point), result % levels == @cuts.level_of(point)
+
+  Cuts { strip_height, column_width, columns_per_strip } = @cuts
+  column = @corner_column + point.y / strip_height * columns_per_strip + point.x / column_width
+  Spot(column * levels + point.y % strip_height * levels / strip_height)
 }
 
 // Returns how many of the spots come before each column, and then how many there are.
