@@ -3,7 +3,7 @@
 // The plot is cut into strips along x, and each strip into narrow columns. Stems are kept in that
 // order, so those that a circle may hold are one run in each strip that it crosses, and a run loads
 // straight into vectors.
-part proofs/grid
+part proofs/grid, proofs/lanes
 
 import ./model { is_near }
 import ./plot { Centimeters, Plot, Point, Radii }
@@ -277,30 +277,74 @@ simd fn measure(
   edit tags: [u16],
 ) {
   require all_places.size == 2 * all_tags.size, tags.size == all_squares.size
+  proved require every run in runs { run.start < run.end }
+  claim are_measured(visits(runs), all_places, all_tags, all_squares, tags)
 
   var size: Size = 0
-  for run in runs {
+  for at, run in runs {
+    invariant size == visits(runs[..at]).size
+    invariant are_measured(visits(runs[..at]), all_places, all_tags, all_squares, tags)
+
+    spec (done, first) = (visits(runs[..at]), size)
     var origin = [i16(0); 32], slot = Int(run.start)
     for lane in 0..32 { origin[lane] = run.origin[lane % 2] }
     loop {
-      tags[size..size + tile_size].copy_from(all_tags[slot..slot + tile_size])
-      places = all_places[2 * slot..2 * slot + 2 * tile_size]
-      edit squares = all_squares[size..size + tile_size]
-      for part in 0..tile_size / 16 {
-        var gaps = [i16(0); 32], row = [i32(0); 16]
-        for lane in 0..32 { gaps[lane] = places[32 * part + lane] -% origin[lane] }
-        for lane in 0..16 {
-          (dx, dy) = (i32(gaps[2 * lane]), i32(gaps[2 * lane + 1]))
-          row[lane] = dx * dx +% dy * dy
-        }
+      invariant run.start <= slot < run.end and size == first + slot - run.start
+      invariant are_measured(
+        done + run.visits_before(slot),
+        all_places,
+        all_tags,
+        all_squares,
+        tags,
+      )
 
-        for lane in 0..16 { squares[16 * part + lane] = row[lane] }
+      spec (squares_were, tags_were) = (all_squares, tags)
+      tags[size..size + tile_size].copy_from(all_tags[slot..slot + tile_size])
+      measure_tile(
+        all_places[2 * slot..2 * slot + 2 * tile_size],
+        origin,
+        edit all_squares[size..size + tile_size],
+      )
+      prove every lane in 0..tile_size {
+        all_squares[size + lane] == wrapped_square(all_places, slot + lane, run.origin)
       }
 
+      proof tile_extends(
+        done, run, slot, all_places, all_tags, squares_were, tags_were, all_squares, tags,
+      )
       size += min(run.end - slot, tile_size)
       slot += tile_size
       if slot >= run.end { break }
     }
+
+    prove visits(runs[..at + 1]) == done + run.visits_before(run.end)
+  }
+}
+
+inline fn measure_tile(places: [i16], origin: [i16; 32], edit squares: [i32]) {
+  proved require places.size == 2 * tile_size, squares.size == tile_size
+  proved require every lane in 0..32 { origin[lane] == origin[lane % 2] }
+  claim every lane in 0..tile_size {
+    squares[lane] == wrapped_square(places, lane, [origin[0], origin[1]])
+  }
+
+  for part in 0..tile_size / 16 {
+    invariant every lane in 0..16 * part {
+      squares[lane] == wrapped_square(places, lane, [origin[0], origin[1]])
+    }
+
+    var gaps = [i16(0); 32], row = [i32(0); 16]
+    for lane in 0..32 { gaps[lane] = places[32 * part + lane] -% origin[lane] }
+    for lane in 0..16 {
+      (dx, dy) = (i32(gaps[2 * lane]), i32(gaps[2 * lane + 1]))
+      row[lane] = dx * dx +% dy * dy
+    }
+
+    prove every lane in 0..16 {
+      row[lane] == wrapped_square(places, 16 * part + lane, [origin[0], origin[1]])
+    }
+
+    for lane in 0..16 { squares[16 * part + lane] = row[lane] }
   }
 }
 
@@ -315,25 +359,74 @@ simd fn compare(
   edit cells: [u32],
 ) {
   require tags.size == squares.size, cells.size == squares.size
+  proved require 0 < step <= near_limit, (circles + 1) * stride <= u32.max_value()
+  proved require squares.size % tile_size == 0
+  claim every at, cell in cells {
+    is_compared(squares[at], tags[at], step, circles, stride, cell)
+  }
 
   per_step = 1.0 / F32(step)
   for tile in 0..squares.size / tile_size {
+    invariant every at in 0..tile * tile_size {
+      is_compared(squares[at], tags[at], step, circles, stride, cells[at])
+    }
+
     first = tile * tile_size
     var nearest = [u32(0); tile_size], found = [u32(0); tile_size]
     for lane in 0..tile_size {
-      steps = F32(squares[first + lane]).sqrt().mul_add(per_step, -0.5)
-      nearest[lane] = u32(steps.to_int_clamped(0, 1 << 16))
+      invariant every at in 0..lane { is_nearest(squares[first + at], step, nearest[at]) }
+
+      nearest[lane] = nearest_circle(squares[first + lane], proof_only(step), per_step)
     }
 
     for lane in 0..tile_size {
-      radius = nearest[lane] *% step +% step
-      is_outside = u32.wrap(squares[first + lane]) > radius *% radius
-      ring = min(if is_outside { nearest[lane] +% 1 } else { nearest[lane] }, circles)
-      found[lane] = ring *% stride +% u32(tags[first + lane])
+      invariant every at in 0..lane {
+        is_compared(squares[first + at], tags[first + at], step, circles, stride, found[at])
+      }
+
+      found[lane] =
+        cell_of(squares[first + lane], tags[first + lane], nearest[lane], step, circles, stride)
     }
 
     for lane in 0..tile_size { cells[first + lane] = found[lane] }
+    prove every at in first..first + tile_size { cells[at] == found[at - first] }
   }
+}
+
+inline fn nearest_circle(square: i32, step: ProofOnly<u32>, per_step: F32) -> u32 {
+  proved require 0 < step <= near_limit, identical(per_step, 1.0 / F32(step))
+  claim is_nearest(square, step, result)
+
+  steps = F32(square).sqrt().mul_add(per_step, -0.5)
+  nearest = steps.to_int_clamped(0, 1 << 16)
+  proof if square >= 0 { root_is_near_enough(square, step, nearest) }
+  u32(nearest)
+}
+
+inline fn cell_of(
+  square: i32,
+  tag: u16,
+  nearest: u32,
+  step: u32,
+  circles: u32,
+  stride: u32,
+) -> u32 {
+  proved require 0 < step <= near_limit, (circles + 1) * stride <= u32.max_value()
+  proved require is_nearest(square, step, nearest)
+  claim is_compared(square, tag, step, circles, stride, result)
+
+  radius = nearest *% step +% step
+  prove if square >= 0 { radius == (nearest + 1) * step and radius < 1 << 16 }
+  prove if square >= 0 { radius *% radius == radius * radius }
+  is_outside = u32.wrap(square) > radius *% radius
+  ring = min(if is_outside { nearest +% 1 } else { nearest }, circles)
+  proof scaling_keeps_order(ring, circles, stride)
+  prove if tag < stride { ring *% stride +% u32(tag) == ring * stride + tag }
+  proof if square >= 0 and tag < stride {
+    ring_is_exact(square, tag, nearest, ring, step, circles, stride)
+  }
+
+  ring *% stride +% u32(tag)
 }
 
 // Compares each tile with every threshold, which works for any radii. Nothing wraps, since
