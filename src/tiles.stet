@@ -3,9 +3,9 @@
 // The plot is cut into strips along x, and each strip into narrow columns. Stems are kept in that
 // order, so those that a circle may hold are one run in each strip that it crosses, and a run loads
 // straight into vectors.
-part proofs/grid, proofs/lanes
+part proofs/grid, proofs/lanes, proofs/search
 
-import ./model { is_near }
+import ./model { Tree, in_circle, is_near }
 import ./plot { Centimeters, Plot, Point, Radii }
 
 // Most runs fit in one tile, which saves a branch that would be hard to predict.
@@ -131,45 +131,90 @@ fn Grid.spot(self, point: Point) -> Spot {
 
 // Returns how many of the spots come before each column, and then how many there are.
 fn Grid.column_starts(self, spots: [Spot]) -> List<u32> {
+  claim every column, start in result { start == spots_before(spots, column) }
+
   var starts = List.filled(@columns + 1, u32(0)), total: u32 = 0
-  for spot in spots { starts[spot / levels] += 1 }
-  for edit start in starts { total += replace(edit start, total) }
+  for at, spot in spots {
+    invariant every column, count in starts {
+      count == spots[..at].count(each => each / levels == column)
+    }
+
+    starts[spot / levels] += 1
+  }
+
+  for column, edit start in starts {
+    invariant total == spots_before(spots, column)
+    invariant every other in 0..column { starts[other] == spots_before(spots, other) }
+    invariant every other in column..starts.size {
+      starts[other] == spots.count(each => each / levels == other)
+    }
+
+    proof one_more_column(spots, column)
+    total += replace(edit start, total)
+  }
+
   starts
 }
 
 // Some of a plot's stems, in the order of their columns.
 pub type Strips {
   pub readonly stems: List<u32>,  // Each one's position in the census.
-  points: List<Point>,
+  pub readonly points: List<Point>,
   spots: List<Spot>,
   places: List<[i16; 2]>,  // The low bits of x and y.
 }
 
-pub fn Strips.new(grid: Grid, points: [Point], chosen: [u32]) -> Strips {
-  unsorted = chosen.map(stem => grid.spot(points[stem]))
-  var next = grid.column_starts(unsorted), stems = copy chosen, spots = copy unsorted
-  for at, spot in unsorted {
-    edit position = next[spot / levels]
-    (stems[position], spots[position]) = (chosen[at], spot)
-    position += 1
-  }
+pub spec fn Strips.are_cut_by(self, grid: Grid) -> Bool {
+  opaque
+  @spots.size == @points.size
+    and @places.size == @points.size
+    and is_in_order(@spots)
+    and every at, point in @points {
+      grid.has_at(point, @spots[at], @places[at][0], @places[at][1])
+    }
+}
 
+// Whether these are some of the census's points.
+pub spec fn Strips.are_from(self, points: [Point]) -> Bool {
+  @points.size == @stems.size
+    and every at, stem in @stems { stem < points.size and @points[at] == points[stem] }
+}
+
+pub fn Strips.new(grid: Grid, points: [Point], chosen: [u32]) -> Strips {
+  proved require every point in points { grid.plot.holds(point) }
+  claim result.are_cut_by(grid), result.are_from(points), is_permutation(result.stems, chosen)
+
+  var stems = copy chosen
+  stems.sort_by_int(stem => grid.spot(points[stem]) / levels)
   sorted = stems.map(stem => points[stem])
+  spots = sorted.map(point => grid.spot(point))
   places = sorted.map(point => [i16.wrap(point.x), i16.wrap(point.y)])
+  prove is_in_order(spots)
   Strips { stems, points: sorted, spots, places }
 }
 
 // Stems that can be searched, each with a number of the caller's, which is its tag. A slot is a
 // stem's position among them.
 pub type Selection {
-  grid: read Grid,
+  pub readonly grid: read Grid,
   strips: read Strips,
-  pub readonly positions: List<u32>,  // Where each is in the strips.
+  pub readonly positions: List<u32>,          // Where each is in the strips.
+  pub readonly trees: ProofOnly<List<Tree>>,  // Each one's point and tag.
   spots: List<Spot>,
   starts: List<u32>,  // Each column's first slot.
   places: List<i16>,  // These two end with a spare tile, so that any slot can start one.
   padded_tags: List<u16>,
 }
+  claim @trees.size == @positions.size, @spots.size == @trees.size
+  claim @padded_tags.size >= @trees.size, @places.size >= 2 * @trees.size
+  claim is_in_order(@spots)
+  claim every column, start in @starts { start == spots_before(@spots, column) }
+  claim every slot, tree in @trees {
+    @positions[slot] < @strips.points.size
+      and tree.point == @strips.points[@positions[slot]]
+      and tree.label == @padded_tags[slot]
+      and @grid.has_at(tree.point, @spots[slot], @places[2 * slot], @places[2 * slot + 1])
+  }
 
 // Selects the stems at these positions in the strips.
 pub fn Selection.new(
@@ -179,16 +224,48 @@ pub fn Selection.new(
   take tags: List<u16>,
 ) -> Selection {
   require positions.is_sorted(), tags.size == positions.size
+  proved require strips.are_cut_by(grid)
+  claim identical(result.grid, grid), result.positions == old positions
+  claim every slot, tree in result.trees {
+    strips.points.get(result.positions[slot]) == tree.point and tree.label == (old tags)[slot]
+  }
 
+  proof unfold strips.are_cut_by(grid)
   var places = List.filled(2 * (positions.size + tile_size), i16(0))
-  for slot, at in positions { places.chunk(slot, 2).copy_from(strips.places[at]) }
+  for slot, at in positions {
+    invariant places.size == 2 * (positions.size + tile_size)
+    invariant every each in 0..slot {
+      positions[each] < strips.places.size
+        and places[2 * each] == strips.places[positions[each]][0]
+        and places[2 * each + 1] == strips.places[positions[each]][1]
+    }
+
+    places.chunk(slot, 2).copy_from(strips.places[at])
+  }
+
+  spec trees = range_list(0, positions.size)
+    .map(slot => Tree { point: strips.points[positions[slot]], label: tags[slot] })
   tags.grow_by(tile_size, 0)
   spots = positions.map(at => strips.spots[at])
+  prove is_in_order(spots)
   starts = grid.column_starts(spots)
-  Selection { grid, strips, positions, spots, starts, places, padded_tags: tags }
+  Selection {
+    grid,
+    strips,
+    positions,
+    trees: proof_only(trees),
+    spots,
+    starts,
+    places,
+    padded_tags: tags,
+  }
 }
 
-pub fn Selection.tags(self) -> [u16] { @padded_tags[..@positions.size] }
+pub fn Selection.tags(self) -> [u16] {
+  claim result.size == @trees.size and every slot, tag in result { tag == @trees[slot].label }
+
+  @padded_tags[..@positions.size]
+}
 
 // Where to look around each center.
 pub data Search {
@@ -198,20 +275,50 @@ pub data Search {
   is_forward: Bool = false,  // Whether to look only at the slots after the center's.
 }
 
+// Whether the selections go together, and have tags below the stride.
+pub spec fn Search.suits(self, stride: Int) -> Bool {
+  identical(@from.grid, @among.grid)
+    and @circle < @among.grid.radii.size
+    and (not @is_forward or identical(@from.trees, @among.trees))
+    and every tree in @among.trees { tree.label < stride }
+}
+
+// How many of the stems that a center looks at have this tag, and are in circle `k`.
+pub spec fn Search.neighbors(self, center: Int, k: Int, tag: Int) -> Int {
+  tree = @from.trees.get(center) else return 0
+  radius = @among.grid.radii.get(k) else return 0
+  first = if @is_forward { min(center + 1, @among.trees.size) } else { 0 }
+  in_circle(@among.trees[first..], tag, tree.point, radius)
+}
+
+// How many of the cells have this tag, and are in circle `k`.
+pub spec fn cells_within(cells: [u32], stride: Int, k: Int, tag: Int) -> Int {
+  cells.count(cell => is_within(cell, stride, k, tag))
+}
+
+pub spec fn is_within(cell: Int, stride: Int, k: Int, tag: Int) -> Bool {
+  stride > 0 and cell % stride == tag and cell / stride <= k
+}
+
 // Consecutive slots that lie along a chord of one center's circle.
 data Run { center: u32 = 0, start: u32 = 0, end: u32 = 0, origin: [i16; 2] = [0, 0] }
 
 // The stems that a search found. Its lists are used again by the next search.
 pub type Finds {
-  stride: u32,
+  pub readonly stride: u32,
   size: Size = 0,
   runs: List<Run> = [],
   squares: List<i32> = [],  // These three may be longer than `size`.
   tags: List<u16> = [],
   padded_cells: List<u32> = [],
 }
+  claim @size <= @padded_cells.size
 
-pub fn Finds.new(stride: u32) -> Finds { Finds { stride } }
+pub fn Finds.new(stride: u32) -> Finds {
+  claim result.stride == stride
+
+  Finds { stride }
+}
 
 // A stem's cell is its ring times the stride, plus its tag. Its ring is the number of circles that
 // it's outside of, so that's 0 within the smallest.
@@ -220,48 +327,98 @@ pub fn Finds.cells(self) -> [u32] { @padded_cells[..@size] }
 // Finds each stem in the circle around each center, and a few from just outside it.
 pub fn Finds.search(edit self, search: Search, centers: [u32]) {
   require (search.among.grid.radii.size + 1) * @stride <= u32.max_value()
+  proved require search.suits(@stride)
+  claim @stride == old @stride
 
-  (from, among, grid) = (search.from, search.among, search.among.grid)
-  all_chords = if search.is_forward { grid.forward_chords[..] } else { grid.chords[..] }
-  chords = all_chords.chunk(search.circle, levels)
+  // Each circle up to the search's has just the stems that measuring every one would find.
+  claim every k in 0..search.circle + 1 {
+    every tag in 0..Int(@stride) {
+      cells_within(@cells(), @stride, k, tag)
+        == centers.sum(center => search.neighbors(center, k, tag))
+    }
+  }
+
+  (among, grid) = (search.among, search.among.grid)
   @runs.grow_to(centers.size * (2 * most_strips_per_radius + 2), Run {})
-  (count, found) =
-    list_runs(centers, from.spots, from.places, chords, among.starts, search.is_forward, edit @runs)
-  @size = found
+  (count, found) = list_runs(search, centers, edit @runs)
+  spec all = search.visits(centers)
+  proof visits_are_sound(search, centers, @stride)
   size = found.round_up(tile_size)
   @padded_cells.grow_to(size, 0)
-  step = grid.near_step else return compare_far(search, @runs[..count], @stride, edit @padded_cells)
+  if grid.near_step is some(step) {
+    @squares.grow_to(size + tile_size, 0)
+    @tags.grow_to(size + tile_size, 0)
+    measure(@runs[..count], among.places, among.padded_tags, edit @squares, edit @tags)
+    circles = u32(grid.radii.size)
+    prove step <= near_limit by { prove grid.radii[0] == step }
+    compare(@squares[..size], @tags[..size], step, circles, @stride, edit @padded_cells[..size])
+    prove every at, visit in all { search.is_cell(visit, @stride, @padded_cells[at]) } by {
+      prove is_compared(
+        @squares[..size][at],
+        @tags[..size][at],
+        step,
+        circles,
+        @stride,
+        @padded_cells[..size][at],
+      )
+      near_cell_is_right(search, visit, @stride, step, @padded_cells[at])
+    }
+  } else {
+    compare_far(search, @runs[..count], @stride, edit @padded_cells)
+  }
 
-  @squares.grow_to(size + tile_size, 0)
-  @tags.grow_to(size + tile_size, 0)
-  measure(@runs[..count], among.places, among.padded_tags, edit @squares, edit @tags)
-  circles = u32(grid.radii.size)
-  compare(@squares[..size], @tags[..size], step, circles, @stride, edit @padded_cells[..size])
+  @size = found
+  prove every k in 0..search.circle + 1 {
+    every tag in 0..Int(@stride) {
+      cells_within(@padded_cells[..found], @stride, k, tag)
+        == centers.sum(center => search.neighbors(center, k, tag))
+    }
+  } by {
+    cells_are_neighbors(search, centers, @padded_cells[..found], @stride, k, tag)
+  }
 }
 
 // Returns how many runs there are that aren't empty, and how many stems they hold.
-simd fn list_runs(
-  centers: [u32],
-  spots: [Spot],
-  places: [i16],
-  chords: [List<Chord>],
-  starts: [u32],
-  is_forward: Bool,
-  edit runs: [Run],
-) -> (Size, Size) {
-  require chords.size == levels
+simd fn list_runs(search: Search, centers: [u32], edit runs: [Run]) -> (Size, Size) {
+  proved require search.suits(1 << 16)
+  claim result.0 <= runs.size and every run in runs[..result.0] { run.start < run.end }
+  claim identical(visits(runs[..result.0]), search.visits(centers))
+  claim result.1 == search.visits(centers).size
 
+  (spots, places, starts) = (search.from.spots[..], search.from.places[..], search.among.starts[..])
+  (grid, is_forward) = (search.among.grid, search.is_forward)
+  all_chords = if is_forward { grid.forward_chords[..] } else { grid.chords[..] }
+  chords = all_chords.chunk(search.circle, levels)
   var count: Size = 0, stems = 0
-  for center in centers {
+  for at, center in centers {
+    invariant count <= runs.size and every run in runs[..count] { run.start < run.end }
+    invariant identical(visits(runs[..count]), search.visits(centers[..at]))
+    invariant stems == search.visits(centers[..at]).size
+
     spot = spots[center]
     origin = [places[2 * Int(center)], places[2 * Int(center) + 1]]
     (column, least) = (Int(spot / levels), if is_forward { center + 1 } else { 0 })
-    for chord in chords[spot % levels] {
+    spec (done, own) = (search.visits(centers[..at]), search.chords_around(center))
+    prove chords[spot % levels] == own
+    for passed, chord in chords[spot % levels] {
+      invariant count <= runs.size and every run in runs[..count] { run.start < run.end }
+      invariant identical(visits(runs[..count]), done + search.visits_along(center, own[..passed]))
+      invariant stems == done.size + search.visits_along(center, own[..passed]).size
+
       (start, end) = (max(starts[column + chord.start], least), starts[column + chord.end])
+      spec earlier = runs[..count]
       runs[count] = Run { center, start, end, origin }
+      proof run_follows_chord(search, center, passed, runs[count])
+      proof run_is_added(earlier, runs[count])
       count += Int(start < end)
       stems += Int(end) - start
+      prove identical(
+        runs[..count],
+        if start < end { earlier + [Run { center, start, end, origin }] } else { earlier },
+      )
     }
+
+    prove identical(search.visits(centers[..at + 1]), done + search.visits_along(center, own))
   }
 
   (count, stems)
@@ -432,30 +589,92 @@ inline fn cell_of(
 // Compares each tile with every threshold, which works for any radii. Nothing wraps, since
 // coordinates are at most a billion, but the operators keep overflow checks out of the vector code.
 simd fn compare_far(search: Search, runs: [Run], stride: u32, edit cells: [u32]) {
+  proved require search.suits(stride)
+  proved require every run in runs { run.start < run.end }
+  claim search.are_cells(visits(runs), stride, cells)
+
   among = search.among
   var size: Size = 0
-  for run in runs {
+  for at, run in runs {
+    invariant size == visits(runs[..at]).size
+      and search.are_cells(visits(runs[..at]), stride, cells)
+
+    spec done = visits(runs[..at])
     origin = search.from.point(run.center)
-    for slot in run.start..run.end by far_tile_size {
-      stems = min(Int(run.end) - slot, far_tile_size)
-      var squares = [0; far_tile_size], rings = [0; far_tile_size]
-      for lane in 0..stems {
-        point = among.point(slot + lane)
-        squares[lane] = (point.x - origin.x).pow(2) + (point.y - origin.y).pow(2)
+    var slot = Int(run.start)
+    while slot < run.end {
+      invariant run.start <= slot <= run.end and size == done.size + slot - run.start
+      invariant search.are_cells(done + run.visits_before(slot), stride, cells)
+
+      stems = min(run.end - slot, far_tile_size)
+      spec were = cells
+      compare_far_tile(among, origin, slot, stride, edit cells[size..size + stems])
+      prove every lane in 0..stems {
+        search.is_cell(
+          Visit { center: run.center, origin: run.origin, slot: slot + lane },
+          stride,
+          cells[size + lane],
+        )
+      } by {
+        prove cells[size..size + stems][lane] == cells[size + lane]
+        far_cell_is_right(
+          search,
+          Visit { center: run.center, origin: run.origin, slot: slot + lane },
+          stride,
+          cells[size + lane],
+        )
       }
 
-      for radius in among.grid.radii {
-        threshold = radius * radius
-        for lane in 0..far_tile_size { rings[lane] +%= Int(squares[lane] > threshold) }
-      }
-
-      for lane in 0..stems {
-        cells[size + lane] = u32(rings[lane] * stride + among.padded_tags[slot + lane])
-      }
-
+      proof far_tile_extends(search, done, run, slot, stems, stride, were, cells)
       size += stems
+      slot += stems
     }
+
+    prove visits(runs[..at + 1]) == done + run.visits_before(run.end)
   }
 }
 
-fn Selection.point(self, slot: Size) -> Point { @strips.points[@positions[slot]] }
+inline fn compare_far_tile(
+  among: Selection,
+  origin: Point,
+  first: Size,
+  stride: u32,
+  edit cells: [u32],
+) {
+  require cells.size <= far_tile_size
+  claim every lane, cell in cells {
+    among.trees.get(first + lane) is some(tree)
+      and cell == ring_of(among.grid.radii, origin, tree.point) * stride + tree.label
+  }
+
+  var squares = [0; far_tile_size], rings = [0; far_tile_size]
+  for lane in 0..cells.size {
+    invariant every at in 0..lane {
+      among.trees.get(first + at) is some(tree)
+        and squares[at] == square_between(origin, tree.point)
+    }
+
+    point = among.point(first + lane)
+    (dx, dy) = (point.x - origin.x, point.y - origin.y)
+    squares[lane] = dx * dx + dy * dy
+  }
+
+  for k, radius in among.grid.radii {
+    invariant every lane in 0..far_tile_size {
+      rings[lane] == among.grid.radii[..k].count(each => squares[lane] > each * each)
+    }
+
+    threshold = radius * radius
+    for lane in 0..far_tile_size { rings[lane] +%= Int(squares[lane] > threshold) }
+  }
+
+  for lane in 0..cells.size {
+    cells[lane] = u32(rings[lane] * stride + among.padded_tags[first + lane])
+  }
+}
+
+fn Selection.point(self, slot: Size) -> Point {
+  claim slot < @trees.size and result == @trees[slot].point
+
+  @strips.points[@positions[slot]]
+}

@@ -233,7 +233,7 @@ spec fn Grid.chords_around(self, center: Point, circle: Int, is_forward: Bool) -
   }
 }
 
-pub proof fn grid_covers_the_circle(
+proof fn grid_covers_the_circle(
   grid: Grid,
   center: Point,
   other: Point,
