@@ -1,6 +1,11 @@
-// What the counts mean, in the spec's words. The counters' claims are stated in these terms, and
-// none of this is ever run.
-import ./plot { Point }
+// What the counts mean, in the spec's words. The counters claim to give these answers, and none of
+// this is ever run.
+import ./plot { Plot, Point, holds_circle }
+
+pub spec data Tree { point: Point, label: Int }
+
+// One labeling of a plot's stems: the real one, or a shuffle.
+pub spec data Forest { plot: Plot, trees: List<Tree> }
 
 // A neighbor exactly on the circle is inside it.
 pub spec fn is_near(center: Point, other: Point, radius: Int) -> Bool {
@@ -9,10 +14,30 @@ pub spec fn is_near(center: Point, other: Point, radius: Int) -> Bool {
   dx * dx + dy * dy <= radius * radius
 }
 
-// A stem as a counter sees it, which may be with a number of its own for a label.
-pub spec data Tree { point: Point, label: Int }
+// A tree is a center only for circles that lie wholly inside the plot.
+pub spec fn Forest.centers(self, species: Int, radius: Int) -> Int {
+  @trees.count(tree => tree.label == species and holds_circle(@plot, tree.point, radius))
+}
 
-// How many of the trees have this label, and are in a circle.
+// Measures every pair of trees, from each center of species `a` to each other tree of species `b`.
+pub spec fn Forest.pairs(self, a: Int, b: Int, radius: Int) -> Int {
+  opaque
+  stems = range_list(0, @trees.size)
+  stems.sum(center => {
+    Tree { point, label } = @trees[center]
+    if label != a or not holds_circle(@plot, point, radius) { return 0 }
+    stems.count(other => {
+      other != center and @trees[other].label == b and is_near(point, @trees[other].point, radius)
+    })
+  })
+}
+
+// The pairs that K is made from. Two species each take a turn as the centers.
+pub spec fn Forest.pooled(self, a: Int, b: Int, radius: Int) -> Int {
+  @pairs(a, b, radius) + if a == b { 0 } else { @pairs(b, a, radius) }
+}
+
+// How many of some trees have a label, and are in a circle.
 pub spec fn in_circle(trees: [Tree], label: Int, center: Point, radius: Int) -> Int {
   trees.count(tree => tree.label == label and is_near(center, tree.point, radius))
 }
@@ -23,4 +48,12 @@ pub proof fn larger_circles_hold_more(center: Point, other: Point, smaller: Int,
 
   unfold is_near(center, other, smaller)
   unfold is_near(center, other, larger)
+}
+
+pub proof fn nearness_is_mutual(a: Point, b: Point, radius: Int) {
+  claim is_near(a, b, radius) == is_near(b, a, radius), is_near(a, a, radius)
+
+  unfold is_near(a, b, radius)
+  unfold is_near(b, a, radius)
+  unfold is_near(a, a, radius)
 }

@@ -2,11 +2,13 @@
 // stems: the real one, or a shuffle.
 //
 // Centers are taken a species at a time, so that the tally of their neighbors stays in the cache.
+part proofs/tally
+
 import parallel
 import ./census { AnyLabel, Label }
 import ./packed { Totals }
 import ./plot { Plot, Point, Radii }
-import ./tiles { Finds, Grid, Search, Selection, Strips }
+import ./tiles { Finds, Grid, Search, Selection, Strips, cells_within }
 
 // This many centers' neighbors are found before any is tallied.
 const centers_at_once = 16
@@ -164,11 +166,12 @@ fn Counter.new<L: AnyLabel + Plain>(
   inner = select(layout.grid, layout.inner, labels, first, species)
   rim = select(layout.grid, layout.rim, labels, first, species)
   distances = layout.radii.size
-  inner_centers = Groups.new(inner.tags().size, species, slot => inner.tags()[slot])
-  rim_centers = Groups.new(rim.tags().size, species * distances, slot => {
-    rim.tags()[slot] * distances + layout.rim_reaches[rim.positions[slot]]
+  inner_centers = Groups.new(inner.tags().map(tag => Int(tag)), species)
+  rim_keys = List.filled_by(rim.tags().size, slot => {
+    Int(rim.tags()[slot]) * distances + layout.rim_reaches[rim.positions[slot]]
   })
 
+  rim_centers = Groups.new(rim_keys, species * distances)
   Counter { inner, rim, inner_centers, rim_centers }
 }
 
@@ -201,29 +204,75 @@ fn select<L: AnyLabel + Plain>(
 }
 
 // Slots, in the order of their keys.
-type Groups { slots: List<u32>, starts: List<u32> }
+type Groups { slots: List<u32>, starts: List<u32>, keys: ProofOnly<List<Int>> }
+  claim @slots.size == @keys.size
+  claim every key, start in @starts { start == keys_below(@keys, key) }
+  claim every slot in 0..@keys.size {
+    @slots.get(place_of(@keys, slot)) is some(held) and held == slot
+  }
 
-inline fn Groups.new(size: Size, keys: Size, key_of: fn(Size) -> Int) -> Groups {
-  var slots = List.filled(size, u32(0)), starts = List.filled(keys + 1, u32(0))
-  for slot in 0..size { starts[key_of(slot)] += 1 }
-  for key in 1..=keys { starts[key] += starts[key - 1] }
-  for slot in reverse 0..size {
-    edit start = starts[key_of(slot)]
+// Each key is below `limit`.
+fn Groups.new(keys: [Int], limit: Size) -> Groups {
+  claim result.keys == keys
+
+  var slots = List.filled(keys.size, u32(0)), starts = List.filled(limit + 1, u32(0))
+  for slot, key in keys {
+    invariant starts.size == limit + 1 and every each in keys[..slot] { 0 <= each <= limit }
+    invariant every each, count in starts { count == keys[..slot].count(other => other == each) }
+
+    starts[key] += 1
+  }
+
+  proof one_more_key(keys, 0)
+  prove keys_below(keys, 0) == 0
+  for key in 1..limit + 1 {
+    invariant starts.size == limit + 1
+    invariant every each in 0..key { starts[each] == keys_below(keys, each + 1) }
+    invariant every each in key..limit + 1 { starts[each] == keys.count(other => other == each) }
+
+    proof one_more_key(keys, key)
+    starts[key] += starts[key - 1]
+  }
+
+  prove every key in 0..limit + 1 {
+    starts[key] == keys_below(keys, key) + keys.count(other => other == key)
+  } by {
+    one_more_key(keys, key)
+  }
+
+  for slot in reverse 0..keys.size {
+    invariant slots.size == keys.size
+    invariant every key, start in starts {
+      start == keys_below(keys, key) + keys[..slot].count(other => other == key)
+    }
+
+    invariant every later in slot..keys.size {
+      slots.get(place_of(keys, later)) is some(held) and held == later
+    }
+
+    edit start = starts[keys[slot]]
     start -= 1
+    prove start == place_of(keys, slot) by { unfold place_of(keys, slot) }
+    prove every later in slot + 1..keys.size { place_of(keys, later) != place_of(keys, slot) } by {
+      places_differ(keys, slot, later)
+    }
+
     slots[start] = u32(slot)
   }
 
-  Groups { slots, starts }
+  Groups { slots, starts, keys: proof_only(keys) }
 }
 
 fn Groups.get(self, first: Size, keys: Size = 1) -> [u32] {
+  claim result.map(slot => Int(slot)) == slots_with(@keys, first, first + keys)
+
+  proof groups_are_runs(self, first, first + keys)
   @slots[@starts[first]..@starts[first + keys]]
 }
 
 fn Counter.count_around(self, species: Size, edit tally: Tally) {
   distances = tally.distances
-  tally.found.outward.fill(0)
-  tally.found.inward.fill(0)
+  tally.clear()
 
   // Two inner stems count each other at the same distances, so only the earlier one looks.
   forward = Search { from: @inner, among: @inner, circle: distances - 1, is_forward: true }
@@ -242,12 +291,12 @@ fn Counter.count_around(self, species: Size, edit tally: Tally) {
 
     // Each center will find itself.
     selves = @rim_centers.get(first, distances - circle - 1).size
-    tally.found.outward[circle * tally.found.stride + species] -= selves
+    tally.take_away(circle, species, selves)
 
     more = @rim_centers.get(first)
     if more.is_empty() { continue }
 
-    add_circles(tally.rings, tally.found.stride, circle + 1, end, edit tally.found.outward)
+    tally.copy_outward(circle + 1, end)
     end = circle + 1
     tally.add(Search { from: @rim, among: @inner, circle }, more, :outward)
     tally.add(Search { from: @rim, among: @rim, circle }, more, :outward)
@@ -261,12 +310,19 @@ type Tally {
   distances: Size,
   finds: Finds,
   rings: List<u32>,  // Pairs go here first, which takes just one addition for each.
+  held: ProofOnly<List<u32>> = proof_only([]),  // The cell of each pair that's in the rings.
   unsettled: Size = 0,
-  capacity: Size,
+  capacity: u32,
   found: Found,
 }
+  claim @finds.stride == @found.stride, @found.stride % lanes == 0
+  claim @found.outward.size == @distances * @found.stride, @found.inward.size == @found.outward.size
+  // No ring wraps.
+  claim @held.size == @unsettled, @unsettled <= @capacity, are_tallied(@held, @rings)
 
 fn Tally.new(species: Size, distances: Size, capacity: u32) -> Tally {
+  claim result.distances == distances, result.found.stride >= species, result.unsettled == 0
+
   stride = species.round_up(lanes)
   zeros = List.filled(distances * stride, 0)
   Tally {
@@ -278,56 +334,220 @@ fn Tally.new(species: Size, distances: Size, capacity: u32) -> Tally {
   }
 }
 
+fn Tally.clear(edit self) {
+  claim @is_like(old self), @held == old @held
+  claim every at in 0..@size() { @found.outward[at] == 0 and @found.inward[at] == 0 }
+
+  @found.outward.fill(0)
+  @found.inward.fill(0)
+}
+
+fn Tally.take_away(edit self, k: Size, species: Size, pairs: Size) {
+  proved require species < @found.stride
+  claim @is_like(old self), @held == old @held, @found.inward == old @found.inward
+  claim every at in 0..@size() {
+    @found.outward[at]
+      == (old @found.outward)[at] - if @circle(at) == k and @tag(at) == species { pairs } else { 0 }
+  }
+
+  prove every at in 0..@size() {
+    (at == k * @found.stride + species) == (@circle(at) == k and @tag(at) == species)
+  } by {
+    tiles.cell_has_parts(k, species, @found.stride)
+  }
+
+  @found.outward[k * @found.stride + species] -= pairs
+}
+
 fn Tally.add(edit self, search: Search, centers: [u32], direction: Direction) {
-  for some_centers in centers.chunks(centers_at_once) {
-    @finds.search(search, some_centers)
-    found = @finds.cells().size
-    for first in 0..found by @capacity {
-      size = min(found - first, @capacity)
-      if @unsettled + size > @capacity { @settle(search.circle + 1, direction) }
-      add_cells(@finds.cells()[first..first + size], edit @rings)
-      @unsettled += size
+  proved require search.suits(@found.stride)
+  claim @is_like(old self)
+  claim every at in 0..@size() {
+    @has_gained(
+      old self,
+      at,
+      search.circle,
+      direction,
+      centers.sum(center => search.neighbors(center, @circle(at), @tag(at))),
+    )
+  }
+
+  var first: Size = 0
+  while first < centers.size {
+    invariant first <= centers.size and @is_like(old self)
+    invariant every at in 0..@size() {
+      @has_gained(
+        old self,
+        at,
+        search.circle,
+        direction,
+        centers[..first].sum(center => search.neighbors(center, @circle(at), @tag(at))),
+      )
     }
+
+    end = min(first + centers_at_once, centers.size)
+    spec before = self
+    @finds.search(search, centers[first..end])
+    prove every at in 0..@size() {
+      if @circle(at) <= search.circle {
+        cells_within(@finds.cells(), @found.stride, @circle(at), @tag(at))
+          == centers[first..end].sum(center => search.neighbors(center, @circle(at), @tag(at)))
+      }
+    }
+
+    @add_finds(search.circle, direction)
+    prove every at in 0..@size() {
+      centers[..end].sum(center => search.neighbors(center, @circle(at), @tag(at)))
+        == centers[..first].sum(center => search.neighbors(center, @circle(at), @tag(at)))
+          + centers[first..end].sum(center => search.neighbors(center, @circle(at), @tag(at)))
+    }
+
+    first = end
   }
 }
 
-// Nothing wraps, since the counter settles a tally before it can fill.
-simd fn add_cells(cells: [u32], edit tally: [u32]) {
-  whole = cells.size - cells.size % 8
-  for first in 0..whole by 8 {
-    eight = cells[first..first + 8]
-    for lane in 0..8 { tally[eight[lane]] +%= 1 }
+// Adds what the last search found, and settles the tally whenever it would overflow.
+fn Tally.add_finds(edit self, circle: Size, direction: Direction) {
+  spec cells = (old @finds).cells()
+  claim @is_like(old self)
+  claim every at in 0..@size() {
+    @has_gained(
+      old self,
+      at,
+      circle,
+      direction,
+      cells_within(cells, @found.stride, @circle(at), @tag(at)),
+    )
   }
 
-  for cell in cells[whole..] { tally[cell] +%= 1 }
+  found = @finds.cells().size
+  var first: Size = 0
+  while first < found {
+    invariant first <= found and @is_like(old self) and identical(@finds, old @finds)
+    invariant every at in 0..@size() {
+      @has_gained(
+        old self,
+        at,
+        circle,
+        direction,
+        cells_within(cells[..first], @found.stride, @circle(at), @tag(at)),
+      )
+    }
+
+    size = min(found - first, Int(@capacity))
+    if @unsettled + size > @capacity { @settle(circle + 1, direction) }
+    add_cells(@finds.cells()[first..first + size], @held, edit @rings)
+    @held = proof_only(@held + cells[first..first + size])
+    @unsettled += size
+    prove cells[..first + size] == cells[..first] + cells[first..first + size]
+    first += size
+  }
+}
+
+simd fn add_cells(cells: [u32], held: ProofOnly<List<u32>>, edit tally: [u32]) {
+  proved require are_tallied(held, tally), held.size + cells.size <= u32.max_value()
+  claim are_tallied(held + cells, tally)
+
+  for group in 0..cells.size / 8 {
+    invariant are_tallied(held + cells[..8 * group], tally)
+
+    eight = cells[8 * group..8 * group + 8]
+    for lane in 0..8 {
+      invariant are_tallied(held + cells[..8 * group + lane], tally)
+
+      proof cell_is_tallied(held, cells, 8 * group + lane, tally)
+      tally[eight[lane]] +%= 1
+    }
+  }
+
+  for at in cells.size / 8 * 8..cells.size {
+    invariant are_tallied(held + cells[..at], tally)
+
+    proof cell_is_tallied(held, cells, at, tally)
+    tally[cells[at]] +%= 1
+  }
+}
+
+// Adds the tally to the outward counts of the circles from `first` up to `end`, and keeps it.
+fn Tally.copy_outward(edit self, first: Size, end: Size) {
+  claim @is_like(old self), @held == old @held, @found.inward == old @found.inward
+  claim every at in 0..@size() {
+    @found.outward[at]
+      == (old @found.outward)[at] + if first <= @circle(at) < end { @pending(at) } else { 0 }
+  }
+
+  add_circles(@rings, @held, @found.stride, first, end, edit @found.outward)
 }
 
 // Empties the tally into the counts of the first `reach` circles.
 fn Tally.settle(edit self, reach: Size, direction: Direction) {
+  claim @is_like(old self), @unsettled == 0, identical(@finds, old @finds)
+  claim every at in 0..@size() {
+    @pending(at) == 0 and @has_gained(old self, at, reach - 1, direction, 0)
+  }
+
   if direction != :inward {
-    add_circles(@rings, @found.stride, 0, reach, edit @found.outward)
+    add_circles(@rings, @held, @found.stride, 0, reach, edit @found.outward)
   }
 
   if direction != :outward {
-    add_circles(@rings, @found.stride, 0, reach, edit @found.inward)
+    add_circles(@rings, @held, @found.stride, 0, reach, edit @found.inward)
   }
 
   @rings.fill(0)
+  @held = proof_only([])
   @unsettled = 0
 }
 
 // Adds to the circles from `first` up to `end`. Each holds its own ring and all the smaller ones.
-simd fn add_circles(tally: [u32], stride: Size, first: Size, end: Size, edit circles: [Int]) {
-  for column in 0..stride by lanes {
+simd fn add_circles(
+  tally: [u32],
+  held: ProofOnly<List<u32>>,
+  stride: Size,
+  first: Size,
+  end: Size,
+  edit circles: [Int],
+) {
+  proved require are_tallied(held, tally), held.size <= u32.max_value(), stride % lanes == 0
+  claim every at, count in circles {
+    stride == 0
+      or count
+        == (old circles)[at]
+          + if first <= at / stride < end {
+            cells_within(held, stride, at / stride, at % stride)
+          } else {
+            0
+          }
+  }
+
+  for group in 0..stride / lanes {
+    invariant are_added(old circles, circles, held, stride, first, end, group * lanes, 0)
+
+    column = group * lanes
     var within = [u32(0); lanes]
     for k in 0..end {
+      invariant every lane in 0..lanes {
+        within[lane] == cells_within(held, stride, k - 1, column + lane)
+      }
+
+      invariant are_added(old circles, circles, held, stride, first, end, column, k)
+
       at = k * stride + column
       ring = tally[at..at + lanes]
+      spec (smaller, before) = (within, circles)
       for lane in 0..lanes { within[lane] +%= ring[lane] }
-      if k < first { continue }
+      prove every lane in 0..lanes {
+        within[lane] == cells_within(held, stride, k, column + lane)
+      } by {
+        circle_holds_its_ring(held, tally, stride, k, column + lane)
+      }
 
-      edit circle = circles[at..at + lanes]
-      for lane in 0..lanes { circle[lane] += within[lane] }
+      if k >= first {
+        edit circle = circles[at..at + lanes]
+        for lane in 0..lanes { circle[lane] += within[lane] }
+      }
+
+      proof row_is_added(old circles, before, circles, held, stride, first, end, column, k, within)
     }
   }
 }

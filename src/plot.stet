@@ -49,7 +49,7 @@ pub fn Plot.margin(self, point: Point) -> Int {
   min(min(point.x, @width - point.x), min(point.y, @height - point.y))
 }
 
-spec fn holds_circle(plot: Plot, center: Point, radius: Int) -> Bool {
+pub spec fn holds_circle(plot: Plot, center: Point, radius: Int) -> Bool {
   0 <= center.x - radius
     and center.x + radius <= plot.width
     and 0 <= center.y - radius
@@ -59,10 +59,15 @@ spec fn holds_circle(plot: Plot, center: Point, radius: Int) -> Bool {
 // The distances to count neighbors within, smallest first.
 pub type Radii = List<Centimeters> where it.size > 0 and it.is_sorted()
 
+// Whether a stem serves as a center for just this many of the circles.
+pub spec fn is_reach(plot: Plot, center: Point, radii: [Centimeters], reach: Int) -> Bool {
+  0 <= reach <= radii.size
+    and every k, radius in radii { (k < reach) == holds_circle(plot, center, radius) }
+}
+
 // Returns how many of the circles a stem at `center` serves for. They're the smallest ones.
 pub fn Plot.reach(self, center: Point, radii: Radii) -> Size {
-  claim result <= radii.size
-  claim every k in 0..radii.size { (k < result) == holds_circle(self, center, radii[k]) }
+  claim is_reach(self, center, radii, result)
 
   // No circle that's counted covers ground that nobody mapped.
   claim every k in 0..result {

@@ -132,7 +132,7 @@ spec fn is_compared(
   }
 }
 
-proof fn cell_has_parts(ring: Int, tag: Int, stride: Int) {
+pub proof fn cell_has_parts(ring: Int, tag: Int, stride: Int) {
   require ring >= 0, 0 <= tag < stride
   claim (ring * stride + tag) / stride == ring, (ring * stride + tag) % stride == tag
 }
