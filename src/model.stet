@@ -25,10 +25,13 @@ pub spec fn Forest.pairs(self, a: Int, b: Int, radius: Int) -> Int {
   stems = range_list(0, @trees.size)
   stems.sum(center => {
     Tree { point, label } = @trees[center]
-    if label != a or not holds_circle(@plot, point, radius) { return 0 }
-    stems.count(other => {
-      other != center and @trees[other].label == b and is_near(point, @trees[other].point, radius)
-    })
+    if label == a and holds_circle(@plot, point, radius) {
+      stems.count(other => {
+        other != center and @trees[other].label == b and is_near(point, @trees[other].point, radius)
+      })
+    } else {
+      0
+    }
   })
 }
 

@@ -2,12 +2,13 @@
 // stems: the real one, or a shuffle.
 //
 // Centers are taken a species at a time, so that the tally of their neighbors stays in the cache.
-part proofs/tally
+part proofs/pairs, proofs/tally
 
 import parallel
 import ./census { AnyLabel, Label }
+import ./model { Forest, Tree, in_circle, is_near }
 import ./packed { Totals }
-import ./plot { Plot, Point, Radii }
+import ./plot { Plot, Point, Radii, holds_circle, is_reach }
 import ./tiles { Finds, Grid, Search, Selection, Strips, cells_within }
 
 // This many centers' neighbors are found before any is tallied.
@@ -25,12 +26,40 @@ pub type Layout {
   rim: Strips,              // These are too near an edge for that.
   rim_reaches: List<Size>,  // For each stem of the rim, how many circles it's a center for.
 }
+  claim @grid.plot == @plot, @grid.radii == @radii
+  claim every point in @points { @plot.holds(point) }
+  claim @inner.are_cut_by(@grid),
+    @inner.are_from(@points),
+    @rim.are_cut_by(@grid),
+    @rim.are_from(@points)
+  claim is_permutation(
+    (@inner.stems + @rim.stems).map(stem => Int(stem)),
+    range_list(0, @points.size),
+  )
+  claim every point in @inner.points { is_reach(@plot, point, @radii, @radii.size) }
+  claim @rim_reaches.size == @rim.points.size
+  claim every at, reach in @rim_reaches {
+    reach < @radii.size and is_reach(@plot, @rim.points[at], @radii, reach)
+  }
 
 pub fn Layout.new(plot: Plot, points: [Point], radii: Radii) -> Layout {
-  var inner = List<u32>(), outer = List<u32>()
+  proved require every point in points { plot.holds(point) }
+  claim result.plot == plot, result.points == points, result.radii == radii
+
+  var inside = List<u32>(), outer = List<u32>()
   for stem, point in points {
+    invariant is_permutation((inside + outer).map(each => Int(each)), range_list(0, stem))
+    invariant every each in inside {
+      each < points.size and is_reach(plot, points[each], radii, radii.size)
+    }
+
+    invariant every each in outer {
+      each < points.size and not holds_circle(plot, points[each], radii[radii.size - 1])
+    }
+
+    proof stem_joins_one(inside, outer, stem)
     if plot.reach(point, radii) == radii.size {
-      inner.push(u32(stem))
+      inside.push(u32(stem))
     } else {
       outer.push(u32(stem))
     }
@@ -38,9 +67,25 @@ pub fn Layout.new(plot: Plot, points: [Point], radii: Radii) -> Layout {
 
   // Most searches leave out the common species.
   grid = Grid.new(plot, radii, points.size / 3)
-  rim = Strips.new(grid, points, outer)
-  rim_reaches = rim.stems.map(stem => plot.reach(points[stem], radii))
-  Layout { plot, points, radii, inner: Strips.new(grid, points, inner), grid, rim, rim_reaches }
+  (inner, rim) = (Strips.new(grid, points, inside), Strips.new(grid, points, outer))
+  rim_reaches = rim.points.map(point => plot.reach(point, radii))
+  proof parts_may_be_sorted(inside, outer, inner.stems, rim.stems, points.size)
+  prove every stem in inner.stems { is_reach(plot, points[stem], radii, radii.size) }
+  prove every stem in rim.stems { not holds_circle(plot, points[stem], radii[radii.size - 1]) }
+  Layout { plot, points, radii, inner, grid, rim, rim_reaches }
+}
+
+// The forest that has these labels on the layout's stems.
+pub spec fn Layout.forest(self, labels: [Int]) -> Forest {
+  Forest { plot: @plot, trees: range_list(0, @points.size).map(stem => @tree(labels, stem)) }
+}
+
+pub spec fn Layout.tree(self, labels: [Int], stem: Int) -> Tree {
+  Tree { point: @points.get(stem) else Point { x: 0, y: 0 }, label: labels.get(stem) else -1 }
+}
+
+pub spec fn numbers<L: AnyLabel + Plain>(labels: [L]) -> List<Int> {
+  labels.map(label => Int(label.number()))
 }
 
 // One forest's counts. `k` is always a position in the radii.
@@ -56,13 +101,29 @@ data Found { stride: Size, outward: List<Int>, inward: List<Int> }
 
 // Returns how many stems of a species have their circle wholly inside the plot.
 pub fn Counts.centers(self, species: Size, k: Size) -> Int {
+  claim result == @centers_at(species, k)
+
   @all_centers[species * @distances + k]
 }
 
 // Returns how many stems of `neighbor` are in those circles, over all the centers of `center`.
 pub fn Counts.pairs(self, center: Size, neighbor: Size, k: Size) -> Int {
+  claim result == @pairs_at(center, neighbor, k)
+
   row = k * @found[center].stride
   @found[center].outward[row + neighbor] + @found[neighbor].inward[row + center]
+}
+
+// What those two return, or none where they would panic.
+pub spec fn Counts.centers_at(self, species: Int, k: Int) -> Int? {
+  @all_centers.get(species * @distances + k)
+}
+
+pub spec fn Counts.pairs_at(self, center: Int, neighbor: Int, k: Int) -> Int? {
+  (own, other) = (try @found.get(center), try @found.get(neighbor))
+  (outward, inward) =
+    (try own.outward.get(k * own.stride + neighbor), try other.inward.get(k * own.stride + center))
+  outward + inward
 }
 
 // A forest has a label below `species` for each of the layout's stems. `capacity` is how many pairs
@@ -75,39 +136,113 @@ pub fn count(
 ) -> Counts {
   require labels.size == layout.points.size, labels.all(label => label < species)
 
+  // The counts are exactly what measuring every pair of trees would give.
+  spec forest = layout.forest(numbers(labels))
+  claim every k, radius in layout.radii {
+    every a in 0..species {
+      result.centers_at(a, k) == forest.centers(a, radius)
+        and every b in 0..species { result.pairs_at(a, b, k) == forest.pairs(a, b, radius) }
+    }
+  }
+
   (counter, distances) = (Counter.new(layout, labels, 0, species), layout.radii.size)
-  found = parallel.filled_by(species, center => {
-    var tally = Tally.new(species, distances, capacity)
-    counter.count_around(center, edit tally)
-    take tally.found
-  })
+  found = parallel.filled_by(
+    species,
+    center => counter.found_around(center, species, distances, capacity),
+  )
+  prove every k, radius in layout.radii {
+    every a in 0..species {
+      every b in 0..species {
+        counter.outward(a, b, k) + counter.inward(b, a, k) == forest.pairs(a, b, radius)
+      }
+    }
+  } by {
+    counter_finds_the_pairs(counter, layout, numbers(labels), 0, species, a, b, k)
+  }
 
   Counts { distances, all_centers: count_centers(layout, labels, stems_of(labels, species)), found }
 }
 
 // Returns how many stems each of the first species has.
 pub fn stems_of(labels: [Label], species: Size) -> List<Int> {
+  claim result.size == species, are_stems(result, numbers(labels))
+
   var stems = List.filled(species, 0)
-  for label in labels {
+  for at, label in labels {
+    invariant stems.size == species
+      and every each, count in stems { count == labels[..at].count(other => other == each) }
+
     if label < species { stems[label] += 1 }
   }
 
   stems
 }
 
+pub spec fn are_stems(stems: [Int], labels: [Int]) -> Bool {
+  every species, count in stems { count == labels.count(label => label == species) }
+}
+
 // Returns the centers of each species that `stems` lists, and then of each distance.
 pub fn count_centers<L: AnyLabel + Plain>(layout: Layout, labels: [L], stems: [Int]) -> List<Int> {
+  proved require labels.size == layout.points.size, are_stems(stems, numbers(labels))
+  claim result.size == stems.size * layout.radii.size
+  claim every species in 0..stems.size {
+    every k, radius in layout.radii {
+      result.get(species * layout.radii.size + k)
+        == layout.forest(numbers(labels)).centers(species, radius)
+    }
+  }
+
   distances = layout.radii.size
+  spec all = numbers(labels)
   var centers = List.filled(stems.size * distances, 0)
   for at, stem in layout.rim.stems {
+    invariant centers.size == stems.size * distances
+    invariant every cell, count in centers {
+      count == -layout.rim_stems(all, at, cell / distances, cell % distances, cell % distances)
+    }
+
     label = Int(labels[stem].number())
+    proof tiles.cell_has_parts(label, layout.rim_reaches[at], distances)
+    proof scaling_keeps_order(label, stems.size, distances)
+    prove every cell in 0..centers.size {
+      (cell == label * distances + layout.rim_reaches[at])
+        == (cell / distances == label and cell % distances == layout.rim_reaches[at])
+    }
+
     if label < stems.size { centers[label * distances + layout.rim_reaches[at]] -= 1 }
   }
 
-  for species, all in stems {
-    edit own = centers.chunk(species, distances)
-    own[0] += all
-    for k in 1..distances { own[k] += own[k - 1] }
+  spec rim = layout.rim.stems.size
+  for cell in 0..centers.size {
+    invariant centers.size == stems.size * distances
+    invariant every each in cell..centers.size {
+      centers[each]
+        == -layout.rim_stems(all, rim, each / distances, each % distances, each % distances)
+    }
+
+    invariant every each in 0..cell {
+      centers[each]
+        == (stems.get(each / distances) else 0)
+          - layout.rim_stems(all, rim, each / distances, 0, each % distances)
+    }
+
+    proof if cell % distances > 0 {
+      tiles.cell_has_parts(cell / distances, cell % distances - 1, distances)
+    }
+
+    proof one_more_reach(layout, all, cell / distances, cell % distances)
+    centers[cell] += if cell % distances == 0 { stems[cell / distances] } else { centers[cell - 1] }
+  }
+
+  prove every species in 0..stems.size {
+    every k, radius in layout.radii {
+      centers.get(species * distances + k) == layout.forest(all).centers(species, radius)
+    }
+  } by {
+    tiles.cell_has_parts(species, k, distances)
+    scaling_keeps_order(species, stems.size, distances)
+    only_the_rim_loses_centers(layout, all, species, k)
   }
 
   centers
@@ -127,23 +262,100 @@ pub fn count_pooled<L: AnyLabel + Plain>(
   first: Size,
   species: Size,
 ) -> Totals {
-  (counter, distances) = (Counter.new(layout, labels, first, species), layout.radii.size)
-  var tally = Tally.new(species, distances, u32.max_value())
-  var totals = Totals.new(pairs_among(species) * distances)
-  for a in 0..species {
-    counter.count_around(a, edit tally)
-    Found { stride, outward, inward } = tally.found
-    for b in 0..species {
-      cell = pair_number(a, b) * distances
-      var before = 0
-      for k in 0..distances {
-        pooled = outward[k * stride + b] + inward[k * stride + b]
-        totals.add(cell + k, pooled - replace(edit before, pooled))
+  proved require labels.size == layout.points.size
+  spec size = layout.radii.size
+  claim result.size() == pairs_among(species) * size
+  claim every b in 0..species {
+    every a in 0..b + 1 {
+      every k in 0..size {
+        result.at(pair_cell(a, b, size, k))
+          == layout.growth(numbers(labels), first + a, first + b, k)
       }
     }
   }
 
+  (counter, distances) = (Counter.new(layout, labels, first, species), layout.radii.size)
+  var tally = Tally.new(species, distances, u32.max_value())
+  var totals = Totals.new(pairs_among(species) * distances)
+  prove every b in 0..species {
+    every a in 0..b + 1 {
+      every k in 0..size { totals.at(pair_cell(a, b, size, k)) == 0 }
+    }
+  } by {
+    pair_cell_is_listed(a, b, species, size, k)
+  }
+
+  for a in 0..species {
+    invariant tally.suits(species, distances) and totals.size() == pairs_among(species) * distances
+    invariant counter.has_pooled(totals, species, distances, a, 0, 0)
+
+    counter.count_around(a, edit tally)
+    pool(tally.found, proof_only(counter), a, species, distances, edit totals)
+  }
+
+  prove every b in 0..species {
+    every a in 0..b + 1 {
+      every k in 0..size {
+        totals.at(pair_cell(a, b, size, k))
+          == layout.growth(numbers(labels), first + a, first + b, k)
+      }
+    }
+  } by {
+    turns_make_the_growth(counter, layout, numbers(labels), first, species, totals, a, b, k)
+  }
+
   totals
+}
+
+// How many more pairs K has at a distance than at the one before.
+pub spec fn Layout.growth(self, labels: [Int], a: Int, b: Int, k: Int) -> Int {
+  @pooled(labels, a, b, k) - @pooled(labels, a, b, k - 1)
+}
+
+pub spec fn Layout.pooled(self, labels: [Int], a: Int, b: Int, k: Int) -> Int {
+  if @radii.get(k) is some(radius) { @forest(labels).pooled(a, b, radius) } else { 0 }
+}
+
+pub spec fn pair_cell(a: Int, b: Int, distances: Int, k: Int) -> Int {
+  opaque
+  (max(a, b) * (max(a, b) + 1) / 2 + min(a, b)) * distances + k
+}
+
+// Adds what species `a` found to its pairs' totals.
+fn pool(
+  found: Found,
+  counter: ProofOnly<Counter>,
+  a: Size,
+  species: Size,
+  distances: Size,
+  edit totals: Totals,
+) {
+  proved require a < species, found.is_of(counter, a, species, distances)
+  proved require totals.size() == pairs_among(species) * distances,
+    counter.has_pooled(totals, species, distances, a, 0, 0)
+  claim totals.size() == (old totals).size(),
+    counter.has_pooled(totals, species, distances, a + 1, 0, 0)
+
+  Found { stride, outward, inward } = found
+  for b in 0..species {
+    invariant totals.size() == (old totals).size()
+      and counter.has_pooled(totals, species, distances, a, b, 0)
+
+    cell = pair_number(a, b) * distances
+    var before = 0
+    for k in 0..distances {
+      invariant totals.size() == (old totals).size()
+        and counter.has_pooled(totals, species, distances, a, b, k)
+      invariant before == counter.turn(a, b, k - 1)
+
+      pooled = outward[k * stride + b] + inward[k * stride + b]
+      spec earlier = totals
+      prove cell + k == pair_cell(a, b, distances, k) by { unfold pair_cell(a, b, distances, k) }
+      prove pooled == counter.turn(a, b, k)
+      totals.add(cell + k, pooled - replace(edit before, pooled))
+      proof turn_is_pooled(counter, earlier, totals, species, distances, a, b, k)
+    }
+  }
 }
 
 // Which stem of a pair is its center: the one that looked, the one that it found, or each in turn.
@@ -153,9 +365,18 @@ type Direction = outward | inward | mutual
 type Counter {
   inner: Selection,
   rim: Selection,
-  inner_centers: Groups,  // By species.
-  rim_centers: Groups,    // By species, and then by reach.
+  inner_centers: Groups,          // By species.
+  rim_centers: Groups,            // By species, and then by reach.
+  reaches: ProofOnly<List<Int>>,  // Those of the rim's slots.
 }
+  claim identical(@inner.grid, @rim.grid)
+  claim @inner_centers.keys == @inner.trees.map(tree => tree.label)
+  claim @reaches.size == @rim.trees.size, @rim_centers.keys.size == @reaches.size
+  claim every slot, reach in @reaches {
+    reach < @distances()
+      and is_reach(@rim.grid.plot, @rim.trees[slot].point, @rim.grid.radii, reach)
+      and @rim_centers.keys[slot] == @rim.trees[slot].label * @distances() + reach
+  }
 
 fn Counter.new<L: AnyLabel + Plain>(
   layout: Layout,
@@ -163,6 +384,9 @@ fn Counter.new<L: AnyLabel + Plain>(
   first: Size,
   species: Size,
 ) -> Counter {
+  claim result.is_of(layout, numbers(labels), first, species),
+    result.suits(species, layout.radii.size)
+
   inner = select(layout.grid, layout.inner, labels, first, species)
   rim = select(layout.grid, layout.rim, labels, first, species)
   distances = layout.radii.size
@@ -172,7 +396,9 @@ fn Counter.new<L: AnyLabel + Plain>(
   })
 
   rim_centers = Groups.new(rim_keys, species * distances)
-  Counter { inner, rim, inner_centers, rim_centers }
+  spec reaches = rim.positions.map(at => Int(layout.rim_reaches.get(at) else 0))
+  prove rim.trees.size == rim.positions.size
+  Counter { inner, rim, inner_centers, rim_centers, reaches: proof_only(reaches) }
 }
 
 // Selects `species` of the species from `first` on, and tags them from 0.
@@ -184,23 +410,53 @@ fn select<L: AnyLabel + Plain>(
   species: Size,
 ) -> Selection {
   require species <= u16.max_value()
+  proved require strips.are_cut_by(grid), strips.points.size == strips.stems.size
+  spec all = trees_in(strips, numbers(labels))
+  claim identical(result.grid, grid), result.trees == chosen(all, first, species)
+  claim every slot, tree in result.trees {
+    0 <= tree.label < species and strips.points.get(result.positions[slot]) == tree.point
+  }
 
   var positions = List<u32>(), tags = List<u16>()
-  var kept_positions = [u32(0); 256], kept_tags = [u16(0); 256]
-  for start in 0..strips.stems.size by 255 {
+  var kept_positions = [u32(0); 256], kept_tags = [u16(0); 256], start: Size = 0
+  while start < strips.stems.size {
+    invariant start <= all.size and are_chosen(all, first, species, start, positions, tags)
+
     // A stem that's left out is overwritten by the next, since a branch would be hard to predict.
     var kept: u8 = 0
-    for at, stem in strips.stems[start..].first_items(255) {
+    part = strips.stems[start..].first_items(255)
+    for at, stem in part {
+      invariant kept <= at
+      invariant are_chosen(
+        all,
+        first,
+        species,
+        start + at,
+        positions + kept_positions[..kept],
+        tags + kept_tags[..kept],
+      )
+
       tag = Int(labels[stem].number()) - first
+      prove all[start + at].label == tag + first
+      spec (so_far, tags_so_far) = (positions + kept_positions[..kept], tags + kept_tags[..kept])
       (kept_positions[kept], kept_tags[kept]) = (u32(start + at), u16.wrap(tag))
       kept += u8((tag >= 0) & (tag < species))
+      prove positions + kept_positions[..kept]
+        == if 0 <= tag < species { so_far + [u32(start + at)] } else { so_far }
+      prove tags + kept_tags[..kept]
+        == if 0 <= tag < species { tags_so_far + [u16(tag)] } else { tags_so_far }
+      proof one_more_is_chosen(all, first, species, start + at, so_far, tags_so_far)
     }
 
     positions.extend(kept_positions[..kept])
     tags.extend(kept_tags[..kept])
+    start += part.size
   }
 
-  Selection.new(grid, strips, positions, tags)
+  spec (all_positions, all_tags) = (positions, tags)
+  selection = Selection.new(grid, strips, positions, tags)
+  proof all_are_chosen(all, first, species, all_positions, all_tags, selection.trees)
+  selection
 }
 
 // Slots, in the order of their keys.
@@ -270,36 +526,165 @@ fn Groups.get(self, first: Size, keys: Size = 1) -> [u32] {
   @slots[@starts[first]..@starts[first + keys]]
 }
 
+fn Counter.found_around(
+  self,
+  center: Size,
+  species: Size,
+  distances: Size,
+  capacity: u32,
+) -> Found {
+  proved require @suits(species, distances), center < species
+  claim result.is_of(self, center, species, distances), result.stride == species.round_up(lanes)
+
+  var tally = Tally.new(species, distances, capacity)
+  @count_around(center, edit tally)
+  take tally.found
+}
+
 fn Counter.count_around(self, species: Size, edit tally: Tally) {
-  distances = tally.distances
+  spec stride = (old tally).found.stride
+  spec size = (old tally).distances
+  proved require @suits(stride, size), species < stride, tally.unsettled == 0
+  claim tally.is_like(old tally), tally.unsettled == 0
+  claim tally.found.is_of(self, species, stride, size)
+
   tally.clear()
+  @count_inner(species, edit tally)
+  @count_rim(species, edit tally)
+  prove every k in 0..size {
+    every b in 0..stride {
+      tally.found.outward.get(k * stride + b) == @outward(species, b, k)
+        and tally.found.inward.get(k * stride + b) == @inward(species, b, k)
+    }
+  } by {
+    tiles.cell_has_parts(k, b, stride)
+    scaling_keeps_order(k, size, stride)
+    prove tally.circle(k * stride + b) == k and tally.tag(k * stride + b) == b
+  }
+}
+
+// Counts the pairs whose center is an inner stem.
+fn Counter.count_inner(self, species: Size, edit tally: Tally) {
+  proved require @suits(tally.found.stride, tally.distances), tally.unsettled == 0
+  claim tally.is_like(old tally), tally.unsettled == 0
+  claim every at in 0..tally.size() {
+    (b, k) = (tally.tag(at), tally.circle(at))
+    tally.found.outward[at] == (old tally).found.outward[at] + @forward(species, b, k)
+      and tally.found.inward[at] == (old tally).found.inward[at] + @inward(species, b, k)
+  }
+
+  distances = tally.distances
+  prove every at in 0..tally.size() { 0 <= tally.circle(at) < distances and tally.pending(at) == 0 }
 
   // Two inner stems count each other at the same distances, so only the earlier one looks.
   forward = Search { from: @inner, among: @inner, circle: distances - 1, is_forward: true }
-  tally.add(forward, @inner_centers.get(species), :mutual)
+  inner_centers = @inner_centers.get(species)
+  tally.add(forward, inner_centers, :mutual)
   tally.settle(distances, :mutual)
+  prove every at in 0..tally.size() {
+    (b, k) = (tally.tag(at), tally.circle(at))
+    tally.found.outward[at] == (old tally).found.outward[at] + @forward(species, b, k)
+      and tally.found.inward[at] == (old tally).found.inward[at] + @forward(species, b, k)
+  } by {
+    forward_search_adds_up(self, forward, inner_centers, species, tally.tag(at), tally.circle(at))
+  }
 
   from_rim = Search { from: @rim, among: @inner, circle: distances - 1 }
-  tally.add(from_rim, @rim_centers.get(species * distances, distances), :inward)
-  tally.settle(distances, :inward)
+  rim_centers = @rim_centers.get(species * distances, distances)
+  prove every at in 0..tally.size() {
+    rim_centers.sum(center => from_rim.neighbors(center, tally.circle(at), tally.tag(at)))
+      == @from_rim(@inner.trees, species, tally.tag(at), tally.circle(at), 0, distances)
+  } by {
+    rim_search_adds_up(
+      self,
+      from_rim,
+      rim_centers,
+      species,
+      tally.tag(at),
+      tally.circle(at),
+      0,
+      distances,
+    )
+  }
 
-  // The centers of a circle are those of the next larger one and maybe a few more. So the tally is
-  // kept, and is added to a run of circles each time that it's about to change.
+  tally.add(from_rim, rim_centers, :inward)
+  tally.settle(distances, :inward)
+}
+
+// Counts the pairs whose center is on the rim. The centers of a circle are those of the next larger
+// one and maybe a few more. So the tally is kept, and is added to a run of circles each time that
+// it's about to change.
+fn Counter.count_rim(self, species: Size, edit tally: Tally) {
+  proved require @suits(tally.found.stride, tally.distances),
+    species < tally.found.stride,
+    tally.unsettled == 0
+  claim tally.is_like(old tally), tally.unsettled == 0
+  claim every at in 0..tally.size() {
+    (b, k) = (tally.tag(at), tally.circle(at))
+    tally.found.outward[at]
+        == (old tally).found.outward[at]
+          + @around_rim(species, b, k, k + 1)
+          - @selves(species, b, k)
+      and tally.found.inward[at] == (old tally).found.inward[at]
+  }
+
+  distances = tally.distances
   var end = distances - 1
+  prove every at in 0..tally.size() { 0 <= tally.circle(at) < distances and tally.pending(at) == 0 }
+  prove every at in 0..tally.size() {
+    @around_rim(species, tally.tag(at), tally.circle(at), distances) == 0
+      and @selves(species, tally.tag(at), distances - 1) == 0
+  } by {
+    none_reach_further(self, species, tally.tag(at), tally.circle(at))
+  }
+
   for circle in reverse 0..distances - 1 {
-    first = species * distances + circle + 1
+    invariant circle <= end < distances and tally.is_like(old tally)
+    invariant every at in 0..tally.size() {
+      @is_rim_counted(old tally, tally, species, at, circle, circle, end)
+    }
 
     // Each center will find itself.
-    selves = @rim_centers.get(first, distances - circle - 1).size
-    tally.take_away(circle, species, selves)
+    first = species * distances + circle + 1
+    selves = @rim_centers.get(first, distances - circle - 1)
+    proof selves_add_up(self, selves, species, circle)
+    tally.take_away(circle, species, selves.size)
+    prove every at in 0..tally.size() {
+      @is_rim_counted(old tally, tally, species, at, circle + 1, circle, end)
+    }
 
     more = @rim_centers.get(first)
+    to_inner = Search { from: @rim, among: @inner, circle }
+    to_rim = Search { from: @rim, among: @rim, circle }
+    prove every at in 0..tally.size() {
+      (b, k) = (tally.tag(at), tally.circle(at))
+      @around_rim(species, b, k, circle + 1)
+        == @around_rim(species, b, k, circle + 2)
+          + more.sum(center => to_inner.neighbors(center, k, b))
+          + more.sum(center => to_rim.neighbors(center, k, b))
+    } by {
+      one_more_circle(
+        self,
+        to_inner,
+        to_rim,
+        more,
+        species,
+        tally.tag(at),
+        tally.circle(at),
+        circle + 1,
+      )
+    }
+
     if more.is_empty() { continue }
 
     tally.copy_outward(circle + 1, end)
     end = circle + 1
-    tally.add(Search { from: @rim, among: @inner, circle }, more, :outward)
-    tally.add(Search { from: @rim, among: @rim, circle }, more, :outward)
+    prove every at in 0..tally.size() {
+      @is_rim_counted(old tally, tally, species, at, circle + 1, circle, end)
+    }
+
+    tally.add(to_inner, more, :outward)
+    tally.add(to_rim, more, :outward)
   }
 
   tally.settle(end, :outward)
@@ -321,7 +706,9 @@ type Tally {
   claim @held.size == @unsettled, @unsettled <= @capacity, are_tallied(@held, @rings)
 
 fn Tally.new(species: Size, distances: Size, capacity: u32) -> Tally {
-  claim result.distances == distances, result.found.stride >= species, result.unsettled == 0
+  claim result.distances == distances,
+    result.found.stride == species.round_up(lanes),
+    result.unsettled == 0
 
   stride = species.round_up(lanes)
   zeros = List.filled(distances * stride, 0)
