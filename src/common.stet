@@ -6,6 +6,8 @@
 // done as a circuit would, with one vector for each binary digit, in about two instructions for
 // each neighbor. Only the totals are spread out into ordinary numbers, and added to the center's
 // species.
+part proofs/digits
+
 import masks
 import ./census { AnyLabel }
 import ./neighbors { Lists, Member, Neighbor, Page, Pass, group_size, most_neighbors }
@@ -135,19 +137,45 @@ simd fn add_page<L: AnyLabel + Plain>(
 }
 
 inline fn sum(list: [Neighbor], bits: [Vector]) -> Digits {
+  proved require list.size % group_size == 0, list.size < 1 << digit_count
+  claim every lane in 0..lanes {
+    every bit in 0..lane_bits { sum_at(result, lane, bit) == having(list, bits, lane, bit) }
+  }
+
   var digits = [zero; digit_count]
   if list.size < group_size { return digits }
 
   // Adding the first group to digits that are known to be 0 takes fewer instructions.
   add_group(list[..group_size], bits, edit digits)
   for first in 1..list.size / group_size {
+    invariant every lane in 0..lanes {
+      every bit in 0..lane_bits {
+        sum_at(digits, lane, bit) == having(list[..first * group_size], bits, lane, bit)
+      }
+    }
+
     add_group(list.chunk(first, group_size), bits, edit digits)
+    prove list[..(first + 1) * group_size]
+      == list[..first * group_size] + list.chunk(first, group_size)
   }
 
   digits
 }
 
 inline fn add_group(group: [Neighbor], bits: [Vector], edit digits: Digits) {
+  proved require group.size == group_size
+  proved require every lane in 0..lanes {
+    every bit in 0..lane_bits { sum_at(digits, lane, bit) + group_size < 1 << digit_count }
+  }
+
+  claim every lane in 0..lanes {
+    every bit in 0..lane_bits {
+      sum_at(digits, lane, bit) == sum_at(old digits, lane, bit) + having(group, bits, lane, bit)
+    }
+  } by {
+    a_group_has_eight(group, bits, lane, bit)
+  }
+
   (ones_a, twos_a) = add_three(digits[0], bits[group[0]], bits[group[1]])
   (ones_b, twos_b) = add_three(bits[group[2]], bits[group[3]], bits[group[4]])
   (ones_c, twos_c) = add_three(bits[group[5]], bits[group[6]], bits[group[7]])
@@ -166,6 +194,15 @@ inline fn add_group(group: [Neighbor], bits: [Vector], edit digits: Digits) {
 // Returns the low and high digits of each sum of three bits. The high one is worked out from the
 // low one, since `a` can then be overwritten, which saves copying it.
 inline fn add_three(a: Vector, b: Vector, c: Vector) -> (Vector, Vector) {
+  claim every lane in 0..lanes {
+    every bit in 0..lane_bits {
+      bit_of(result.0[lane], bit) + 2 * bit_of(result.1[lane], bit)
+        == bit_of(a[lane], bit) + bit_of(b[lane], bit) + bit_of(c[lane], bit)
+    }
+  } by {
+    three_bits_add_up(a[lane], b[lane], c[lane], result.0[lane], result.1[lane], bit)
+  }
+
   var low = zero, high = zero
   for lane in 0..lanes {
     low[lane] = a[lane] ^ b[lane] ^ c[lane]
@@ -177,6 +214,14 @@ inline fn add_three(a: Vector, b: Vector, c: Vector) -> (Vector, Vector) {
 
 // Puts the same half of two distances' sums side by side.
 inline fn join_halves(nearer: Digits, further: Digits, first_lane: Size) -> Digits {
+  proved require first_lane <= species_limit
+  claim every digit in 0..digit_count {
+    every lane in 0..species_limit {
+      result[digit][lane] == nearer[digit][first_lane + lane]
+        and result[digit][species_limit + lane] == further[digit][first_lane + lane]
+    }
+  }
+
   var joined = [zero; digit_count]
   for digit in 0..digit_count {
     for lane in 0..lanes {
@@ -192,30 +237,111 @@ inline fn join_halves(nearer: Digits, further: Digits, first_lane: Size) -> Digi
   joined
 }
 
-// Spreads out the sums of 16 forests, and adds each to its center's species. The sums' digits are
-// gathered in twos, fours and eights, until each lane has the sums of two forests as its bytes.
+// Adds the sums of 16 forests to their center's species.
 inline fn add_digits<L: AnyLabel + Plain>(
   digits: Digits,
   labels: [L],
   first: Size,
   edit tally: [[Vector; batch_size]],
 ) {
-  var rows = [zero; 8]
-  for digit in 0..digit_count { rows[digit] = digits[digit] }
-  weave(edit rows, 1, 0x5555)
-  weave(edit rows, 2, 0x3333)
-  weave(edit rows, 4, 0x0f0f)
+  proved require labels.size == batch_size, first <= lane_bits
+  claim every species in 0..tally.size {
+    every forest in 0..batch_size {
+      every lane in 0..lanes {
+        is_added = first <= forest < first + lane_bits and labels[forest].number() == species
+        tally[species][forest][lane]
+          == (
+            (old tally)[species][forest][lane]
+              + if is_added { sum_at(digits, lane, forest - first) } else { 0 }
+          ) % 65_536
+      }
+    }
+  }
+
+  rows = spread(digits)
   for row in 0..8 {
+    invariant every species in 0..tally.size {
+      every forest in 0..batch_size {
+        every lane in 0..lanes {
+          is_done = first <= forest < first + row or first + 8 <= forest < first + 8 + row
+          tally[species][forest][lane]
+            == if is_done and labels[forest].number() == species {
+              ((old tally)[species][forest][lane] + sum_at(digits, lane, forest - first)) % 65_536
+            } else {
+              Int((old tally)[species][forest][lane])
+            }
+        }
+      }
+    }
+
     add_bytes(rows[row], 0, edit tally[labels[first + row].number()][first + row])
     add_bytes(rows[row], 8, edit tally[labels[first + row + 8].number()][first + row + 8])
   }
 }
 
+// Gathers the sums' digits in twos, fours and eights, until each lane has the sums of two forests
+// as its bytes.
+inline fn spread(digits: Digits) -> [Vector; 8] {
+  claim every row in 0..8 {
+    every lane in 0..lanes {
+      byte_of(result[row][lane], 0) == sum_at(digits, lane, row)
+        and byte_of(result[row][lane], 8) == sum_at(digits, lane, row + 8)
+    }
+  }
+
+  var rows = [zero; 8]
+  for digit in 0..digit_count { rows[digit] = digits[digit] }
+  spec ones = rows
+  weave(edit rows, 1, 0x5555)
+  spec twos = rows
+  weave(edit rows, 2, 0x3333)
+  spec fours = rows
+  weave(edit rows, 4, 0x0f0f)
+  prove every row in 0..8 {
+    every lane in 0..lanes {
+      byte_of(rows[row][lane], 0) == sum_at(digits, lane, row)
+        and byte_of(rows[row][lane], 8) == sum_at(digits, lane, row + 8)
+    }
+  } by {
+    bytes_are_sums(digits, ones, twos, fours, rows, lane, row)
+    bytes_are_sums(digits, ones, twos, fours, rows, lane, row + 8)
+  }
+
+  rows
+}
+
 // Swaps each odd field of a row with the even one below it, in the row that's `width` further on.
 inline fn weave(edit rows: [Vector; 8], width: Size, even_fields: u16) {
+  proved require are_fields(width, even_fields)
+  claim is_woven(old rows, rows, width, even_fields)
+
   for pair in 0..4 {
+    invariant every each in 0..8 {
+      every lane in 0..lanes {
+        rows[each][lane]
+          == if pair_of(each, width) < pair {
+            woven(old rows, width, even_fields, each, lane)
+          } else {
+            (old rows)[each][lane]
+          }
+      }
+    }
+
     row = pair / width * 2 * width + pair % width
+    proof a_pair_has_two_rows(pair, width)
+    spec before = rows
     for lane in 0..lanes {
+      invariant every each in 0..8 {
+        every at in 0..lanes {
+          rows[each][at]
+            == if pair_of(each, width) == pair and at < lane {
+              woven(old rows, width, even_fields, each, at)
+            } else {
+              before[each][at]
+            }
+        }
+      }
+
       (a, b) = (rows[row][lane], rows[row + width][lane])
       rows[row][lane] = (a & even_fields) | ((b <<% width) & ~even_fields)
       rows[row + width][lane] = ((a >> width) & even_fields) | (b & ~even_fields)
@@ -225,6 +351,11 @@ inline fn weave(edit rows: [Vector; 8], width: Size, even_fields: u16) {
 
 // No count that's wanted wraps, since a tally is settled before it can fill.
 inline fn add_bytes(sums: Vector, shift: Size, edit counts: Vector) {
+  proved require shift == 0 or shift == 8
+  claim every lane in 0..lanes {
+    counts[lane] == ((old counts)[lane] + byte_of(sums[lane], shift)) % 65_536
+  }
+
   for lane in 0..lanes { counts[lane] +%= (sums[lane] >> shift) & 0xff }
 }
 
