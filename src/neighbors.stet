@@ -4,6 +4,8 @@
 // K pools two species' centers, so a pair of stems counts once for each that's a center. That's 2
 // at the first distance that holds the pair, and 1 less whenever a stem's circle has left the plot.
 // So each distance has a list of the neighbors that arrive there, and one of those that drop by 1.
+part proofs/pages
+
 import parallel
 import ./pairs { Layout }
 import ./plot { Point }
@@ -130,10 +132,40 @@ pub data Pass {
 }
 
 // Jobs, and their lists one after another. Neither distance has more than `size` neighbors in all.
-pub data Page { jobs: List<Job> = [], neighbors: List<Neighbor> = [], size: u16 = 0 }
+pub type Page {
+  pub readonly jobs: List<Job> = [],
+  pub readonly neighbors: List<Neighbor> = [],
+  pub readonly size: u16 = 0,
+  pub readonly shares: ProofOnly<List<Share>> = proof_only([]),
+}
+  claim @shares.size == @jobs.size, @neighbors == laid_out(@shares)
+  claim every at, share in @shares { share.is_of(@jobs[at]) }
+  claim size_of(@shares, 0) <= @size, size_of(@shares, 1) <= @size
 
 // A center, and how many groups of neighbors it has at each of the two distances.
 pub data Job { center: u16, groups: [u8; 2] }
+
+// A job's share of its center's two lists, with their padding.
+pub spec data Share { center: Int, nearer: List<Neighbor>, further: List<Neighbor> }
+
+pub spec fn Share.list(self, half: Int) -> List<Neighbor> {
+  if half == 0 { @nearer } else { @further }
+}
+
+pub spec fn Share.is_of(self, job: Job) -> Bool {
+  @center == job.center
+    and @nearer.size == job.groups[0] * group_size
+    and @further.size == job.groups[1] * group_size
+    and max(@nearer.size, @further.size) <= most_per_job
+}
+
+pub spec fn shares_of(pages: [Page]) -> List<Share> { pages.flat_map(page => page.shares) }
+
+// A center's whole list, at the nearer distance or the further.
+pub spec fn list_of(shares: [Share], center: Int, half: Int) -> List<Neighbor> {
+  opaque
+  shares.flat_map(share => if share.center == center { unpadded(share.list(half)) } else { [] })
+}
 
 pub fn Lists.new(layout: Layout, block: Block) -> Lists {
   centers = Strips.new(layout.grid, layout.points, block.centers)
@@ -243,21 +275,64 @@ fn list_drops(
 }
 
 fn Pass.add(edit self, center: u16, nearer: [Neighbor], further: [Neighbor]) {
+  claim @change == old @change, @distance_pair == old @distance_pair
+  claim @longest == max(old @longest, max(nearer.size, further.size))
+  claim have_grown(shares_of(old @pages), shares_of(@pages), center, nearer, further)
+
   longest = max(nearer.size, further.size)
   @longest = max(@longest, longest)
-  for first in 0..longest by most_per_job {
+  var first: Size = 0
+  while first < longest {
+    invariant have_grown(
+      shares_of(old @pages),
+      shares_of(@pages),
+      center,
+      up_to(nearer, first),
+      up_to(further, first),
+    )
+
+    spec earlier = shares_of(@pages)
     if (@pages.last()?.jobs.size else jobs_per_page) == jobs_per_page { @pages.push(Page {}) }
-    edit page = @pages[@pages.size - 1]
-    groups = [page.add_groups(nearer, first), page.add_groups(further, first)]
-    page.jobs.push(Job { center, groups })
-    page.size += u16(min(longest - first, most_per_job))
+    prove shares_of(@pages) == earlier
+    spec before = @pages
+    (near, far) = (share_from(nearer, first), share_from(further, first))
+    @pages[@pages.size - 1].add(center, near, far)
+    prove have_grown(earlier, shares_of(@pages), center, near, far) by {
+      last_page_comes_last(before)
+      last_page_comes_last(@pages)
+      prove identical(before[..before.size - 1], @pages[..@pages.size - 1])
+    }
+
+    proof one_more_share(nearer, first, near)
+    proof one_more_share(further, first, far)
+    first += most_per_job
   }
+
+  prove up_to(nearer, first) == nearer and up_to(further, first) == further
+}
+
+inline fn share_from(list: [Neighbor], first: Size) -> [Neighbor] {
+  list[min(first, list.size)..].first_items(most_per_job)
+}
+
+inline fn Page.add(edit self, center: u16, nearer: [Neighbor], further: [Neighbor]) {
+  proved require nearer.size <= most_per_job, further.size <= most_per_job
+  claim have_grown(old @shares, @shares, center, nearer, further)
+
+  groups = [add_groups(nearer, edit @neighbors), add_groups(further, edit @neighbors)]
+  @jobs.push(Job { center, groups })
+  @size += u16(max(nearer.size, further.size))
+  spec share = Share { center, nearer: padded(nearer), further: padded(further) }
+  proof lists_join(@shares, [share])
+  @shares = proof_only(@shares + [share])
 }
 
 // Adds one job's share of a list, and returns how many groups that took.
-fn Page.add_groups(edit self, list: [Neighbor], first: Size) -> u8 {
-  share = list[min(first, list.size)..].first_items(most_per_job)
-  @neighbors.extend(share)
-  @neighbors.grow_to(@neighbors.size.round_up(group_size), 0)
-  u8(share.size.ceil_div(group_size))
+fn add_groups(share: [Neighbor], edit neighbors: List<Neighbor>) -> u8 {
+  claim neighbors == old neighbors + padded(share), result * group_size == padded(share).size
+
+  groups = share.size.ceil_div(group_size)
+  neighbors.extend(share)
+  neighbors.grow_by(groups * group_size - share.size, 0)
+  u8(groups)
 }
