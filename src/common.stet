@@ -6,12 +6,16 @@
 // done as a circuit would, with one vector for each binary digit, in about two instructions for
 // each neighbor. Only the totals are spread out into ordinary numbers, and added to the center's
 // species.
-part proofs/digits
+part proofs/batch, proofs/digits
 
 import masks
 import ./census { AnyLabel }
-import ./neighbors { Lists, Member, Neighbor, Page, Pass, group_size, most_neighbors }
+import ./neighbors {
+  Block, Lists, Member, Neighbor, Page, Pass, Query, Share, are_members, group_size, has_number,
+  label_at, most_neighbors, shares_of,
+}
 import ./packed { Totals, batch_size }
+import ./pairs { numbers }
 
 // This many species are common.
 pub const species_limit = 16
@@ -44,6 +48,18 @@ pub fn cell(species: Size, common: Size, other: Size, k: Size) -> Size {
   (k / 2 * species + other) * lanes + k % 2 * species_limit + common
 }
 
+// What a cell counts.
+pub spec fn query_of(labels: [Int], species: Int, cell: Int) -> Query {
+  opaque
+  (row, lane) = (cell / lanes, cell % lanes)
+  Query {
+    labels,
+    center: row % max(species, 1),
+    neighbor: lane % species_limit,
+    k: row / max(species, 1) * 2 + lane / species_limit,
+  }
+}
+
 // Adds one block's pairs to the totals of each forest in a batch. `stems` has the size of each
 // species that's wanted, and the label after those is for all the others.
 pub fn count<L: AnyLabel + Plain>(
@@ -53,61 +69,242 @@ pub fn count<L: AnyLabel + Plain>(
   edit totals: [Totals],
 ) {
   require forests.size <= batch_size, totals.size == forests.size
+  proved require stems.size > 0
+  proved require every labels in forests {
+    every species, size in stems { lists.block.centers_with(numbers(labels), species) <= size }
+  }
 
-  bits = species_bits(lists.neighbors, forests)
-  var centers = List.filled(lists.centers.size, [forests[0][0]; batch_size])
-  each_labels(lists.centers, forests, (number, labels) => { centers[number] = labels })
+  claim have_sizes_of(totals, old totals)
+  claim every forest, each in totals {
+    every at in 0..each.size() {
+      each.at(at)
+        == (old totals)[forest].at(at)
+          + lists.growth(query_of(numbers(forests[forest]), stems.size, at))
+    }
+  }
 
+  spec batch = Batch { block: lists.block, forests: forests.map(labels => numbers(labels)) }
+  bits = species_bits(lists.neighbors, forests, proof_only(batch))
+  centers = center_labels(lists.centers, forests, proof_only(batch))
   var tally = List.filled(stems.size + 1, [zero; batch_size])
-  for pass in lists.passes {
-    var unsettled = 0
-    for page in pass.pages {
-      unsettled += page.size
-      if unsettled > u16.max_value() {
-        // The other species have too few stems to fill a count in a whole pass.
-        at_risk = stems.find_last_where(size => size * pass.longest > u16.max_value()) else -1
-        settle(pass, stems.size, edit tally[..at_risk + 1], edit totals)
-        unsettled = page.size
+  for done, pass in lists.passes {
+    invariant is_clear(tally, stems.size) and have_sizes_of(totals, old totals)
+    invariant every forest, each in totals {
+      every at in 0..each.size() {
+        query = query_of(batch.labels(forest), stems.size, at)
+        each.at(at)
+          == (old totals)[forest].at(at)
+            + lists.passes[..done].sum(earlier => earlier.growth(lists.block, query))
       }
-
-      add_page(page, bits, centers, edit tally)
     }
 
-    settle(pass, stems.size, edit tally[..stems.size], edit totals)
+    count_pass(pass, bits, centers, stems, proof_only(batch), edit tally, edit totals)
   }
 }
 
-// Passes `visit` each member's number, and its label in each forest.
-inline fn each_labels<L: AnyLabel + Plain>(
-  members: [Member],
-  forests: [List<L>],
-  visit: fn(u16, [L; batch_size]),
+inline fn count_pass<L: AnyLabel + Plain>(
+  pass: Pass,
+  bits: [Vector],
+  centers: [[L; batch_size]],
+  stems: [Int],
+  batch: ProofOnly<Batch>,
+  edit tally: [[Vector; batch_size]],
+  edit totals: [Totals],
 ) {
-  var rows = List.filled(members_at_once, [forests[0][0]; batch_size])
-  for part in members.chunks(members_at_once) {
-    (first, last) = (Int(part[0].stem), Int(part[part.size - 1].stem))
-    for lane, forest in forests {
-      for ahead in last..2 * last - first by 64 { forest.prefetch(ahead + 64) }
-      for at, member in part { rows[at][lane] = forest[member.stem] }
+  proved require batch.are_bits(bits), batch.are_centers(centers), batch.is_within(stems)
+  proved require pass.is_bounded(),
+    stems.size > 0,
+    totals.size == batch.forests.size,
+    is_clear(tally, stems.size)
+  claim is_clear(tally, stems.size), have_sizes_of(totals, old totals)
+  claim every forest, each in totals {
+    every at in 0..each.size() {
+      each.at(at)
+        == (old totals)[forest].at(at)
+          + pass.growth(batch.block, query_of(batch.labels(forest), stems.size, at))
+    }
+  } by {
+    a_pass_fills_its_cells(batch, pass, stems.size, forest, at)
+  }
+
+  var unsettled = 0
+  for done, page in pass.pages {
+    invariant have_sizes_of(totals, old totals)
+    invariant batch.bounds(tally, shares_of(pass.pages[..done]), pass, stems, unsettled)
+    invariant batch.has_counted(
+      shares_of(pass.pages[..done]),
+      pass,
+      stems.size,
+      tally,
+      old totals,
+      totals,
+    )
+
+    unsettled += page.size
+    if unsettled > u16.max_value() {
+      // The other species have too few stems to fill a count in a whole pass.
+      at_risk = stems.find_last_where(size => size * pass.longest > u16.max_value()) else -1
+      settle(pass, stems.size, at_risk + 1, edit tally, edit totals)
+      unsettled = page.size
     }
 
-    for at, member in part { visit(member.number, rows[at]) }
+    prove batch.bounds(tally, shares_of(pass.pages[..done]), pass, stems, unsettled - page.size)
+    prove batch.has_counted(
+      shares_of(pass.pages[..done]),
+      pass,
+      stems.size,
+      tally,
+      old totals,
+      totals,
+    )
+    spec before = tally
+    add_page(page, bits, centers, batch, edit tally)
+    proof page_is_counted(
+      batch,
+      pass,
+      done,
+      stems,
+      unsettled - page.size,
+      before,
+      tally,
+      old totals,
+      totals,
+    )
   }
+
+  settle(pass, stems.size, stems.size, edit tally, edit totals)
+}
+
+// Sets each row to one member's label in each forest.
+inline fn read_labels<L: AnyLabel + Plain>(
+  members: [Member],
+  forests: [List<L>],
+  edit rows: [[L; batch_size]],
+) {
+  proved require members.size <= rows.size, forests.size <= batch_size
+  claim every at, member in members {
+    is_row(rows[at], forests.map(labels => numbers(labels)), member.stem)
+  }
+
+  (first, last) = (Int(members[0].stem), Int(members[members.size - 1].stem))
+  for lane, forest in forests {
+    invariant every i, each in members {
+      every done in 0..lane { identical(forests[done].get(each.stem), some(rows[i][done])) }
+    }
+
+    for ahead in last..2 * last - first by 64 { forest.prefetch(ahead + 64) }
+    for at, member in members {
+      invariant every i, each in members {
+        every done in 0..lane { identical(forests[done].get(each.stem), some(rows[i][done])) }
+      }
+
+      invariant every i in 0..at { identical(forest.get(members[i].stem), some(rows[i][lane])) }
+
+      rows[at][lane] = forest[member.stem]
+    }
+  }
+}
+
+// Returns each center's label in each forest.
+fn center_labels<L: AnyLabel + Plain>(
+  members: [Member],
+  forests: [List<L>],
+  batch: ProofOnly<Batch>,
+) -> List<[L; batch_size]> {
+  proved require are_members(members, batch.block.centers, 0), forests.size <= batch_size
+  proved require batch.forests == forests.map(labels => numbers(labels))
+  claim batch.are_centers(result)
+
+  var centers = List.filled(members.size, [forests[0][0]; batch_size])
+  var rows = List.filled(members_at_once, [forests[0][0]; batch_size]), done: Size = 0
+  while done < members.size {
+    invariant done <= members.size and centers.size == members.size
+    invariant every i in 0..done {
+      is_row(centers[members[i].number], batch.forests, members[i].stem)
+    }
+
+    part = members[done..].first_items(members_at_once)
+    read_labels(part, forests, edit rows)
+    for at, member in part {
+      invariant centers.size == members.size
+      invariant every i in 0..done + at {
+        is_row(centers[members[i].number], batch.forests, members[i].stem)
+      }
+
+      centers[member.number] = rows[at]
+    }
+
+    done += part.size
+  }
+
+  prove every number in 0..members.size {
+    is_row(centers[number], batch.forests, batch.block.centers[number])
+  } by {
+    prove has_number(members, number)
+  }
+
+  centers
 }
 
 // Returns the bits of each neighbor. Those of neighbor 0, which is padding, are all clear.
-simd fn species_bits<L: AnyLabel + Plain>(members: [Member], forests: [List<L>]) -> List<Vector> {
-  var bits = List.filled(most_neighbors + 1, zero)
-  each_labels(members, forests, (number, labels) => {
-    edit vector = bits[number]
-    for species in 0..species_limit {
-      has_it = masks.bitmask_x32(forest => labels[forest].number() == u32(species))
-      vector[species] = u16.wrap(has_it)
-      vector[species_limit + species] = u16(has_it >> lane_bits)
-    }
-  })
+simd fn species_bits<L: AnyLabel + Plain>(
+  members: [Member],
+  forests: [List<L>],
+  batch: ProofOnly<Batch>,
+) -> List<Vector> {
+  proved require are_members(members, batch.block.neighbors, 1), forests.size <= batch_size
+  proved require batch.forests == forests.map(labels => numbers(labels))
+  claim batch.are_bits(result)
 
+  var bits = List.filled(most_neighbors + 1, zero)
+  var rows = List.filled(members_at_once, [forests[0][0]; batch_size]), done: Size = 0
+  while done < members.size {
+    invariant done <= members.size and batch.has_bits(bits, members, done)
+
+    part = members[done..].first_items(members_at_once)
+    read_labels(part, forests, edit rows)
+    for at, member in part {
+      invariant batch.has_bits(bits, members, done + at)
+
+      set_bits(rows[at], edit bits[member.number])
+      prove batch.is_vector(bits[member.number], member.number) by {
+        unfold batch.is_vector(bits[member.number], member.number)
+      }
+    }
+
+    done += part.size
+  }
+
+  proof all_have_their_bits(batch, bits, members)
   bits
+}
+
+inline fn set_bits<L: AnyLabel + Plain>(labels: [L; batch_size], edit vector: Vector) {
+  claim every forest in 0..batch_size {
+    every species in 0..species_limit {
+      bit_of(vector[forest / lane_bits * species_limit + species], forest % lane_bits)
+        == Int(labels[forest].number() == species)
+    }
+  }
+
+  for species in 0..species_limit {
+    invariant every forest in 0..batch_size {
+      every done in 0..species {
+        bit_of(vector[forest / lane_bits * species_limit + done], forest % lane_bits)
+          == Int(labels[forest].number() == done)
+      }
+    }
+
+    has_it = masks.bitmask_x32(forest => labels[forest].number() == u32(species))
+    vector[species] = u16.wrap(has_it)
+    vector[species_limit + species] = u16(has_it >> lane_bits)
+    prove every forest in 0..batch_size {
+      bit_of(vector[forest / lane_bits * species_limit + species], forest % lane_bits)
+        == Int(labels[forest].number() == species)
+    } by {
+      halves_have_the_bits(has_it, forest)
+    }
+  }
 }
 
 // The tally is by the center's species and then by forest.
@@ -115,12 +312,19 @@ simd fn add_page<L: AnyLabel + Plain>(
   page: Page,
   bits: [Vector],
   centers: [[L; batch_size]],
+  batch: ProofOnly<Batch>,
   edit tally: [[Vector; batch_size]],
 ) {
   require bits.size == most_neighbors + 1
+  proved require batch.are_bits(bits), batch.are_centers(centers), batch.forests.size <= batch_size
+  claim batch.has_added(page.shares, old tally, tally)
 
   var start: Size = 0
-  for job in page.jobs {
+  for at, job in page.jobs {
+    invariant start == neighbors.laid_out(page.shares[..at]).size
+    invariant batch.has_added(page.shares[..at], old tally, tally)
+
+    proof neighbors.share_is_laid_out(page.shares, at)
     middle = start + Int(job.groups[0]) * group_size
     end = middle + Int(job.groups[1]) * group_size
     nearer = sum(page.neighbors[start..middle], bits)
@@ -130,17 +334,56 @@ simd fn add_page<L: AnyLabel + Plain>(
     // The lists come from main memory, at up to five cache lines for a usual job.
     for line in 0..5 { page.neighbors.prefetch(end + 512 + 32 * line) }
 
-    labels = centers[job.center][..]
-    add_digits(join_halves(nearer, further, 0), labels, 0, edit tally)
-    add_digits(join_halves(nearer, further, species_limit), labels, lane_bits, edit tally)
+    spec before = tally
+    add_sums(nearer, further, centers[job.center][..], edit tally)
+    prove every species in 0..tally.size {
+      every forest in 0..batch.forests.size {
+        every lane in 0..lanes {
+          tally[species][forest][lane]
+            == (
+              before[species][forest][lane] + batch.found([page.shares[at]], species, forest, lane)
+            ) % 65_536
+        }
+      }
+    } by {
+      sums_are_found(batch, bits, page.shares[at], nearer, further, species, forest, lane)
+    }
+
+    proof one_more_job(batch, page.shares, at, old tally, before, tally)
   }
+}
+
+// Adds a job's sums for its two distances to its center's species in each forest.
+inline fn add_sums<L: AnyLabel + Plain>(
+  nearer: Digits,
+  further: Digits,
+  labels: [L],
+  edit tally: [[Vector; batch_size]],
+) {
+  proved require labels.size == batch_size
+  claim every species in 0..tally.size {
+    every forest in 0..batch_size {
+      every lane in 0..lanes {
+        tally[species][forest][lane]
+          == (
+            (old tally)[species][forest][lane]
+              + if labels[forest].number() == species {
+                sum_for(nearer, further, forest, lane)
+              } else {
+                0
+              }
+          ) % 65_536
+      }
+    }
+  }
+
+  add_digits(join_halves(nearer, further, 0), labels, 0, edit tally)
+  add_digits(join_halves(nearer, further, species_limit), labels, lane_bits, edit tally)
 }
 
 inline fn sum(list: [Neighbor], bits: [Vector]) -> Digits {
   proved require list.size % group_size == 0, list.size < 1 << digit_count
-  claim every lane in 0..lanes {
-    every bit in 0..lane_bits { sum_at(result, lane, bit) == having(list, bits, lane, bit) }
-  }
+  claim are_sums(result, list, bits)
 
   var digits = [zero; digit_count]
   if list.size < group_size { return digits }
@@ -359,21 +602,51 @@ inline fn add_bytes(sums: Vector, shift: Size, edit counts: Vector) {
   for lane in 0..lanes { counts[lane] +%= (sums[lane] >> shift) & 0xff }
 }
 
-// Empties the first species' tallies into the totals.
+// Empties the first `rows` species' tallies into the totals.
 simd fn settle(
   pass: Pass,
   species: Size,
+  rows: Size,
   edit tally: [[Vector; batch_size]],
   edit totals: [Totals],
 ) {
+  require rows <= tally.size
+  proved require totals.size <= batch_size
+  claim is_clear(tally, rows),
+    every other in rows..tally.size { tally[other] == (old tally)[other] }
+  claim have_sizes_of(totals, old totals)
+  claim every forest, each in totals {
+    has_settled(pass, species, old tally, rows, forest, (old totals)[forest], each)
+  }
+
   (first, amount) = (cell(species, 0, 0, 2 * pass.distance_pair), pass.change.amount)
+  prove first == first_cell(pass, species)
   for forest in 0..totals.size {
+    invariant have_sizes_of(totals, old totals)
+    invariant every at, each in totals {
+      has_settled(
+        pass,
+        species,
+        tally,
+        if at < forest { rows } else { 0 },
+        at,
+        (old totals)[at],
+        each,
+      )
+    }
+
     next = (forest + 1) % totals.size
-    for other in 0..tally.size {
+    for other in 0..rows {
+      invariant have_sizes_of(totals, old totals)
+      invariant every at, each in totals {
+        done = if at < forest { rows } else if at == forest { other } else { 0 }
+        has_settled(pass, species, tally, done, at, (old totals)[at], each)
+      }
+
       totals[next].prefetch(first + other * lanes)
       totals[forest].add_row(first + other * lanes, tally[other][forest], amount)
     }
   }
 
-  tally.fill([zero; batch_size])
+  tally[..rows].fill([zero; batch_size])
 }

@@ -115,11 +115,43 @@ fn Block.halves(self, layout: Layout) -> List<Block> {
 pub data Member { stem: u32, number: u16 }
 
 // A block's lists. Its members are in the census's order, so that their labels are quick to read.
-pub data Lists { centers: List<Member>, neighbors: List<Member>, passes: List<Pass> }
+pub type Lists {
+  pub readonly centers: List<Member>,
+  pub readonly neighbors: List<Member>,
+  pub readonly passes: List<Pass>,
+  pub readonly block: ProofOnly<Block>,  // Its stems, in the order of their numbers.
+}
+  claim are_members(@centers, @block.centers, 0), are_members(@neighbors, @block.neighbors, 1)
+  claim @centers.size <= 1 << 16, every pass in @passes { pass.is_bounded() }
+
+pub spec fn are_members(members: [Member], stems: [u32], first: Int) -> Bool {
+  members.size == stems.size
+    and (every member in members { stems.get(member.number - first) == member.stem })
+    and every number in first..first + stems.size { has_number(members, number) }
+}
+
+pub spec fn has_number(members: [Member], number: Int) -> Bool {
+  any member in members { member.number == number }
+}
+
+// Asks how many more pairs a forest has at distance `k` than at the one before, between the centers
+// and the neighbors that have these labels.
+pub spec data Query { labels: List<Int>, center: Int, neighbor: Int, k: Int }
+
+// The answer that the lists give.
+pub spec fn Lists.growth(self, query: Query) -> Int {
+  @passes.sum(pass => pass.growth(@block, query))
+}
 
 pub table Change | amount: i16 {
   arrive         | 2
   drop           | -1
+}
+
+pub spec fn Change.times(self, pairs: Int) -> Int {
+  claim result == pairs * @amount
+
+  if self == :arrive { 2 * pairs } else { -pairs }
 }
 
 // The lists of one kind for two distances in a row, which are counted together. The pairs of
@@ -188,7 +220,12 @@ pub fn Lists.new(layout: Layout, block: Block) -> Lists {
   }
 
   passes.retain(pass => pass.longest > 0)
-  Lists { centers: members(centers, 0), neighbors: members(around, 1), passes }
+  Lists {
+    centers: members(centers, 0),
+    neighbors: members(around, 1),
+    passes,
+    block: proof_only(ordered),
+  }
 }
 
 fn members(strips: Strips, first_number: Size) -> List<Member> {
