@@ -4,12 +4,13 @@
 // K pools two species' centers, so a pair of stems counts once for each that's a center. That's 2
 // at the first distance that holds the pair, and 1 less whenever a stem's circle has left the plot.
 // So each distance has a list of the neighbors that arrive there, and one of those that drop by 1.
-part proofs/pages
+part proofs/pages, proofs/rings
 
 import parallel
+import ./model { is_near }
 import ./pairs { Layout }
-import ./plot { Point }
-import ./tiles { Finds, Search, Selection, Strips }
+import ./plot { Centimeters, Plot, Point, holds_circle, is_reach }
+import ./tiles { Finds, Search, Selection, Strips, cells_within }
 
 // A block has at most this many neighbors, so that what's known about them stays in the cache.
 pub const most_neighbors = 16_383
@@ -205,7 +206,7 @@ pub fn Lists.new(layout: Layout, block: Block) -> Lists {
   (from, among) = (numbered(layout, centers), numbered(layout, around))
   search = Search { from, among, circle: layout.radii.size - 1 }
   ordered = Block { centers: centers.stems, neighbors: around.stems }
-  reaches = around.stems.map(stem => layout.plot.reach(layout.points[stem], layout.radii))
+  reaches = around.stems.map(stem => reach(layout, stem))
 
   parts = parallel.filled_by(block.centers.size.ceil_div(centers_per_part), part => {
     list_part(layout, ordered, search, reaches, part * centers_per_part)
@@ -228,6 +229,12 @@ pub fn Lists.new(layout: Layout, block: Block) -> Lists {
   }
 }
 
+fn reach(layout: Layout, stem: u32) -> Size {
+  claim result == reach_of(layout, stem) by { a_stem_has_one_reach(layout, stem, result) }
+
+  layout.plot.reach(layout.points[stem], layout.radii)
+}
+
 fn members(strips: Strips, first_number: Size) -> List<Member> {
   var all = List.filled_by(strips.stems.size, at => Member {
     stem: strips.stems[at],
@@ -239,6 +246,9 @@ fn members(strips: Strips, first_number: Size) -> List<Member> {
 }
 
 fn numbered(layout: Layout, strips: Strips) -> Selection {
+  proved require strips.are_cut_by(layout.grid), strips.are_from(layout.points)
+  claim is_numbered(result, layout, strips.stems)
+
   positions = List.filled_by(strips.stems.size, at => u32(at))
   Selection.new(layout.grid, strips, positions, positions.map(at => u16(at + 1)))
 }
@@ -256,25 +266,13 @@ fn list_part(
   reaches: [Size],
   first: Size,
 ) -> List<Pass> {
-  (radii, distances) = (layout.radii[..], layout.radii.size)
+  distances = layout.radii.size
   tag_bits = u16(block.neighbors.size).bit_width()
-  stride = u32(1) << tag_bits
-  var passes = empty_passes(distances), finds = Finds.new(stride)
+  var passes = empty_passes(distances), finds = Finds.new(u32(1) << tag_bits)
   var arrivals = List.filled(distances + 1, List<Neighbor>()), drops = copy arrivals
   for center in first..min(first + centers_per_part, block.centers.size) {
-    finds.search(search, [u32(center)])
-    for cell in finds.cells() { arrivals[cell >> tag_bits].push(u16(cell & (stride - 1))) }
-
-    // The center has found itself, and a few stems outside every circle.
-    stem = block.centers[center]
-    arrivals[0].retain(neighbor => block.neighbors[neighbor - 1] != stem)
-    arrivals[distances].clear()
-
-    point = layout.points[stem]
-    if layout.plot.margin(point) < 2 * radii[distances - 1] {
-      list_drops(layout.plot.reach(point, layout.radii), reaches, edit arrivals, edit drops)
-    }
-
+    list_rings(proof_only(layout), block, search, center, tag_bits, edit finds, edit arrivals)
+    list_changes(layout, block, center, reaches, edit arrivals, edit drops)
     for edit pass in passes {
       edit lists = if pass.change == :arrive { arrivals } else { drops }
       k = 2 * pass.distance_pair
@@ -293,22 +291,153 @@ fn list_part(
   passes
 }
 
-// Lists where each stem of a pair stops being its center, and forgets the pairs where neither ever
-// is.
-fn list_drops(
-  reach: Size,
+// Lists a center's neighbors by the first distance that holds them.
+inline fn list_rings(
+  layout: ProofOnly<Layout>,
+  block: Block,
+  search: Search,
+  center: Size,
+  tag_bits: Size,
+  edit finds: Finds,
+  edit rings: [List<Neighbor>],
+) {
+  proved require block.is_searched_by(search, layout), are_empty(rings, layout.radii.size)
+  proved require tag_bits <= 16, finds.stride == 1 << tag_bits, block.neighbors.size < finds.stride
+  claim finds.stride == old finds.stride, block.around(layout, center).are_rings(rings)
+
+  (stem, stride) = (block.centers[center], finds.stride)
+  finds.search(search, [u32(center)])
+  cells = finds.cells()
+  prove are_found(cells, stride, search, center)
+  for at, cell in cells {
+    invariant every k, list in rings {
+      every neighbor: Neighbor {
+        times_in(list, neighbor) == in_ring(cells[..at], stride, k, neighbor)
+      }
+    }
+
+    proof bits_split_a_cell(cell, tag_bits, stride)
+    rings[cell >> tag_bits].push(u16(cell & (stride - 1)))
+  }
+
+  // The center has found itself, and a few stems outside every circle.
+  spec found = rings
+  rings[0].retain(neighbor => block.neighbors.get(Int(neighbor) - 1) != stem)
+  prove every neighbor: Neighbor {
+    times_in(rings[0], neighbor)
+      == if block.is_self(center, neighbor) { 0 } else { times_in(found[0], neighbor) }
+  }
+
+  rings[rings.size - 1].clear()
+  prove every k in 0..layout.radii.size {
+    every neighbor: Neighbor {
+      times_in(rings[k], neighbor) == Int(block.around(layout, center).ring(neighbor) == k)
+    }
+  } by {
+    cells_are_rings(layout, block, search, center, cells, stride, k, neighbor)
+  }
+}
+
+// Turns a center's rings into its arrivals and drops.
+inline fn list_changes(
+  layout: Layout,
+  block: Block,
+  center: Size,
   reaches: [Size],
   edit arrivals: [List<Neighbor>],
   edit drops: [List<Neighbor>],
 ) {
-  for ring, edit arrived in arrivals {
-    if ring >= reach { arrived.retain(neighbor => ring < reaches[neighbor - 1]) }
-    drops[max(ring, reach)].extend(arrived)
-    for neighbor in arrived { drops[max(ring, reaches[neighbor - 1])].push(neighbor) }
+  spec around = block.around(layout, center)
+  proved require around.are_rings(arrivals),
+    are_empty(drops, layout.radii.size),
+    around.reaches == reaches.map(each => Int(each))
+  claim around.are_lists(arrivals, :arrive), around.are_lists(drops, :drop)
+
+  stem = block.centers[center]
+  if layout.plot.margin(layout.points[stem]) < 2 * layout.radii[layout.radii.size - 1] {
+    list_drops(proof_only(around), reach(layout, stem), reaches, edit arrivals, edit drops)
+  } else {
+    proof nothing_drops_far_from_the_edge(layout, block, center, arrivals, drops)
+  }
+}
+
+// Lists where each stem of a pair stops being its center, and forgets the pairs where neither ever
+// is.
+fn list_drops(
+  around: ProofOnly<Around>,
+  own: Size,
+  reaches: [Size],
+  edit arrivals: [List<Neighbor>],
+  edit drops: [List<Neighbor>],
+) {
+  proved require around.are_rings(arrivals), are_empty(drops, around.distances)
+  proved require around.reach == own, around.reaches == reaches.map(each => Int(each))
+  claim around.are_lists(arrivals, :arrive), around.are_lists(drops, :drop)
+
+  for ring in 0..arrivals.size {
+    invariant every k in 0..ring { around.is_list(arrivals[k], :arrive, k) }
+    invariant every k in ring..arrivals.size { around.is_ring(arrivals[k], k) }
+    invariant every k, list in drops {
+      every neighbor: Neighbor {
+        times_in(list, neighbor)
+          == if around.ring(neighbor) < ring { around.times(:drop, k, neighbor) } else { 0 }
+      }
+    }
+
+    spec all = arrivals[ring]
+    if ring >= own {
+      arrivals[ring].retain(neighbor => ring < reaches[neighbor - 1])
+    }
+
+    prove every neighbor: Neighbor {
+      times_in(arrivals[ring], neighbor)
+        == if ring < max(own, around.reach_of(neighbor)) { times_in(all, neighbor) } else { 0 }
+    }
+
+    add_drops(arrivals[ring], ring, own, reaches, edit drops)
   }
 
   // These are centers at every distance.
   drops[drops.size - 1].clear()
+}
+
+inline fn add_drops(
+  arrived: [Neighbor],
+  ring: Size,
+  own: Size,
+  reaches: [Size],
+  edit drops: [List<Neighbor>],
+) {
+  claim every k, list in drops {
+    every neighbor: Neighbor {
+      times_in(list, neighbor)
+        == times_in((old drops)[k], neighbor)
+          + (if k == max(ring, own) { times_in(arrived, neighbor) } else { 0 })
+          + (if k == max(ring, reaches.get(neighbor - 1) else 0) {
+            times_in(arrived, neighbor)
+          } else {
+            0
+          })
+    }
+  }
+
+  drops[max(ring, own)].extend(arrived)
+  spec before = drops
+  for at, each in arrived {
+    invariant every k, list in drops {
+      every neighbor: Neighbor {
+        times_in(list, neighbor)
+          == times_in(before[k], neighbor)
+            + if k == max(ring, reaches.get(neighbor - 1) else 0) {
+              times_in(arrived[..at], neighbor)
+            } else {
+              0
+            }
+      }
+    }
+
+    drops[max(ring, reaches[each - 1])].push(each)
+  }
 }
 
 fn Pass.add(edit self, center: u16, nearer: [Neighbor], further: [Neighbor]) {

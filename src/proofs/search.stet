@@ -269,11 +269,11 @@ proof fn near_cell_is_right(search: Search, visit: Visit, stride: Int, step: Int
   unfold search.is_cell(visit, stride, cell)
 }
 
-spec fn ring_of(radii: [Centimeters], center: Point, other: Point) -> Int {
+pub spec fn ring_of(radii: [Centimeters], center: Point, other: Point) -> Int {
   radii.count(radius => square_between(center, other) > radius * radius)
 }
 
-proof fn smaller_circles_come_first(radii: [Centimeters], center: Point, other: Point) {
+pub proof fn smaller_circles_come_first(radii: [Centimeters], center: Point, other: Point) {
   require radii.sorted((a, b) => a < b)
   claim every k, radius in radii {
     (ring_of(radii, center, other) <= k) == is_near(center, other, radius)
