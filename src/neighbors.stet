@@ -4,7 +4,7 @@
 // K pools two species' centers, so a pair of stems counts once for each that's a center. That's 2
 // at the first distance that holds the pair, and 1 less whenever a stem's circle has left the plot.
 // So each distance has a list of the neighbors that arrive there, and one of those that drop by 1.
-part proofs/pages, proofs/rings
+part proofs/pages, proofs/passes, proofs/rings
 
 import parallel
 import ./model { is_near }
@@ -139,6 +139,39 @@ pub spec fn has_number(members: [Member], number: Int) -> Bool {
 // and the neighbors that have these labels.
 pub spec data Query { labels: List<Int>, center: Int, neighbor: Int, k: Int }
 
+// A pair counts once for each of its stems whose circle is in the plot and holds the other.
+spec fn turns(layout: Layout, stem: Int, other: Int, k: Int) -> Int {
+  opaque
+  radius = layout.radii.get(k) else return 0
+  (from, to) = (point_of(layout, stem), point_of(layout, other))
+  if stem == other or not is_near(from, to, radius) { return 0 }
+  Int(holds_circle(layout.plot, from, radius)) + Int(holds_circle(layout.plot, to, radius))
+}
+
+spec fn pair_growth(layout: Layout, stem: Int, other: Int, query: Query) -> Int {
+  if query.labels.get(other) != query.neighbor { return 0 }
+  turns(layout, stem, other, query.k) - turns(layout, stem, other, query.k - 1)
+}
+
+spec fn growth_around(layout: Layout, stem: Int, others: [u32], query: Query) -> Int {
+  opaque
+  others.sum(other => pair_growth(layout, stem, other, query))
+}
+
+spec fn center_growth(layout: Layout, stem: Int, others: [u32], query: Query) -> Int {
+  if query.labels.get(stem) == query.center {
+    growth_around(layout, stem, others, query)
+  } else {
+    0
+  }
+}
+
+// The answer that measuring each of a block's pairs gives.
+pub spec fn Block.growth(self, layout: Layout, query: Query) -> Int {
+  opaque
+  @centers.sum(stem => center_growth(layout, stem, @neighbors, query))
+}
+
 // The answer that the lists give.
 pub spec fn Lists.growth(self, query: Query) -> Int {
   @passes.sum(pass => pass.growth(@block, query))
@@ -201,31 +234,82 @@ pub spec fn list_of(shares: [Share], center: Int, half: Int) -> List<Neighbor> {
 }
 
 pub fn Lists.new(layout: Layout, block: Block) -> Lists {
+  require block.neighbors.size <= most_neighbors
+  claim is_permutation(result.block.centers, block.centers)
+  claim every query: Query {
+    if 0 <= query.k < layout.radii.size { result.growth(query) == block.growth(layout, query) }
+  }
+
   centers = Strips.new(layout.grid, layout.points, block.centers)
   around = Strips.new(layout.grid, layout.points, block.neighbors)
   (from, among) = (numbered(layout, centers), numbered(layout, around))
   search = Search { from, among, circle: layout.radii.size - 1 }
   ordered = Block { centers: centers.stems, neighbors: around.stems }
-  reaches = around.stems.map(stem => reach(layout, stem))
-
-  parts = parallel.filled_by(block.centers.size.ceil_div(centers_per_part), part => {
-    list_part(layout, ordered, search, reaches, part * centers_per_part)
-  })
-
-  var passes = empty_passes(layout.radii.size)
-  for part in take parts {
-    for at, pass in take part {
-      passes[at].longest = max(passes[at].longest, pass.longest)
-      passes[at].pages.append(take pass.pages)
-    }
+  var passes = list_passes(layout, ordered, search)
+  spec all = passes
+  prove every pass in all { pass.is_bounded() } by {
+    unfold pass.has(layout, ordered, 0, ordered.centers.size)
   }
 
   passes.retain(pass => pass.longest > 0)
-  Lists {
-    centers: members(centers, 0),
-    neighbors: members(around, 1),
+  lists = Lists {
+    centers: members(ordered.centers, 0),
+    neighbors: members(ordered.neighbors, 1),
     passes,
     block: proof_only(ordered),
+  }
+
+  prove every query: Query {
+    if 0 <= query.k < layout.radii.size { lists.growth(query) == block.growth(layout, query) }
+  } by {
+    passes_have_the_growth(layout, ordered, all, query)
+    order_keeps_the_growth(layout, block, ordered, query)
+  }
+
+  lists
+}
+
+fn list_passes(layout: Layout, block: Block, search: Search) -> List<Pass> {
+  proved require block.is_searched_by(search, layout)
+  claim block.are_passes(layout, result, 0, block.centers.size)
+
+  (size, reaches) = (block.centers.size, block.neighbors.map(stem => reach(layout, stem)))
+  prove reaches.map(each => Int(each)) == block.neighbors.map(stem => reach_of(layout, stem))
+  parts = parallel.filled_by(size.ceil_div(centers_per_part), part => {
+    list_part(layout, block, search, reaches, part * centers_per_part)
+  })
+
+  prove every at, part in parts { block.is_part(layout, part, at * centers_per_part) }
+  var passes = empty_passes(layout.radii.size)
+  prove every pass in passes { pass.has(layout, block, 0, 0) } by {
+    an_empty_pass_has_none(layout, block, pass, 0)
+  }
+
+  for done, part in take parts {
+    invariant block.are_passes(layout, passes, 0, min(done * centers_per_part, size))
+
+    spec (earlier, later, first) = (passes, part, done * centers_per_part)
+    spec end = min(first + centers_per_part, size)
+    proof unfold block.is_part(layout, later, first)
+    join(edit passes, part)
+    prove every at, pass in passes { pass.has(layout, block, 0, end) } by {
+      passes_join(layout, block, earlier[at], later[at], pass, first, end)
+    }
+  }
+
+  passes
+}
+
+fn join(edit passes: [Pass], take later: List<Pass>) {
+  proved require later.size == passes.size
+  claim every at, pass in passes { pass.joins((old passes)[at], (old later)[at]) }
+
+  for at, pass in take later {
+    invariant every each in 0..at { passes[each].joins((old passes)[each], (old later)[each]) }
+    invariant every each in at..passes.size { identical(passes[each], (old passes)[each]) }
+
+    passes[at].longest = max(passes[at].longest, pass.longest)
+    passes[at].pages.append(take pass.pages)
   }
 }
 
@@ -235,13 +319,19 @@ fn reach(layout: Layout, stem: u32) -> Size {
   layout.plot.reach(layout.points[stem], layout.radii)
 }
 
-fn members(strips: Strips, first_number: Size) -> List<Member> {
-  var all = List.filled_by(strips.stems.size, at => Member {
-    stem: strips.stems[at],
-    number: u16(first_number + at),
-  })
+fn members(stems: [u32], first_number: Size) -> List<Member> {
+  claim are_members(result, stems, first_number), stems.size <= 1 << 16
 
+  var all =
+    List.filled_by(stems.size, at => Member { stem: stems[at], number: u16(first_number + at) })
+  spec unsorted = all
+  prove stems.size == 0 or unsorted[stems.size - 1].number >= stems.size - 1
   all.sort_by_int(member => member.stem)
+  proof permutation_has_same_items(all, unsorted)
+  prove every number in first_number..first_number + stems.size { has_number(all, number) } by {
+    prove unsorted[number - first_number].number == number
+  }
+
   all
 }
 
@@ -254,9 +344,11 @@ fn numbered(layout: Layout, strips: Strips) -> Selection {
 }
 
 fn empty_passes(distances: Size) -> List<Pass> {
-  Change.all.flat_map(change => {
-    List.filled_by(distances.ceil_div(2), distance_pair => Pass { change, distance_pair })
-  })
+  claim are_in_order(result, distances), every pass in result { pass.pages.size == 0 }
+
+  pairs = distances.ceil_div(2)
+  List.filled_by(pairs, distance_pair => Pass { change: :arrive, distance_pair })
+    + List.filled_by(pairs, distance_pair => Pass { change: :drop, distance_pair })
 }
 
 fn list_part(
@@ -266,29 +358,87 @@ fn list_part(
   reaches: [Size],
   first: Size,
 ) -> List<Pass> {
-  distances = layout.radii.size
+  proved require block.is_searched_by(search, layout), first <= block.centers.size
+  proved require reaches.map(each => Int(each))
+    == block.neighbors.map(stem => reach_of(layout, stem))
+  claim block.is_part(layout, result, first)
+
+  (distances, end) = (layout.radii.size, min(first + centers_per_part, block.centers.size))
   tag_bits = u16(block.neighbors.size).bit_width()
   var passes = empty_passes(distances), finds = Finds.new(u32(1) << tag_bits)
   var arrivals = List.filled(distances + 1, List<Neighbor>()), drops = copy arrivals
-  for center in first..min(first + centers_per_part, block.centers.size) {
+  prove every pass in passes { pass.has(layout, block, first, first) } by {
+    an_empty_pass_has_none(layout, block, pass, first)
+  }
+
+  for center in first..end {
+    invariant finds.stride == 1 << tag_bits
+      and are_empty(arrivals, distances)
+      and are_empty(drops, distances)
+    invariant block.are_passes(layout, passes, first, center)
+
     list_rings(proof_only(layout), block, search, center, tag_bits, edit finds, edit arrivals)
     list_changes(layout, block, center, reaches, edit arrivals, edit drops)
-    for edit pass in passes {
-      edit lists = if pass.change == :arrive { arrivals } else { drops }
-      k = 2 * pass.distance_pair
-      if lists[k].is_empty() and lists[k + 1].is_empty() { continue }
-
-      pass.add(u16(center), lists[k], lists[k + 1])
-      lists[k].clear()
-      lists[k + 1].clear()
+    spec (before, arrived, dropped) = (passes, arrivals, drops)
+    add_lists(u16(center), edit arrivals, edit drops, edit passes)
+    prove every at, pass in passes { pass.has(layout, block, first, center + 1) } by {
+      one_more_center(
+        layout,
+        block,
+        before[at],
+        pass,
+        first,
+        center,
+        pass.pick(arrived, dropped, 0),
+        pass.pick(arrived, dropped, 1),
+      )
     }
   }
+
+  shrink(edit passes)
+  passes
+}
+
+// Moves a center's lists into the passes.
+inline fn add_lists(
+  center: u16,
+  edit arrivals: [List<Neighbor>],
+  edit drops: [List<Neighbor>],
+  edit passes: [Pass],
+) {
+  spec distances = old arrivals.size - 1
+  proved require distances >= 0, are_in_order(passes, distances), drops.size == arrivals.size
+  proved require arrivals[distances].size == 0, drops[distances].size == 0
+  claim are_empty(arrivals, distances), are_empty(drops, distances), are_in_order(passes, distances)
+  claim every at, pass in passes {
+    pass.has_taken((old passes)[at], center, old arrivals, old drops)
+  }
+
+  for at, edit pass in passes {
+    invariant every each in 0..at {
+      passes[each].has_taken((old passes)[each], center, old arrivals, old drops)
+    }
+
+    invariant every each in at..passes.size { identical(passes[each], (old passes)[each]) }
+    invariant are_cleared(old arrivals, arrivals, 2 * at)
+    invariant are_cleared(old drops, drops, 2 * (at - pairs_of(distances)))
+
+    edit lists = if pass.change == :arrive { arrivals } else { drops }
+    k = 2 * pass.distance_pair
+    if lists[k].is_empty() and lists[k + 1].is_empty() { continue }
+
+    pass.add(center, lists[k], lists[k + 1])
+    lists[k].clear()
+    lists[k + 1].clear()
+  }
+}
+
+fn shrink(edit passes: [Pass]) {
+  claim identical(passes, old passes)
 
   for edit pass in passes {
     for edit page in pass.pages { page.neighbors.shrink_to_fit() }
   }
-
-  passes
 }
 
 // Lists a center's neighbors by the first distance that holds them.
@@ -441,9 +591,7 @@ inline fn add_drops(
 }
 
 fn Pass.add(edit self, center: u16, nearer: [Neighbor], further: [Neighbor]) {
-  claim @change == old @change, @distance_pair == old @distance_pair
-  claim @longest == max(old @longest, max(nearer.size, further.size))
-  claim have_grown(shares_of(old @pages), shares_of(@pages), center, nearer, further)
+  claim @has_added(old self, center, nearer, further)
 
   longest = max(nearer.size, further.size)
   @longest = max(@longest, longest)
