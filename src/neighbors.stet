@@ -4,10 +4,10 @@
 // K pools two species' centers, so a pair of stems counts once for each that's a center. That's 2
 // at the first distance that holds the pair, and 1 less whenever a stem's circle has left the plot.
 // So each distance has a list of the neighbors that arrive there, and one of those that drop by 1.
-part proofs/pages, proofs/passes, proofs/rings
+part proofs/blocks, proofs/pages, proofs/passes, proofs/rings
 
 import parallel
-import ./model { is_near }
+import ./model { Forest, is_near }
 import ./pairs { Layout }
 import ./plot { Centimeters, Plot, Point, holds_circle, is_reach }
 import ./tiles { Finds, Search, Selection, Strips, cells_within }
@@ -35,6 +35,36 @@ const sample_size = 16
 // Some stems, and some or all of those that are near them. Both are positions in the census.
 pub data Block { centers: List<u32>, neighbors: List<u32> }
 
+// Whether no species has more centers here than it has stems, however the stems are labeled.
+pub spec fn Block.has_no_repeats(self, layout: Layout) -> Bool {
+  opaque
+  every query: Query {
+    query.labels.size != layout.points.size
+      or @centers_with(query.labels, query.center)
+        <= query.labels.count(label => label == query.center)
+  }
+}
+
+// Asks how many more pairs a forest has at distance `k` than at the one before, between the centers
+// and the neighbors that have these labels.
+pub spec data Query { labels: List<Int>, center: Int, neighbor: Int, k: Int }
+
+// The plain version's answer, for the whole plot.
+pub spec fn plain_growth(layout: Layout, query: Query) -> Int {
+  both_ways(layout, query, query.k) - both_ways(layout, query, query.k - 1)
+}
+
+pub spec fn both_ways(layout: Layout, query: Query, k: Int) -> Int {
+  radius = layout.radii.get(k) else return 0
+  forest = layout.forest(query.labels)
+  forest.pairs(query.center, query.neighbor, radius)
+    + forest.pairs(query.neighbor, query.center, radius)
+}
+
+pub spec fn growth_of(blocks: [Block], layout: Layout, query: Query) -> Int {
+  blocks.sum(block => block.growth(layout, query))
+}
+
 // Returns blocks that have each center with each of its neighbors once. Only tests lower the
 // limits.
 pub fn blocks(
@@ -43,12 +73,39 @@ pub fn blocks(
   pair_limit: Size = pairs_per_block,
 ) -> List<Block> {
   require 8 <= neighbor_limit <= most_neighbors, pair_limit >= neighbor_limit
+  claim every block in result { block.has_no_repeats(layout) }
+  claim every query: Query {
+    if query.labels.size == layout.points.size {
+      growth_of(result, layout, query) == plain_growth(layout, query)
+    }
+  }
 
   // A ring and a neighbor's number have to share 32 bits.
   limit = min(neighbor_limit, (1 << 31) / (layout.radii.size + 2))
   stems = List.filled_by(layout.points.size, stem => u32(stem))
-  var waiting: List<Block> = [Block { centers: stems, neighbors: stems }], done = List<Block>()
+  whole = Block { centers: stems, neighbors: stems }
+  prove every query: Query {
+    if query.labels.size == layout.points.size {
+      whole.growth(layout, query) == plain_growth(layout, query)
+        and whole.centers_with(query.labels, query.center)
+          == query.labels.count(label => label == query.center)
+    }
+  } by {
+    one_block_has_every_pair(layout, whole, query)
+  }
+
+  prove whole.has_no_repeats(layout)
+  spec all = whole
+
+  var waiting: List<Block> = [whole], done = List<Block>()
   while waiting.pop() is some(block) {
+    invariant every each in waiting { each.has_no_repeats(layout) }
+    invariant every each in done { each.has_no_repeats(layout) }
+    invariant every query: Query {
+      growth_of(waiting, layout, query) + growth_of(done, layout, query)
+        == all.growth(layout, query)
+    }
+
     parts = block.neighbors.size.ceil_div(limit)
 
     // A small block's neighbors are mostly outside it, so halving it would hardly lose any.
@@ -56,9 +113,7 @@ pub fn blocks(
     if is_wide or block.estimate_pairs(layout) > parts * pair_limit {
       waiting.append(block.halves(layout))
     } else {
-      for part in block.neighbors.chunks(block.neighbors.size.ceil_div(parts)) {
-        done.push(Block { centers: block.centers, neighbors: part.list() })
-      }
+      done.append(block.parts(proof_only(layout), block.neighbors.size.ceil_div(parts)))
     }
   }
 
@@ -80,8 +135,14 @@ fn Block.estimate_pairs(self, layout: Layout) -> Int {
 data Bounds { low: Point, high: Point }
 
 fn Bounds.new(points: [Point], stems: [u32]) -> Bounds {
+  claim every stem in stems { points.get(stem) is some(point) and result.holds(point) }
+
   var low = points[stems[0]], high = points[stems[0]]
-  for stem in stems {
+  for at, stem in stems {
+    invariant every each in stems[..at] {
+      points.get(each) is some(point) and Bounds { low, high }.holds(point)
+    }
+
     Point { x, y } = points[stem]
     low = Point { x: min(low.x, x), y: min(low.y, y) }
     high = Point { x: max(high.x, x), y: max(high.y, y) }
@@ -91,6 +152,8 @@ fn Bounds.new(points: [Point], stems: [u32]) -> Bounds {
 }
 
 fn Bounds.is_within(self, radius: Int, point: Point) -> Bool {
+  claim result == @reaches(radius, point)
+
   dx = point.x - point.x.clamp(@low.x, @high.x)
   dy = point.y - point.y.clamp(@low.y, @high.y)
   dx * dx + dy * dy <= radius * radius
@@ -98,18 +161,85 @@ fn Bounds.is_within(self, radius: Int, point: Point) -> Bool {
 
 // Cuts a block across its longer side.
 fn Block.halves(self, layout: Layout) -> List<Block> {
-  (points, largest) = (layout.points[..], layout.radii[layout.radii.size - 1])
+  proved require @has_no_repeats(layout)
+  claim every half in result { half.has_no_repeats(layout) }
+  claim every query: Query { growth_of(result, layout, query) == @growth(layout, query) }
+
+  points = layout.points[..]
   Bounds { low, high } = Bounds.new(points, @centers)
   is_wide = high.x - low.x >= high.y - low.y
   var sorted = copy @centers
   sorted.sort_by_int(stem => if is_wide { points[stem].x } else { points[stem].y })
-  sorted.chunks(sorted.size.ceil_div(2)).map(half => {
-    bounds = Bounds.new(points, half)
-    Block {
-      centers: half.list(),
-      neighbors: @neighbors.filter(stem => bounds.is_within(largest, points[stem])),
+  middle = sorted.size.ceil_div(2)
+  (first, second) = (@narrowed(layout, sorted[..middle]), @narrowed(layout, sorted[middle..]))
+  prove first.centers + second.centers == sorted
+  prove every query: Query {
+    first.growth(layout, query) + second.growth(layout, query) == @growth(layout, query)
+  } by {
+    permutation_sum(
+      first.centers + second.centers,
+      @centers,
+      stem => center_growth(layout, stem, @neighbors, query),
+    )
+    unfold @growth(layout, query)
+  }
+
+  proof halves_have_no_repeats(layout, self, first, second)
+  [first, second]
+}
+
+// Keeps some of the centers, and the neighbors that may be near them.
+fn Block.narrowed(self, layout: Layout, centers: [u32]) -> Block {
+  claim result.centers == centers
+  claim every query: Query {
+    result.growth(layout, query)
+      == centers.sum(stem => center_growth(layout, stem, @neighbors, query))
+  }
+
+  (points, largest) = (layout.points[..], layout.radii[layout.radii.size - 1])
+  bounds = Bounds.new(points, centers)
+  block = Block {
+    centers,
+    neighbors: @neighbors.filter(stem => bounds.is_within(largest, points[stem])),
+  }
+
+  prove every query: Query {
+    block.growth(layout, query)
+      == centers.sum(stem => center_growth(layout, stem, @neighbors, query))
+  } by {
+    far_stems_add_nothing(layout, bounds, block, @neighbors, query)
+  }
+
+  block
+}
+
+// Shares the neighbors among blocks that have at most this many.
+fn Block.parts(self, layout: ProofOnly<Layout>, size: Size) -> List<Block> {
+  proved require @has_no_repeats(layout)
+  claim every part in result { part.has_no_repeats(layout) }
+  claim every query: Query { growth_of(result, layout, query) == @growth(layout, query) }
+
+  var parts = List<Block>(), first: Size = 0
+  while first < @neighbors.size {
+    invariant first <= @neighbors.size and every each in parts { each.has_no_repeats(layout) }
+    invariant every query: Query {
+      growth_of(parts, layout, query) == @growth_before(first, layout, query)
     }
-  })
+
+    end = min(first + size, @neighbors.size)
+    part = Block { centers: @centers, neighbors: @neighbors[first..end] }
+    prove every query: Query {
+      @growth_before(end, layout, query)
+        == @growth_before(first, layout, query) + part.growth(layout, query)
+    } by {
+      one_more_part(layout, self, part, first, end, query)
+    }
+
+    parts.push(part)
+    first = end
+  }
+
+  parts
 }
 
 // A stem's position in the census, and the number that a block's jobs or lists know it by.
@@ -134,10 +264,6 @@ pub spec fn are_members(members: [Member], stems: [u32], first: Int) -> Bool {
 pub spec fn has_number(members: [Member], number: Int) -> Bool {
   any member in members { member.number == number }
 }
-
-// Asks how many more pairs a forest has at distance `k` than at the one before, between the centers
-// and the neighbors that have these labels.
-pub spec data Query { labels: List<Int>, center: Int, neighbor: Int, k: Int }
 
 // A pair counts once for each of its stems whose circle is in the plot and holds the other.
 spec fn turns(layout: Layout, stem: Int, other: Int, k: Int) -> Int {
