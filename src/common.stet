@@ -16,6 +16,7 @@ import ./neighbors {
 }
 import ./packed { Totals, batch_size }
 import ./pairs { numbers }
+import ./tiles
 
 // This many species are common.
 pub const species_limit = 16
@@ -39,12 +40,27 @@ type Digits = [Vector; digit_count]
 
 // Returns one forest's totals, for this many wanted species.
 pub fn new_totals(species: Size, distances: Size) -> Totals {
+  claim result.size() == cells_for(species, distances),
+    every at in 0..result.size() { result.at(at) == 0 }
+
   Totals.new(distances.ceil_div(2) * species * lanes)
 }
 
 // This cell of a forest's totals has how many more pairs there are at distance `k` than at the one
 // before. Both species take a turn as the centers, even if they're the same one.
 pub fn cell(species: Size, common: Size, other: Size, k: Size) -> Size {
+  claim result == cell_of(species, common, other, k)
+
+  (k / 2 * species + other) * lanes + k % 2 * species_limit + common
+}
+
+pub spec fn cells_for(species: Int, distances: Int) -> Int {
+  opaque
+  (distances + 1) / 2 * species * lanes
+}
+
+pub spec fn cell_of(species: Int, common: Int, other: Int, k: Int) -> Int {
+  opaque
   (k / 2 * species + other) * lanes + k % 2 * species_limit + common
 }
 

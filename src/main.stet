@@ -107,7 +107,7 @@ fn run(options: Options) {
 
   stand = read_census(options, plot)
   charted = charted_species(stand, options)
-  layout = Layout.new(plot, stand.points, radii)
+  layout = Layout.new(stand.plot, stand.points, radii)
   settings = Settings {
     shuffles: options.shuffles,
     seed: options.seed,

@@ -262,7 +262,7 @@ pub fn count_pooled<L: AnyLabel + Plain>(
   first: Size,
   species: Size,
 ) -> Totals {
-  proved require labels.size == layout.points.size
+  require labels.size == layout.points.size
   spec size = layout.radii.size
   claim result.size() == pairs_among(species) * size
   claim every b in 0..species {

@@ -1,11 +1,13 @@
 // Ripley's K, for the real forest and for shuffles of its labels.
+part proofs/rounds
+
 import parallel
 import random
 import ./census { AnyLabel, Census }
-import ./common
-import ./neighbors { Lists }
-import ./packed { Packed, Row, Totals, batch_size }
-import ./pairs { Counts, Layout }
+import ./common { query_of }
+import ./neighbors { Block, Lists, Query, growth_of }
+import ./packed { Packed, Row, Totals, are_counts, batch_size }
+import ./pairs { Counts, Layout, are_stems, numbers }
 
 // This many forests share the making of the neighbor lists, and have their labels kept meanwhile.
 const forests_per_round = 32 * batch_size
@@ -40,14 +42,34 @@ inline fn share_of(area: F64, found: Int, possible: Int) -> F32 {
   F32(F64(found) / F64(possible) * area)
 }
 
+// What's counted: `size` forests, for the first `species` species. The other species share the
+// next label.
+pub spec data Trial { layout: Layout, real: List<Int>, species: Int, size: Int }
+
+pub spec fn Trial.is_of(self, census: Census) -> Bool {
+  @layout.plot == census.plot
+    and @layout.points == census.points
+    and @real == numbers(census.labels).map(label => min(label, @species))
+}
+
 // The counts of the real forest, and then of each shuffle. Each list has an item for each batch,
 // and a packed series has how much a pair's count grows at each distance.
 pub type Forests {
   pub readonly size: Size,
+  pub readonly trial: ProofOnly<Trial>,
   distances: Size,
-  centers: List<List<Centers>> = [],  // By species, and then by distance.
-  common: List<Packed> = [],  // By a species, and then by a common one that's no later.
-  rare: List<Packed> = [],  // The pairs of the other species, by their number among those.
+  common: List<Packed>,  // By a species, and then by a common one that's no later.
+  rests: List<Rest>,
+}
+  claim @size == @trial.size,
+    @distances == @trial.distances(),
+    @trial.are_batches(@common, @rests, 0, @size)
+
+// A batch's other counts.
+data Rest {
+  centers: List<Centers>,  // By species, and then by distance.
+  rare: Packed,            // The pairs of the other species, by their number among those.
+  labels: ProofOnly<List<List<Int>>>,
 }
 
 // Each forest's count of one species' centers, at one distance.
@@ -60,109 +82,273 @@ pub fn measure(
   shuffles: Size,
   seed: Int,
 ) -> Forests {
+  proved require wanted.size > 0, layout.plot == census.plot, layout.points == census.points
+  claim result.size == shuffles + 1,
+    result.trial.is_of(census),
+    identical(result.trial.layout, layout)
+  claim every pair in wanted { max(pair.a, pair.b) < result.trial.species }
+
   // The rarer species that no pair names are shuffled too, but aren't counted.
   species = wanted.map(pair => max(pair.a, pair.b) + 1).max() else 0
   stems = pairs.stems_of(census.labels, species)
   labels = census.labels.map(label => u16(min(Int(label), species)))
 
   size = shuffles + 1
-  var forests = Forests { size, distances: layout.radii.size }
-  for first in 0..size by forests_per_round {
-    round = Round { layout, stems, seed, first, size: min(size - first, forests_per_round) }
-    if species <= u8.max_value() {
-      round.count(labels.map(label => u8(label)), edit forests)
-    } else {
-      round.count(labels, edit forests)
+  spec trial = Trial { layout, real: numbers(labels), species, size }
+  prove trial.is_of(census)
+  prove are_stems(stems, trial.real)
+  blocks = neighbors.blocks(layout)
+  prove trial.are_blocks(blocks)
+  var commons = List<Packed>(), rests = List<Rest>(), first: Size = 0
+  while first < size {
+    invariant first % batch_size == 0 and trial.are_batches(commons, rests, 0, min(first, size))
+
+    round = Round {
+      layout,
+      blocks,
+      stems,
+      seed,
+      first,
+      size: min(size - first, forests_per_round),
+      trial: proof_only(trial),
     }
+
+    (more_commons, more_rests) = if species <= u8.max_value() {
+      round.count(labels.map(label => u8(label)))
+    } else {
+      round.count(labels)
+    }
+
+    commons.append(more_commons)
+    rests.append(more_rests)
+    first += forests_per_round
   }
 
-  forests
+  Forests { size, trial: proof_only(trial), distances: layout.radii.size, common: commons, rests }
 }
 
 // Forests that are counted together. `stems` has the size of each species that's wanted.
-type Round { layout: read Layout, stems: [Int], seed: Int, first: Size, size: Size }
+type Round {
+  layout: read Layout,
+  blocks: [Block],
+  stems: [Int],
+  seed: Int,
+  first: Size,
+  size: Size,
+  trial: ProofOnly<Trial>,
+}
+  claim identical(@trial.layout, @layout), @trial.real.size == @layout.points.size
+  claim @trial.are_blocks(@blocks), every block in @blocks { block.has_no_repeats(@layout) }
+  claim @trial.species == @stems.size, @stems.size > 0, are_stems(@stems, @trial.real)
+  claim @size == min(@trial.size - @first, forests_per_round)
 
 // A batch whose common species are being counted.
 data Draft<L> { forests: List<List<L>>, totals: List<Totals> }
 
-fn Round.count<L: AnyLabel + Plain + Equal>(self, real: [L], edit forests: Forests) {
-  var drafts = parallel.filled_by(@size.ceil_div(batch_size), batch => {
-    first = batch * batch_size
-    size = min(@size - first, batch_size)
-    Draft {
-      forests: List.filled_by(size, at => forest_labels(real, @seed, @first + first + at)),
-      totals: List.filled_by(size, _ => common.new_totals(@stems.size, @layout.radii.size)),
-    }
-  })
+fn Round.count<L: AnyLabel + Plain + Equal>(self, real: [L]) -> (List<Packed>, List<Rest>) {
+  proved require numbers(real) == @trial.real
+  claim @trial.are_batches(result.0, result.1, @first, @size)
 
-  // Each block is listed while the one before is counted, so that no core waits between the two.
-  blocks = neighbors.blocks(@layout)
-  var next: Lists? = Lists.new(@layout, blocks[0]), listed = 1
-  while next.take() is some(lists) {
-    (_, next) = parallel.both_complete(
-      () => drafts.parallel_each((_, edit draft) => {
-        common.count(lists, draft.forests, @stems, edit draft.totals)
-      }),
-      () => blocks.get(listed).map(block => Lists.new(@layout, block)),
-    )
-    listed += 1
-  }
+  var drafts = parallel.filled_by(@size.ceil_div(batch_size), batch => @draft(real, batch))
+  @count_common(edit drafts)
 
   // The totals and then the labels are freed as they're finished with, to make room for the rest.
+  spec counted = drafts
   cells = common_cells(@stems.size, @layout.radii.size)
   bounds = List.filled_by(drafts.size + 1, at => at)
-  commons = parallel.map_parts(edit drafts, bounds, (_, edit one) => {
-    Packed.new(replace(edit one[0].totals, []), cells, @layout.radii.size)
+  commons = parallel.map_parts(edit drafts, bounds, (batch, edit one) => {
+    @pack_common(batch, cells, edit one[0])
   })
 
-  rests = parallel.map_parts(edit drafts, bounds, (_, edit one) => {
-    labels = replace(edit one[0].forests, [])
-    (@count_centers(labels), @count_rare(labels))
+  prove every at, draft in drafts {
+    identical(draft.forests, counted[at].forests)
+      and @trial.is_common(commons[at], labels_of(draft.forests))
+  }
+
+  rests = parallel.map_parts(edit drafts, bounds, (batch, edit one) => {
+    @count_rest(batch, replace(edit one[0].forests, []))
   })
 
-  forests.common.append(commons)
-  for (centers, rare) in take rests {
-    forests.centers.push(centers)
-    forests.rare.push(rare)
+  (commons, rests)
+}
+
+fn Round.draft<L: AnyLabel + Plain + Equal>(self, real: [L], batch: Size) -> Draft<L> {
+  proved require numbers(real) == @trial.real, batch * batch_size < @size
+  claim @is_draft(result, batch, 0)
+
+  first = batch * batch_size
+  size = min(@size - first, batch_size)
+  forests = List.filled_by(size, at => forest_labels(real, @seed, @first + first + at))
+  prove every labels in forests { is_permutation(numbers(labels), numbers(real)) } by {
+    permutation_map(labels, real, label => Int(label.number()))
+  }
+
+  Draft {
+    forests,
+    totals: List.filled_by(size, _ => common.new_totals(@stems.size, @layout.radii.size)),
   }
 }
 
+fn Round.count_common<L: AnyLabel + Plain>(self, edit drafts: [Draft<L>]) {
+  proved require every batch, draft in drafts { @is_draft(draft, batch, 0) }
+  claim every batch, draft in drafts { @is_draft(draft, batch, @blocks.size) }
+
+  // Each block is listed while the one before is counted, so that no core waits between the two.
+  var next = @list(0)
+  for block in 0..@blocks.size {
+    invariant @are_lists(next, block)
+      and every batch, draft in drafts { @is_draft(draft, batch, block) }
+
+    lists = next.take() else panic("each block has been listed")
+    (_, next) =
+      parallel.both_complete(() => @count_block(lists, block, edit drafts), () => @list(block + 1))
+  }
+}
+
+fn Round.list(self, block: Size) -> Lists? {
+  claim @are_lists(result, block)
+
+  Lists.new(@layout, try @blocks.get(block))
+}
+
+fn Round.count_block<L: AnyLabel + Plain>(
+  self,
+  lists: Lists,
+  block: Size,
+  edit drafts: [Draft<L>],
+) {
+  proved require block < @blocks.size, @are_lists(lists, block)
+  proved require every batch, draft in drafts { @is_draft(draft, batch, block) }
+  claim every batch, draft in drafts { @is_draft(draft, batch, block + 1) }
+
+  drafts.parallel_each((batch, edit draft) => {
+    invariant every at, each in drafts {
+      @is_draft(each, at, if at < batch { block + 1 } else { block })
+    }
+
+    spec before = draft
+    proof draft_can_be_counted(self, draft, batch, lists, block)
+    common.count(lists, draft.forests, @stems, edit draft.totals)
+    proof one_more_block(self, before, draft, batch, lists, block)
+  })
+}
+
 fn common_cells(species: Size, distances: Size) -> List<u32> {
+  claim are_cells(result, species, distances, species, 0, 0)
+
   var cells = List<u32>()
   for b in 0..species {
+    invariant are_cells(cells, species, distances, b, 0, 0)
+
     for a in 0..min(b + 1, common.species_limit) {
-      for k in 0..distances { cells.push(u32(common.cell(species, a, b, k))) }
+      invariant are_cells(cells, species, distances, b, a, 0)
+
+      for k in 0..distances {
+        invariant are_cells(cells, species, distances, b, a, k)
+
+        prove common_place(a, b, distances, k + 1) == common_place(a, b, distances, k) + 1
+        cells.push(u32(common.cell(species, a, b, k)))
+      }
+
+      prove common_place(a + 1, b, distances, 0) == common_place(a, b, distances, distances)
+    }
+
+    prove common_place(0, b + 1, distances, 0)
+        == common_place(min(b + 1, common.species_limit), b, distances, 0) by {
+      one_more_species(b)
     }
   }
 
   cells
 }
 
+fn Round.pack_common<L: AnyLabel + Plain>(
+  self,
+  batch: Size,
+  cells: [u32],
+  edit draft: Draft<L>,
+) -> Packed {
+  claim identical(draft.forests, old draft.forests)
+  claim if @is_draft(old draft, batch, @blocks.size)
+      and are_cells(cells, @stems.size, @layout.radii.size, @stems.size, 0, 0) {
+    @trial.is_common(result, labels_of(draft.forests))
+  } by {
+    common_series_are_plain(
+      self,
+      result,
+      (old draft).totals,
+      cells,
+      labels_of(draft.forests),
+      batch,
+    )
+  }
+
+  Packed.new(replace(edit draft.totals, []), cells, @layout.radii.size)
+}
+
+fn Round.count_rest<L: AnyLabel + Plain>(self, batch: Size, forests: [List<L>]) -> Rest {
+  spec labels = labels_of(forests)
+  proved require @trial.are_shuffles(labels, @first + batch * batch_size)
+  claim result.labels == labels, @trial.is_rest(result)
+
+  proof shuffles_keep_the_stems(self, labels, @first + batch * batch_size)
+  Rest { centers: @count_centers(forests), rare: @count_rare(forests), labels: proof_only(labels) }
+}
+
 fn Round.count_centers<L: AnyLabel + Plain>(self, forests: [List<L>]) -> List<Centers> {
+  proved require @suits(labels_of(forests))
+  claim @trial.are_centers(result, labels_of(forests), batch_size)
+
   var centers = List.filled(@stems.size * @layout.radii.size, [u32(0); batch_size])
   for lane in 0..batch_size {
+    invariant centers.size == @stems.size * @layout.radii.size
+      and @trial.are_centers(centers, labels_of(forests), lane)
+
     labels = forests[packed.lane_forest(lane, forests.size)]
-    for cell, count in pairs.count_centers(@layout, labels, @stems) {
-      centers[cell][lane] = u32(count)
-    }
+    prove numbers(labels) == lane_labels(labels_of(forests), lane)
+    proof unfold @trial.are_centers(centers, labels_of(forests), lane)
+    set_lane(lane, pairs.count_centers(@layout, labels, @stems), edit centers)
+    proof unfold @trial.are_centers(centers, labels_of(forests), lane + 1)
   }
 
   centers
 }
 
+fn set_lane(lane: Size, counts: [Int], edit centers: [Centers]) {
+  proved require counts.size == centers.size
+  claim every cell, row in centers {
+    every each in 0..batch_size {
+      row[each] == if each == lane { counts[cell] } else { Int((old centers)[cell][each]) }
+    }
+  }
+
+  for cell, count in counts { centers[cell][lane] = u32(count) }
+}
+
 fn Round.count_rare<L: AnyLabel + Plain>(self, forests: [List<L>]) -> Packed {
+  proved require @suits(labels_of(forests))
+  claim @trial.is_rare(result, labels_of(forests))
+
   (first, distances) = (common.species_limit, @layout.radii.size)
   species = max(@stems.size - first, 0)
+  spec labelings = labels_of(forests)
+  prove every at, labels in forests { labels.size == labelings[at].size }
   totals = parallel.map(forests, labels => pairs.count_pooled(@layout, labels, first, species))
+  prove every forest, each in totals { @trial.is_pooled(each, labelings[forest]) } by {
+    unfold @trial.is_pooled(each, labelings[forest])
+  }
+
   cells = List.filled_by(pairs.pairs_among(species) * distances, cell => u32(cell))
-  Packed.new(totals, cells, distances)
+  all = Packed.new(totals, cells, distances)
+  proof rare_series_are_plain(@trial, all, totals, cells, labelings)
+  all
 }
 
 // Sets `found` to a pair's pooled counts at each distance.
 fn Forests.read_pair(self, batch: Size, pair: Pair, edit found: [Row]) {
   (a, b, limit) = (min(pair.a, pair.b), max(pair.a, pair.b), common.species_limit)
   if a >= limit {
-    return @rare[batch].running_sums(pairs.pair_number(a - limit, b - limit), edit found)
+    return @rests[batch].rare.running_sums(pairs.pair_number(a - limit, b - limit), edit found)
   }
 
   @common[batch].running_sums(
@@ -182,9 +368,10 @@ pub fn Forests.columns(self, census: Census, pair: Pair) -> List<List<K>> {
   area = census.plot.square_meters()
   var found = List.filled(@distances, [0; batch_size])
   var columns = List.filled(@distances, List<K>())
-  for edit column in columns { column.reserve(@centers.size * batch_size) }
+  for edit column in columns { column.reserve(@rests.size * batch_size) }
 
-  for batch, centers in @centers {
+  for batch, rest in @rests {
+    centers = rest.centers[..]
     @read_pair(batch, pair, edit found)
     centers_a = centers.chunk(pair.a, @distances)
     centers_b = centers.chunk(pair.b, @distances)

@@ -24,6 +24,8 @@ pub fn Finding.stands_out(self) -> Bool { @readings.any(reading => reading.side(
 
 // Returns a finding for each species and pair that gets a verdict.
 pub fn run(census: Census, layout: Layout, settings: Settings) -> List<Finding> {
+  proved require layout.plot == census.plot, layout.points == census.points
+
   // A species with too few stems is in no finding, and no species or pair with enough is left out.
   claim every finding in result { is_judged(census.species, finding.pair, settings.min_stems) }
   claim every pair: Pair {

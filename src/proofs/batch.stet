@@ -390,3 +390,26 @@ proof fn page_is_counted(
     no_wanted_count_wraps(batch, pass, at, stems, unsettled, before, tally, species, forest, lane)
   }
 }
+
+pub proof fn a_cell_has_its_query(
+  labels: [Int],
+  species: Int,
+  distances: Int,
+  common: Int,
+  other: Int,
+  k: Int,
+) {
+  spec at = cell_of(species, common, other, k)
+
+  require 0 <= common < species_limit, 0 <= other < species, 0 <= k < distances
+
+  claim 0 <= at < cells_for(species, distances)
+  claim query_of(labels, species, at) == Query { labels, center: other, neighbor: common, k }
+
+  unfold cell_of(species, common, other, k)
+  unfold cells_for(species, distances)
+  unfold query_of(labels, species, at)
+  scaling_keeps_order(k / 2, (distances + 1) / 2, species)
+  prove at / lanes == k / 2 * species + other
+  tiles.cell_has_parts(k / 2, other, species)
+}
