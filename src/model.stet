@@ -40,6 +40,33 @@ pub spec fn Forest.pooled(self, a: Int, b: Int, radius: Int) -> Int {
   @pairs(a, b, radius) + if a == b { 0 } else { @pairs(b, a, radius) }
 }
 
+pub spec fn Forest.stems(self, species: Int) -> Int { @trees.count(tree => tree.label == species) }
+
+// How many pairs those centers would have, if each circle held the whole plot.
+pub spec fn Forest.possible(self, a: Int, b: Int, radius: Int) -> Int {
+  opaque
+  if a == b { return @centers(a, radius) * (@stems(a) - 1) }
+  @centers(a, radius) * @stems(b) + @centers(b, radius) * @stems(a)
+}
+
+// K is the share of those that are found, times the plot's area in square meters.
+pub spec fn Forest.has_k(self, a: Int, b: Int, radius: Int, value: F32) -> Bool {
+  opaque
+  is_share(
+    F64(@plot.width * @plot.height) / 10_000.0,
+    @pooled(a, b, radius),
+    @possible(a, b, radius),
+    value,
+  )
+}
+
+pub spec fn is_share(area: F64, found: Int, possible: Int, value: F32) -> Bool {
+  opaque
+  Int.min_value() <= found <= Int.max_value()
+    and 0 < possible <= Int.max_value()
+    and identical(value, F32(F64(found) / F64(possible) * area))
+}
+
 // How many of some trees have a label, and are in a circle.
 pub spec fn in_circle(trees: [Tree], label: Int, center: Point, radius: Int) -> Int {
   trees.count(tree => tree.label == label and is_near(center, tree.point, radius))

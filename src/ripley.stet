@@ -1,10 +1,12 @@
 // Ripley's K, for the real forest and for shuffles of its labels.
-part proofs/rounds
+part proofs/curves, proofs/rounds
 
+import arrays
 import parallel
 import random
 import ./census { AnyLabel, Census }
 import ./common { query_of }
+import ./model { Forest, is_share }
 import ./neighbors { Block, Lists, Query, growth_of }
 import ./packed { Packed, Row, Totals, are_counts, batch_size }
 import ./pairs { Counts, Layout, are_stems, numbers }
@@ -39,6 +41,8 @@ fn possible_neighbors(census: Census, pair: Pair) -> (u32, u32) {
 }
 
 inline fn share_of(area: F64, found: Int, possible: Int) -> F32 {
+  claim possible <= 0 or is_share(area, found, possible, result)
+
   F32(F64(found) / F64(possible) * area)
 }
 
@@ -64,6 +68,51 @@ pub type Forests {
   claim @size == @trial.size,
     @distances == @trial.distances(),
     @trial.are_batches(@common, @rests, 0, @size)
+
+pub spec fn Forests.labels(self, at: Int) -> List<Int> {
+  rest = @rests.get(at / batch_size) else return []
+  lane_labels(rest.labels, at % batch_size)
+}
+
+pub spec fn Forests.forest(self, at: Int) -> Forest {
+  opaque
+  @trial.layout.forest(@labels(at))
+}
+
+pub spec fn Forests.radius(self, k: Int) -> Int { @trial.layout.radii.get(k) else 0 }
+
+// A shuffle changes only which stem has which label.
+pub proof fn each_forest_is_a_shuffle(forests: Forests, at: Int) {
+  require 0 <= at < forests.size
+  claim is_permutation(forests.labels(at), forests.trial.real)
+
+  each_lane_is_a_shuffle(forests, at)
+}
+
+// The first forest has the census's own K, though its rarer species share a label.
+pub proof fn the_real_forest_comes_first(
+  forests: Forests,
+  census: Census,
+  pair: Pair,
+  radius: Int,
+  value: F32,
+) {
+  spec (layout, labels) = (forests.trial.layout, numbers(census.labels))
+
+  require forests.size > 0, forests.trial.is_of(census), max(pair.a, pair.b) < forests.trial.species
+
+  claim forests.forest(0).has_k(pair.a, pair.b, radius, value)
+    == layout.forest(labels).has_k(pair.a, pair.b, radius, value)
+
+  each_lane_is_a_shuffle(forests, 0)
+  unfold forests.forest(0)
+  lumping_keeps_the_pairs(layout, labels, forests.trial.species, pair.a, pair.b, radius)
+  lumping_keeps_the_pairs(layout, labels, forests.trial.species, pair.b, pair.a, radius)
+  unfold forests.forest(0).possible(pair.a, pair.b, radius)
+  unfold layout.forest(labels).possible(pair.a, pair.b, radius)
+  unfold forests.forest(0).has_k(pair.a, pair.b, radius, value)
+  unfold layout.forest(labels).has_k(pair.a, pair.b, radius, value)
+}
 
 // A batch's other counts.
 data Rest {
@@ -346,45 +395,145 @@ fn Round.count_rare<L: AnyLabel + Plain>(self, forests: [List<L>]) -> Packed {
 
 // Sets `found` to a pair's pooled counts at each distance.
 fn Forests.read_pair(self, batch: Size, pair: Pair, edit found: [Row]) {
+  proved require batch < @rests.size, max(pair.a, pair.b) < @trial.species
+  spec labels = @rests[batch].labels
+  claim @trial.are_pooled(found, labels, pair.a, pair.b, false)
+
   (a, b, limit) = (min(pair.a, pair.b), max(pair.a, pair.b), common.species_limit)
   if a >= limit {
-    return @rests[batch].rare.running_sums(pairs.pair_number(a - limit, b - limit), edit found)
+    series = pairs.pair_number(a - limit, b - limit)
+    @rests[batch].rare.running_sums(series, edit found)
+    proof unfold @trial.is_rare(@rests[batch].rare, labels)
+    proof sums_are_pooled(@trial, @rests[batch].rare, series, labels, a, b, false, found)
+  } else {
+    series = pairs.pair_number(a, b) - pairs.pairs_among(max(b - limit, 0))
+    @common[batch].running_sums(series, edit found)
+    prove series == common_start(b) + a by { unfold common_start(b) }
+    proof unfold @trial.is_common(@common[batch], labels)
+    proof sums_are_pooled(@trial, @common[batch], series, labels, a, b, a == b, found)
+    if a == b { halve(edit found) }
+  }
+}
+
+fn halve(edit rows: [Row]) {
+  claim every k, row in rows {
+    every lane in 0..batch_size { row[lane] == (old rows)[k][lane] / 2 }
   }
 
-  @common[batch].running_sums(
-    pairs.pair_number(a, b) - pairs.pairs_among(max(b - limit, 0)),
-    edit found,
-  )
-  if a == b {
-    for edit row in found {
-      for edit count in row { count /= 2 }
-    }
-  }
+  for edit row in rows { row = arrays.map(row, count => count / 2) }
+}
+
+// Whether a column has the K of each of the first forests.
+pub spec fn Forests.are_ks(self, column: [K], pair: Pair, k: Int) -> Bool {
+  every at, value in column { @forest(at).has_k(pair.a, pair.b, @radius(k), value) }
+}
+
+pub spec fn Forests.lack_a_k(self, pair: Pair, k: Int) -> Bool {
+  any at in 0..@size { @forest(at).possible(pair.a, pair.b, @radius(k)) == 0 }
 }
 
 // Returns every forest's K at each distance, up to the first where some forest has none.
 pub fn Forests.columns(self, census: Census, pair: Pair) -> List<List<K>> {
-  (per_a, per_b) = possible_neighbors(census, pair)
-  area = census.plot.square_meters()
+  proved require @trial.is_of(census), max(pair.a, pair.b) < @trial.species
+  claim every k, column in result { column.size == @size and @are_ks(column, pair, k) }
+  claim result.size == @trial.layout.radii.size
+    or (result.size < @trial.layout.radii.size and @lack_a_k(pair, result.size))
+
   var found = List.filled(@distances, [0; batch_size])
   var columns = List.filled(@distances, List<K>())
   for edit column in columns { column.reserve(@rests.size * batch_size) }
 
-  for batch, rest in @rests {
-    centers = rest.centers[..]
+  for batch in 0..@rests.size {
+    invariant columns.size == @distances
+      or (columns.size < @distances and @lack_a_k(pair, columns.size))
+    invariant every at, column in columns {
+      column.size == batch * batch_size and @are_ks(column, pair, at)
+    }
+
     @read_pair(batch, pair, edit found)
-    centers_a = centers.chunk(pair.a, @distances)
-    centers_b = centers.chunk(pair.b, @distances)
+    spec size = columns.size
     for k in 0..columns.size {
-      if not add_ks(found[k], centers_a[k], per_a, centers_b[k], per_b, area, edit columns[k]) {
+      invariant columns.size == size and every at, column in columns {
+        column.size == (batch + Int(at < k)) * batch_size and @are_ks(column, pair, at)
+      }
+
+      if not @add_batch(census, pair, batch, k, found[k], edit columns[k]) {
         columns.truncate(k)
         break
       }
     }
   }
 
-  for edit column in columns { column.truncate(@size) }
+  spec whole = columns
+  for k, edit column in columns {
+    invariant columns.size == whole.size and every at, each in columns {
+      identical(each, if at < k { whole[at][..@size] } else { whole[at] })
+    }
+
+    column.truncate(@size)
+  }
+
   columns
+}
+
+inline fn Forests.add_batch(
+  self,
+  census: Census,
+  pair: Pair,
+  batch: Size,
+  k: Size,
+  found: Row,
+  edit column: List<K>,
+) -> Bool {
+  proved require @trial.is_of(census),
+    max(pair.a, pair.b) < @trial.species,
+    batch < @rests.size,
+    k < @distances
+  proved require column.size == batch * batch_size, @are_ks(column, pair, k)
+  proved require every lane in 0..batch_size {
+    found[lane] == @trial.layout.pooled(lane_labels(@rests[batch].labels, lane), pair.a, pair.b, k)
+  }
+
+  claim if result {
+    column.size == (batch + 1) * batch_size and @are_ks(column, pair, k)
+  } else {
+    @lack_a_k(pair, k)
+  }
+
+  (per_a, per_b) = possible_neighbors(census, pair)
+  centers_a = @rests[batch].centers[pair.a * @distances + k]
+  centers_b = @rests[batch].centers[pair.b * @distances + k]
+  spec first = batch * batch_size
+  prove every lane in 0..batch_size {
+    @forest(first + lane).possible(pair.a, pair.b, @radius(k))
+      == possible_in(centers_a, per_a, centers_b, per_b, lane)
+  } by {
+    a_lane_has_its_counts(self, census, pair, batch, lane, k)
+    unfold @forest(first + lane).possible(pair.a, pair.b, @radius(k))
+    unfold possible_in(centers_a, per_a, centers_b, per_b, lane)
+  }
+
+  prove every lane in 0..batch_size {
+    possible_in(centers_a, per_a, centers_b, per_b, lane) != 0 or @lack_a_k(pair, k)
+  } by {
+    each_lane_is_a_shuffle(self, first + lane)
+    prove first + lane < @size or @forest(first + lane) == @forest(first)
+  }
+
+  has_ks =
+    add_ks(found, centers_a, per_a, centers_b, per_b, census.plot.square_meters(), edit column)
+  prove every at in first..first + batch_size {
+    not has_ks or @forest(at).has_k(pair.a, pair.b, @radius(k), column[at])
+  } by {
+    a_lane_has_its_counts(self, census, pair, batch, at - first, k)
+    prove @forest(first + (at - first)).possible(pair.a, pair.b, @radius(k))
+      == possible_in(centers_a, per_a, centers_b, per_b, at - first)
+    if has_ks {
+      unfold @forest(at).has_k(pair.a, pair.b, @radius(k), column[at])
+    }
+  }
+
+  has_ks
 }
 
 // Returns false, and adds nothing, if some forest has no K.
@@ -397,14 +546,42 @@ simd fn add_ks(
   area: F64,
   edit column: List<K>,
 ) -> Bool {
+  spec first = old column.size
+  claim result
+    or any lane in 0..batch_size { possible_in(centers_a, per_a, centers_b, per_b, lane) == 0 }
+  claim if result {
+    column.size == first + batch_size
+      and identical(column[..first], old column)
+      and every lane in 0..batch_size {
+        is_share(
+          area,
+          found[lane],
+          possible_in(centers_a, per_a, centers_b, per_b, lane),
+          column[first + lane],
+        )
+      }
+  }
+
   var possible = [0; batch_size], ks: [K; batch_size] = [0.0; batch_size], least = 1
   for lane in 0..batch_size {
+    invariant every each in 0..lane {
+      possible[each] == possible_in(centers_a, per_a, centers_b, per_b, each)
+        and possible[each] >= least
+    }
+
+    invariant least == 1 or (least == 0 and any each in 0..lane { possible[each] == 0 })
+
     possible[lane] = Int(centers_a[lane]) * per_a + Int(centers_b[lane]) * per_b
     least = min(least, possible[lane])
   }
 
   if least == 0 { return false }
-  for lane in 0..batch_size { ks[lane] = share_of(area, found[lane], possible[lane]) }
+  for lane in 0..batch_size {
+    invariant every each in 0..lane { is_share(area, found[each], possible[each], ks[each]) }
+
+    ks[lane] = share_of(area, found[lane], possible[lane])
+  }
+
   column.extend(ks)
   true
 }

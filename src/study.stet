@@ -67,6 +67,7 @@ fn judged_pairs(species: [Species], min_stems: Size) -> List<Pair> {
 }
 
 fn judge(census: Census, pair: Pair, forests: Forests, radii: [Centimeters]) -> Finding {
+  proved require forests.trial.is_of(census), max(pair.a, pair.b) < forests.trial.species
   claim result.pair == pair
 
   columns = forests.columns(census, pair)

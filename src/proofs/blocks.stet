@@ -135,7 +135,7 @@ spec fn is_pair(forest: Forest, a: Int, b: Int, radius: Int, stem: Int, other: I
     and is_near(center.point, tree.point, radius)
 }
 
-spec fn pairs_from(forest: Forest, a: Int, b: Int, radius: Int, stem: Int) -> Int {
+pub spec fn pairs_from(forest: Forest, a: Int, b: Int, radius: Int, stem: Int) -> Int {
   range_list(0, forest.trees.size).sum(other => Int(is_pair(forest, a, b, radius, stem, other)))
 }
 
@@ -143,7 +143,7 @@ spec fn pairs_to(forest: Forest, a: Int, b: Int, radius: Int, other: Int) -> Int
   range_list(0, forest.trees.size).sum(stem => Int(is_pair(forest, a, b, radius, stem, other)))
 }
 
-proof fn either_stem_can_count_a_pair(forest: Forest, a: Int, b: Int, radius: Int) {
+pub proof fn either_stem_can_count_a_pair(forest: Forest, a: Int, b: Int, radius: Int) {
   spec stems = range_list(0, forest.trees.size)
   claim forest.pairs(a, b, radius) == stems.sum(stem => pairs_from(forest, a, b, radius, stem))
   claim forest.pairs(a, b, radius) == stems.sum(other => pairs_to(forest, a, b, radius, other))
