@@ -90,6 +90,24 @@ spec fn is_table(columns: [Column], forests: Int) -> Bool {
   0 < forests <= 1 << 56 and every column in columns { column.size == forests }
 }
 
+// A band just holds the forests that aren't among the most extreme 1 in 20.
+pub spec fn is_band(columns: [Column], forests: Size, column: [K], band: Band) -> Bool {
+  column.size == forests
+    and (every forest in 0..forests {
+      if is_usual(columns, forests, forest) { band.low <= column[forest] <= band.high }
+    })
+    and (any forest in 0..forests {
+      is_usual(columns, forests, forest) and column[forest] == band.low
+    })
+    and (any forest in 0..forests {
+      is_usual(columns, forests, forest) and column[forest] == band.high
+    })
+}
+
+pub spec fn is_p_value(columns: [Column], forests: Size, p_value: F64) -> Bool {
+  identical(p_value, F64(plain_rank(columns, forests, 0)) / F64(forests))
+}
+
 pub fn envelope(columns: [Column], forests: Size) -> Envelope {
   require forests > 0, columns.all(column => column.size == forests)
 
@@ -97,20 +115,9 @@ pub fn envelope(columns: [Column], forests: Size) -> Envelope {
   claim result.bands.size == columns.size
   claim 20 * strays(columns, result.bands, forests) <= forests
 
-  // Each band just holds the forests that aren't among the most extreme 1 in 20.
-  claim every k, band in result.bands {
-    (every forest in 0..forests {
-      if is_usual(columns, forests, forest) { band.low <= columns[k][forest] <= band.high }
-    })
-      and (any forest in 0..forests {
-        is_usual(columns, forests, forest) and columns[k][forest] == band.low
-      })
-      and (any forest in 0..forests {
-        is_usual(columns, forests, forest) and columns[k][forest] == band.high
-      })
-  }
-
-  claim identical(result.p_value, F64(plain_rank(columns, forests, 0)) / F64(forests))
+  // The bands and the p-value are the definition's.
+  claim every k, band in result.bands { is_band(columns, forests, columns[k], band) }
+  claim is_p_value(columns, forests, result.p_value)
 
   ranking = Ranking.new(columns, forests)
   real_rank = ranking.ranks_around(ranking.profile(0).first() else forests)[0]

@@ -2,7 +2,7 @@
 import parallel
 import ./band { Band, Side }
 import ./census { Census, Species }
-import ./pairs { Layout }
+import ./pairs { Layout, numbers }
 import ./plot { Centimeters }
 import ./ripley { Forests, K, Pair }
 
@@ -31,6 +31,15 @@ pub fn run(census: Census, layout: Layout, settings: Settings) -> List<Finding> 
   claim every pair: Pair {
     if is_judged(census.species, pair, settings.min_stems) {
       any finding in result { finding.pair == pair }
+    }
+  }
+
+  // The real curve is the census's own K, from measuring every pair of its stems.
+  spec real = layout.forest(numbers(census.labels))
+  claim every finding in result {
+    every k, reading in finding.readings {
+      layout.radii.get(k) == reading.distance
+        and real.has_k(finding.pair.a, finding.pair.b, reading.distance, reading.real)
     }
   }
 
@@ -67,11 +76,24 @@ fn judged_pairs(species: [Species], min_stems: Size) -> List<Pair> {
 }
 
 fn judge(census: Census, pair: Pair, forests: Forests, radii: [Centimeters]) -> Finding {
-  proved require forests.trial.is_of(census), max(pair.a, pair.b) < forests.trial.species
+  proved require forests.trial.is_of(census),
+    max(pair.a, pair.b) < forests.trial.species,
+    radii == forests.trial.layout.radii
+  spec real = forests.trial.layout.forest(numbers(census.labels))
   claim result.pair == pair
+  claim every k, reading in result.readings {
+    radii.get(k) == reading.distance and real.has_k(pair.a, pair.b, reading.distance, reading.real)
+  }
+
+  // It's ranked among the shuffles, at each distance where they all have a K.
+  claim if forests.columns(census, pair) returns all { result.ranks_the_first(all, forests.size) }
 
   columns = forests.columns(census, pair)
   envelope = band.envelope(columns, forests.size)
+  prove every k, column in columns { real.has_k(pair.a, pair.b, radii[k], column[0]) } by {
+    ripley.the_real_forest_comes_first(forests, census, pair, radii[k], column[0])
+  }
+
   readings = List.filled_by(columns.size, k => Reading {
     distance: radii[k],
     real: columns[k][0],
@@ -79,4 +101,13 @@ fn judge(census: Census, pair: Pair, forests: Forests, radii: [Centimeters]) -> 
   })
 
   Finding { pair, readings, p_value: envelope.p_value }
+}
+
+spec fn Finding.ranks_the_first(self, columns: [band.Column], forests: Size) -> Bool {
+  band.is_p_value(columns, forests, @p_value)
+    and @readings.size == columns.size
+    and every k, reading in @readings {
+      columns[k].first() == reading.real
+        and band.is_band(columns, forests, columns[k], reading.band)
+    }
 }
