@@ -67,6 +67,19 @@ pub spec fn is_share(area: F64, found: Int, possible: Int, value: F32) -> Bool {
     and identical(value, F32(F64(found) / F64(possible) * area))
 }
 
+// A tree never counts itself, so the only one of its species has no neighbor of that species.
+pub proof fn a_lone_tree_has_no_pair(forest: Forest, species: Int, radius: Int) {
+  require forest.stems(species) <= 1
+  claim forest.pairs(species, species, radius) == 0
+
+  unfold forest.pairs(species, species, radius)
+  prove every center, tree in forest.trees {
+    every other, each in forest.trees {
+      other == center or tree.label != species or each.label != species
+    }
+  }
+}
+
 // How many of some trees have a label, and are in a circle.
 pub spec fn in_circle(trees: [Tree], label: Int, center: Point, radius: Int) -> Int {
   trees.count(tree => tree.label == label and is_near(center, tree.point, radius))

@@ -33,6 +33,29 @@ pub fn k_value(census: Census, counts: Counts, pair: Pair, k: Size) -> K? {
   K(share_of(census.plot.square_meters(), found, possible))
 }
 
+// So the K in the CSV is the definition's too, even for a species that's too rare for a verdict.
+pub proof fn the_saved_k_is_plain(census: Census, layout: Layout, pair: Pair, k: Size) {
+  require layout.plot == census.plot, layout.points == census.points
+  require max(pair.a, pair.b) < census.species.size, k < layout.radii.size
+
+  spec (real, radius) = (layout.forest(numbers(census.labels)), layout.radii[k])
+  claim if pairs.count(layout, census.labels, census.species.size) returns counts {
+    if k_value(census, counts, pair, k) returns saved {
+      if saved is some(value) {
+        real.has_k(pair.a, pair.b, radius, value)
+      } else {
+        real.possible(pair.a, pair.b, radius) == 0
+      }
+    }
+  }
+
+  trees_have_their_labels(layout, numbers(census.labels), pair.a)
+  trees_have_their_labels(layout, numbers(census.labels), pair.b)
+  prove real.stems(pair.a) == census.species[pair.a].stems
+  prove real.stems(pair.b) == census.species[pair.b].stems
+  unfold real.possible(pair.a, pair.b, radius)
+}
+
 // Returns how many possible neighbors a center of each species has. A species that's paired with
 // itself takes only one turn.
 fn possible_neighbors(census: Census, pair: Pair) -> (u32, u32) {
