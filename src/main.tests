@@ -102,6 +102,20 @@ test "a bad census exits with 1" with scenarios {
   })
 }
 
+test "a bad row stops the run by its line, and nothing is saved" with scenarios {
+  (rows, message) = each(
+    (" ,1,1,\n", "the species is blank"),
+    ("oak,1,two,\n", "y is \"two\", not a number of meters"),
+    ("oak,-0.01,1,\n", "the stem at x = -0.01, y = 1 is outside the plot"),
+    ("oak,1,1,\"\noak,2,2,\"\n", "a \" joins this row to the next, which would lose a stem"),
+  )
+  with_tool(() => {
+    expect run_command("- {size} --csv k.csv", input: "species,x,y,note\noak,5,5,old\n{rows}")
+      == refusal(1, "line 3: {message}")
+    expect scenarios.read_file("k.csv") is none
+  })
+}
+
 test "a bad command line exits with 2" with scenarios {
   with_tool(() => {
     expect run_command("lost.csv {size}") == refusal(2, "\"lost.csv\": no such file or folder")
