@@ -76,19 +76,40 @@ number of species that get a verdict, so raise `--min-stems` if it runs short.
 
 ## What's proved, and what's tested
 
+src/model.stet says what the counts and K mean, by measuring every pair of trees in whole
+centimeters. The claims stand at the top of their functions, and their lemmas are in src/proofs/.
+`stet doc FILE --code` prints a file without them.
+
 Proved, for every input:
-- The distances that a stem is given as a center are exactly those whose circle is wholly inside
-  the plot. That the counting keeps to them is only tested.
-- The species and pairs that are judged are exactly those with enough stems. Counting the stems, and
-  printing the verdicts, are only tested.
-- At most 1 forest in 20 lies outside a band at any of its distances. That the band is no wider than
-  it should be, and that the real forest is treated like any other, are only tested.
-- A shuffle has the same labels as the real forest, in some order. That it's fair is only tested.
+- **Pair counts are exactly the plain ones,** from all three counters, for the real forest and each
+  shuffle. So a tree never counts itself, and is a center for just the circles that are wholly inside
+  the plot. That covers the 16-bit coordinates, the float square root, the wrapping tallies, the bit
+  vectors and the packed counts.
+- **K is the definition's,** in each forest. A pair is judged at each distance up to the first where
+  some forest has no K.
+- **The band and the p-value are the definition's,** by extreme rank length. At most 1 forest in 20
+  lies outside a band at any of its distances, and the real forest is ranked like any other. That
+  luck stands out at most 1 time in 20 also takes fair shuffles, which are only tested.
+- **A shuffle has the same stems and labels as the real forest,** with the labels in some order. The
+  species that aren't counted share one label there.
+- **The species and pairs that are judged are exactly those with enough stems,** and a species'
+  number of stems is how many have its label.
+- **Each row of a census that's accepted becomes one stem,** with its own species and place, inside
+  the plot. That starts from the rows as CSV defines them. Finding the columns, reading a number of
+  meters, noticing ditto marks, and which censuses are refused are only tested.
+
+The proofs are about the answers that are given. They don't show that a run finishes. Indexes, sizes
+and arithmetic that doesn't wrap are checked at run time where they aren't proved, so a count that
+didn't fit would stop the run.
 
 Only tested:
-- Pair counts, and that a tree never counts itself. They're compared with a plain version
-  (src/plain.tests) on generated plots. The built vector code is compared with a count in Python,
-  with a lattice of 115,000 stems, and with the untuned program's results for 119,000 stems of 100
-  species (test/full_size.py). test/past_32_bits.sh tries a count of over 8 billion.
-- Packing the counts, K, the ranking, reading the census, the report, the charts and the CSV.
-- That neither the order of the rows nor the number of cores changes the results.
+- Reading the options, choosing the distances, and writing the results as the report, the charts and
+  the CSV.
+- That the same census and seed give the same answer, whatever the order of the rows or the number
+  of cores.
+- That the built program finishes at full size. It's compared with a count in Python, with a lattice
+  of 115,000 stems, and with the untuned program's results for 119,000 stems of 100 species
+  (test/full_size.py). test/past_32_bits.sh judges a species that has over 8 billion pairs.
+
+The counters are also compared with a second plain version (src/plain.tests), on generated plots of
+up to 300 stems and 30 distances, and on woodlots of over 1,000 stems and 25 distances.
