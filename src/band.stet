@@ -128,9 +128,6 @@ pub fn envelope(columns: [Column], forests: Size) -> Envelope {
     if is_stray(columns, bands, forest) { plain_rank(columns, forests, forest) <= forests / 20 }
   }
 
-  prove strays(columns, bands, forests)
-    <= range_list(0, forests).count(forest => plain_rank(columns, forests, forest) <= forests / 20)
-
   Envelope { bands, p_value: F64(real_rank) / F64(forests) }
 }
 
@@ -158,9 +155,6 @@ pub proof fn few_have_low_ranks(columns: [Column], forests: Size, limit: Size) {
       if plain_rank(columns, forests, forest) <= limit {
         plain_profile(columns, forest) <= plain_profile(columns, last)
       }
-    } by {
-      prove range_list(0, forests)[forest] == forest
-      prove low.has(forest)
     }
   }
 }
@@ -180,8 +174,6 @@ fn band_around(column: Column, ranks: [Size], cutoff: Size) -> Band {
   spec var lowest = first, highest = first
   for forest, value in column {
     invariant 0.0 <= low <= high
-    invariant 0 <= lowest < ranks.size and ranks[lowest] >= cutoff and column[lowest] == low
-    invariant 0 <= highest < ranks.size and ranks[highest] >= cutoff and column[highest] == high
 
     if ranks[forest] < cutoff { continue }
     if value < low {
@@ -227,7 +219,6 @@ fn Ranking.profile(self, forest: Size) -> List<Int> {
   }
 
   depths.sort()
-  proof permutation_sorted(plain_profile(@columns, forest), depths, (a, b) => a < b)
   depths
 }
 
@@ -242,7 +233,6 @@ fn Ranking.reaching(self, depth: Size) -> List<u32> {
 
   var marks = List.filled(@forests, u32(0))
   for k, column in @columns {
-    invariant marks.size == @forests
     invariant every forest, mark in marks { mark == Int(is_shallow(@columns, k, forest, depth)) }
 
     band = @sorted[k].without_ends(depth)
@@ -314,7 +304,6 @@ fn Ranking.cutoff_depth(self) -> Size {
   }
 
   while high - low > 1 {
-    invariant 0 <= low < high
     invariant reached(@columns, @forests, low) <= @forests / 20 < reached(@columns, @forests, high)
 
     middle = (low + high) / 2

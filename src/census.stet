@@ -172,7 +172,6 @@ fn rank_species(names: [Text], edit stems: [Stem]) -> List<Species> {
 
   var species = names.map(name => Species { name, stems: 0 })
   for at, stem in stems {
-    invariant species.size == names.size
     invariant every label, each in species {
       each.name == names[label] and each.stems == stems[..at].count(one => one.label == label)
     }
@@ -181,18 +180,13 @@ fn rank_species(names: [Text], edit stems: [Stem]) -> List<Species> {
   }
 
   var order = List.filled_by(species.size, label => label)
-  spec labels = order
   order.sort_by(label => (-species[label].stems, species[label].name[..]))
-  proof permutation_distinct(order, labels, label => label)
-  proof permutation_has_same_items(order, labels)
-  prove every label in 0..species.size { order.has(label) } by { prove labels[label] == label }
   ranks = inverse(order)
   prove every label in 0..species.size {
     ranks[label] < order.size and order[ranks[label]] == label
   }
 
   for at, edit stem in stems {
-    invariant stems.size == old stems.size
     invariant every i, was in old stems {
       stems[i].point == was.point
         and stems[i].label == if i < at { ranks[was.label] } else { was.label }
@@ -203,8 +197,6 @@ fn rank_species(names: [Text], edit stems: [Stem]) -> List<Species> {
 
   prove every rank, label in order {
     stems.count(stem => stem.label == rank) == (old stems).count(stem => stem.label == label)
-  } by {
-    prove every i, was in old stems { (stems[i].label == rank) == (was.label == label) }
   }
 
   order.map(label => species[label])
@@ -242,15 +234,8 @@ fn read_stems(
   spec rows = rows_left(reader)
   var stems = List<Stem>()
   while reader.next() {
-    invariant not reader.is_exact()
     invariant stems.size <= rows.size and rows_left(reader) == rows[stems.size..]
     invariant every at, entry in labels.entry_list() { entry.value == at }
-    invariant every at, stem in stems {
-      stem.label < labels.size
-        and plot.holds(stem.point)
-        and entry_of(rows[at], columns)
-          == entry_at(labels.entry_list()[stem.label].key.bytes, stem.point)
-    }
 
     (line, row) = (reader.line, reader.row[..])
     if holds_several_stems(row, columns, separator) { fail Problem.joined_rows(line) }

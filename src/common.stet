@@ -104,7 +104,6 @@ pub fn count<L: AnyLabel + Plain>(
   centers = center_labels(lists.centers, forests, proof_only(batch))
   var tally = List.filled(stems.size + 1, [zero; batch_size])
   for done, pass in lists.passes {
-    invariant is_clear(tally, stems.size) and have_sizes_of(totals, old totals)
     invariant every forest, each in totals {
       every at in 0..each.size() {
         query = query_of(batch.labels(forest), stems.size, at)
@@ -209,15 +208,7 @@ inline fn read_labels<L: AnyLabel + Plain>(
     }
 
     for ahead in last..2 * last - first by 64 { forest.prefetch(ahead + 64) }
-    for at, member in members {
-      invariant every i, each in members {
-        every done in 0..lane { identical(forests[done].get(each.stem), some(rows[i][done])) }
-      }
-
-      invariant every i in 0..at { identical(forest.get(members[i].stem), some(rows[i][lane])) }
-
-      rows[at][lane] = forest[member.stem]
-    }
+    for at, member in members { rows[at][lane] = forest[member.stem] }
   }
 }
 
@@ -234,15 +225,9 @@ fn center_labels<L: AnyLabel + Plain>(
   var centers = List.filled(members.size, [forests[0][0]; batch_size])
   var rows = List.filled(members_at_once, [forests[0][0]; batch_size]), done: Size = 0
   while done < members.size {
-    invariant done <= members.size and centers.size == members.size
-    invariant every i in 0..done {
-      is_row(centers[members[i].number], batch.forests, members[i].stem)
-    }
-
     part = members[done..].first_items(members_at_once)
     read_labels(part, forests, edit rows)
     for at, member in part {
-      invariant centers.size == members.size
       invariant every i in 0..done + at {
         is_row(centers[members[i].number], batch.forests, members[i].stem)
       }
@@ -251,12 +236,6 @@ fn center_labels<L: AnyLabel + Plain>(
     }
 
     done += part.size
-  }
-
-  prove every number in 0..members.size {
-    is_row(centers[number], batch.forests, batch.block.centers[number])
-  } by {
-    prove has_number(members, number)
   }
 
   centers
@@ -275,23 +254,17 @@ simd fn species_bits<L: AnyLabel + Plain>(
   var bits = List.filled(most_neighbors + 1, zero)
   var rows = List.filled(members_at_once, [forests[0][0]; batch_size]), done: Size = 0
   while done < members.size {
-    invariant done <= members.size and batch.has_bits(bits, members, done)
-
     part = members[done..].first_items(members_at_once)
     read_labels(part, forests, edit rows)
     for at, member in part {
       invariant batch.has_bits(bits, members, done + at)
 
       set_bits(rows[at], edit bits[member.number])
-      prove batch.is_vector(bits[member.number], member.number) by {
-        unfold batch.is_vector(bits[member.number], member.number)
-      }
     }
 
     done += part.size
   }
 
-  proof all_have_their_bits(batch, bits, members)
   bits
 }
 
@@ -314,12 +287,6 @@ inline fn set_bits<L: AnyLabel + Plain>(labels: [L; batch_size], edit vector: Ve
     has_it = masks.bitmask_x32(forest => labels[forest].number() == u32(species))
     vector[species] = u16.wrap(has_it)
     vector[species_limit + species] = u16(has_it >> lane_bits)
-    prove every forest in 0..batch_size {
-      bit_of(vector[forest / lane_bits * species_limit + species], forest % lane_bits)
-        == Int(labels[forest].number() == species)
-    } by {
-      halves_have_the_bits(has_it, forest)
-    }
   }
 }
 
@@ -407,15 +374,7 @@ inline fn sum(list: [Neighbor], bits: [Vector]) -> Digits {
   // Adding the first group to digits that are known to be 0 takes fewer instructions.
   add_group(list[..group_size], bits, edit digits)
   for first in 1..list.size / group_size {
-    invariant every lane in 0..lanes {
-      every bit in 0..lane_bits {
-        sum_at(digits, lane, bit) == having(list[..first * group_size], bits, lane, bit)
-      }
-    }
-
     add_group(list.chunk(first, group_size), bits, edit digits)
-    prove list[..(first + 1) * group_size]
-      == list[..first * group_size] + list.chunk(first, group_size)
   }
 
   digits
@@ -636,24 +595,9 @@ simd fn settle(
   }
 
   (first, amount) = (cell(species, 0, 0, 2 * pass.distance_pair), pass.change.amount)
-  prove first == first_cell(pass, species)
   for forest in 0..totals.size {
-    invariant have_sizes_of(totals, old totals)
-    invariant every at, each in totals {
-      has_settled(
-        pass,
-        species,
-        tally,
-        if at < forest { rows } else { 0 },
-        at,
-        (old totals)[at],
-        each,
-      )
-    }
-
     next = (forest + 1) % totals.size
     for other in 0..rows {
-      invariant have_sizes_of(totals, old totals)
       invariant every at, each in totals {
         done = if at < forest { rows } else if at == forest { other } else { 0 }
         has_settled(pass, species, tally, done, at, (old totals)[at], each)

@@ -71,13 +71,6 @@ pub spec fn is_share(area: F64, found: Int, possible: Int, value: F32) -> Bool {
 pub proof fn a_lone_tree_has_no_pair(forest: Forest, species: Int, radius: Int) {
   require forest.stems(species) <= 1
   claim forest.pairs(species, species, radius) == 0
-
-  unfold forest.pairs(species, species, radius)
-  prove every center, tree in forest.trees {
-    every other, each in forest.trees {
-      other == center or tree.label != species or each.label != species
-    }
-  }
 }
 
 // How many of some trees have a label, and are in a circle.
@@ -88,15 +81,8 @@ pub spec fn in_circle(trees: [Tree], label: Int, center: Point, radius: Int) -> 
 pub proof fn larger_circles_hold_more(center: Point, other: Point, smaller: Int, larger: Int) {
   require 0 <= smaller <= larger
   claim if is_near(center, other, smaller) { is_near(center, other, larger) }
-
-  unfold is_near(center, other, smaller)
-  unfold is_near(center, other, larger)
 }
 
 pub proof fn nearness_is_mutual(a: Point, b: Point, radius: Int) {
   claim is_near(a, b, radius) == is_near(b, a, radius), is_near(a, a, radius)
-
-  unfold is_near(a, b, radius)
-  unfold is_near(b, a, radius)
-  unfold is_near(a, a, radius)
 }

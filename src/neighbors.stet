@@ -94,7 +94,6 @@ pub fn blocks(
     one_block_has_every_pair(layout, whole, query)
   }
 
-  prove whole.has_no_repeats(layout)
   spec all = whole
 
   var waiting: List<Block> = [whole], done = List<Block>()
@@ -138,11 +137,7 @@ fn Bounds.new(points: [Point], stems: [u32]) -> Bounds {
   claim every stem in stems { points.get(stem) is some(point) and result.holds(point) }
 
   var low = points[stems[0]], high = points[stems[0]]
-  for at, stem in stems {
-    invariant every each in stems[..at] {
-      points.get(each) is some(point) and Bounds { low, high }.holds(point)
-    }
-
+  for stem in stems {
     Point { x, y } = points[stem]
     low = Point { x: min(low.x, x), y: min(low.y, y) }
     high = Point { x: max(high.x, x), y: max(high.y, y) }
@@ -172,17 +167,6 @@ fn Block.halves(self, layout: Layout) -> List<Block> {
   sorted.sort_by_int(stem => if is_wide { points[stem].x } else { points[stem].y })
   middle = sorted.size.ceil_div(2)
   (first, second) = (@narrowed(layout, sorted[..middle]), @narrowed(layout, sorted[middle..]))
-  prove first.centers + second.centers == sorted
-  prove every query: Query {
-    first.growth(layout, query) + second.growth(layout, query) == @growth(layout, query)
-  } by {
-    permutation_sum(
-      first.centers + second.centers,
-      @centers,
-      stem => center_growth(layout, stem, @neighbors, query),
-    )
-    unfold @growth(layout, query)
-  }
 
   proof halves_have_no_repeats(layout, self, first, second)
   [first, second]
@@ -221,7 +205,6 @@ fn Block.parts(self, layout: ProofOnly<Layout>, size: Size) -> List<Block> {
 
   var parts = List<Block>(), first: Size = 0
   while first < @neighbors.size {
-    invariant first <= @neighbors.size and every each in parts { each.has_no_repeats(layout) }
     invariant every query: Query {
       growth_of(parts, layout, query) == @growth_before(first, layout, query)
     }
@@ -373,9 +356,7 @@ pub fn Lists.new(layout: Layout, block: Block) -> Lists {
   ordered = Block { centers: centers.stems, neighbors: around.stems }
   var passes = list_passes(layout, ordered, search)
   spec all = passes
-  prove every pass in all { pass.is_bounded() } by {
-    unfold pass.has(layout, ordered, 0, ordered.centers.size)
-  }
+  prove every pass in all { pass.is_bounded() }
 
   passes.retain(pass => pass.longest > 0)
   lists = Lists {
@@ -431,9 +412,6 @@ fn join(edit passes: [Pass], take later: List<Pass>) {
   claim every at, pass in passes { pass.joins((old passes)[at], (old later)[at]) }
 
   for at, pass in take later {
-    invariant every each in 0..at { passes[each].joins((old passes)[each], (old later)[each]) }
-    invariant every each in at..passes.size { identical(passes[each], (old passes)[each]) }
-
     passes[at].longest = max(passes[at].longest, pass.longest)
     passes[at].pages.append(take pass.pages)
   }
@@ -451,9 +429,7 @@ fn members(stems: [u32], first_number: Size) -> List<Member> {
   var all =
     List.filled_by(stems.size, at => Member { stem: stems[at], number: u16(first_number + at) })
   spec unsorted = all
-  prove stems.size == 0 or unsorted[stems.size - 1].number >= stems.size - 1
   all.sort_by_int(member => member.stem)
-  proof permutation_has_same_items(all, unsorted)
   prove every number in first_number..first_number + stems.size { has_number(all, number) } by {
     prove unsorted[number - first_number].number == number
   }
@@ -541,11 +517,6 @@ inline fn add_lists(
   }
 
   for at, edit pass in passes {
-    invariant every each in 0..at {
-      passes[each].has_taken((old passes)[each], center, old arrivals, old drops)
-    }
-
-    invariant every each in at..passes.size { identical(passes[each], (old passes)[each]) }
     invariant are_cleared(old arrivals, arrivals, 2 * at)
     invariant are_cleared(old drops, drops, 2 * (at - pairs_of(distances)))
 
@@ -660,14 +631,8 @@ fn list_drops(
       }
     }
 
-    spec all = arrivals[ring]
     if ring >= own {
       arrivals[ring].retain(neighbor => ring < reaches[neighbor - 1])
-    }
-
-    prove every neighbor: Neighbor {
-      times_in(arrivals[ring], neighbor)
-        == if ring < max(own, around.reach_of(neighbor)) { times_in(all, neighbor) } else { 0 }
     }
 
     add_drops(arrivals[ring], ring, own, reaches, edit drops)
@@ -763,7 +728,6 @@ inline fn Page.add(edit self, center: u16, nearer: [Neighbor], further: [Neighbo
   @jobs.push(Job { center, groups })
   @size += u16(max(nearer.size, further.size))
   spec share = Share { center, nearer: padded(nearer), further: padded(further) }
-  proof lists_join(@shares, [share])
   @shares = proof_only(@shares + [share])
 }
 

@@ -52,8 +52,6 @@ pub inline fn Totals.add_row(edit self, first: Size, counts: [u16; 32], times: i
   var totals = [i32(0); 32]
   lows = @lows[first..first + 32]
   for lane in 0..32 {
-    invariant every each in 0..lane { totals[each] == lows[each] + counts[each] * times }
-
     totals[lane] = i32(lows[lane]) + i32(counts[lane]) * i32(times)
   }
 
@@ -61,10 +59,8 @@ pub inline fn Totals.add_row(edit self, first: Size, counts: [u16; 32], times: i
     prove every lane in 0..32 { i16.wrap(totals[lane]) == totals[lane] }
     edit fitting = @lows[first..first + 32]
     for lane in 0..32 { fitting[lane] = i16.wrap(totals[lane]) }
-    prove every cell in first..first + 32 { @lows[cell] == totals[cell - first] }
   } else {
     for lane, count in counts {
-      invariant @size() == (old self).size()
       invariant every cell in 0..@size() {
         @at(cell)
           == (old self).at(cell)
@@ -136,11 +132,6 @@ pub simd fn Packed.new(forests: [Totals], cells: [u32], length: Size) -> Packed 
   spec var all = List<List<Row>>()
   for number in 0..cells.size / length {
     invariant all.size == number and starts.size == number and rows.size == length
-    invariant every at, each in all { each.size == length and holds_rows(words, starts[at], each) }
-    invariant every at, each in all {
-      at * length + length <= cells.size
-        and are_counts(each, forests, cells[at * length..at * length + length])
-    }
 
     series = cells.chunk(number, length)
     gather_lows(lows, series, edit rows)
@@ -203,17 +194,7 @@ inline fn gather_lows(lows: [[i16]], series: [u32], edit rows: [Row]) {
   }
 
   for lane, own in lows[..batch_size] {
-    invariant every at, cell in series {
-      every each in 0..lane { lows[each].get(cell) is some(low) and rows[at][each] == low }
-    }
-
     for at, cell in series {
-      invariant every i, other in series {
-        every each in 0..lane { lows[each].get(other) is some(low) and rows[i][each] == low }
-      }
-
-      invariant every i in 0..at { own.get(series[i]) is some(low) and rows[i][lane] == low }
-
       rows[at][lane] = own[cell]
       own.prefetch(Int(cell) + 32)
     }
@@ -231,11 +212,6 @@ inline fn add_spills(spilled: Map<Int, Row>, series: [u32], edit rows: [Row]) {
   if spilled.is_empty() { return }
   for at, cell in series {
     invariant every i in at..rows.size { rows[i] == (old rows)[i] }
-    invariant every i in 0..at {
-      every lane in 0..batch_size {
-        rows[i][lane] == (old rows)[i][lane] + row_of(spilled, series[i])[lane]
-      }
-    }
 
     more = spilled.get(cell) else continue
     edit row = rows[at]
@@ -253,13 +229,9 @@ inline fn push_rows(rows: [Row], edit words: List<u32>) {
 
   spec start = words.size
   for at, row in rows {
-    invariant (old words).is_prefix_of(words) and holds_rows(words, start, rows[..at])
-    invariant words.size == rows_end(words, start, at)
-
     spec earlier = words
     push_row(row, edit words)
     proof row_is_appended(earlier, words, start, rows[..at], row)
-    prove rows[..at + 1] == rows[..at] + [row]
   }
 }
 
@@ -275,17 +247,16 @@ inline fn push_row(row: Row, edit words: List<u32>) {
   }
 
   width = (most - least).bit_width()
+
+  // No excess needs more bits than are kept.
+  prove most - least < 1 << width
   header = least * width_limit + width
   spec start = words.size
   words.extend([u32.wrap(header), u32.wrap(header >> 32)])
-  proof header_reads_back(header)
   spec with_header = words
 
   var first_bit = 0
   while first_bit < width {
-    invariant 0 <= first_bit <= width
-      and with_header.is_prefix_of(words)
-      and words.size == start + 2 + first_bit
     invariant are_bits(words[start + 2..], row, least)
 
     var digits = [u16(0); batch_size]
@@ -293,7 +264,6 @@ inline fn push_row(row: Row, edit words: List<u32>) {
     bits = min(width - first_bit, digit_bits)
     for bit in 0..bits {
       invariant with_header.is_prefix_of(words) and words.size == start + 2 + first_bit + bit
-      invariant are_bits(words[start + 2..], row, least)
 
       value = u16(1) << bit
       word = masks.bitmask_x32(lane => digits[lane] & value != 0)
@@ -310,11 +280,6 @@ inline fn push_row(row: Row, edit words: List<u32>) {
 
     first_bit += bits
   }
-
-  prove header_at(words, start) == header
-  prove words[start + 2..start + 2 + width] == words[start + 2..]
-  prove most - least < 1 << width
-  proof unfold holds_row(words, start, row)
 }
 
 // Sets each of `sums` to the total of a series' rows up to that one.
@@ -330,9 +295,6 @@ pub simd fn Packed.running_sums(self, series: Size, edit sums: [Row]) {
   for done, edit sum in sums {
     invariant at == rows_end(@words, @starts[series], done)
     invariant every lane in 0..batch_size { total[lane] == rows[..done].sum(row => row[lane]) }
-    invariant every each in 0..done {
-      every lane in 0..batch_size { sums[each][lane] == rows[..each + 1].sum(row => row[lane]) }
-    }
 
     proof row_is_held(@words, @starts[series], rows, done)
     at = read_row(@words, at, proof_only(rows[done]), edit total)
@@ -347,13 +309,10 @@ inline fn read_row(words: [u32], at: Size, row: ProofOnly<Row>, edit total: Row)
   claim every lane in 0..batch_size { total[lane] == (old total)[lane] + row[lane] }
 
   header = Int(i32.wrap(words[at + 1])) << 32 | words[at]
-  proof halves_join(words[at + 1], words[at])
   proof unfold holds_row(words, at, row)
   (least, width) = (header.floor_div(width_limit), header.floor_mod(width_limit))
   bits = words[at + 2..at + 2 + width]
   prove header == header_at(words, at)
-  prove are_bits(bits, row, least)
-  prove every lane in 0..batch_size { 0 <= row[lane] - least < 1 << width }
 
   for lane in 0..batch_size { total[lane] += least }
   var first_bit = 0

@@ -48,7 +48,6 @@ pub fn Layout.new(plot: Plot, points: [Point], radii: Radii) -> Layout {
 
   var inside = List<u32>(), outer = List<u32>()
   for stem, point in points {
-    invariant is_permutation((inside + outer).map(each => Int(each)), range_list(0, stem))
     invariant every each in inside {
       each < points.size and is_reach(plot, points[each], radii, radii.size)
     }
@@ -70,7 +69,6 @@ pub fn Layout.new(plot: Plot, points: [Point], radii: Radii) -> Layout {
   (inner, rim) = (Strips.new(grid, points, inside), Strips.new(grid, points, outer))
   rim_reaches = rim.points.map(point => plot.reach(point, radii))
   proof parts_may_be_sorted(inside, outer, inner.stems, rim.stems, points.size)
-  prove every stem in inner.stems { is_reach(plot, points[stem], radii, radii.size) }
   prove every stem in rim.stems { not holds_circle(plot, points[stem], radii[radii.size - 1]) }
   Layout { plot, points, radii, inner, grid, rim, rim_reaches }
 }
@@ -168,10 +166,7 @@ pub fn stems_of(labels: [Label], species: Size) -> List<Int> {
   claim result.size == species, are_stems(result, numbers(labels))
 
   var stems = List.filled(species, 0)
-  for at, label in labels {
-    invariant stems.size == species
-      and every each, count in stems { count == labels[..at].count(other => other == each) }
-
+  for label in labels {
     if label < species { stems[label] += 1 }
   }
 
@@ -197,25 +192,17 @@ pub fn count_centers<L: AnyLabel + Plain>(layout: Layout, labels: [L], stems: [I
   spec all = numbers(labels)
   var centers = List.filled(stems.size * distances, 0)
   for at, stem in layout.rim.stems {
-    invariant centers.size == stems.size * distances
     invariant every cell, count in centers {
       count == -layout.rim_stems(all, at, cell / distances, cell % distances, cell % distances)
     }
 
     label = Int(labels[stem].number())
-    proof tiles.cell_has_parts(label, layout.rim_reaches[at], distances)
-    proof scaling_keeps_order(label, stems.size, distances)
-    prove every cell in 0..centers.size {
-      (cell == label * distances + layout.rim_reaches[at])
-        == (cell / distances == label and cell % distances == layout.rim_reaches[at])
-    }
 
     if label < stems.size { centers[label * distances + layout.rim_reaches[at]] -= 1 }
   }
 
   spec rim = layout.rim.stems.size
   for cell in 0..centers.size {
-    invariant centers.size == stems.size * distances
     invariant every each in cell..centers.size {
       centers[each]
         == -layout.rim_stems(all, rim, each / distances, each % distances, each % distances)
@@ -231,7 +218,6 @@ pub fn count_centers<L: AnyLabel + Plain>(layout: Layout, labels: [L], stems: [I
       tiles.cell_has_parts(cell / distances, cell % distances - 1, distances)
     }
 
-    proof one_more_reach(layout, all, cell / distances, cell % distances)
     centers[cell] += if cell % distances == 0 { stems[cell / distances] } else { centers[cell - 1] }
   }
 
@@ -241,7 +227,6 @@ pub fn count_centers<L: AnyLabel + Plain>(layout: Layout, labels: [L], stems: [I
     }
   } by {
     tiles.cell_has_parts(species, k, distances)
-    scaling_keeps_order(species, stems.size, distances)
     only_the_rim_loses_centers(layout, all, species, k)
   }
 
@@ -286,9 +271,6 @@ pub fn count_pooled<L: AnyLabel + Plain>(
   }
 
   for a in 0..species {
-    invariant tally.suits(species, distances) and totals.size() == pairs_among(species) * distances
-    invariant counter.has_pooled(totals, species, distances, a, 0, 0)
-
     counter.count_around(a, edit tally)
     pool(tally.found, proof_only(counter), a, species, distances, edit totals)
   }
@@ -350,8 +332,6 @@ fn pool(
 
       pooled = outward[k * stride + b] + inward[k * stride + b]
       spec earlier = totals
-      prove cell + k == pair_cell(a, b, distances, k) by { unfold pair_cell(a, b, distances, k) }
-      prove pooled == counter.turn(a, b, k)
       totals.add(cell + k, pooled - replace(edit before, pooled))
       proof turn_is_pooled(counter, earlier, totals, species, distances, a, b, k)
     }
@@ -397,7 +377,6 @@ fn Counter.new<L: AnyLabel + Plain>(
 
   rim_centers = Groups.new(rim_keys, species * distances)
   spec reaches = rim.positions.map(at => Int(layout.rim_reaches.get(at) else 0))
-  prove rim.trees.size == rim.positions.size
   Counter { inner, rim, inner_centers, rim_centers, reaches: proof_only(reaches) }
 }
 
@@ -426,7 +405,6 @@ fn select<L: AnyLabel + Plain>(
     var kept: u8 = 0
     part = strips.stems[start..].first_items(255)
     for at, stem in part {
-      invariant kept <= at
       invariant are_chosen(
         all,
         first,
@@ -437,14 +415,9 @@ fn select<L: AnyLabel + Plain>(
       )
 
       tag = Int(labels[stem].number()) - first
-      prove all[start + at].label == tag + first
       spec (so_far, tags_so_far) = (positions + kept_positions[..kept], tags + kept_tags[..kept])
       (kept_positions[kept], kept_tags[kept]) = (u32(start + at), u16.wrap(tag))
       kept += u8((tag >= 0) & (tag < species))
-      prove positions + kept_positions[..kept]
-        == if 0 <= tag < species { so_far + [u32(start + at)] } else { so_far }
-      prove tags + kept_tags[..kept]
-        == if 0 <= tag < species { tags_so_far + [u16(tag)] } else { tags_so_far }
       proof one_more_is_chosen(all, first, species, start + at, so_far, tags_so_far)
     }
 
@@ -479,25 +452,14 @@ fn Groups.new(keys: [Int], limit: Size) -> Groups {
     starts[key] += 1
   }
 
-  proof one_more_key(keys, 0)
-  prove keys_below(keys, 0) == 0
   for key in 1..limit + 1 {
-    invariant starts.size == limit + 1
     invariant every each in 0..key { starts[each] == keys_below(keys, each + 1) }
     invariant every each in key..limit + 1 { starts[each] == keys.count(other => other == each) }
 
-    proof one_more_key(keys, key)
     starts[key] += starts[key - 1]
   }
 
-  prove every key in 0..limit + 1 {
-    starts[key] == keys_below(keys, key) + keys.count(other => other == key)
-  } by {
-    one_more_key(keys, key)
-  }
-
   for slot in reverse 0..keys.size {
-    invariant slots.size == keys.size
     invariant every key, start in starts {
       start == keys_below(keys, key) + keys[..slot].count(other => other == key)
     }
@@ -508,7 +470,7 @@ fn Groups.new(keys: [Int], limit: Size) -> Groups {
 
     edit start = starts[keys[slot]]
     start -= 1
-    prove start == place_of(keys, slot) by { unfold place_of(keys, slot) }
+    prove start == place_of(keys, slot)
     prove every later in slot + 1..keys.size { place_of(keys, later) != place_of(keys, slot) } by {
       places_differ(keys, slot, later)
     }
@@ -551,16 +513,6 @@ fn Counter.count_around(self, species: Size, edit tally: Tally) {
   tally.clear()
   @count_inner(species, edit tally)
   @count_rim(species, edit tally)
-  prove every k in 0..size {
-    every b in 0..stride {
-      tally.found.outward.get(k * stride + b) == @outward(species, b, k)
-        and tally.found.inward.get(k * stride + b) == @inward(species, b, k)
-    }
-  } by {
-    tiles.cell_has_parts(k, b, stride)
-    scaling_keeps_order(k, size, stride)
-    prove tally.circle(k * stride + b) == k and tally.tag(k * stride + b) == b
-  }
 }
 
 // Counts the pairs whose center is an inner stem.
@@ -630,12 +582,9 @@ fn Counter.count_rim(self, species: Size, edit tally: Tally) {
 
   distances = tally.distances
   var end = distances - 1
-  prove every at in 0..tally.size() { 0 <= tally.circle(at) < distances and tally.pending(at) == 0 }
   prove every at in 0..tally.size() {
     @around_rim(species, tally.tag(at), tally.circle(at), distances) == 0
       and @selves(species, tally.tag(at), distances - 1) == 0
-  } by {
-    none_reach_further(self, species, tally.tag(at), tally.circle(at))
   }
 
   for circle in reverse 0..distances - 1 {
@@ -737,12 +686,6 @@ fn Tally.take_away(edit self, k: Size, species: Size, pairs: Size) {
       == (old @found.outward)[at] - if @circle(at) == k and @tag(at) == species { pairs } else { 0 }
   }
 
-  prove every at in 0..@size() {
-    (at == k * @found.stride + species) == (@circle(at) == k and @tag(at) == species)
-  } by {
-    tiles.cell_has_parts(k, species, @found.stride)
-  }
-
   @found.outward[k * @found.stride + species] -= pairs
 }
 
@@ -810,7 +753,6 @@ fn Tally.add_finds(edit self, circle: Size, direction: Direction) {
   found = @finds.cells().size
   var first: Size = 0
   while first < found {
-    invariant first <= found and @is_like(old self) and identical(@finds, old @finds)
     invariant every at in 0..@size() {
       @has_gained(
         old self,
@@ -826,7 +768,6 @@ fn Tally.add_finds(edit self, circle: Size, direction: Direction) {
     add_cells(@finds.cells()[first..first + size], @held, edit @rings)
     @held = proof_only(@held + cells[first..first + size])
     @unsettled += size
-    prove cells[..first + size] == cells[..first] + cells[first..first + size]
     first += size
   }
 }
@@ -836,12 +777,8 @@ simd fn add_cells(cells: [u32], held: ProofOnly<List<u32>>, edit tally: [u32]) {
   claim are_tallied(held + cells, tally)
 
   for group in 0..cells.size / 8 {
-    invariant are_tallied(held + cells[..8 * group], tally)
-
     eight = cells[8 * group..8 * group + 8]
     for lane in 0..8 {
-      invariant are_tallied(held + cells[..8 * group + lane], tally)
-
       proof cell_is_tallied(held, cells, 8 * group + lane, tally)
       tally[eight[lane]] +%= 1
     }
@@ -850,7 +787,6 @@ simd fn add_cells(cells: [u32], held: ProofOnly<List<u32>>, edit tally: [u32]) {
   for at in cells.size / 8 * 8..cells.size {
     invariant are_tallied(held + cells[..at], tally)
 
-    proof cell_is_tallied(held, cells, at, tally)
     tally[cells[at]] +%= 1
   }
 }
@@ -908,8 +844,6 @@ simd fn add_circles(
   }
 
   for group in 0..stride / lanes {
-    invariant are_added(old circles, circles, held, stride, first, end, group * lanes, 0)
-
     column = group * lanes
     var within = [u32(0); lanes]
     for k in 0..end {
@@ -921,7 +855,6 @@ simd fn add_circles(
 
       at = k * stride + column
       ring = tally[at..at + lanes]
-      spec (smaller, before) = (within, circles)
       for lane in 0..lanes { within[lane] +%= ring[lane] }
       prove every lane in 0..lanes {
         within[lane] == cells_within(held, stride, k, column + lane)
@@ -933,8 +866,6 @@ simd fn add_circles(
         edit circle = circles[at..at + lanes]
         for lane in 0..lanes { circle[lane] += within[lane] }
       }
-
-      proof row_is_added(old circles, before, circles, held, stride, first, end, column, k, within)
     }
   }
 }

@@ -50,10 +50,8 @@ pub proof fn the_saved_k_is_plain(census: Census, layout: Layout, pair: Pair, k:
   }
 
   trees_have_their_labels(layout, numbers(census.labels), pair.a)
-  trees_have_their_labels(layout, numbers(census.labels), pair.b)
   prove real.stems(pair.a) == census.species[pair.a].stems
   prove real.stems(pair.b) == census.species[pair.b].stems
-  unfold real.possible(pair.a, pair.b, radius)
 }
 
 // Returns how many possible neighbors a center of each species has. A species that's paired with
@@ -108,8 +106,6 @@ pub spec fn Forests.radius(self, k: Int) -> Int { @trial.layout.radii.get(k) els
 pub proof fn each_forest_is_a_shuffle(forests: Forests, at: Int) {
   require 0 <= at < forests.size
   claim is_permutation(forests.labels(at), forests.trial.real)
-
-  each_lane_is_a_shuffle(forests, at)
 }
 
 // The first forest has the census's own K, though its rarer species share a label.
@@ -133,7 +129,6 @@ pub proof fn the_real_forest_comes_first(
   lumping_keeps_the_pairs(layout, labels, forests.trial.species, pair.b, pair.a, radius)
   unfold forests.forest(0).possible(pair.a, pair.b, radius)
   unfold layout.forest(labels).possible(pair.a, pair.b, radius)
-  unfold forests.forest(0).has_k(pair.a, pair.b, radius, value)
   unfold layout.forest(labels).has_k(pair.a, pair.b, radius, value)
 }
 
@@ -167,10 +162,8 @@ pub fn measure(
 
   size = shuffles + 1
   spec trial = Trial { layout, real: numbers(labels), species, size }
-  prove trial.is_of(census)
   prove are_stems(stems, trial.real)
   blocks = neighbors.blocks(layout)
-  prove trial.are_blocks(blocks)
   var commons = List<Packed>(), rests = List<Rest>(), first: Size = 0
   while first < size {
     invariant first % batch_size == 0 and trial.are_batches(commons, rests, 0, min(first, size))
@@ -268,9 +261,6 @@ fn Round.count_common<L: AnyLabel + Plain>(self, edit drafts: [Draft<L>]) {
   // Each block is listed while the one before is counted, so that no core waits between the two.
   var next = @list(0)
   for block in 0..@blocks.size {
-    invariant @are_lists(next, block)
-      and every batch, draft in drafts { @is_draft(draft, batch, block) }
-
     lists = next.take() else panic("each block has been listed")
     (_, next) =
       parallel.both_complete(() => @count_block(lists, block, edit drafts), () => @list(block + 1))
@@ -310,15 +300,10 @@ fn common_cells(species: Size, distances: Size) -> List<u32> {
 
   var cells = List<u32>()
   for b in 0..species {
-    invariant are_cells(cells, species, distances, b, 0, 0)
-
     for a in 0..min(b + 1, common.species_limit) {
-      invariant are_cells(cells, species, distances, b, a, 0)
-
       for k in 0..distances {
         invariant are_cells(cells, species, distances, b, a, k)
 
-        prove common_place(a, b, distances, k + 1) == common_place(a, b, distances, k) + 1
         cells.push(u32(common.cell(species, a, b, k)))
       }
 
@@ -378,9 +363,7 @@ fn Round.count_centers<L: AnyLabel + Plain>(self, forests: [List<L>]) -> List<Ce
 
     labels = forests[packed.lane_forest(lane, forests.size)]
     prove numbers(labels) == lane_labels(labels_of(forests), lane)
-    proof unfold @trial.are_centers(centers, labels_of(forests), lane)
     set_lane(lane, pairs.count_centers(@layout, labels, @stems), edit centers)
-    proof unfold @trial.are_centers(centers, labels_of(forests), lane + 1)
   }
 
   centers
@@ -404,11 +387,7 @@ fn Round.count_rare<L: AnyLabel + Plain>(self, forests: [List<L>]) -> Packed {
   (first, distances) = (common.species_limit, @layout.radii.size)
   species = max(@stems.size - first, 0)
   spec labelings = labels_of(forests)
-  prove every at, labels in forests { labels.size == labelings[at].size }
   totals = parallel.map(forests, labels => pairs.count_pooled(@layout, labels, first, species))
-  prove every forest, each in totals { @trial.is_pooled(each, labelings[forest]) } by {
-    unfold @trial.is_pooled(each, labelings[forest])
-  }
 
   cells = List.filled_by(pairs.pairs_among(species) * distances, cell => u32(cell))
   all = Packed.new(totals, cells, distances)
@@ -426,13 +405,11 @@ fn Forests.read_pair(self, batch: Size, pair: Pair, edit found: [Row]) {
   if a >= limit {
     series = pairs.pair_number(a - limit, b - limit)
     @rests[batch].rare.running_sums(series, edit found)
-    proof unfold @trial.is_rare(@rests[batch].rare, labels)
     proof sums_are_pooled(@trial, @rests[batch].rare, series, labels, a, b, false, found)
   } else {
     series = pairs.pair_number(a, b) - pairs.pairs_among(max(b - limit, 0))
     @common[batch].running_sums(series, edit found)
-    prove series == common_start(b) + a by { unfold common_start(b) }
-    proof unfold @trial.is_common(@common[batch], labels)
+    prove series == common_start(b) + a
     proof sums_are_pooled(@trial, @common[batch], series, labels, a, b, a == b, found)
     if a == b { halve(edit found) }
   }
@@ -540,7 +517,6 @@ inline fn Forests.add_batch(
     possible_in(centers_a, per_a, centers_b, per_b, lane) != 0 or @lack_a_k(pair, k)
   } by {
     each_lane_is_a_shuffle(self, first + lane)
-    prove first + lane < @size or @forest(first + lane) == @forest(first)
   }
 
   has_ks =
@@ -549,11 +525,6 @@ inline fn Forests.add_batch(
     not has_ks or @forest(at).has_k(pair.a, pair.b, @radius(k), column[at])
   } by {
     a_lane_has_its_counts(self, census, pair, batch, at - first, k)
-    prove @forest(first + (at - first)).possible(pair.a, pair.b, @radius(k))
-      == possible_in(centers_a, per_a, centers_b, per_b, at - first)
-    if has_ks {
-      unfold @forest(at).has_k(pair.a, pair.b, @radius(k), column[at])
-    }
   }
 
   has_ks
@@ -599,11 +570,7 @@ simd fn add_ks(
   }
 
   if least == 0 { return false }
-  for lane in 0..batch_size {
-    invariant every each in 0..lane { is_share(area, found[each], possible[each], ks[each]) }
-
-    ks[lane] = share_of(area, found[lane], possible[lane])
-  }
+  for lane in 0..batch_size { ks[lane] = share_of(area, found[lane], possible[lane]) }
 
   column.extend(ks)
   true

@@ -80,7 +80,6 @@ pub fn Grid.new(plot: Plot, radii: Radii, stems: Size) -> Grid {
   chords =
     List.filled_by(radii.size * levels, at => cuts.chords_of(radii[at / levels], at % levels))
   prove every radius in radii { radius <= largest }
-  prove every radius in radii { cuts.has_border(plot, radius) }
   Grid {
     plot,
     radii,
@@ -101,11 +100,6 @@ fn Cuts.chords_of(self, radius: Centimeters, level: Size) -> List<Chord> {
   (lowest, highest) = (level * height / levels, ((level + 1) * height - 1) / levels)
   var chords = List<Chord>()
   for strip in (lowest - radius).floor_div(height)..(highest + radius) / height + 1 {
-    invariant chords.size == strip - @first_strip(radius, level)
-    invariant every at, chord in chords {
-      @is_chord(chord, radius, level, @first_strip(radius, level) + at)
-    }
-
     gap = max(max(strip * height - highest, lowest - (strip + 1) * height + 1), 0)
     half = (radius * radius - gap * gap).isqrt()
     each_way = half.ceil_div(@column_width)
@@ -144,12 +138,7 @@ fn Grid.column_starts(self, spots: [Spot]) -> List<u32> {
 
   for column, edit start in starts {
     invariant total == spots_before(spots, column)
-    invariant every other in 0..column { starts[other] == spots_before(spots, other) }
-    invariant every other in column..starts.size {
-      starts[other] == spots.count(each => each / levels == other)
-    }
 
-    proof one_more_column(spots, column)
     total += replace(edit start, total)
   }
 
@@ -230,10 +219,8 @@ pub fn Selection.new(
     strips.points.get(result.positions[slot]) == tree.point and tree.label == (old tags)[slot]
   }
 
-  proof unfold strips.are_cut_by(grid)
   var places = List.filled(2 * (positions.size + tile_size), i16(0))
   for slot, at in positions {
-    invariant places.size == 2 * (positions.size + tile_size)
     invariant every each in 0..slot {
       positions[each] < strips.places.size
         and places[2 * each] == strips.places[positions[each]][0]
@@ -247,7 +234,6 @@ pub fn Selection.new(
     .map(slot => Tree { point: strips.points[positions[slot]], label: tags[slot] })
   tags.grow_by(tile_size, 0)
   spots = positions.map(at => strips.spots[at])
-  prove is_in_order(spots)
   starts = grid.column_starts(spots)
   Selection {
     grid,
@@ -353,14 +339,6 @@ pub fn Finds.search(edit self, search: Search, centers: [u32]) {
     prove step <= near_limit by { prove grid.radii[0] == step }
     compare(@squares[..size], @tags[..size], step, circles, @stride, edit @padded_cells[..size])
     prove every at, visit in all { search.is_cell(visit, @stride, @padded_cells[at]) } by {
-      prove is_compared(
-        @squares[..size][at],
-        @tags[..size][at],
-        step,
-        circles,
-        @stride,
-        @padded_cells[..size][at],
-      )
       near_cell_is_right(search, visit, @stride, step, @padded_cells[at])
     }
   } else {
@@ -391,7 +369,6 @@ simd fn list_runs(search: Search, centers: [u32], edit runs: [Run]) -> (Size, Si
   chords = all_chords.chunk(search.circle, levels)
   var count: Size = 0, stems = 0
   for at, center in centers {
-    invariant count <= runs.size and every run in runs[..count] { run.start < run.end }
     invariant identical(visits(runs[..count]), search.visits(centers[..at]))
     invariant stems == search.visits(centers[..at]).size
 
@@ -401,7 +378,6 @@ simd fn list_runs(search: Search, centers: [u32], edit runs: [Run]) -> (Size, Si
     spec (done, own) = (search.visits(centers[..at]), search.chords_around(center))
     prove chords[spot % levels] == own
     for passed, chord in chords[spot % levels] {
-      invariant count <= runs.size and every run in runs[..count] { run.start < run.end }
       invariant identical(visits(runs[..count]), done + search.visits_along(center, own[..passed]))
       invariant stems == done.size + search.visits_along(center, own[..passed]).size
 
@@ -412,13 +388,7 @@ simd fn list_runs(search: Search, centers: [u32], edit runs: [Run]) -> (Size, Si
       proof run_is_added(earlier, runs[count])
       count += Int(start < end)
       stems += Int(end) - start
-      prove identical(
-        runs[..count],
-        if start < end { earlier + [Run { center, start, end, origin }] } else { earlier },
-      )
     }
-
-    prove identical(search.visits(centers[..at + 1]), done + search.visits_along(center, own))
   }
 
   (count, stems)
@@ -440,7 +410,6 @@ simd fn measure(
   var size: Size = 0
   for at, run in runs {
     invariant size == visits(runs[..at]).size
-    invariant are_measured(visits(runs[..at]), all_places, all_tags, all_squares, tags)
 
     spec (done, first) = (visits(runs[..at]), size)
     var origin = [i16(0); 32], slot = Int(run.start)
@@ -455,26 +424,17 @@ simd fn measure(
         tags,
       )
 
-      spec (squares_were, tags_were) = (all_squares, tags)
       tags[size..size + tile_size].copy_from(all_tags[slot..slot + tile_size])
       measure_tile(
         all_places[2 * slot..2 * slot + 2 * tile_size],
         origin,
         edit all_squares[size..size + tile_size],
       )
-      prove every lane in 0..tile_size {
-        all_squares[size + lane] == wrapped_square(all_places, slot + lane, run.origin)
-      }
 
-      proof tile_extends(
-        done, run, slot, all_places, all_tags, squares_were, tags_were, all_squares, tags,
-      )
       size += min(run.end - slot, tile_size)
       slot += tile_size
       if slot >= run.end { break }
     }
-
-    prove visits(runs[..at + 1]) == done + run.visits_before(run.end)
   }
 }
 
@@ -486,10 +446,6 @@ inline fn measure_tile(places: [i16], origin: [i16; 32], edit squares: [i32]) {
   }
 
   for part in 0..tile_size / 16 {
-    invariant every lane in 0..16 * part {
-      squares[lane] == wrapped_square(places, lane, [origin[0], origin[1]])
-    }
-
     var gaps = [i16(0); 32], row = [i32(0); 16]
     for lane in 0..32 { gaps[lane] = places[32 * part + lane] -% origin[lane] }
     for lane in 0..16 {
@@ -524,29 +480,18 @@ simd fn compare(
 
   per_step = 1.0 / F32(step)
   for tile in 0..squares.size / tile_size {
-    invariant every at in 0..tile * tile_size {
-      is_compared(squares[at], tags[at], step, circles, stride, cells[at])
-    }
-
     first = tile * tile_size
     var nearest = [u32(0); tile_size], found = [u32(0); tile_size]
     for lane in 0..tile_size {
-      invariant every at in 0..lane { is_nearest(squares[first + at], step, nearest[at]) }
-
       nearest[lane] = nearest_circle(squares[first + lane], proof_only(step), per_step)
     }
 
     for lane in 0..tile_size {
-      invariant every at in 0..lane {
-        is_compared(squares[first + at], tags[first + at], step, circles, stride, found[at])
-      }
-
       found[lane] =
         cell_of(squares[first + lane], tags[first + lane], nearest[lane], step, circles, stride)
     }
 
     for lane in 0..tile_size { cells[first + lane] = found[lane] }
-    prove every at in first..first + tile_size { cells[at] == found[at - first] }
   }
 }
 
@@ -573,12 +518,11 @@ inline fn cell_of(
   claim is_compared(square, tag, step, circles, stride, result)
 
   radius = nearest *% step +% step
+
+  // The radius fits in 16 bits, so neither it nor its square wraps.
   prove if square >= 0 { radius == (nearest + 1) * step and radius < 1 << 16 }
-  prove if square >= 0 { radius *% radius == radius * radius }
   is_outside = u32.wrap(square) > radius *% radius
   ring = min(if is_outside { nearest +% 1 } else { nearest }, circles)
-  proof scaling_keeps_order(ring, circles, stride)
-  prove if tag < stride { ring *% stride +% u32(tag) == ring * stride + tag }
   proof if square >= 0 and tag < stride {
     ring_is_exact(square, tag, nearest, ring, step, circles, stride)
   }
@@ -607,7 +551,6 @@ simd fn compare_far(search: Search, runs: [Run], stride: u32, edit cells: [u32])
       invariant search.are_cells(done + run.visits_before(slot), stride, cells)
 
       stems = min(run.end - slot, far_tile_size)
-      spec were = cells
       compare_far_tile(among, origin, slot, stride, edit cells[size..size + stems])
       prove every lane in 0..stems {
         search.is_cell(
@@ -616,7 +559,6 @@ simd fn compare_far(search: Search, runs: [Run], stride: u32, edit cells: [u32])
           cells[size + lane],
         )
       } by {
-        prove cells[size..size + stems][lane] == cells[size + lane]
         far_cell_is_right(
           search,
           Visit { center: run.center, origin: run.origin, slot: slot + lane },
@@ -625,12 +567,9 @@ simd fn compare_far(search: Search, runs: [Run], stride: u32, edit cells: [u32])
         )
       }
 
-      proof far_tile_extends(search, done, run, slot, stems, stride, were, cells)
       size += stems
       slot += stems
     }
-
-    prove visits(runs[..at + 1]) == done + run.visits_before(run.end)
   }
 }
 

@@ -6,11 +6,6 @@ spec fn is_sorted_copy(sorted: Sorted, column: [K]) -> Bool {
     and sorted.bits.sorted((a, b) => a < b)
 }
 
-proof fn bits_keep_order(a: K, b: K) {
-  claim (a <= b) == (a.abs().bits() <= b.abs().bits())
-  claim (a >= b) == (a.abs().bits() >= b.abs().bits())
-}
-
 proof fn counts_by_bits(sorted: Sorted, column: [K], value: K) {
   require is_sorted_copy(sorted, column)
 
@@ -22,8 +17,6 @@ proof fn counts_by_bits(sorted: Sorted, column: [K], value: K) {
   prove every other in column {
     (other <= value) == (other.abs().bits() <= own)
       and (other >= value) == (other.abs().bits() >= own)
-  } by {
-    bits_keep_order(other, value)
   }
 }
 
@@ -43,27 +36,12 @@ proof fn sorted_depth_is_plain(sorted: Sorted, column: [K], value: K) {
   counts_by_bits(sorted, column, value)
   count_is_boundary(sorted.bits, bits => bits <= own)
   count_is_boundary(sorted.bits, bits => bits < own)
-  prove sorted.bits.count(bits => bits >= own) + sorted.bits.count(bits => bits < own)
-    == sorted.bits.size
-}
-
-proof fn bits_compare(bits: u32, held: K, value: K) {
-  require bits == held.abs().bits()
-  claim F32.from_bits(bits) >= 0.0
-  claim (value < F32.from_bits(bits)) == (value.abs().bits() < bits)
-  claim (value > F32.from_bits(bits)) == (value.abs().bits() > bits)
 }
 
 proof fn item_compares(sorted: Sorted, column: [K], at: Int, value: K) {
   require is_sorted_copy(sorted, column), 0 <= at < sorted.bits.size
   claim (value < F32.from_bits(sorted.bits[at])) == (value.abs().bits() < sorted.bits[at])
   claim (value > F32.from_bits(sorted.bits[at])) == (value.abs().bits() > sorted.bits[at])
-
-  permutation_has_same_items(sorted.bits, column.map(each => each.abs().bits()))
-  prove any held in column { held.abs().bits() == sorted.bits[at] }
-  if column.find_where(held => held.abs().bits() == sorted.bits[at]) is some(place) {
-    bits_compare(sorted.bits[at], column[place], value)
-  }
 }
 
 proof fn ends_are_shallow(sorted: Sorted, column: [K], depth: Size, value: K) {
@@ -75,11 +53,8 @@ proof fn ends_are_shallow(sorted: Sorted, column: [K], depth: Size, value: K) {
   own = value.abs().bits()
   counts_by_bits(sorted, column, value)
   item_compares(sorted, column, depth, value)
-  item_compares(sorted, column, sorted.bits.size - 1 - depth, value)
   count_is_boundary(sorted.bits, bits => bits <= own)
   count_is_boundary(sorted.bits, bits => bits < own)
-  prove sorted.bits.count(bits => bits >= own) + sorted.bits.count(bits => bits < own)
-    == sorted.bits.size
 }
 
 spec fn least_depth(columns: [Column], forests: Int, forest: Int) -> Int {
@@ -106,27 +81,10 @@ proof fn least_depth_is_least(columns: [Column], forests: Int, forest: Int, dept
       == is_shallow(columns, columns.size, forest, depth)
   }
 
-  unfold plain_profile(columns, forest)
   depths = plain_depths(columns, forest)
   prove every k, column in columns {
     depths[k] == plain_depth(column, column[forest]) and depths[k] > 0
-  } by {
-    count_range(column, other => other <= column[forest])
-    count_range(column, other => other >= column[forest])
   }
-
-  permutation_has_same_items(plain_profile(columns, forest), depths)
-}
-
-proof fn least_depth_comes_first(columns: [Column], forests: Int, a: Int, b: Int) {
-  claim if least_depth(columns, forests, a) < least_depth(columns, forests, b) {
-    plain_profile(columns, a) <= plain_profile(columns, b)
-      and not (plain_profile(columns, b) <= plain_profile(columns, a))
-  }
-
-  unfold plain_profile(columns, a)
-  unfold plain_profile(columns, b)
-  prove plain_profile(columns, a).size == plain_profile(columns, b).size
 }
 
 proof fn rank_follows_least_depth(columns: [Column], forests: Int, forest: Int, depth: Int) {
@@ -144,9 +102,6 @@ proof fn rank_follows_least_depth(columns: [Column], forests: Int, forest: Int, 
       (plain_profile(columns, other) <= plain_profile(columns, forest))
         == (least_depth(columns, forests, other) < least_depth(columns, forests, forest))
     }
-  } by {
-    least_depth_comes_first(columns, forests, other, forest)
-    least_depth_comes_first(columns, forests, forest, other)
   }
 }
 
@@ -163,9 +118,6 @@ proof fn rank_among_contenders(columns: [Column], forests: Int, forest: Int, dep
       (plain_profile(columns, other) <= plain_profile(columns, forest))
         == (least_depth(columns, forests, other) < depth)
     }
-  } by {
-    least_depth_comes_first(columns, forests, other, forest)
-    least_depth_comes_first(columns, forests, forest, other)
   }
 }
 
@@ -191,18 +143,9 @@ proof fn swapping_keeps_ranks(columns: [Column], forests: Size, forest: Size) {
   prove every other in 0..forests {
     plain_profile(swapped, other) == plain_profile(columns, places[other])
   } by {
-    prove every k, column in columns {
-      plain_depth(swapped[k], swapped[k][other]) == plain_depth(column, column[places[other]])
-    } by {
-      permutation_swapped(column, 0, forest)
-    }
-
     prove plain_depths(swapped, other) == plain_depths(columns, places[other])
-    unfold plain_profile(swapped, other)
-    unfold plain_profile(columns, places[other])
   }
 
-  permutation_swapped(range_list(0, forests), 0, forest)
   prove plain_rank(swapped, forests, 0)
     == places.count(other => plain_profile(columns, other) <= plain_profile(columns, forest))
 }
@@ -210,16 +153,6 @@ proof fn swapping_keeps_ranks(columns: [Column], forests: Size, forest: Size) {
 proof fn no_later_come_first(sorted: [List<Int>], own: [Int]) {
   require sorted.sorted((a, b) => a < b)
   claim sorted.is_partitioned(other => other <= own)
-
-  prove every i in 0..sorted.size {
-    every j in 0..i { sorted[j] <= own or not (sorted[i] <= own) }
-  } by {
-    order_passes_on(sorted[j], sorted[i], own)
-  }
-}
-
-proof fn order_passes_on(a: [Int], b: [Int], c: [Int]) {
-  claim if not (b < a) and b <= c { a <= c }
 }
 
 proof fn profiles_can_be_sorted(profiles: [List<Int>]) {

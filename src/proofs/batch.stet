@@ -36,15 +36,6 @@ spec fn Batch.are_bits(self, bits: [Vector]) -> Bool {
     and every neighbor, vector in bits { @is_vector(vector, neighbor) }
 }
 
-proof fn halves_have_the_bits(mask: u32, forest: Int) {
-  require 0 <= forest < batch_size
-
-  spec half = if forest < lane_bits { u16.wrap(mask) } else { u16(mask >> lane_bits) }
-  claim bit_of(half, forest % lane_bits) == (u64(mask) >> forest) & 1
-
-  unfold bit_of(half, forest % lane_bits)
-}
-
 proof fn bits_say_the_labels(
   batch: Batch,
   bits: [Vector],
@@ -58,13 +49,6 @@ proof fn bits_say_the_labels(
 
   spec (lane, bit) = (forest / lane_bits * species_limit + species, forest % lane_bits)
   claim having(list, bits, lane, bit) == batch.block.with_label(list, batch.labels(forest), species)
-
-  prove every neighbor in list {
-    neighbor_bit(bits, neighbor, lane, bit)
-      == Int(label_at(batch.block.neighbors, batch.labels(forest), neighbor - 1) == species)
-  } by {
-    unfold batch.is_vector(bits[neighbor], neighbor)
-  }
 }
 
 // Whether some jobs have been added to a tally, in 16 bits.
@@ -151,24 +135,7 @@ proof fn one_more_page(batch: Batch, pages: [Page], at: Int, species: Int, fores
   claim batch.found(shares_of(pages[..at + 1]), species, forest, lane)
     <= batch.found(shares_of(pages), species, forest, lane)
 
-  prove shares_of(pages[..at + 1]) == shares_of(pages[..at]) + pages[at].shares
   prove identical(pages, pages[..at + 1] + pages[at + 1..])
-  prove shares_of(pages) == shares_of(pages[..at + 1]) + shares_of(pages[at + 1..])
-
-  finds_add_up(batch, shares_of(pages[..at]), pages[at].shares, species, forest, lane)
-  finds_add_up(batch, shares_of(pages[..at + 1]), shares_of(pages[at + 1..]), species, forest, lane)
-}
-
-proof fn finds_add_up(
-  batch: Batch,
-  earlier: [Share],
-  later: [Share],
-  species: Int,
-  forest: Int,
-  lane: Int,
-) {
-  claim batch.found(earlier + later, species, forest, lane)
-    == batch.found(earlier, species, forest, lane) + batch.found(later, species, forest, lane)
 }
 
 proof fn no_wanted_count_wraps(
@@ -206,7 +173,6 @@ proof fn no_wanted_count_wraps(
     half,
   )
   neighbors.each_center_finds_at_most_the_longest(batch.block, pass, labels, species, common, half)
-  scaling_keeps_order(batch.block.centers_with(labels, species), stems[species], pass.longest)
 }
 
 proof fn a_pass_fills_its_cells(batch: Batch, pass: Pass, species: Int, forest: Int, cell: Int) {
@@ -215,7 +181,6 @@ proof fn a_pass_fills_its_cells(batch: Batch, pass: Pass, species: Int, forest: 
     batch.listed(shares_of(pass.pages), species, forest, cell - first_cell(pass, species))
   ) == pass.growth(batch.block, query_of(batch.labels(forest), species, cell))
 
-  unfold query_of(batch.labels(forest), species, cell)
   scaling_keeps_order(cell / lanes / species, pass.distance_pair, species)
 }
 
@@ -227,20 +192,6 @@ spec fn Batch.has_bits(self, bits: [Vector], members: [Member], done: Int) -> Bo
       bits.get(members[at].number) is some(vector) and @is_vector(vector, members[at].number)
     })
     and every number, vector in bits { 1 <= number <= members.size or vector == zero }
-}
-
-proof fn all_have_their_bits(batch: Batch, bits: [Vector], members: [Member]) {
-  require are_members(members, batch.block.neighbors, 1),
-    batch.has_bits(bits, members, members.size)
-  claim batch.are_bits(bits)
-
-  prove every number, vector in bits { batch.is_vector(vector, number) } by {
-    if 1 <= number <= members.size {
-      prove has_number(members, number)
-    } else {
-      unfold batch.is_vector(vector, number)
-    }
-  }
 }
 
 spec fn sum_for(nearer: Digits, further: Digits, forest: Int, lane: Int) -> Int {
@@ -275,13 +226,6 @@ proof fn sums_are_found(
       0
     }
 
-  unfold batch.block.found(
-    [share],
-    batch.labels(forest),
-    species,
-    lane % species_limit,
-    lane / species_limit,
-  )
   bits_say_the_labels(batch, bits, share.list(lane / species_limit), forest, lane % species_limit)
 }
 
@@ -297,19 +241,6 @@ proof fn one_more_job(
     batch.has_added(shares[..at], start, before),
     batch.has_added([shares[at]], before, tally)
   claim batch.has_added(shares[..at + 1], start, tally)
-
-  prove shares[..at + 1] == shares[..at] + [shares[at]]
-  prove every species in 0..tally.size {
-    every forest in 0..min(batch.forests.size, batch_size) {
-      every lane in 0..lanes {
-        tally[species][forest][lane]
-          == (start[species][forest][lane] + batch.found(shares[..at + 1], species, forest, lane))
-            % 65_536
-      }
-    }
-  } by {
-    finds_add_up(batch, shares[..at], [shares[at]], species, forest, lane)
-  }
 }
 
 // Whether a forest's totals have gained the first rows of the tally.
@@ -405,11 +336,4 @@ pub proof fn a_cell_has_its_query(
 
   claim 0 <= at < cells_for(species, distances)
   claim query_of(labels, species, at) == Query { labels, center: other, neighbor: common, k }
-
-  unfold cell_of(species, common, other, k)
-  unfold cells_for(species, distances)
-  unfold query_of(labels, species, at)
-  scaling_keeps_order(k / 2, (distances + 1) / 2, species)
-  prove at / lanes == k / 2 * species + other
-  tiles.cell_has_parts(k / 2, other, species)
 }

@@ -31,10 +31,6 @@ proof fn far_stems_never_count(layout: Layout, bounds: Bounds, stem: Int, other:
   (from, to, largest) =
     (point_of(layout, stem), point_of(layout, other), layout.radii[layout.radii.size - 1])
   the_nearest_edge_is_nearer(bounds.low.x, bounds.high.x, from.x, to.x)
-  the_nearest_edge_is_nearer(bounds.low.y, bounds.high.y, from.y, to.y)
-  unfold bounds.reaches(largest, to)
-  unfold is_near(from, to, largest)
-  unfold turns(layout, stem, other, k)
   if layout.radii.get(k) is some(radius) {
     model.larger_circles_hold_more(from, to, radius, largest)
   }
@@ -61,34 +57,13 @@ proof fn far_stems_add_nothing(
       far_stems_never_count(layout, bounds, stem, other, query.k)
       far_stems_never_count(layout, bounds, stem, other, query.k - 1)
     }
-
-    filter_sum(
-      all,
-      other => bounds.keeps(layout, other),
-      other => pair_growth(layout, stem, other, query),
-    )
-    unfold growth_around(layout, stem, block.neighbors, query)
-    unfold growth_around(layout, stem, all, query)
   }
-
-  unfold block.growth(layout, query)
 }
 
 proof fn halves_have_no_repeats(layout: Layout, block: Block, first: Block, second: Block) {
   require block.has_no_repeats(layout),
     is_permutation(first.centers + second.centers, block.centers)
   claim first.has_no_repeats(layout), second.has_no_repeats(layout)
-
-  prove every query: Query {
-    first.centers_with(query.labels, query.center) + second.centers_with(query.labels, query.center)
-      == block.centers_with(query.labels, query.center)
-  } by {
-    permutation_filter(
-      first.centers + second.centers,
-      block.centers,
-      stem => query.labels.get(stem) == query.center,
-    )
-  }
 }
 
 spec fn Block.growth_before(self, end: Int, layout: Layout, query: Query) -> Int {
@@ -113,15 +88,6 @@ proof fn one_more_part(
     == block.growth_before(first, layout, query) + part.growth(layout, query)
 
   prove block.neighbors[..end] == block.neighbors[..first] + part.neighbors
-  prove every stem in block.centers {
-    growth_around(layout, stem, block.neighbors[..end], query)
-      == growth_around(layout, stem, block.neighbors[..first], query)
-        + growth_around(layout, stem, part.neighbors, query)
-  }
-
-  unfold block.growth_before(end, layout, query)
-  unfold block.growth_before(first, layout, query)
-  unfold part.growth(layout, query)
 }
 
 // Whether `other` is a `b` in the circle of `stem`, which is a center of species `a`.
@@ -148,7 +114,6 @@ pub proof fn either_stem_can_count_a_pair(forest: Forest, a: Int, b: Int, radius
   claim forest.pairs(a, b, radius) == stems.sum(stem => pairs_from(forest, a, b, radius, stem))
   claim forest.pairs(a, b, radius) == stems.sum(other => pairs_to(forest, a, b, radius, other))
 
-  unfold forest.pairs(a, b, radius)
   prove every stem, tree in forest.trees {
     pairs_from(forest, a, b, radius, stem)
       == if tree.label == a and holds_circle(forest.plot, tree.point, radius) {
@@ -162,7 +127,6 @@ pub proof fn either_stem_can_count_a_pair(forest: Forest, a: Int, b: Int, radius
       }
   }
 
-  prove forest.pairs(a, b, radius) == stems.sum(stem => pairs_from(forest, a, b, radius, stem))
   sum_by_rows_or_columns(
     stems,
     stems,
@@ -193,7 +157,6 @@ proof fn a_stem_takes_both_turns(layout: Layout, query: Query, k: Int, stem: Int
     == pairs_from(forest, a, b, layout.radii[k], stem)
       + pairs_to(forest, b, a, layout.radii[k], stem)
 
-  unfold turns_around(layout, query, k, stem)
   prove every other in 0..layout.points.size {
     Int(is_pair(forest, a, b, layout.radii[k], stem, other))
         + Int(is_pair(forest, b, a, layout.radii[k], other, stem))
@@ -202,8 +165,6 @@ proof fn a_stem_takes_both_turns(layout: Layout, query: Query, k: Int, stem: Int
       } else {
         0
       }
-  } by {
-    unfold turns(layout, stem, other, k)
   }
 }
 

@@ -1,29 +1,6 @@
 // Why the batches' running sums give each forest's K.
 part of ripley
 
-proof fn growth_adds_up(
-  layout: Layout,
-  labels: [Int],
-  a: Int,
-  b: Int,
-  is_doubled: Bool,
-  rows: [Row],
-  lane: Int,
-  end: Int,
-) {
-  require 0 <= lane < batch_size, 0 <= end <= rows.size
-  require every k, row in rows {
-    row[lane] == twice_if(is_doubled, layout.growth(labels, a, b, k))
-  }
-
-  claim rows[..end].sum(row => row[lane])
-    == twice_if(is_doubled, layout.pooled(labels, a, b, end - 1))
-
-  if end > 0 {
-    growth_adds_up(layout, labels, a, b, is_doubled, rows, lane, end - 1)
-  }
-}
-
 spec fn Trial.are_pooled(
   self,
   found: [Row],
@@ -64,17 +41,6 @@ proof fn sums_are_pooled(
     every lane in 0..batch_size {
       row[lane] == twice_if(is_doubled, trial.layout.pooled(lane_labels(forests, lane), a, b, k))
     }
-  } by {
-    growth_adds_up(
-      trial.layout,
-      lane_labels(forests, lane),
-      a,
-      b,
-      is_doubled,
-      packed.series[series],
-      lane,
-      k + 1,
-    )
   }
 }
 
@@ -84,18 +50,11 @@ proof fn each_lane_is_a_shuffle(forests: Forests, at: Int) {
   claim is_permutation(forests.labels(at), forests.trial.real)
   claim at > 0 or forests.labels(at) == forests.trial.real
   claim at < forests.size or forests.labels(at) == forests.labels(at / batch_size * batch_size)
-
-  unfold forests.trial.are_shuffles(
-    forests.rests[at / batch_size].labels,
-    at / batch_size * batch_size,
-  )
 }
 
 proof fn trees_have_their_labels(layout: Layout, labels: [Int], species: Int) {
   require labels.size == layout.points.size
   claim layout.forest(labels).stems(species) == labels.count(label => label == species)
-
-  prove labels == layout.forest(labels).trees.map(tree => tree.label)
 }
 
 proof fn each_forest_has_the_stems(forests: Forests, census: Census, at: Int, species: Int) {

@@ -39,9 +39,6 @@ spec fn having(list: [Neighbor], bits: [Vector], lane: Int, bit: Int) -> Int {
 proof fn three_bits_add_up(a: u16, b: u16, c: u16, low: u16, high: u16, bit: Int) {
   require 0 <= bit < lane_bits, low == a ^ b ^ c, high == (b & c) | (~low & (b | c))
   claim bit_of(low, bit) + 2 * bit_of(high, bit) == bit_of(a, bit) + bit_of(b, bit) + bit_of(c, bit)
-
-  prove ((low >> bit) & 1) + 2 * ((high >> bit) & 1)
-    == ((a >> bit) & 1) + ((b >> bit) & 1) + ((c >> bit) & 1) by bits
 }
 
 proof fn a_group_has_eight(group: [Neighbor], bits: [Vector], lane: Int, bit: Int) {
@@ -80,14 +77,10 @@ spec fn is_odd(at: Int, width: Int) -> Bool {
 proof fn fields_are_swapped(a: u16, b: u16, width: Int, even_fields: u16, bit: Int) {
   require are_fields(width, even_fields), 0 <= bit < lane_bits
   claim bit_of(evens(a, b, width, even_fields), bit)
-      == if is_odd(bit, width) { bit_of(b, bit - width) } else { bit_of(a, bit) } by {
-    cases bit
-  }
+    == if is_odd(bit, width) { bit_of(b, bit - width) } else { bit_of(a, bit) }
 
   claim bit_of(odds(a, b, width, even_fields), bit)
-      == if is_odd(bit, width) { bit_of(b, bit) } else { bit_of(a, bit + width) } by {
-    cases bit
-  }
+    == if is_odd(bit, width) { bit_of(b, bit) } else { bit_of(a, bit + width) }
 }
 
 spec fn pair_of(row: Int, width: Int) -> Int {
@@ -190,7 +183,6 @@ proof fn three_weaves_transpose(
   weave_moves_a_bit(fours, eights, 4, 0x0f0f, row, lane, bit)
   weave_moves_a_bit(twos, fours, 2, 0x3333, row + last, lane, bit - last)
   weave_moves_a_bit(ones, twos, 1, 0x5555, row + both, lane, bit - both)
-  prove row + both + shift_of(row + both, bit - both, 1) == digit by { cases digit }
 }
 
 proof fn bytes_are_sums(

@@ -86,9 +86,7 @@ proof fn chord_from_root(
   claim cuts.is_chord(chord, radius, level, strip)
 
   prove half <= radius
-  prove each_way >= 0
   squares_keep_order(half + 1, each_way * cuts.column_width + 1)
-  unfold cuts.is_chord(chord, radius, level, strip)
 }
 
 spec fn Chord.has(self, offset: Int) -> Bool { @start <= offset < @end }
@@ -109,26 +107,6 @@ spec fn Cuts.offset(self, center: Point, other: Point) -> Int {
   @strips_apart(center, other) * @columns_per_strip + @columns_apart(center, other)
 }
 
-// Whole parts apart, and what that says of the length between.
-proof fn parts_apart(a: Int, b: Int, part: Int) {
-  require a >= 0, b >= 0, part > 0
-  claim b - a == (b / part - a / part) * part + b % part - a % part
-}
-
-proof fn level_is_between(cuts: Cuts, point: Point) {
-  spec level = cuts.level_of(point)
-  claim 0
-    <= cuts.lowest(level)
-    <= point.y % cuts.strip_height
-    <= cuts.highest(level)
-    < cuts.strip_height
-
-  prove level * cuts.strip_height
-    <= point.y % cuts.strip_height * levels
-    < (level + 1) * cuts.strip_height
-  scaling_keeps_order(level + 1, levels, cuts.strip_height)
-}
-
 proof fn strips_cover_the_circle(cuts: Cuts, center: Point, other: Point, radius: Int) {
   spec (level, strip) = (cuts.level_of(center), cuts.strips_apart(center, other))
   spec is_covered = cuts.first_strip(radius, level) <= strip <= cuts.last_strip(radius, level)
@@ -141,13 +119,7 @@ proof fn strips_cover_the_circle(cuts: Cuts, center: Point, other: Point, radius
 
   (height, first, last) =
     (cuts.strip_height, cuts.first_strip(radius, level), cuts.last_strip(radius, level))
-  level_is_between(cuts, center)
-  parts_apart(center.y, other.y, height)
   prove first * height <= cuts.lowest(level) - radius < first * height + height
-  prove last * height <= cuts.highest(level) + radius < last * height + height
-  scaling_keeps_order(strip, first, height)
-  scaling_keeps_order(strip, last, height)
-  unfold is_near(center, other, radius)
   prove if is_near(center, other, radius) { (other.y - center.y).abs() <= radius }
 }
 
@@ -172,22 +144,15 @@ proof fn chord_covers_its_strip(
 
   (width, apart) = (cuts.column_width, cuts.columns_apart(center, other))
   each_way = chord.end - 1 - strip * cuts.columns_per_strip
-  unfold cuts.is_chord(chord, radius, level, strip)
   prove 0 <= each_way <= radius / width + 1
   prove center.x / width <= plot.width / width
-  prove other.x / width <= plot.width / width
-  scaling_keeps_order(strip, own_strip, cuts.columns_per_strip)
   prove is_hit == (strip == own_strip and -each_way <= apart <= each_way)
 
-  parts_apart(center.x, other.x, width)
   scaling_keeps_order(apart, each_way, width)
-  scaling_keeps_order(apart, -each_way, width)
   if strip == own_strip and not is_hit {
     strips_cover_the_circle(cuts, center, other, radius)
     squares_keep_order(cuts.gap(level, strip), other.y - center.y)
     squares_keep_order(each_way * width + 1, other.x - center.x)
-    unfold is_near(center, other, radius)
-    prove not is_near(center, other, radius)
   }
 }
 
@@ -209,7 +174,6 @@ proof fn chords_cover_the_circle(
 
   (first, offset) = (cuts.first_strip(radius, cuts.level_of(center)), cuts.offset(center, other))
   own = cuts.strips_apart(center, other) - first
-  unfold cuts.are_chords(chords, radius, cuts.level_of(center))
   strips_cover_the_circle(cuts, center, other, radius)
   prove every at, chord in chords { at == own or not chord.has(offset) } by {
     chord_covers_its_strip(cuts, plot, chord, radius, first + at, center, other)
@@ -217,7 +181,6 @@ proof fn chords_cover_the_circle(
 
   if 0 <= own < chords.size {
     chord_covers_its_strip(cuts, plot, chords[own], radius, first + own, center, other)
-    count_differs_at(chords, own, chord => chord.has(offset), _ => false)
   }
 }
 
@@ -250,7 +213,6 @@ proof fn grid_covers_the_circle(
   claim if hits > 0 and grid.near_step is not none { is_close(center, other) }
 
   at = circle * levels + grid.cuts.level_of(center)
-  prove at / levels == circle and at % levels == grid.cuts.level_of(center)
   prove offset == grid.cuts.offset(center, other)
   chords_cover_the_circle(grid.cuts, grid.plot, grid.chords[at], grid.radii[circle], center, other)
   prove hits == grid.chords[at].count(chord => chord.has(grid.cuts.offset(center, other)))

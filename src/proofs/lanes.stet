@@ -35,47 +35,6 @@ spec fn are_measured(
   }
 }
 
-proof fn tile_extends(
-  done: [Visit],
-  run: Run,
-  slot: Int,
-  places: [i16],
-  all_tags: [u16],
-  squares_were: [i32],
-  tags_were: [u16],
-  squares: [i32],
-  tags: [u16],
-) {
-  spec size = done.size + slot - run.start
-
-  require run.start <= slot < run.end, slot + tile_size <= all_tags.size
-  require size + tile_size <= squares.size, size + tile_size <= tags.size
-  require are_measured(done + run.visits_before(slot), places, all_tags, squares_were, tags_were)
-  require every at in 0..size {
-    squares[at] == squares_were[at] and tags[at] == tags_were[at]
-  }
-
-  require every lane in 0..tile_size {
-    squares[size + lane] == wrapped_square(places, slot + lane, run.origin)
-      and tags[size + lane] == all_tags[slot + lane]
-  }
-
-  claim are_measured(
-    done + run.visits_before(min(slot + tile_size, run.end)),
-    places,
-    all_tags,
-    squares,
-    tags,
-  )
-
-  all = done + run.visits_before(min(slot + tile_size, run.end))
-  prove every at in 0..size { identical(all[at], (done + run.visits_before(slot))[at]) }
-  prove every at in size..all.size {
-    squares[size + (at - size)] == wrapped_square(places, all[at].slot, all[at].origin)
-      and tags[size + (at - size)] == all_tags[all[at].slot]
-  }
-}
-
 // The stem is in the ring of this circle or the next, whose threshold fits in 32 bits.
 spec fn is_nearest(square: Int, step: Int, nearest: Int) -> Bool {
   (inner, outer) = (nearest * step, (nearest + 2) * step)
@@ -158,15 +117,7 @@ proof fn ring_is_exact(
 
   claim is_compared(square, tag, step, circles, stride, ring * stride + tag)
 
-  cell_has_parts(ring, tag, stride)
   prove every k in 0..circles {
     (ring <= k) == (square <= ((k + 1) * step) * ((k + 1) * step))
-  } by {
-    scaling_keeps_order(k + 1, nearest, step)
-    scaling_keeps_order(k + 1, nearest + 2, step)
-    if k < nearest { squares_keep_order((k + 1) * step, nearest * step) }
-    if k > nearest { squares_keep_order((nearest + 2) * step, (k + 1) * step) }
   }
-
-  unfold is_compared(square, tag, step, circles, stride, ring * stride + tag)
 }

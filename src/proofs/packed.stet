@@ -104,18 +104,7 @@ proof fn row_is_held(words: [u32], start: Int, rows: [Row], at: Int) {
   require holds_rows(words, start, rows), 0 <= at < rows.size
   claim holds_row(words, rows_end(words, start, at), rows[at])
 
-  unfold holds_rows(words, start, rows)
   if at < rows.size - 1 { row_is_held(words, start, rows[..rows.size - 1], at) }
-}
-
-proof fn row_stays(earlier: [u32], words: [u32], at: Int, row: Row) {
-  require earlier.is_prefix_of(words), holds_row(earlier, at, row)
-  claim holds_row(words, at, row), row_end(words, at) == row_end(earlier, at)
-
-  unfold holds_row(earlier, at, row)
-  prove header_at(words, at) == header_at(earlier, at)
-  prove words[at + 2..row_end(words, at)] == earlier[at + 2..row_end(words, at)]
-  unfold holds_row(words, at, row)
 }
 
 proof fn rows_stay(earlier: [u32], words: [u32], start: Int, rows: [Row]) {
@@ -123,12 +112,7 @@ proof fn rows_stay(earlier: [u32], words: [u32], start: Int, rows: [Row]) {
   claim holds_rows(words, start, rows),
     rows_end(words, start, rows.size) == rows_end(earlier, start, rows.size)
 
-  unfold holds_rows(earlier, start, rows)
-  unfold holds_rows(words, start, rows)
-  if rows.last() is some(last) {
-    rows_stay(earlier, words, start, rows[..rows.size - 1])
-    row_stays(earlier, words, rows_end(earlier, start, rows.size - 1), last)
-  }
+  if rows.last() is some(last) { rows_stay(earlier, words, start, rows[..rows.size - 1]) }
 }
 
 proof fn row_is_appended(earlier: [u32], words: [u32], start: Int, rows: [Row], row: Row) {
@@ -138,24 +122,11 @@ proof fn row_is_appended(earlier: [u32], words: [u32], start: Int, rows: [Row], 
     rows_end(words, start, rows.size + 1) == row_end(words, earlier.size)
 
   rows_stay(earlier, words, start, rows)
-  prove (rows + [row])[..rows.size] == rows
-  unfold holds_rows(words, start, rows + [row])
-}
-
-proof fn header_reads_back(header: Int) {
-  require Int.min_value() <= header <= Int.max_value()
-  claim i32.wrap(u32.wrap(header >> 32)) * (1 << 32) + u32.wrap(header) == header
-}
-
-proof fn halves_join(high: u32, low: u32) {
-  claim Int(i32.wrap(high)) << 32 | Int(low) == i32.wrap(high) * (1 << 32) + low
 }
 
 proof fn word_has_bit(word: u32, lane: Int) {
   require 0 <= lane < 32
   claim bit_of(word, lane) == (word >> lane) & 1, bit_of(word, lane) == (u64(word) >> lane) & 1
-
-  unfold bit_of(word, lane)
 }
 
 proof fn digit_has_bit(excess: Int, first_bit: Int, bit: Int) {
@@ -166,7 +137,6 @@ proof fn digit_has_bit(excess: Int, first_bit: Int, bit: Int) {
   claim (u16.wrap(excess >> first_bit) & (u16(1) << bit) != 0)
     == (bit_of(excess, first_bit + bit) == 1)
 
-  unfold bit_of(excess, first_bit + bit)
   prove (u16.wrap(excess >> first_bit) & (u16(1) << bit) != 0)
     == ((excess >> (first_bit + bit)) % 2 == 1) by bits
 }
@@ -176,10 +146,6 @@ proof fn field_grows(excess: Int, bit: Int, end: Int, higher: u16) {
   require higher == field_of(excess, bit + 1, end)
   claim field_of(excess, bit, end)
     == if bit_of(excess, bit) == 1 { (higher <<% 1) | 1 } else { higher <<% 1 }
-
-  unfold field_of(excess, bit + 1, end)
-  unfold field_of(excess, bit, end)
-  unfold bit_of(excess, bit)
 }
 
 proof fn fields_join(excess: Int, first_bit: Int, end: Int, digit: u16) {
@@ -187,15 +153,9 @@ proof fn fields_join(excess: Int, first_bit: Int, end: Int, digit: u16) {
     0 <= first_bit < end < 64,
     digit == field_of(excess, first_bit, end)
   claim field_of(excess, 0, end) == field_of(excess, 0, first_bit) + (Int(digit) <<% first_bit)
-
-  unfold field_of(excess, first_bit, end)
-  unfold field_of(excess, 0, end)
-  unfold field_of(excess, 0, first_bit)
 }
 
 proof fn field_is_whole(excess: Int, width: Int) {
   require 0 <= width < 64, 0 <= excess < 1 << width
   claim field_of(excess, 0, width) == excess
-
-  unfold field_of(excess, 0, width)
 }

@@ -19,10 +19,6 @@ pub proof fn share_is_laid_out(shares: [Share], at: Int) {
   claim end == middle + shares[at].further.size, end <= laid_out(shares).size
   claim laid_out(shares)[start..middle] == shares[at].nearer
   claim laid_out(shares)[middle..end] == shares[at].further
-
-  prove shares == shares[..at] + [shares[at]] + shares[at + 1..]
-  prove laid_out(shares)
-    == laid_out(shares[..at]) + shares[at].nearer + shares[at].further + laid_out(shares[at + 1..])
 }
 
 // Whether just this center's lists have grown, by these neighbors.
@@ -66,10 +62,6 @@ proof fn last_page_comes_last(pages: [Page]) {
           + list_of(pages[pages.size - 1].shares, center, half)
     }
   }
-
-  prove shares_of(pages) == shares_of(pages[..pages.size - 1]) + pages[pages.size - 1].shares
-
-  lists_join(shares_of(pages[..pages.size - 1]), pages[pages.size - 1].shares)
 }
 
 spec fn up_to(list: [Neighbor], end: Int) -> List<Neighbor> { list[..min(max(end, 0), list.size)] }
@@ -78,8 +70,6 @@ proof fn one_more_share(list: [Neighbor], first: Int, share: [Neighbor]) {
   require first >= 0, share == list[min(first, list.size)..min(first + most_per_job, list.size)]
   claim unpadded(up_to(list, first + most_per_job))
     == unpadded(up_to(list, first)) + unpadded(share)
-
-  prove up_to(list, first + most_per_job) == up_to(list, first) + share
 }
 
 spec fn padded(list: [Neighbor]) -> List<Neighbor> {
@@ -151,14 +141,11 @@ pub proof fn a_page_finds_at_most_its_size(
   require 0 <= half < 2
   claim block.found(page.shares, labels, center, neighbor, half) <= page.size
 
-  unfold block.found(page.shares, labels, center, neighbor, half)
   prove every share in page.shares {
     block.with_label(share.list(half), labels, neighbor) <= unpadded(share.list(half)).size
   } by {
     padding_has_no_label(block, share.list(half), labels, neighbor)
   }
-
-  prove block.found(page.shares, labels, center, neighbor, half) <= size_of(page.shares, half)
 }
 
 spec fn Block.found_around(
@@ -231,7 +218,6 @@ pub proof fn each_center_finds_at_most_the_longest(
 
   (all, shares) = (range_list(0, block.centers.size), shares_of(pass.pages))
   jobs_add_up_by_center(block, shares, labels, center, neighbor, half)
-  prove every at in 0..block.centers.size { list_of(shares, u16(at), half).size <= pass.longest }
   sum_le(
     all,
     at => block.found_around(at, shares, labels, center, neighbor, half),
@@ -243,6 +229,4 @@ pub proof fn each_center_finds_at_most_the_longest(
     at => Int(label_at(block.centers, labels, at) == center),
     at => if label_at(block.centers, labels, at) == center { pass.longest } else { 0 },
   )
-  prove all.sum(at => Int(label_at(block.centers, labels, at) == center))
-    == block.centers_with(labels, center)
 }

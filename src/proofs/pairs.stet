@@ -16,7 +16,6 @@ proof fn stem_joins_one(inside: [u32], outer: [u32], stem: Int) {
     prove (inside + outer).map(each => Int(each)) == left + right
     prove (inside + [u32(stem)] + outer).map(each => Int(each)) == left + [stem] + right
     prove (inside + (outer + [u32(stem)])).map(each => Int(each)) == left + right + [stem]
-    prove range_list(0, stem + 1) == range_list(0, stem) + [stem]
   }
 }
 
@@ -63,16 +62,6 @@ spec fn Layout.rim_stems(
   })
 }
 
-proof fn one_more_reach(layout: Layout, labels: [Int], species: Int, k: Int) {
-  spec rim = layout.rim.stems.size
-
-  require k >= 0
-
-  claim layout.rim_stems(labels, rim, species, 0, k)
-    == layout.rim_stems(labels, rim, species, 0, k - 1)
-      + layout.rim_stems(labels, rim, species, k, k)
-}
-
 proof fn only_the_rim_loses_centers(layout: Layout, labels: [Int], species: Int, k: Int) {
   require labels.size == layout.points.size, species >= 0, 0 <= k < layout.radii.size
   claim layout.forest(labels).centers(species, layout.radii[k])
@@ -83,7 +72,6 @@ proof fn only_the_rim_loses_centers(layout: Layout, labels: [Int], species: Int,
     (trees_in(layout.inner, labels), trees_in(layout.rim, labels), layout.forest(labels).trees)
   radius = layout.radii[k]
   parts_make_the_forest(layout, labels)
-  prove labels == all.map(tree => tree.label)
   prove labels.count(label => label == species)
     == layout.forest(labels).centers(species, radius)
       + all.count(tree => is_cut_off(layout.plot, tree, species, radius))
@@ -91,7 +79,6 @@ proof fn only_the_rim_loses_centers(layout: Layout, labels: [Int], species: Int,
   prove (inner + rim).count(tree => is_cut_off(layout.plot, tree, species, radius))
     == all.count(tree => is_cut_off(layout.plot, tree, species, radius))
   prove every tree in inner { not is_cut_off(layout.plot, tree, species, radius) }
-  prove inner.count(tree => is_cut_off(layout.plot, tree, species, radius)) == 0
   rim_stems_are_cut_off(layout, labels, species, k, rim.size)
 }
 
@@ -165,11 +152,6 @@ proof fn one_more_is_chosen(
   } else {
     are_chosen(all, first, species, at + 1, positions, tags)
   }
-
-  unfold are_chosen(all, first, species, at, positions, tags)
-  prove all[..at + 1] == all[..at] + [all[at]]
-  prove chosen(all[..at + 1], first, species)
-    == chosen(all[..at], first, species) + chosen([all[at]], first, species)
 }
 
 proof fn all_are_chosen(
@@ -188,8 +170,6 @@ proof fn all_are_chosen(
   }
 
   claim trees == chosen(all, first, species), every tree in trees { 0 <= tree.label < species }
-
-  unfold are_chosen(all, first, species, all.size, positions, tags)
 }
 
 spec fn Counter.distances(self) -> Int { @rim.grid.radii.size }
@@ -200,10 +180,6 @@ spec fn Counter.suits(self, species: Int, distances: Int) -> Bool {
   distances == @distances()
     and (every tree in @inner.trees { tree.label < species })
     and every tree in @rim.trees { tree.label < species }
-}
-
-spec fn Tally.suits(self, species: Int, distances: Int) -> Bool {
-  @distances == distances and @found.stride >= species and @unsettled == 0
 }
 
 spec fn Counter.is_of(self, layout: Layout, labels: [Int], first: Int, species: Int) -> Bool {
@@ -335,13 +311,6 @@ proof fn keys_say_the_reach(counter: Counter, a: Int, least: Int, end: Int) {
     (first + least <= key < first + end)
       == (counter.rim.trees[slot].label == a and least <= counter.reaches[slot] < end)
   }
-
-  prove every slot, key in counter.rim_centers.keys {
-    (first + least <= key < first + end)
-      == (counter.rim.trees[slot].label == a and least <= counter.reaches[slot] < end)
-  } by {
-    scaling_keeps_order(counter.rim.trees[slot].label, a, counter.distances())
-  }
 }
 
 proof fn rim_search_adds_up(
@@ -389,35 +358,6 @@ proof fn selves_add_up(counter: Counter, centers: [u32], a: Int, k: Int) {
 
   keys_say_the_reach(counter, a, k + 1, distances)
   groups_add_up(counter.rim_centers.keys, first + k + 1, first + distances, _ => 1)
-  unfold counter.selves(a, a, k)
-}
-
-proof fn none_reach_further(counter: Counter, a: Int, b: Int, k: Int) {
-  spec distances = counter.distances()
-  claim counter.around_rim(a, b, k, distances) == 0, counter.selves(a, b, distances - 1) == 0
-
-  unfold counter.from_rim(counter.inner.trees, a, b, k, distances, distances)
-  unfold counter.from_rim(counter.rim.trees, a, b, k, distances, distances)
-  unfold counter.selves(a, b, distances - 1)
-}
-
-proof fn reaches_add_up(
-  counter: Counter,
-  among: [Tree],
-  a: Int,
-  b: Int,
-  k: Int,
-  least: Int,
-  end: Int,
-) {
-  require least < end
-  claim counter.from_rim(among, a, b, k, least, end)
-    == counter.from_rim(among, a, b, k, least, least + 1)
-      + counter.from_rim(among, a, b, k, least + 1, end)
-
-  unfold counter.from_rim(among, a, b, k, least, end)
-  unfold counter.from_rim(among, a, b, k, least, least + 1)
-  unfold counter.from_rim(among, a, b, k, least + 1, end)
 }
 
 proof fn one_more_circle(
@@ -448,8 +388,6 @@ proof fn one_more_circle(
 
   rim_search_adds_up(counter, to_inner, centers, a, b, k, reach, reach + 1)
   rim_search_adds_up(counter, to_rim, centers, a, b, k, reach, reach + 1)
-  reaches_add_up(counter, counter.inner.trees, a, b, k, reach, counter.distances())
-  reaches_add_up(counter, counter.rim.trees, a, b, k, reach, counter.distances())
 }
 
 // The pairs of an `a` among some trees and a `b` among others, even if that's the same tree.
@@ -459,12 +397,6 @@ spec fn links(from: [Tree], among: [Tree], a: Int, b: Int, radius: Int) -> Int {
 
 proof fn links_to_one(trees: [Tree], one: Tree, a: Int, b: Int, radius: Int) {
   claim links(trees, [one], a, b, radius) == links([one], trees, b, a, radius)
-
-  prove every tree in trees {
-    is_near(tree.point, one.point, radius) == is_near(one.point, tree.point, radius)
-  } by {
-    model.nearness_is_mutual(tree.point, one.point, radius)
-  }
 }
 
 proof fn links_join(from: [Tree], left: [Tree], right: [Tree], a: Int, b: Int, radius: Int) {
@@ -477,7 +409,6 @@ proof fn links_are_mutual(from: [Tree], among: [Tree], a: Int, b: Int, radius: I
 
   if from.last() is some(last) {
     others = from[..from.size - 1]
-    prove from == others + [last]
     links_are_mutual(others, among, a, b, radius)
     links_to_one(among, last, b, a, radius)
     links_join(among, others, [last], b, a, radius)
@@ -491,7 +422,6 @@ proof fn first_tree_looks(trees: [Tree], a: Int, b: Int, radius: Int) {
 
   rest = trees[1..]
   prove range_list(0, trees.size) == [0] + range_list(0, rest.size).map(slot => slot + 1)
-  prove every slot in 0..rest.size { rest[slot + 1..] == trees[slot + 2..] }
 }
 
 proof fn earlier_trees_look(trees: [Tree], a: Int, b: Int, radius: Int) {
@@ -502,9 +432,7 @@ proof fn earlier_trees_look(trees: [Tree], a: Int, b: Int, radius: Int) {
 
   if trees.first() is some(first) {
     rest = trees[1..]
-    prove trees == [first] + rest
     earlier_trees_look(rest, a, b, radius)
-    first_tree_looks(trees, a, b, radius)
     first_tree_looks(trees, b, a, radius)
     links_join(trees, [first], rest, a, b, radius)
     links_to_one(rest, first, a, b, radius)
@@ -531,7 +459,6 @@ proof fn a_tree_finds_itself_once(trees: [Tree], center: Int, b: Int, radius: In
   ) == in_circle(trees, b, trees[center].point, radius) - Int(trees[center].label == b)
 
   point = trees[center].point
-  model.nearness_is_mutual(point, point, radius)
   count_differs_at(
     range_list(0, trees.size),
     center,
@@ -547,7 +474,6 @@ proof fn pairs_are_shares(forest: Forest, a: Int, b: Int, radius: Int) {
   claim forest.pairs(a, b, radius)
     == trees.sum(tree => share(forest.plot, tree, trees, a, b, radius))
 
-  unfold forest.pairs(a, b, radius)
   prove every center in 0..trees.size {
     range_list(0, trees.size).count(
       other => other != center
@@ -623,8 +549,6 @@ proof fn inner_shares(counter: Counter, a: Int, b: Int, k: Int) {
   links_join(inner, inner, rim, a, b, radius)
   earlier_trees_look(inner, a, b, radius)
   links_are_mutual(inner, rim, a, b, radius)
-  unfold counter.forward(a, b, k)
-  unfold counter.forward(b, a, k)
   unfold counter.from_rim(inner, b, a, k, 0, counter.distances())
   prove counter.from_rim(inner, b, a, k, 0, counter.distances())
     == range_list(0, rim.size).sum(slot => if rim[slot].label == b {
@@ -632,8 +556,6 @@ proof fn inner_shares(counter: Counter, a: Int, b: Int, k: Int) {
     } else {
       0
     })
-
-  prove counter.from_rim(inner, b, a, k, 0, counter.distances()) == links(rim, inner, b, a, radius)
 }
 
 proof fn rim_shares(counter: Counter, a: Int, b: Int, k: Int) {
@@ -645,9 +567,6 @@ proof fn rim_shares(counter: Counter, a: Int, b: Int, k: Int) {
   claim rim.sum(tree => share(plot, tree, inner + rim, a, b, radius))
     == counter.around_rim(a, b, k, k + 1) - counter.selves(a, b, k)
 
-  unfold counter.from_rim(inner, a, b, k, k + 1, counter.distances())
-  unfold counter.from_rim(rim, a, b, k, k + 1, counter.distances())
-  unfold counter.selves(a, b, k)
   prove every slot, tree in rim {
     holds_circle(plot, tree.point, radius) == (k + 1 <= counter.reaches[slot] < counter.distances())
   }
@@ -733,17 +652,11 @@ spec fn Counter.has_pooled(
 proof fn pairs_come_in_order(earlier: Int, later: Int) {
   require 0 <= earlier < later
   claim earlier * (earlier + 1) / 2 + earlier < later * (later + 1) / 2
-
-  prove (earlier + 1) * (earlier + 2) <= later * (later + 1)
 }
 
 pub proof fn pair_cell_is_listed(low: Int, high: Int, species: Int, distances: Int, k: Int) {
   require 0 <= low <= high < species, 0 <= k < distances
   claim 0 <= pair_cell(low, high, distances, k) < species * (species + 1) / 2 * distances
-
-  unfold pair_cell(low, high, distances, k)
-  pairs_come_in_order(high, species)
-  scaling_keeps_order(high * (high + 1) / 2 + low, species * (species + 1) / 2, distances)
 }
 
 proof fn pair_cells_differ(low: Int, high: Int, at: Int, a: Int, b: Int, k: Int, distances: Int) {
@@ -751,15 +664,8 @@ proof fn pair_cells_differ(low: Int, high: Int, at: Int, a: Int, b: Int, k: Int,
   claim (pair_cell(low, high, distances, at) == pair_cell(a, b, distances, k))
     == (low == min(a, b) and high == max(a, b) and at == k)
 
-  unfold pair_cell(low, high, distances, at)
-  unfold pair_cell(a, b, distances, k)
   if high < max(a, b) { pairs_come_in_order(high, max(a, b)) }
   if high > max(a, b) { pairs_come_in_order(max(a, b), high) }
-  scaling_keeps_order(
-    high * (high + 1) / 2 + low,
-    max(a, b) * (max(a, b) + 1) / 2 + min(a, b),
-    distances,
-  )
 }
 
 proof fn turn_is_pooled(

@@ -58,10 +58,6 @@ spec fn Block.is_part(self, layout: Layout, passes: [Pass], first: Int) -> Bool 
 proof fn an_empty_pass_has_none(layout: Layout, block: Block, pass: Pass, first: Int) {
   require pass.pages.size == 0
   claim pass.has(layout, block, first, first)
-
-  prove every center: u16 {
-    every half in 0..2 { pass.list(center, half).size == 0 }
-  }
 }
 
 proof fn a_list_has_no_padding(around: Around, list: [Neighbor], change: Change, k: Int) {
@@ -69,8 +65,6 @@ proof fn a_list_has_no_padding(around: Around, list: [Neighbor], change: Change,
   claim unpadded(list) == list
 
   prove times_in(list, Neighbor(0)) == 0
-
-  count_range(list, each => each == 0)
 }
 
 spec fn Pass.has_added(
@@ -132,13 +126,6 @@ proof fn one_more_center(
   a_list_has_no_padding(around, nearer, pass.change, k)
   a_list_has_no_padding(around, further, pass.change, k + 1)
   prove block.is_list(layout, center, nearer, pass.change, k)
-  prove block.is_list(layout, center, further, pass.change, k + 1)
-  unfold before.has(layout, block, first, center)
-  prove if 0 <= center <= u16.max_value() {
-    pass.list(u16(center), 0) == nearer and pass.list(u16(center), 1) == further
-  }
-
-  unfold pass.has(layout, block, first, center + 1)
 }
 
 spec fn Pass.joins(self, earlier: Pass, later: Pass) -> Bool {
@@ -162,18 +149,7 @@ proof fn passes_join(
   require pass.joins(earlier, later), pass.is_like(later)
   claim pass.has(layout, block, 0, end)
 
-  unfold earlier.has(layout, block, 0, middle)
-  unfold later.has(layout, block, middle, end)
-  prove shares_of(pass.pages) == shares_of(earlier.pages) + shares_of(later.pages)
   lists_join(shares_of(earlier.pages), shares_of(later.pages))
-  prove every center: u16 {
-    every half in 0..2 {
-      pass.list(center, half)
-        == if center < middle { earlier.list(center, half) } else { later.list(center, half) }
-    }
-  }
-
-  unfold pass.has(layout, block, 0, end)
 }
 
 proof fn changes_add_up(layout: Layout, block: Block, center: Int, at: Int, k: Int) {
@@ -187,11 +163,8 @@ proof fn changes_add_up(layout: Layout, block: Block, center: Int, at: Int, k: I
     == turns(layout, stem, other, k) - turns(layout, stem, other, k - 1)
 
   reach_is_known(layout, stem)
-  reach_is_known(layout, other)
   ring_is_known(layout, stem, other, k)
   if k > 0 { ring_is_known(layout, stem, other, k - 1) }
-  unfold turns(layout, stem, other, k)
-  unfold turns(layout, stem, other, k - 1)
 }
 
 spec fn Block.labeled(self, at: Int, list: [Neighbor], labels: [Int], label: Int) -> Int {
@@ -242,36 +215,14 @@ proof fn a_center_has_its_growth(
 
   (all, around, stem) =
     (range_list(0, block.neighbors.size), block.around(layout, center), block.centers[center])
-  unfold block.is_list(layout, center, arrivals, :arrive, k)
-  unfold block.is_list(layout, center, drops, :drop, k)
   a_list_adds_up_by_neighbor(block, arrivals, labels, neighbor)
   a_list_adds_up_by_neighbor(block, drops, labels, neighbor)
   prove every at in all {
     2 * block.labeled(at, arrivals, labels, neighbor) - block.labeled(at, drops, labels, neighbor)
       == pair_growth(layout, stem, block.neighbors[at], query)
   } by {
-    prove times_in(arrivals, Neighbor(at + 1)) == around.times(:arrive, k, at + 1)
-    prove times_in(drops, Neighbor(at + 1)) == around.times(:drop, k, at + 1)
     changes_add_up(layout, block, center, at, k)
   }
-
-  sums_combine(
-    all,
-    at => block.labeled(at, arrivals, labels, neighbor),
-    at => block.labeled(at, drops, labels, neighbor),
-    at => pair_growth(layout, stem, block.neighbors.get(at) else 0, query),
-  )
-  unfold growth_around(layout, stem, block.neighbors, query)
-}
-
-proof fn sums_combine(
-  all: [Int],
-  arrivals: fn(Int) -> Int,
-  drops: fn(Int) -> Int,
-  growth: fn(Int) -> Int,
-) {
-  require every at in all { 2 * arrivals(at) - drops(at) == growth(at) }
-  claim 2 * all.sum(arrivals) - all.sum(drops) == all.sum(growth)
 }
 
 proof fn two_passes_have_the_growth(
@@ -304,8 +255,6 @@ proof fn two_passes_have_the_growth(
         - block.found_around(at, dropped, labels, center, neighbor, k % 2)
       == center_growth(layout, block.centers[at], block.neighbors, query)
   } by {
-    unfold arrivals.has(layout, block, 0, block.centers.size)
-    unfold drops.has(layout, block, 0, block.centers.size)
     a_center_has_its_growth(
       layout,
       block,
@@ -315,14 +264,6 @@ proof fn two_passes_have_the_growth(
       query,
     )
   }
-
-  sums_combine(
-    all,
-    at => block.found_around(at, arrived, labels, center, neighbor, k % 2),
-    at => block.found_around(at, dropped, labels, center, neighbor, k % 2),
-    at => center_growth(layout, block.centers.get(at) else 0, block.neighbors, query),
-  )
-  unfold block.growth(layout, query)
 }
 
 proof fn passes_have_the_growth(layout: Layout, block: Block, passes: [Pass], query: Query) {
@@ -337,9 +278,7 @@ proof fn passes_have_the_growth(layout: Layout, block: Block, passes: [Pass], qu
   two_passes_have_the_growth(layout, block, passes[at], passes[pairs + at], query)
   sum_differs_at(passes[..pairs], at, pass => pass.growth(block, query), _ => 0)
   sum_differs_at(passes[pairs..], at, pass => pass.growth(block, query), _ => 0)
-  prove passes.sum(pass => pass.growth(block, query)) == block.growth(layout, query)
   prove every pass in passes { pass.longest > 0 or pass.growth(block, query) == 0 } by {
-    unfold pass.has(layout, block, 0, block.centers.size)
     each_center_finds_at_most_the_longest(
       block,
       pass,
@@ -349,8 +288,6 @@ proof fn passes_have_the_growth(layout: Layout, block: Block, passes: [Pass], qu
       query.k % 2,
     )
   }
-
-  filter_sum(passes, pass => pass.longest > 0, pass => pass.growth(block, query))
 }
 
 proof fn order_keeps_the_growth(layout: Layout, block: Block, ordered: Block, query: Query) {
@@ -361,19 +298,5 @@ proof fn order_keeps_the_growth(layout: Layout, block: Block, ordered: Block, qu
   prove every stem in ordered.centers {
     growth_around(layout, stem, ordered.neighbors, query)
       == growth_around(layout, stem, block.neighbors, query)
-  } by {
-    permutation_sum(
-      ordered.neighbors,
-      block.neighbors,
-      other => pair_growth(layout, stem, other, query),
-    )
   }
-
-  permutation_sum(
-    ordered.centers,
-    block.centers,
-    stem => center_growth(layout, stem, block.neighbors, query),
-  )
-  unfold ordered.growth(layout, query)
-  unfold block.growth(layout, query)
 }

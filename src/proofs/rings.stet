@@ -101,7 +101,6 @@ proof fn smaller_circles_fit_first(radii: [Centimeters], plot: Plot, point: Poin
 proof fn reach_is_known(layout: Layout, stem: Int) {
   claim is_reach(layout.plot, point_of(layout, stem), layout.radii, reach_of(layout, stem))
 
-  unfold reach_of(layout, stem)
   smaller_circles_fit_first(layout.radii, layout.plot, point_of(layout, stem))
 }
 
@@ -110,9 +109,6 @@ proof fn a_stem_has_one_reach(layout: Layout, stem: Int, reach: Int) {
   claim reach == reach_of(layout, stem)
 
   reach_is_known(layout, stem)
-  least = min(reach, reach_of(layout, stem))
-  prove least == layout.radii.size
-    or not holds_circle(layout.plot, point_of(layout, stem), layout.radii[least])
 }
 
 proof fn ring_is_known(layout: Layout, center: Int, other: Int, k: Int) {
@@ -121,15 +117,12 @@ proof fn ring_is_known(layout: Layout, center: Int, other: Int, k: Int) {
     == (center != other
       and is_near(point_of(layout, center), point_of(layout, other), layout.radii[k]))
 
-  unfold ring_of(layout, center, other)
   tiles.smaller_circles_come_first(layout.radii, point_of(layout, center), point_of(layout, other))
 }
 
 proof fn bits_split_a_cell(cell: u32, tag_bits: Int, stride: u32) {
   require 0 <= tag_bits <= 16, stride == 1 << tag_bits
-  claim cell >> tag_bits == cell / stride and cell & (stride - 1) == cell % stride by {
-    cases tag_bits
-  }
+  claim cell >> tag_bits == cell / stride and cell & (stride - 1) == cell % stride
 }
 
 spec fn in_ring(cells: [u32], stride: Int, k: Int, tag: Int) -> Int {
@@ -165,8 +158,6 @@ proof fn a_tag_is_one_stem(
   claim if block.is_self(center, tag) { block.around(layout, center).ring(tag) > k }
 
   (trees, point, radius) = (search.among.trees, search.from.trees[center].point, layout.radii[k])
-  prove search.neighbors(center, k, tag)
-    == trees.count(tree => tree.label == tag and is_near(point, tree.point, radius))
   if 1 <= tag <= trees.size {
     count_differs_at(
       trees,
@@ -175,9 +166,6 @@ proof fn a_tag_is_one_stem(
       _ => false,
     )
     ring_is_known(layout, block.centers[center], block.neighbors[tag - 1], k)
-    model.nearness_is_mutual(point, point, radius)
-  } else {
-    count_range(trees, tree => tree.label == tag and is_near(point, tree.point, radius))
   }
 }
 
@@ -202,13 +190,7 @@ proof fn cells_are_rings(
     prove in_ring(cells, stride, k, tag)
       == cells_within(cells, stride, k, tag) - cells_within(cells, stride, k - 1, tag)
     a_tag_is_one_stem(layout, block, search, center, k, tag)
-    if k > 0 {
-      a_tag_is_one_stem(layout, block, search, center, k - 1, tag)
-    } else {
-      prove cells_within(cells, stride, k - 1, tag) == 0
-    }
-  } else {
-    prove in_ring(cells, stride, k, tag) == 0
+    if k > 0 { a_tag_is_one_stem(layout, block, search, center, k - 1, tag) }
   }
 }
 
@@ -222,7 +204,6 @@ proof fn neighbors_are_inner_too(layout: Layout, center: Int, other: Int) {
 
   (largest, near) = (layout.radii[distances - 1], point_of(layout, other))
   reach_is_known(layout, center)
-  reach_is_known(layout, other)
   ring_is_known(layout, center, other, distances - 1)
   prove if is_near(point, near, largest) {
     (near.x - point.x).abs() <= largest and (near.y - point.y).abs() <= largest

@@ -30,7 +30,6 @@ proof fn shuffles_keep_the_stems(round: Round, forests: [List<Int>], first: Int)
   require round.trial.are_shuffles(forests, first)
   claim round.suits(forests)
 
-  unfold round.trial.are_shuffles(forests, first)
   prove every labels in forests {
     every species, size in round.stems { size == labels.count(label => label == species) }
   } by {
@@ -88,8 +87,6 @@ proof fn a_query_has_no_repeats(layout: Layout, block: Block, query: Query) {
   require block.has_no_repeats(layout), query.labels.size == layout.points.size
   claim block.centers_with(query.labels, query.center)
     <= query.labels.count(label => label == query.center)
-
-  unfold block.has_no_repeats(layout)
 }
 
 spec fn triangle(species: Int) -> Int { species * (species + 1) / 2 }
@@ -103,9 +100,6 @@ spec fn common_start(b: Int) -> Int {
 proof fn one_more_species(b: Int) {
   require b >= 0
   claim common_start(b + 1) == common_start(b) + min(b + 1, common.species_limit)
-
-  unfold common_start(b)
-  unfold common_start(b + 1)
 }
 
 spec fn common_place(a: Int, b: Int, distances: Int, k: Int) -> Int {
@@ -203,10 +197,6 @@ proof fn a_row_has_its_cell(
     and totals.size > 0
     and packed.series[series][k][lane]
       == totals[if lane < totals.size { lane } else { 0 }].at(cells[series * length + k])
-
-  scaling_keeps_order(series, packed.series.size, length)
-  scaling_keeps_order(series, 0, length)
-  prove are_counts(packed.series[series], totals, cells[series * length..series * length + length])
 }
 
 proof fn a_common_row_is_plain(
@@ -238,14 +228,11 @@ proof fn a_common_row_is_plain(
   (cell, forest) =
     (common.cell_of(trial.species, a, b, k), if lane < forests.size { lane } else { 0 })
   unfold common_place(a, b, distances, k)
-  prove cells.get(common_place(a, b, distances, k)) is some(listed) and listed == cell
   a_row_has_its_cell(packed, totals, cells, distances, series, k, lane)
-  unfold trial.are_totals(totals, forests, blocks)
   unfold trial.are_blocks(blocks)
   common.a_cell_has_its_query(forests[forest], trial.species, distances, a, b, k)
   query = query_of(forests[forest], trial.species, cell)
   prove totals[forest].at(cell) == growth_of(blocks, trial.layout, query)
-  prove totals[forest].at(cell) == neighbors.plain_growth(trial.layout, query)
 }
 
 spec fn Trial.is_pooled(self, totals: Totals, labels: [Int]) -> Bool {
@@ -288,7 +275,6 @@ proof fn a_rare_row_is_plain(
 
   forest = if lane < forests.size { lane } else { 0 }
   pairs.pair_cell_is_listed(a - first, b - first, trial.species - first, distances, k)
-  unfold pairs.pair_cell(a - first, b - first, distances, k)
   a_row_has_its_cell(packed, totals, cells, distances, series, k, lane)
   unfold trial.is_pooled(totals[forest], forests[forest])
 }
@@ -324,8 +310,6 @@ proof fn common_series_are_plain(
     } by {
       a_common_row_is_plain(round, packed, totals, cells, forests, round.blocks, a, b, k, lane)
     }
-
-    unfold trial.is_series(packed, common_start(b) + a, forests, a, b, a == b)
   }
 }
 
@@ -351,7 +335,6 @@ proof fn rare_series_are_plain(
       trial.is_series(packed, triangle(b - first) + a - first, forests, a, b, false)
     }
   } by {
-    a_rare_row_is_plain(trial, packed, totals, cells, forests, a, b, 0, 0)
     prove every k, row in packed.series[triangle(b - first) + a - first] {
       every lane in 0..batch_size {
         row[lane] == trial.layout.growth(lane_labels(forests, lane), a, b, k)
@@ -359,8 +342,6 @@ proof fn rare_series_are_plain(
     } by {
       a_rare_row_is_plain(trial, packed, totals, cells, forests, a, b, k, lane)
     }
-
-    unfold trial.is_series(packed, triangle(b - first) + a - first, forests, a, b, false)
   }
 }
 
@@ -390,7 +371,6 @@ proof fn draft_can_be_counted<L: AnyLabel + Plain>(
       lists.block.centers_with(numbers(labels), species) <= size
     }
   } by {
-    unfold round.are_lists(lists, block)
     shuffles_keep_the_stems(round, labels_of(draft.forests), round.first + batch * batch_size)
     centers_are_stems(
       round.layout,
@@ -427,14 +407,10 @@ proof fn one_more_block<L: AnyLabel + Plain>(
   claim round.is_draft(draft, batch, block + 1)
 
   (blocks, forests) = (round.blocks, labels_of(draft.forests))
-  unfold round.are_lists(lists, block)
-  unfold round.trial.are_totals(before.totals, forests, blocks[..block])
   prove every query: Query {
     growth_of(blocks[..block + 1], round.layout, query)
       == growth_of(blocks[..block], round.layout, query) + blocks[block].growth(round.layout, query)
   }
-
-  unfold round.trial.are_totals(draft.totals, forests, blocks[..block + 1])
 }
 
 spec fn Trial.is_rest(self, rest: Rest) -> Bool {

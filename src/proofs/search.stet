@@ -16,11 +16,6 @@ spec fn spots_before(spots: [Spot], column: Int) -> Int {
   spots.count(spot => spot / levels < column)
 }
 
-proof fn one_more_column(spots: [Spot], column: Int) {
-  claim spots_before(spots, column + 1)
-    == spots_before(spots, column) + spots.count(spot => spot / levels == column)
-}
-
 proof fn earlier_columns_come_first(spots: [Spot], column: Int) {
   require is_in_order(spots)
   claim every slot, spot in spots {
@@ -73,9 +68,7 @@ proof fn chords_are_proper(grid: Grid, center: Point, circle: Int, is_forward: B
   if 0 <= at < grid.chords.size {
     (radius, level) = (grid.radii[at / levels], at % levels)
     unfold grid.cuts.are_chords(grid.chords[at], radius, level)
-    prove every strip, chord in grid.chords[at] { chord.start < chord.end } by {
-      unfold grid.cuts.is_chord(chord, radius, level, grid.cuts.first_strip(radius, level) + strip)
-    }
+    prove every strip, chord in grid.chords[at] { chord.start < chord.end }
   }
 }
 
@@ -101,8 +94,6 @@ proof fn run_follows_chord(search: Search, center: Int, passed: Int, run: Run) {
     search.is_forward,
   )
   earlier_columns_come_first(search.among.spots, column + chord.end)
-  prove search.slot_at(center, chord.start) <= search.slot_at(center, chord.end)
-  prove if search.is_forward { search.among.spots[center] / levels == column }
   prove identical(run.visits_before(run.end), search.visits_on(center, chord))
 }
 
@@ -136,9 +127,6 @@ proof fn slot_is_covered(search: Search, center: Int, slot: Int) {
   (grid, from, to) =
     (search.among.grid, search.from.trees[center].point, search.among.trees[slot].point)
   offset = grid.column_of(to) - grid.column_of(from)
-  prove search.from.spots[center] / levels == grid.column_of(from)
-  prove search.among.spots[slot] / levels == grid.column_of(to)
-  prove if search.is_forward { search.among.spots[center] / levels == grid.column_of(from) }
   prove every chord in search.chords_around(center) {
     search.is_on(center, chord, slot) == chord.has(offset)
   } by {
@@ -162,7 +150,6 @@ proof fn chord_is_sound(search: Search, center: Int, chord: Chord) {
   claim every visit in search.visits_on(center, chord) { search.is_sound(visit) }
 
   prove every visit in search.visits_on(center, chord) { search.is_sound(visit) } by {
-    prove search.is_on(center, chord, visit.slot)
     slot_is_covered(search, center, visit.slot)
     count_range(search.chords_around(center), each => search.is_on(center, each, visit.slot))
     unfold search.is_sound(visit)
@@ -219,11 +206,6 @@ proof fn low_bits_give_the_gap(a: Centimeters, b: Centimeters) {
 proof fn square_is_exact(dx: i16, dy: i16) {
   require dx >= -near_limit, dy >= -near_limit
   claim square_of(dx, dy) == dx * dx + dy * dy, square_of(dx, dy) >= 0
-
-  prove 0 <= dx * dx <= near_limit * near_limit
-  prove 0 <= dy * dy <= near_limit * near_limit
-
-  unfold square_of(dx, dy)
 }
 
 proof fn near_cell_is_right(search: Search, visit: Visit, stride: Int, step: Int, cell: Int) {
@@ -281,22 +263,6 @@ pub proof fn smaller_circles_come_first(radii: [Centimeters], center: Point, oth
 
   if radii.last() is some(largest) {
     smaller_circles_come_first(radii[..radii.size - 1], center, other)
-    unfold is_near(center, other, largest)
-    prove every radius in radii {
-      is_near(center, other, largest) or not is_near(center, other, radius)
-    } by {
-      model.larger_circles_hold_more(center, other, radius, largest)
-    }
-
-    prove if radii.size > 1 and not is_near(center, other, largest) {
-      not is_near(center, other, radii[radii.size - 2])
-    }
-
-    prove every radius in radii {
-      is_near(center, other, radius) == (square_between(center, other) <= radius * radius)
-    } by {
-      unfold is_near(center, other, radius)
-    }
   }
 }
 
@@ -313,39 +279,7 @@ proof fn far_cell_is_right(search: Search, visit: Visit, stride: Int, cell: Int)
   claim search.is_cell(visit, stride, cell)
 
   (from, to) = (search.from.trees[visit.center].point, search.among.trees[visit.slot])
-  cell_has_parts(ring_of(search.among.grid.radii, from, to.point), to.label, stride)
   smaller_circles_come_first(search.among.grid.radii, from, to.point)
-  unfold search.is_cell(visit, stride, cell)
-}
-
-proof fn far_tile_extends(
-  search: Search,
-  done: [Visit],
-  run: Run,
-  slot: Int,
-  stems: Int,
-  stride: Int,
-  were: [u32],
-  cells: [u32],
-) {
-  spec size = done.size + slot - run.start
-
-  require run.start <= slot, stems >= 0, size + stems <= cells.size
-  require search.are_cells(done + run.visits_before(slot), stride, were)
-  require every at in 0..size { cells[at] == were[at] }
-  require every lane in 0..stems {
-    search.is_cell(
-      Visit { center: run.center, origin: run.origin, slot: slot + lane },
-      stride,
-      cells[size + lane],
-    )
-  }
-
-  claim search.are_cells(done + run.visits_before(slot + stems), stride, cells)
-
-  all = done + run.visits_before(slot + stems)
-  prove every at in 0..size { identical(all[at], (done + run.visits_before(slot))[at]) }
-  prove every at in size..all.size { search.is_cell(all[at], stride, cells[size + (at - size)]) }
 }
 
 spec fn Search.matches(self, all: [Visit], k: Int, tag: Int) -> Int {
@@ -448,11 +382,8 @@ proof fn cells_are_neighbors(
 
   prove every at, visit in all {
     is_within(cells[at], stride, k, tag) == search.is_match(visit.center, visit.slot, k, tag)
-  } by {
-    unfold search.is_cell(visit, stride, cells[at])
   }
 
-  prove cells_within(cells, stride, k, tag) == search.matches(all, k, tag)
   all_visits_are_neighbors(search, centers, k, tag)
 }
 
@@ -465,9 +396,5 @@ proof fn all_visits_are_neighbors(search: Search, centers: [u32], k: Int, tag: I
     others = centers[..centers.size - 1]
     all_visits_are_neighbors(search, others, k, tag)
     visits_are_neighbors(search, last, k, tag)
-    prove identical(
-      search.visits(centers),
-      search.visits(others) + search.visits_along(last, search.chords_around(last)),
-    )
   }
 }

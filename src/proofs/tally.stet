@@ -30,13 +30,10 @@ proof fn places_differ(keys: [Int], earlier: Int, later: Int) {
   unfold place_of(keys, earlier)
   unfold place_of(keys, later)
   one_more_key(keys, a)
-  one_more_key(keys, b)
   prove keys[..earlier].count(other => other == a)
     < keys[..later].count(other => other == a)
     <= keys.count(other => other == a)
-  prove keys[..later].count(other => other == b) < keys.count(other => other == b)
   prove if a < b { keys_below(keys, a + 1) <= keys_below(keys, b) }
-  prove if b < a { keys_below(keys, b + 1) <= keys_below(keys, a) }
 }
 
 proof fn group_is_a_run(groups: Groups, key: Int, done: Int) {
@@ -52,11 +49,6 @@ proof fn group_is_a_run(groups: Groups, key: Int, done: Int) {
   if done > 0 {
     group_is_a_run(groups, key, done - 1)
     unfold place_of(groups.keys, done - 1)
-    prove range_list(0, done) == range_list(0, done - 1) + [done - 1]
-    if groups.keys[done - 1] == key {
-      prove place_of(groups.keys, done - 1) == end - 1
-      prove groups.slots[start..end] == groups.slots[start..end - 1] + [groups.slots[end - 1]]
-    }
   }
 }
 
@@ -70,11 +62,9 @@ proof fn groups_are_runs(groups: Groups, first: Int, end: Int) {
   claim groups.slots[from..to].map(slot => Int(slot)) == slots_with(groups.keys, first, end)
 
   if first < end {
-    middle = keys_below(groups.keys, end - 1)
     groups_are_runs(groups, first, end - 1)
     one_more_key(groups.keys, end - 1)
     group_is_a_run(groups, end - 1, groups.keys.size)
-    prove groups.slots[from..to] == groups.slots[from..middle] + groups.slots[middle..to]
   }
 }
 
@@ -89,10 +79,6 @@ proof fn cell_is_tallied(held: [u32], cells: [u32], at: Int, tally: [u32]) {
   claim if tally.get(cells[at]) is some(count) {
     are_tallied(held + cells[..at + 1], tally.with_item_at(cells[at], count +% 1))
   }
-
-  prove held + cells[..at + 1] == (held + cells[..at]) + [cells[at]]
-
-  count_range(held + cells[..at], each => each == cells[at])
 }
 
 // A tally's counts are by circle, and then by tag.
@@ -138,12 +124,6 @@ proof fn circle_holds_its_ring(held: [u32], tally: [u32], stride: Int, k: Int, t
   claim cells_within(held, stride, k, tag)
     == cells_within(held, stride, k - 1, tag) + tally[k * stride + tag]
   claim cells_within(held, stride, k, tag) <= held.size
-
-  tiles.cell_has_parts(k, tag, stride)
-  prove every cell in held {
-    Int(tiles.is_within(cell, stride, k, tag))
-      == Int(tiles.is_within(cell, stride, k - 1, tag)) + Int(cell == k * stride + tag)
-  }
 }
 
 // Whether the tags before `column` have been added, and the next lanes' up to circle `k`.
@@ -161,39 +141,5 @@ spec fn are_added(
     (circle, tag) = (at / max(stride, 1), at % max(stride, 1))
     is_done = first <= circle < end and (tag < column or (tag < column + lanes and circle < k))
     count == start[at] + if is_done { cells_within(held, stride, circle, tag) } else { 0 }
-  }
-}
-
-proof fn row_is_added(
-  start: [Int],
-  before: [Int],
-  circles: [Int],
-  held: [u32],
-  stride: Int,
-  first: Int,
-  end: Int,
-  column: Int,
-  k: Int,
-  within: [u32; lanes],
-) {
-  spec row = k * stride + column
-
-  require 0 <= column, column + lanes <= stride, 0 <= k < end, circles.size == before.size
-  require are_added(start, before, held, stride, first, end, column, k)
-  require every lane in 0..lanes { within[lane] == cells_within(held, stride, k, column + lane) }
-  require every at, count in circles {
-    count == before[at] + if k >= first and row <= at < row + lanes { within[at - row] } else { 0 }
-  }
-
-  claim are_added(start, circles, held, stride, first, end, column, k + 1)
-
-  prove every at in 0..circles.size {
-    if row <= at < row + lanes {
-      at / stride == k and at % stride == column + (at - row)
-    } else {
-      not (at / stride == k and column <= at % stride < column + lanes)
-    }
-  } by {
-    if row <= at < row + lanes { tiles.cell_has_parts(k, column + (at - row), stride) }
   }
 }
