@@ -103,8 +103,8 @@ and arithmetic that doesn't wrap are checked at run time where they aren't prove
 didn't fit would stop the run.
 
 Only tested:
-- Reading the options, choosing the distances, and writing the results as the report, the charts and
-  the CSV.
+- Reading the options and passing them on, and choosing the distances.
+- Turning the counts, K and bands into the report's verdicts, the charts and the CSV.
 - That the same census and seed give the same answer, whatever the order of the rows or the number
   of cores.
 - That the built program finishes at full size. It's compared with a count in Python, with a lattice
