@@ -1,7 +1,6 @@
 // Ripley's K, for the real forest and for shuffles of its labels.
 part proofs/curves, proofs/rounds
 
-import arrays
 import parallel
 import random
 import ./census { AnyLabel, Census }
@@ -420,7 +419,9 @@ fn halve(edit rows: [Row]) {
     every lane in 0..batch_size { row[lane] == (old rows)[k][lane] / 2 }
   }
 
-  for edit row in rows { row = arrays.map(row, count => count / 2) }
+  for edit row in rows {
+    for edit count in row { count /= 2 }
+  }
 }
 
 // Whether a column has the K of each of the first forests.
