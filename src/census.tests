@@ -33,6 +33,21 @@ test "ditto marks are refused, since they would make one row of two" {
   expect parse(start + "oak,2,2,\"\r\nash,4,4,\r\noak,3,3,\"", small) fails Problem.joined_rows(3)
 }
 
+test "so are ditto marks beside a quoted comma, or on a bad row" {
+  rows = each(
+    "\"oak, red\",2,2,\"\nash,3,3,\"\n",
+    "oak,2,2,\"\nash,3,NA,\"\n",
+    "oak,2,2,\"\nash,3,\"\n",
+    "\",NA,NA,\n\",3,3,\n",
+  )
+  expect parse("species,x,y,note\n{rows}", small) fails Problem.joined_rows(2)
+}
+
+test "a quote in the header can't swallow rows either" {
+  text = "species,x,y,\"dbh\noak,1,1,3\noak,1,2,12\"\nash,3,3,4\n"
+  expect parse(text, small) fails Problem.joined_rows(1)
+}
+
 test "a note may have several lines" {
   expect parse("species,x,y,note\noak,1,1,\"leaning,\nhollow, 2 m, dead\"\n", small).points.size
     == 1
