@@ -26,8 +26,9 @@
   tree that's mapped as several stems looks like a clump.
 - The census is UTF-8, with commas, semicolons, tabs or bars between cells, and decimal points.
   Column names may be in any case, and other columns are ignored.
-- A quoted cell may run over several lines. But if more than one of its row's lines has numbers for
-  x and y, as after a ditto mark ("), the row is refused.
+- A quoted cell may run over several lines, unless it may have swallowed a row. So a row or the
+  header is refused if such a cell has a separator and opens like a ditto mark ("), or if two of the
+  lines each have a full row's cells or numbers for x and y.
 - Spaces around a cell are dropped. Otherwise species names match exactly, so Oak isn't oak.
 - Species that are too rare for a verdict still take part in the shuffles.
 - A species or pair is judged only at distances where the real forest and every shuffle have a

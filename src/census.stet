@@ -87,6 +87,7 @@ pub fn parse(text: Str, plot: Plot) -> Census {
   if text.is_blank() { fail Problem.no_stems }
   separator = csv.guess_separator(text)
   var reader = csv.named_reader(text, separator)
+  header = copy reader.names
   reader.rename_columns(name => name.trim().lower_ascii())
   columns = Columns {
     species: column(reader, "species"),
@@ -94,6 +95,7 @@ pub fn parse(text: Str, plot: Plot) -> Census {
     y: column(reader, "y"),
   }
 
+  if joins_rows(header, columns, separator) { fail Problem.joined_rows(reader.line) }
   read_rows(edit reader, separator, columns, plot)
 }
 
@@ -238,7 +240,7 @@ fn read_stems(
     invariant every at, entry in labels.entry_list() { entry.value == at }
 
     (line, row) = (reader.line, reader.row[..])
-    if holds_several_stems(row, columns, separator) { fail Problem.joined_rows(line) }
+    if joins_rows(row, columns, separator) { fail Problem.joined_rows(line) }
     prove row.map(cell => cell.bytes) == rows[stems.size]
     (species, point) = read_stem(line, row, columns, plot)
     unused = Label(labels.size)
@@ -262,19 +264,25 @@ fn read_stem(line: Int, row: [Text], columns: Columns, plot: Plot) -> (Str, Poin
   (species, point)
 }
 
-// To CSV, a ditto mark opens a cell that runs on to the next one, and so makes one row of several.
-// A note may really have several lines, but then only one of them has coordinates.
-fn holds_several_stems(row: [Text], columns: Columns, separator: csv.Separator) -> Bool {
+// To CSV, a ditto mark or an unclosed quote opens a cell that runs on to the next ", and so makes
+// one row of several. A note may really have several lines, but then only one is like a row.
+fn joins_rows(row: [Text], columns: Columns, separator: csv.Separator) -> Bool {
   if not row.any(cell => cell.has('\n')) { return false }
+  if row.any(cell => follows_a_ditto_mark(cell, separator)) { return true }
 
-  stems = row.join("{Char(separator)}").lines().count(line => {
-    [columns.x, columns.y].all(at => {
-      line.split(separator).get(at) is some(cell)
-        and plot.read_meters(unicode.trim(cell)) is not none
-    })
+  text = row.join("{Char(separator)}")
+  text.lines().count(line => is_like_a_row(line.split(separator).list(), row.size, columns)) > 1
+}
+
+// A ditto mark is alone in its cell, so what it opens starts with the end of a cell or a line.
+fn follows_a_ditto_mark(cell: Str, separator: csv.Separator) -> Bool {
+  cell.has('\n') and cell.has(separator) and cell.cut('\n').0.cut(separator).0.is_blank()
+}
+
+fn is_like_a_row(cells: [Str], row_size: Size, columns: Columns) -> Bool {
+  cells.size >= row_size or [columns.x, columns.y].all(at => {
+    cells.get(at) is some(cell) and plot.read_meters(unicode.trim(cell)) is not none
   })
-
-  stems > 1
 }
 
 fn column(reader: csv.Reader, name: Str) -> Size {

@@ -59,15 +59,15 @@ const full_rows: List<Text> = ["oak/1/2", "\"oak, red\"/1/2", "oak/NA/2", "oak/1
 const uneven_rows: List<Text> = ["oak/1", "oak", "oak/1/2/3"]
 
 // Nobody here meant a cell to have several lines.
-fn expect_a_stem_for_each_line(lines: [Text]) {
+fn loses_a_row(lines: [Text]) -> Bool {
   text = lines.join("").replace(",", each(",", "\t")).replace("\n", each("\n", "\r\n"))
-  census = parse(text, small) catch _ { return }
-  expect census.points.size == lines.size - 1
+  census = parse(text, small) catch _ { return false }
+  census.points.size != lines.size - 1
 }
 
 test "ditto marks lose no row, whatever column they're in and whatever the rows hold" {
   (column, ditto, rows) = (each(0..4), each("\"", "\" "), full_rows + uneven_rows)
-  expect_a_stem_for_each_line([
+  expect not loses_a_row([
     line_with("note", column, "species/x/y"),
     line_with(ditto, column, each(rows)),
     line_with("\"", column, each(rows)),
@@ -76,7 +76,7 @@ test "ditto marks lose no row, whatever column they're in and whatever the rows 
 
 test "nor does a quote that's left open until an inch mark, if the rows have all their cells" {
   (column, is_in_header) = (each(0..4), each(false, true))
-  expect_a_stem_for_each_line([
+  expect not loses_a_row([
     line_with(if is_in_header { "\"note" } else { "note" }, column, "species/x/y"),
     line_with(if is_in_header { "old" } else { "\"old" }, column, each(full_rows)),
     line_with("12\"", column, each(full_rows)),
@@ -88,6 +88,8 @@ test "a note may have several lines" {
   expect parse("species,x,y,note\noak,1,1,\"leaning,\nhollow, 2 m, dead\"\n", small).points.size
     == 1
   expect parse("note,species,x,y\n\"leaning,\nhollow\",oak,1,1\n", small).points.size == 1
+  expect parse("species,x,y,note\noak,1,1,\"\nleaning\n\"\n", small).points.size == 1
+  expect parse("species,x,y,\"dbh,\nin cm\"\noak,1,1,30\n", small).points.size == 1
 }
 
 test "a census needs its three columns and a stem" {
