@@ -92,6 +92,14 @@ test "--csv saves the counts, but never over the census" with scenarios {
   })
 }
 
+test "nor over a census that came through a pipe" with scenarios {
+  with_tool(() => {
+    result = run_command("- {size} --csv plot.csv", input: three_stems)
+    expect scenarios.read_file("plot.csv") == three_stems
+    expect result.exit_code == 2
+  })
+}
+
 test "a bad census exits with 1" with scenarios {
   with_tool(() => {
     expect run_command("plot.csv --width 10 --height 5.5")
