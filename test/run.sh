@@ -28,6 +28,32 @@ expect_text err 'would overwrite the census'
 expect_exit 0 "$PROGRAM" - --width 10 --height 10 --step 1 --csv k.csv < plot.csv
 expect_text k.csv 'oak,oak,1,2,2,2,2,100,,,,'
 
+# However the census arrives, --csv spares it by any name, but replaces empty files and old results.
+cp plot.csv original.csv
+ln plot.csv hard.csv
+ln -s plot.csv soft.csv
+trees() { "$PROGRAM" "$1" --width 10 --height 10 --step 1 --csv "$output"; }
+for route in \
+  'trees plot.csv' \
+  'trees soft.csv' \
+  'trees - < plot.csv' \
+  'trees /dev/stdin < plot.csv' \
+  'trees - <> plot.csv' \
+  'grep -v pine plot.csv | trees -' \
+  'cat plot.csv | trees /dev/stdin'
+do
+  for output in plot.csv hard.csv soft.csv; do
+    expect_exit 2 eval "$route"
+    cmp "$output" original.csv
+  done
+
+  : > empty.csv
+  for output in empty.csv k.csv; do
+    expect_exit 0 eval "$route"
+    expect_text "$output" 'oak,oak,1,2,2,2,2,100,,,,'
+  done
+done
+
 expect_exit 2 "$PROGRAM" missing --width 10 --height 10
 expect_text err 'no such file or folder'
 
