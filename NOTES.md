@@ -41,4 +41,6 @@
   out. The verdict goes by the band.
 - K is kept to about 7 significant digits. Counts are exact.
 - `--chart` refuses a species that's unknown or has too few stems.
-- `--csv` refuses to overwrite the census. It puts a ' before a name that a spreadsheet would run.
+- `--csv` refuses to overwrite the census. A census from a pipe could have come from any file, so
+  then it overwrites only an empty file or its own earlier results.
+- `--csv` puts a ' before a name that a spreadsheet would run.

@@ -49,21 +49,30 @@ table Trouble | exit_code: u8 {
 
 type Failure { trouble: Trouble, message: Text }
 
-// Reads the census, unless --csv would overwrite it, as it could even after `- < FILE`.
+// Reads the census, unless --csv might overwrite it.
 fn read_input(options: Options) -> List<u8> {
-  would_overwrite = Failure { trouble: :bad_usage, message: "--csv would overwrite the census" }
   output = options.csv else return io.reader_or_stdin(options.census.path()).read_all()
-  if options.census.path() is some(path) {
-    if io.is_same_file(path, output.path()) { fail would_overwrite }
-    return io.reader(path).read_all()
+  input = if options.census.path() is some(path) { some(io.open(path)) } else { io.open_stdin() }
+  spare_the_census(input?.stat(), output.path())
+  if input is some(file) { file.read_all() } else { io.read_stdin() }
+}
+
+fn spare_the_census(source: io.Stat?, output: Path) {
+  target = io.stat(output) else return
+  if source is some(stat) and stat.is_same_file(target) {
+    fail Failure { trouble: :bad_usage, message: "--csv would overwrite the census" }
   }
 
-  input = io.open_stdin() else return io.read_stdin()
-  if io.stat(output.path()) is some(stat) and stat.is_same_file(input.stat()) {
-    fail would_overwrite
+  // A pipe doesn't say which file it was filled from, and may have changed the text on the way.
+  if source?.kind != :file and target.kind == :file and target.size > 0 and not is_sheet(output) {
+    message = "--csv would overwrite a file that may be the census. Give it another name"
+    fail Failure { trouble: :bad_usage, message }
   }
+}
 
-  input.read_all()
+fn is_sheet(path: Path) -> Bool {
+  first_line = sheet.header.join(",") + "\n"
+  io.open(path).read_exact(0, first_line.size) == first_line.bytes
 }
 
 fn read_census(options: Options, plot: Plot) -> Census {

@@ -8,7 +8,7 @@ import ./plot { in_meters }
 import ./ripley { K, Pair }
 import ./study { Finding }
 
-const header: List<Text> = [
+pub const header: List<Text> = [
   "species_a", "species_b", "distance_m", "centers_a", "centers_b", "b_around_a", "a_around_b",
   "k_m2", "band_low_m2", "band_high_m2", "side", "p_value",
 ]
