@@ -15,6 +15,15 @@ test "tabs and semicolons separate cells too" {
   expect parse(text.replace(",", each("\t", ";")), small) == parse(text, small)
 }
 
+test "other columns may share a name" {
+  expect parse("species,x,y,dbh,DBH\noak,1,2,30,31\n", small).points.size == 1
+}
+
+test "commas in another column don't hide the semicolons" {
+  text = "species;x;y;dbh 1990, 2000, 2010, 2020, 2025\noak;1;2;20, 22, 25, 29, 30\n"
+  expect parse(text, small).points.size == 1
+}
+
 test "a bad row is refused by its line" {
   start = "species,x,y\noak,1,1\n"
   expect parse(start + " ,1,1", small) fails Problem.no_species(3)
