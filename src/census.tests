@@ -24,6 +24,40 @@ test "commas in another column don't hide the semicolons" {
   expect parse(text, small).points.size == 1
 }
 
+table Filler | cell: Str {
+  blank      | ""
+  dbh        | "dbh"
+  commas     | "a,b,c,d,e,f,g,h"
+  semicolons | "a;b;c;d;e;f;g;h"
+  tabs       | "a\tb\tc\td\te\tf\tg\th"
+  bars       | "a|b|c|d|e|f|g|h"
+}
+
+test "no other column changes a census" (others: List<(u8, Filler, Filler)>) {
+  var header: List<Text> = ["species", "x", "y"], row: List<Text> = ["oak", "1", "2"]
+  for (place, heading, value) in others {
+    at = Int(place) % (row.size + 1)
+    header.insert(at, heading.cell)
+    row.insert(at, value.cell)
+  }
+
+  var writer = csv.Writer.for_programs(each(',', ';', '\t', '|'))
+  writer.write_row(header)
+  writer.write_row(row)
+  expect parse(writer.take_text(), small) == parse("species,x,y\noak,1,2\n", small)
+}
+
+test "but the three columns are each named once, and a row has a cell for every column" {
+  expect parse(
+    "species,x,y,{each("species", " X", "y")}\noak,1,2,3\n",
+    small,
+  ) fails csv.ParseError { line: 1, kind: :duplicate_column }
+  expect parse(
+    "species,x,y,dbh\n{each("oak,1,2", "oak,1,5,2,5,30")}\n",
+    small,
+  ) fails csv.ParseError { line: 2, kind: :wrong_cell_count }
+}
+
 test "a bad row is refused by its line" {
   start = "species,x,y\noak,1,1\n"
   expect parse(start + " ,1,1", small) fails Problem.no_species(3)
