@@ -25,7 +25,7 @@
 - A neighbor exactly on a circle is inside it. Two stems at the same place count each other, so a
   tree that's mapped as several stems looks like a clump.
 - The census is UTF-8, with commas, semicolons, tabs or bars between cells, and decimal points.
-  Column names may be in any case, and other columns are ignored.
+  The header names species, x and y once each, in any case, and other columns are ignored.
 - A quoted cell may run over several lines, unless it may have swallowed a row. So a row or the
   header is refused if such a cell has a separator and opens like a ditto mark ("), or if two of the
   lines each have a full row's cells or numbers for x and y.

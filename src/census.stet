@@ -57,8 +57,10 @@ pub fn Problem.message(self) -> Text {
   }
 }
 
-// Which of a row's cells are read.
-data Columns { species: Size, x: Size, y: Size }
+const separators: [csv.Separator; 4] = [',', ';', '\t', '|']
+
+// How many cells a row has, and which of them are read.
+data Columns { count: Size, species: Size, x: Size, y: Size }
 
 data Stem { label: Label, point: Point }
 
@@ -85,18 +87,35 @@ spec fn rows_left(reader: csv.Reader) -> List<List<List<u8>>> {
 
 pub fn parse(text: Str, plot: Plot) -> Census {
   if text.is_blank() { fail Problem.no_stems }
-  separator = csv.guess_separator(text)
-  var reader = csv.named_reader(text, separator)
-  header = copy reader.names
-  reader.rename_columns(name => name.trim().lower_ascii())
-  columns = Columns {
-    species: column(reader, "species"),
-    x: column(reader, "x"),
-    y: column(reader, "y"),
+  separator = find_separator(text)
+  var reader = csv.reader(text, separator)
+  columns = read_header(edit reader)
+  if joins_rows(reader.row, columns, separator) { fail Problem.joined_rows(reader.line) }
+  read_rows(edit reader, separator, columns, plot)
+}
+
+// Returns the separator that gives a good header. If none does, a guess gives the likeliest reason.
+fn find_separator(text: Str) -> csv.Separator {
+  for separator in separators {
+    var reader = csv.reader(text, separator)
+    _ = read_header(edit reader) catch _ { continue }
+    return separator
   }
 
-  if joins_rows(header, columns, separator) { fail Problem.joined_rows(reader.line) }
-  read_rows(edit reader, separator, columns, plot)
+  csv.guess_separator(text)
+}
+
+// Unlike csv.named_reader, this lets the columns that aren't read share a name.
+fn read_header(edit reader: csv.Reader) -> Columns {
+  if not reader.next() { fail Problem.no_stems }
+
+  (line, names) = (reader.line, reader.row.map(name => name.trim().lower_ascii()))
+  Columns {
+    count: names.size,
+    species: column(line, names, "species"),
+    x: column(line, names, "x"),
+    y: column(line, names, "y"),
+  }
 }
 
 fn read_rows(
@@ -240,6 +259,7 @@ fn read_stems(
     invariant every at, entry in labels.entry_list() { entry.value == at }
 
     (line, row) = (reader.line, reader.row[..])
+    if row.size != columns.count { fail csv.ParseError { line, kind: :wrong_cell_count } }
     if joins_rows(row, columns, separator) { fail Problem.joined_rows(line) }
     prove row.map(cell => cell.bytes) == rows[stems.size]
     (species, point) = read_stem(line, row, columns, plot)
@@ -271,7 +291,7 @@ fn joins_rows(row: [Text], columns: Columns, separator: csv.Separator) -> Bool {
   if row.any(cell => follows_a_ditto_mark(cell, separator)) { return true }
 
   text = row.join("{Char(separator)}")
-  text.lines().count(line => is_like_a_row(line.split(separator).list(), row.size, columns)) > 1
+  text.lines().count(line => is_like_a_row(line.split(separator).list(), columns)) > 1
 }
 
 // A ditto mark is alone in its cell, so what it opens starts with the end of a cell or a line.
@@ -279,14 +299,15 @@ fn follows_a_ditto_mark(cell: Str, separator: csv.Separator) -> Bool {
   cell.has('\n') and cell.has(separator) and cell.cut('\n').0.cut(separator).0.is_blank()
 }
 
-fn is_like_a_row(cells: [Str], row_size: Size, columns: Columns) -> Bool {
-  cells.size >= row_size or [columns.x, columns.y].all(at => {
+fn is_like_a_row(cells: [Str], columns: Columns) -> Bool {
+  cells.size >= columns.count or [columns.x, columns.y].all(at => {
     cells.get(at) is some(cell) and plot.read_meters(unicode.trim(cell)) is not none
   })
 }
 
-fn column(reader: csv.Reader, name: Str) -> Size {
-  reader.names.find(name) else fail Problem.no_column(name)
+fn column(line: Size, names: [Text], name: Str) -> Size {
+  if names.count(each => each == name) > 1 { fail csv.ParseError { line, kind: :duplicate_column } }
+  names.find(name) else fail Problem.no_column(name)
 }
 
 // Returns a cell's number of meters in centimeters.
