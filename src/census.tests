@@ -10,6 +10,11 @@ test "columns are found by name, and species are listed commonest first" {
   }
 }
 
+test "a no-break space is dropped from a heading, as from any other cell" {
+  expect parse("species\u{a0},x,y\noak\u{a0},1,2\n", small)
+    == parse("species,x,y\noak,1,2\n", small)
+}
+
 test "tabs and semicolons separate cells too" {
   text = "species,x,y\noak,1,2\n"
   expect parse(text.replace(",", each("\t", ";")), small) == parse(text, small)
