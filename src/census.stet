@@ -109,7 +109,7 @@ fn find_separator(text: Str) -> csv.Separator {
 fn read_header(edit reader: csv.Reader) -> Columns {
   if not reader.next() { fail Problem.no_stems }
 
-  (line, names) = (reader.line, reader.row.map(name => name.trim().lower_ascii()))
+  (line, names) = (reader.line, reader.row.map(name => unicode.trim(name).lower_ascii()))
   Columns {
     count: names.size,
     species: column(line, names, "species"),
