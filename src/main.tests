@@ -124,6 +124,13 @@ test "a bad row stops the run by its line, and nothing is saved" with scenarios 
   })
 }
 
+test "so does a row that isn't UTF-8" with scenarios {
+  with_tool(() => {
+    scenarios.write_file("latin1.csv", concat([three_stems, "h", [u8(0xea)], "tre,2,2\n"]))
+    expect run_command("latin1.csv {size}") == refusal(1, "line 5: the census isn't UTF-8")
+  })
+}
+
 test "a bad command line exits with 2" with scenarios {
   with_tool(() => {
     expect run_command("lost.csv {size}") == refusal(2, "\"lost.csv\": no such file or folder")
