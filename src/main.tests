@@ -131,6 +131,20 @@ test "so does a row that isn't UTF-8" with scenarios {
   })
 }
 
+test "whatever byte spoils a row, its line is named" (position: u8, byte: u8) with scenarios {
+  var row = copy "hêtre,2.5,2".bytes
+  row[Int(position) % row.size] = byte
+  with_tool(() => {
+    scenarios.write_file("damaged.csv", concat([three_stems, row, "\noak,3,3\n"]))
+    result = run_command("damaged.csv {size}")
+
+    // A new line break makes two rows of it.
+    lines: List<Int> = if byte == '\n' { [5, 6] } else { [5] }
+    expect result.stdout.starts_with("5 stems")
+      or (result.exit_code == 1 and lines.any(line => result.stderr.contains("line {line}")))
+  })
+}
+
 test "a bad command line exits with 2" with scenarios {
   with_tool(() => {
     expect run_command("lost.csv {size}") == refusal(2, "\"lost.csv\": no such file or folder")
