@@ -80,7 +80,12 @@ fn read_census(options: Options, plot: Plot) -> Census {
     fail Failure { trouble: :bad_usage, message: "{e}" }
   }
 
-  text = bytes.utf8() else fail Failure { trouble: :bad_census, message: "the census isn't UTF-8" }
+  text = bytes.utf8() else {
+    before = bytes.split('\n').list().find_where(line => line.utf8() is none)
+      else panic("a line break can't be part of another character")
+    fail Failure { trouble: :bad_census, message: "line {before + 1}: the census isn't UTF-8" }
+  }
+
   census.parse(text, plot) catch e {
     message: Text = match e {
       census.Problem(problem) => problem.message()

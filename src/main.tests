@@ -106,7 +106,7 @@ test "a bad census exits with 1" with scenarios {
       == refusal(1, "line 3: the stem at x = 5, y = 6 is outside the plot")
     expect run_command("- {size}", input: "species,x,y\noak,1\n").exit_code == 1
     scenarios.write_file("latin1.csv", [u8(0xe9)])
-    expect run_command("latin1.csv {size}") == refusal(1, "the census isn't UTF-8")
+    expect run_command("latin1.csv {size}") == refusal(1, "line 1: the census isn't UTF-8")
   })
 }
 
