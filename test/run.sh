@@ -54,6 +54,12 @@ do
   done
 done
 
+# With tags in the species column, each stem is a species of its own.
+tags() { echo species,x,y; seq "$1" | sed 's/$/,5,5/'; }
+tags 65535 | expect_exit 0 "$PROGRAM" - --width 10 --height 10
+tags 65536 | expect_exit 1 "$PROGRAM" - --width 10 --height 10 --csv k.csv
+expect_text err 'more than 65,535 species'
+
 expect_exit 2 "$PROGRAM" missing --width 10 --height 10
 expect_text err 'no such file or folder'
 
