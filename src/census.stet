@@ -4,6 +4,9 @@ import parallel
 import unicode
 import ./plot { Plot, Point }
 
+// The counters keep a label in 16 bits, and need one more for the species that they leave out.
+const most_species = 65_535
+
 // A position in a list of species.
 pub type Label = u32
 
@@ -31,6 +34,7 @@ pub type Census {
   pub readonly points: List<Point>,     // These are sorted by x, and then by y.
   pub readonly labels: List<Label>,     // The species of the stem at each point.
 }
+  claim @species.size <= most_species
   claim @labels.size == @points.size
   claim every label in @labels { label < @species.size }
   claim every point in @points { @plot.holds(point) }
