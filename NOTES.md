@@ -30,6 +30,7 @@
   header is refused if such a cell has a separator and opens like a ditto mark ("), or if two of the
   lines each have a full row's cells or numbers for x and y.
 - Spaces around a cell are dropped. Otherwise species names match exactly, so Oak isn't oak.
+- A census of more than 65,535 species is refused.
 - Species that are too rare for a verdict still take part in the shuffles.
 - A species or pair is judged only at distances where the real forest and every shuffle have a
   center. If there are none, it gets no verdict.

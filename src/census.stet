@@ -45,6 +45,7 @@ pub type Census {
 pub type Problem =
   | no_column(Text)
   | no_stems
+  | too_many_species
   | no_species(line: Int)
   | not_meters(line: Int, column: Text, cell: Text)
   | outside(line: Int, x: Text, y: Text)
@@ -54,6 +55,7 @@ pub fn Problem.message(self) -> Text {
   match self {
     :no_column(name) => "no column is named {name}. The first row must name species, x and y"
     :no_stems => "the census has no stems"
+    :too_many_species => "the census names more than {most_species.with_commas()} species"
     :no_species(line) => "line {line}: the species is blank"
     :not_meters(line, column, cell) => "line {line}: {column} is \"{cell}\", not a number of meters"
     :outside(line, x, y) => "line {line}: the stem at x = {x}, y = {y} is outside the plot"
@@ -151,6 +153,8 @@ fn read_rows(
   sort_stems(plot, names, edit stems)
   spec unranked = stems
   species = rank_species(names, edit stems)
+  if species.size > most_species { fail Problem.too_many_species }
+
   census = Census {
     plot,
     species,
