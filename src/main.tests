@@ -60,6 +60,19 @@ test "two groves cluster and avoid each other, and the yews get no verdict" with
   })
 }
 
+fn saved_with(seed: Int) -> Text? {
+  command = "- --width 20 --height 20 --step 1 --shuffles 19 --seed {seed} --csv k.csv"
+  expect run_command(command, input: two_groves()).exit_code == 0
+  scenarios.read_file("k.csv")
+}
+
+test "the same seed gives the same bands, and another gives others" with scenarios {
+  with_tool(() => {
+    expect saved_with(4) == saved_with(4)
+    expect saved_with(4) != saved_with(5)
+  })
+}
+
 // Returns the name over each chart.
 fn charted(options: Str) -> List<Text> {
   report = run_command("{groves} {options}", input: two_groves()).stdout
