@@ -92,6 +92,11 @@ spec fn rows_left(reader: csv.Reader) -> List<List<List<u8>>> {
 }
 
 pub fn parse(text: Str, plot: Plot) -> Census {
+  // There's a stem for each row of the whole text but the header.
+  claim if succeeds and find_separator(text) returns found {
+    result.points.size == csv.table_of(csv.without_bom(text, true), found).size - 1
+  }
+
   if text.is_blank() { fail Problem.no_stems }
   separator = find_separator(text)
   var reader = csv.reader(text, separator)
