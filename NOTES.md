@@ -8,6 +8,17 @@
 - **What does it take to stand out?** The real curve has to leave a band that holds 95% of the
   forests at all distances at once. Each species and pair is judged by itself, so about 1 in 20 of
   those with no pattern will stand out by luck. The report says so, and doesn't correct for it.
+- **Should a species that hugs the edge be judged in pairs?** It is, and then seems to avoid even a
+  species that's scattered at random, since few circles reach the edge. The alternative is to count
+  only its centers toward `--min-stems`, at each distance.
+- **Should repeated rows be refused?** They're kept, as stems of one tree. So in a census that was
+  pasted in twice, scattered species cluster, with no warning.
+- **Should a plot that's far larger than its stems cover be refused?** It's accepted, as after a
+  mistyped `--width` or with UTM coordinates. Circles then cover unmapped ground, and K is too high.
+- **Should too few shuffles give no verdict?** There's only a caution. With 19 shuffles and one
+  distance, even two species in separate halves of the plot are "like the shuffles".
+- **Should the CSV be made for Excel?** It has no byte-order mark, which suits scripts, and names
+  aren't marked as text. Excel may garble accents, and codes such as 007 or MAR12.
 
 ## Rules that must always hold
 1. My pair counts are exactly what I'd get by measuring every pair of trees in whole centimeters.

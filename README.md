@@ -66,7 +66,8 @@ cores with AVX-512. The middle one takes 4.7 s with only AVX2.
 | 250,000 | 300 | 50 ha | 18 s | 1.4 GB |
 
 Time grows with the square of `--up-to`. Memory grows with the shuffles, and with the square of the
-number of species that get a verdict, so raise `--min-stems` if it runs short.
+number of species that get a verdict, so raise `--min-stems` if it runs short. But `--csv` counts
+every pair of species, however rare, and takes 2.5 GB for 2,500 species.
 
 - Vectors compare tiles of stems with the distance thresholds (src/tiles.stet).
 - Pairs with one of the 16 commonest species are counted for 32 forests at once, in bit vectors
@@ -95,8 +96,9 @@ Proved, for every input:
 - **The species and pairs that are judged are exactly those with enough stems,** and a species'
   number of stems is how many have its label.
 - **Each row of a census that's accepted becomes one stem,** with its own species and place, inside
-  the plot. That starts from the rows as CSV defines them. Finding the columns, reading a number of
-  meters, noticing ditto marks, and which censuses are refused are only tested.
+  the plot. That starts from the rows as CSV defines them. Finding the separator and the columns,
+  reading a number of meters, noticing rows that a stray quote has joined, and which censuses are
+  refused are only tested.
 
 The proofs are about the answers that are given. They don't show that a run finishes. Indexes, sizes
 and arithmetic that doesn't wrap are checked at run time where they aren't proved, so a count that
@@ -104,7 +106,8 @@ didn't fit would stop the run.
 
 Only tested:
 - Reading the options and passing them on, and choosing the distances.
-- Turning the counts, K and bands into the report's verdicts, the charts and the CSV.
+- Passing on the counts, K, bands and p-values, and turning them into the report's verdicts, the
+  charts and the CSV. That includes telling "clusters" from "avoids".
 - That the same census and seed give the same answer, whatever the order of the rows or the number
   of cores.
 - That the built program finishes at full size. It's compared with a count in Python, with a lattice
