@@ -10,6 +10,10 @@ results, and says at what distances the real pattern stands out.
     tmp/trees example/woodlot.csv --width 100 --height 80
 
 The census is a CSV file with the columns `species`, `x` and `y`, in meters from the plot's corner.
+A quoted cell may run over several lines, and is refused if it seems to have swallowed a row. But an
+open quote can still swallow a line that lacks both cells and readable coordinates, since that looks
+like part of a note.
+
 The example is made up. Here's part of its report, in which each mark is one distance:
 
     Species  Stems  1 m             20 m  Verdict
@@ -48,6 +52,9 @@ write the results.
 - **A circle holds all the smaller ones,** so tight clumps still show at longer distances.
 - **A shuffle moves labels and not stems.** So "clusters" means more than the stems as a whole do,
   and an evenly scattered species "avoids itself" in a forest that's otherwise clumped.
+- **A species that hugs the edge** is still judged, but few circles reach it. So it seems to avoid
+  the others. It can also make scattered species seem to cluster, since the shuffles move some of
+  their labels out to its places, where they're seldom counted.
 - **The band** holds at least 95% of the forests at all distances at once. It's a global envelope,
   by extreme rank length. The p-value is for the whole curve.
 - **The CSV** has a row for each pair and distance, even for rare species. `b_around_a` counts the

@@ -45,6 +45,15 @@ test "a species along the edge is only judged at distances where it has a center
   expect study(rows).map(finding => finding.readings.size) == [3, 3, 1]
 }
 
+test "a species that hugs the edge seems to avoid a scattered one, which seems to cluster" {
+  var rng = random.new(1)
+  willows = List.filled_by(100, stem => "willow,0.1,{F64(stem) * 0.4}\n").join("")
+  [oak, both, _] = study(scattered("oak", 200, 0.0, 40.0, edit rng) + willows)
+    else panic("there are two species and a pair")
+  expect sides(oak) == [:above, :above, :above]
+  expect sides(both) == [:below, :below, :below]
+}
+
 test "labels that are only luck seldom stand out, even if the stems are clumped" {
   set_time_limit(120s)
   var rng = random.new(1), flagged = 0
