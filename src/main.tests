@@ -1,4 +1,5 @@
 // These tests run the real main on a simulated machine.
+import random
 import server/scenarios { CommandResult, run_command }
 
 const three_stems = "species,x,y\noak,5,5\noak,5,6\npine,1,5\n"
@@ -57,6 +58,29 @@ test "two groves cluster and avoid each other, and the yews get no verdict" with
     expect result.stdout.cut_text("\nThe charts show").0 == summary
     expect not run_command("{groves} --min-stems 37", input: two_groves()).stdout
       .contains("cluster")
+  })
+}
+
+// 100 oaks are scattered over the west half of a 100 m square, and 100 ashes over the east half.
+fn two_halves(seed: Int) -> Text {
+  var rng = random.new(seed), text = "species,x,y\n"
+  for _ in 0..100 {
+    text.add("oak,{50.0 * rng.float()},{100.0 * rng.float()}\n")
+    text.add("ash,{50.0 + 50.0 * rng.float()},{100.0 * rng.float()}\n")
+  }
+
+  text
+}
+
+const halves = "- --width 100 --height 100 --up-to 10 --step 10"
+
+test "fewer than 39 shuffles are refused, since they can miss separate species" with scenarios {
+  with_tool(() => {
+    expect run_command("{halves} --shuffles {each(19, 38)}", input: two_halves(1))
+      == refusal(2, "--shuffles must be 39 to 1000000000 (see --help)")
+    expect run_command("{halves} --shuffles 39", input: two_halves(1)).stdout
+      .contains("avoid each other at 10 m (p = 0.050)")
+    expect run_command("--help").stdout.contains("shuffle the species labels (39 to ")
   })
 }
 
