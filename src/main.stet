@@ -3,6 +3,7 @@ import cli
 import csv
 import io
 import system
+import ./band
 import ./census { Census }
 import ./distances
 import ./pairs { Layout }
@@ -16,6 +17,9 @@ type Length = Meters where 0 < it <= 10_000_000, "must be from 0.01 to 10,000,00
 // With fewer than 19, no forest could be 1 in 20.
 type Shuffles = Int where 19 <= it <= 1_000_000_000
 type MinStems = Int where 2 <= it <= 1_000_000_000
+
+// Any number of shuffles that's accepted can show a pattern at a single distance.
+claim every shuffles: Shuffles { shuffles >= band.shuffles_needed(1) }
 
 // Shows where a plot's tree species cluster or avoid each other. CENSUS is a CSV file, or - for
 // standard input, with the columns species, x and y, in meters from the plot's corner.

@@ -72,15 +72,33 @@ fn two_halves(seed: Int) -> Text {
   text
 }
 
-const halves = "- --width 100 --height 100 --up-to 10 --step 10"
+const halves = "- --width 100 --height 100 --up-to 10"
 
 test "fewer than 39 shuffles are refused, since they can miss separate species" with scenarios {
   with_tool(() => {
-    expect run_command("{halves} --shuffles {each(19, 38)}", input: two_halves(1))
+    expect run_command("{halves} --step 10 --shuffles {each(19, 38)}", input: two_halves(1))
       == refusal(2, "--shuffles must be 39 to 1000000000 (see --help)")
-    expect run_command("{halves} --shuffles 39", input: two_halves(1)).stdout
+    expect run_command("{halves} --step 10 --shuffles 39", input: two_halves(1)).stdout
       .contains("avoid each other at 10 m (p = 0.050)")
     expect run_command("--help").stdout.contains("shuffle the species labels (39 to ")
+  })
+}
+
+type FewShuffles = Int where 1 <= it <= 80
+type Step = Int where 5 <= it <= 10
+
+test "with any shuffles that are accepted, separate species avoid each other" (
+  shuffles: FewShuffles,
+  step: Step,
+  seed: u32,
+) with scenarios {
+  with_tool(() => {
+    result = run_command("{halves} --step {step} --shuffles {shuffles}", input: two_halves(seed))
+    if Shuffles.of(shuffles) is none {
+      expect result.exit_code == 2
+    } else {
+      expect result.stdout.contains("avoid each other")
+    }
   })
 }
 
