@@ -37,6 +37,7 @@ None.
   center. If there are none, it gets no verdict.
 - Distances are the multiples of `--step` up to `--up-to`, which is refused if it's more than half
   the shorter side.
+- Fewer than 39 shuffles are refused.
 - With fewer than 40 forests for each distance, a pattern at only a few distances may be missed, and
   the report says so. The default shuffles are enough for the default distances.
 - If forests tie for the most extreme K, a p-value may be 0.05 or less with no distance standing

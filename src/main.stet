@@ -14,8 +14,8 @@ import ./study { Settings }
 
 type Length = Meters where 0 < it <= 10_000_000, "must be from 0.01 to 10,000,000 meters"
 
-// With fewer than 19, no forest could be 1 in 20.
-type Shuffles = Int where 19 <= it <= 1_000_000_000
+// The lowest and the highest forest are equally extreme, so 1 in 20 has to cover both.
+type Shuffles = Int where 39 <= it <= 1_000_000_000
 type MinStems = Int where 2 <= it <= 1_000_000_000
 
 // Any number of shuffles that's accepted can show a pattern at a single distance.

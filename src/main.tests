@@ -103,7 +103,7 @@ test "with any shuffles that are accepted, separate species avoid each other" (
 }
 
 fn saved_with(seed: Int) -> Text? {
-  command = "- --width 20 --height 20 --step 1 --shuffles 19 --seed {seed} --csv k.csv"
+  command = "- --width 20 --height 20 --step 1 --shuffles 39 --seed {seed} --csv k.csv"
   expect run_command(command, input: two_groves()).exit_code == 0
   scenarios.read_file("k.csv")
 }

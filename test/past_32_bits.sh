@@ -11,7 +11,7 @@ stems() { yes "$1,2,2" | head -n "$2"; }
 
 study() {
   { echo species,x,y; cat; } |
-    "$PROGRAM" - --width 4 --height 4 --step 1 --shuffles 19 --csv "$folder/k.csv" > /dev/null
+    "$PROGRAM" - --width 4 --height 4 --step 1 --shuffles 39 --csv "$folder/k.csv" > /dev/null
 }
 
 # Every stem has all its possible neighbors, so K is the plot's area in each forest. The counts and
