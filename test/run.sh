@@ -54,6 +54,11 @@ do
   done
 done
 
+# --csv spares the report too, which expect_exit sends to the file out.
+expect_exit 2 "$PROGRAM" plot.csv --width 10 --height 10 --csv out
+expect_text err 'would overwrite the report'
+cmp out /dev/null
+
 # With tags in the species column, each stem is a species of its own.
 tags() { echo species,x,y; seq "$1" | sed 's/$/,5,5/'; }
 tags 65535 | expect_exit 0 "$PROGRAM" - --width 10 --height 10
