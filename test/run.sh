@@ -59,6 +59,47 @@ expect_exit 2 "$PROGRAM" plot.csv --width 10 --height 10 --csv out
 expect_text err 'would overwrite the report'
 cmp out /dev/null
 
+# Whatever the file is called and however it's opened, it gets both outputs whole, or is untouched.
+output=k.csv
+trees plot.csv > report.txt
+: > both
+ln both hard-both
+ln -s both soft-both
+ln -s soft-both softer-both
+ln -s . here
+ln -s /dev/stdout to-stdout
+expect_both_or_refusal() {
+  echo 'earlier results' > both
+  eval ": $2"
+  cp both expected
+  expect_exit "$1" eval "trees plot.csv $2"
+  if [ "$1" = 0 ]; then cat k.csv report.txt >> expected; fi
+  cmp both expected
+}
+
+for redirect in '> both' '>> both'; do
+  for output in /dev/stdout /dev/fd/1 /proc/self/fd/1 /dev/../dev/stdout to-stdout; do
+    expect_both_or_refusal 0 "$redirect"
+    expect_both_or_refusal 0 "| cat $redirect"
+  done
+
+  for output in both ./both "$PWD/both" here/both hard-both soft-both softer-both /dev/fd/3; do
+    expect_both_or_refusal 2 "$redirect 3$redirect"
+  done
+done
+
+# Each stream has its own position in the file, so the report would be written over the CSV.
+output=/dev/stderr
+expect_exit 2 eval 'trees plot.csv > both 2> both'
+expect_exit 0 trees plot.csv
+cmp err k.csv
+cmp out report.txt
+
+output=/dev/null
+expect_exit 0 eval 'trees plot.csv > /dev/null'
+expect_exit 0 trees plot.csv
+cmp out report.txt
+
 # With tags in the species column, each stem is a species of its own.
 tags() { echo species,x,y; seq "$1" | sed 's/$/,5,5/'; }
 tags 65535 | expect_exit 0 "$PROGRAM" - --width 10 --height 10
