@@ -1,7 +1,8 @@
 # Notes
 
 ## Open questions
-None.
+- **Does rule 9 reach past a pipe?** It's taken not to. In `--csv out | tee out`, both outputs are
+  written whole and the run exits with 0, but the CSV replaces the file that tee has open.
 
 ## Rules that must always hold
 1. My pair counts are exactly what I'd get by measuring every pair of trees in whole centimeters.
@@ -52,6 +53,9 @@ None.
 - `--chart` refuses a species that's unknown or has too few stems.
 - `--csv` refuses to overwrite the census. A census from a pipe could have come from any file, so
   then it overwrites only an empty file or its own earlier results.
+- `--csv` refuses the file that the report goes to, by any name, even /dev/stderr. Standard output
+  itself (/dev/stdout, /dev/fd/1, /proc/self/fd/1 or a link straight to one) gets the CSV and then
+  the report. So does a pipe or a device, such as /dev/null.
 - `--csv` puts a ' before a name that a spreadsheet would run.
 - The CSV has no byte-order mark, and doesn't mark other names, such as 007, as text.
 - A killed run may leave its unfinished file beside the CSV.

@@ -1,6 +1,7 @@
 // The command: reads the options and the census, and writes the results.
 import cli
 import csv
+import file_details
 import io
 import system
 import ./band
@@ -115,6 +116,29 @@ fn charted_species(stand: Census, options: Options) -> List<Size> {
   })
 }
 
+// Refuses a --csv that's the file which the report goes to. A pipe or a device can take both.
+fn spare_the_report(output: cli.File) {
+  path = output.path()
+  is_shared = (io.stat(path)?.kind == :file and io.is_same_file(path, "/dev/stdout")) catch e {
+    fail Failure { trouble: :bad_usage, message: "{e}" }
+  }
+
+  if is_shared and not is_stdout(output) {
+    fail Failure { trouble: :bad_usage, message: "--csv would overwrite the report" }
+  }
+}
+
+const stdout_names: List<Text> = ["/dev/stdout", "/dev/fd/1", "/proc/self/fd/1"]
+
+// Whether this names the stream itself and not its file, so that the report follows the CSV.
+fn is_stdout(output: cli.File) -> Bool {
+  if stdout_names.has(output.text()) { return true }
+
+  // What can't be read as a link isn't known to be safe, whatever the reason.
+  target = file_details.link_target(output.path()) catch _ { return false }
+  stdout_names.any(name => name.bytes == target)
+}
+
 fn run(options: Options) {
   plot = Plot { width: options.width.units, height: options.height.units }
   up_to = options.up_to.map(length => Centimeters(length.units))
@@ -125,6 +149,8 @@ fn run(options: Options) {
 
   stand = read_census(options, plot)
   charted = charted_species(stand, options)
+  if options.csv is some(file) { spare_the_report(file) }
+
   layout = Layout.new(stand.plot, stand.points, radii)
   settings = Settings {
     shuffles: options.shuffles,
