@@ -105,6 +105,8 @@ tags() { echo species,x,y; seq "$1" | sed 's/$/,5,5/'; }
 tags 65535 | expect_exit 0 "$PROGRAM" - --width 10 --height 10
 tags 65536 | expect_exit 1 "$PROGRAM" - --width 10 --height 10 --csv k.csv
 expect_text err 'more than 65,535 species'
+tags 2500 | expect_exit 2 "$PROGRAM" - --width 100 --height 100 --csv /dev/null
+expect_text err '78,156,250 rows'
 
 expect_exit 2 "$PROGRAM" missing --width 10 --height 10
 expect_text err 'no such file or folder'
