@@ -16,8 +16,16 @@ pub const header: List<Text> = [
 // This many pairs' rows are written on all cores, and then passed on.
 const pairs_at_once = 512
 
+// A larger CSV could exhaust the memory or the disk.
+pub const most_rows = 50_000_000
+
+// Returns how many rows the CSV has below its header.
+pub fn row_count(species: Size, distances: Size) -> Int { species * (species + 1) / 2 * distances }
+
 // Passes `add` a row for each pair of species and each distance.
 pub fn write(census: Census, layout: Layout, findings: [Finding], add: fn([u8]) fails io.Error) {
+  proved require row_count(census.species.size, layout.radii.size) <= most_rows
+
   counts = pairs.count(layout, census.labels, census.species.size)
   var positions = Map<(Size, Size), Size>()
   for position, finding in findings { positions[(finding.pair.a, finding.pair.b)] = position }

@@ -1,5 +1,5 @@
 import ./band { Band }
-import ./plot { Plot }
+import ./plot { Centimeters, Plot }
 import ./study { Reading }
 
 test "every pair has its counts, and only those that were judged have a band" {
@@ -21,4 +21,18 @@ test "every pair has its counts, and only those that were judged have a band" {
     `"'=yew","'=yew","1.5","0","0","0","0","","","","",""`,
     `"'=yew","'=yew","4.5","0","0","0","0","","","","",""`,
   ]
+}
+
+// With 32 species or more, the pairs are written in several parts.
+type Few = Int where 1 <= it <= 40
+
+test "row_count is how many rows are written below the header" (species: Few, distances: Few) {
+  square = Plot { width: 1000, height: 1000 }
+  rows = List.filled_by(species, tag => "t{tag},5,5\n".repeat(1 + tag % 3))
+  stand = census.parse("species,x,y\n" + rows.join(""), square)
+  layout = Layout.new(square, stand.points, List.filled_by(distances, k => Centimeters(k + 1)))
+
+  var lines = 0
+  write(stand, layout, [], piece => { lines += piece.count(byte => byte == '\n') })
+  expect lines == 1 + row_count(species, distances)
 }
