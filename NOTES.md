@@ -56,6 +56,8 @@
 - `--csv` refuses the file that the report goes to, by any name, even /dev/stderr. Standard output
   itself (/dev/stdout, /dev/fd/1, /proc/self/fd/1 or a link straight to one) gets the CSV and then
   the report. So does a pipe or a device, such as /dev/null.
+- `--csv` is refused, before any counting, if it would have more than 50,000,000 rows below its
+  header. A bad census is reported before that, and before a clash with the report.
 - `--csv` puts a ' before a name that a spreadsheet would run.
 - The CSV has no byte-order mark, and doesn't mark other names, such as 007, as text.
 - A killed run may leave its unfinished file beside the CSV.

@@ -78,7 +78,9 @@ cores with AVX-512. The middle one takes 4.7 s with only AVX2.
 
 Time grows with the square of `--up-to`. Memory grows with the shuffles, and with the square of the
 number of species that get a verdict, so raise `--min-stems` if it runs short. But `--csv` counts
-every pair of species, however rare, and takes 2.5 GB for 2,500 species.
+every pair of species, however rare, so it's refused if it would have more than 50,000,000 rows.
+Just under that, it takes 1.6 GB with 25 distances and 2.4 GB with one. Millions of distances take far
+more, and can still exhaust the memory.
 
 - Vectors compare tiles of stems with the distance thresholds (src/tiles.stet).
 - Pairs with one of the 16 commonest species are counted for 32 forests at once, in bit vectors

@@ -116,6 +116,15 @@ fn charted_species(stand: Census, options: Options) -> List<Size> {
   })
 }
 
+fn limit_rows(rows: Int) {
+  if rows <= sheet.most_rows { return }
+
+  limit = sheet.most_rows.with_commas()
+  message = "--csv would have {rows.with_commas()} rows, but the limit is {limit}. "
+    + "Check the species column, or give a larger --step"
+  fail Failure { trouble: :bad_usage, message }
+}
+
 // Refuses a --csv that's the file which the report goes to. A pipe or a device can take both.
 fn spare_the_report(output: cli.File) {
   path = output.path()
@@ -149,7 +158,10 @@ fn run(options: Options) {
 
   stand = read_census(options, plot)
   charted = charted_species(stand, options)
-  if options.csv is some(file) { spare_the_report(file) }
+  if options.csv is some(file) {
+    limit_rows(sheet.row_count(stand.species.size, radii.size))
+    spare_the_report(file)
+  }
 
   layout = Layout.new(stand.plot, stand.points, radii)
   settings = Settings {

@@ -155,6 +155,32 @@ test "nor over a census that came through a pipe" with scenarios {
   })
 }
 
+// With tags in the species column, each stem is a species of its own.
+fn tags(stems: Size) -> Text {
+  "species,x,y\n" + List.filled_by(stems, tag => "t{tag},{2 * tag},{2 * tag}\n").join("")
+}
+
+test "a CSV of over 50,000,000 rows is refused, but a bad census comes first" with scenarios {
+  command = "tags.csv --width 200 --height 200 --up-to 100 --step 0.01"
+  message = "--csv would have 50,500,000 rows, but the limit is 50,000,000. "
+    + "Check the species column, or give a larger --step"
+  with_tool(() => {
+    scenarios.write_file("k.csv", "earlier results")
+    scenarios.write_file("tags.csv", tags(100))
+    expect run_command("{command} --csv k.csv") == refusal(2, message)
+    expect run_command(command).exit_code == 0
+
+    scenarios.write_file("tags.csv", tags(100) + " ,1,1\n")
+    expect run_command("{command} --csv k.csv") == refusal(1, "line 102: the species is blank")
+    expect scenarios.read_file("k.csv") == "earlier results"
+  })
+}
+
+test "exactly 50,000,000 rows are allowed" {
+  limit_rows(50_000_000)
+  expect limit_rows(50_000_001) fails Failure { trouble: :bad_usage, .. }
+}
+
 test "a bad census exits with 1" with scenarios {
   with_tool(() => {
     expect run_command("plot.csv --width 10 --height 5.5")

@@ -108,6 +108,12 @@ expect_text err 'more than 65,535 species'
 tags 2500 | expect_exit 2 "$PROGRAM" - --width 100 --height 100 --csv /dev/null
 expect_text err '78,156,250 rows'
 
+# With the default 25 distances, this is the largest CSV that's allowed.
+rows=$(tags 1999 | "$PROGRAM" - --width 100 --height 100 --csv /dev/stdout | grep -c ',$')
+expect_exit 0 test "$rows" = 49975000
+tags 2000 | expect_exit 2 "$PROGRAM" - --width 100 --height 100 --csv /dev/stdout
+cmp out /dev/null
+
 expect_exit 2 "$PROGRAM" missing --width 10 --height 10
 expect_text err 'no such file or folder'
 
