@@ -59,6 +59,9 @@ write the results.
 - **A species that hugs the edge** is still judged, but few circles reach it. So it seems to avoid
   the others. It can also make scattered species seem to cluster, since the shuffles move some of
   their labels out to its places, where they're seldom counted.
+- **A warning** above the table of species points to a likely slip, and changes no result. Stems
+  that share a place with another of their species look like clumps, as when a census is pasted in
+  twice.
 - **The band** holds at least 95% of the forests at all distances at once. It's a global envelope,
   by extreme rank length. The p-value is for the whole curve.
 - **The CSV** has a row for each pair and distance, even for rare species. `b_around_a` counts the

@@ -102,6 +102,83 @@ test "with any shuffles that are accepted, separate species avoid each other" (
   })
 }
 
+// Returns a species' rows, from places such as "1,2 3,4".
+fn rows_of(species: Str, places: Str) -> Text {
+  places.words().map(place => "{species},{place}\n").join("")
+}
+
+const two_distances = "- --height 20 --up-to 2 --step 1"
+
+test "a census that's pasted in twice is judged as it is, with a warning" with scenarios {
+  oaks = "3.4,14.5 19.5,1.6 6.5,3.0 12.6,19.4 11.5,12.0 16.6,9.7 5.3,2.4 12.4,0.7 "
+    + "9.9,11.0 15.5,19.5 19.6,0.0 17.8,11.4 6.8,18.4 5.8,15.1 2.6,8.1"
+  ashes = "0.7,0.5 0.6,16.6 13.8,0.2 9.7,17.5 5.5,10.8 18.5,0.7 13.5,5.6 19.5,11.2 "
+    + "12.6,14.1 5.9,8.8 5.9,17.3 5.6,19.4"
+  input = "species,x,y\n" + (rows_of("oak", oaks) + rows_of("ash", ashes)).repeat(2)
+  stdout = """
+    54 stems of 2 species in 20 m by 20 m, against 999 shuffles (seed 1).
+    Each mark is a distance, 1-2 m in steps of 1 m. Within it there are:
+      +  more neighbors than in the shuffles   .  about as many
+      -  fewer neighbors                       ?  too few centers to say
+
+    Warning: 54 stems share a place with another of their species, and look like clumps.
+
+    Species  Stems  Marks  Verdict
+    oak         30  ++     clusters at 1-2 m (p = 0.001)
+    ash         24         no verdict: fewer than 30 stems
+
+    Even with no pattern, up to 1 in 20 species and pairs stand out by luck.
+    A species with a strong pattern of its own can make its pairs stand out too.
+
+    The charts show Ripley's K as L - r, in meters. It's near 0 for trees scattered at random.
+      ░  95% of the forests   o  the real plot, within that band   +  above it   -  below it
+
+    oak: clusters at 1-2 m (p = 0.001)
+         1.0 ┤  +
+         0.8 ┤░░░░░  +
+         0.6 ┤░░░░░░░░░░
+         0.4 ┤░░░░░░░░░░
+         0.2 ┤░░░░░░░░░░
+         0.0 ┤░░░░░░░░░░
+        -0.2 ┤     ░░░░░
+        -0.4 ┤     ░░░░░
+        -0.6 ┤     ░░░░░
+             └──┬────┬──
+                1    2 m
+
+    """
+
+  with_tool(() => {
+    expect run_command("{two_distances} --width 20", input: input)
+      == CommandResult { exit_code: 0, stdout }
+  })
+}
+
+test "there's no warning unless some species has enough stems for a verdict" with scenarios {
+  command = "- --width 100 --height 100 --up-to 2 --step 1"
+  input = "species,x,y\noak,5,5\noak,5,5\nash,6,6\n"
+  stdout = """
+    3 stems of 2 species in 100 m by 100 m, against 999 shuffles (seed 1).
+    Each mark is a distance, 1-2 m in steps of 1 m. Within it there are:
+      +  more neighbors than in the shuffles   .  about as many
+      -  fewer neighbors                       ?  too few centers to say
+
+    Species  Stems  Marks  Verdict
+    oak          2         no verdict: fewer than 30 stems
+    ash          1         no verdict: fewer than 30 stems
+
+    """
+
+  with_tool(() => {
+    expect run_command(command, input: input) == CommandResult { exit_code: 0, stdout }
+    expect run_command("{command} --min-stems 2", input: input).stdout.contains("Warning: 2 stems")
+
+    // It's enough to have the stems, even with no centers and no other species.
+    expect run_command("{command} --min-stems 2", input: "species,x,y\noak,0,0\noak,0,0\n").stdout
+      .contains("Warning: 2 stems")
+  })
+}
+
 fn saved_with(seed: Int) -> Text? {
   command = "- --width 20 --height 20 --step 1 --shuffles 39 --seed {seed} --csv k.csv"
   expect run_command(command, input: two_groves()).exit_code == 0

@@ -7,10 +7,12 @@ import ./chart
 import ./plot { Centimeters, Radii, in_meters }
 import ./ripley { Pair }
 import ./study { Finding, Settings }
+import ./warnings
 
 pub fn summary(census: Census, radii: Radii, settings: Settings, findings: [Finding]) -> Text {
   sections = [
     introduction(census, radii, settings),
+    warning_lines(census, findings),
     species_table(census, radii, settings, findings.filter(each => each.pair.a == each.pair.b)),
     pair_table(census, radii, findings.filter(each => each.pair.a != each.pair.b)),
     cautions(census, radii, settings, findings),
@@ -49,6 +51,12 @@ fn introduction(census: Census, radii: Radii, settings: Settings) -> Text {
       -  fewer neighbors                       ?  too few centers to say
 
     """
+}
+
+// There are findings just if some species has enough stems for a verdict.
+fn warning_lines(census: Census, findings: [Finding]) -> Text {
+  if findings.is_empty() { return "" }
+  warnings.find(census).map(warning => "Warning: {warning.message()}\n").join("")
 }
 
 fn species_table(census: Census, radii: Radii, settings: Settings, findings: [Finding]) -> Text {

@@ -53,6 +53,8 @@ test "the summary lists every species, and the pairs that stand out" {
         +  more neighbors than in the shuffles   .  about as many
         -  fewer neighbors                       ?  too few centers to say
 
+      Warning: 1,309 stems share a place with another of their species, and look like clumps.
+
       Species  Stems  0.5 m  5 m  Verdict
       oak      1,200  ++........  clusters at 0.5-1 m (p = 0.010)
       hêtre       50  ......????  like the shuffles
