@@ -61,7 +61,8 @@ write the results.
   their labels out to its places, where they're seldom counted.
 - **A warning** above the table of species points to a likely slip, and changes no result. Stems
   that share a place with another of their species look like clumps, as when a census is pasted in
-  twice.
+  twice. If the stems span under three quarters of the width or the height, as after `--width 1000`
+  for 100, the unmapped ground inflates K.
 - **The band** holds at least 95% of the forests at all distances at once. It's a global envelope,
   by extreme rank length. The p-value is for the whole curve.
 - **The CSV** has a row for each pair and distance, even for rare species. `b_around_a` counts the

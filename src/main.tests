@@ -39,6 +39,9 @@ test "two groves cluster and avoid each other, and the yews get no verdict" with
       +  more neighbors than in the shuffles   .  about as many
       -  fewer neighbors                       ?  too few centers to say
 
+    Warning: the stems span only 14 m of the 20 m width. Unmapped ground inflates K.
+    Warning: the stems span only 11 m of the 20 m height. Unmapped ground inflates K.
+
     Species  Stems  Marks  Verdict
     oak         36  +++    clusters at 1-3 m (p = 0.005)
     pine        36  +++    clusters at 1-3 m (p = 0.005)
@@ -151,6 +154,47 @@ test "a census that's pasted in twice is judged as it is, with a warning" with s
   with_tool(() => {
     expect run_command("{two_distances} --width 20", input: input)
       == CommandResult { exit_code: 0, stdout }
+  })
+}
+
+test "a rare species' stems count toward the span" with scenarios {
+  rows = rows_of("oak", "5,5 6,5 10,10 12,9") + rows_of("yew", "2,2 17,16.99 10,10")
+  expected = """
+    centers to say
+
+    Warning: the stems span only 14.99 m of the 20 m height. Unmapped ground inflates K.
+
+    Species  Stems  Marks  Verdict
+    oak          4  ..     like the shuffles
+    yew          3         no verdict: fewer than 4 stems
+
+    """
+
+  with_tool(() => {
+    result = run_command("{two_distances} --width 20 --min-stems 4", input: "species,x,y\n{rows}")
+    expect result.exit_code == 0 and result.stdout.contains(expected)
+  })
+}
+
+test "the warnings stand together, in order, above the table of species" with scenarios {
+  rows = rows_of("oak", "5,5 5.004,5 4.995,5 5.005,5") + "yew,12.5,8\nyew,12.5,8\nash,3,3\n"
+  expected = """
+    centers to say
+
+    Warning: 5 stems share a place with another of their species, and look like clumps.
+    Warning: the stems span only 9.5 m of the 1000 m width. Unmapped ground inflates K.
+    Warning: the stems span only 5 m of the 20 m height. Unmapped ground inflates K.
+
+    Species  Stems  Marks  Verdict
+    oak          4  ++     clusters at 1-2 m (p = 0.027)
+    yew          2         no verdict: fewer than 4 stems
+    ash          1         no verdict: fewer than 4 stems
+
+    """
+
+  with_tool(() => {
+    result = run_command("{two_distances} --width 1000 --min-stems 4", input: "species,x,y\n{rows}")
+    expect result.exit_code == 0 and result.stdout.contains(expected)
   })
 }
 

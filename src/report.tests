@@ -54,6 +54,8 @@ test "the summary lists every species, and the pairs that stand out" {
         -  fewer neighbors                       ?  too few centers to say
 
       Warning: 1,309 stems share a place with another of their species, and look like clumps.
+      Warning: the stems span only 0 m of the 20 m width. Unmapped ground inflates K.
+      Warning: the stems span only 0 m of the 12.5 m height. Unmapped ground inflates K.
 
       Species  Stems  0.5 m  5 m  Verdict
       oak      1,200  ++........  clusters at 0.5-1 m (p = 0.010)

@@ -1,24 +1,35 @@
 // Notices signs of a slip in the census or the plot's size. Either could be real, so neither is
 // refused.
 import ./census { Census, Label }
-import ./plot { Point }
+import ./plot { Centimeters, Point, in_meters }
 
-pub type Warning = shared_places(stems: Size)
+pub type Dimension = width | height
+
+pub type Warning =
+  | shared_places(stems: Size)
+  | unmapped(dimension: Dimension, span: Centimeters, length: Centimeters)
 
 pub fn Warning.message(self) -> Text {
   match self {
     :shared_places(stems) =>
       "{stems.with_commas()} stems share a place with another of their species, "
         + "and look like clumps."
+    :unmapped(dimension, span, length) =>
+      "the stems span only {in_meters(span)} m of the {in_meters(length)} m {dimension.name}. "
+        + "Unmapped ground inflates K."
   }
 }
 
 // Returns the warnings, in the report's order.
 pub fn find(census: Census) -> List<Warning> {
-  var found = List<Warning>()
   sharing = stems_sharing(census)
-  if sharing > 0 { found.push(:shared_places(sharing)) }
-  found
+  possible: List<Warning?> = [
+    if sharing > 0 { :shared_places(sharing) } else { none },
+    unmapped(:width, census.points.map(point => point.x), census.plot.width),
+    unmapped(:height, census.points.map(point => point.y), census.plot.height),
+  ]
+
+  possible.filter_map(warning => warning)
 }
 
 // Counts the stems that have the same species and place as at least one other.
@@ -51,4 +62,23 @@ spec fn has_twin(census: Census, stem: Int) -> Bool {
       and census.points.get(stem) == point
       and census.labels.get(stem) == census.labels[other]
   }
+}
+
+// Warns if the coordinates span under three quarters of the plot's length along them.
+fn unmapped(dimension: Dimension, coordinates: [Centimeters], length: Centimeters) -> Warning? {
+  claim (result is none) == any a in coordinates {
+    any b in coordinates { 4 * (a - b) >= 3 * length }
+  }
+
+  span = span_of(coordinates)
+  if 4 * span < 3 * length { :unmapped(dimension, span, length) } else { none }
+}
+
+fn span_of(coordinates: [Centimeters]) -> Centimeters {
+  // It's how far apart the two farthest are.
+  claim coordinates.all(a => coordinates.all(b => a - b <= result))
+  claim coordinates.any(a => coordinates.any(b => a - b == result))
+
+  (some(low), some(high)) = (coordinates.min(), coordinates.max()) else panic("a census has stems")
+  high - low
 }

@@ -12,3 +12,15 @@ test "every stem counts that has the species and place of another, in whole cent
   expect warnings_for("{corners}oak,5,5\noak,5.004,5\noak,4.995,5\n") == [:shared_places(3)]
   expect warnings_for("{corners}oak,5,5\n".repeat(2)) == [:shared_places(6)]
 }
+
+test "a span of exactly three quarters is enough, and the limit isn't rounded" {
+  expect warnings_for("oak,2,1\nyew,17,8.51\n").is_empty()
+  expect warnings_for("oak,2,1\nyew,16.99,8.51\n") == [:unmapped(:width, 1499, 2000)]
+  expect warnings_for("oak,2,1\nyew,17,8.5\n") == [:unmapped(:height, 750, 1001)]
+}
+
+test "the span is between the stems, wherever they are in the plot" {
+  expect warnings_for("oak,19,9.5\nash,19.5,10\nyew,19.6,9\noak,20,9.5\n")
+    == [:unmapped(:width, 100, 2000), :unmapped(:height, 100, 1001)]
+  expect warnings_for("oak,20,10\n") == [:unmapped(:width, 0, 2000), :unmapped(:height, 0, 1001)]
+}
