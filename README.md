@@ -116,6 +116,12 @@ Proved, for every input:
   the plot. That starts from the rows as CSV defines them. Finding the separator and the columns,
   reading a number of meters, noticing rows that a stray quote has joined, and which censuses are
   refused are only tested.
+- **A refused run changes no file,** and a run doesn't succeed unless its writes of the report and
+  of any CSV did. That neither replaces the other is only tested.
+- **A CSV is begun only if its rows come to 50,000,000 or fewer.** That it then has just those rows,
+  and that one within the limit is accepted, are only tested.
+- **The count of stems that share a place is exact,** and so are a span and its comparison with three
+  quarters. Giving them the right coordinates and putting the warnings in the report are only tested.
 
 The proofs are about the answers that are given. They don't show that a run finishes. Indexes, sizes
 and arithmetic that doesn't wrap are checked at run time where they aren't proved, so a count that

@@ -149,6 +149,14 @@ fn is_stdout(output: cli.File) -> Bool {
 }
 
 fn run(options: Options) {
+  // A run that's refused changes no file.
+  claim if fails Failure { trouble: :bad_census | :bad_usage, .. } { io.save_or_print never called }
+  claim never uses files except [files.read, io.save_or_print]
+
+  // A run succeeds only if each output that was asked for has been written without a failure.
+  claim if succeeds { io.with_stdout returned _ and io.with_stdout never failed }
+  claim if succeeds and options.csv is not none { io.save_or_print returned _ }
+
   plot = Plot { width: options.width.units, height: options.height.units }
   up_to = options.up_to.map(length => Centimeters(length.units))
   step = options.step.map(length => Centimeters(length.units))
