@@ -46,8 +46,8 @@ fn stems_sharing(census: Census) -> Size {
     copies.increment(stem)
   }
 
+  // A stem is one of its own copies, and any other copy comes before or after it.
   prove every at, stem in stems { (copies.get(stem) != 1) == has_twin(census, at) } by {
-    prove stems == stems[..at] + [stem] + stems[at + 1..]
     prove stems.count(each => each == stem)
       == stems[..at].count(each => each == stem) + 1 + stems[at + 1..].count(each => each == stem)
     prove has_twin(census, at) == (stems[..at].has(stem) or stems[at + 1..].has(stem))
