@@ -42,9 +42,9 @@ every count and K. `--help` lists all the options.
     tmp/trees example/woodlot.csv --width 100 --height 80 --up-to 10 --step 0.5 \
       --chart oak --chart dogwood --csv tmp/k.csv
 
-`--csv` refuses to overwrite the census, or the file that the report goes to, as in `--csv out > out`.
-It can't see past a pipe, so don't write `--csv out | tee out`. To keep both in one file, give
-`--csv /dev/stdout`.
+`--csv` refuses to overwrite the census, or the file that the report goes to, as in
+`--csv out > out`. It can't see past a pipe, so don't write `--csv out | tee out`. To keep both in
+one file, give `--csv /dev/stdout`.
 
 It exits with 1 for a bad census, 2 for a bad option or an unreadable file, and 3 if it couldn't
 write the results.
@@ -83,8 +83,8 @@ cores with AVX-512. The middle one takes 4.7 s with only AVX2.
 Time grows with the square of `--up-to`. Memory grows with the shuffles, and with the square of the
 number of species that get a verdict, so raise `--min-stems` if it runs short. But `--csv` counts
 every pair of species, however rare, so it's refused if it would have more than 50,000,000 rows.
-Just under that, it takes 1.6 GB with 25 distances and 2.4 GB with one. Millions of distances take far
-more, and can still exhaust the memory.
+Just under that, it takes 1.6 GB with 25 distances and 2.4 GB with one. Millions of distances take
+far more, and can still exhaust the memory.
 
 - Vectors compare tiles of stems with the distance thresholds (src/tiles.stet).
 - Pairs with one of the 16 commonest species are counted for 32 forests at once, in bit vectors
@@ -118,10 +118,11 @@ Proved, for every input:
   refused are only tested.
 - **A refused run changes no file,** and a run doesn't succeed unless its writes of the report and
   of any CSV did. That neither replaces the other is only tested.
-- **A CSV is begun only if its rows come to 50,000,000 or fewer.** That it then has just those rows,
-  and that one within the limit is accepted, are only tested.
-- **The count of stems that share a place is exact,** and so are a span and its comparison with three
-  quarters. Giving them the right coordinates and putting the warnings in the report are only tested.
+- **A CSV is begun only if the rows worked out for it are within the limit.** That it then has just
+  those rows, that the limit is 50,000,000, and that a CSV within it is accepted are only tested.
+- **The count of stems that share a place with their own species is exact,** and so are a span and
+  its comparison with three quarters of a length. Choosing the coordinates and the length, and
+  putting the warnings in the report, are only tested.
 
 The proofs are about the answers that are given. They don't show that a run finishes. Indexes, sizes
 and arithmetic that doesn't wrap are checked at run time where they aren't proved, so a count that
