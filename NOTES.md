@@ -1,8 +1,7 @@
 # Notes
 
 ## Open questions
-- **Does rule 9 reach past a pipe?** It's taken not to. In `--csv out | tee out`, both outputs are
-  written whole and the run exits with 0, but the CSV replaces the file that tee has open.
+None.
 
 ## Rules that must always hold
 1. My pair counts are exactly what I'd get by measuring every pair of trees in whole centimeters.
@@ -14,8 +13,17 @@
    the same answer.
 7. No stem of mine is silently dropped or moved into the plot. A bad row stops the run, by its line.
 8. A warning never changes a count, a K, a verdict, a chart or the CSV, and never drops a stem.
-9. If a run exits with 0, I have the whole report and the whole CSV that I asked for.
+9. If a run exits with 0, I have the whole report and the whole CSV that I asked for. That doesn't
+   reach past a pipe, as in `--csv out | tee out`.
 10. A refused run writes nothing to my CSV file.
+11. Against independence, the bands, p-value and verdict of a species or pair depend only on its own
+    stems, the plot, the distances, N and the seed. Adding, removing or renaming other species, or
+    reordering rows, never changes them.
+12. Against independence, luck stands out at most 1 time in 20: for a species that's scattered at
+    random, and for a pair in which either map was as likely to lie at any shift, however clumped
+    both are.
+13. Every scatter and shift keeps all of the species' stems, inside the plot, and its counts are
+    exactly what I'd get by measuring every pair.
 
 ## Other rules
 - Coordinates are rounded to the nearest centimeter, with halves away from 0, before they're checked
@@ -34,8 +42,15 @@
 - Each species and pair is judged by itself, with no correction for how many there are.
 - A species that hugs the edge is still judged, alone and in pairs.
 - Species that are too rare for a verdict still take part in the shuffles.
-- A species or pair is judged only at distances where the real forest and every shuffle have a
-  center. If there are none, it gets no verdict.
+- A species or pair is judged only at distances where the real forest and all of its shuffles,
+  scatters or shifts have a center. If there are none, it gets no verdict. For a pair, a center of
+  either species will do, and both turns are ranked on the same distances.
+- A scatter may put a stem on any edge, or on another stem.
+- A shift is from 0 to the whole width, and from 0 to the whole height. Both edges are part of the
+  plot, so a stem that goes 1 cm past one comes back exactly on the other.
+- Every species and pair gets the same random numbers, in both turns, so names play no part.
+- Against independence, the report has no caution about only one species or about a strong pattern.
+  With shuffles, the one about a strong pattern is followed by a pointer to `--against independence`.
 - Distances are the multiples of `--step` up to `--up-to`, which is refused if it's more than half
   the shorter side.
 - Fewer than 39 shuffles are refused.
@@ -52,7 +67,8 @@
   of species, with one blank line before them and one after.
 - `--chart` refuses a species that's unknown or has too few stems.
 - `--csv` refuses to overwrite the census. A census from a pipe could have come from any file, so
-  then it overwrites only an empty file or its own earlier results.
+  then it overwrites only an empty file or its own earlier results, with or without the column
+  `against`. Only a run against independence writes that column.
 - `--csv` refuses the file that the report goes to, by any name, even /dev/stderr. Standard output
   itself (/dev/stdout, /dev/fd/1, /proc/self/fd/1 or a link straight to one) gets the CSV and then
   the report. So does a pipe or a device, such as /dev/null.
