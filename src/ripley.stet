@@ -9,6 +9,7 @@ import ./model { Forest, is_share }
 import ./neighbors { Block, Lists, Query, growth_of }
 import ./packed { Packed, Row, Totals, are_counts, batch_size }
 import ./pairs { Counts, Layout, are_stems, numbers }
+import ./plot { Plot }
 
 // This many forests share the making of the neighbor lists, and have their labels kept meanwhile.
 const forests_per_round = 32 * batch_size
@@ -19,17 +20,21 @@ pub type K = F32 where it >= 0.0
 // Two positions in the census's species. A species with itself is a pair too.
 pub data Pair { a: Size, b: Size }
 
-// K is the plot's area, times the share of a center's possible neighbors that are in its circle.
-// Two species take turns as the centers. Returns none if there's no center, or no possible
-// neighbor.
 pub fn k_value(census: Census, counts: Counts, pair: Pair, k: Size) -> K? {
+  k_in(census.plot, stems_in(census, pair), counts, pair, k)
+}
+
+// K is the plot's area, times the share of a center's possible neighbors that are in its circle.
+// Two species take turns as the centers. `stems` says how many each has. Returns none if there's no
+// center, or no possible neighbor.
+pub fn k_in(plot: Plot, stems: (Size, Size), counts: Counts, pair: Pair, k: Size) -> K? {
   Pair { a, b } = pair
-  (per_a, per_b) = possible_neighbors(census, pair)
+  (per_a, per_b) = possible_neighbors(stems, pair)
   possible = counts.centers(a, k) * per_a + counts.centers(b, k) * per_b
   if possible == 0 { return none }
 
   found = counts.pairs(a, b, k) + (if a == b { 0 } else { counts.pairs(b, a, k) })
-  K(share_of(census.plot.square_meters(), found, possible))
+  K(share_of(plot.square_meters(), found, possible))
 }
 
 // So the K in the CSV is the definition's too, even for a species that's too rare for a verdict.
@@ -53,10 +58,14 @@ pub proof fn the_saved_k_is_plain(census: Census, layout: Layout, pair: Pair, k:
   prove real.stems(pair.b) == census.species[pair.b].stems
 }
 
+fn stems_in(census: Census, pair: Pair) -> (Size, Size) {
+  (census.species[pair.a].stems, census.species[pair.b].stems)
+}
+
 // Returns how many possible neighbors a center of each species has. A species that's paired with
 // itself takes only one turn.
-fn possible_neighbors(census: Census, pair: Pair) -> (u32, u32) {
-  (stems_a, stems_b) = (u32(census.species[pair.a].stems), u32(census.species[pair.b].stems))
+fn possible_neighbors(stems: (Size, Size), pair: Pair) -> (u32, u32) {
+  (stems_a, stems_b) = (u32(stems.0), u32(stems.1))
   if pair.a == pair.b { (stems_a - 1, 0) } else { (stems_b, stems_a) }
 }
 
@@ -501,7 +510,7 @@ inline fn Forests.add_batch(
     @lack_a_k(pair, k)
   }
 
-  (per_a, per_b) = possible_neighbors(census, pair)
+  (per_a, per_b) = possible_neighbors(stems_in(census, pair), pair)
   centers_a = @rests[batch].centers[pair.a * @distances + k]
   centers_b = @rests[batch].centers[pair.b * @distances + k]
   spec first = batch * batch_size
