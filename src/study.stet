@@ -1,21 +1,26 @@
-// Compares the real forest with its shuffles, for each species and pair that has enough stems.
+// Compares the real forest with chance, for each species and pair that has enough stems.
 import parallel
 import ./band { Band, Side }
 import ./census { Census, Species }
+import ./independence
 import ./pairs { Layout, numbers }
 import ./plot { Centimeters }
 import ./ripley { Forests, K, Pair }
 
-pub data Settings { shuffles: Size, seed: Int, min_stems: Size }
+// What the real forest is compared with. Independence means scatters and shifts.
+pub type Against = shuffles | independence
 
-// The real K at one distance, and what the shuffles gave there.
+// `shuffles` is also how many scatters and shifts there are.
+pub data Settings { shuffles: Size, seed: Int, min_stems: Size, against: Against = :shuffles }
+
+// The real K at one distance, and what the other forests gave there.
 pub data Reading { distance: Centimeters, real: K, band: Band }
 
 pub fn Reading.side(self) -> Side { @band.side(@real) }
 
 pub data Finding {
   pair: Pair,
-  // These stop at the first distance where the real forest or a shuffle has no center.
+  // These stop at the first distance where the real forest or another has no center.
   readings: List<Reading>,
   p_value: F64,
 }
@@ -45,6 +50,9 @@ pub fn run(census: Census, layout: Layout, settings: Settings) -> List<Finding> 
 
   judged = judged_pairs(census.species, settings.min_stems)
   if judged.is_empty() { return [] }
+  if settings.against is :independence {
+    return independence.run(census, layout.radii, judged, settings)
+  }
 
   forests = ripley.measure(census, layout, judged, settings.shuffles, settings.seed)
   parallel.filled_by(judged.size, at => judge(census, judged[at], forests, layout.radii))
