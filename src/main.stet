@@ -11,7 +11,7 @@ import ./pairs { Layout }
 import ./plot { Centimeters, Meters, Plot }
 import ./report
 import ./sheet
-import ./study { Settings }
+import ./study { Against, Settings }
 
 type Length = Meters where 0 < it <= 10_000_000, "must be from 0.01 to 10,000,000 meters"
 
@@ -30,6 +30,7 @@ data Options {
   height: Length,  // the plot's size along y
   up_to: Length?,  // the largest distance (default: 25, or a quarter of the shorter side if less)
   step: Length?,  // the gap between distances (default: a round number that gives up to 25)
+  against: Against = :shuffles,  // compare with shuffled labels, or with N scatters and N shifts
   shuffles: Shuffles = 999,  // how many times to shuffle the species labels
   seed: Int = 1,  // another seed gives other shuffles
   min_stems: MinStems = 30,  // species with fewer stems get no verdict
@@ -43,6 +44,7 @@ Options is cli.Cli {
   height as "--height METERS",
   up_to as "--up-to METERS",
   step as "--step METERS",
+  against as "--against",
   chart as "--chart SPECIES"
 }
 
@@ -176,6 +178,7 @@ fn run(options: Options) {
     shuffles: options.shuffles,
     seed: options.seed,
     min_stems: options.min_stems,
+    against: options.against,
   }
 
   findings = study.run(stand, layout, settings)
@@ -187,7 +190,8 @@ fn run(options: Options) {
     }
   }
 
-  text = report.summary(stand, radii, settings, findings) + report.charts(stand, findings, charted)
+  text = report.summary(stand, radii, settings, findings)
+    + report.charts(stand, options.against, findings, charted)
   io.with_stdout(add => add(text)) catch e {
     fail Failure { trouble: :lost_output, message: "the report is incomplete: {e}" }
   }

@@ -359,3 +359,154 @@ test "a bad command line exits with 2" with scenarios {
       == refusal(2, "no circle of radius 5.01 m fits in the plot. Give a smaller --up-to")
   })
 }
+
+const close_up = "- --width 1000 --height 1000 --up-to 0.2 --step 0.1"
+
+// Returns a row for each place, moved by this many meters.
+fn moved_rows(species: Str, places: Str, dx: F64, dy: F64) -> Text {
+  rows = places.words().map(place => {
+    [x, y] = place.split(',').filter_map(cell => cell.to_float()) else panic("it has x and y")
+    "{species},{x + dx},{y + dy}\n"
+  })
+
+  rows.join("")
+}
+
+// Oaks and ashes each grow in threes, far from any others.
+fn unrelated_clumps() -> Text {
+  oaks = "387.7,497.9 170,649.9 785.5,254.9 148.6,109.9 33.4,658.9 901.1,475.1 97.4,364.6 "
+    + "853.5,880.2 591.2,454.3 283.8,174.9 429.8,352.2"
+  ashes = "43,427.4 446.2,317.9 271,508.6 475.5,611.1 143,993.6 553.8,636.5 829.9,408.7 "
+    + "292.2,406.2 776.9,459.7 147.3,898.2"
+  var text = "species,x,y\n"
+  for (dx, dy) in [(0.0, 0.0), (0.06, 0.0), (0.0, 0.08)] {
+    text.add(moved_rows("oak", oaks, dx, dy) + moved_rows("ash", ashes, dx, dy))
+  }
+
+  text
+}
+
+test "against independence, species in unrelated clumps have no tie" with scenarios {
+  stdout = """
+    63 stems of 2 species in 1000 m by 1000 m, against 999 scatters and shifts (seed 1).
+    Each mark is a distance, 0.1-0.2 m in steps of 0.1 m. Within it there are:
+      +  more neighbors than by chance alone   .  about as many
+      -  fewer neighbors                       ?  too few centers to say
+
+    Species  Stems  Marks  Verdict
+    oak         33  ++     clusters at 0.1-0.2 m (p = 0.001)
+    ash         30  ++     clusters at 0.1-0.2 m (p = 0.001)
+
+    Pairs that don't stand out: 1 of 1.
+
+    Even with no pattern, up to 1 in 20 species and pairs stand out by luck.
+
+    The charts show Ripley's K as L - r, in meters. It's near 0 for trees scattered at random.
+      ░  95% of the forests   o  the real plot, within that band   +  above it   -  below it
+
+    oak: clusters at 0.1-0.2 m (p = 0.001)
+         140 ┤  +    +
+         120 ┤
+         100 ┤
+          80 ┤
+          60 ┤
+          40 ┤
+          20 ┤
+           0 ┤░░░░░░░░░░
+             └──┬────┬──
+                0.1  0.2 m
+
+    ash: clusters at 0.1-0.2 m (p = 0.001)
+         140 ┤  +    +
+         120 ┤
+         100 ┤
+          80 ┤
+          60 ┤
+          40 ┤
+          20 ┤
+           0 ┤░░░░░░░░░░
+             └──┬────┬──
+                0.1  0.2 m
+
+    oak & ash: like the shifts
+       -0.10 ┤░░o░░
+       -0.11 ┤
+       -0.12 ┤
+       -0.13 ┤
+       -0.14 ┤
+       -0.15 ┤
+       -0.16 ┤
+       -0.17 ┤
+       -0.18 ┤
+       -0.19 ┤
+       -0.20 ┤     ░░o░░
+             └──┬────┬──
+                0.1  0.2 m
+
+    """
+
+  with_tool(() => {
+    expect run_command("{close_up} --against independence", input: unrelated_clumps())
+      == CommandResult { exit_code: 0, stdout }
+  })
+}
+
+test "against shuffles, which is the default, they seem to avoid each other" with scenarios {
+  with_tool(() => {
+    result = run_command("{close_up} --against shuffles", input: unrelated_clumps())
+    expect result.stdout.contains("oak & ash  --     avoid each other at 0.1-0.2 m (p = 0.001)\n")
+    expect result == run_command(close_up, input: unrelated_clumps())
+  })
+}
+
+const five_oaks = "species,x,y\noak,50,50\noak,50,50\noak,900,200\noak,900.06,200.08\noak,400,950\n"
+
+test "against independence, a lone species gets the usual warnings and cautions" with scenarios {
+  stdout = """
+    5 stems of 1 species in 1000 m by 1000 m, against 39 scatters and shifts (seed 1).
+    Each mark is a distance, 0.1-0.2 m in steps of 0.1 m. Within it there are:
+      +  more neighbors than by chance alone   .  about as many
+      -  fewer neighbors                       ?  too few centers to say
+
+    Warning: 2 stems share a place with another of their species, and look like clumps.
+
+    Species  Stems  Marks  Verdict
+    oak          5  ++     clusters at 0.1-0.2 m (p = 0.025)
+
+    Even with no pattern, up to 1 in 20 species and pairs stand out by luck.
+    A pattern at only a few distances may be missed with under 79 shuffles.
+
+    The charts show Ripley's K as L - r, in meters. It's near 0 for trees scattered at random.
+      ░  95% of the forests   o  the real plot, within that band   +  above it   -  below it
+
+    oak: clusters at 0.1-0.2 m (p = 0.025)
+         250 ┤  +    +
+         200 ┤
+         150 ┤
+         100 ┤
+          50 ┤
+           0 ┤░░░░░░░░░░
+             └──┬────┬──
+                0.1  0.2 m
+
+    """
+
+  with_tool(() => {
+    command = "{close_up} --against independence"
+    expect run_command("{command} --min-stems 5 --shuffles 39", input: five_oaks)
+      == CommandResult { exit_code: 0, stdout }
+    expect run_command(command, input: five_oaks).stdout.ends_with(
+      "to say\n\nSpecies  Stems  Marks  Verdict\noak          5         no verdict: fewer than 30 stems\n"
+    )
+  })
+}
+
+test "--against takes only its two values, which --help lists" with scenarios {
+  with_tool(() => {
+    result = run_command("plot.csv {size} --against {each("scatter", "indep", "Shuffles")}")
+    expect result.exit_code == 2 and result.stdout == "" and result.stderr.contains("--against")
+    expect run_command("--help").stdout.lines().any(line => {
+      ["--against", "shuffles", "independence"].all(word => line.contains(word))
+    })
+  })
+}

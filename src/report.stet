@@ -6,7 +6,7 @@ import ./census { Census }
 import ./chart
 import ./plot { Centimeters, Radii, in_meters }
 import ./ripley { Pair }
-import ./study { Finding, Settings }
+import ./study { Against, Finding, Settings }
 import ./warnings
 
 pub fn summary(census: Census, radii: Radii, settings: Settings, findings: [Finding]) -> Text {
@@ -14,7 +14,12 @@ pub fn summary(census: Census, radii: Radii, settings: Settings, findings: [Find
     introduction(census, radii, settings),
     warning_lines(census, findings),
     species_table(census, radii, settings, findings.filter(each => each.pair.a == each.pair.b)),
-    pair_table(census, radii, findings.filter(each => each.pair.a != each.pair.b)),
+    pair_table(
+      census,
+      radii,
+      settings.against,
+      findings.filter(each => each.pair.a != each.pair.b),
+    ),
     cautions(census, radii, settings, findings),
   ]
 
@@ -22,13 +27,14 @@ pub fn summary(census: Census, radii: Radii, settings: Settings, findings: [Find
 }
 
 // Charts each of these species, and each pair of them, under its verdict.
-pub fn charts(census: Census, findings: [Finding], species: [Size]) -> Text {
+pub fn charts(census: Census, against: Against, findings: [Finding], species: [Size]) -> Text {
   shown = findings.filter(finding => species.has(finding.pair.a) and species.has(finding.pair.b))
   if shown.is_empty() { return "" }
 
   var text = "\n{chart.legend}"
   for finding in shown.sorted_by(each => each.pair.a != each.pair.b) {
-    text.add("\n{title(census, finding.pair)}: {verdict(finding)}\n{chart.draw(finding.readings)}")
+    text.add("\n{title(census, finding.pair)}: {verdict(finding, against)}\n")
+    text.add(chart.draw(finding.readings))
   }
 
   text
@@ -43,11 +49,16 @@ fn title(census: Census, pair: Pair) -> Text {
 fn introduction(census: Census, radii: Radii, settings: Settings) -> Text {
   stems = census.points.size.with_noun("stem")
   size = "{in_meters(census.plot.width)} m by {in_meters(census.plot.height)} m"
-  shuffles = "{settings.shuffles.with_commas()} shuffles (seed {settings.seed})"
+  (kind, than) = match settings.against {
+    :shuffles => ("shuffles", "than in the shuffles")
+    :independence => ("scatters and shifts", "than by chance alone")
+  }
+
+  forests = "{settings.shuffles.with_commas()} {kind} (seed {settings.seed})"
   """
-    {stems} of {census.species.size} species in {size}, against {shuffles}.
+    {stems} of {census.species.size} species in {size}, against {forests}.
     Each mark is a distance, {span(radii[0], radii[radii.size - 1])} m in steps of {in_meters(radii[0])} m. Within it there are:
-      +  more neighbors than in the shuffles   .  about as many
+      +  more neighbors {than}   .  about as many
       -  fewer neighbors                       ?  too few centers to say
 
     """
@@ -63,7 +74,7 @@ fn species_table(census: Census, radii: Radii, settings: Settings, findings: [Fi
   var rows: List<List<Text>> = [["Species", "Stems", ruler(radii), "Verdict"]]
   for position, species in census.species {
     (strip, words) = match findings.first_where(finding => finding.pair.a == position) {
-      some(finding) => (marks(finding, radii), verdict(finding))
+      some(finding) => (marks(finding, radii), verdict(finding, settings.against))
       none => ("", "no verdict: fewer than {settings.min_stems} stems")
     }
 
@@ -73,14 +84,14 @@ fn species_table(census: Census, radii: Radii, settings: Settings, findings: [Fi
   unicode.format_table(rows, [:left, :right])
 }
 
-// A large plot has hundreds of pairs, so those that look like the shuffles are only counted.
-fn pair_table(census: Census, radii: Radii, findings: [Finding]) -> Text {
+// A large plot has hundreds of pairs, so those that don't stand out are only counted.
+fn pair_table(census: Census, radii: Radii, against: Against, findings: [Finding]) -> Text {
   if findings.is_empty() { return "" }
 
   listed = findings.filter(finding => finding.stands_out() or finding.readings.is_empty())
   var rows: List<List<Text>> = [["Pair", ruler(radii), "Verdict"]]
   for finding in listed {
-    rows.push([title(census, finding.pair), marks(finding, radii), verdict(finding)])
+    rows.push([title(census, finding.pair), marks(finding, radii), verdict(finding, against)])
   }
 
   var text = if listed.is_empty() { "" } else { unicode.format_table(rows, []) }
@@ -93,10 +104,14 @@ fn pair_table(census: Census, radii: Radii, findings: [Finding]) -> Text {
 
 fn cautions(census: Census, radii: Radii, settings: Settings, findings: [Finding]) -> Text {
   if findings.is_empty() { return "" }
-  if census.species.size == 1 { return "With only one species, a shuffle changes nothing.\n" }
+
+  is_shuffled = settings.against is :shuffles
+  if is_shuffled and census.species.size == 1 {
+    return "With only one species, a shuffle changes nothing.\n"
+  }
 
   var text = "Even with no pattern, up to 1 in {band.odds} species and pairs stand out by luck.\n"
-  if findings.any(finding => finding.pair.a == finding.pair.b and finding.stands_out()) {
+  if is_shuffled and findings.any(each => each.pair.a == each.pair.b and each.stands_out()) {
     text.add("A species with a strong pattern of its own can make its pairs stand out too.\n")
   }
 
@@ -133,8 +148,14 @@ table pattern(side: Side, is_one_species: Bool) -> Str? {
   :within | _     => none
 }
 
+table no_pattern(against: Against, is_one_species: Bool) -> Str {
+  :shuffles     | _     => "like the shuffles"
+  :independence | true  => "like random scatter"
+  :independence | false => "like the shifts"
+}
+
 // Says at what distances a finding stands out, as in "clusters at 1-8, 12 m (p = 0.004)".
-fn verdict(finding: Finding) -> Text {
+fn verdict(finding: Finding, against: Against) -> Text {
   if finding.readings.is_empty() { return "no verdict: too few centers away from the edge" }
 
   var spans = Map<Text, List<Text>>()
@@ -143,7 +164,7 @@ fn verdict(finding: Finding) -> Text {
     spans.get_or_insert(words, []).push(span(run[0].distance, run[run.size - 1].distance))
   }
 
-  if spans.is_empty() { return "like the shuffles" }
+  if spans.is_empty() { return no_pattern(against, finding.pair.a == finding.pair.b) }
   p = if finding.p_value < 0.001 { "p < 0.001" } else { "p = {finding.p_value.to_fixed(3)}" }
   "{spans.map((words, each) => "{words} at {each.join(", ")} m").join("; ")} ({p})"
 }

@@ -19,13 +19,17 @@ fn finding_of(a: Size, b: Size, strip: Str, p_value: F64 = 0.01) -> Finding {
 }
 
 test "a verdict names each run of distances" {
-  expect verdict(finding_of(0, 0, "+++.+.")) == "clusters at 0.5-1.5, 2.5 m (p = 0.010)"
-  expect verdict(finding_of(0, 0, "-.++"))
+  expect verdict(finding_of(0, 0, "+++.+."), :shuffles) == "clusters at 0.5-1.5, 2.5 m (p = 0.010)"
+  expect verdict(finding_of(0, 0, "-.++"), :shuffles)
     == "avoids itself at 0.5 m; clusters at 1.5-2 m (p = 0.010)"
-  expect verdict(finding_of(0, 1, ".--", 0.0001)) == "avoid each other at 1-1.5 m (p < 0.001)"
-  expect verdict(finding_of(0, 1, "+", 0.001)) == "cluster together at 0.5 m (p = 0.001)"
-  expect verdict(finding_of(0, 0, "...")) == "like the shuffles"
-  expect verdict(finding_of(0, 0, "")) == "no verdict: too few centers away from the edge"
+  expect verdict(finding_of(0, 1, ".--", 0.0001), :shuffles)
+    == "avoid each other at 1-1.5 m (p < 0.001)"
+  expect verdict(finding_of(0, 1, "+", 0.001), :shuffles) == "cluster together at 0.5 m (p = 0.001)"
+  expect verdict(finding_of(0, 0, "..."), :shuffles) == "like the shuffles"
+  expect verdict(finding_of(0, 0, ""), :shuffles)
+    == "no verdict: too few centers away from the edge"
+  expect verdict(finding_of(0, 0, "..."), :independence) == "like random scatter"
+  expect verdict(finding_of(0, 1, "..."), :independence) == "like the shifts"
 }
 
 fn census_of(species: [(Str, Size)]) -> Census {
