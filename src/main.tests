@@ -52,6 +52,7 @@ test "two groves cluster and avoid each other, and the yews get no verdict" with
 
     Even with no pattern, up to 1 in 20 species and pairs stand out by luck.
     A species with a strong pattern of its own can make its pairs stand out too.
+    To allow for that, give --against independence.
 
     """
 
@@ -132,6 +133,7 @@ test "a census that's pasted in twice is judged as it is, with a warning" with s
 
     Even with no pattern, up to 1 in 20 species and pairs stand out by luck.
     A species with a strong pattern of its own can make its pairs stand out too.
+    To allow for that, give --against independence.
 
     The charts show Ripley's K as L - r, in meters. It's near 0 for trees scattered at random.
       ░  95% of the forests   o  the real plot, within that band   +  above it   -  below it

@@ -113,6 +113,7 @@ fn cautions(census: Census, radii: Radii, settings: Settings, findings: [Finding
   var text = "Even with no pattern, up to 1 in {band.odds} species and pairs stand out by luck.\n"
   if is_shuffled and findings.any(each => each.pair.a == each.pair.b and each.stands_out()) {
     text.add("A species with a strong pattern of its own can make its pairs stand out too.\n")
+    text.add("To allow for that, give --against independence.\n")
   }
 
   needed = band.shuffles_needed(radii.size)

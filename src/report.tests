@@ -74,6 +74,7 @@ test "the summary lists every species, and the pairs that stand out" {
 
       Even with no pattern, up to 1 in 20 species and pairs stand out by luck.
       A species with a strong pattern of its own can make its pairs stand out too.
+      To allow for that, give --against independence.
       A pattern at only a few distances may be missed with under 399 shuffles.
 
       """

@@ -79,7 +79,10 @@ def a_research_plot_keeps_its_answers():
 
     report, rows = run(stems, "--width 700 --height 500")
     cells = ",".join(cell for row in rows for cell in row.values())
-    digest = hashlib.sha256(report + cells.encode()).hexdigest()
+
+    # The report has gained one line since then.
+    before, after = report.split(b"To allow for that, give --against independence.\n")
+    digest = hashlib.sha256(before + after + cells.encode()).hexdigest()
     assert digest == "4307f3722a3c6883a8730a9457c3e1b014bcae58c2047a44c94b16dc82459ccf", digest
 
 
