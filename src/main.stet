@@ -78,8 +78,11 @@ fn spare_the_census(source: io.Stat?, output: Path) {
 }
 
 fn is_sheet(path: Path) -> Bool {
-  first_line = sheet.header.join(",") + "\n"
-  io.open(path).read_exact(0, first_line.size) == first_line.bytes
+  file = io.open(path)
+  Against.all.any(against => {
+    first_line = sheet.header(against).join(",") + "\n"
+    file.read_exact(0, first_line.size) == first_line.bytes
+  })
 }
 
 fn read_census(options: Options, plot: Plot) -> Census {
@@ -185,7 +188,10 @@ fn run(options: Options) {
 
   // The file comes first, since a reader that closes the report early ends the program.
   if options.csv is some(file) {
-    io.save_or_print(file.path(), add => sheet.write(stand, layout, findings, add)) catch e {
+    io.save_or_print(
+      file.path(),
+      add => sheet.write(stand, layout, options.against, findings, add),
+    ) catch e {
       fail Failure { trouble: :lost_output, message: "{e}" }
     }
   }

@@ -512,3 +512,135 @@ test "--against takes only its two values, which --help lists" with scenarios {
     })
   })
 }
+
+const independent_header = "species_a,species_b,distance_m,centers_a,centers_b,b_around_a,"
+  + "a_around_b,k_m2,band_low_m2,band_high_m2,side,p_value,against\n"
+
+test "against independence, scattered species that keep company cluster together" with scenarios {
+  oaks = "492.9,12.8 479.3,938.7 511.7,833.9 320.6,679.2 695.2,982.2 473.1,707.2 740.5,265.3 "
+    + "383.1,500.8 426.4,71.8 133.8,76.8 759,460.4 851.1,876.9 773,562.7 238.6,321.4 "
+    + "109.8,677.3 333,723.7 453.6,301.9 583.9,715.2 965.6,526.3 916,326.5 531,166.4 "
+    + "101.9,375.9 455.6,954.8 389.9,201.1 543.4,291.8 477.6,753 43,71.1 586,136.3 "
+    + "469,536.9 30.7,529.8"
+  input =
+    "species,x,y\nyew,500,500\n" + rows_of("oak", oaks) + moved_rows("dogwood", oaks, 0.06, 0.08)
+  rows = """
+    dogwood,dogwood,0.1,30,30,0,0,0,0,0,within,1,scatter
+    dogwood,dogwood,0.2,30,30,0,0,0,0,0,within,1,scatter
+    dogwood,oak,0.1,30,30,30,30,33333.332,0,0,above,0.001,shifts
+    dogwood,oak,0.2,30,30,30,30,33333.332,0,0,above,0.001,shifts
+    dogwood,yew,0.1,30,1,0,0,0,,,,,
+    dogwood,yew,0.2,30,1,0,0,0,,,,,
+    oak,oak,0.1,30,30,0,0,0,0,0,within,1,scatter
+    oak,oak,0.2,30,30,0,0,0,0,0,within,1,scatter
+    oak,yew,0.1,30,1,0,0,0,,,,,
+    oak,yew,0.2,30,1,0,0,0,,,,,
+    yew,yew,0.1,1,1,0,0,,,,,,
+    yew,yew,0.2,1,1,0,0,,,,,,
+
+    """
+
+  summary = """
+    61 stems of 3 species in 1000 m by 1000 m, against 999 scatters and shifts (seed 1).
+    Each mark is a distance, 0.1-0.2 m in steps of 0.1 m. Within it there are:
+      +  more neighbors than by chance alone   .  about as many
+      -  fewer neighbors                       ?  too few centers to say
+
+    Species  Stems  Marks  Verdict
+    dogwood     30  ..     like random scatter
+    oak         30  ..     like random scatter
+    yew          1         no verdict: fewer than 30 stems
+
+    Pair           Marks  Verdict
+    dogwood & oak  ++     cluster together at 0.1-0.2 m (p = 0.001)
+
+    Even with no pattern, up to 1 in 20 species and pairs stand out by luck.
+
+    """
+
+  with_tool(() => {
+    result = run_command("{close_up} --csv k.csv --against independence", input: input)
+    expect result.exit_code == 0 and result.stdout.cut_text("\nThe charts show").0 == summary
+    expect scenarios.read_file("k.csv") == independent_header + rows
+  })
+}
+
+test "against independence, species on the edge are judged where there's a center" with scenarios {
+  input = "species,x,y\n"
+    + rows_of("sumac", "0.1,10 0.1,10.08 500,0.1 700,999.9")
+    + rows_of("fern", "0,200 0,400 0,600")
+    + rows_of("maple", "474.4,528 251.5,673.4 128.3,481.7 314.6,728.6 990,500")
+  rows = """
+    maple,maple,0.1,5,5,0,0,0,0,0,within,1,scatter
+    maple,maple,0.2,5,5,0,0,0,0,0,within,1,scatter
+    maple,sumac,0.1,5,4,0,0,0,0,0,within,1,shifts
+    maple,sumac,0.2,5,0,0,0,0,0,0,within,1,shifts
+    maple,fern,0.1,5,0,0,0,0,0,0,within,1,shifts
+    maple,fern,0.2,5,0,0,0,0,0,0,within,1,shifts
+    sumac,sumac,0.1,4,4,2,2,166666.67,0,0,above,0.001,scatter
+    sumac,sumac,0.2,0,0,0,0,,,,,,
+    sumac,fern,0.1,4,0,0,0,0,0,0,within,1,shifts
+    sumac,fern,0.2,0,0,0,0,,,,,,
+    fern,fern,0.1,0,0,0,0,,,,,,
+    fern,fern,0.2,0,0,0,0,,,,,,
+
+    """
+
+  stdout = """
+    12 stems of 3 species in 1000 m by 1000 m, against 999 scatters and shifts (seed 1).
+    Each mark is a distance, 0.1-0.2 m in steps of 0.1 m. Within it there are:
+      +  more neighbors than by chance alone   .  about as many
+      -  fewer neighbors                       ?  too few centers to say
+
+    Species  Stems  Marks  Verdict
+    maple        5  ..     like random scatter
+    sumac        4  +?     clusters at 0.1 m (p = 0.001)
+    fern         3  ??     no verdict: too few centers away from the edge
+
+    Pairs that don't stand out: 3 of 3.
+
+    Even with no pattern, up to 1 in 20 species and pairs stand out by luck.
+
+    The charts show Ripley's K as L - r, in meters. It's near 0 for trees scattered at random.
+      ░  95% of the forests   o  the real plot, within that band   +  above it   -  below it
+
+    sumac: clusters at 0.1 m (p = 0.001)
+         250 ┤  +
+         200 ┤
+         150 ┤
+         100 ┤
+          50 ┤
+           0 ┤░░░░░
+             └──┬──
+                0.1 m
+
+    fern: no verdict: too few centers away from the edge
+
+    sumac & fern: like the shifts
+       -0.10 ┤░░o░░
+             └──┬──
+                0.1 m
+
+    """
+
+  options = "--min-stems 3 --csv k.csv --chart sumac --chart fern --against independence"
+  with_tool(() => {
+    expect run_command("{close_up} {options}", input: input)
+      == CommandResult { exit_code: 0, stdout }
+    expect scenarios.read_file("k.csv") == independent_header + rows
+  })
+}
+
+test "with a census from a pipe, either form of the CSV counts as earlier results" with scenarios {
+  (earlier, later) = (each(Against.all), each(Against.all))
+  with_tool(() => {
+    command = "- {size} --csv k.csv --against"
+    expect run_command("{command} {earlier.name}", input: three_stems).exit_code == 0
+    expect run_command("{command} {later.name}", input: three_stems).exit_code == 0
+    expect (scenarios.read_file("k.csv")?.starts_with(independent_header) == true)
+      == (later is :independence)
+
+    scenarios.write_file("k.csv", independent_header.replace("against", "species,x,y"))
+    expect run_command("{command} {later.name}", input: three_stems).exit_code == 2
+  })
+}

@@ -6,12 +6,19 @@ import ./census { Census }
 import ./pairs { Counts, Layout }
 import ./plot { in_meters }
 import ./ripley { K, Pair }
-import ./study { Finding }
+import ./study { Against, Finding }
 
-pub const header: List<Text> = [
+const usual_header: List<Text> = [
   "species_a", "species_b", "distance_m", "centers_a", "centers_b", "b_around_a", "a_around_b",
   "k_m2", "band_low_m2", "band_high_m2", "side", "p_value",
 ]
+
+pub fn header(against: Against) -> List<Text> {
+  match against {
+    :shuffles => usual_header
+    :independence => usual_header + ["against"]
+  }
+}
 
 // This many pairs' rows are written on all cores, and then passed on.
 const pairs_at_once = 512
@@ -23,7 +30,13 @@ pub const most_rows = 50_000_000
 pub fn row_count(species: Size, distances: Size) -> Int { species * (species + 1) / 2 * distances }
 
 // Passes `add` a row for each pair of species and each distance.
-pub fn write(census: Census, layout: Layout, findings: [Finding], add: fn([u8]) fails io.Error) {
+pub fn write(
+  census: Census,
+  layout: Layout,
+  against: Against,
+  findings: [Finding],
+  add: fn([u8]) fails io.Error,
+) {
   proved require row_count(census.species.size, layout.radii.size) <= most_rows
 
   counts = pairs.count(layout, census.labels, census.species.size)
@@ -36,12 +49,12 @@ pub fn write(census: Census, layout: Layout, findings: [Finding], add: fn([u8]) 
     for b in a..census.species.size { all.push(Pair { a, b }) }
   }
 
-  writer.write_row(header)
+  writer.write_row(header(against))
   add(writer.take_text())
   for part in all.chunks(pairs_at_once) {
     texts = parallel.map(part, pair => {
       finding = positions.get((pair.a, pair.b)).map(position => findings[position])
-      pair_rows(census, counts, distances, pair, finding, copy writer)
+      pair_rows(census, counts, distances, against, pair, finding, copy writer)
     })
 
     for text in texts { add(text) }
@@ -53,12 +66,14 @@ fn pair_rows(
   census: Census,
   counts: Counts,
   distances: [Text],
+  against: Against,
   pair: Pair,
   finding: Finding?,
   take writer: csv.Writer,
 ) -> Text {
   Pair { a, b } = pair
   p_value = finding.map(each => "{each.p_value}") else ""
+  compared_with = if a == b { "scatter" } else { "shifts" }
   for k, distance in distances {
     writer.write_cell(census.species[a].name)
     writer.write_cell(census.species[b].name)
@@ -84,6 +99,10 @@ fn pair_rows(
     }
 
     for cell in verdict { writer.write_cell(cell) }
+    if against is :independence {
+      writer.write_cell(if finding?.readings.get(k) is none { "" } else { compared_with })
+    }
+
     writer.end_row()
   }
 

@@ -9,7 +9,13 @@ test "every pair has its counts, and only those that were judged have a band" {
   findings = [Finding { pair: Pair { a: 0, b: 0 }, readings: [reading], p_value: 0.025 }]
 
   var text = List<u8>()
-  write(stand, Layout.new(square, stand.points, [150, 450]), findings, piece => text.extend(piece))
+  write(
+    stand,
+    Layout.new(square, stand.points, [150, 450]),
+    :shuffles,
+    findings,
+    piece => text.extend(piece),
+  )
   expect text.utf8_lossy().lines() == [
     "species_a,species_b,distance_m,centers_a,centers_b,b_around_a,a_around_b,k_m2,"
       + "band_low_m2,band_high_m2,side,p_value",
@@ -33,6 +39,9 @@ test "row_count is how many rows are written below the header" (species: Few, di
   layout = Layout.new(square, stand.points, List.filled_by(distances, k => Centimeters(k + 1)))
 
   var lines = 0
-  write(stand, layout, [], piece => { lines += piece.count(byte => byte == '\n') })
+  write(stand, layout, each(Against.all), [], piece => {
+    lines += piece.count(byte => byte == '\n')
+  })
+
   expect lines == 1 + row_count(species, distances)
 }
