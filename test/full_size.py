@@ -86,6 +86,34 @@ def a_research_plot_keeps_its_answers():
     assert digest == "4307f3722a3c6883a8730a9457c3e1b014bcae58c2047a44c94b16dc82459ccf", digest
 
 
+def unrelated_clumps_seldom_have_a_tie():
+    rng = random.Random(4)
+    stems = []
+    for species in range(10, 35):
+        clumps = [(rng.randint(0, 40000), rng.randint(0, 40000)) for _ in range(16)]
+        for _ in range(800):
+            x, y = (round(rng.gauss(middle, 800)) % 40001 for middle in rng.choice(clumps))
+            stems.append((f"sp{species}", x, y))
+
+    options = "--width 400 --height 400 --against independence"
+    _, rows = run(stems, options)
+    flagged = {(row["species_a"], row["species_b"]) for row in rows if row["side"] != "within"}
+    assert sum(a == b for a, b in flagged) == 25
+
+    # At most 15 of the 300 pairs should stand out, give or take 4.
+    assert 3 <= sum(a != b for a, b in flagged) <= 22, flagged
+
+    # The real counts and K are the same as against shuffles.
+    _, shuffled = run(stems, "--width 400 --height 400 --shuffles 39")
+    assert [list(row.values())[:8] for row in rows] == [list(row.values())[:8] for row in shuffled]
+
+    # Two species get the same rows by themselves, in another order and on one core.
+    two = {"sp12", "sp30"}
+    _, alone = run([stem for stem in stems[::-1] if stem[0] in two], options, cores=1)
+    assert alone == [row for row in rows if {row["species_a"], row["species_b"]} <= two]
+
+
 scattered_stems_match_a_plain_count()
 a_35_hectare_orchard_has_a_lattices_counts()
 a_research_plot_keeps_its_answers()
+unrelated_clumps_seldom_have_a_tie()
