@@ -1,5 +1,7 @@
 // What the counts mean, in the spec's words. The counters claim to give these answers, and none of
 // this is ever run.
+part proofs/maps
+
 import ./plot { Plot, Point, holds_circle }
 
 pub spec data Tree { point: Point, label: Int }
@@ -85,4 +87,55 @@ pub proof fn larger_circles_hold_more(center: Point, other: Point, smaller: Int,
 
 pub proof fn nearness_is_mutual(a: Point, b: Point, radius: Int) {
   claim is_near(a, b, radius) == is_near(b, a, radius), is_near(a, a, radius)
+}
+
+// The map of one species, or the maps of a pair, with nothing else on the plot.
+pub spec data Maps { plot: Plot, a: List<Point>, b: List<Point>, is_one_species: Bool }
+
+pub spec fn map_of(trees: [Tree], species: Int) -> List<Point> {
+  trees.filter(tree => tree.label == species).map(tree => tree.point)
+}
+
+pub spec fn Forest.maps(self, a: Int, b: Int) -> Maps {
+  Maps { plot: @plot, a: map_of(@trees, a), b: map_of(@trees, b), is_one_species: a == b }
+}
+
+spec fn centers_in(plot: Plot, stems: [Point], radius: Int) -> Int {
+  stems.count(stem => holds_circle(plot, stem, radius))
+}
+
+spec fn pairs_between(plot: Plot, stems: [Point], others: [Point], radius: Int) -> Int {
+  stems.sum(stem => {
+    if holds_circle(plot, stem, radius) {
+      others.count(other => is_near(stem, other, radius))
+    } else {
+      0
+    }
+  })
+}
+
+spec fn Maps.pooled(self, radius: Int) -> Int {
+  around_a = pairs_between(@plot, @a, @b, radius)
+  if @is_one_species { return around_a - centers_in(@plot, @a, radius) }
+  around_a + pairs_between(@plot, @b, @a, radius)
+}
+
+pub spec fn Maps.possible(self, radius: Int) -> Int {
+  opaque
+  if @is_one_species { return centers_in(@plot, @a, radius) * (@a.size - 1) }
+  centers_in(@plot, @a, radius) * @b.size + centers_in(@plot, @b, radius) * @a.size
+}
+
+pub spec fn Maps.has_k(self, radius: Int, value: F32) -> Bool {
+  opaque
+  is_share(F64(@plot.width * @plot.height) / 10_000.0, @pooled(radius), @possible(radius), value)
+}
+
+// K in a forest is K of the two maps alone, so no other species can change it.
+pub proof fn other_species_play_no_part(forest: Forest, a: Int, b: Int, radius: Int, value: F32) {
+  claim forest.has_k(a, b, radius, value) == forest.maps(a, b).has_k(radius, value)
+
+  maps_have_the_counts(forest, a, b, radius)
+  unfold forest.has_k(a, b, radius, value)
+  unfold forest.maps(a, b).has_k(radius, value)
 }

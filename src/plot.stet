@@ -34,6 +34,10 @@ pub fn in_meters(length: Centimeters) -> Text {
 
 pub spec fn Plot.holds(self, point: Point) -> Bool { point.x <= @width and point.y <= @height }
 
+pub spec fn Plot.holds_all(self, points: [Point]) -> Bool {
+  every point in points { @holds(point) }
+}
+
 // Returns the point at these coordinates, or none if it's outside. The edge is part of the plot.
 pub fn Plot.point_at(self, x: Int, y: Int) -> Point? {
   claim (result is not none) == (0 <= x <= @width and 0 <= y <= @height)
