@@ -3,6 +3,7 @@ import parallel
 import ./band { Band, Side }
 import ./census { Census, Species }
 import ./independence
+import ./model
 import ./pairs { Layout, numbers }
 import ./plot { Centimeters }
 import ./ripley { Forests, K, Pair }
@@ -51,7 +52,19 @@ pub fn run(census: Census, layout: Layout, settings: Settings) -> List<Finding> 
   judged = judged_pairs(census.species, settings.min_stems)
   if judged.is_empty() { return [] }
   if settings.against is :independence {
-    return independence.run(census, layout.radii, judged, settings)
+    findings = independence.run(census, layout.radii, judged, settings)
+    prove real.trees == independence.trees_of(census)
+    prove every finding in findings {
+      every reading in finding.readings {
+        real.has_k(finding.pair.a, finding.pair.b, reading.distance, reading.real)
+      }
+    } by {
+      model.other_species_play_no_part(
+        real, finding.pair.a, finding.pair.b, reading.distance, reading.real,
+      )
+    }
+
+    return findings
   }
 
   forests = ripley.measure(census, layout, judged, settings.shuffles, settings.seed)
@@ -111,7 +124,7 @@ fn judge(census: Census, pair: Pair, forests: Forests, radii: [Centimeters]) -> 
   Finding { pair, readings, p_value: envelope.p_value }
 }
 
-spec fn Finding.ranks_the_first(self, columns: [band.Column], forests: Size) -> Bool {
+pub spec fn Finding.ranks_the_first(self, columns: [band.Column], forests: Size) -> Bool {
   band.is_p_value(columns, forests, @p_value)
     and @readings.size == columns.size
     and every k, reading in @readings {
