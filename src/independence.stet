@@ -74,15 +74,7 @@ fn batches_of(all: [Pair], groups: Size) -> List<List<Pair>> {
   claim every pair in all { result.any(batch => batch.has(pair)) }
 
   var batches = List.filled(pairs.pairs_among(groups), List<Pair>())
-  for at, pair in all {
-    invariant every batch in batches {
-      every each in batch { all.has(each) }
-    }
-
-    invariant every each in all[..at] { batches.get(batch_number(each, groups))?.has(each) == true }
-
-    batches[batch_number(pair, groups)].push(pair)
-  }
+  for pair in all { batches[batch_number(pair, groups)].push(pair) }
 
   batches
 }
@@ -112,7 +104,6 @@ fn maps_of(census: Census) -> List<Stems> {
   spec trees = trees_of(census)
   var maps = List.filled(census.species.size, Stems())
   for stem, point in census.points {
-    invariant maps.size == census.species.size
     invariant every label, stems in maps {
       stems == map_of(trees[..stem], label) and census.plot.holds_all(stems)
     }
@@ -136,7 +127,6 @@ fn Trial.judge_species(self, pair: Pair, stems: Stems) -> Finding {
   curves = parallel.filled_by(@forests, forest => @measure_scatter(stems, forest))
   finding = rank(pair, curves, @radii[..shortest(curves)])
   prove @are_scatters(curves, stems) and is_ranking(finding, curves, @radii)
-  prove is_curve(own, @radii, curves[0])
   finding
 }
 

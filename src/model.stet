@@ -136,6 +136,4 @@ pub proof fn other_species_play_no_part(forest: Forest, a: Int, b: Int, radius: 
   claim forest.has_k(a, b, radius, value) == forest.maps(a, b).has_k(radius, value)
 
   maps_have_the_counts(forest, a, b, radius)
-  unfold forest.has_k(a, b, radius, value)
-  unfold forest.maps(a, b).has_k(radius, value)
 }

@@ -43,13 +43,6 @@ pub fn curves(plot: Plot, radii: Radii, maps: [Stems], wanted: [Pair]) -> List<C
 
     points.extend(stems)
     labels.grow_by(stems.size, Label(label))
-    prove every each in 0..maps.size {
-      map_of(trees + stems.map(point => Tree { point, label }), each)
-        == map_of(trees, each) + if each == label { stems } else { [] }
-    } by {
-      model.one_more_map(trees, stems, label, each)
-    }
-
     spec trees = trees + stems.map(point => Tree { point, label })
   }
 
@@ -93,12 +86,7 @@ fn curve_of(
       break
     }
 
-    prove forest.has_k(pair.a, pair.b, radius, value) by {
-      unfold forest.possible(pair.a, pair.b, radius)
-      unfold forest.has_k(pair.a, pair.b, radius, value)
-    }
-
-    proof model.other_species_play_no_part(forest, pair.a, pair.b, radius, value)
+    prove forest.has_k(pair.a, pair.b, radius, value)
     curve.push(value)
   }
 

@@ -125,8 +125,5 @@ proof fn both_turns_make_a_finding(
   claim trial.is_finding(finding, own), is_real(finding, own, trial.radii)
 
   prove trial.is_shift(first[0], own.a, own.b, 0)
-  prove own.a.map(stem => chance.slid(trial.plot, stem, chance.Shift { x: 0, y: 0 })) == own.a
   prove is_curve(own, trial.radii, first[0])
-
-  unfold trial.is_finding(finding, own)
 }

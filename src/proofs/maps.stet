@@ -9,8 +9,6 @@ pub proof fn maps_have_the_counts(forest: Forest, a: Int, b: Int, radius: Int) {
 
   maps_have_the_pairs(forest, a, b, radius)
   maps_have_the_pairs(forest, b, a, radius)
-  unfold forest.possible(a, b, radius)
-  unfold forest.maps(a, b).possible(radius)
 }
 
 proof fn maps_have_the_pairs(forest: Forest, a: Int, b: Int, radius: Int) {
@@ -43,9 +41,4 @@ proof fn a_center_finds_itself(trees: [Tree], center: Int, b: Int, radius: Int) 
     == map_of(trees, b).count(other => is_near(point, other, radius))
 
   nearness_is_mutual(point, point, radius)
-}
-
-pub proof fn one_more_map(trees: [Tree], stems: [Point], label: Int, species: Int) {
-  claim map_of(trees + stems.map(point => Tree { point, label }), species)
-    == map_of(trees, species) + if species == label { stems } else { [] }
 }
