@@ -1,7 +1,11 @@
 # Notes
 
 ## Open questions
-None.
+- **Should each turn of a pair be ranked on its own distances?** Both are ranked on the distances
+  that they share, as the ticket says. But if each species could slide wholly into the plot's rim,
+  those depend on where the real maps lie, so rule 12 doesn't strictly follow. No made-up pair has
+  broken it: the worst of those built to do so stood out in 4.8% of 4,000 runs. Ranking each turn on
+  all the distances where its own forests have a center would make the rule certain.
 
 ## Rules that must always hold
 1. My pair counts are exactly what I'd get by measuring every pair of trees in whole centimeters.

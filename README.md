@@ -1,8 +1,8 @@
 # Do These Trees Cluster
 
 This command reads a map of every stem in a rectangular plot. It computes Ripley's K for each
-species and each pair of species, compares it with 999 shuffles of the species labels, charts the
-results, and says at what distances the real pattern stands out.
+species and each pair of species, compares it with 999 shuffles of the species labels, or with 999
+scatters and shifts, charts the results, and says at what distances the real pattern stands out.
 
 ## Run it
 
@@ -49,6 +49,39 @@ one file, give `--csv /dev/stdout`.
 It exits with 1 for a bad census, 2 for a bad option or an unreadable file, and 3 if it couldn't
 write the results.
 
+## Which comparison to use
+
+**`--against shuffles`,** the default, asks: given where the stems are, is it only luck which has
+which label? It can't say whether two species have a tie. Species that grow in their own clumps
+stand out as a pair even if they're unrelated.
+
+**`--against independence`** asks two other questions. `--shuffles N` and `--seed` serve it too.
+- Is a species more clumped, or more evenly spaced, than if it were scattered at random? It's
+  compared with N *scatters*, which each put as many stems anywhere in the plot.
+- Do two species have a tie, given the clumps that each has? They're compared with *shifts*, which
+  each slide one species' whole map while the other stays. A stem that leaves by one edge comes back
+  at the opposite one. Each species takes a turn to slide, N times. The pair's band covers both
+  turns' bands, and its p-value is the larger of theirs.
+
+No other species can change those answers. On the example, 6 of the 10 pairs stand out against
+shuffles, and just one against independence:
+
+    tmp/trees example/woodlot.csv --width 100 --height 80 --against independence
+
+    Species  Stems  1 m             20 m  Verdict
+    maple      260  ....................  like random scatter
+    pawpaw     130  ++++++++++++++++++++  clusters at 1-20 m (p = 0.001)
+    oak        110  .------.............  avoids itself at 2-7 m (p = 0.002)
+    yew          8                        no verdict: fewer than 30 stems
+
+    oak & dogwood  ++++................  cluster together at 1-4 m (p = 0.001)
+    Pairs that don't stand out: 9 of 10.
+
+Shifts have their limits:
+- A shift cuts clumps at the edges, so its odds are approximate.
+- Two species that each fill one large patch may not stand out.
+- A shared liking for wet ground looks like a tie.
+
 ## Reading the results
 
 - **K** is the plot's area, times the share of a center's possible neighbors that are within the
@@ -56,9 +89,9 @@ write the results.
 - **A circle holds all the smaller ones,** so tight clumps still show at longer distances.
 - **A shuffle moves labels and not stems.** So "clusters" means more than the stems as a whole do,
   and an evenly scattered species "avoids itself" in a forest that's otherwise clumped.
-- **A species that hugs the edge** is still judged, but few circles reach it. So it seems to avoid
-  the others. It can also make scattered species seem to cluster, since the shuffles move some of
-  their labels out to its places, where they're seldom counted.
+- **A species that hugs the edge** is still judged, but few circles reach it. So against shuffles it
+  seems to avoid the others. It can also make scattered species seem to cluster, since the shuffles
+  move some of their labels out to its places, where they're seldom counted. Scatters don't.
 - **A warning** above the table of species points to a likely slip, and changes no result. Stems
   that share a place with another of their species look like clumps, as when a census is pasted in
   twice. If the stems span under three quarters of the width or the height, as after `--width 1000`
@@ -67,18 +100,19 @@ write the results.
   by extreme rank length. The p-value is for the whole curve.
 - **The CSV** has a row for each pair and distance, even for rare species. `b_around_a` counts the
   stems of `species_b` in the circles of the `centers_a` centers of `species_a`. `side` says whether
-  K is below, within or above the band, and is blank where there's no verdict.
+  K is below, within or above the band, and is blank where there's no verdict. Against independence,
+  a last column, `against`, says `scatter` or `shifts`, and is blank wherever `side` is.
 
 ## Speed
 
 These times are for plots made up by bench/census.py, with the default options and `--csv`, on four
-cores with AVX-512. The middle one takes 4.7 s with only AVX2.
+cores with AVX-512. The middle one's shuffles take 4.7 s with only AVX2.
 
-| Stems | Species | Plot | Time | Memory |
-|-:|-:|-:|-:|-:|
-| 20,000 | 25 | 16 ha | 0.25 s | 80 MB |
-| 120,000 | 100 | 35 ha | 3.3 s | 285 MB |
-| 250,000 | 300 | 50 ha | 18 s | 1.4 GB |
+| Stems | Species | Plot | Shuffles | Memory | Independence | Memory |
+|-:|-:|-:|-:|-:|-:|-:|
+| 20,000 | 25 | 16 ha | 0.25 s | 80 MB | 4 s | 120 MB |
+| 120,000 | 100 | 35 ha | 3.3 s | 285 MB | 85 s | 480 MB |
+| 250,000 | 300 | 50 ha | 18 s | 1.4 GB | 6 min | 600 MB |
 
 Time grows with the square of `--up-to`. Memory grows with the shuffles, and with the square of the
 number of species that get a verdict, so raise `--min-stems` if it runs short. But `--csv` counts
@@ -86,11 +120,16 @@ every pair of species, however rare, so it's refused if it would have more than 
 Just under that, it takes 1.6 GB with 25 distances and 2.4 GB with one. Millions of distances take
 far more, and can still exhaust the memory.
 
+Independence is slower, since its stems move and every forest is counted afresh. It judges the pairs
+in batches of about 500 MB, so more species cost time rather than memory.
+
 - Vectors compare tiles of stems with the distance thresholds (src/tiles.stet).
 - Pairs with one of the 16 commonest species are counted for 32 forests at once, in bit vectors
   (src/common.stet), from lists of neighbors that the forests share (src/neighbors.stet).
 - The other pairs are counted a forest at a time, as are the CSV's counts (src/pairs.stet).
 - Each shuffle's counts are kept in about 9 bits apiece until they're ranked (src/packed.stet).
+- Scatters and shifts are counted a forest at a time too. One count serves for all the pairs of a
+  batch (src/independence.stet, src/overlay.stet).
 
 ## What's proved, and what's tested
 
@@ -110,6 +149,14 @@ Proved, for every input:
   luck stands out at most 1 time in 20 also takes fair shuffles, which are only tested.
 - **A shuffle has the same stems and labels as the real forest,** with the labels in some order. The
   species that aren't counted share one label there.
+- **Every scatter and shift keeps all of the species' stems, inside the plot,** and a shift never
+  brings two of them to one place. Its K is what measuring every pair would give, with the same rule
+  for centers.
+- **Against independence, a band and a p-value are the ranking of just their own species' maps,**
+  with no other species in it. They cover just the distances where all of the forests have a center,
+  and a pair gets the wider band and the larger p-value of its two turns. That it doesn't matter
+  which of the two is named first is only tested. So is that scatters and shifts are fair, and with
+  it that luck stands out at most 1 time in 20. NOTES.md has a doubt about that for some pairs.
 - **The species and pairs that are judged are exactly those with enough stems,** and a species'
   number of stems is how many have its label.
 - **Each row of a census that's accepted becomes one stem,** with its own species and place, inside
@@ -136,7 +183,8 @@ Only tested:
   of cores.
 - That the built program finishes at full size. It's compared with a count in Python, with a lattice
   of 115,000 stems, and with the untuned program's results for 119,000 stems of 100 species
-  (test/full_size.py). test/past_32_bits.sh judges a species that has over 8 billion pairs.
+  (test/full_size.py). That also judges 20,000 stems in unrelated clumps against independence.
+  test/past_32_bits.sh judges a species that has over 8 billion pairs.
 
 The counters are also compared with a second plain version (src/plain.tests), on generated plots of
 up to 300 stems and 30 distances, and on woodlots of over 1,000 stems and 25 distances.
