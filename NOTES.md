@@ -1,11 +1,10 @@
 # Notes
 
 ## Open questions
-- **Should each turn of a pair be ranked on its own distances?** Both are ranked on the distances
-  that they share, as the ticket says. But if each species could slide wholly into the plot's rim,
-  those depend on where the real maps lie, so rule 12 doesn't strictly follow. No made-up pair has
-  broken it: the worst of those built to do so stood out in 4.8% of 4,000 runs. Ranking each turn on
-  all the distances where its own forests have a center would make the rule certain.
+- **Should `--min-dbh` let a bad row pass?** The ticket says that the other rows are skipped, but
+  rule 7 says that a bad row stops the run, and that's kept. So a dbh that's blank or `NA` is
+  refused, since the stem may be a large one. So is a small stem that has no species, or no place in
+  the plot. A census with unmeasured stems has to be mended before it can use the option.
 
 ## Rules that must always hold
 1. My pair counts are exactly what I'd get by measuring every pair of trees in whole centimeters.
@@ -25,9 +24,12 @@
     reordering rows, never changes them.
 12. Against independence, luck stands out at most 1 time in 20: for a species that's scattered at
     random, and for a pair in which either map was as likely to lie at any shift, however clumped
-    both are.
+    both are. Those odds are approximate if each species could slide wholly into the plot's rim.
 13. Every scatter and shift keeps all of the species' stems, inside the plot, and its counts are
     exactly what I'd get by measuring every pair.
+14. With `--min-dbh`, my counts, K, bands and verdicts are exactly those of a census that holds only
+    the stems whose diameter is at least that. The report says how many others were left out.
+15. Without `--min-dbh`, a column named dbh is ignored like any other, and costs no more time.
 
 ## Other rules
 - Coordinates are rounded to the nearest centimeter, with halves away from 0, before they're checked
@@ -37,6 +39,12 @@
   tree that's mapped as several stems looks like a clump.
 - The census is UTF-8, with commas, semicolons, tabs or bars between cells, and decimal points.
   The header names species, x and y once each, in any case, and other columns are ignored.
+- With `--min-dbh`, the header names dbh once too. Diameters are rounded to two decimals, as
+  coordinates are, before they're compared. One that's 0 or negative is under any `--min-dbh`.
+- `--min-dbh` must be above 0, with at most two decimals. A census whose stems are all under it is
+  refused as a bad census. One with no rows is still told that it has no stems.
+- A species whose stems are all left out isn't in the census, even for `--chart` or the limit on
+  species.
 - A quoted cell may run over several lines, unless it may have swallowed a row. So a row or the
   header is refused if such a cell has a separator and opens like a ditto mark ("), or if two of the
   lines each have a full row's cells or numbers for x and y.
