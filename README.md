@@ -79,6 +79,8 @@ shuffles, and just one against independence:
 
 Shifts have their limits:
 - A shift cuts clumps at the edges, so its odds are approximate.
+- A pair's two turns are ranked on the distances that they share. So the odds are also approximate
+  if each species could slide wholly into the plot's rim, where none of its stems is a center.
 - Two species that each fill one large patch may not stand out.
 - A shared liking for wet ground looks like a tie.
 
@@ -156,7 +158,7 @@ Proved, for every input:
   with no other species in it. They cover just the distances where all of the forests have a center,
   and a pair gets the wider band and the larger p-value of its two turns. That it doesn't matter
   which of the two is named first is only tested. So is that scatters and shifts are fair, and with
-  it that luck stands out at most 1 time in 20. NOTES.md has a doubt about that for some pairs.
+  it that luck stands out at most 1 time in 20. For some pairs that's approximate, as above.
 - **The species and pairs that are judged are exactly those with enough stems,** and a species'
   number of stems is how many have its label.
 - **Each row of a census that's accepted becomes one stem,** with its own species and place, inside
