@@ -27,12 +27,20 @@ u32 is AnyLabel {
 
 pub data Species { name: Text, stems: Size }
 
+// A stem's diameter at breast height, in centimeters.
+pub type Dbh = Decimal(2)
+
+// Writes a diameter with no more decimals than it needs.
+pub fn in_centimeters(dbh: Dbh) -> Text { dbh.text().without_trailing_zeros() }
+
 // Neither order depends on the order of the file's rows, so sorting a file can't change a result.
 pub type Census {
   pub readonly plot: Plot,
   pub readonly species: List<Species>,  // The commonest comes first, and ties go by name.
   pub readonly points: List<Point>,     // These are sorted by x, and then by y.
   pub readonly labels: List<Label>,     // The species of the stem at each point.
+  pub readonly min_dbh: Dbh? = none,
+  pub readonly left_out: Size = 0,  // How many stems are under min_dbh. They're in no other field.
 }
   claim @species.size <= most_species
   claim @labels.size == @points.size
@@ -45,19 +53,24 @@ pub type Census {
 pub type Problem =
   | no_column(Text)
   | no_stems
+  | none_large_enough(min_dbh: Dbh)
   | too_many_species
   | no_species(line: Int)
   | not_meters(line: Int, column: Text, cell: Text)
+  | not_a_dbh(line: Int, cell: Text)
   | outside(line: Int, x: Text, y: Text)
   | joined_rows(line: Int)
 
 pub fn Problem.message(self) -> Text {
   match self {
+    :no_column("dbh") => "no column is named dbh, which --min-dbh needs"
     :no_column(name) => "no column is named {name}. The first row must name species, x and y"
     :no_stems => "the census has no stems"
+    :none_large_enough(min_dbh) => "no stem has a dbh of at least {in_centimeters(min_dbh)} cm"
     :too_many_species => "the census names more than {most_species.with_commas()} species"
     :no_species(line) => "line {line}: the species is blank"
     :not_meters(line, column, cell) => "line {line}: {column} is \"{cell}\", not a number of meters"
+    :not_a_dbh(line, cell) => "line {line}: dbh is \"{cell}\", not a number of centimeters"
     :outside(line, x, y) => "line {line}: the stem at x = {x}, y = {y} is outside the plot"
     :joined_rows(line) => "line {line}: a \" joins this row to the next, which would lose a stem"
   }
@@ -67,6 +80,9 @@ const separators: [csv.Separator; 4] = [',', ';', '\t', '|']
 
 // How many cells a row has, and which of them are read.
 data Columns { count: Size, species: Size, x: Size, y: Size }
+
+// A stem takes part only if the diameter in this column is at least `min_dbh`.
+data Cutoff { column: Size, min_dbh: Dbh }
 
 data Stem { label: Label, point: Point }
 
@@ -82,6 +98,27 @@ spec fn entry_of(row: [List<u8>], columns: Columns) -> Entry? {
   Entry { name: name.bytes, x: x.units, y: y.units }
 }
 
+// A row's diameter, in hundredths of a centimeter.
+spec fn dbh_of(row: [List<u8>], column: Size) -> Int? {
+  plot.read_meters(try trimmed(try row.get(column)))?.units
+}
+
+spec fn takes_part(row: [List<u8>], cutoff: Cutoff?) -> Bool {
+  Cutoff { column, min_dbh } = cutoff else return true
+  dbh_of(row, column) is some(dbh) and dbh >= min_dbh.units
+}
+
+spec fn is_under(row: [List<u8>], cutoff: Cutoff?) -> Bool {
+  Cutoff { column, min_dbh } = cutoff else return false
+  dbh_of(row, column) is some(dbh) and dbh < min_dbh.units
+}
+
+spec fn is_in_plot(row: [List<u8>], columns: Columns, plot: Plot) -> Bool {
+  entry_of(row, columns) is some(entry)
+    and 0 <= entry.x <= plot.width
+    and 0 <= entry.y <= plot.height
+}
+
 spec fn trimmed(cell: [u8]) -> Str? {
   if is_utf8(cell) and cell.size <= 1 << 48 { unicode.trim(cell) } else { none }
 }
@@ -91,18 +128,22 @@ spec fn rows_left(reader: csv.Reader) -> List<List<List<u8>>> {
   csv.table_of(reader.remaining(), reader.separator_byte())
 }
 
-pub fn parse(text: Str, plot: Plot) -> Census {
-  // There's a stem for each row of the whole text but the header.
+pub fn parse(text: Str, plot: Plot, min_dbh: Dbh? = none) -> Census {
+  // Each row of the whole text but the header is a stem, or is counted as left out.
   claim if succeeds and find_separator(text) returns found {
-    result.points.size == csv.table_of(csv.without_bom(text, true), found).size - 1
+    result.points.size + result.left_out
+      == csv.table_of(csv.without_bom(text, true), found).size - 1
   }
+
+  claim if succeeds { result.min_dbh == min_dbh }
+  claim if succeeds and min_dbh is none { result.left_out == 0 }
 
   if text.is_blank() { fail Problem.no_stems }
   separator = find_separator(text)
   var reader = csv.reader(text, separator)
   columns = read_header(edit reader)
   if joins_rows(reader.row, columns, separator) { fail Problem.joined_rows(reader.line) }
-  read_rows(edit reader, separator, columns, plot)
+  read_rows(edit reader, separator, columns, find_cutoff(reader, min_dbh), plot)
 }
 
 // Returns the separator that gives a good header. If none does, a guess gives the likeliest reason.
@@ -120,7 +161,7 @@ fn find_separator(text: Str) -> csv.Separator {
 fn read_header(edit reader: csv.Reader) -> Columns {
   if not reader.next() { fail Problem.no_stems }
 
-  (line, names) = (reader.line, reader.row.map(name => unicode.trim(name).lower_ascii()))
+  (line, names) = (reader.line, headings(reader.row))
   Columns {
     count: names.size,
     species: column(line, names, "species"),
@@ -129,29 +170,57 @@ fn read_header(edit reader: csv.Reader) -> Columns {
   }
 }
 
+// This plays no part in finding the separator, so that a header which lacks only dbh is told so.
+fn find_cutoff(header: csv.Reader, min_dbh: Dbh?) -> Cutoff? {
+  Cutoff { min_dbh: try min_dbh, column: column(header.line, headings(header.row), "dbh") }
+}
+
+fn headings(header: [Text]) -> List<Text> { header.map(name => unicode.trim(name).lower_ascii()) }
+
 fn read_rows(
   edit reader: csv.Reader,
   separator: csv.Separator,
   columns: Columns,
+  cutoff: Cutoff?,
   plot: Plot,
 ) -> Census {
   proved require not reader.is_exact()
 
-  // Each row becomes one stem, with its own species and place, and there are no other stems.
+  // Each row that takes part becomes one stem, with its own species and place. There are no others.
   claim if succeeds {
     is_permutation(
       range_list(0, result.points.size).map(stem => {
         some(entry_at(result.species[result.labels[stem]].name.bytes, result.points[stem]))
       }),
-      rows_left(old reader).map(row => entry_of(row, columns)),
+      rows_left(old reader)
+        .filter(row => takes_part(row, cutoff))
+        .map(row => entry_of(row, columns)),
     )
   }
 
-  claim if succeeds { result.plot == plot }
+  // No row goes missing, and none is left out unless it's known to be under the cutoff.
+  claim if succeeds {
+    result.points.size + result.left_out == rows_left(old reader).size
+  }
+
+  claim if succeeds {
+    result.left_out == rows_left(old reader).count(row => is_under(row, cutoff))
+  }
+
+  // Leaving a stem out never hides that it has no place in the plot.
+  claim if succeeds {
+    every row in rows_left(old reader) { is_in_plot(row, columns, plot) }
+  }
+
+  claim if succeeds { result.plot == plot and result.min_dbh == cutoff?.min_dbh }
 
   var first_labels = Map<Text, Label>()
-  var stems = read_stems(edit reader, separator, columns, plot, edit first_labels)
-  if stems.is_empty() { fail Problem.no_stems }
+  var (stems, left_out) =
+    read_stems(edit reader, separator, columns, cutoff, plot, edit first_labels)
+  if stems.is_empty() {
+    if left_out > 0 and cutoff?.min_dbh is some(min_dbh) { fail Problem.none_large_enough(min_dbh) }
+    fail Problem.no_stems
+  }
 
   names = first_labels.keys()
   spec unsorted = stems
@@ -165,11 +234,15 @@ fn read_rows(
     species,
     points: stems.map(stem => stem.point),
     labels: stems.map(stem => stem.label),
+    min_dbh: cutoff?.min_dbh,
+    left_out,
   }
 
   proof permutation_map(unranked, unsorted, stem => named(names, stem))
   prove unsorted.map(stem => named(names, stem))
-    == rows_left(old reader).map(row => entry_of(row, columns))
+    == rows_left(old reader)
+      .filter(row => takes_part(row, cutoff))
+      .map(row => entry_of(row, columns))
   prove unranked.map(stem => named(names, stem)) == range_list(0, census.points.size).map(stem => {
     some(entry_at(census.species[census.labels[stem]].name.bytes, census.points[stem]))
   })
@@ -247,40 +320,61 @@ fn inverse(order: [Int]) -> List<Label> {
   ranks
 }
 
-// Labels the species in the order that they're first met.
+// Returns the stems that take part, and how many don't. Labels the species of those that do, in the
+// order that they're first met.
 fn read_stems(
   edit reader: csv.Reader,
   separator: csv.Separator,
   columns: Columns,
+  cutoff: Cutoff?,
   plot: Plot,
   edit labels: Map<Text, Label>,
-) -> List<Stem> {
+) -> (List<Stem>, Size) {
   proved require not reader.is_exact(), labels.is_empty()
+  spec rows = rows_left(old reader)
+  spec kept = rows.filter(row => takes_part(row, cutoff))
   claim if succeeds {
-    result.size == rows_left(old reader).size and every at, stem in result {
+    result.0.size == kept.size and every at, stem in result.0 {
       stem.label < labels.size
         and plot.holds(stem.point)
-        and entry_of(rows_left(old reader)[at], columns)
+        and entry_of(kept[at], columns)
           == entry_at(labels.entry_list()[stem.label].key.bytes, stem.point)
     }
   }
 
-  spec rows = rows_left(reader)
-  var stems = List<Stem>()
+  claim if succeeds { result.0.size + result.1 == rows.size }
+  claim if succeeds { result.1 == rows.count(row => is_under(row, cutoff)) }
+  claim if succeeds {
+    every row in rows { is_in_plot(row, columns, plot) }
+  }
+
+  var stems = List<Stem>(), left_out = 0
   while reader.next() {
-    invariant stems.size <= rows.size and rows_left(reader) == rows[stems.size..]
+    invariant 0 <= left_out and stems.size + left_out <= rows.size
+    invariant rows_left(reader) == rows[stems.size + left_out..]
+    invariant left_out == rows[..stems.size + left_out].count(row => is_under(row, cutoff))
+    invariant every row in rows[..stems.size + left_out] { is_in_plot(row, columns, plot) }
+    invariant stems.size <= kept.size
+      and kept[stems.size..] == rows[stems.size + left_out..].filter(row => takes_part(row, cutoff))
     invariant every at, entry in labels.entry_list() { entry.value == at }
 
     (line, row) = (reader.line, reader.row[..])
     if row.size != columns.count { fail csv.ParseError { line, kind: :wrong_cell_count } }
     if joins_rows(row, columns, separator) { fail Problem.joined_rows(line) }
-    prove row.map(cell => cell.bytes) == rows[stems.size]
+    prove row.map(cell => cell.bytes) == rows[stems.size + left_out]
     (species, point) = read_stem(line, row, columns, plot)
+
+    // This comes last, since a bad row stops the run however small its stem is.
+    if not is_large_enough(line, row, cutoff) {
+      left_out += 1
+      continue
+    }
+
     unused = Label(labels.size)
     stems.push(Stem { label: labels.get_or_insert(species, unused), point })
   }
 
-  stems
+  (stems, left_out)
 }
 
 fn read_stem(line: Int, row: [Text], columns: Columns, plot: Plot) -> (Str, Point) {
@@ -295,6 +389,20 @@ fn read_stem(line: Int, row: [Text], columns: Columns, plot: Plot) -> (Str, Poin
   point = plot.point_at(coordinate(line, "x", x), coordinate(line, "y", y))
     else fail Problem.outside(line, x, y)
   (species, point)
+}
+
+fn is_large_enough(line: Int, row: [Text], cutoff: Cutoff?) -> Bool {
+  spec cells = row.map(cell => cell.bytes)
+  claim if succeeds {
+    result == takes_part(cells, cutoff) and result != is_under(cells, cutoff)
+  }
+
+  Cutoff { column, min_dbh } = cutoff else return true
+  cell = unicode.trim(row[column])
+
+  // The unit isn't a coordinate's, but the rounding to two decimals is.
+  dbh = plot.read_meters(cell) else fail Problem.not_a_dbh(line, cell)
+  dbh.units >= min_dbh.units
 }
 
 // To CSV, a ditto mark or an unclosed quote opens a cell that runs on to the next ", and so makes
