@@ -5,7 +5,7 @@ import file_details
 import io
 import system
 import ./band
-import ./census { Census }
+import ./census { Census, Dbh }
 import ./distances
 import ./pairs { Layout }
 import ./plot { Centimeters, Meters, Plot }
@@ -14,6 +14,7 @@ import ./sheet
 import ./study { Against, Settings }
 
 type Length = Meters where 0 < it <= 10_000_000, "must be from 0.01 to 10,000,000 meters"
+type MinDbh = Dbh where it > 0, "must be above 0"
 
 // The lowest and the highest forest are equally extreme, so 1 in 20 has to cover both.
 type Shuffles = Int where 39 <= it <= 1_000_000_000
@@ -34,8 +35,10 @@ data Options {
   shuffles: Shuffles = 999,  // how many times to shuffle the species labels
   seed: Int = 1,  // another seed gives other shuffles
   min_stems: MinStems = 30,  // species with fewer stems get no verdict
+  // study only stems of at least this diameter, by the column dbh, in centimeters
+  min_dbh: MinDbh?,
   chart: List<Text>,  // chart these species and their pairs (default: the 3 commonest)
-  csv: cli.File?,  // also save every count and K to this file
+  csv: cli.File?,     // also save every count and K to this file
 }
 
 Options is cli.Cli {
@@ -45,6 +48,7 @@ Options is cli.Cli {
   up_to as "--up-to METERS",
   step as "--step METERS",
   against as "--against",
+  min_dbh as "--min-dbh CM",
   chart as "--chart SPECIES"
 }
 
@@ -96,7 +100,7 @@ fn read_census(options: Options, plot: Plot) -> Census {
     fail Failure { trouble: :bad_census, message: "line {before + 1}: the census isn't UTF-8" }
   }
 
-  census.parse(text, plot) catch e {
+  census.parse(text, plot, options.min_dbh) catch e {
     message: Text = match e {
       census.Problem(problem) => problem.message()
       csv.ParseError(problem) => "{problem}"

@@ -2,7 +2,7 @@
 import printf
 import unicode
 import ./band { Side }
-import ./census { Census }
+import ./census { Census, in_centimeters }
 import ./chart
 import ./plot { Centimeters, Radii, in_meters }
 import ./ripley { Pair }
@@ -55,13 +55,20 @@ fn introduction(census: Census, radii: Radii, settings: Settings) -> Text {
   }
 
   forests = "{settings.shuffles.with_commas()} {kind} (seed {settings.seed})"
-  """
-    {stems} of {census.species.size} species in {size}, against {forests}.
+  headline = "{stems} of {census.species.size} species in {size}, against {forests}.\n"
+  key = """
     Each mark is a distance, {span(radii[0], radii[radii.size - 1])} m in steps of {in_meters(radii[0])} m. Within it there are:
       +  more neighbors {than}   .  about as many
       -  fewer neighbors                       ?  too few centers to say
 
     """
+
+  headline + left_out_line(census) + key
+}
+
+fn left_out_line(census: Census) -> Text {
+  min_dbh = census.min_dbh else return ""
+  "Left out: {census.left_out.with_noun("stem")} with a dbh under {in_centimeters(min_dbh)} cm.\n"
 }
 
 // There are findings just if some species has enough stems for a verdict.
