@@ -844,3 +844,35 @@ test "--min-dbh is above 0 with at most two decimals, and --help describes it" w
     expect run_command("--help").stdout.contains("--min-dbh CM     study only stems of at least")
   })
 }
+
+// Returns a census, and one of just its stems that reach 10 cm. Their diameters crowd around that,
+// and whole meters make some of them share a place.
+fn with_and_without_saplings(stems: Size, seed: Int) -> (Text, Text) {
+  var rng = random.new(seed)
+  var whole = "species,x,y,dbh\nyew,9,9,10\n", large = "species,x,y\nyew,9,9\n"
+  for _ in 0..stems {
+    row = "sp{rng.below(1 + rng.below(6))},{rng.between(0, 20)},{rng.between(0, 20)}"
+    thousandths = rng.between(9_980, 10_010)
+    whole.add("{row},{thousandths / 1000}.{(thousandths % 1000).zero_pad(3)}\n")
+    if thousandths >= 9_995 { large.add("{row}\n") }
+  }
+
+  (whole, large)
+}
+
+test "--min-dbh gives the results of a census that has only the larger stems" (
+  stems: u8,
+  seed: u32,
+  against: Against,
+) with scenarios {
+  (whole, large) = with_and_without_saplings(stems, seed)
+  left_out = whole.lines().size - large.lines().size
+  line = "Left out: {left_out.with_noun("stem")} with a dbh under 10 cm."
+  options = "--min-stems 4 --shuffles 39 --against {against.name}"
+  with_tool(() => {
+    expected = run_command("{two_distances} --width 20 {options} --csv expected.csv", input: large)
+    stdout = expected.stdout.replace("\nEach mark", "\n{line}\nEach mark")
+    expect with_min_dbh("10 {options} --csv k.csv", whole) == CommandResult { exit_code: 0, stdout }
+    expect scenarios.read_file("k.csv") == scenarios.read_file("expected.csv")
+  })
+}

@@ -11,6 +11,10 @@ from collections import Counter
 def run(stems, options, cores=None):
     """Returns the report and the saved rows. Each stem is (species, x, y), in centimeters."""
     census = "species,x,y\n" + "".join(f"{s},{x / 100},{y / 100}\n" for s, x, y in stems)
+    return run_census(census, options, cores)
+
+
+def run_census(census, options, cores=None):
     command = [os.environ["PROGRAM"], "-", "--csv", "k.csv", *options.split()]
     env = os.environ | ({"STET_CORES": str(cores)} if cores else {})
     report = subprocess.run(command, input=census.encode(), stdout=subprocess.PIPE, env=env, check=True)
@@ -113,7 +117,26 @@ def unrelated_clumps_seldom_have_a_tie():
     assert alone == [row for row in rows if {row["species_a"], row["species_b"]} <= two]
 
 
+def saplings_change_nothing():
+    """Each has its tag for a species, and so there are more species than a census may have."""
+    rng = random.Random(5)
+    rows, large = ["species,x,y,dbh\n"], []
+    for tag in range(250_000):
+        x, y, dbh = rng.randint(0, 100000), rng.randint(0, 50000), rng.randint(100, 1400)
+        species = f"sp{rng.randrange(25)}" if dbh >= 1270 else f"tag{tag}"
+        rows.append(f"{species},{x / 100},{y / 100},{dbh / 100}\n")
+        if dbh >= 1270:
+            large.append((species, x, y))
+
+    options = "--width 1000 --height 500"
+    report, saved = run(large, options)
+    line = f"\nLeft out: {250_000 - len(large):,} stems with a dbh under 12.7 cm.\n"
+    expected = report.replace(b"\n", line.encode(), 1), saved
+    assert run_census("".join(rows), f"{options} --min-dbh 12.7") == expected
+
+
 scattered_stems_match_a_plain_count()
 a_35_hectare_orchard_has_a_lattices_counts()
 a_research_plot_keeps_its_answers()
 unrelated_clumps_seldom_have_a_tie()
+saplings_change_nothing()
