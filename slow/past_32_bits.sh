@@ -1,6 +1,6 @@
 #!/bin/sh
 # Puts 93,000 stems at one spot, so that their pairs fill a 32-bit tally, and then reads the counts
-# that the verdicts come from. $PROGRAM is the built program. This takes about 20 s on four cores.
+# that the verdicts come from. $PROGRAM is the built program. This takes 20 to 90 s on four cores.
 set -eu
 
 folder=$(mktemp -d)
