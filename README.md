@@ -49,6 +49,23 @@ one file, give `--csv /dev/stdout`.
 It exits with 1 for a bad census, 2 for a bad option or an unreadable file, and 3 if it couldn't
 write the results.
 
+## Studying only the larger trees
+
+Saplings can hide the canopy's pattern. With `--min-dbh CM`, only the stems whose diameter is at
+least CM take part. The census then needs a column `dbh`, in centimeters, which is rounded to two
+decimals. CM must be above 0, with at most two decimals.
+
+    tmp/trees census.csv --width 100 --height 80 --min-dbh 12.7
+
+With either comparison, the report, its warnings and charts, and the CSV are those of a census that
+holds only those stems. The report gains a second line:
+
+    Left out: 1,204 stems with a dbh under 12.7 cm.
+
+Every row is still checked. A dbh that's blank or `NA` stops the run by its line, since that stem
+may be a large one, and so does a sapling that's outside the plot. The run exits with 1 for those,
+for a missing `dbh` column, and if no stem is large enough.
+
 ## Which comparison to use
 
 **`--against shuffles`,** the default, asks: given where the stems are, is it only luck which has
@@ -162,9 +179,10 @@ Proved, for every input:
 - **The species and pairs that are judged are exactly those with enough stems,** and a species'
   number of stems is how many have its label.
 - **Each row of a census that's accepted becomes one stem,** with its own species and place, inside
-  the plot. That starts from the rows as CSV defines them. Finding the separator and the columns,
-  reading a number of meters, noticing rows that a stray quote has joined, and which censuses are
-  refused are only tested.
+  the plot. With `--min-dbh`, just the rows whose diameter is at least CM do. Each of the others has
+  a smaller diameter and a place in the plot, and is counted as left out. That starts from the rows
+  as CSV defines them. Finding the separator and the columns, reading a coordinate or a diameter,
+  noticing rows that a stray quote has joined, and which censuses are refused are only tested.
 - **A refused run changes no file,** and a run doesn't succeed unless its writes of the report and
   of any CSV did. That neither replaces the other is only tested.
 - **A CSV is begun only if the rows worked out for it are within the limit.** That it then has just
@@ -183,6 +201,9 @@ Only tested:
   charts and the CSV. That includes telling "clusters" from "avoids".
 - That the same census and seed give the same answer, whatever the order of the rows or the number
   of cores.
+- That `--min-dbh` gives the same report and CSV as a census of just the larger stems, but for its
+  one line. That's compared on generated censuses with both comparisons, and on 250,000 rows with
+  shuffles.
 - That the built program finishes at full size. It's compared with a count in Python, with a lattice
   of 115,000 stems, and with the untuned program's results for 119,000 stems of 100 species
   (test/full_size.py). That also judges 20,000 stems in unrelated clumps against independence.
