@@ -156,40 +156,35 @@ src/model.stet says what the counts and K mean, by measuring every pair of trees
 centimeters. The claims stand at the top of their functions, and their lemmas are in src/proofs/.
 `stet doc FILE --code` prints a file without them.
 
-Proved, for every input:
-- **Pair counts are exactly the plain ones,** from all three counters, for the real forest and each
-  shuffle. So a tree never counts itself, and is a center for just the circles that are wholly inside
-  the plot. That covers the 16-bit coordinates, the float square root, the wrapping tallies, the bit
-  vectors and the packed counts.
-- **K is the definition's,** in each forest. A pair is judged at each distance up to the first where
-  some forest has no K.
-- **The band and the p-value are the definition's,** by extreme rank length. At most 1 forest in 20
-  lies outside a band at any of its distances, and the real forest is ranked like any other. That
-  luck stands out at most 1 time in 20 also takes fair shuffles, which are only tested.
-- **A shuffle has the same stems and labels as the real forest,** with the labels in some order. The
-  species that aren't counted share one label there.
+Proved, for every input. A *forest* is the real plot, or one of its shuffles, scatters or shifts.
+- **Each forest's pair counts and K are what measuring every pair of trees would give.** So a tree
+  never counts itself, and is a center for just the circles that are wholly inside the plot.
+- **The band and the p-value follow their definition,** which ranks the real forest like any other.
+  At most 1 forest in 20 leaves a band, however many distances there are.
+- **A species with too few stems is never judged,** alone or in a pair. Every other species and pair
+  is judged at just the distances where all of its forests have a center, which may be none. A
+  species' number of stems is exact.
+- **A shuffle changes only which stem has which label.** It treats the species that are too rare for
+  a verdict as one.
 - **Every scatter and shift keeps all of the species' stems, inside the plot,** and a shift never
-  brings two of them to one place. Its K is what measuring every pair would give, with the same rule
-  for centers.
-- **Against independence, a band and a p-value are the ranking of just their own species' maps,**
-  with no other species in it. They cover just the distances where all of the forests have a center,
-  and a pair gets the wider band and the larger p-value of its two turns. That it doesn't matter
-  which of the two is named first is only tested. So is that scatters and shifts are fair, and with
-  it that luck stands out at most 1 time in 20. For some pairs that's approximate, as above.
-- **The species and pairs that are judged are exactly those with enough stems,** and a species'
-  number of stems is how many have its label.
+  brings two separate stems to one place. That a shift slides the map as a whole, along both sides,
+  is only tested.
+- **Against independence, a band and a p-value come from just their own species' maps.** A pair gets
+  a band that covers both of its turns' bands, and the larger p-value. That it doesn't matter which
+  of the two species comes first is only tested.
 - **Each row of a census that's accepted becomes one stem,** with its own species and place, inside
-  the plot. With `--min-dbh`, just the rows whose diameter is at least CM do. Each of the others has
-  a smaller diameter and a place in the plot, and is counted as left out. That starts from the rows
-  as CSV defines them. Finding the separator and the columns, reading a coordinate or a diameter,
-  noticing rows that a stray quote has joined, and which censuses are refused are only tested.
+  the plot. With `--min-dbh`, just the rows whose diameter is at least CM do. The others are in the
+  plot too, and are counted as left out. Finding the separator and the columns, reading and rounding
+  a number, noticing that a stray quote has made one row of several, and which censuses are refused
+  are only tested.
 - **A refused run changes no file,** and a run doesn't succeed unless its writes of the report and
-  of any CSV did. That neither replaces the other is only tested.
-- **A CSV is begun only if the rows worked out for it are within the limit.** That it then has just
-  those rows, that the limit is 50,000,000, and that a CSV within it is accepted are only tested.
-- **The count of stems that share a place with their own species is exact,** and so are a span and
-  its comparison with three quarters of a length. Choosing the coordinates and the length, and
-  putting the warnings in the report, are only tested.
+  of any CSV did. That what's written is complete, and that neither replaces the other or the census,
+  are only tested.
+- **A CSV isn't begun if its predicted number of rows is over the limit.** That the prediction is
+  right, that the limit is 50,000,000, and that a smaller CSV is accepted are only tested.
+- **The warnings' arithmetic is exact:** how many stems share a place with another of their species,
+  and whether a span is under three quarters of a length. Matching x with the width and y with the
+  height, and which warnings the report then shows, are only tested.
 
 The proofs are about the answers that are given. They don't show that a run finishes. Indexes, sizes
 and arithmetic that doesn't wrap are checked at run time where they aren't proved, so a count that
@@ -197,8 +192,10 @@ didn't fit would stop the run.
 
 Only tested:
 - Reading the options and passing them on, and choosing the distances.
-- Passing on the counts, K, bands and p-values, and turning them into the report's verdicts, the
-  charts and the CSV. That includes telling "clusters" from "avoids".
+- That shuffles, scatters and shifts are fair. The promise that luck stands out at most 1 time in 20
+  rests on that. For shifts, those odds are approximate, as their limits above say.
+- Passing on the proved numbers, and turning them into the report, the charts and the CSV. That
+  includes telling "clusters" from "avoids", and the numbers in the warnings and the "Left out" line.
 - That the same census and seed give the same answer, whatever the order of the rows or the number
   of cores.
 - That `--min-dbh` gives the same report and CSV as a census of just the larger stems, but for its
