@@ -278,6 +278,18 @@ test "nor over a census that came through a pipe" with scenarios {
   })
 }
 
+const north = "species,x,y\nash,1,1\nash,2,2\n"
+
+test "nor over another plot's census" with scenarios {
+  with_tool(() => {
+    scenarios.write_file("north.csv", north)
+    result = run_command("plot.csv {size} --csv north.csv")
+    expect scenarios.read_file("north.csv") == north
+    expect result.exit_code == 2 and result.stdout == ""
+    expect result.stderr.contains("would overwrite")
+  })
+}
+
 // With tags in the species column, each stem is a species of its own.
 fn tags(stems: Size) -> Text {
   "species,x,y\n" + List.filled_by(stems, tag => "t{tag},{2 * tag},{2 * tag}\n").join("")
