@@ -290,6 +290,46 @@ test "nor over another plot's census" with scenarios {
   })
 }
 
+// What a student may have put in a file.
+table Work    | contents: Str {
+  nothing     | ""
+  census      | "species,x,y\nash,1,1\n"
+  wide_census | "ash,red,1,2,3,4,5,6,7,8,9,10\n"
+  note        | "Ask about the yews"
+  open_quote  | "\"Ask about\nthe yews\n"
+}
+
+test "--csv replaces a file just if none of the student's own work is in it" (
+  earlier: Against?,
+  later: Against,
+  work: Work,
+  line: u8,
+  is_piped: Bool,
+) with scenarios {
+  with_tool(() => {
+    var lines = List<Text>()
+    if earlier is some(against) {
+      command = "{groves} --against {against.name} --csv k.csv"
+      expect run_command(command, input: two_groves()).exit_code == 0
+      saved = scenarios.read_file("k.csv") else panic("that run saved it")
+      lines = saved.lines().map(each => "{each}\n")
+    }
+
+    lines.insert(Int(line) % (lines.size + 1), work.contents)
+    scenarios.write_file("k.csv", lines.join(""))
+    command = "{if is_piped { "-" } else { "plot.csv" }} {size} --against {later.name} --csv"
+    result = run_command("{command} k.csv", input: three_stems)
+    if work is :nothing {
+      expect result.exit_code == 0
+        and result == run_command("{command} new.csv", input: three_stems)
+      expect scenarios.read_file("k.csv") == scenarios.read_file("new.csv")
+    } else {
+      expect scenarios.read_file("k.csv") == lines.join("")
+      expect result.exit_code == 2 and result.stderr.contains("would overwrite")
+    }
+  })
+}
+
 // With tags in the species column, each stem is a species of its own.
 fn tags(stems: Size) -> Text {
   "species,x,y\n" + List.filled_by(stems, tag => "t{tag},{2 * tag},{2 * tag}\n").join("")
