@@ -30,6 +30,7 @@
 14. With `--min-dbh`, my counts, K, bands and verdicts are exactly those of a census that holds only
     the stems whose diameter is at least that. The report says how many others were left out.
 15. Without `--min-dbh`, a column named dbh is ignored like any other, and costs no more time.
+16. `--csv` never replaces a file that, when my run began, held anything but its own earlier results.
 
 ## Other rules
 - Coordinates are rounded to the nearest centimeter, with halves away from 0, before they're checked
@@ -78,14 +79,18 @@
   is one line, in the order: shared places, width, height. They stand together just above the table
   of species, with one blank line before them and one after.
 - `--chart` refuses a species that's unknown or has too few stems.
-- `--csv` refuses to overwrite the census. A census from a pipe could have come from any file, so
-  then it overwrites only an empty file or its own earlier results, with or without the column
-  `against`. Only a run against independence writes that column.
+- Earlier results are the CSV's header, with or without the column `against`, and then only rows of
+  its form. So a file is spared if a census, a note or the report was added to it, but not if rows
+  were only deleted, or names or numbers changed. Only a run against independence writes `against`.
+- `--csv` may add to a file through standard output or standard error, unless that's the census. A
+  census from a pipe could have come from any file, so then the file has to be empty or begin with
+  the CSV's header.
 - `--csv` refuses the file that the report goes to, by any name, even /dev/stderr. Standard output
   itself (/dev/stdout, /dev/fd/1, /proc/self/fd/1 or a link straight to one) gets the CSV and then
   the report. So does a pipe or a device, such as /dev/null.
 - `--csv` is refused, before any counting, if it would have more than 50,000,000 rows below its
-  header. A bad census is reported before that, and before a clash with the report.
+  header. A bad census is reported before that, and before a clash with the report. A file that
+  holds other data is reported after all of those, unless it may be the census.
 - `--csv` puts a ' before a name that a spreadsheet would run.
 - The CSV has no byte-order mark, and doesn't mark other names, such as 007, as text.
 - A killed run may leave its unfinished file beside the CSV.

@@ -42,7 +42,8 @@ every count and K. `--help` lists all the options.
     tmp/trees example/woodlot.csv --width 100 --height 80 --up-to 10 --step 0.5 \
       --chart oak --chart dogwood --csv tmp/k.csv
 
-`--csv` refuses to overwrite the census, or the file that the report goes to, as in
+`--csv` replaces only an empty file or its own earlier results, with nothing else added to them. It
+refuses any other file before counting, and also the file that the report goes to, as in
 `--csv out > out`. It can't see past a pipe, so don't write `--csv out | tee out`. To keep both in
 one file, give `--csv /dev/stdout`.
 

@@ -75,19 +75,13 @@ fn spare_the_census(source: io.Stat?, output: Path) {
   }
 
   // A pipe doesn't say which file it was filled from, and may have changed the text on the way.
-  if source?.kind != :file and target.kind == :file and target.size > 0 and not is_sheet(output) {
+  if source?.kind != :file and has_contents(target) and sheet.form_of(io.open(output)) is none {
     message = "--csv would overwrite a file that may be the census. Give it another name"
     fail Failure { trouble: :bad_usage, message }
   }
 }
 
-fn is_sheet(path: Path) -> Bool {
-  file = io.open(path)
-  Against.all.any(against => {
-    first_line = sheet.header(against).join(",") + "\n"
-    file.read_exact(0, first_line.size) == first_line.bytes
-  })
-}
+fn has_contents(stat: io.Stat) -> Bool { stat.kind == :file and stat.size > 0 }
 
 fn read_census(options: Options, plot: Plot) -> Census {
   bytes = read_input(options) catch io.Error(e) {
@@ -141,26 +135,47 @@ fn spare_the_report(output: cli.File) {
     fail Failure { trouble: :bad_usage, message: "{e}" }
   }
 
-  if is_shared and not is_stdout(output) {
+  if is_shared and not is_stream(output, stdout_names) {
     fail Failure { trouble: :bad_usage, message: "--csv would overwrite the report" }
   }
 }
 
-const stdout_names: List<Text> = ["/dev/stdout", "/dev/fd/1", "/proc/self/fd/1"]
+// Refuses a --csv that would replace anything but earlier results. A stream is only added to.
+fn spare_other_files(output: cli.File) {
+  if is_stream(output, stdout_names + stderr_names) { return }
 
-// Whether this names the stream itself and not its file, so that the report follows the CSV.
-fn is_stdout(output: cli.File) -> Bool {
-  if stdout_names.has(output.text()) { return true }
+  path = output.path()
+  is_taken = holds_other_data(path) catch e { fail Failure { trouble: :bad_usage, message: "{e}" } }
+  if is_taken {
+    message = "--csv would overwrite \"{output.text()}\", which isn't just earlier results. "
+      + "Give it another name"
+    fail Failure { trouble: :bad_usage, message }
+  }
+}
+
+fn holds_other_data(path: Path) -> Bool {
+  io.stat(path) is some(stat) and has_contents(stat) and not sheet.is_only_results(io.open(path))
+}
+
+const stdout_names: List<Text> = ["/dev/stdout", "/dev/fd/1", "/proc/self/fd/1"]
+const stderr_names: List<Text> = ["/dev/stderr", "/dev/fd/2", "/proc/self/fd/2"]
+
+// Whether this names a stream itself and not its file, so that the CSV replaces nothing.
+fn is_stream(output: cli.File, names: [Text]) -> Bool {
+  if names.has(output.text()) { return true }
 
   // What can't be read as a link isn't known to be safe, whatever the reason.
   target = file_details.link_target(output.path()) catch _ { return false }
-  stdout_names.any(name => name.bytes == target)
+  names.any(name => name.bytes == target)
 }
 
 fn run(options: Options) {
   // A run that's refused changes no file.
   claim if fails Failure { trouble: :bad_census | :bad_usage, .. } { io.save_or_print never called }
   claim never uses files except [files.read, io.save_or_print]
+
+  // Nothing is saved until the check for other data has passed.
+  claim before io.save_or_print(_, _) { spare_other_files returned _ }
 
   // A run succeeds only if each output that was asked for has been written without a failure.
   claim if succeeds { io.with_stdout returned _ and io.with_stdout never failed }
@@ -178,6 +193,7 @@ fn run(options: Options) {
   if options.csv is some(file) {
     limit_rows(sheet.row_count(stand.species.size, radii.size))
     spare_the_report(file)
+    spare_other_files(file)
   }
 
   layout = Layout.new(stand.plot, stand.points, radii)

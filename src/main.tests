@@ -330,6 +330,34 @@ test "--csv replaces a file just if none of the student's own work is in it" (
   })
 }
 
+test "a note in any cell but a name, or beside a row, is spared too" with scenarios {
+  var cells = "ash,ash,1,1,1,0,0,,,,,,".split(',').map(cell => Text(cell))
+  column = each(2..=13)
+  cells.grow_to(column + 1, "")
+  cells[column] = "check this"
+  noted = independent_header + cells.join(",") + "\n"
+  message = `--csv would overwrite "k.csv", which isn't just earlier results. Give it another name`
+  with_tool(() => {
+    scenarios.write_file("k.csv", noted)
+    expect run_command("plot.csv {size} --csv k.csv") == refusal(2, message)
+    expect scenarios.read_file("k.csv") == noted
+  })
+}
+
+test "--csv knows its own results, whatever a species is called" (name: Text, against: Against)
+    with scenarios {
+  var writer = csv.Writer.for_programs(',')
+  for species in ["a{name}z", "={name}", "red\r\n\n\"oak\", old"] {
+    writer.write_row([species, "5", "5"])
+  }
+
+  input = three_stems + writer.take_text()
+  command = "- {size} --step 1 --min-stems 2 --shuffles 39 --against {against.name} --csv k.csv"
+  with_tool(() => {
+    for _ in 0..2 { expect run_command(command, input: input).exit_code == 0 }
+  })
+}
+
 // With tags in the species column, each stem is a species of its own.
 fn tags(stems: Size) -> Text {
   "species,x,y\n" + List.filled_by(stems, tag => "t{tag},{2 * tag},{2 * tag}\n").join("")

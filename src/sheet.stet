@@ -1,7 +1,11 @@
-// Writes every count and K as CSV, including those of species that are too rare for a verdict.
+// Writes every count and K as CSV, including those of species that are too rare for a verdict, and
+// tells such a file from any other.
 import csv
 import io
 import parallel
+import streams
+import system
+import ./band { Side }
 import ./census { Census }
 import ./pairs { Counts, Layout }
 import ./plot { in_meters }
@@ -113,3 +117,44 @@ const no_verdict: [Text; 4] = ["", "", "", ""]
 
 // This is the shortest text that reads back exactly, so K compares with its band as it did here.
 fn k_text(value: K) -> Text { "{value}" }
+
+// Returns the comparison whose header the file begins with.
+pub fn form_of(file: io.File) -> Against? {
+  for against in Against.all {
+    first_line = header(against).join(",") + "\n"
+    if file.read_exact(0, first_line.size) == first_line.bytes { return against }
+  }
+
+  none
+}
+
+// Reads every row, since a census or a note may have been added below the header.
+pub fn is_only_results(file: io.File) -> Bool {
+  if form_of(file) is none { return false }
+
+  var lines = streams.LineReader.new(max_line_bytes: system.no_limit)
+  var rows = csv.named_line_reader(',')
+  rows.max_row_bytes = system.no_limit
+  while file.next_line(edit lines) {
+    match rows.add_line(lines.line_with_ending()) {
+      :row => if not is_result(rows.row) { return false }
+      :need_input => {}
+      :invalid(_) => return false
+    }
+  }
+
+  not rows.is_mid_row()
+}
+
+// The row has a cell for each column of its header. The first two are names, which may be anything.
+fn is_result(row: [Text]) -> Bool {
+  (distance, counts, k_and_band, side, p_value) = (row[2], row[3..7], row[7..10], row[10], row[11])
+  distance.to_float() is not none
+    and counts.all(count => count.to_u64() is not none)
+    and k_and_band.all(is_number_or_blank)
+    and (side == "" or Side.from_name(side) is not none)
+    and is_number_or_blank(p_value)
+    and row[12..].all(against => against is "" | "scatter" | "shifts")
+}
+
+fn is_number_or_blank(cell: Str) -> Bool { cell == "" or cell.to_float() is not none }

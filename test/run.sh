@@ -28,8 +28,11 @@ expect_text err 'would overwrite the census'
 expect_exit 0 "$PROGRAM" - --width 10 --height 10 --step 1 --csv k.csv < plot.csv
 expect_text k.csv 'oak,oak,1,2,2,2,2,100,,,,'
 
-# However the census arrives, --csv spares it by any name, but replaces empty files and old results.
+# However the census arrives, --csv spares it and any other census, by any name. But it replaces empty
+# files and old results.
 cp plot.csv original.csv
+cp plot.csv north.csv
+ln -s north.csv soft-north.csv
 ln plot.csv hard.csv
 ln -s plot.csv soft.csv
 trees() { "$PROGRAM" "$1" --width 10 --height 10 --step 1 --csv "$output"; }
@@ -42,7 +45,7 @@ for route in \
   'grep -v pine plot.csv | trees -' \
   'cat plot.csv | trees /dev/stdin'
 do
-  for output in plot.csv hard.csv soft.csv; do
+  for output in plot.csv hard.csv soft.csv north.csv soft-north.csv; do
     expect_exit 2 eval "$route"
     cmp "$output" original.csv
   done
@@ -94,6 +97,14 @@ expect_exit 2 eval 'trees plot.csv > both 2> both'
 expect_exit 0 trees plot.csv
 cmp err k.csv
 cmp out report.txt
+
+# Standard error is added to and not replaced, so it may hold anything.
+ln -s /dev/stderr to-stderr
+for output in /dev/stderr /dev/fd/2 /proc/self/fd/2 to-stderr; do
+  echo 'a note' > log
+  expect_exit 0 eval 'trees plot.csv 2>> log'
+  { echo 'a note'; cat k.csv; } | cmp - log
+done
 
 output=/dev/null
 expect_exit 0 eval 'trees plot.csv > /dev/null'
