@@ -916,6 +916,31 @@ test "--min-dbh exits with 1 unless every stem has a dbh, and one is large enoug
   })
 }
 
+test "an unmeasured tree stops the run by its line, but a dbh of 0 is left out" with scenarios {
+  command = "plot.csv {size} --up-to 2 --step 1 --min-dbh 10 --csv k.csv"
+  stdout = """
+    1 stem of 1 species in 10 m by 10 m, against 999 shuffles (seed 1).
+    Left out: 2 stems with a dbh under 10 cm.
+    Each mark is a distance, 1-2 m in steps of 1 m. Within it there are:
+      +  more neighbors than in the shuffles   .  about as many
+      -  fewer neighbors                       ?  too few centers to say
+
+    Species  Stems  Marks  Verdict
+    oak          1         no verdict: fewer than 30 stems
+
+    """
+
+  with_tool(() => {
+    scenarios.write_file("k.csv", independent_header + "ash,ash,1,1,1,0,0,,,,,,\n")
+    scenarios.write_file("plot.csv", "species,x,y,dbh\noak,1,1,20\noak,2,2,0\noak,3,3,-0.004\n")
+    expect run_command(command) == CommandResult { exit_code: 0, stdout }
+
+    scenarios.write_file("plot.csv", "species,x,y,dbh\noak,1,1,20\noak,2,2,-999\n")
+    expect run_command(command)
+      == refusal(1, "line 3: dbh is -999, but a diameter can't be below 0")
+  })
+}
+
 test "--min-dbh is above 0 with at most two decimals, and --help describes it" with scenarios {
   with_tool(() => {
     expect with_min_dbh(each("0", "-1")) == refusal(2, "--min-dbh: must be above 0 (see --help)")
