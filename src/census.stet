@@ -108,9 +108,10 @@ spec fn takes_part(row: [List<u8>], cutoff: Cutoff?) -> Bool {
   dbh_of(row, column) is some(dbh) and dbh >= min_dbh.units
 }
 
+// A number below 0, such as -999, is no diameter. It says that the stem wasn't measured.
 spec fn is_under(row: [List<u8>], cutoff: Cutoff?) -> Bool {
   Cutoff { column, min_dbh } = cutoff else return false
-  dbh_of(row, column) is some(dbh) and dbh < min_dbh.units
+  dbh_of(row, column) is some(dbh) and 0 <= dbh < min_dbh.units
 }
 
 spec fn is_in_plot(row: [List<u8>], columns: Columns, plot: Plot) -> Bool {
