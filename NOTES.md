@@ -1,10 +1,7 @@
 # Notes
 
 ## Open questions
-- **Should `--min-dbh` let a bad row pass?** The ticket says that the other rows are skipped, but
-  rule 7 says that a bad row stops the run, and that's kept. So a dbh that's blank or `NA` is
-  refused, since the stem may be a large one. So is a small stem that has no species, or no place in
-  the plot. A census with unmeasured stems has to be mended before it can use the option.
+None.
 
 ## Rules that must always hold
 1. My pair counts are exactly what I'd get by measuring every pair of trees in whole centimeters.
@@ -41,7 +38,8 @@
 - The census is UTF-8, with commas, semicolons, tabs or bars between cells, and decimal points.
   The header names species, x and y once each, in any case, and other columns are ignored.
 - With `--min-dbh`, the header names dbh once too. Diameters are rounded to two decimals, as
-  coordinates are, before they're compared. One that's 0 or negative is under any `--min-dbh`.
+  coordinates are, before they're compared. One that's then 0 is under any `--min-dbh`. One that's
+  below 0, blank or `NA` stops the run by its line, and so does a small stem's bad row.
 - `--min-dbh` must be above 0, with at most two decimals. A census whose stems are all under it is
   refused as a bad census. One with no rows is still told that it has no stems.
 - A species whose stems are all left out isn't in the census, even for `--chart` or the limit on

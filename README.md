@@ -63,9 +63,9 @@ holds only those stems. The report gains a second line:
 
     Left out: 1,204 stems with a dbh under 12.7 cm.
 
-Every row is still checked. A dbh that's blank or `NA` stops the run by its line, since that stem
-may be a large one, and so does a sapling that's outside the plot. The run exits with 1 for those,
-for a missing `dbh` column, and if no stem is large enough.
+Every row is still checked. A dbh that's blank, `NA` or below 0, such as -999, stops the run by its
+line, since that stem may be a large one. So does a sapling that's outside the plot. The run exits
+with 1 for those, for a missing `dbh` column, and if no stem is large enough.
 
 ## Which comparison to use
 
@@ -175,9 +175,9 @@ Proved, for every input. A *forest* is the real plot, or one of its shuffles, sc
   of the two species comes first is only tested.
 - **Each row of a census that's accepted becomes one stem,** with its own species and place, inside
   the plot. With `--min-dbh`, just the rows whose diameter is at least CM do. The others are in the
-  plot too, and are counted as left out. Finding the separator and the columns, reading and rounding
-  a number, noticing that a stray quote has made one row of several, and which censuses are refused
-  are only tested.
+  plot too, have a diameter of 0 or more, and are counted as left out. Finding the separator and the
+  columns, reading and rounding a number, noticing that a stray quote has made one row of several,
+  and which censuses are refused are only tested.
 - **A refused run changes no file,** and a run doesn't succeed unless its writes of the report and
   of any CSV did. That what's written is complete, and that neither replaces the other or the census,
   are only tested.

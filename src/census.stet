@@ -58,6 +58,7 @@ pub type Problem =
   | no_species(line: Int)
   | not_meters(line: Int, column: Text, cell: Text)
   | not_a_dbh(line: Int, cell: Text)
+  | negative_dbh(line: Int, cell: Text)
   | outside(line: Int, x: Text, y: Text)
   | joined_rows(line: Int)
 
@@ -71,6 +72,7 @@ pub fn Problem.message(self) -> Text {
     :no_species(line) => "line {line}: the species is blank"
     :not_meters(line, column, cell) => "line {line}: {column} is \"{cell}\", not a number of meters"
     :not_a_dbh(line, cell) => "line {line}: dbh is \"{cell}\", not a number of centimeters"
+    :negative_dbh(line, cell) => "line {line}: dbh is {cell}, but a diameter can't be below 0"
     :outside(line, x, y) => "line {line}: the stem at x = {x}, y = {y} is outside the plot"
     :joined_rows(line) => "line {line}: a \" joins this row to the next, which would lose a stem"
   }
@@ -403,6 +405,7 @@ fn is_large_enough(line: Int, row: [Text], cutoff: Cutoff?) -> Bool {
 
   // The unit isn't a coordinate's, but the rounding to two decimals is.
   dbh = plot.read_meters(cell) else fail Problem.not_a_dbh(line, cell)
+  if dbh.units < 0 { fail Problem.negative_dbh(line, cell) }
   dbh.units >= min_dbh.units
 }
 

@@ -181,7 +181,7 @@ test "stems at the same place go by their species' names" {
 
 test "a stem takes part if its diameter, rounded to two decimals, is at least the minimum" {
   large = each("12.7", " 12.70 ", "12.695", "1.27e1", "12.71", "100")
-  under = each("12.69", "12.6949", "9", "0", "-13")
+  under = each("12.69", "12.6949", "9", "0", "-0", "-0.004")
   expect parse("species,x,y,dbh\nyew,0,0,{under}\noak,1,2,{large}\n", small, 12.7) == Census {
     plot: small,
     species: [Species { name: "oak", stems: 1 }],
@@ -211,6 +211,13 @@ test "a diameter that isn't a number is refused by its line, but only if it's ne
   cell = each("", "NA", "nan", "inf", "12 cm", "12,7")
   text = "species;x;y;dbh\noak;1;1;30\noak;2;2;{cell}\n"
   expect parse(text, small, 10) fails Problem.not_a_dbh(3, _)
+  expect parse(text, small) == parse("species,x,y\noak,1,1\noak,2,2\n", small)
+}
+
+test "so is one that's below 0 after rounding" {
+  cell = each("-999", "-13", "-0.01", "-0.005", "-1e3")
+  text = "species,x,y,dbh\noak,1,1,30\noak,2,2,{cell}\n"
+  expect parse(text, small, 10) fails Problem.negative_dbh(3, _)
   expect parse(text, small) == parse("species,x,y\noak,1,1\noak,2,2\n", small)
 }
 
