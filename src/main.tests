@@ -981,3 +981,52 @@ test "--min-dbh gives the results of a census that has only the larger stems" (
     expect scenarios.read_file("k.csv") == scenarios.read_file("expected.csv")
   })
 }
+
+const coarse = "- --width 10000 --height 10000 --up-to 2 --step 1 --min-stems 4"
+
+test "against independence, coarse mapping gets the last warning" with scenarios {
+  input = "species,x,y,dbh\n"
+    + rows_of("oak", "1000,500,20 1000.75,500,20 6000,9000.5,20 3000,4000,20 2000.01,2000,3")
+  stdout = """
+    4 stems of 1 species in 10000 m by 10000 m, against 999 scatters and shifts (seed 1).
+    Left out: 1 stem with a dbh under 10 cm.
+    Each mark is a distance, 1-2 m in steps of 1 m. Within it there are:
+      +  more neighbors than by chance alone   .  about as many
+      -  fewer neighbors                       ?  too few centers to say
+
+    Warning: the stems span only 5000 m of the 10000 m width. Unmapped ground inflates K.
+    Warning: every x and y is a multiple of 0.25 m. Coarse mapping can look like a pattern.
+
+    Species  Stems  Marks  Verdict
+    oak          4  ++     clusters at 1-2 m (p = 0.001)
+
+    Even with no pattern, up to 1 in 20 species and pairs stand out by luck.
+
+    The charts show Ripley's K as L - r, in meters. It's near 0 for trees scattered at random.
+      ░  95% of the forests   o  the real plot, within that band   +  above it   -  below it
+
+    oak: clusters at 1-2 m (p = 0.001)
+        2500 ┤  +    +
+        2000 ┤
+        1500 ┤
+        1000 ┤
+         500 ┤
+           0 ┤░░░░░░░░░░
+             └──┬────┬──
+                1    2 m
+
+    """
+
+  with_tool(() => {
+    expect run_command("{coarse} --against independence --min-dbh 10", input: input)
+      == CommandResult { exit_code: 0, stdout }
+  })
+}
+
+test "one finely mapped stem hides that, however rare its species" with scenarios {
+  input = "species,x,y\nyew,5000,5000.2\n" + rows_of("oak", "1000,500 1001,500 9000,9000 3000,4000")
+  with_tool(() => {
+    result = run_command("{coarse} --against independence", input: input)
+    expect result.exit_code == 0 and result.stdout.contains("centers to say\n\nSpecies")
+  })
+}
