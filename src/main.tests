@@ -1030,3 +1030,37 @@ test "one finely mapped stem hides that, however rare its species" with scenario
     expect result.exit_code == 0 and result.stdout.contains("centers to say\n\nSpecies")
   })
 }
+
+type Grain = Int where 0 <= it <= 12
+type ShortStep = Int where 1 <= it <= 50
+
+test "any grain of over 1 cm and at least a quarter of the step is named, and no other" (
+  grain: Grain,
+  places: [(Grain, Grain); 3],
+  step: ShortStep,
+) with scenarios {
+  var input = "species,x,y\n", coordinates = List<Int>()
+  for stem, (x, y) in places {
+    species = if stem == 0 { "yew" } else { "oak" }
+    input.add("{species},{F64(x * grain) / 100.0},{F64(y * grain) / 100.0}\n")
+    coordinates.extend([x * grain, y * grain])
+  }
+
+  var greatest = 0
+  for length in 1..=coordinates.sum() {
+    if coordinates.all(each => each % length == 0) { greatest = length }
+  }
+
+  line = "Warning: every x and y is a multiple of {F64(greatest) / 100.0} m. "
+    + "Coarse mapping can look like a pattern."
+  command = "- --width 2 --height 2 --step {F64(step) / 100.0} --shuffles 39"
+  with_tool(() => {
+    report = run_command("{command} --min-stems 2 --against independence", input: input).stdout
+    last = if greatest > 1 and 4 * greatest >= step { line } else { "Unmapped ground inflates K." }
+    expect report.contains("{last}\n\nSpecies")
+    for options in ["--min-stems 2", "--min-stems 3 --against independence"] {
+      result = run_command("{command} {options}", input: input)
+      expect result.exit_code == 0 and not result.stdout.contains("Coarse")
+    }
+  })
+}
