@@ -74,8 +74,8 @@ None.
   centimeters, and counts them all. It also warns if the largest x less the smallest is under three
   quarters of the width, and likewise for y and the height. The exit code stays 0.
 - Warnings take in every stem, but appear only if some species has enough stems for a verdict. Each
-  is one line, in the order: shared places, width, height. They stand together just above the table
-  of species, with one blank line before them and one after.
+  is one line, in the order: shared places, width, height, coarse mapping. They stand together just
+  above the table of species, with one blank line before them and one after.
 - `--chart` refuses a species that's unknown or has too few stems.
 - Earlier results are the CSV's header, with or without the column `against`, and then only rows of
   its form. So a file is spared if a census, a note or the report was added to it, but not if rows

@@ -116,6 +116,9 @@ Shifts have their limits:
   that share a place with another of their species look like clumps, as when a census is pasted in
   twice. If the stems span under three quarters of the width or the height, as after `--width 1000`
   for 100, the unmapped ground inflates K.
+- **Coarse mapping** can look like a pattern against independence, since scatters and shifts use
+  every centimeter. So there's a warning if every x and y is a multiple of a length that's over 1 cm,
+  and at least a quarter of the step. One finely mapped stem hides it, however rare its species.
 - **The band** holds at least 95% of the forests at all distances at once. It's a global envelope,
   by extreme rank length. The p-value is for the whole curve.
 - **The CSV** has a row for each pair and distance, even for rare species. `b_around_a` counts the

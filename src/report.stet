@@ -12,7 +12,7 @@ import ./warnings
 pub fn summary(census: Census, radii: Radii, settings: Settings, findings: [Finding]) -> Text {
   sections = [
     introduction(census, radii, settings),
-    warning_lines(census, findings),
+    warning_lines(census, radii, settings.against, findings),
     species_table(census, radii, settings, findings.filter(each => each.pair.a == each.pair.b)),
     pair_table(
       census,
@@ -72,9 +72,9 @@ fn left_out_line(census: Census) -> Text {
 }
 
 // There are findings just if some species has enough stems for a verdict.
-fn warning_lines(census: Census, findings: [Finding]) -> Text {
+fn warning_lines(census: Census, radii: Radii, against: Against, findings: [Finding]) -> Text {
   if findings.is_empty() { return "" }
-  warnings.find(census).map(warning => "Warning: {warning.message()}\n").join("")
+  warnings.find(census, against, radii[0]).map(warning => "Warning: {warning.message()}\n").join("")
 }
 
 fn species_table(census: Census, radii: Radii, settings: Settings, findings: [Finding]) -> Text {

@@ -1,13 +1,15 @@
-// Notices signs of a slip in the census or the plot's size. Either could be real, so neither is
+// Notices what may mislead in the census or the plot's size. Any of it could be real, so none is
 // refused.
 import ./census { Census, Label }
 import ./plot { Centimeters, Point, in_meters }
+import ./study { Against }
 
 pub type Dimension = width | height
 
 pub type Warning =
   | shared_places(stems: Size)
   | unmapped(dimension: Dimension, span: Centimeters, length: Centimeters)
+  | coarse(grain: Centimeters)
 
 pub fn Warning.message(self) -> Text {
   match self {
@@ -17,16 +19,20 @@ pub fn Warning.message(self) -> Text {
     :unmapped(dimension, span, length) =>
       "the stems span only {in_meters(span)} m of the {in_meters(length)} m {dimension.name}. "
         + "Unmapped ground inflates K."
+    :coarse(grain) =>
+      "every x and y is a multiple of {in_meters(grain)} m. Coarse mapping can look like a pattern."
   }
 }
 
 // Returns the warnings, in the report's order.
-pub fn find(census: Census) -> List<Warning> {
+pub fn find(census: Census, against: Against, step: Centimeters) -> List<Warning> {
   sharing = stems_sharing(census)
   possible: List<Warning?> = [
     if sharing > 0 { :shared_places(sharing) } else { none },
     unmapped(:width, census.points.map(point => point.x), census.plot.width),
     unmapped(:height, census.points.map(point => point.y), census.plot.height),
+    // Shuffles keep the census's places, but scatters and shifts use every centimeter.
+    if against is :independence { coarse(census.points, step) } else { none },
   ]
 
   possible.filter_map(warning => warning)
@@ -81,4 +87,16 @@ fn span_of(coordinates: [Centimeters]) -> Centimeters {
 
   (some(low), some(high)) = (coordinates.min(), coordinates.max()) else panic("a census has stems")
   high - low
+}
+
+fn coarse(points: [Point], step: Centimeters) -> Warning? {
+  grain = grain_of(points.map(point => point.x) + points.map(point => point.y))
+  if grain > 1 and 4 * grain >= step { :coarse(grain) } else { none }
+}
+
+// Returns the greatest length that divides every coordinate, or 0 if they're all 0.
+fn grain_of(coordinates: [Centimeters]) -> Centimeters {
+  var grain: Centimeters = 0
+  for coordinate in coordinates { grain = grain.gcd(coordinate) }
+  grain
 }

@@ -1,7 +1,7 @@
 import ./plot { Plot }
 
 fn warnings_for(rows: Str) -> List<Warning> {
-  find(census.parse("species,x,y\n{rows}", Plot { width: 2000, height: 1001 }))
+  find(census.parse("species,x,y\n{rows}", Plot { width: 2000, height: 1001 }), :shuffles, 100)
 }
 
 const corners = "elm,0,0\nelm,20,10\n"
@@ -23,4 +23,12 @@ test "the span is between the stems, wherever they are in the plot" {
   expect warnings_for("oak,19,9.5\nash,19.5,10\nyew,19.6,9\noak,20,9.5\n")
     == [:unmapped(:width, 100, 2000), :unmapped(:height, 100, 1001)]
   expect warnings_for("oak,20,10\n") == [:unmapped(:width, 0, 2000), :unmapped(:height, 0, 1001)]
+}
+
+test "a grain of exactly a quarter of the step is coarse, but one of 1 cm or none never is" {
+  points = [Point { x: 75, y: 0 }, Point { x: 150, y: 50 }]
+  expect coarse(points, 100) == :coarse(25)
+  expect coarse(points, 101) is none
+  expect coarse([Point { x: 2, y: 3 }], 1) is none
+  expect coarse([Point { x: 0, y: 0 }], 1) is none
 }
