@@ -187,8 +187,9 @@ Proved, for every input. A *forest* is the real plot, or one of its shuffles, sc
 - **A CSV isn't begun if its predicted number of rows is over the limit.** That the prediction is
   right, that the limit is 50,000,000, and that a smaller CSV is accepted are only tested.
 - **The warnings' arithmetic is exact:** how many stems share a place with another of their species,
-  and whether a span is under three quarters of a length. Matching x with the width and y with the
-  height, and which warnings the report then shows, are only tested.
+  whether a span is under three quarters of a length, and the greatest length that divides some
+  coordinates. Which coordinates those are given, comparing that length with the step, and which
+  warnings the report then shows are only tested.
 
 The proofs are about the answers that are given. They don't show that a run finishes. Indexes, sizes
 and arithmetic that doesn't wrap are checked at run time where they aren't proved, so a count that

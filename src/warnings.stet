@@ -96,7 +96,36 @@ fn coarse(points: [Point], step: Centimeters) -> Warning? {
 
 // Returns the greatest length that divides every coordinate, or 0 if they're all 0.
 fn grain_of(coordinates: [Centimeters]) -> Centimeters {
+  claim every coordinate in coordinates { divides(result, coordinate) }
+  claim every length: Int {
+    if length > 0 and coordinates.all(each => divides(length, each)) { divides(length, result) }
+  }
+
   var grain: Centimeters = 0
-  for coordinate in coordinates { grain = grain.gcd(coordinate) }
+  for at, coordinate in coordinates {
+    invariant every each in coordinates[..at] { divides(grain, each) }
+    invariant every length: Int {
+      if length > 0 and coordinates.all(each => divides(length, each)) { divides(length, grain) }
+    }
+
+    finer = grain.gcd(coordinate)
+    prove every each in coordinates[..at] { divides(finer, each) } by {
+      a_divisors_divisor_divides(finer, grain, each)
+    }
+
+    grain = finer
+  }
+
   grain
+}
+
+spec fn divides(length: Int, other: Int) -> Bool {
+  other == 0 or (length > 0 and other % length == 0)
+}
+
+proof fn a_divisors_divisor_divides(a: Int, b: Int, c: Int) {
+  require c >= 0, divides(a, b), divides(b, c)
+  claim divides(a, c)
+
+  if c != 0 { prove c == c / b * (b / a) * a }
 }
