@@ -1064,3 +1064,38 @@ test "any grain of over 1 cm and at least a quarter of the step is named, and no
     }
   })
 }
+
+test "a pair that's judged at only some distances is listed, and not counted" with scenarios {
+  var input = "species,x,y\n"
+  for n in 0..30 {
+    input.add("maple,{20 + n % 6 * 30},{20 + n / 6 * 40}\n")
+    input.add("sumac,1,{10 + 6 * n}\nprivet,199,{10 + 6 * n}\n")
+  }
+
+  tables = """
+    Species  Stems  Marks  Verdict
+    maple       30  ...    like the shuffles
+    privet      30  .??    like the shuffles
+    sumac       30  .??    like the shuffles
+
+    Pair            Marks  Verdict
+    privet & sumac  .??    like the shuffles
+    Pairs that don't stand out: 2 of 3.
+
+    Even with no pattern
+    """
+
+  with_tool(() => {
+    result = run_command("- --width 200 --height 200 --up-to 3 --step 1", input: input)
+    expect result.exit_code == 0 and result.stdout.contains(tables)
+  })
+}
+
+test "if every pair is listed, there's no count of the others" with scenarios {
+  input = "species,x,y\n" + rows_of("sumac", "1,2 1,18") + rows_of("privet", "19,2 19,18")
+  with_tool(() => {
+    result = run_command("{two_distances} --width 20 --min-stems 2", input: input)
+    expect result.exit_code == 0
+    expect result.stdout.contains("Verdict\nprivet & sumac  .?     like the shuffles\n\nEven with")
+  })
+}
