@@ -84,3 +84,32 @@ test "a plot of one species is told that shuffles can't help" {
   text = summary(census_of([("oak", 40)]), [50], settings, [finding_of(0, 0, ".")])
   expect text.ends_with("like the shuffles\n\nWith only one species, a shuffle changes nothing.\n")
 }
+
+type Judged = Int where 0 <= it <= 3
+
+test "a pair is only counted if it's within its band at every distance, and any other is listed" (
+  drawn: [(Judged, Side); 3],
+  against: Against,
+) {
+  stand = census_of([("a", 1), ("b", 1), ("c", 1)])
+  var findings = List<Finding>(), expected = List<Text>()
+  for at, (a, b) in [(0, 1), (0, 2), (1, 2)] {
+    (judged, side) = drawn[at]
+    strip = Text(".{mark(side)}.".first_bytes(judged))
+    finding = finding_of(a, b, strip)
+    findings.push(finding)
+    if strip != "..." {
+      expected.push(
+        "{title(stand, finding.pair)}  {strip.pad_end(3, '?')}    {verdict(finding, against)}"
+      )
+    }
+  }
+
+  unlisted = 3 - expected.size
+  if unlisted < 3 { expected.insert(0, "Pair   Marks  Verdict") }
+  if unlisted > 0 {
+    expected.push("Pairs that don't stand out: {unlisted} of 3.")
+  }
+
+  expect pair_table(stand, [50, 100, 150], against, findings) == expected.join("\n") + "\n"
+}
