@@ -28,6 +28,7 @@ None.
     the stems whose diameter is at least that. The report says how many others were left out.
 15. Without `--min-dbh`, a column named dbh is ignored like any other, and costs no more time.
 16. `--csv` never replaces a file that, when my run began, held anything but its own earlier results.
+17. A pair is counted as not standing out only if it was judged at every distance.
 
 ## Other rules
 - Coordinates are rounded to the nearest centimeter, with halves away from 0, before they're checked

@@ -112,6 +112,8 @@ Shifts have their limits:
 - **A species that hugs the edge** is still judged, but few circles reach it. So against shuffles it
   seems to avoid the others. It can also make scattered species seem to cluster, since the shuffles
   move some of their labels out to its places, where they're seldom counted. Scatters don't.
+- **The table of pairs** lists those that stand out or have a `?`. "Pairs that don't stand out" counts
+  the others, out of all the pairs, and is left out if there are none.
 - **A warning** above the table of species points to a likely slip, and changes no result. Stems
   that share a place with another of their species look like clumps, as when a census is pasted in
   twice. If the stems span under three quarters of the width or the height, as after `--width 1000`

@@ -677,7 +677,9 @@ test "against independence, species on the edge are judged where there's a cente
     sumac        4  +?     clusters at 0.1 m (p = 0.001)
     fern         3  ??     no verdict: too few centers away from the edge
 
-    Pairs that don't stand out: 3 of 3.
+    Pair          Marks  Verdict
+    sumac & fern  .?     like the shifts
+    Pairs that don't stand out: 2 of 3.
 
     Even with no pattern, up to 1 in 20 species and pairs stand out by luck.
 

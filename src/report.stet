@@ -91,11 +91,12 @@ fn species_table(census: Census, radii: Radii, settings: Settings, findings: [Fi
   unicode.format_table(rows, [:left, :right])
 }
 
-// A large plot has hundreds of pairs, so those that don't stand out are only counted.
+// A large plot has hundreds of pairs, so those that don't stand out are only counted. That can't be
+// said of a pair unless it was judged at every distance.
 fn pair_table(census: Census, radii: Radii, against: Against, findings: [Finding]) -> Text {
   if findings.is_empty() { return "" }
 
-  listed = findings.filter(finding => finding.stands_out() or finding.readings.is_empty())
+  listed = findings.filter(finding => finding.stands_out() or finding.readings.size < radii.size)
   var rows: List<List<Text>> = [["Pair", ruler(radii), "Verdict"]]
   for finding in listed {
     rows.push([title(census, finding.pair), marks(finding, radii), verdict(finding, against)])
