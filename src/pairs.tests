@@ -1,4 +1,5 @@
 import random
+import ./chance
 import ./plain
 import ./stands { Stand }
 
@@ -86,4 +87,35 @@ test "circles that have the same centers as the next are counted too" (seed: u32
   labels = List.filled_by(points.size, _ => Label(rng.below(2)))
   layout = Layout.new(square, points, List.filled_by(20, k => plot.Centimeters(20 * (k + 1))))
   expect_plain_counts(layout, [labels], 2, each(u32(3), u32.max_value()))
+}
+
+// Returns how many distances it takes to find every inner stem's neighbors within 5 m.
+fn distances_measured(plot: Plot, points: [Point]) -> Int {
+  counter = Counter.new(Layout.new(plot, points, [500]), points.map(_ => Label(0)), 0, 1)
+  search = Search { from: counter.inner, among: counter.inner, circle: 0 }
+  var finds = Finds.new(1)
+  finds.search(search, counter.inner_centers.get(0))
+  finds.cells().size
+}
+
+type Stretch = Int where 1 <= it <= 1000
+
+test "empty ground adds little work, wherever the maps and a stray stem lie in it" (
+  stretch: (Stretch, Stretch),
+  has_second_map: Bool,
+  has_stray: Bool,
+  seed: u32,
+) {
+  side = 10_000
+  long = Plot { width: side * stretch.0, height: side * stretch.1 }
+  var rng = random.new(seed)
+  stems = List.filled_by(3000, _ => Point { x: rng.between(0, side), y: rng.between(0, side) })
+  shifts = [1, 2, 3].map(forest => chance.shift(long, seed, forest))
+  slid = List.filled_by(stems.size, stem => {
+    map = if has_stray and stem == 0 { 2 } else if has_second_map { stem % 2 } else { 0 }
+    chance.slid(long, stems[stem], shifts[map])
+  })
+
+  expect distances_measured(long, slid)
+    < 5 * distances_measured(Plot { width: side, height: side }, stems)
 }
