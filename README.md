@@ -148,6 +148,8 @@ far more, and can still exhaust the memory.
 Independence is slower, since its stems move and every forest is counted afresh. It judges the pairs
 in batches of about 500 MB, so more species cost time rather than memory.
 
+- Empty ground is closed up before the search, so sides that are far too long cost little
+  (src/ground.stet).
 - Vectors compare tiles of stems with the distance thresholds (src/tiles.stet).
 - Pairs with one of the 16 commonest species are counted for 32 forests at once, in bit vectors
   (src/common.stet), from lists of neighbors that the forests share (src/neighbors.stet).

@@ -1101,3 +1101,46 @@ test "if every pair is listed, there's no count of the others" with scenarios {
     expect result.stdout.contains("Verdict\nprivet & sumac  .?     like the shuffles\n\nEven with")
   })
 }
+
+test "map coordinates are judged as they are, with the warnings" with scenarios {
+  input =
+    "species,x,y\n" + rows_of("oak", "731010,4713010 731011,4713010 731390,4713390 731200,4713100")
+  stdout = """
+    4 stems of 1 species in 731400 m by 4713400 m, against 999 shuffles (seed 1).
+    Each mark is a distance, 1-2 m in steps of 1 m. Within it there are:
+      +  more neighbors than in the shuffles   .  about as many
+      -  fewer neighbors                       ?  too few centers to say
+
+    Warning: the stems span only 380 m of the 731400 m width. Unmapped ground inflates K.
+    Warning: the stems span only 380 m of the 4713400 m height. Unmapped ground inflates K.
+
+    Species  Stems  Marks  Verdict
+    oak          4  ..     like the shuffles
+
+    With only one species, a shuffle changes nothing.
+
+    The charts show Ripley's K as L - r, in meters. It's near 0 for trees scattered at random.
+      ░  95% of the forests   o  the real plot, within that band   +  above it   -  below it
+
+    oak: like the shuffles
+    427654.5 ┤░░o░░
+    427654.4 ┤
+    427654.3 ┤
+    427654.2 ┤
+    427654.1 ┤
+    427654.0 ┤
+    427653.9 ┤
+    427653.8 ┤
+    427653.7 ┤
+    427653.6 ┤
+    427653.5 ┤     ░░o░░
+             └──┬────┬──
+                1    2 m
+
+    """
+
+  command = "- --width 731400 --height 4713400 --up-to 2 --step 1 --min-stems 4"
+  with_tool(() => {
+    expect run_command(command, input: input) == CommandResult { exit_code: 0, stdout }
+  })
+}

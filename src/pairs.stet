@@ -26,7 +26,7 @@ pub type Layout {
   rim: Strips,              // These are too near an edge for that.
   rim_reaches: List<Size>,  // For each stem of the rim, how many circles it's a center for.
 }
-  claim @grid.plot == @plot, @grid.radii == @radii
+  claim @grid.plot == @plot, @grid.radii == @radii, @grid.covers(@points)
   claim every point in @points { @plot.holds(point) }
   claim @inner.are_cut_by(@grid),
     @inner.are_from(@points),
@@ -65,7 +65,7 @@ pub fn Layout.new(plot: Plot, points: [Point], radii: Radii) -> Layout {
   }
 
   // Most searches leave out the common species.
-  grid = Grid.new(plot, radii, points.size / 3)
+  grid = Grid.new(plot, points, radii, points.size / 3)
   (inner, rim) = (Strips.new(grid, points, inside), Strips.new(grid, points, outer))
   rim_reaches = rim.points.map(point => plot.reach(point, radii))
   proof parts_may_be_sorted(inside, outer, inner.stems, rim.stems, points.size)

@@ -89,6 +89,22 @@ test "circles that have the same centers as the next are counted too" (seed: u32
   expect_plain_counts(layout, [labels], 2, each(u32(3), u32.max_value()))
 }
 
+test "patches have the plain version's counts, however wide the gap between them" (
+  gap: (u8, u8),
+  is_even: Bool,
+  seed: u32,
+) {
+  var rng = random.new(seed)
+  points = List.filled_by(400, stem => Point {
+    x: rng.between(0, 10) + stem % 2 * (10 + Int(gap.0)),
+    y: rng.between(50, 60) + stem % 3 * (10 + Int(gap.1)),
+  })
+
+  labels = List.filled_by(points.size, _ => Label(rng.below(2)))
+  layout = Layout.new(square, points, if is_even { [10, 20, 30] } else { [5, 30] })
+  expect_plain_counts(layout, [labels], 2, u32.max_value())
+}
+
 // Returns how many distances it takes to find every inner stem's neighbors within 5 m.
 fn distances_measured(plot: Plot, points: [Point]) -> Int {
   counter = Counter.new(Layout.new(plot, points, [500]), points.map(_ => Label(0)), 0, 1)

@@ -1,10 +1,11 @@
 // Finds the stems around a center, and compares them with the distance thresholds a tile at a time.
 //
-// The plot is cut into strips along x, and each strip into narrow columns. Stems are kept in that
-// order, so those that a circle may hold are one run in each strip that it crosses, and a run loads
-// straight into vectors.
+// The plot's gaps are closed up, and then it's cut into strips along x, and each strip into narrow
+// columns. Stems are kept in that order, so those that a circle may hold are one run in each strip
+// that it crosses, and a run loads straight into vectors.
 part proofs/grid, proofs/lanes, proofs/search
 
+import ./ground { Ground, circles_keep_their_stems }
 import ./model { Tree, in_circle, is_near }
 import ./plot { Centimeters, Plot, Point, Radii }
 
@@ -41,6 +42,7 @@ pub type Grid {
   pub readonly plot: Plot,
   pub readonly radii: Radii,
   near_step: u32?,  // The radii's step, if they're evenly spaced and all that they cover is near.
+  ground: Ground,
   cuts: Cuts,
   columns: Size,
   corner_column: Size,
@@ -52,17 +54,26 @@ pub type Grid {
     @cuts.are_chords(all, @radii[at / levels], at % levels)
       and @forward_chords[at] == all.filter(chord => chord.end > 0)
   }
-  claim every radius in @radii { @cuts.has_border(@plot, radius) }
+  claim every radius in @radii {
+    radius <= @ground.reach and @cuts.has_border(@ground.plot, radius)
+  }
   claim if @near_step is some(step) {
     step > 0 and every k, radius in @radii { radius == (k + 1) * step and @cuts.stays_near(radius) }
   }
 
-// The grid suits about this many stems, and works for any number.
-pub fn Grid.new(plot: Plot, radii: Radii, stems: Size) -> Grid {
-  claim result.plot == plot, result.radii == radii
+pub spec fn Grid.covers(self, points: [Point]) -> Bool {
+  opaque
+  every point in points { @ground.has(point) }
+}
+
+// The grid suits about `stems` of the points, and works for any number of them.
+pub fn Grid.new(plot: Plot, points: [Point], radii: Radii, stems: Size) -> Grid {
+  proved require plot.holds_all(points)
+  claim result.plot == plot, result.radii == radii, result.covers(points)
 
   (step, largest) = (radii[0], radii[radii.size - 1])
-  (width, height) = (plot.width + 2 * largest, plot.height + 2 * largest)
+  ground = Ground.new(plot, points, largest)
+  (width, height) = (ground.plot.width + 2 * largest, ground.plot.height + 2 * largest)
 
   // Any finer, and a spot might not fit in 32 bits.
   parts = stems.clamp(1, 1 << 24)
@@ -73,7 +84,7 @@ pub fn Grid.new(plot: Plot, radii: Radii, stems: Size) -> Grid {
   column_width = max(area_each / strip_height, width / parts) + 1
 
   (border_strips, border_columns) = (largest / strip_height + 1, largest / column_width + 1)
-  columns_per_strip = plot.width / column_width + 1 + 2 * border_columns
+  columns_per_strip = ground.plot.width / column_width + 1 + 2 * border_columns
   fits_16_bits = largest + 2 * max(strip_height, column_width) <= near_limit
   is_even = step > 0 and radii == List.filled_by(radii.size, k => (k + 1) * step)
   cuts = Cuts { strip_height, column_width, columns_per_strip }
@@ -84,8 +95,9 @@ pub fn Grid.new(plot: Plot, radii: Radii, stems: Size) -> Grid {
     plot,
     radii,
     near_step: if fits_16_bits and is_even { u32(step) } else { none },
+    ground,
     cuts,
-    columns: (plot.height / strip_height + 1 + 2 * border_strips) * columns_per_strip,
+    columns: (ground.plot.height / strip_height + 1 + 2 * border_strips) * columns_per_strip,
     corner_column: border_strips * columns_per_strip + border_columns,
     forward_chords: chords.map(all => all.filter(chord => chord.end > 0)),
     chords,
@@ -116,11 +128,12 @@ fn Cuts.chords_of(self, radius: Centimeters, level: Size) -> List<Chord> {
 type Spot = u32
 
 fn Grid.spot(self, point: Point) -> Spot {
-  claim result / levels == @column_of(point), result % levels == @cuts.level_of(point)
+  claim result / levels == @column_of(point), result % levels == @level_of(point)
 
+  Point { x, y } = @ground.close(point)
   Cuts { strip_height, column_width, columns_per_strip } = @cuts
-  column = @corner_column + point.y / strip_height * columns_per_strip + point.x / column_width
-  Spot(column * levels + point.y % strip_height * levels / strip_height)
+  column = @corner_column + y / strip_height * columns_per_strip + x / column_width
+  Spot(column * levels + y % strip_height * levels / strip_height)
 }
 
 // Returns how many of the spots come before each column, and then how many there are.
@@ -150,7 +163,7 @@ pub type Strips {
   pub readonly stems: List<u32>,  // Each one's position in the census.
   pub readonly points: List<Point>,
   spots: List<Spot>,
-  places: List<[i16; 2]>,  // The low bits of x and y.
+  places: List<[i16; 2]>,  // The low bits of x and y, with the gaps closed.
 }
 
 pub spec fn Strips.are_cut_by(self, grid: Grid) -> Bool {
@@ -170,14 +183,19 @@ pub spec fn Strips.are_from(self, points: [Point]) -> Bool {
 }
 
 pub fn Strips.new(grid: Grid, points: [Point], chosen: [u32]) -> Strips {
-  proved require every point in points { grid.plot.holds(point) }
+  proved require grid.covers(points), every point in points { grid.plot.holds(point) }
   claim result.are_cut_by(grid), result.are_from(points), is_permutation(result.stems, chosen)
 
+  prove every point in points { grid.ground.has(point) } by { unfold grid.covers(points) }
   var stems = copy chosen
   stems.sort_by_int(stem => grid.spot(points[stem]) / levels)
   sorted = stems.map(stem => points[stem])
   spots = sorted.map(point => grid.spot(point))
-  places = sorted.map(point => [i16.wrap(point.x), i16.wrap(point.y)])
+  places = sorted.map(point => {
+    Point { x, y } = grid.ground.close(point)
+    [i16.wrap(x), i16.wrap(y)]
+  })
+
   prove is_in_order(spots)
   Strips { stems, points: sorted, spots, places }
 }

@@ -29,7 +29,7 @@ fn found(grid: Grid, points: [Point], is_forward: Bool = false) -> List<(Int, In
 
 test "a stem on a circle is inside it, and one a centimeter further isn't" {
   points = [(0, 0), (300, 400), (301, 400), (601, 800)].map(((x, y)) => Point { x, y })
-  grid = Grid.new(Plot { width: 1000, height: 1000 }, [500, each(999, 1000)], points.size)
+  grid = Grid.new(Plot { width: 1000, height: 1000 }, points, [500, each(999, 1000)], points.size)
   expect found(grid, points) == [(0, 0), (1, 0), (2, 1)]
 }
 
@@ -42,13 +42,13 @@ test "the largest plot is measured to the centimeter" {
     Point { x: side, y: side },
   ]
 
-  grid = Grid.new(Plot { width: side, height: side }, [side - 1, side], points.size)
+  grid = Grid.new(Plot { width: side, height: side }, points, [side - 1, side], points.size)
   expect found(grid, points) == [(0, 0), (1, 1)]
 }
 
 test "coordinates that share their low 16 bits aren't taken for each other" {
   points = [65_530, 65_540, 65_530 + 65_536].map(x => Point { x, y: 32_767 + x % 3 })
-  grid = Grid.new(Plot { width: 200_000, height: 40_000 }, [20], each(1, 50, 1000))
+  grid = Grid.new(Plot { width: 200_000, height: 40_000 }, points, [20], each(1, 50, 1000))
   expect found(grid, points) == [(0, 0), (1, 0)]
 }
 
@@ -93,7 +93,7 @@ test "tiles hold each stem in a circle once, in its ring" (
   step = sizes[0].ceil_div(3)
   radii =
     List.filled_by(3, k => Centimeters(if is_even { (k + 1) * step } else { sizes[k] })).sorted()
-  grid = Grid.new(Plot { width, height }, radii, rng.below(10 * points.size))
+  grid = Grid.new(Plot { width, height }, points, radii, rng.below(10 * points.size))
   center = points[0]
 
   var expected = List<(Int, Int)>()

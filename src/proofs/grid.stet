@@ -8,10 +8,11 @@ spec fn Cuts.level_of(self, point: Point) -> Int {
 }
 
 spec fn Grid.column_of(self, point: Point) -> Int {
-  @corner_column
-    + point.y / @cuts.strip_height * @cuts.columns_per_strip
-    + point.x / @cuts.column_width
+  Point { x, y } = @ground.closed(point)
+  @corner_column + y / @cuts.strip_height * @cuts.columns_per_strip + x / @cuts.column_width
 }
+
+spec fn Grid.level_of(self, point: Point) -> Int { @cuts.level_of(@ground.closed(point)) }
 
 // The least and greatest heights in a strip that have this level.
 spec fn Cuts.lowest(self, level: Int) -> Int { level * @strip_height / levels }
@@ -93,6 +94,10 @@ spec fn Chord.has(self, offset: Int) -> Bool { @start <= offset < @end }
 
 spec fn is_close(a: Point, b: Point) -> Bool {
   (b.x - a.x).abs() <= near_limit and (b.y - a.y).abs() <= near_limit
+}
+
+spec fn Grid.is_close(self, a: Point, b: Point) -> Bool {
+  is_close(@ground.closed(a), @ground.closed(b))
 }
 
 spec fn Cuts.strips_apart(self, center: Point, other: Point) -> Int {
@@ -186,7 +191,7 @@ proof fn chords_cover_the_circle(
 
 // The chords that a search follows around a center.
 spec fn Grid.chords_around(self, center: Point, circle: Int, is_forward: Bool) -> List<Chord> {
-  at = circle * levels + @cuts.level_of(center)
+  at = circle * levels + @level_of(center)
   if not (0 <= at < @chords.size) {
     []
   } else if is_forward {
@@ -203,17 +208,26 @@ proof fn grid_covers_the_circle(
   circle: Int,
   is_forward: Bool,
 ) {
+  spec (from, to) = (grid.ground.closed(center), grid.ground.closed(other))
   spec offset = grid.column_of(other) - grid.column_of(center)
   spec hits = grid.chords_around(center, circle, is_forward).count(chord => chord.has(offset))
 
-  require 0 <= circle < grid.radii.size, grid.plot.holds(center), grid.plot.holds(other)
+  require 0 <= circle < grid.radii.size, grid.ground.has(center), grid.ground.has(other)
   require offset >= 0 or not is_forward
 
   claim if is_near(center, other, grid.radii[circle]) { hits == 1 }
-  claim if hits > 0 and grid.near_step is not none { is_close(center, other) }
+  claim if hits > 0 and grid.near_step is not none { is_close(from, to) }
 
-  at = circle * levels + grid.cuts.level_of(center)
-  prove offset == grid.cuts.offset(center, other)
-  chords_cover_the_circle(grid.cuts, grid.plot, grid.chords[at], grid.radii[circle], center, other)
-  prove hits == grid.chords[at].count(chord => chord.has(grid.cuts.offset(center, other)))
+  at = circle * levels + grid.level_of(center)
+  circles_keep_their_stems(grid.ground, center, other, grid.radii[circle])
+  prove offset == grid.cuts.offset(from, to)
+  chords_cover_the_circle(
+    grid.cuts,
+    grid.ground.plot,
+    grid.chords[at],
+    grid.radii[circle],
+    from,
+    to,
+  )
+  prove hits == grid.chords[at].count(chord => chord.has(grid.cuts.offset(from, to)))
 }

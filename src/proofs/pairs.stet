@@ -278,7 +278,19 @@ proof fn groups_add_up(keys: [Int], first: Int, end: Int, amount: fn(Int) -> Int
   if first < end {
     groups_add_up(keys, first, end - 1, amount)
     filter_sum(range_list(0, keys.size), slot => keys[slot] == end - 1, amount)
+    last_group_adds_on(keys, first, end, amount)
   }
+}
+
+// As part of `groups_add_up`, the search for this fact only just succeeds.
+proof fn last_group_adds_on(keys: [Int], first: Int, end: Int, amount: fn(Int) -> Int) {
+  spec slots = range_list(0, keys.size)
+
+  require first < end
+
+  claim slots.sum(slot => if first <= keys[slot] < end { amount(slot) } else { 0 })
+    == slots.sum(slot => if first <= keys[slot] < end - 1 { amount(slot) } else { 0 })
+      + slots.sum(slot => if keys[slot] == end - 1 { amount(slot) } else { 0 })
 }
 
 proof fn forward_search_adds_up(

@@ -4,10 +4,11 @@ part of tiles
 // Whether the spot and the low bits are this point's.
 spec fn Grid.has_at(self, point: Point, spot: Int, x: i16, y: i16) -> Bool {
   @plot.holds(point)
+    and @ground.has(point)
     and spot / levels == @column_of(point)
-    and spot % levels == @cuts.level_of(point)
-    and x == i16.wrap(point.x)
-    and y == i16.wrap(point.y)
+    and spot % levels == @level_of(point)
+    and x == i16.wrap(@ground.closed(point).x)
+    and y == i16.wrap(@ground.closed(point).y)
 }
 
 spec fn is_in_order(spots: [Spot]) -> Bool { spots.sorted((a, b) => a / levels < b / levels) }
@@ -64,7 +65,7 @@ proof fn chords_are_proper(grid: Grid, center: Point, circle: Int, is_forward: B
     chord.start < chord.end and (chord.end > 0 or not is_forward)
   }
 
-  at = circle * levels + grid.cuts.level_of(center)
+  at = circle * levels + grid.level_of(center)
   if 0 <= at < grid.chords.size {
     (radius, level) = (grid.radii[at / levels], at % levels)
     unfold grid.cuts.are_chords(grid.chords[at], radius, level)
@@ -121,7 +122,7 @@ proof fn slot_is_covered(search: Search, center: Int, slot: Int) {
   }
 
   claim if hits > 0 and search.among.grid.near_step is not none {
-    is_close(search.from.trees[center].point, search.among.trees[slot].point)
+    search.among.grid.is_close(search.from.trees[center].point, search.among.trees[slot].point)
   }
 
   (grid, from, to) =
@@ -142,7 +143,7 @@ spec fn Search.is_sound(self, visit: Visit) -> Bool {
   center = @from.trees.get(visit.center) else return false
   other = @among.trees.get(visit.slot) else return false
   visit.origin == @visit(visit.center, 0).origin
-    and (@among.grid.near_step is none or is_close(center.point, other.point))
+    and (@among.grid.near_step is none or @among.grid.is_close(center.point, other.point))
 }
 
 proof fn chord_is_sound(search: Search, center: Int, chord: Chord) {
@@ -227,7 +228,8 @@ proof fn near_cell_is_right(search: Search, visit: Visit, stride: Int, step: Int
   claim search.is_cell(visit, stride, cell)
 
   unfold search.is_sound(visit)
-  (from, to) = (search.from.trees[visit.center].point, among.trees[visit.slot].point)
+  (center, other) = (search.from.trees[visit.center].point, among.trees[visit.slot].point)
+  (from, to) = (among.grid.ground.closed(center), among.grid.ground.closed(other))
   square = wrapped_square(among.places, visit.slot, visit.origin)
   low_bits_give_the_gap(from.x, to.x)
   low_bits_give_the_gap(from.y, to.y)
@@ -242,8 +244,9 @@ proof fn near_cell_is_right(search: Search, visit: Visit, stride: Int, step: Int
     cell,
   )
   prove every k, radius in among.grid.radii {
-    (cell / stride <= k) == is_near(from, to, radius)
+    (cell / stride <= k) == is_near(center, other, radius)
   } by {
+    circles_keep_their_stems(among.grid.ground, center, other, radius)
     prove radius == (k + 1) * step
     unfold is_near(from, to, radius)
   }
