@@ -213,8 +213,9 @@ Only tested:
 - That the built program finishes at full size. It's compared with a count in Python, with a lattice
   of 115,000 stems, and with the untuned program's results for 119,000 stems of 100 species
   (test/full_size.py). That also judges 20,000 stems in unrelated clumps against independence.
-  slow/past_32_bits.sh judges a species that has over 8 billion pairs. `stet test` doesn't run that
-  one, so run `PROGRAM=tmp/trees slow/past_32_bits.sh`.
+  test/past_32_bits.sh counts a species that has over 8 billion pairs, and judges one that has over
+  4 billion. slow/past_32_bits.sh judges the larger one too. `stet test` doesn't run that, so run
+  `PROGRAM=tmp/trees slow/past_32_bits.sh`.
 
 The counters are also compared with a second plain version (src/plain.tests), on generated plots of
 up to 300 stems and 30 distances, and on woodlots of over 1,000 stems and 25 distances.
