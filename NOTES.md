@@ -49,6 +49,8 @@ None.
   header is refused if such a cell has a separator and opens like a ditto mark ("), or if two of the
   lines each have a full row's cells or numbers for x and y.
 - Spaces around a cell are dropped. Otherwise species names match exactly, so Oak isn't oak.
+  Names that look alike get no warning, and nor does a run's memory.
+- If an option for one value is given twice, the last wins.
 - A census of more than 65,535 species is refused.
 - Fewer than 30 stems is too few for a verdict, unless `--min-stems` says otherwise.
 - Each species and pair is judged by itself, with no correction for how many there are.
@@ -68,8 +70,6 @@ None.
 - Fewer than 39 shuffles are refused.
 - With fewer than 40 forests for each distance, a pattern at only a few distances may be missed, and
   the report says so. The default shuffles are enough for the default distances.
-- If forests tie for the most extreme K, a p-value may be 0.05 or less with no distance standing
-  out. The verdict goes by the band.
 - K is kept to about 7 significant digits. Counts are exact.
 - The report warns of the stems that have the same species and place as another, in whole
   centimeters, and counts them all. It also warns if the largest x less the smallest is under three
@@ -90,6 +90,8 @@ None.
 - `--csv` is refused, before any counting, if it would have more than 50,000,000 rows below its
   header. A bad census is reported before that, and before a clash with the report. A file that
   holds other data is reported after all of those, unless it may be the census.
+- A `--csv` path that can't be written is found only when saving. What it would overwrite is checked
+  only before the counting.
 - `--csv` puts a ' before a name that a spreadsheet would run.
 - The CSV has no byte-order mark, and doesn't mark other names, such as 007, as text.
 - A killed run may leave its unfinished file beside the CSV.

@@ -122,7 +122,9 @@ Shifts have their limits:
   every centimeter. So there's a warning if every x and y is a multiple of a length that's over 1 cm,
   and at least a quarter of the step. One finely mapped stem hides it, however rare its species.
 - **The band** holds at least 95% of the forests at all distances at once. It's a global envelope,
-  by extreme rank length. The p-value is for the whole curve.
+  by extreme rank length. The verdict goes by the band, and the p-value is for the whole curve. So a
+  p-value can be 0.05 or less with no distance standing out, through ties or because a pair's two
+  turns stand out at different distances.
 - **The CSV** has a row for each pair and distance, even for rare species. `b_around_a` counts the
   stems of `species_b` in the circles of the `centers_a` centers of `species_a`. `side` says whether
   K is below, within or above the band, and is blank where there's no verdict. Against independence,
@@ -186,8 +188,8 @@ Proved, for every input. A *forest* is the real plot, or one of its shuffles, sc
   columns, reading and rounding a number, noticing that a stray quote has made one row of several,
   and which censuses are refused are only tested.
 - **A refused run changes no file,** and a run doesn't succeed unless its writes of the report and
-  of any CSV did. That what's written is complete, and that neither replaces the other or the census,
-  are only tested.
+  of any CSV did. That what's written is complete, that neither replaces the other, and that the CSV
+  replaces only an empty file or earlier results are only tested.
 - **A CSV isn't begun if its predicted number of rows is over the limit.** That the prediction is
   right, that the limit is 50,000,000, and that a smaller CSV is accepted are only tested.
 - **The warnings' arithmetic is exact:** how many stems share a place with another of their species,
@@ -204,7 +206,10 @@ Only tested:
 - That shuffles, scatters and shifts are fair. The promise that luck stands out at most 1 time in 20
   rests on that. For shifts, those odds are approximate, as their limits above say.
 - Passing on the proved numbers, and turning them into the report, the charts and the CSV. That
-  includes telling "clusters" from "avoids", and the numbers in the warnings and the "Left out" line.
+  includes telling "clusters" from "avoids", which pairs are listed, and the numbers in the warnings
+  and the "Left out" line.
+- That sides in centimeters and map coordinates take about as long as true sides
+  (test/long_sides.py).
 - That the same census and seed give the same answer, whatever the order of the rows or the number
   of cores.
 - That `--min-dbh` gives the same report and CSV as a census of just the larger stems, but for its
