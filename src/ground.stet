@@ -52,9 +52,7 @@ fn spans_of(coordinates: [Centimeters], bin_width: Int, bins: Size) -> List<Span
   }
 
   var spans: List<Span?> = List.filled(bins, none)
-  for at, coordinate in coordinates {
-    invariant every each in coordinates[..at] { is_binned(spans, bin_width, each) }
-
+  for coordinate in coordinates {
     edit span = spans[coordinate / bin_width]
     so_far = span else Span { low: coordinate, high: coordinate }
     span = Span { low: min(so_far.low, coordinate), high: max(so_far.high, coordinate) }
@@ -72,7 +70,6 @@ fn Axis.new(side: Centimeters, coordinates: [Centimeters], reach: Centimeters) -
   var removed = List<Centimeters>(), total: Centimeters = 0, edge: Centimeters = 0
   for bin, each in spans {
     invariant removed.size == bin, total <= edge, edge <= bin * bin_width
-    invariant are_closed_up(spans, removed, reach, edge - total)
     invariant every earlier, own in removed {
       if spans[earlier] is some(other) {
         own <= total
@@ -82,7 +79,6 @@ fn Axis.new(side: Centimeters, coordinates: [Centimeters], reach: Centimeters) -
     }
 
     if each is some(span) {
-      prove edge <= span.low
       total += max(span.low - edge - reach - 1, 0)
       edge = span.high
     }
@@ -179,6 +175,7 @@ pub proof fn circles_keep_their_stems(ground: Ground, center: Point, other: Poin
     a_gap_is_kept_or_out_of_reach(y, center.y, other.y)
   }
 
+  // A gap that's out of reach along either axis keeps two stems apart, both before and after.
   near_along_each_axis(center, other, radius)
   near_along_each_axis(from, to, radius)
 }

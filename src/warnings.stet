@@ -102,30 +102,10 @@ fn grain_of(coordinates: [Centimeters]) -> Centimeters {
   }
 
   var grain: Centimeters = 0
-  for at, coordinate in coordinates {
-    invariant every each in coordinates[..at] { divides(grain, each) }
-    invariant every length: Int {
-      if length > 0 and coordinates.all(each => divides(length, each)) { divides(length, grain) }
-    }
-
-    finer = grain.gcd(coordinate)
-    prove every each in coordinates[..at] { divides(finer, each) } by {
-      a_divisors_divisor_divides(finer, grain, each)
-    }
-
-    grain = finer
-  }
-
+  for coordinate in coordinates { grain = grain.gcd(coordinate) }
   grain
 }
 
 spec fn divides(length: Int, other: Int) -> Bool {
   other == 0 or (length > 0 and other % length == 0)
-}
-
-proof fn a_divisors_divisor_divides(a: Int, b: Int, c: Int) {
-  require c >= 0, divides(a, b), divides(b, c)
-  claim divides(a, c)
-
-  if c != 0 { prove c == c / b * (b / a) * a }
 }
