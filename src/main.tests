@@ -344,10 +344,23 @@ test "a note in any cell but a name, or beside a row, is spared too" with scenar
   })
 }
 
+test "so is a note in a name, which then differs from the rest of its pair's rows" with scenarios {
+  row = each(0..3)
+  names = each("Ask about the yewsash,ash", "ash,ash (check)")
+  rows = [0, 1, 2].map(at => "{if at == row { names } else { "ash,ash" }},{at + 1},1,1,0,0,,,,,,\n")
+  with_tool(() => {
+    scenarios.write_file("k.csv", independent_header + rows.join(""))
+    expect run_command("plot.csv {size} --csv k.csv").exit_code == 2
+    expect scenarios.read_file("k.csv") == independent_header + rows.join("")
+  })
+}
+
 test "--csv knows its own results, whatever a species is called" (name: Text, against: Against)
     with scenarios {
+  // A name that has both commas and line breaks may be refused, as a swallowed row.
+  (no_commas, one_line) = (name.replace(",", ""), name.replace("\n", ""))
   var writer = csv.Writer.for_programs(',')
-  for species in ["a{name}z", "={name}", "red\r\n\n\"oak\", old"] {
+  for species in ["a{no_commas}z", "={one_line}", "red\r\n\n\"oak\", old"] {
     writer.write_row([species, "5", "5"])
   }
 

@@ -133,11 +133,14 @@ pub fn is_only_results(file: io.File) -> Bool {
   if form_of(file) is none { return false }
 
   var lines = streams.LineReader.new(max_line_bytes: system.no_limit)
-  var rows = csv.named_line_reader(',')
+  var rows = csv.named_line_reader(','), above = List<Text>()
   rows.max_row_bytes = system.no_limit
   while file.next_line(edit lines) {
     match rows.add_line(lines.line_with_ending()) {
-      :row => if not is_result(rows.row) { return false }
+      :row => {
+        if not is_result(rows.row) or not can_follow(above, rows.row) { return false }
+        above = rows.row[..3]
+      }
       :need_input => {}
       :invalid(_) => return false
     }
@@ -155,6 +158,14 @@ fn is_result(row: [Text]) -> Bool {
     and (side == "" or Side.from_name(side) is not none)
     and is_number_or_blank(p_value)
     and row[12..].all(against => against is "" | "scatter" | "shifts")
+}
+
+// The names change only where the distances start again, unless somebody has written in one.
+fn can_follow(above: [Text], row: [Text]) -> Bool {
+  [a, b, distance] = above else return true
+  is_further =
+    distance.to_float() is some(before) and row[2].to_float() is some(now) and now > before
+  not is_further or (row[0] == a and row[1] == b)
 }
 
 fn is_number_or_blank(cell: Str) -> Bool { cell == "" or cell.to_float() is not none }
