@@ -1,7 +1,9 @@
 # Notes
 
 ## Open questions
-None.
+- **Are results that were edited by hand still `--csv`'s own?** It knows them only by their form. So
+  it replaces a file whose rows were only deleted, whose numbers were changed, or that has a pair
+  renamed in all its rows. Sparing those too would take a checksum, which would change the CSV.
 
 ## Rules that must always hold
 1. My pair counts are exactly what I'd get by measuring every pair of trees in whole centimeters.
@@ -79,9 +81,8 @@ None.
   above the table of species, with one blank line before them and one after.
 - `--chart` refuses a species that's unknown or has too few stems.
 - Earlier results are the CSV's header, with or without the column `against`, and then only rows of
-  its form. So a file is spared if a census, a note or the report was added to it. It isn't if rows
-  were only deleted, numbers changed or a pair renamed in all its rows. Only a run against
-  independence writes `against`.
+  its form. So a file is spared if a census, a note or the report was added to it. Only a run
+  against independence writes `against`.
 - `--csv` may add to a file through standard output or standard error, unless that's the census. A
   census from a pipe could have come from any file, so then the file has to be empty or begin with
   the CSV's header.

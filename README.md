@@ -112,15 +112,16 @@ Shifts have their limits:
 - **A species that hugs the edge** is still judged, but few circles reach it. So against shuffles it
   seems to avoid the others. It can also make scattered species seem to cluster, since the shuffles
   move some of their labels out to its places, where they're seldom counted. Scatters don't.
-- **The table of pairs** lists those that stand out or have a `?`. "Pairs that don't stand out" counts
-  the others, out of all the pairs, and is left out if there are none.
+- **The table of pairs** lists those that stand out or have a `?`. "Pairs that don't stand out"
+  counts the others, out of all the pairs, and is left out if there are none.
 - **A warning** above the table of species points to a likely slip, and changes no result. Stems
   that share a place with another of their species look like clumps, as when a census is pasted in
   twice. If the stems span under three quarters of the width or the height, as after `--width 1000`
   for 100, the unmapped ground inflates K.
 - **Coarse mapping** can look like a pattern against independence, since scatters and shifts use
-  every centimeter. So there's a warning if every x and y is a multiple of a length that's over 1 cm,
-  and at least a quarter of the step. One finely mapped stem hides it, however rare its species.
+  every centimeter. So there's a warning if every x and y is a multiple of a length that's over
+  1 cm, and at least a quarter of the step. One finely mapped stem hides it, however rare its
+  species.
 - **The band** holds at least 95% of the forests at all distances at once. It's a global envelope,
   by extreme rank length. The verdict goes by the band, and the p-value is for the whole curve. So a
   p-value can be 0.05 or less with no distance standing out, through ties or because a pair's two
