@@ -47,6 +47,9 @@ refuses any other file before counting, and also the file that the report goes t
 `--csv out > out`. It can't see past a pipe, so don't write `--csv out | tee out`. To keep both in
 one file, give `--csv /dev/stdout`.
 
+`--csv` knows its own results only by their form. So it still replaces results whose rows were
+deleted, whose numbers were changed, or in which a pair was renamed throughout.
+
 It exits with 1 for a bad census, 2 for a bad option or an unreadable file, and 3 if it couldn't
 write the results.
 
