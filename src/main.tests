@@ -20,6 +20,28 @@ test "the census comes from a file or standard input" with scenarios {
   })
 }
 
+test "a spreadsheet's tabs and spaces are read, Oak isn't oak, and the last --seed wins"
+    with scenarios {
+  input = "\u{feff}Tag\tY\tX\tSpecies\r\n1\t2\t1\t oak \r\n2\t9.004\t40\tOak\r\n"
+    + "3\t0\t-0.004\toak\r\n"
+  stdout = """
+    3 stems of 2 species in 40 m by 9 m, against 999 shuffles (seed 7).
+    Each mark is a distance, 0.1-2.2 m in steps of 0.1 m. Within it there are:
+      +  more neighbors than in the shuffles   .  about as many
+      -  fewer neighbors                       ?  too few centers to say
+
+    Species  Stems  0.1 m            2.2 m  Verdict
+    oak          2                          no verdict: fewer than 30 stems
+    Oak          1                          no verdict: fewer than 30 stems
+
+    """
+
+  with_tool(() => {
+    expect run_command("- --width 40 --height 9 --seed 5 --seed 7", input: input)
+      == CommandResult { exit_code: 0, stdout }
+  })
+}
+
 // Oaks fill a grid on the left, and pines one on the right. The two yews stand side by side.
 fn two_groves() -> Text {
   var text = "species,x,y\nyew,10,1\nyew,10,1.1\n"
@@ -290,6 +312,47 @@ test "nor over another plot's census" with scenarios {
   })
 }
 
+test "a bad row is reported after a --csv over its own census, but before one over another"
+    with scenarios {
+  with_tool(() => {
+    scenarios.write_file("plot.csv", "species,x,y\noak,10.004,1\noak,10.005,1\n")
+    scenarios.write_file("north.csv", north)
+    expect run_command("plot.csv {size} --csv ./plot.csv")
+      == refusal(2, "--csv would overwrite the census")
+    expect run_command("plot.csv {size} --csv north.csv")
+      == refusal(1, "line 3: the stem at x = 10.005, y = 1 is outside the plot")
+  })
+}
+
+test "--csv /dev/stdout gives the CSV and then the report" with scenarios {
+  input = "species|x|y|note\noak, red|5|5|\"leaning\nhollow\"\noak, red|8|9|\noak, red|4.99|10|\n"
+    + "ash|5|7.5|\nash|2.5|5|\n"
+  rows_and_report = """
+    "oak, red","oak, red",2.5,3,3,0,0,0,,,,
+    "oak, red","oak, red",5,2,2,3,3,225,,,,
+    "oak, red",ash,2.5,3,2,2,2,100,,,,
+    "oak, red",ash,5,2,1,3,3,257.14285,,,,
+    ash,ash,2.5,2,2,0,0,0,,,,
+    ash,ash,5,1,1,1,1,300,,,,
+    5 stems of 2 species in 20 m by 15 m, against 999 shuffles (seed 1).
+    Each mark is a distance, 2.5-5 m in steps of 2.5 m. Within it there are:
+      +  more neighbors than in the shuffles   .  about as many
+      -  fewer neighbors                       ?  too few centers to say
+
+    Species   Stems  Marks  Verdict
+    oak, red      3         no verdict: fewer than 30 stems
+    ash           2         no verdict: fewer than 30 stems
+
+    """
+
+  stdout = independent_header.replace(",against", "") + rows_and_report
+  with_tool(() => {
+    scenarios.write_file("plot.csv", input)
+    expect run_command("plot.csv --width 20 --height 15 --up-to 7 --step 2.5 --csv /dev/stdout")
+      == CommandResult { exit_code: 0, stdout }
+  })
+}
+
 // What a student may have put in a file.
 table Work    | contents: Str {
   nothing     | ""
@@ -330,6 +393,18 @@ test "--csv replaces a file just if none of the student's own work is in it" (
   })
 }
 
+test "--csv spares results that have a note below them" with scenarios {
+  noted = independent_header.replace(",against", "")
+    + "ash,ash,1,1,1,0,0,,,,,\nash,ash,2,0,0,0,0,,,,,\nRemap the ashes\n"
+  message = `--csv would overwrite "k.csv", which isn't just earlier results. Give it another name`
+  with_tool(() => {
+    scenarios.write_file("plot.csv", "species,x,y\noak,5,5\noak,5,6\n")
+    scenarios.write_file("k.csv", noted)
+    expect run_command("plot.csv {size} --csv k.csv") == refusal(2, message)
+    expect scenarios.read_file("k.csv") == noted
+  })
+}
+
 test "a note in any cell but a name, or beside a row, is spared too" with scenarios {
   var cells = "ash,ash,1,1,1,0,0,,,,,,".split(',').map(cell => Text(cell))
   column = each(2..=13)
@@ -352,6 +427,19 @@ test "so is a note in a name, which then differs from the rest of its pair's row
     scenarios.write_file("k.csv", independent_header + rows.join(""))
     expect run_command("plot.csv {size} --csv k.csv").exit_code == 2
     expect scenarios.read_file("k.csv") == independent_header + rows.join("")
+  })
+}
+
+test "--csv replaces results with rows deleted, numbers changed or a pair renamed throughout"
+    with scenarios {
+  (from, to) = each(("oak,oak,1,2,2,2,2,100,,,,\n", ""), (",100,", ",99,"), ("oak,pine", "oak,fir"))
+  command = "plot.csv {size} --step 1 --csv k.csv"
+  with_tool(() => {
+    expect run_command(command).exit_code == 0
+    saved = scenarios.read_file("k.csv") else panic("that run saved it")
+    expect saved.contains(from)
+    scenarios.write_file("k.csv", saved.replace(from, to))
+    expect run_command(command).exit_code == 0 and scenarios.read_file("k.csv") == saved
   })
 }
 
@@ -418,6 +506,14 @@ test "a bad row stops the run by its line, and nothing is saved" with scenarios 
     expect run_command("- {size} --csv k.csv", input: "species,x,y,note\noak,5,5,old\n{rows}")
       == refusal(1, "line 3: {message}")
     expect scenarios.read_file("k.csv") is none
+  })
+}
+
+test "ditto marks for the species stop the run by the first one's line" with scenarios {
+  with_tool(() => {
+    scenarios.write_file("plot.csv", "species,x,y\noak,1,1\n\",2,2\n\",3,3\n")
+    expect run_command("plot.csv {size}")
+      == refusal(1, "line 3: a \" joins this row to the next, which would lose a stem")
   })
 }
 
@@ -871,6 +967,17 @@ test "a species needs enough large stems for a verdict" with scenarios {
   with_tool(() => {
     expect run_command("- --width 20 --height 20 --up-to 4 --step 2 --min-dbh 12.70", input: input)
       == CommandResult { exit_code: 0, stdout }
+  })
+}
+
+test "--chart doesn't know a species whose stems were all left out" with scenarios {
+  with_tool(() => {
+    scenarios.write_file(
+      "plot.csv",
+      "species,x,y,dbh\noak,5,5,20\noak,5,6,20\nyew,2,2,3\nyew,3,3,9.99\n",
+    )
+    expect run_command("plot.csv {size} --min-dbh 10 --min-stems 2 --chart yew")
+      == refusal(2, "--chart: no species is named \"yew\"")
   })
 }
 
