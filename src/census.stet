@@ -51,6 +51,7 @@ pub type Census {
   claim every label, species in @species { species.stems == @labels.count(each => each == label) }
 
 pub type Problem =
+  | not_utf8(line: Int)
   | no_column(Text)
   | no_stems
   | none_large_enough(min_dbh: Dbh)
@@ -64,6 +65,7 @@ pub type Problem =
 
 pub fn Problem.message(self) -> Text {
   match self {
+    :not_utf8(line) => "line {line}: the census isn't UTF-8"
     :no_column("dbh") => "no column is named dbh, which --min-dbh needs"
     :no_column(name) => "no column is named {name}. The first row must name species, x and y"
     :no_stems => "the census has no stems"
@@ -129,6 +131,14 @@ spec fn trimmed(cell: [u8]) -> Str? {
 // The rows that a reader has yet to read.
 spec fn rows_left(reader: csv.Reader) -> List<List<List<u8>>> {
   csv.table_of(reader.remaining(), reader.separator_byte())
+}
+
+pub fn decode(bytes: [u8]) -> Str {
+  bytes.utf8() else {
+    before = bytes.split('\n').list().find_where(line => line.utf8() is none)
+      else panic("a line break can't be part of another character")
+    fail Problem.not_utf8(before + 1)
+  }
 }
 
 pub fn parse(text: Str, plot: Plot, min_dbh: Dbh? = none) -> Census {

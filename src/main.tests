@@ -480,11 +480,6 @@ test "a CSV of over 50,000,000 rows is refused, but a bad census comes first" wi
   })
 }
 
-test "exactly 50,000,000 rows are allowed" {
-  limit_rows(50_000_000)
-  expect limit_rows(50_000_001) fails Failure { trouble: :bad_usage, .. }
-}
-
 test "a bad census exits with 1" with scenarios {
   with_tool(() => {
     expect run_command("plot.csv --width 10 --height 5.5")

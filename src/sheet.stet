@@ -118,19 +118,19 @@ const no_verdict: [Text; 4] = ["", "", "", ""]
 // This is the shortest text that reads back exactly, so K compares with its band as it did here.
 fn k_text(value: K) -> Text { "{value}" }
 
-// Returns the comparison whose header the file begins with.
-pub fn form_of(file: io.File) -> Against? {
+// Whether the first line is the CSV's header, for either comparison. Anything may follow it.
+pub fn begins_with_header(file: io.File) -> Bool {
   for against in Against.all {
     first_line = header(against).join(",") + "\n"
-    if file.read_exact(0, first_line.size) == first_line.bytes { return against }
+    if file.read_exact(0, first_line.size) == first_line.bytes { return true }
   }
 
-  none
+  false
 }
 
 // Reads every row, since a census or a note may have been added below the header.
 pub fn is_only_results(file: io.File) -> Bool {
-  if form_of(file) is none { return false }
+  if not begins_with_header(file) { return false }
 
   var lines = streams.LineReader.new(max_line_bytes: system.no_limit)
   var rows = csv.named_line_reader(','), above = List<Text>()
