@@ -12,17 +12,33 @@ import ./plot { in_meters }
 import ./ripley { K, Pair }
 import ./study { Against, Finding }
 
-const usual_header: List<Text> = [
-  "species_a", "species_b", "distance_m", "centers_a", "centers_b", "b_around_a", "a_around_b",
-  "k_m2", "band_low_m2", "band_high_m2", "side", "p_value",
-]
-
-pub fn header(against: Against) -> List<Text> {
-  match against {
-    :shuffles => usual_header
-    :independence => usual_header + ["against"]
-  }
+// The header, the rows and `is_only_results` all go by this table.
+table Column   | holds: Content {
+  species_a    | :name
+  species_b    | :name
+  distance_m   | :number
+  centers_a    | :count
+  centers_b    | :count
+  b_around_a   | :count
+  a_around_b   | :count
+  k_m2         | :number_or_blank
+  band_low_m2  | :number_or_blank
+  band_high_m2 | :number_or_blank
+  side         | :side_or_blank
+  p_value      | :number_or_blank
+  against      | :chance_or_blank  // This stays last, since a run against shuffles leaves it out.
 }
+
+type Content = name | count | number | number_or_blank | side_or_blank | chance_or_blank
+
+// What a species or a pair is compared with, against independence.
+type Chance = scatter | shifts
+
+fn columns_of(against: Against) -> List<Column> {
+  Column.all.filter(column => column != :against or against is :independence)
+}
+
+fn header(against: Against) -> List<Text> { columns_of(against).map(column => Text(column.name)) }
 
 // This many pairs' rows are written on all cores, and then passed on.
 const pairs_at_once = 512
@@ -47,7 +63,7 @@ pub fn write(
   var positions = Map<(Size, Size), Size>()
   for position, finding in findings { positions[(finding.pair.a, finding.pair.b)] = position }
 
-  distances = layout.radii.map(radius => in_meters(radius))
+  (distances, columns) = (layout.radii.map(radius => in_meters(radius)), columns_of(against))
   var all = List<Pair>(), writer = csv.Writer.for_people(',', line_ending: :lf)
   for a in 0..census.species.size {
     for b in a..census.species.size { all.push(Pair { a, b }) }
@@ -58,7 +74,7 @@ pub fn write(
   for part in all.chunks(pairs_at_once) {
     texts = parallel.map(part, pair => {
       finding = positions.get((pair.a, pair.b)).map(position => findings[position])
-      pair_rows(census, counts, distances, against, pair, finding, copy writer)
+      pair_rows(census, counts, distances, columns, pair, finding, copy writer)
     })
 
     for text in texts { add(text) }
@@ -70,41 +86,32 @@ fn pair_rows(
   census: Census,
   counts: Counts,
   distances: [Text],
-  against: Against,
+  columns: [Column],
   pair: Pair,
   finding: Finding?,
   take writer: csv.Writer,
 ) -> Text {
   Pair { a, b } = pair
   p_value = finding.map(each => "{each.p_value}") else ""
-  compared_with = if a == b { "scatter" } else { "shifts" }
+  chance: Chance = if a == b { :scatter } else { :shifts }
   for k, distance in distances {
-    writer.write_cell(census.species[a].name)
-    writer.write_cell(census.species[b].name)
-    writer.write_cell(distance)
-    for count in [
-      counts.centers(a, k),
-      counts.centers(b, k),
-      counts.pairs(a, b, k),
-      counts.pairs(b, a, k),
-    ] {
-      writer.write_cell("{count}")
-    }
-
-    writer.write_cell(ripley.k_value(census, counts, pair, k).map(value => k_text(value)) else "")
-    verdict = match finding?.readings.get(k) {
-      some(reading) => [
-        k_text(reading.band.low),
-        k_text(reading.band.high),
-        reading.side().name,
-        p_value,
-      ]
-      none => no_verdict
-    }
-
-    for cell in verdict { writer.write_cell(cell) }
-    if against is :independence {
-      writer.write_cell(if finding?.readings.get(k) is none { "" } else { compared_with })
+    reading = finding?.readings.get(k)
+    for column in columns {
+      match column {
+        :species_a => writer.write_cell(census.species[a].name)
+        :species_b => writer.write_cell(census.species[b].name)
+        :distance_m => writer.write_cell(distance)
+        :centers_a => writer.write_cell("{counts.centers(a, k)}")
+        :centers_b => writer.write_cell("{counts.centers(b, k)}")
+        :b_around_a => writer.write_cell("{counts.pairs(a, b, k)}")
+        :a_around_b => writer.write_cell("{counts.pairs(b, a, k)}")
+        :k_m2 => writer.write_cell(k_text(ripley.k_value(census, counts, pair, k)))
+        :band_low_m2 => writer.write_cell(k_text(reading?.band.low))
+        :band_high_m2 => writer.write_cell(k_text(reading?.band.high))
+        :side => writer.write_cell(reading?.side().name else "")
+        :p_value => writer.write_cell(if reading is none { "" } else { p_value[..] })
+        :against => writer.write_cell(if reading is none { "" } else { chance.name })
+      }
     }
 
     writer.end_row()
@@ -113,10 +120,8 @@ fn pair_rows(
   writer.take_text()
 }
 
-const no_verdict: [Text; 4] = ["", "", "", ""]
-
 // This is the shortest text that reads back exactly, so K compares with its band as it did here.
-fn k_text(value: K) -> Text { "{value}" }
+fn k_text(value: K?) -> Text { value.map(each => "{each}") else "" }
 
 // Whether the first line is the CSV's header, for either comparison. Anything may follow it.
 pub fn begins_with_header(file: io.File) -> Bool {
@@ -133,13 +138,15 @@ pub fn is_only_results(file: io.File) -> Bool {
   if not begins_with_header(file) { return false }
 
   var lines = streams.LineReader.new(max_line_bytes: system.no_limit)
-  var rows = csv.named_line_reader(','), above = List<Text>()
+  var rows = csv.named_line_reader(','), above: Subject? = none
   rows.max_row_bytes = system.no_limit
   while file.next_line(edit lines) {
     match rows.add_line(lines.line_with_ending()) {
       :row => {
-        if not is_result(rows.row) or not can_follow(above, rows.row) { return false }
-        above = rows.row[..3]
+        if not is_result(rows.row) { return false }
+        subject = subject_of(rows.row)
+        if above is some(earlier) and not subject.can_follow(earlier) { return false }
+        above = subject
       }
       :need_input => {}
       :invalid(_) => return false
@@ -149,23 +156,39 @@ pub fn is_only_results(file: io.File) -> Bool {
   not rows.is_mid_row()
 }
 
-// The row has a cell for each column of its header. The first two are names, which may be anything.
+// The row has a cell for each column of its header.
 fn is_result(row: [Text]) -> Bool {
-  (distance, counts, k_and_band, side, p_value) = (row[2], row[3..7], row[7..10], row[10], row[11])
-  distance.to_float() is not none
-    and counts.all(count => count.to_u64() is not none)
-    and k_and_band.all(is_number_or_blank)
-    and (side == "" or Side.from_name(side) is not none)
-    and is_number_or_blank(p_value)
-    and row[12..].all(against => against is "" | "scatter" | "shifts")
+  for at, cell in row {
+    if not Column.all[at].holds.allows(cell) { return false }
+  }
+
+  true
+}
+
+fn Content.allows(self, cell: Str) -> Bool {
+  match self {
+    :name => true
+    :count => cell.to_u64() is not none
+    :number => cell.to_float() is not none
+    :number_or_blank => cell == "" or cell.to_float() is not none
+    :side_or_blank => cell == "" or Side.from_name(cell) is not none
+    :chance_or_blank => cell == "" or Chance.from_name(cell) is not none
+  }
+}
+
+// The pair and the distance that a row of results is about.
+data Subject { a: Text, b: Text, distance: F64 }
+
+fn subject_of(row: [Text]) -> Subject {
+  Subject {
+    a: row[Int(Column.species_a)],
+    b: row[Int(Column.species_b)],
+    distance: row[Int(Column.distance_m)].to_float() else panic("a result has a distance"),
+  }
 }
 
 // The names change only where the distances start again, unless somebody has written in one.
-fn can_follow(above: [Text], row: [Text]) -> Bool {
-  [a, b, distance] = above else return true
-  is_further =
-    distance.to_float() is some(before) and row[2].to_float() is some(now) and now > before
-  not is_further or (row[0] == a and row[1] == b)
+fn Subject.can_follow(self, above: Subject) -> Bool {
+  is_further = @distance > above.distance
+  not is_further or (@a == above.a and @b == above.b)
 }
-
-fn is_number_or_blank(cell: Str) -> Bool { cell == "" or cell.to_float() is not none }
