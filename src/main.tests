@@ -13,33 +13,12 @@ fn refusal(exit_code: u8, message: Str) -> CommandResult {
   CommandResult { exit_code, stderr: "trees: {message}\n" }
 }
 
-test "the census comes from a file or standard input" with scenarios {
-  with_tool(() => {
-    expect run_command("plot.csv {size}").stdout.starts_with("3 stems of 2 species in 10 m by 10 m")
-    expect run_command("- {size}", input: three_stems) == run_command("plot.csv {size}")
-  })
-}
+const two_distances = "- --height 20 --up-to 2 --step 1"
+const close_up = "- --width 1000 --height 1000 --up-to 0.2 --step 0.1"
 
-test "a spreadsheet's tabs and spaces are read, Oak isn't oak, and the last --seed wins"
-    with scenarios {
-  input = "\u{feff}Tag\tY\tX\tSpecies\r\n1\t2\t1\t oak \r\n2\t9.004\t40\tOak\r\n"
-    + "3\t0\t-0.004\toak\r\n"
-  stdout = """
-    3 stems of 2 species in 40 m by 9 m, against 999 shuffles (seed 7).
-    Each mark is a distance, 0.1-2.2 m in steps of 0.1 m. Within it there are:
-      +  more neighbors than in the shuffles   .  about as many
-      -  fewer neighbors                       ?  too few centers to say
-
-    Species  Stems  0.1 m            2.2 m  Verdict
-    oak          2                          no verdict: fewer than 30 stems
-    Oak          1                          no verdict: fewer than 30 stems
-
-    """
-
-  with_tool(() => {
-    expect run_command("- --width 40 --height 9 --seed 5 --seed 7", input: input)
-      == CommandResult { exit_code: 0, stdout }
-  })
+// Returns a species' rows, from places such as "1,2 3,4".
+fn rows_of(species: Str, places: Str) -> Text {
+  places.words().map(place => "{species},{place}\n").join("")
 }
 
 // Oaks fill a grid on the left, and pines one on the right. The two yews stand side by side.
@@ -54,12 +33,60 @@ fn two_groves() -> Text {
 
 const groves = "- --width 20 --height 20 --up-to 3 --step 1 --shuffles 199 --seed 4"
 
+// The wording that outputs share. It's written out here, so that a slip in the program's is caught.
+fn shuffles_key(distances: Str, step: Str) -> Text { key(distances, step, "in the shuffles") }
+fn independence_key(distances: Str, step: Str) -> Text { key(distances, step, "by chance alone") }
+
+fn key(distances: Str, step: Str, comparison: Str) -> Text {
+  """
+    Each mark is a distance, {distances} m in steps of {step} m. Within it there are:
+      +  more neighbors than {comparison}   .  about as many
+      -  fewer neighbors                       ?  too few centers to say
+    """
+}
+
+const chart_legend = """
+  The charts show Ripley's K as L - r, in meters. It's near 0 for trees scattered at random.
+    ░  95% of the forests   o  the real plot, within that band   +  above it   -  below it
+  """
+
+const usual_columns = "species_a,species_b,distance_m,centers_a,centers_b,b_around_a,a_around_b,"
+  + "k_m2,band_low_m2,band_high_m2,side,p_value"
+
+const shuffles_header = "{usual_columns}\n"
+const independence_header = "{usual_columns},against\n"
+
+test "the census comes from a file or standard input" with scenarios {
+  with_tool(() => {
+    expect run_command("plot.csv {size}").stdout.starts_with("3 stems of 2 species in 10 m by 10 m")
+    expect run_command("- {size}", input: three_stems) == run_command("plot.csv {size}")
+  })
+}
+
+test "a spreadsheet's tabs and spaces are read, Oak isn't oak, and the last --seed wins"
+    with scenarios {
+  input = "\u{feff}Tag\tY\tX\tSpecies\r\n1\t2\t1\t oak \r\n2\t9.004\t40\tOak\r\n"
+    + "3\t0\t-0.004\toak\r\n"
+  stdout = """
+    3 stems of 2 species in 40 m by 9 m, against 999 shuffles (seed 7).
+    {shuffles_key("0.1-2.2", "0.1")}
+
+    Species  Stems  0.1 m            2.2 m  Verdict
+    oak          2                          no verdict: fewer than 30 stems
+    Oak          1                          no verdict: fewer than 30 stems
+
+    """
+
+  with_tool(() => {
+    expect run_command("- --width 40 --height 9 --seed 5 --seed 7", input: input)
+      == CommandResult { exit_code: 0, stdout }
+  })
+}
+
 test "two groves cluster and avoid each other, and the yews get no verdict" with scenarios {
   summary = """
     74 stems of 3 species in 20 m by 20 m, against 199 shuffles (seed 4).
-    Each mark is a distance, 1-3 m in steps of 1 m. Within it there are:
-      +  more neighbors than in the shuffles   .  about as many
-      -  fewer neighbors                       ?  too few centers to say
+    {shuffles_key("1-3", "1")}
 
     Warning: the stems span only 14 m of the 20 m width. Unmapped ground inflates K.
     Warning: the stems span only 11 m of the 20 m height. Unmapped ground inflates K.
@@ -128,13 +155,6 @@ test "with any shuffles that are accepted, separate species avoid each other" (
   })
 }
 
-// Returns a species' rows, from places such as "1,2 3,4".
-fn rows_of(species: Str, places: Str) -> Text {
-  places.words().map(place => "{species},{place}\n").join("")
-}
-
-const two_distances = "- --height 20 --up-to 2 --step 1"
-
 test "a census that's pasted in twice is judged as it is, with a warning" with scenarios {
   oaks = "3.4,14.5 19.5,1.6 6.5,3.0 12.6,19.4 11.5,12.0 16.6,9.7 5.3,2.4 12.4,0.7 "
     + "9.9,11.0 15.5,19.5 19.6,0.0 17.8,11.4 6.8,18.4 5.8,15.1 2.6,8.1"
@@ -143,9 +163,7 @@ test "a census that's pasted in twice is judged as it is, with a warning" with s
   input = "species,x,y\n" + (rows_of("oak", oaks) + rows_of("ash", ashes)).repeat(2)
   stdout = """
     54 stems of 2 species in 20 m by 20 m, against 999 shuffles (seed 1).
-    Each mark is a distance, 1-2 m in steps of 1 m. Within it there are:
-      +  more neighbors than in the shuffles   .  about as many
-      -  fewer neighbors                       ?  too few centers to say
+    {shuffles_key("1-2", "1")}
 
     Warning: 54 stems share a place with another of their species, and look like clumps.
 
@@ -157,8 +175,7 @@ test "a census that's pasted in twice is judged as it is, with a warning" with s
     A species with a strong pattern of its own can make its pairs stand out too.
     To allow for that, give --against independence.
 
-    The charts show Ripley's K as L - r, in meters. It's near 0 for trees scattered at random.
-      ░  95% of the forests   o  the real plot, within that band   +  above it   -  below it
+    {chart_legend}
 
     oak: clusters at 1-2 m (p = 0.001)
          1.0 ┤  +
@@ -227,9 +244,7 @@ test "there's no warning unless some species has enough stems for a verdict" wit
   input = "species,x,y\noak,5,5\noak,5,5\nash,6,6\n"
   stdout = """
     3 stems of 2 species in 100 m by 100 m, against 999 shuffles (seed 1).
-    Each mark is a distance, 1-2 m in steps of 1 m. Within it there are:
-      +  more neighbors than in the shuffles   .  about as many
-      -  fewer neighbors                       ?  too few centers to say
+    {shuffles_key("1-2", "1")}
 
     Species  Stems  Marks  Verdict
     oak          2         no verdict: fewer than 30 stems
@@ -335,9 +350,7 @@ test "--csv /dev/stdout gives the CSV and then the report" with scenarios {
     ash,ash,2.5,2,2,0,0,0,,,,
     ash,ash,5,1,1,1,1,300,,,,
     5 stems of 2 species in 20 m by 15 m, against 999 shuffles (seed 1).
-    Each mark is a distance, 2.5-5 m in steps of 2.5 m. Within it there are:
-      +  more neighbors than in the shuffles   .  about as many
-      -  fewer neighbors                       ?  too few centers to say
+    {shuffles_key("2.5-5", "2.5")}
 
     Species   Stems  Marks  Verdict
     oak, red      3         no verdict: fewer than 30 stems
@@ -345,7 +358,7 @@ test "--csv /dev/stdout gives the CSV and then the report" with scenarios {
 
     """
 
-  stdout = independent_header.replace(",against", "") + rows_and_report
+  stdout = shuffles_header + rows_and_report
   with_tool(() => {
     scenarios.write_file("plot.csv", input)
     expect run_command("plot.csv --width 20 --height 15 --up-to 7 --step 2.5 --csv /dev/stdout")
@@ -394,8 +407,7 @@ test "--csv replaces a file just if none of the student's own work is in it" (
 }
 
 test "--csv spares results that have a note below them" with scenarios {
-  noted = independent_header.replace(",against", "")
-    + "ash,ash,1,1,1,0,0,,,,,\nash,ash,2,0,0,0,0,,,,,\nRemap the ashes\n"
+  noted = shuffles_header + "ash,ash,1,1,1,0,0,,,,,\nash,ash,2,0,0,0,0,,,,,\nRemap the ashes\n"
   message = `--csv would overwrite "k.csv", which isn't just earlier results. Give it another name`
   with_tool(() => {
     scenarios.write_file("plot.csv", "species,x,y\noak,5,5\noak,5,6\n")
@@ -410,7 +422,7 @@ test "a note in any cell but a name, or beside a row, is spared too" with scenar
   column = each(2..=13)
   cells.grow_to(column + 1, "")
   cells[column] = "check this"
-  noted = independent_header + cells.join(",") + "\n"
+  noted = independence_header + cells.join(",") + "\n"
   message = `--csv would overwrite "k.csv", which isn't just earlier results. Give it another name`
   with_tool(() => {
     scenarios.write_file("k.csv", noted)
@@ -424,9 +436,9 @@ test "so is a note in a name, which then differs from the rest of its pair's row
   names = each("Ask about the yewsash,ash", "ash,ash (check)")
   rows = [0, 1, 2].map(at => "{if at == row { names } else { "ash,ash" }},{at + 1},1,1,0,0,,,,,,\n")
   with_tool(() => {
-    scenarios.write_file("k.csv", independent_header + rows.join(""))
+    scenarios.write_file("k.csv", independence_header + rows.join(""))
     expect run_command("plot.csv {size} --csv k.csv").exit_code == 2
-    expect scenarios.read_file("k.csv") == independent_header + rows.join("")
+    expect scenarios.read_file("k.csv") == independence_header + rows.join("")
   })
 }
 
@@ -546,16 +558,14 @@ test "a bad command line exits with 2" with scenarios {
   })
 }
 
-const close_up = "- --width 1000 --height 1000 --up-to 0.2 --step 0.1"
-
-// Returns a row for each place, moved by this many meters.
-fn moved_rows(species: Str, places: Str, dx: F64, dy: F64) -> Text {
-  rows = places.words().map(place => {
+// Moves places such as "1,2 3,4" by this many meters.
+fn moved(places: Str, dx: F64, dy: F64) -> Text {
+  all = places.words().map(place => {
     [x, y] = place.split(',').filter_map(cell => cell.to_float()) else panic("it has x and y")
-    "{species},{x + dx},{y + dy}\n"
+    "{x + dx},{y + dy}"
   })
 
-  rows.join("")
+  all.join(" ")
 }
 
 // Oaks and ashes each grow in threes, far from any others.
@@ -566,7 +576,7 @@ fn unrelated_clumps() -> Text {
     + "292.2,406.2 776.9,459.7 147.3,898.2"
   var text = "species,x,y\n"
   for (dx, dy) in [(0.0, 0.0), (0.06, 0.0), (0.0, 0.08)] {
-    text.add(moved_rows("oak", oaks, dx, dy) + moved_rows("ash", ashes, dx, dy))
+    text.add(rows_of("oak", moved(oaks, dx, dy)) + rows_of("ash", moved(ashes, dx, dy)))
   }
 
   text
@@ -575,9 +585,7 @@ fn unrelated_clumps() -> Text {
 test "against independence, species in unrelated clumps have no tie" with scenarios {
   stdout = """
     63 stems of 2 species in 1000 m by 1000 m, against 999 scatters and shifts (seed 1).
-    Each mark is a distance, 0.1-0.2 m in steps of 0.1 m. Within it there are:
-      +  more neighbors than by chance alone   .  about as many
-      -  fewer neighbors                       ?  too few centers to say
+    {independence_key("0.1-0.2", "0.1")}
 
     Species  Stems  Marks  Verdict
     oak         33  ++     clusters at 0.1-0.2 m (p = 0.001)
@@ -587,8 +595,7 @@ test "against independence, species in unrelated clumps have no tie" with scenar
 
     Even with no pattern, up to 1 in 20 species and pairs stand out by luck.
 
-    The charts show Ripley's K as L - r, in meters. It's near 0 for trees scattered at random.
-      ░  95% of the forests   o  the real plot, within that band   +  above it   -  below it
+    {chart_legend}
 
     oak: clusters at 0.1-0.2 m (p = 0.001)
          140 ┤  +    +
@@ -650,9 +657,7 @@ const five_oaks = "species,x,y\noak,50,50\noak,50,50\noak,900,200\noak,900.06,20
 test "against independence, a lone species gets the usual warnings and cautions" with scenarios {
   stdout = """
     5 stems of 1 species in 1000 m by 1000 m, against 39 scatters and shifts (seed 1).
-    Each mark is a distance, 0.1-0.2 m in steps of 0.1 m. Within it there are:
-      +  more neighbors than by chance alone   .  about as many
-      -  fewer neighbors                       ?  too few centers to say
+    {independence_key("0.1-0.2", "0.1")}
 
     Warning: 2 stems share a place with another of their species, and look like clumps.
 
@@ -662,8 +667,7 @@ test "against independence, a lone species gets the usual warnings and cautions"
     Even with no pattern, up to 1 in 20 species and pairs stand out by luck.
     A pattern at only a few distances may be missed with under 79 shuffles.
 
-    The charts show Ripley's K as L - r, in meters. It's near 0 for trees scattered at random.
-      ░  95% of the forests   o  the real plot, within that band   +  above it   -  below it
+    {chart_legend}
 
     oak: clusters at 0.1-0.2 m (p = 0.025)
          250 ┤  +    +
@@ -697,17 +701,15 @@ test "--against takes only its two values, which --help lists" with scenarios {
   })
 }
 
-const independent_header = "species_a,species_b,distance_m,centers_a,centers_b,b_around_a,"
-  + "a_around_b,k_m2,band_low_m2,band_high_m2,side,p_value,against\n"
-
 test "against independence, scattered species that keep company cluster together" with scenarios {
   oaks = "492.9,12.8 479.3,938.7 511.7,833.9 320.6,679.2 695.2,982.2 473.1,707.2 740.5,265.3 "
     + "383.1,500.8 426.4,71.8 133.8,76.8 759,460.4 851.1,876.9 773,562.7 238.6,321.4 "
     + "109.8,677.3 333,723.7 453.6,301.9 583.9,715.2 965.6,526.3 916,326.5 531,166.4 "
     + "101.9,375.9 455.6,954.8 389.9,201.1 543.4,291.8 477.6,753 43,71.1 586,136.3 "
     + "469,536.9 30.7,529.8"
-  input =
-    "species,x,y\nyew,500,500\n" + rows_of("oak", oaks) + moved_rows("dogwood", oaks, 0.06, 0.08)
+  input = "species,x,y\nyew,500,500\n"
+    + rows_of("oak", oaks)
+    + rows_of("dogwood", moved(oaks, 0.06, 0.08))
   rows = """
     dogwood,dogwood,0.1,30,30,0,0,0,0,0,within,1,scatter
     dogwood,dogwood,0.2,30,30,0,0,0,0,0,within,1,scatter
@@ -726,9 +728,7 @@ test "against independence, scattered species that keep company cluster together
 
   summary = """
     61 stems of 3 species in 1000 m by 1000 m, against 999 scatters and shifts (seed 1).
-    Each mark is a distance, 0.1-0.2 m in steps of 0.1 m. Within it there are:
-      +  more neighbors than by chance alone   .  about as many
-      -  fewer neighbors                       ?  too few centers to say
+    {independence_key("0.1-0.2", "0.1")}
 
     Species  Stems  Marks  Verdict
     dogwood     30  ..     like random scatter
@@ -745,7 +745,7 @@ test "against independence, scattered species that keep company cluster together
   with_tool(() => {
     result = run_command("{close_up} --csv k.csv --against independence", input: input)
     expect result.exit_code == 0 and result.stdout.cut_text("\nThe charts show").0 == summary
-    expect scenarios.read_file("k.csv") == independent_header + rows
+    expect scenarios.read_file("k.csv") == independence_header + rows
   })
 }
 
@@ -772,9 +772,7 @@ test "against independence, species on the edge are judged where there's a cente
 
   stdout = """
     12 stems of 3 species in 1000 m by 1000 m, against 999 scatters and shifts (seed 1).
-    Each mark is a distance, 0.1-0.2 m in steps of 0.1 m. Within it there are:
-      +  more neighbors than by chance alone   .  about as many
-      -  fewer neighbors                       ?  too few centers to say
+    {independence_key("0.1-0.2", "0.1")}
 
     Species  Stems  Marks  Verdict
     maple        5  ..     like random scatter
@@ -787,8 +785,7 @@ test "against independence, species on the edge are judged where there's a cente
 
     Even with no pattern, up to 1 in 20 species and pairs stand out by luck.
 
-    The charts show Ripley's K as L - r, in meters. It's near 0 for trees scattered at random.
-      ░  95% of the forests   o  the real plot, within that band   +  above it   -  below it
+    {chart_legend}
 
     sumac: clusters at 0.1 m (p = 0.001)
          250 ┤  +
@@ -813,7 +810,7 @@ test "against independence, species on the edge are judged where there's a cente
   with_tool(() => {
     expect run_command("{close_up} {options}", input: input)
       == CommandResult { exit_code: 0, stdout }
-    expect scenarios.read_file("k.csv") == independent_header + rows
+    expect scenarios.read_file("k.csv") == independence_header + rows
   })
 }
 
@@ -823,10 +820,10 @@ test "with a census from a pipe, either form of the CSV counts as earlier result
     command = "- {size} --csv k.csv --against"
     expect run_command("{command} {earlier.name}", input: three_stems).exit_code == 0
     expect run_command("{command} {later.name}", input: three_stems).exit_code == 0
-    expect (scenarios.read_file("k.csv")?.starts_with(independent_header) == true)
+    expect (scenarios.read_file("k.csv")?.starts_with(independence_header) == true)
       == (later is :independence)
 
-    scenarios.write_file("k.csv", independent_header.replace("against", "species,x,y"))
+    scenarios.write_file("k.csv", independence_header.replace("against", "species,x,y"))
     expect run_command("{command} {later.name}", input: three_stems).exit_code == 2
   })
 }
@@ -852,9 +849,7 @@ test "--min-dbh leaves the smaller stems out of the report and the CSV" with sce
   stdout = """
     4 stems of 2 species in 20 m by 20 m, against 999 shuffles (seed 1).
     Left out: 6 stems with a dbh under 10 cm.
-    Each mark is a distance, 1-2 m in steps of 1 m. Within it there are:
-      +  more neighbors than in the shuffles   .  about as many
-      -  fewer neighbors                       ?  too few centers to say
+    {shuffles_key("1-2", "1")}
 
     Species  Stems  Marks  Verdict
     oak          3         no verdict: fewer than 30 stems
@@ -864,7 +859,7 @@ test "--min-dbh leaves the smaller stems out of the report and the CSV" with sce
 
   with_tool(() => {
     expect with_min_dbh("10 --csv k.csv") == CommandResult { exit_code: 0, stdout }
-    expect scenarios.read_file("k.csv") == independent_header.replace(",against", "") + rows
+    expect scenarios.read_file("k.csv") == shuffles_header + rows
   })
 }
 
@@ -906,9 +901,7 @@ test "a species needs enough large stems for a verdict" with scenarios {
   stdout = """
     93 stems of 3 species in 20 m by 20 m, against 999 shuffles (seed 1).
     Left out: 26 stems with a dbh under 12.7 cm.
-    Each mark is a distance, 2-4 m in steps of 2 m. Within it there are:
-      +  more neighbors than in the shuffles   .  about as many
-      -  fewer neighbors                       ?  too few centers to say
+    {shuffles_key("2-4", "2")}
 
     Species  Stems  Marks  Verdict
     oak         34  ++     clusters at 2-4 m (p = 0.001)
@@ -922,8 +915,7 @@ test "a species needs enough large stems for a verdict" with scenarios {
     A species with a strong pattern of its own can make its pairs stand out too.
     To allow for that, give --against independence.
 
-    The charts show Ripley's K as L - r, in meters. It's near 0 for trees scattered at random.
-      ░  95% of the forests   o  the real plot, within that band   +  above it   -  below it
+    {chart_legend}
 
     oak: clusters at 2-4 m (p = 0.001)
          2.0 ┤       +
@@ -988,9 +980,7 @@ test "the smaller stems are left out of the scatters and the warnings too" with 
   stdout = """
     4 stems of 1 species in 1000 m by 1000 m, against 999 scatters and shifts (seed 1).
     Left out: 2 stems with a dbh under 5 cm.
-    Each mark is a distance, 0.1-0.2 m in steps of 0.1 m. Within it there are:
-      +  more neighbors than by chance alone   .  about as many
-      -  fewer neighbors                       ?  too few centers to say
+    {independence_key("0.1-0.2", "0.1")}
 
     Warning: the stems span only 550.06 m of the 1000 m width. Unmapped ground inflates K.
 
@@ -999,8 +989,7 @@ test "the smaller stems are left out of the scatters and the warnings too" with 
 
     Even with no pattern, up to 1 in 20 species and pairs stand out by luck.
 
-    The charts show Ripley's K as L - r, in meters. It's near 0 for trees scattered at random.
-      ░  95% of the forests   o  the real plot, within that band   +  above it   -  below it
+    {chart_legend}
 
     oak: clusters at 0.1-0.2 m (p = 0.001)
          250 ┤  +    +
@@ -1018,7 +1007,7 @@ test "the smaller stems are left out of the scatters and the warnings too" with 
   with_tool(() => {
     expect run_command("{close_up} {options}", input: input)
       == CommandResult { exit_code: 0, stdout }
-    expect scenarios.read_file("k.csv") == independent_header + rows
+    expect scenarios.read_file("k.csv") == independence_header + rows
   })
 }
 
@@ -1038,9 +1027,7 @@ test "an unmeasured tree stops the run by its line, but a dbh of 0 is left out" 
   stdout = """
     1 stem of 1 species in 10 m by 10 m, against 999 shuffles (seed 1).
     Left out: 2 stems with a dbh under 10 cm.
-    Each mark is a distance, 1-2 m in steps of 1 m. Within it there are:
-      +  more neighbors than in the shuffles   .  about as many
-      -  fewer neighbors                       ?  too few centers to say
+    {shuffles_key("1-2", "1")}
 
     Species  Stems  Marks  Verdict
     oak          1         no verdict: fewer than 30 stems
@@ -1048,7 +1035,7 @@ test "an unmeasured tree stops the run by its line, but a dbh of 0 is left out" 
     """
 
   with_tool(() => {
-    scenarios.write_file("k.csv", independent_header + "ash,ash,1,1,1,0,0,,,,,,\n")
+    scenarios.write_file("k.csv", independence_header + "ash,ash,1,1,1,0,0,,,,,,\n")
     scenarios.write_file("plot.csv", "species,x,y,dbh\noak,1,1,20\noak,2,2,0\noak,3,3,-0.004\n")
     expect run_command(command) == CommandResult { exit_code: 0, stdout }
 
@@ -1107,9 +1094,7 @@ test "against independence, coarse mapping gets the last warning" with scenarios
   stdout = """
     4 stems of 1 species in 10000 m by 10000 m, against 999 scatters and shifts (seed 1).
     Left out: 1 stem with a dbh under 10 cm.
-    Each mark is a distance, 1-2 m in steps of 1 m. Within it there are:
-      +  more neighbors than by chance alone   .  about as many
-      -  fewer neighbors                       ?  too few centers to say
+    {independence_key("1-2", "1")}
 
     Warning: the stems span only 5000 m of the 10000 m width. Unmapped ground inflates K.
     Warning: every x and y is a multiple of 0.25 m. Coarse mapping can look like a pattern.
@@ -1119,8 +1104,7 @@ test "against independence, coarse mapping gets the last warning" with scenarios
 
     Even with no pattern, up to 1 in 20 species and pairs stand out by luck.
 
-    The charts show Ripley's K as L - r, in meters. It's near 0 for trees scattered at random.
-      ░  95% of the forests   o  the real plot, within that band   +  above it   -  below it
+    {chart_legend}
 
     oak: clusters at 1-2 m (p = 0.001)
         2500 ┤  +    +
@@ -1222,9 +1206,7 @@ test "map coordinates are judged as they are, with the warnings" with scenarios 
     "species,x,y\n" + rows_of("oak", "731010,4713010 731011,4713010 731390,4713390 731200,4713100")
   stdout = """
     4 stems of 1 species in 731400 m by 4713400 m, against 999 shuffles (seed 1).
-    Each mark is a distance, 1-2 m in steps of 1 m. Within it there are:
-      +  more neighbors than in the shuffles   .  about as many
-      -  fewer neighbors                       ?  too few centers to say
+    {shuffles_key("1-2", "1")}
 
     Warning: the stems span only 380 m of the 731400 m width. Unmapped ground inflates K.
     Warning: the stems span only 380 m of the 4713400 m height. Unmapped ground inflates K.
@@ -1234,8 +1216,7 @@ test "map coordinates are judged as they are, with the warnings" with scenarios 
 
     With only one species, a shuffle changes nothing.
 
-    The charts show Ripley's K as L - r, in meters. It's near 0 for trees scattered at random.
-      ░  95% of the forests   o  the real plot, within that band   +  above it   -  below it
+    {chart_legend}
 
     oak: like the shuffles
     427654.5 ┤░░o░░
