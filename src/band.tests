@@ -22,7 +22,10 @@ test "with too few shuffles, a curve that's extreme at only one distance may be 
   expect envelope([ramp(30, 39), ramp(99, 39)], 40).bands[1].side(99.0) == :within
 }
 
-test "with enough shuffles, it never is" (others: Distances, seed: u32) {
+test "with enough shuffles, a curve that's extreme at only one distance stands out" (
+  others: Distances,
+  seed: u32,
+) {
   var rng = random.new(seed)
   shuffles = shuffles_needed(others + 1)
   noise = List.filled_by(others, _ => column_of(List.filled_by(shuffles + 1, _ => rng.below(9999))))

@@ -15,12 +15,12 @@ test "a no-break space is dropped from a heading, as from any other cell" {
     == parse("species,x,y\noak,1,2\n", small)
 }
 
-test "tabs and semicolons separate cells too" {
+test "tabs and semicolons separate cells as commas do" {
   text = "species,x,y\noak,1,2\n"
   expect parse(text.replace(",", each("\t", ";")), small) == parse(text, small)
 }
 
-test "other columns may share a name" {
+test "columns that aren't read may share a name" {
   expect parse("species,x,y,dbh,DBH\noak,1,2,30,31\n", small).points.size == 1
 }
 
@@ -38,7 +38,7 @@ table Filler | cell: Str {
   bars       | "a|b|c|d|e|f|g|h"
 }
 
-test "no other column changes a census" (others: List<(u8, Filler, Filler)>) {
+test "columns that aren't read don't change a census" (others: List<(u8, Filler, Filler)>) {
   var header: List<Text> = ["species", "x", "y"], row: List<Text> = ["oak", "1", "2"]
   for (place, heading, value) in others {
     at = Int(place) % (row.size + 1)
@@ -52,7 +52,7 @@ test "no other column changes a census" (others: List<(u8, Filler, Filler)>) {
   expect parse(writer.take_text(), small) == parse("species,x,y\noak,1,2\n", small)
 }
 
-test "but the three columns are each named once, and a row has a cell for every column" {
+test "species, x and y must each be named once, and a row must have a cell for every column" {
   expect parse(
     "species,x,y,{each("species", " X", "y")}\noak,1,2,3\n",
     small,
@@ -81,7 +81,7 @@ test "ditto marks are refused, since they would make one row of two" {
   expect parse(start + "oak,2,2,\"\r\nash,4,4,\r\noak,3,3,\"", small) fails Problem.joined_rows(3)
 }
 
-test "so are ditto marks beside a quoted comma, or on a bad row" {
+test "ditto marks are refused beside a quoted comma, or on a bad row" {
   rows = each(
     "\"oak, red\",2,2,\"\nash,3,3,\"\n",
     "oak,2,2,\"\nash,3,NA,\"\n",
@@ -91,7 +91,7 @@ test "so are ditto marks beside a quoted comma, or on a bad row" {
   expect parse("species,x,y,note\n{rows}", small) fails Problem.joined_rows(2)
 }
 
-test "a quote in the header can't swallow rows either" {
+test "a quote in the header can't swallow rows" {
   text = "species,x,y,\"dbh\noak,1,1,3\noak,1,2,12\"\nash,3,3,4\n"
   expect parse(text, small) fails Problem.joined_rows(1)
 }
@@ -122,7 +122,7 @@ test "ditto marks lose no row, whatever column they're in and whatever the rows 
   ])
 }
 
-test "nor does a quote that's left open until an inch mark, if the rows have all their cells" {
+test "a quote that's left open until an inch mark loses no row, if the rows have all their cells" {
   (column, is_in_header) = (each(0..4), each(false, true))
   expect not loses_a_row([
     line_with(if is_in_header { "\"note" } else { "note" }, column, "species/x/y"),
@@ -214,7 +214,7 @@ test "a diameter that isn't a number is refused by its line, but only if it's ne
   expect parse(text, small) == parse("species,x,y\noak,1,1\noak,2,2\n", small)
 }
 
-test "so is one that's below 0 after rounding" {
+test "a diameter that's below 0 after rounding is refused by its line, but only if it's needed" {
   cell = each("-999", "-13", "-0.01", "-0.005", "-1e3")
   text = "species,x,y,dbh\noak,1,1,30\noak,2,2,{cell}\n"
   expect parse(text, small, 10) fails Problem.negative_dbh(3, _)
@@ -230,7 +230,7 @@ test "a bad row is refused even if its stem is too small to take part" {
   expect parse(start + "oak,2,2,2,\"\noak,3,3,30,\"\n", small, 10) fails Problem.joined_rows(3)
 }
 
-test "some stem has to be large enough" {
+test "a census is refused if every diameter is under the minimum" {
   expect parse("species,x,y,dbh\noak,1,1,9.99\n", small, 10) fails Problem.none_large_enough(_)
   expect parse("species,x,y,dbh\n", small, 10) fails Problem.no_stems
 }

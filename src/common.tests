@@ -62,7 +62,7 @@ type Forests = Int where 1 <= it <= batch_size
 type Species = Int where 1 <= it <= 20
 type Limit = Int where 8 <= it <= 120
 
-test "the counts are the plain version's" (
+test "the common species' counts are the plain version's" (
   stand: Stand,
   size: Forests,
   species: Species,

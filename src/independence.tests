@@ -90,7 +90,7 @@ fn verdict_on(stand: Census, findings: [Finding], names: [Text]) -> (List<Readin
   (finding.readings, finding.p_value)
 }
 
-test "other species, names and the order of the rows change nothing" (seed: u32) {
+test "other species, names and the order of the rows change no finding" (seed: u32) {
   var rng = random.new(seed)
   (ash, oak) = (clump(5, 2000, edit rng), clump(5, 1000, edit rng))
   before = census_of([("ash", ash), ("oak", oak)])
@@ -101,7 +101,7 @@ test "other species, names and the order of the rows change nothing" (seed: u32)
   expect verdict_on(before, was, ["ash", "oak"]) == verdict_on(after, now, ["oak", "yew"])
 }
 
-test "nor does the size of the batches" {
+test "the size of the batches changes no finding" {
   var rng = random.new(1)
   stand = census_of(some_species("a b c d e f g", edit rng))
   whole = study_of(stand, near_and_far, 1)

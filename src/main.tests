@@ -198,7 +198,7 @@ test "a census that's pasted in twice is judged as it is, with a warning" with s
   })
 }
 
-test "a rare species' stems count toward the span" with scenarios {
+test "a rare species' stems count toward the span that's warned of" with scenarios {
   rows = rows_of("oak", "5,5 6,5 10,10 12,9") + rows_of("yew", "2,2 17,16.99 10,10")
   expected = """
     centers to say
@@ -307,7 +307,7 @@ test "--csv saves the counts, but never over the census" with scenarios {
   })
 }
 
-test "nor over a census that came through a pipe" with scenarios {
+test "--csv spares a census that came through a pipe" with scenarios {
   with_tool(() => {
     result = run_command("- {size} --csv plot.csv", input: three_stems)
     expect scenarios.read_file("plot.csv") == three_stems
@@ -317,7 +317,7 @@ test "nor over a census that came through a pipe" with scenarios {
 
 const north = "species,x,y\nash,1,1\nash,2,2\n"
 
-test "nor over another plot's census" with scenarios {
+test "--csv spares another plot's census" with scenarios {
   with_tool(() => {
     scenarios.write_file("north.csv", north)
     result = run_command("plot.csv {size} --csv north.csv")
@@ -417,7 +417,7 @@ test "--csv spares results that have a note below them" with scenarios {
   })
 }
 
-test "a note in any cell but a name, or beside a row, is spared too" with scenarios {
+test "--csv spares results with a note in any cell but a name, or beside a row" with scenarios {
   var cells = "ash,ash,1,1,1,0,0,,,,,,".split(',').map(cell => Text(cell))
   column = each(2..=13)
   cells.grow_to(column + 1, "")
@@ -431,7 +431,7 @@ test "a note in any cell but a name, or beside a row, is spared too" with scenar
   })
 }
 
-test "so is a note in a name, which then differs from the rest of its pair's rows" with scenarios {
+test "--csv spares results with a note in a name, in just one of its pair's rows" with scenarios {
   row = each(0..3)
   names = each("Ask about the yewsash,ash", "ash,ash (check)")
   rows = [0, 1, 2].map(at => "{if at == row { names } else { "ash,ash" }},{at + 1},1,1,0,0,,,,,,\n")
@@ -524,7 +524,7 @@ test "ditto marks for the species stop the run by the first one's line" with sce
   })
 }
 
-test "so does a row that isn't UTF-8" with scenarios {
+test "a row that isn't UTF-8 stops the run by its line" with scenarios {
   with_tool(() => {
     scenarios.write_file("latin1.csv", concat([three_stems, "h", [u8(0xea)], "tre,2,2\n"]))
     expect run_command("latin1.csv {size}") == refusal(1, "line 5: the census isn't UTF-8")
@@ -644,7 +644,7 @@ test "against independence, species in unrelated clumps have no tie" with scenar
   })
 }
 
-test "against shuffles, which is the default, they seem to avoid each other" with scenarios {
+test "against shuffles, the default, unrelated clumps seem to avoid each other" with scenarios {
   with_tool(() => {
     result = run_command("{close_up} --against shuffles", input: unrelated_clumps())
     expect result.stdout.contains("oak & ash  --     avoid each other at 0.1-0.2 m (p = 0.001)\n")
@@ -863,7 +863,8 @@ test "--min-dbh leaves the smaller stems out of the report and the CSV" with sce
   })
 }
 
-test "the second line says how many stems were left out, even if none were" with scenarios {
+test "the report's second line says how many stems were left out, even if none were"
+    with scenarios {
   (min_dbh, saplings, stems, line) = each(
     ("1", 0, 10, "Left out: 0 stems with a dbh under 1 cm."),
     ("1.5", 0, 9, "Left out: 1 stem with a dbh under 1.5 cm."),
@@ -876,7 +877,7 @@ test "the second line says how many stems were left out, even if none were" with
   })
 }
 
-test "a species needs enough large stems for a verdict" with scenarios {
+test "with --min-dbh, a species needs enough large stems for a verdict" with scenarios {
   oaks = "3.9,12.3,50.4 2.5,18.4,29.9 5.5,1,31.3 6.5,3.5,44.9 11.1,13.9,5.2 17.1,14.4,7.3 "
     + "13.1,12.3,1 13.2,4.4,10.4 7.7,0.7,29.2 7.3,8.7,32 6.3,2.1,34.2 8,14.4,17.2 "
     + "3.8,13.1,56.4 3,2.1,20.8 6.4,11.5,25.7 2.6,9.1,17.6 7.1,20,32.7 8.1,6.6,52.9 "
@@ -968,7 +969,7 @@ test "--chart doesn't know a species whose stems were all left out" with scenari
   })
 }
 
-test "the smaller stems are left out of the scatters and the warnings too" with scenarios {
+test "--min-dbh leaves the smaller stems out of the scatters and the warnings" with scenarios {
   input = " DBH ;species;x;y\n 30 ;oak;50;50\n2;oak;50;50\n25;oak;600;200\n18;oak;600.06;200.08\n"
     + "5;oak;400;950\n4.9;ash;990;500\n"
   rows = """
@@ -1124,7 +1125,7 @@ test "against independence, coarse mapping gets the last warning" with scenarios
   })
 }
 
-test "one finely mapped stem hides that, however rare its species" with scenarios {
+test "one finely mapped stem of a rare species hides the warning of coarse mapping" with scenarios {
   input = "species,x,y\nyew,5000,5000.2\n" + rows_of("oak", "1000,500 1001,500 9000,9000 3000,4000")
   with_tool(() => {
     result = run_command("{coarse} --against independence", input: input)
@@ -1135,7 +1136,7 @@ test "one finely mapped stem hides that, however rare its species" with scenario
 type Grain = Int where 0 <= it <= 12
 type ShortStep = Int where 1 <= it <= 50
 
-test "any grain of over 1 cm and at least a quarter of the step is named, and no other" (
+test "mapping is called coarse just if its grain is over 1 cm and at least a quarter of the step" (
   grain: Grain,
   places: [(Grain, Grain); 3],
   step: ShortStep,
@@ -1192,7 +1193,7 @@ test "a pair that's judged at only some distances is listed, and not counted" wi
   })
 }
 
-test "if every pair is listed, there's no count of the others" with scenarios {
+test "if every pair is listed, there's no count of pairs that don't stand out" with scenarios {
   input = "species,x,y\n" + rows_of("sumac", "1,2 1,18") + rows_of("privet", "19,2 19,18")
   with_tool(() => {
     result = run_command("{two_distances} --width 20 --min-stems 2", input: input)

@@ -40,7 +40,7 @@ fn expect_plain_counts(layout: Layout, forests: [List<Label>], species: Size, ca
 
 type Few = Int where 1 <= it <= 3
 
-test "the counts are the plain version's" (
+test "one forest's counts are the plain version's" (
   stand: Stand,
   species: Few,
   fills_tallies: Bool,
@@ -81,7 +81,7 @@ test "pooled counts are the plain version's, and leave out the other species" (
   }
 }
 
-test "circles that have the same centers as the next are counted too" (seed: u32) {
+test "circles that have the same centers as the next have the plain version's counts" (seed: u32) {
   var rng = random.new(seed)
   points = List.filled_by(12, _ => Point { x: rng.between(0, 1000), y: rng.between(0, 1000) })
   labels = List.filled_by(points.size, _ => Label(rng.below(2)))

@@ -4,7 +4,7 @@ import ./plot { Plot, Point, Radii }
 
 const square = Plot { width: 1000, height: 1000 }
 
-test "K of a plot that's worked out by hand" {
+test "the real forest's K is as worked out by hand" {
   stand =
     census.parse("species,x,y\noak,5,5\noak,5,6\noak,1,5\npine,6,5\npine,0,0\nash,9,9", square)
   layout = Layout.new(square, stand.points, [100, 400, 500])
@@ -61,15 +61,15 @@ test "each forest's curves are the plain version's, across batches" (seed: u32) 
   expect_plain_columns(4, 24, pairs_of([0, 1]), 34, seed)
 }
 
-test "so are those of common and rare species alike" (seed: u32) {
+test "the curves of common and rare species alike are the plain version's" (seed: u32) {
   expect_plain_columns(20, 240, pairs_of([0, 15, 16, 18]), 2, seed)
 }
 
-test "so are those of the forests in a second round" {
+test "the curves of the forests in a second round are the plain version's" {
   expect_plain_columns(2, 40, pairs_of([0, 1]), forests_per_round + 1, 1)
 }
 
-test "so are those of more species than a byte can label" {
+test "the curves of more species than a byte can label are the plain version's" {
   expect_plain_columns(258, 1032, pairs_of([0, 16, each(254, 255, 256)]), 1, 1)
 }
 
@@ -88,7 +88,7 @@ fn woodlot(edit rng: random.Rng) -> Census {
   census.parse(text, Plot { width: 10_000, height: 8000 })
 }
 
-test "so are those of an ordinary run, with 25 distances and over a thousand stems" {
+test "the curves of an ordinary run, with 25 distances and over 1,000 stems, are the plain version's" {
   seed = each(0..8)
   var rng = random.new(seed)
   stand = woodlot(edit rng)
