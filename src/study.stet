@@ -6,7 +6,8 @@ import ./independence
 import ./model
 import ./pairs { Layout, numbers }
 import ./plot { Centimeters }
-import ./ripley { Forests, K, Pair }
+import ./ripley { K, Pair }
+import ./shuffles { Forests }
 
 // What the real forest is compared with. Independence means scatters and shifts.
 pub type Against = shuffles | independence
@@ -67,7 +68,7 @@ pub fn run(census: Census, layout: Layout, settings: Settings) -> List<Finding> 
     return findings
   }
 
-  forests = ripley.measure(census, layout, judged, settings.shuffles, settings.seed)
+  forests = shuffles.measure(census, layout, judged, settings.shuffles, settings.seed)
   parallel.filled_by(judged.size, at => judge(census, judged[at], forests, layout.radii))
 }
 
@@ -112,7 +113,7 @@ fn judge(census: Census, pair: Pair, forests: Forests, radii: [Centimeters]) -> 
   columns = forests.columns(census, pair)
   envelope = band.envelope(columns, forests.size)
   prove every k, column in columns { real.has_k(pair.a, pair.b, radii[k], column[0]) } by {
-    ripley.the_real_forest_comes_first(forests, census, pair, radii[k], column[0])
+    shuffles.the_real_forest_comes_first(forests, census, pair, radii[k], column[0])
   }
 
   readings = List.filled_by(columns.size, k => Reading {

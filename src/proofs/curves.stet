@@ -1,5 +1,5 @@
 // Why the batches' running sums give each forest's K.
-part of ripley
+part of shuffles
 
 spec fn Trial.are_pooled(
   self,
@@ -52,11 +52,6 @@ proof fn each_lane_is_a_shuffle(forests: Forests, at: Int) {
   claim at < forests.size or forests.labels(at) == forests.labels(at / batch_size * batch_size)
 }
 
-proof fn trees_have_their_labels(layout: Layout, labels: [Int], species: Int) {
-  require labels.size == layout.points.size
-  claim layout.forest(labels).stems(species) == labels.count(label => label == species)
-}
-
 proof fn each_forest_has_the_stems(forests: Forests, census: Census, at: Int, species: Int) {
   require forests.trial.is_of(census), 0 <= at < forests.rests.size * batch_size
   require 0 <= species < min(forests.trial.species, census.species.size)
@@ -64,7 +59,7 @@ proof fn each_forest_has_the_stems(forests: Forests, census: Census, at: Int, sp
 
   each_lane_is_a_shuffle(forests, at)
   unfold forests.forest(at)
-  trees_have_their_labels(forests.trial.layout, forests.labels(at), species)
+  ripley.trees_have_their_labels(forests.trial.layout, forests.labels(at), species)
   permutation_filter(forests.labels(at), forests.trial.real, label => label == species)
   prove forests.trial.real.count(label => label == species)
     == census.labels.count(label => label == species)

@@ -1,5 +1,5 @@
 // Why a round's batches hold each forest's plain counts, whichever counter they came from.
-part of ripley
+part of shuffles
 
 spec fn lane_labels(forests: [List<Int>], lane: Int) -> List<Int> {
   forests.get(if lane < forests.size { lane } else { 0 }) else []
