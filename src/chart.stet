@@ -5,9 +5,9 @@
 // less the true radius.
 import math { pi }
 import ./band { Side }
+import ./finding { Reading }
 import ./plot { Centimeters, in_meters }
 import ./ripley { K }
-import ./study { Reading }
 
 const rows = 12
 const usual_columns = 75

@@ -5,12 +5,13 @@ import parallel
 import ./band { Band }
 import ./census { Census }
 import ./chance { Stems }
+import ./finding { Finding, Reading }
 import ./model { Forest, Maps, Tree, map_of }
 import ./overlay { Curve, is_curve, own_maps }
 import ./pairs
 import ./plot { Centimeters, Plot, Point, Radii }
 import ./ripley { K, Pair }
-import ./study { Finding, Reading, Settings }
+import ./study { Settings }
 
 // The pairs are judged in batches, whose curves take about this many bytes.
 const usual_batch_bytes = 500_000_000
@@ -198,14 +199,7 @@ fn rank(pair: Pair, curves: [Curve], radii: [Centimeters]) -> Finding {
 
   columns = List.filled_by(radii.size, k => curves.map(curve => curve[k]))
   prove identical(columns, columns_of(curves, radii.size))
-  envelope = band.envelope(columns, curves.size)
-  readings = List.filled_by(radii.size, k => Reading {
-    distance: radii[k],
-    real: curves[0][k],
-    band: envelope.bands[k],
-  })
-
-  Finding { pair, readings, p_value: envelope.p_value }
+  Finding.new(pair, columns, curves.size, radii)
 }
 
 // A pair stands out only where it does in both turns.

@@ -4,9 +4,10 @@ import unicode
 import ./band { Side }
 import ./census { Census, in_centimeters }
 import ./chart
+import ./finding { Finding }
 import ./plot { Centimeters, Radii, in_meters }
 import ./ripley { Pair }
-import ./study { Against, Finding, Settings }
+import ./study { Against, Settings }
 import ./warnings
 
 pub fn summary(census: Census, radii: Radii, settings: Settings, findings: [Finding]) -> Text {

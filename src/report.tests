@@ -1,7 +1,7 @@
 import ./band { Band }
+import ./finding { Reading }
 import ./plot { Plot }
 import ./ripley { K }
-import ./study { Reading }
 
 // Makes a finding from its marks, which are half a meter apart.
 fn finding_of(a: Size, b: Size, strip: Str, p_value: F64 = 0.01) -> Finding {

@@ -7,10 +7,11 @@ import streams
 import system
 import ./band { Side }
 import ./census { Census }
+import ./finding { Finding }
 import ./pairs { Counts, Layout }
 import ./plot { in_meters }
 import ./ripley { K, Pair }
-import ./study { Against, Finding }
+import ./study { Against }
 
 // The header, the rows and `is_only_results` all go by this table.
 table Column   | holds: Content {

@@ -1,6 +1,6 @@
 import ./band { Band }
+import ./finding { Reading }
 import ./plot { Centimeters, Plot }
-import ./study { Reading }
 
 test "every pair has its counts, and only those that were judged have a band" {
   square = Plot { width: 1000, height: 1000 }

@@ -1,12 +1,12 @@
 // Compares the real forest with chance, for each species and pair that has enough stems.
 import parallel
-import ./band { Band, Side }
 import ./census { Census, Species }
+import ./finding { Finding }
 import ./independence
 import ./model
 import ./pairs { Layout, numbers }
 import ./plot { Centimeters }
-import ./ripley { K, Pair }
+import ./ripley { Pair }
 import ./shuffles { Forests }
 
 // What the real forest is compared with. Independence means scatters and shifts.
@@ -14,20 +14,6 @@ pub type Against = shuffles | independence
 
 // `shuffles` is also how many scatters and shifts there are.
 pub data Settings { shuffles: Size, seed: Int, min_stems: Size, against: Against = :shuffles }
-
-// The real K at one distance, and what the other forests gave there.
-pub data Reading { distance: Centimeters, real: K, band: Band }
-
-pub fn Reading.side(self) -> Side { @band.side(@real) }
-
-pub data Finding {
-  pair: Pair,
-  // These stop at the first distance where the real forest or another has no center.
-  readings: List<Reading>,
-  p_value: F64,
-}
-
-pub fn Finding.stands_out(self) -> Bool { @readings.any(reading => reading.side() != :within) }
 
 // Returns a finding for each species and pair that gets a verdict.
 pub fn run(census: Census, layout: Layout, settings: Settings) -> List<Finding> {
@@ -111,25 +97,9 @@ fn judge(census: Census, pair: Pair, forests: Forests, radii: [Centimeters]) -> 
   claim if forests.columns(census, pair) returns all { result.ranks_the_first(all, forests.size) }
 
   columns = forests.columns(census, pair)
-  envelope = band.envelope(columns, forests.size)
   prove every k, column in columns { real.has_k(pair.a, pair.b, radii[k], column[0]) } by {
     shuffles.the_real_forest_comes_first(forests, census, pair, radii[k], column[0])
   }
 
-  readings = List.filled_by(columns.size, k => Reading {
-    distance: radii[k],
-    real: columns[k][0],
-    band: envelope.bands[k],
-  })
-
-  Finding { pair, readings, p_value: envelope.p_value }
-}
-
-pub spec fn Finding.ranks_the_first(self, columns: [band.Column], forests: Size) -> Bool {
-  band.is_p_value(columns, forests, @p_value)
-    and @readings.size == columns.size
-    and every k, reading in @readings {
-      columns[k].first() == reading.real
-        and band.is_band(columns, forests, columns[k], reading.band)
-    }
+  Finding.new(pair, columns, forests.size, radii)
 }

@@ -1,5 +1,6 @@
 import random
 import ./plot { Plot }
+import ./band { Side }
 
 const square = Plot { width: 4000, height: 4000 }
 
