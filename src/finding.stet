@@ -1,5 +1,6 @@
 // What either comparison finds for one species or pair.
 import ./band { Band, Column, Side }
+import ./model { Forest }
 import ./plot { Centimeters }
 import ./ripley { K, Pair }
 
@@ -41,4 +42,12 @@ pub spec fn Finding.ranks_the_first(self, columns: [Column], forests: Size) -> B
       columns[k].first() == reading.real
         and band.is_band(columns, forests, columns[k], reading.band)
     }
+}
+
+// Whether the readings are at the first of these distances, and have this forest's K there.
+pub spec fn Finding.has_ks_of(self, real: Forest, radii: [Centimeters]) -> Bool {
+  every k, reading in @readings {
+    radii.get(k) == reading.distance
+      and real.has_k(@pair.a, @pair.b, reading.distance, reading.real)
+  }
 }

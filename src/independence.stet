@@ -11,7 +11,6 @@ import ./overlay { Curve, is_curve, own_maps }
 import ./pairs
 import ./plot { Centimeters, Plot, Point, Radii }
 import ./ripley { K, Pair }
-import ./study { Settings }
 
 // The pairs are judged in batches, whose curves take about this many bytes.
 const usual_batch_bytes = 500_000_000
@@ -19,8 +18,8 @@ const usual_batch_bytes = 500_000_000
 // All that a finding depends on, apart from its own stems. `forests` counts the real one.
 type Trial { plot: Plot, radii: Radii, forests: Size, seed: Int }
 
-fn Trial.new(plot: Plot, radii: Radii, settings: Settings) -> Trial {
-  Trial { plot, radii, forests: settings.shuffles + 1, seed: settings.seed }
+fn Trial.new(plot: Plot, radii: Radii, other_forests: Size, seed: Int) -> Trial {
+  Trial { plot, radii, forests: other_forests + 1, seed }
 }
 
 // Returns a finding for each of the judged, in order. Only tests lower `batch_bytes`.
@@ -28,7 +27,8 @@ pub fn run(
   census: Census,
   radii: Radii,
   judged: [Pair],
-  settings: Settings,
+  other_forests: Size,
+  seed: Int,
   batch_bytes: Size = usual_batch_bytes,
 ) -> List<Finding> {
   proved require every pair in judged { max(pair.a, pair.b) < census.species.size }
@@ -40,12 +40,16 @@ pub fn run(
   // Each goes only by its own stems, the plot, the distances, N and the seed.
   spec real = Forest { plot: census.plot, trees: trees_of(census) }
   claim every finding in result {
-    Trial.new(census.plot, radii, settings)
+    Trial.new(census.plot, radii, other_forests, seed)
         .is_finding(finding, real.maps(finding.pair.a, finding.pair.b))
       and is_real(finding, real.maps(finding.pair.a, finding.pair.b), radii)
   }
 
-  trial = Trial.new(census.plot, radii, settings)
+  claim every finding in result { finding.has_ks_of(real, radii) } by {
+    own_maps_give_the_real_ks(finding, real, radii)
+  }
+
+  trial = Trial.new(census.plot, radii, other_forests, seed)
   maps = maps_of(census)
   alone = judged.filter(pair => pair.a == pair.b)
   var findings = alone.map(pair => trial.judge_species(pair, maps[pair.a]))

@@ -4,6 +4,7 @@ import ./pairs { Layout }
 import ./plain
 import ./plot { Point, in_meters }
 import ./ripley { K }
+import ./study { Settings }
 
 const field = Plot { width: 4000, height: 3000 }
 
@@ -15,12 +16,9 @@ fn census_of(named: [(Text, Stems)]) -> Census {
   census.parse("species,x,y\n" + rows.join(""), field)
 }
 
-fn settings_of(seed: Int) -> Settings {
-  Settings { shuffles: 39, seed, min_stems: 2, against: :independence }
-}
-
 fn study_of(stand: Census, radii: Radii, seed: Int) -> List<Finding> {
-  study.run(stand, Layout.new(field, stand.points, radii), settings_of(seed))
+  settings = Settings { shuffles: 39, seed, min_stems: 2, against: :independence }
+  study.run(stand, Layout.new(field, stand.points, radii), settings)
 }
 
 // Returns stems in a square of this size, which is anywhere and may wrap around the edges.
@@ -106,7 +104,7 @@ test "the size of the batches changes no finding" {
   stand = census_of(some_species("a b c d e f g", edit rng))
   whole = study_of(stand, near_and_far, 1)
   judged = whole.map(finding => finding.pair)
-  expect run(stand, near_and_far, judged, settings_of(1), each(0, 30_000, 100_000)) == whole
+  expect run(stand, near_and_far, judged, 39, 1, each(0, 30_000, 100_000)) == whole
 }
 
 fn sides(finding: Finding) -> List<Side> { finding.readings.map(reading => reading.side()) }

@@ -1,19 +1,62 @@
-// Shuffles the species' labels among the stems, and works out K for the real forest and each
-// shuffle.
+// Compares each species and pair with shuffles of the species' labels among the stems.
 part proofs/curves, proofs/rounds
 
 import parallel
 import random
 import ./census { AnyLabel, Census }
 import ./common { query_of }
+import ./finding { Finding }
 import ./model { Forest, is_share }
 import ./neighbors { Block, Lists, Query, growth_of }
 import ./packed { Packed, Row, Totals, are_counts, batch_size }
 import ./pairs { Layout, are_stems, numbers }
+import ./plot { Centimeters }
 import ./ripley { K, Pair, possible_neighbors, share_of, stems_in }
 
 // This many forests share the making of the neighbor lists, and have their labels kept meanwhile.
 const forests_per_round = 32 * batch_size
+
+// Returns a finding for each of the judged, in order.
+pub fn run(
+  census: Census,
+  layout: Layout,
+  judged: [Pair],
+  shuffles: Size,
+  seed: Int,
+) -> List<Finding> {
+  proved require judged.size > 0, layout.plot == census.plot, layout.points == census.points
+  claim every finding in result { judged.has(finding.pair) }
+  claim every pair in judged {
+    any finding in result { finding.pair == pair }
+  }
+
+  spec real = layout.forest(numbers(census.labels))
+  claim every finding in result { finding.has_ks_of(real, layout.radii) }
+
+  forests = measure(census, layout, judged, shuffles, seed)
+  parallel.filled_by(judged.size, at => judge(census, judged[at], forests, layout.radii))
+}
+
+fn judge(census: Census, pair: Pair, forests: Forests, radii: [Centimeters]) -> Finding {
+  proved require forests.trial.is_of(census),
+    max(pair.a, pair.b) < forests.trial.species,
+    radii == forests.trial.layout.radii
+  spec real = forests.trial.layout.forest(numbers(census.labels))
+  claim result.pair == pair
+  claim every k, reading in result.readings {
+    radii.get(k) == reading.distance and real.has_k(pair.a, pair.b, reading.distance, reading.real)
+  }
+
+  // It's ranked among the shuffles, at each distance where they all have a K.
+  claim if forests.columns(census, pair) returns all { result.ranks_the_first(all, forests.size) }
+
+  columns = forests.columns(census, pair)
+  prove every k, column in columns { real.has_k(pair.a, pair.b, radii[k], column[0]) } by {
+    the_real_forest_comes_first(forests, census, pair, radii[k], column[0])
+  }
+
+  Finding.new(pair, columns, forests.size, radii)
+}
 
 // What's counted: `size` forests, for the first `species` species. The other species share the
 // next label.
@@ -90,13 +133,7 @@ data Rest {
 // Each forest's count of one species' centers, at one distance.
 type Centers = [u32; batch_size]
 
-pub fn measure(
-  census: Census,
-  layout: Layout,
-  wanted: [Pair],
-  shuffles: Size,
-  seed: Int,
-) -> Forests {
+fn measure(census: Census, layout: Layout, wanted: [Pair], shuffles: Size, seed: Int) -> Forests {
   proved require wanted.size > 0, layout.plot == census.plot, layout.points == census.points
   claim result.size == shuffles + 1,
     result.trial.is_of(census),
@@ -383,7 +420,7 @@ pub spec fn Forests.lack_a_k(self, pair: Pair, k: Int) -> Bool {
 }
 
 // Returns every forest's K at each distance, up to the first where some forest has none.
-pub fn Forests.columns(self, census: Census, pair: Pair) -> List<List<K>> {
+fn Forests.columns(self, census: Census, pair: Pair) -> List<List<K>> {
   proved require @trial.is_of(census), max(pair.a, pair.b) < @trial.species
   claim every k, column in result { column.size == @size and @are_ks(column, pair, k) }
   claim result.size == @trial.layout.radii.size

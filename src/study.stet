@@ -1,13 +1,10 @@
 // Compares the real forest with chance, for each species and pair that has enough stems.
-import parallel
 import ./census { Census, Species }
 import ./finding { Finding }
 import ./independence
-import ./model
 import ./pairs { Layout, numbers }
-import ./plot { Centimeters }
 import ./ripley { Pair }
-import ./shuffles { Forests }
+import ./shuffles
 
 // What the real forest is compared with. Independence means scatters and shifts.
 pub type Against = shuffles | independence
@@ -38,24 +35,13 @@ pub fn run(census: Census, layout: Layout, settings: Settings) -> List<Finding> 
 
   judged = judged_pairs(census.species, settings.min_stems)
   if judged.is_empty() { return [] }
-  if settings.against is :independence {
-    findings = independence.run(census, layout.radii, judged, settings)
-    prove real.trees == independence.trees_of(census)
-    prove every finding in findings {
-      every reading in finding.readings {
-        real.has_k(finding.pair.a, finding.pair.b, reading.distance, reading.real)
-      }
-    } by {
-      model.other_species_play_no_part(
-        real, finding.pair.a, finding.pair.b, reading.distance, reading.real,
-      )
-    }
 
-    return findings
+  prove real.trees == independence.trees_of(census)
+  match settings.against {
+    :shuffles => shuffles.run(census, layout, judged, settings.shuffles, settings.seed)
+    :independence =>
+      independence.run(census, layout.radii, judged, settings.shuffles, settings.seed)
   }
-
-  forests = shuffles.measure(census, layout, judged, settings.shuffles, settings.seed)
-  parallel.filled_by(judged.size, at => judge(census, judged[at], forests, layout.radii))
 }
 
 spec fn is_judged(species: [Species], pair: Pair, min_stems: Int) -> Bool {
@@ -81,25 +67,4 @@ fn judged_pairs(species: [Species], min_stems: Size) -> List<Pair> {
   }
 
   judged
-}
-
-fn judge(census: Census, pair: Pair, forests: Forests, radii: [Centimeters]) -> Finding {
-  proved require forests.trial.is_of(census),
-    max(pair.a, pair.b) < forests.trial.species,
-    radii == forests.trial.layout.radii
-  spec real = forests.trial.layout.forest(numbers(census.labels))
-  claim result.pair == pair
-  claim every k, reading in result.readings {
-    radii.get(k) == reading.distance and real.has_k(pair.a, pair.b, reading.distance, reading.real)
-  }
-
-  // It's ranked among the shuffles, at each distance where they all have a K.
-  claim if forests.columns(census, pair) returns all { result.ranks_the_first(all, forests.size) }
-
-  columns = forests.columns(census, pair)
-  prove every k, column in columns { real.has_k(pair.a, pair.b, radii[k], column[0]) } by {
-    shuffles.the_real_forest_comes_first(forests, census, pair, radii[k], column[0])
-  }
-
-  Finding.new(pair, columns, forests.size, radii)
 }

@@ -98,6 +98,16 @@ pub spec fn is_real(finding: Finding, own: Maps, radii: [Centimeters]) -> Bool {
   }
 }
 
+proof fn own_maps_give_the_real_ks(finding: Finding, real: Forest, radii: [Centimeters]) {
+  require is_real(finding, real.maps(finding.pair.a, finding.pair.b), radii)
+  claim finding.has_ks_of(real, radii)
+
+  Pair { a, b } = finding.pair
+  prove every reading in finding.readings { real.has_k(a, b, reading.distance, reading.real) } by {
+    model.other_species_play_no_part(real, a, b, reading.distance, reading.real)
+  }
+}
+
 spec fn Trial.is_own(self, finding: Finding, maps: [Stems]) -> Bool {
   own = own_maps(@plot, maps, finding.pair)
   @is_finding(finding, own) and is_real(finding, own, @radii)
