@@ -1,10 +1,11 @@
-// Decides where the real curve stands out from the shuffles'.
+// Decides where the real forest's curve stands out from those of the other forests, which may be
+// shuffles, scatters or shifts.
 //
 // Testing each distance by itself would find a pattern in most random forests, since there are many
 // distances. So whole curves are ranked by how extreme they are, the most extreme 5% are set aside,
 // and the band is what the rest cover. This is the global envelope by extreme rank length, from
 // Myllymäki and others, "Global envelope tests for spatial processes" (2017). It treats the real
-// forest like any other, so if its labels are only luck, it's as unlikely as any to be set aside.
+// forest like any other, so if its pattern is only luck, it's as unlikely as any to be set aside.
 part proofs/band
 
 import sorted/numbers
@@ -13,9 +14,9 @@ import ./ripley { K }
 // One forest in this many may lie outside the band.
 pub const odds = 20
 
-// Returns how many shuffles it takes to be sure that a curve stands out if it's beyond them all at
-// just one distance. Each distance has a lowest and a highest forest, and all must be set aside.
-pub fn shuffles_needed(distances: Size) -> Int { 2 * distances * odds - 1 }
+// Returns how many other forests it takes to be sure that a curve stands out if it's beyond them
+// all at just one distance. Each distance has a lowest and a highest, and all must be set aside.
+pub fn other_forests_needed(distances: Size) -> Int { 2 * distances * odds - 1 }
 
 pub data Band { low: K, high: K }
 
@@ -131,7 +132,7 @@ pub fn envelope(columns: [Column], forests: Size) -> Envelope {
   Envelope { bands, p_value: F64(real_rank) / F64(forests) }
 }
 
-// If the labels are only luck, the real forest is as likely to be any one of the forests. Whichever
+// If its pattern is only luck, the real forest is as likely to be any one of the forests. Whichever
 // it changes places with, it gets the rank that that one had.
 pub proof fn first_place_is_like_any_other(columns: [Column], forests: Size, forest: Size) {
   require is_table(columns, forests), forest < forests

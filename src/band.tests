@@ -2,12 +2,12 @@ import random
 
 fn column_of(values: [Int]) -> Column { values.map(value => K(F32(value))) }
 
-fn ramp(real: Int, shuffles: Int) -> Column {
-  column_of([real] + List.filled_by(shuffles, shuffle => 10 + shuffle))
+fn ramp(real: Int, others: Int) -> Column {
+  column_of([real] + List.filled_by(others, forest => 10 + forest))
 }
 
-test "a curve beyond all the shuffles stands out, on its own side" {
-  expect shuffles_needed(2) == 79
+test "a curve beyond all the others stands out, on its own side" {
+  expect other_forests_needed(2) == 79
   high = envelope([ramp(30, 79), ramp(99, 79)], 80)
   expect high.bands[0].side(30.0) == :within
   expect high.bands[1].side(99.0) == :above
@@ -18,18 +18,18 @@ test "a curve beyond all the shuffles stands out, on its own side" {
   expect low.bands[0].side(1.0) == :below
 }
 
-test "with too few shuffles, a curve that's extreme at only one distance may be missed" {
+test "with too few forests, a curve that's extreme at only one distance may be missed" {
   expect envelope([ramp(30, 39), ramp(99, 39)], 40).bands[1].side(99.0) == :within
 }
 
-test "with enough shuffles, a curve that's extreme at only one distance stands out" (
-  others: Distances,
+test "with enough forests, a curve that's extreme at only one distance stands out" (
+  noisy: Distances,
   seed: u32,
 ) {
   var rng = random.new(seed)
-  shuffles = shuffles_needed(others + 1)
-  noise = List.filled_by(others, _ => column_of(List.filled_by(shuffles + 1, _ => rng.below(9999))))
-  expect envelope(noise + [ramp(1, shuffles)], shuffles + 1).bands[others].side(1.0) == :below
+  others = other_forests_needed(noisy + 1)
+  noise = List.filled_by(noisy, _ => column_of(List.filled_by(others + 1, _ => rng.below(9999))))
+  expect envelope(noise + [ramp(1, others)], others + 1).bands[noisy].side(1.0) == :below
 }
 
 test "when every forest is the same, none stands out" {
@@ -38,7 +38,7 @@ test "when every forest is the same, none stands out" {
   expect same.bands[0].side(7.0) == :within
 }
 
-test "having no neighbors isn't extreme if most shuffles have none" {
+test "having no neighbors isn't extreme if most forests have none" {
   column = column_of([0, 0, 0, 5, 0, 3])
   expect column.map(value => Sorted.new(column).depth(value)) == [4, 4, 4, 1, 4, 2]
 }

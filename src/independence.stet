@@ -16,10 +16,10 @@ import ./ripley { K, Pair }
 const usual_batch_bytes = 500_000_000
 
 // All that a finding depends on, apart from its own stems. `forests` counts the real one.
-type Trial { plot: Plot, radii: Radii, forests: Size, seed: Int }
+type Setup { plot: Plot, radii: Radii, forests: Size, seed: Int }
 
-fn Trial.new(plot: Plot, radii: Radii, other_forests: Size, seed: Int) -> Trial {
-  Trial { plot, radii, forests: other_forests + 1, seed }
+fn Setup.new(plot: Plot, radii: Radii, other_forests: Size, seed: Int) -> Setup {
+  Setup { plot, radii, forests: other_forests + 1, seed }
 }
 
 // Returns a finding for each of the judged, in order. Only tests lower `batch_bytes`.
@@ -40,7 +40,7 @@ pub fn run(
   // Each goes only by its own stems, the plot, the distances, N and the seed.
   spec real = Forest { plot: census.plot, trees: trees_of(census) }
   claim every finding in result {
-    Trial.new(census.plot, radii, other_forests, seed)
+    Setup.new(census.plot, radii, other_forests, seed)
         .is_finding(finding, real.maps(finding.pair.a, finding.pair.b))
       and is_real(finding, real.maps(finding.pair.a, finding.pair.b), radii)
   }
@@ -49,21 +49,21 @@ pub fn run(
     own_maps_give_the_real_ks(finding, real, radii)
   }
 
-  trial = Trial.new(census.plot, radii, other_forests, seed)
+  setup = Setup.new(census.plot, radii, other_forests, seed)
   maps = maps_of(census)
   alone = judged.filter(pair => pair.a == pair.b)
-  var findings = alone.map(pair => trial.judge_species(pair, maps[pair.a]))
-  groups = alone.size.ceil_div(trial.species_per_group(batch_bytes))
+  var findings = alone.map(pair => setup.judge_species(pair, maps[pair.a]))
+  groups = alone.size.ceil_div(setup.species_per_group(batch_bytes))
   batches = batches_of(judged.filter(pair => pair.a != pair.b), groups)
   for at, batch in batches {
-    invariant every finding in findings { judged.has(finding.pair) and trial.is_own(finding, maps) }
+    invariant every finding in findings { judged.has(finding.pair) and setup.is_own(finding, maps) }
     invariant every pair in judged {
       if pair.a == pair.b or batches[..at].any(done => done.has(pair)) {
         any finding in findings { finding.pair == pair }
       }
     }
 
-    if not batch.is_empty() { findings.append(trial.judge_pairs(batch, maps)) }
+    if not batch.is_empty() { findings.append(setup.judge_pairs(batch, maps)) }
   }
 
   in_order(findings)
@@ -119,12 +119,12 @@ fn maps_of(census: Census) -> List<Stems> {
   maps
 }
 
-fn Trial.species_per_group(self, batch_bytes: Size) -> Int {
+fn Setup.species_per_group(self, batch_bytes: Size) -> Int {
   curve_bytes = 4 * @radii.size + 48
   max((batch_bytes / (2 * @forests * curve_bytes)).isqrt(), 1)
 }
 
-fn Trial.judge_species(self, pair: Pair, stems: Stems) -> Finding {
+fn Setup.judge_species(self, pair: Pair, stems: Stems) -> Finding {
   proved require @plot.holds_all(stems)
   spec own = Maps { plot: @plot, a: stems, b: stems, is_one_species: true }
   claim result.pair == pair, @is_finding(result, own), is_real(result, own, @radii)
@@ -135,7 +135,7 @@ fn Trial.judge_species(self, pair: Pair, stems: Stems) -> Finding {
   finding
 }
 
-fn Trial.measure_scatter(self, stems: Stems, forest: Size) -> Curve {
+fn Setup.measure_scatter(self, stems: Stems, forest: Size) -> Curve {
   proved require @plot.holds_all(stems), forest < @forests
   claim @is_scatter(result, stems, forest)
 
@@ -143,7 +143,7 @@ fn Trial.measure_scatter(self, stems: Stems, forest: Size) -> Curve {
   overlay.curves(@plot, @radii, [scatter], [Pair { a: 0, b: 0 }])[0]
 }
 
-fn Trial.judge_pairs(self, batch: [Pair], maps: [Stems]) -> List<Finding> {
+fn Setup.judge_pairs(self, batch: [Pair], maps: [Stems]) -> List<Finding> {
   proved require every stems in maps { @plot.holds_all(stems) }
   proved require every pair in batch { pair.a != pair.b }
   claim result.size == batch.size
@@ -176,7 +176,7 @@ fn place_of(species: [Size], label: Size) -> Size {
 
 // Returns a curve for each turn, in which map `a` slides and map `b` stays. Every map is laid on
 // the plot twice, as it stands and as it has slid, so that one count serves for all the turns.
-fn Trial.measure_shift(self, maps: [Stems], turns: [Pair], forest: Size) -> List<Curve> {
+fn Setup.measure_shift(self, maps: [Stems], turns: [Pair], forest: Size) -> List<Curve> {
   proved require forest < @forests, every stems in maps { @plot.holds_all(stems) }
   proved require every turn in turns { max(turn.a, turn.b) < maps.size }
   claim result.size == turns.size

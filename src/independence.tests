@@ -17,7 +17,7 @@ fn census_of(named: [(Text, Stems)]) -> Census {
 }
 
 fn study_of(stand: Census, radii: Radii, seed: Int) -> List<Finding> {
-  settings = Settings { shuffles: 39, seed, min_stems: 2, against: :independence }
+  settings = Settings { other_forests: 39, seed, min_stems: 2, against: :independence }
   study.run(stand, Layout.new(field, stand.points, radii), settings)
 }
 

@@ -21,7 +21,7 @@ type Shuffles = Int where 39 <= it <= 1_000_000_000
 type MinStems = Int where 2 <= it <= 1_000_000_000
 
 // Any number of shuffles that's accepted can show a pattern at a single distance.
-claim every shuffles: Shuffles { shuffles >= band.shuffles_needed(1) }
+claim every shuffles: Shuffles { shuffles >= band.other_forests_needed(1) }
 
 // Shows where a plot's tree species cluster or avoid each other. CENSUS is a CSV file, or - for
 // standard input, with the columns species, x and y, in meters from the plot's corner.
@@ -143,7 +143,7 @@ fn run(options: Options) {
 
   layout = Layout.new(stand.plot, stand.points, radii)
   settings = Settings {
-    shuffles: options.shuffles,
+    other_forests: options.shuffles,
     seed: options.seed,
     min_stems: options.min_stems,
     against: options.against,

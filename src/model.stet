@@ -6,7 +6,7 @@ import ./plot { Plot, Point, holds_circle }
 
 pub spec data Tree { point: Point, label: Int }
 
-// One labeling of a plot's stems: the real one, or a shuffle.
+// A plot's labeled stems: the real ones, or those of a shuffle, a scatter or a shift.
 pub spec data Forest { plot: Plot, trees: List<Tree> }
 
 // A neighbor exactly on the circle is inside it.

@@ -1,5 +1,5 @@
-// Counts one forest's pairs of stems by species and distance. A forest is one labeling of the
-// stems: the real one, or a shuffle.
+// Counts one forest's pairs of stems by species and distance. A forest is a layout of stems and a
+// label for each. Shuffles share the real layout, and each scatter or shift has its own.
 //
 // Centers are taken a species at a time, so that the tally of their neighbors stays in the cache.
 part proofs/pairs, proofs/tally
@@ -16,7 +16,7 @@ const centers_at_once = 16
 
 const lanes = 16
 
-// Where the stems are, which all forests share.
+// Where the stems are, whatever their labels.
 pub type Layout {
   pub readonly plot: Plot,
   pub readonly points: List<Point>,

@@ -55,7 +55,7 @@ fn introduction(census: Census, radii: Radii, settings: Settings) -> Text {
     :independence => ("scatters and shifts", "than by chance alone")
   }
 
-  forests = "{settings.shuffles.with_commas()} {kind} (seed {settings.seed})"
+  forests = "{settings.other_forests.with_commas()} {kind} (seed {settings.seed})"
   headline = "{stems} of {census.species.size} species in {size}, against {forests}.\n"
   key = """
     Each mark is a distance, {span(radii[0], radii[radii.size - 1])} m in steps of {in_meters(radii[0])} m. Within it there are:
@@ -125,8 +125,8 @@ fn cautions(census: Census, radii: Radii, settings: Settings, findings: [Finding
     text.add("To allow for that, give --against independence.\n")
   }
 
-  needed = band.shuffles_needed(radii.size)
-  if settings.shuffles < needed {
+  needed = band.other_forests_needed(radii.size)
+  if settings.other_forests < needed {
     text.add("A pattern at only a few distances may be missed with under {needed} shuffles.\n")
   }
 

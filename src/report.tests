@@ -37,7 +37,7 @@ fn census_of(species: [(Str, Size)]) -> Census {
   census.parse("species,x,y\n" + rows.join(""), Plot { width: 2000, height: 1250 })
 }
 
-const settings = Settings { shuffles: 99, seed: 7, min_stems: 30 }
+const settings = Settings { other_forests: 99, seed: 7, min_stems: 30 }
 
 test "the summary lists every species, and the pairs that stand out" {
   stand = census_of([("oak", 1200), ("hêtre", 50), ("ash", 30), ("yew\u{1b}", 29)])

@@ -9,8 +9,8 @@ import ./shuffles
 // What the real forest is compared with. Independence means scatters and shifts.
 pub type Against = shuffles | independence
 
-// `shuffles` is also how many scatters and shifts there are.
-pub data Settings { shuffles: Size, seed: Int, min_stems: Size, against: Against = :shuffles }
+// `other_forests` is how many shuffles there are, or how many scatters and how many shifts.
+pub data Settings { other_forests: Size, seed: Int, min_stems: Size, against: Against = :shuffles }
 
 // Returns a finding for each species and pair that gets a verdict.
 pub fn run(census: Census, layout: Layout, settings: Settings) -> List<Finding> {
@@ -38,9 +38,9 @@ pub fn run(census: Census, layout: Layout, settings: Settings) -> List<Finding> 
 
   prove real.trees == independence.trees_of(census)
   match settings.against {
-    :shuffles => shuffles.run(census, layout, judged, settings.shuffles, settings.seed)
+    :shuffles => shuffles.run(census, layout, judged, settings.other_forests, settings.seed)
     :independence =>
-      independence.run(census, layout.radii, judged, settings.shuffles, settings.seed)
+      independence.run(census, layout.radii, judged, settings.other_forests, settings.seed)
   }
 }
 

@@ -7,7 +7,7 @@ const square = Plot { width: 4000, height: 4000 }
 fn study(rows: Str, min_stems: Size = 30, seed: Int = 1) -> List<Finding> {
   stand = census.parse("species,x,y\n{rows}", square)
   layout = Layout.new(square, stand.points, [200, 400, 600])
-  run(stand, layout, Settings { shuffles: 99, seed, min_stems })
+  run(stand, layout, Settings { other_forests: 99, seed, min_stems })
 }
 
 // Returns rows for stems that are scattered over a square, from `low` to `high` meters.

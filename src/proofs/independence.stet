@@ -2,7 +2,7 @@
 part of independence
 
 // What a finding has to be. This sees only the finding's own maps: no name, and no other species.
-spec fn Trial.is_finding(self, finding: Finding, own: Maps) -> Bool {
+spec fn Setup.is_finding(self, finding: Finding, own: Maps) -> Bool {
   opaque
   if own.is_one_species {
     return any curves: List<Curve> {
@@ -17,11 +17,11 @@ spec fn Trial.is_finding(self, finding: Finding, own: Maps) -> Bool {
   }
 }
 
-spec fn Trial.are_scatters(self, curves: [Curve], stems: [Point]) -> Bool {
+spec fn Setup.are_scatters(self, curves: [Curve], stems: [Point]) -> Bool {
   curves.size == @forests and every forest, curve in curves { @is_scatter(curve, stems, forest) }
 }
 
-spec fn Trial.is_scatter(self, curve: [K], stems: [Point], forest: Int) -> Bool {
+spec fn Setup.is_scatter(self, curve: [K], stems: [Point], forest: Int) -> Bool {
   0 <= forest < @forests
     and stems.size <= 1 << 48
     and @plot.holds_all(stems)
@@ -30,12 +30,12 @@ spec fn Trial.is_scatter(self, curve: [K], stems: [Point], forest: Int) -> Bool 
     }
 }
 
-spec fn Trial.are_shifts(self, curves: [Curve], slides: [Point], stays: [Point]) -> Bool {
+spec fn Setup.are_shifts(self, curves: [Curve], slides: [Point], stays: [Point]) -> Bool {
   curves.size == @forests
     and every forest, curve in curves { @is_shift(curve, slides, stays, forest) }
 }
 
-spec fn Trial.is_shift(self, curve: [K], slides: [Point], stays: [Point], forest: Int) -> Bool {
+spec fn Setup.is_shift(self, curve: [K], slides: [Point], stays: [Point], forest: Int) -> Bool {
   0 <= forest < @forests
     and if chance.shift(@plot, @seed, forest) returns shift {
       slid = slides.map(stem => chance.slid(@plot, stem, shift))
@@ -108,32 +108,32 @@ proof fn own_maps_give_the_real_ks(finding: Finding, real: Forest, radii: [Centi
   }
 }
 
-spec fn Trial.is_own(self, finding: Finding, maps: [Stems]) -> Bool {
+spec fn Setup.is_own(self, finding: Finding, maps: [Stems]) -> Bool {
   own = own_maps(@plot, maps, finding.pair)
   @is_finding(finding, own) and is_real(finding, own, @radii)
 }
 
 proof fn both_turns_make_a_finding(
-  trial: Trial,
+  setup: Setup,
   finding: Finding,
   own: Maps,
   first: List<Curve>,
   second: List<Curve>,
 ) {
-  require own.plot == trial.plot,
+  require own.plot == setup.plot,
     not own.is_one_species,
-    trial.plot.holds_all(own.a),
+    setup.plot.holds_all(own.a),
     first.size > 0
-  require trial.are_shifts(first, own.a, own.b), trial.are_shifts(second, own.b, own.a)
-  require is_ranking_of_both(finding, first, second, trial.radii)
+  require setup.are_shifts(first, own.a, own.b), setup.are_shifts(second, own.b, own.a)
+  require is_ranking_of_both(finding, first, second, setup.radii)
   require every k, reading in finding.readings {
-    trial.radii.get(k) == reading.distance
+    setup.radii.get(k) == reading.distance
       and k < first[0].size
       and identical(reading.real, first[0][k])
   }
 
-  claim trial.is_finding(finding, own), is_real(finding, own, trial.radii)
+  claim setup.is_finding(finding, own), is_real(finding, own, setup.radii)
 
-  prove trial.is_shift(first[0], own.a, own.b, 0)
-  prove is_curve(own, trial.radii, first[0])
+  prove setup.is_shift(first[0], own.a, own.b, 0)
+  prove is_curve(own, setup.radii, first[0])
 }
