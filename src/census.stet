@@ -10,21 +10,6 @@ const most_species = 65_535
 // A position in a list of species.
 pub type Label = u32
 
-// A label of any width. The shuffles' labels take much of the memory, so they're kept narrow.
-pub trait AnyLabel { number(self) -> u32 }
-
-u8 is AnyLabel {
-  fn number(self) -> u32 { self }
-}
-
-u16 is AnyLabel {
-  fn number(self) -> u32 { self }
-}
-
-u32 is AnyLabel {
-  fn number(self) -> u32 { self }
-}
-
 pub data Species { name: Text, stems: Size }
 
 // A stem's diameter at breast height, in centimeters.

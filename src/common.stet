@@ -9,13 +9,12 @@
 part proofs/batch, proofs/digits
 
 import masks
-import ./census { AnyLabel }
 import ./neighbors {
   Block, Lists, Member, Neighbor, Page, Pass, Query, Share, are_members, group_size, has_number,
   label_at, most_neighbors, shares_of,
 }
 import ./packed { Totals, batch_size }
-import ./pairs { numbers }
+import ./pairs { AnyLabel, numbers }
 import ./tiles
 
 // This many species are common.

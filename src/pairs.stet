@@ -5,7 +5,7 @@
 part proofs/pairs, proofs/tally
 
 import parallel
-import ./census { AnyLabel, Label }
+import ./census { Label }
 import ./model { Forest, Tree, in_circle, is_near }
 import ./packed { Totals }
 import ./plot { Plot, Point, Radii, holds_circle, is_reach }
@@ -15,6 +15,21 @@ import ./tiles { Finds, Grid, Search, Selection, Strips, cells_within }
 const centers_at_once = 16
 
 const lanes = 16
+
+// A label of any width. The shuffles' labels take much of the memory, so they're kept narrow.
+pub trait AnyLabel { number(self) -> u32 }
+
+u8 is AnyLabel {
+  fn number(self) -> u32 { self }
+}
+
+u16 is AnyLabel {
+  fn number(self) -> u32 { self }
+}
+
+u32 is AnyLabel {
+  fn number(self) -> u32 { self }
+}
 
 // Where the stems are, whatever their labels.
 pub type Layout {

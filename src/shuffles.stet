@@ -3,13 +3,13 @@ part proofs/curves, proofs/rounds
 
 import parallel
 import random
-import ./census { AnyLabel, Census }
+import ./census { Census }
 import ./common { query_of }
 import ./finding { Finding }
 import ./model { Forest, is_share }
 import ./neighbors { Block, Lists, Query, growth_of }
 import ./packed { Packed, Row, Totals, are_counts, batch_size }
-import ./pairs { Layout, are_stems, numbers }
+import ./pairs { AnyLabel, Layout, are_stems, numbers }
 import ./plot { Centimeters }
 import ./ripley { K, Pair, possible_neighbors, share_of, stems_in }
 
