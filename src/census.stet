@@ -2,6 +2,7 @@
 import csv
 import parallel
 import unicode
+import ./cells { read_hundredths, trimmed }
 import ./plot { Plot, Point }
 
 // The counters keep a label in 16 bits, and need one more for the species that they leave out.
@@ -82,14 +83,14 @@ spec fn entry_at(name: [u8], point: Point) -> Entry { Entry { name, x: point.x, 
 
 spec fn entry_of(row: [List<u8>], columns: Columns) -> Entry? {
   name = try trimmed(try row.get(columns.species))
-  x = try plot.read_meters(try trimmed(try row.get(columns.x)))
-  y = try plot.read_meters(try trimmed(try row.get(columns.y)))
-  Entry { name: name.bytes, x: x.units, y: y.units }
+  x = try read_hundredths(try trimmed(try row.get(columns.x)))
+  y = try read_hundredths(try trimmed(try row.get(columns.y)))
+  Entry { name: name.bytes, x, y }
 }
 
 // A row's diameter, in hundredths of a centimeter.
 spec fn dbh_of(row: [List<u8>], column: Size) -> Int? {
-  plot.read_meters(try trimmed(try row.get(column)))?.units
+  read_hundredths(try trimmed(try row.get(column)))
 }
 
 spec fn takes_part(row: [List<u8>], cutoff: Cutoff?) -> Bool {
@@ -107,10 +108,6 @@ spec fn is_in_plot(row: [List<u8>], columns: Columns, plot: Plot) -> Bool {
   entry_of(row, columns) is some(entry)
     and 0 <= entry.x <= plot.width
     and 0 <= entry.y <= plot.height
-}
-
-spec fn trimmed(cell: [u8]) -> Str? {
-  if is_utf8(cell) and cell.size <= 1 << 48 { unicode.trim(cell) } else { none }
 }
 
 // The rows that a reader has yet to read.
@@ -397,11 +394,9 @@ fn is_large_enough(line: Int, row: [Text], cutoff: Cutoff?) -> Bool {
 
   Cutoff { column, min_dbh } = cutoff else return true
   cell = unicode.trim(row[column])
-
-  // The unit isn't a coordinate's, but the rounding to two decimals is.
-  dbh = plot.read_meters(cell) else fail Problem.not_a_dbh(line, cell)
-  if dbh.units < 0 { fail Problem.negative_dbh(line, cell) }
-  dbh.units >= min_dbh.units
+  dbh = read_hundredths(cell) else fail Problem.not_a_dbh(line, cell)
+  if dbh < 0 { fail Problem.negative_dbh(line, cell) }
+  dbh >= min_dbh.units
 }
 
 // To CSV, a ditto mark or an unclosed quote opens a cell that runs on to the next ", and so makes
@@ -421,7 +416,7 @@ fn follows_a_ditto_mark(cell: Str, separator: csv.Separator) -> Bool {
 
 fn is_like_a_row(cells: [Str], columns: Columns) -> Bool {
   cells.size >= columns.count or [columns.x, columns.y].all(at => {
-    cells.get(at) is some(cell) and plot.read_meters(unicode.trim(cell)) is not none
+    cells.get(at) is some(cell) and read_hundredths(unicode.trim(cell)) is not none
   })
 }
 
@@ -432,6 +427,5 @@ fn column(line: Size, names: [Text], name: Str) -> Size {
 
 // Returns a cell's number of meters in centimeters.
 fn coordinate(line: Int, heading: Str, cell: Str) -> Int {
-  meters = plot.read_meters(cell) else fail Problem.not_meters(line, heading, cell)
-  meters.units
+  read_hundredths(cell) else fail Problem.not_meters(line, heading, cell)
 }

@@ -12,21 +12,6 @@ pub data Point { x: Centimeters, y: Centimeters }
 
 pub data Plot { width: Centimeters, height: Centimeters }
 
-// Reads a number of meters, and rounds it to the nearest centimeter.
-pub fn read_meters(text: Str) -> Meters? { read_whole_centimeters(text) else read_any_meters(text) }
-
-fn read_any_meters(text: Str) -> Meters? { Meters.from_float(try text.to_float(), :half_up) }
-
-// Most coordinates are a few digits with at most two decimals, which need no float and no rounding.
-fn read_whole_centimeters(text: Str) -> Meters? {
-  (whole, rest) = text.cut('.')
-  decimals = rest else "0"
-  if whole.size > 8 or decimals.size > 2 { return none }
-
-  (meters, fraction) = (try whole.parse_digits(10), try decimals.parse_digits(10))
-  Meters.units(100 * meters + (if decimals.size == 1 { 10 * fraction } else { fraction }))
-}
-
 // Writes a length in meters, with no more decimals than it needs.
 pub fn in_meters(length: Centimeters) -> Text {
   Meters.units(length).text().without_trailing_zeros()
