@@ -3,6 +3,7 @@ import csv
 import parallel
 import unicode
 import ./cells { read_hundredths, trimmed }
+import ./diameter { Cutoff, Dbh, is_under, takes_part }
 import ./plot { Plot, Point }
 
 // The counters keep a label in 16 bits, and need one more for the species that they leave out.
@@ -12,12 +13,6 @@ const most_species = 65_535
 pub type Label = u32
 
 pub data Species { name: Text, stems: Size }
-
-// A stem's diameter at breast height, in centimeters.
-pub type Dbh = Decimal(2)
-
-// Writes a diameter with no more decimals than it needs.
-pub fn in_centimeters(dbh: Dbh) -> Text { dbh.text().without_trailing_zeros() }
 
 // Neither order depends on the order of the file's rows, so sorting a file can't change a result.
 pub type Census {
@@ -40,27 +35,20 @@ pub type Problem =
   | not_utf8(line: Int)
   | no_column(Text)
   | no_stems
-  | none_large_enough(min_dbh: Dbh)
   | too_many_species
   | no_species(line: Int)
   | not_meters(line: Int, column: Text, cell: Text)
-  | not_a_dbh(line: Int, cell: Text)
-  | negative_dbh(line: Int, cell: Text)
   | outside(line: Int, x: Text, y: Text)
   | joined_rows(line: Int)
 
 pub fn Problem.message(self) -> Text {
   match self {
     :not_utf8(line) => "line {line}: the census isn't UTF-8"
-    :no_column("dbh") => "no column is named dbh, which --min-dbh needs"
     :no_column(name) => "no column is named {name}. The first row must name species, x and y"
     :no_stems => "the census has no stems"
-    :none_large_enough(min_dbh) => "no stem has a dbh of at least {in_centimeters(min_dbh)} cm"
     :too_many_species => "the census names more than {most_species.with_commas()} species"
     :no_species(line) => "line {line}: the species is blank"
     :not_meters(line, column, cell) => "line {line}: {column} is \"{cell}\", not a number of meters"
-    :not_a_dbh(line, cell) => "line {line}: dbh is \"{cell}\", not a number of centimeters"
-    :negative_dbh(line, cell) => "line {line}: dbh is {cell}, but a diameter can't be below 0"
     :outside(line, x, y) => "line {line}: the stem at x = {x}, y = {y} is outside the plot"
     :joined_rows(line) => "line {line}: a \" joins this row to the next, which would lose a stem"
   }
@@ -70,9 +58,6 @@ const separators: [csv.Separator; 4] = [',', ';', '\t', '|']
 
 // How many cells a row has, and which of them are read.
 data Columns { count: Size, species: Size, x: Size, y: Size }
-
-// A stem takes part only if the diameter in this column is at least `min_dbh`.
-data Cutoff { column: Size, min_dbh: Dbh }
 
 data Stem { label: Label, point: Point }
 
@@ -86,22 +71,6 @@ spec fn entry_of(row: [List<u8>], columns: Columns) -> Entry? {
   x = try read_hundredths(try trimmed(try row.get(columns.x)))
   y = try read_hundredths(try trimmed(try row.get(columns.y)))
   Entry { name: name.bytes, x, y }
-}
-
-// A row's diameter, in hundredths of a centimeter.
-spec fn dbh_of(row: [List<u8>], column: Size) -> Int? {
-  read_hundredths(try trimmed(try row.get(column)))
-}
-
-spec fn takes_part(row: [List<u8>], cutoff: Cutoff?) -> Bool {
-  Cutoff { column, min_dbh } = cutoff else return true
-  dbh_of(row, column) is some(dbh) and dbh >= min_dbh.units
-}
-
-// A number below 0, such as -999, is no diameter. It says that the stem wasn't measured.
-spec fn is_under(row: [List<u8>], cutoff: Cutoff?) -> Bool {
-  Cutoff { column, min_dbh } = cutoff else return false
-  dbh_of(row, column) is some(dbh) and 0 <= dbh < min_dbh.units
 }
 
 spec fn is_in_plot(row: [List<u8>], columns: Columns, plot: Plot) -> Bool {
@@ -159,15 +128,18 @@ fn read_header(edit reader: csv.Reader) -> Columns {
   (line, names) = (reader.line, headings(reader.row))
   Columns {
     count: names.size,
-    species: column(line, names, "species"),
-    x: column(line, names, "x"),
-    y: column(line, names, "y"),
+    species: required_column(line, names, "species"),
+    x: required_column(line, names, "x"),
+    y: required_column(line, names, "y"),
   }
 }
 
 // This plays no part in finding the separator, so that a header which lacks only dbh is told so.
 fn find_cutoff(header: csv.Reader, min_dbh: Dbh?) -> Cutoff? {
-  Cutoff { min_dbh: try min_dbh, column: column(header.line, headings(header.row), "dbh") }
+  least = try min_dbh
+  column =
+    find_column(header.line, headings(header.row), "dbh") else fail diameter.Problem.no_column
+  Cutoff { column, min_dbh: least }
 }
 
 fn headings(header: [Text]) -> List<Text> { header.map(name => unicode.trim(name).lower_ascii()) }
@@ -213,7 +185,10 @@ fn read_rows(
   var (stems, left_out) =
     read_stems(edit reader, separator, columns, cutoff, plot, edit first_labels)
   if stems.is_empty() {
-    if left_out > 0 and cutoff?.min_dbh is some(min_dbh) { fail Problem.none_large_enough(min_dbh) }
+    if left_out > 0 and cutoff?.min_dbh is some(min_dbh) {
+      fail diameter.Problem.none_large_enough(min_dbh)
+    }
+
     fail Problem.no_stems
   }
 
@@ -360,7 +335,7 @@ fn read_stems(
     (species, point) = read_stem(line, row, columns, plot)
 
     // This comes last, since a bad row stops the run however small its stem is.
-    if not is_large_enough(line, row, cutoff) {
+    if not diameter.is_large_enough(line, row, cutoff) {
       left_out += 1
       continue
     }
@@ -386,19 +361,6 @@ fn read_stem(line: Int, row: [Text], columns: Columns, plot: Plot) -> (Str, Poin
   (species, point)
 }
 
-fn is_large_enough(line: Int, row: [Text], cutoff: Cutoff?) -> Bool {
-  spec cells = row.map(cell => cell.bytes)
-  claim if succeeds {
-    result == takes_part(cells, cutoff) and result != is_under(cells, cutoff)
-  }
-
-  Cutoff { column, min_dbh } = cutoff else return true
-  cell = unicode.trim(row[column])
-  dbh = read_hundredths(cell) else fail Problem.not_a_dbh(line, cell)
-  if dbh < 0 { fail Problem.negative_dbh(line, cell) }
-  dbh >= min_dbh.units
-}
-
 // To CSV, a ditto mark or an unclosed quote opens a cell that runs on to the next ", and so makes
 // one row of several. A note may really have several lines, but then only one is like a row.
 fn joins_rows(row: [Text], columns: Columns, separator: csv.Separator) -> Bool {
@@ -420,9 +382,13 @@ fn is_like_a_row(cells: [Str], columns: Columns) -> Bool {
   })
 }
 
-fn column(line: Size, names: [Text], name: Str) -> Size {
+fn required_column(line: Size, names: [Text], name: Str) -> Size {
+  find_column(line, names, name) else fail Problem.no_column(name)
+}
+
+fn find_column(line: Size, names: [Text], name: Str) -> Size? {
   if names.count(each => each == name) > 1 { fail csv.ParseError { line, kind: :duplicate_column } }
-  names.find(name) else fail Problem.no_column(name)
+  names.find(name)
 }
 
 // Returns a cell's number of meters in centimeters.

@@ -4,7 +4,8 @@ import csv
 import io
 import system
 import ./band
-import ./census { Census, Dbh }
+import ./census { Census }
+import ./diameter { Dbh }
 import ./distances
 import ./overwrite
 import ./pairs { Layout }
@@ -133,6 +134,7 @@ fn run(options: Options) {
   Job { stand, radii, charted } = prepare(options) catch e {
     fail match e {
       census.Problem(problem) => bad_census(problem.message())
+      diameter.Problem(problem) => bad_census(problem.message())
       csv.ParseError(problem) => bad_census("{problem}")
       distances.Problem(problem) => bad_usage(problem.message())
       BadChart(problem) => bad_usage(problem.message())

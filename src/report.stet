@@ -2,8 +2,9 @@
 import printf
 import unicode
 import ./band { Side }
-import ./census { Census, in_centimeters }
+import ./census { Census }
 import ./chart
+import ./diameter
 import ./finding { Finding }
 import ./plot { Centimeters, Radii, in_meters }
 import ./ripley { Pair }
@@ -69,7 +70,7 @@ fn introduction(census: Census, radii: Radii, settings: Settings) -> Text {
 
 fn left_out_line(census: Census) -> Text {
   min_dbh = census.min_dbh else return ""
-  "Left out: {census.left_out.with_noun("stem")} with a dbh under {in_centimeters(min_dbh)} cm.\n"
+  "Left out: {census.left_out.with_noun("stem")} with a dbh under {diameter.with_unit(min_dbh)}.\n"
 }
 
 // There are findings just if some species has enough stems for a verdict.
