@@ -182,7 +182,7 @@ fn read_rows(
   claim if succeeds { result.plot == plot and result.min_dbh == cutoff?.min_dbh }
 
   var first_labels = Map<Text, Label>()
-  var (stems, left_out) =
+  var Intake { stems, left_out } =
     read_stems(edit reader, separator, columns, cutoff, plot, edit first_labels)
   if stems.is_empty() {
     if left_out > 0 and cutoff?.min_dbh is some(min_dbh) {
@@ -290,8 +290,10 @@ fn inverse(order: [Int]) -> List<Label> {
   ranks
 }
 
-// Returns the stems that take part, and how many don't. Labels the species of those that do, in the
-// order that they're first met.
+// The stems that take part, and how many don't.
+data Intake { stems: List<Stem>, left_out: Size }
+
+// Labels the species of the stems that take part, in the order that they're first met.
 fn read_stems(
   edit reader: csv.Reader,
   separator: csv.Separator,
@@ -299,12 +301,12 @@ fn read_stems(
   cutoff: Cutoff?,
   plot: Plot,
   edit labels: Map<Text, Label>,
-) -> (List<Stem>, Size) {
+) -> Intake {
   proved require not reader.is_exact(), labels.is_empty()
   spec rows = rows_left(old reader)
   spec kept = rows.filter(row => takes_part(row, cutoff))
   claim if succeeds {
-    result.0.size == kept.size and every at, stem in result.0 {
+    result.stems.size == kept.size and every at, stem in result.stems {
       stem.label < labels.size
         and plot.holds(stem.point)
         and entry_of(kept[at], columns)
@@ -312,27 +314,29 @@ fn read_stems(
     }
   }
 
-  claim if succeeds { result.0.size + result.1 == rows.size }
-  claim if succeeds { result.1 == rows.count(row => is_under(row, cutoff)) }
+  claim if succeeds { result.stems.size + result.left_out == rows.size }
+  claim if succeeds { result.left_out == rows.count(row => is_under(row, cutoff)) }
   claim if succeeds {
     every row in rows { is_in_plot(row, columns, plot) }
   }
 
   var stems = List<Stem>(), left_out = 0
+  spec var rows_read = 0
   while reader.next() {
-    invariant 0 <= left_out and stems.size + left_out <= rows.size
-    invariant rows_left(reader) == rows[stems.size + left_out..]
-    invariant left_out == rows[..stems.size + left_out].count(row => is_under(row, cutoff))
-    invariant every row in rows[..stems.size + left_out] { is_in_plot(row, columns, plot) }
+    invariant 0 <= left_out and rows_read == stems.size + left_out and rows_read <= rows.size
+    invariant rows_left(reader) == rows[rows_read..]
+    invariant left_out == rows[..rows_read].count(row => is_under(row, cutoff))
+    invariant every row in rows[..rows_read] { is_in_plot(row, columns, plot) }
     invariant stems.size <= kept.size
-      and kept[stems.size..] == rows[stems.size + left_out..].filter(row => takes_part(row, cutoff))
+      and kept[stems.size..] == rows[rows_read..].filter(row => takes_part(row, cutoff))
     invariant every at, entry in labels.entry_list() { entry.value == at }
 
     (line, row) = (reader.line, reader.row[..])
     if row.size != columns.count { fail csv.ParseError { line, kind: :wrong_cell_count } }
     if joins_rows(row, columns, separator) { fail Problem.joined_rows(line) }
-    prove row.map(cell => cell.bytes) == rows[stems.size + left_out]
-    (species, point) = read_stem(line, row, columns, plot)
+    prove row.map(cell => cell.bytes) == rows[rows_read]
+    spec rows_read += 1
+    NamedStem { species, point } = read_stem(line, row, columns, plot)
 
     // This comes last, since a bad row stops the run however small its stem is.
     if not diameter.is_large_enough(line, row, cutoff) {
@@ -344,13 +348,15 @@ fn read_stems(
     stems.push(Stem { label: labels.get_or_insert(species, unused), point })
   }
 
-  (stems, left_out)
+  Intake { stems, left_out }
 }
 
-fn read_stem(line: Int, row: [Text], columns: Columns, plot: Plot) -> (Str, Point) {
-  claim if succeeds { plot.holds(result.1) }
+data NamedStem { species: Str, point: Point }
+
+fn read_stem(line: Int, row: [Text], columns: Columns, plot: Plot) -> NamedStem {
+  claim if succeeds { plot.holds(result.point) }
   claim if succeeds {
-    entry_of(row.map(cell => cell.bytes), columns) == entry_at(result.0.bytes, result.1)
+    entry_of(row.map(cell => cell.bytes), columns) == entry_at(result.species.bytes, result.point)
   }
 
   species = unicode.trim(row[columns.species])
@@ -358,7 +364,7 @@ fn read_stem(line: Int, row: [Text], columns: Columns, plot: Plot) -> (Str, Poin
   if species.is_empty() { fail Problem.no_species(line) }
   point = plot.point_at(coordinate(line, "x", x), coordinate(line, "y", y))
     else fail Problem.outside(line, x, y)
-  (species, point)
+  NamedStem { species, point }
 }
 
 // To CSV, a ditto mark or an unclosed quote opens a cell that runs on to the next ", and so makes
