@@ -110,12 +110,15 @@ proof fn a_gap_is_kept_or_out_of_reach(axis: Axis, a: Centimeters, b: Centimeter
 
 // A plot whose gaps are closed up, for circles whose radius is at most `reach`.
 pub type Ground {
-  pub readonly plot: Plot,
+  pub readonly closed_plot: Plot,  // This holds the stems once `close` has moved them.
   pub readonly reach: Centimeters,
   axes: (Axis, Axis)?,  // This is none if the plot is left as it is.
 }
   claim if @axes is some((x, y)) {
-    @plot.width == x.length and @plot.height == y.length and x.reach == @reach and y.reach == @reach
+    @closed_plot.width == x.length
+      and @closed_plot.height == y.length
+      and x.reach == @reach
+      and y.reach == @reach
   }
 
 pub fn Ground.new(plot: Plot, points: [Point], reach: Centimeters) -> Ground {
@@ -123,11 +126,11 @@ pub fn Ground.new(plot: Plot, points: [Point], reach: Centimeters) -> Ground {
   claim result.reach == reach, every point in points { result.has(point) }
 
   // This is made for every scatter and shift, so an ordinary plot shouldn't pay to look for gaps.
-  if is_well_filled(plot, points) { return Ground { plot, reach, axes: none } }
+  if is_well_filled(plot, points) { return Ground { closed_plot: plot, reach, axes: none } }
 
   x = Axis.new(plot.width, points.map(point => point.x), reach)
   y = Axis.new(plot.height, points.map(point => point.y), reach)
-  Ground { plot: Plot { width: x.length, height: y.length }, reach, axes: (x, y) }
+  Ground { closed_plot: Plot { width: x.length, height: y.length }, reach, axes: (x, y) }
 }
 
 fn is_well_filled(plot: Plot, points: [Point]) -> Bool {
@@ -144,7 +147,7 @@ fn is_well_filled(plot: Plot, points: [Point]) -> Bool {
 
 pub spec fn Ground.has(self, point: Point) -> Bool {
   opaque
-  (x, y) = @axes else return @plot.holds(point)
+  (x, y) = @axes else return @closed_plot.holds(point)
   x.has(point.x) and y.has(point.y)
 }
 
@@ -167,7 +170,7 @@ pub proof fn circles_keep_their_stems(ground: Ground, center: Point, other: Poin
 
   require ground.has(center), ground.has(other), 0 <= radius <= ground.reach
 
-  claim ground.plot.holds(from), ground.plot.holds(to)
+  claim ground.closed_plot.holds(from), ground.closed_plot.holds(to)
   claim is_near(from, to, radius) == is_near(center, other, radius)
 
   if ground.axes is some((x, y)) {

@@ -8,7 +8,7 @@ fn patch_at(x: Int, y: Int) -> List<Point> {
 test "ground with no gap stays as it is" {
   square = Plot { width: 40_000, height: 40_000 }
   ground = Ground.new(square, patch_at(0, 0), reach)
-  expect ground.plot == square
+  expect ground.closed_plot == square
   expect patch_at(0, 0).all(point => ground.close(point) == point)
 }
 
@@ -16,7 +16,7 @@ test "distant patches keep their shapes, and end up just out of reach" {
   points = patch_at(73_100_000, 0) + patch_at(0, 471_300_000)
   ground = Ground.new(Plot { width: 73_140_000, height: 471_340_000 }, points, reach)
   expect points.map(point => ground.close(point)) == patch_at(42_501, 0) + patch_at(0, 42_501)
-  expect ground.plot == Plot { width: 82_501, height: 82_501 }
+  expect ground.closed_plot == Plot { width: 82_501, height: 82_501 }
 }
 
 test "with few stems, the bins are wide, and a gap inside one stays open" {

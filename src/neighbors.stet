@@ -600,8 +600,10 @@ inline fn list_changes(
     around.reaches == reaches.map(each => Int(each))
   claim around.are_lists(arrivals, :arrive), around.are_lists(drops, :drop)
 
-  stem = block.centers[center]
-  if layout.plot.margin(layout.points[stem]) < 2 * layout.radii[layout.radii.size - 1] {
+  // A pair drops only if one of its stems is less than the largest radius from an edge. That may be
+  // the neighbor, which can be up to one such radius nearer to the edge than this stem is.
+  (stem, largest) = (block.centers[center], layout.radii[layout.radii.size - 1])
+  if layout.plot.margin(layout.points[stem]) < 2 * largest {
     list_drops(proof_only(around), reach(layout, stem), reaches, edit arrivals, edit drops)
   } else {
     proof nothing_drops_far_from_the_edge(layout, block, center, arrivals, drops)

@@ -16,6 +16,11 @@ const centers_at_once = 16
 
 const lanes = 16
 
+// `select` counts the stems that it keeps in a u8, so it looks at only this many at a time. Its
+// buffers have one more slot, so that any u8 can index them without a bounds check.
+const stems_at_once = 255
+const buffer_size = stems_at_once + 1
+
 // A label of any width. The shuffles' labels take much of the memory, so they're kept narrow.
 pub trait AnyLabel { number(self) -> u32 }
 
@@ -79,7 +84,9 @@ pub fn Layout.new(plot: Plot, points: [Point], radii: Radii) -> Layout {
     }
   }
 
-  // Most searches leave out the common species.
+  // The grid's size affects only the speed. A third of the stems suits the shuffles, whose searches
+  // mostly leave out the common species. Scatters and shifts search all of their stems, but get a
+  // grid of that size too.
   grid = Grid.new(plot, points, radii, points.size / 3)
   (inner, rim) = (Strips.new(grid, points, inside), Strips.new(grid, points, outer))
   rim_reaches = rim.points.map(point => plot.reach(point, radii))
@@ -412,13 +419,13 @@ fn select<L: AnyLabel + Plain>(
   }
 
   var positions = List<u32>(), tags = List<u16>()
-  var kept_positions = [u32(0); 256], kept_tags = [u16(0); 256], start: Size = 0
+  var kept_positions = [u32(0); buffer_size], kept_tags = [u16(0); buffer_size], start: Size = 0
   while start < strips.stems.size {
     invariant start <= all.size and are_chosen(all, first, species, start, positions, tags)
 
     // A stem that's left out is overwritten by the next, since a branch would be hard to predict.
     var kept: u8 = 0
-    part = strips.stems[start..].first_items(255)
+    part = strips.stems[start..].first_items(stems_at_once)
     for at, stem in part {
       invariant are_chosen(
         all,

@@ -388,14 +388,20 @@ fn Forests.read_pair(self, batch: Size, pair: Pair, edit found: [Row]) {
 
   (a, b, limit) = (min(pair.a, pair.b), max(pair.a, pair.b), common.species_limit)
   if a >= limit {
+    // Both species are rare, and those are numbered from 0 among themselves.
     series = pairs.pair_number(a - limit, b - limit)
     @rests[batch].rare.running_sums(series, edit found)
     proof sums_are_pooled(@trial, @rests[batch].rare, series, labels, a, b, false, found)
   } else {
-    series = pairs.pair_number(a, b) - pairs.pairs_among(max(b - limit, 0))
+    // These series are in the order of `pair_number`, but skip the pairs of two rare species.
+    earlier_rare_pairs = pairs.pairs_among(max(b - limit, 0))
+    series = pairs.pair_number(a, b) - earlier_rare_pairs
     @common[batch].running_sums(series, edit found)
     prove series == common_start(b) + a
     proof sums_are_pooled(@trial, @common[batch], series, labels, a, b, a == b, found)
+
+    // src/common.stet gives both species a turn as the centers, even if they're the same one. But a
+    // species' own K has only one turn.
     if a == b { halve(edit found) }
   }
 }

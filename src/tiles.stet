@@ -39,7 +39,7 @@ data Cuts {
 // A plot's columns, and the circles to look in. There's an empty border that's wide enough for any
 // circle.
 pub type Grid {
-  pub readonly plot: Plot,
+  pub readonly plot: Plot,  // The real plot. The columns are cut from the ground's `closed_plot`.
   pub readonly radii: Radii,
   near_step: u32?,  // The radii's step, if they're evenly spaced and all that they cover is near.
   ground: Ground,
@@ -55,7 +55,7 @@ pub type Grid {
       and @forward_chords[at] == all.filter(chord => chord.end > 0)
   }
   claim every radius in @radii {
-    radius <= @ground.reach and @cuts.has_border(@ground.plot, radius)
+    radius <= @ground.reach and @cuts.has_border(@ground.closed_plot, radius)
   }
   claim if @near_step is some(step) {
     step > 0 and every k, radius in @radii { radius == (k + 1) * step and @cuts.stays_near(radius) }
@@ -73,7 +73,8 @@ pub fn Grid.new(plot: Plot, points: [Point], radii: Radii, stems: Size) -> Grid 
 
   (step, largest) = (radii[0], radii[radii.size - 1])
   ground = Ground.new(plot, points, largest)
-  (width, height) = (ground.plot.width + 2 * largest, ground.plot.height + 2 * largest)
+  (width, height) =
+    (ground.closed_plot.width + 2 * largest, ground.closed_plot.height + 2 * largest)
 
   // Any finer, and a spot might not fit in 32 bits.
   parts = stems.clamp(1, 1 << 24)
@@ -84,7 +85,7 @@ pub fn Grid.new(plot: Plot, points: [Point], radii: Radii, stems: Size) -> Grid 
   column_width = max(area_each / strip_height, width / parts) + 1
 
   (border_strips, border_columns) = (largest / strip_height + 1, largest / column_width + 1)
-  columns_per_strip = ground.plot.width / column_width + 1 + 2 * border_columns
+  columns_per_strip = ground.closed_plot.width / column_width + 1 + 2 * border_columns
   fits_16_bits = largest + 2 * max(strip_height, column_width) <= near_limit
   is_even = step > 0 and radii == List.filled_by(radii.size, k => (k + 1) * step)
   cuts = Cuts { strip_height, column_width, columns_per_strip }
@@ -97,7 +98,7 @@ pub fn Grid.new(plot: Plot, points: [Point], radii: Radii, stems: Size) -> Grid 
     near_step: if fits_16_bits and is_even { u32(step) } else { none },
     ground,
     cuts,
-    columns: (ground.plot.height / strip_height + 1 + 2 * border_strips) * columns_per_strip,
+    columns: (ground.closed_plot.height / strip_height + 1 + 2 * border_strips) * columns_per_strip,
     corner_column: border_strips * columns_per_strip + border_columns,
     forward_chords: chords.map(all => all.filter(chord => chord.end > 0)),
     chords,

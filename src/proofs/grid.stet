@@ -223,7 +223,7 @@ proof fn grid_covers_the_circle(
   prove offset == grid.cuts.offset(from, to)
   chords_cover_the_circle(
     grid.cuts,
-    grid.ground.plot,
+    grid.ground.closed_plot,
     grid.chords[at],
     grid.radii[circle],
     from,
