@@ -70,6 +70,10 @@ data Job { stand: Census, radii: Radii, charted: List<Size> }
 
 // Every refusal of a run comes from here, in this order.
 fn prepare(options: Options) -> Job {
+  claim if succeeds and options.csv is not none {
+    sheet.row_count(result.stand.species.size, result.radii.size) <= sheet.most_rows
+  }
+
   plot = Plot { width: options.width.units, height: options.height.units }
   up_to = options.up_to.map(length => Centimeters(length.units))
   step = options.step.map(length => Centimeters(length.units))

@@ -38,7 +38,8 @@ pub fn run(
 }
 
 fn judge(census: Census, pair: Pair, forests: Forests, radii: [Centimeters]) -> Finding {
-  proved require forests.trial.is_of(census),
+  proved require forests.size > 0,
+    forests.trial.is_of(census),
     max(pair.a, pair.b) < forests.trial.species,
     radii == forests.trial.layout.radii
   spec real = forests.trial.layout.forest(numbers(census.labels))
