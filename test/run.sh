@@ -106,6 +106,15 @@ for output in /dev/stderr /dev/fd/2 /proc/self/fd/2 to-stderr; do
   { echo 'a note'; cat k.csv; } | cmp - log
 done
 
+# But with a census from a pipe, a stream's file may be that census, unless it begins as a CSV does.
+output=/dev/stdout
+expect_exit 2 eval 'cat plot.csv | trees - >> plot.csv'
+expect_text err 'may be the census'
+cmp plot.csv original.csv
+cat k.csv report.txt > log
+expect_exit 0 eval 'cat plot.csv | trees - >> log'
+cat k.csv report.txt k.csv report.txt | cmp - log
+
 output=/dev/null
 expect_exit 0 eval 'trees plot.csv > /dev/null'
 expect_exit 0 trees plot.csv
