@@ -59,12 +59,12 @@ Saplings can hide the canopy's pattern. With `--min-dbh CM`, only the stems whos
 least CM take part. The census then needs a column `dbh`, in centimeters, which is rounded to two
 decimals. CM must be above 0, with at most two decimals.
 
-    tmp/trees census.csv --width 100 --height 80 --min-dbh 12.7
+    tmp/trees example/woodlot.csv --width 100 --height 80 --min-dbh 12.7
 
 With either comparison, the report, its warnings and charts, and the CSV are those of a census that
 holds only those stems. The report gains a second line:
 
-    Left out: 1,204 stems with a dbh under 12.7 cm.
+    Left out: 225 stems with a dbh under 12.7 cm.
 
 Every row is still checked. A dbh that's blank, `NA` or below 0, such as -999, stops the run by its
 line, since that stem may be a large one. So does a sapling that's outside the plot. The run exits
