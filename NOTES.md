@@ -52,7 +52,6 @@ None.
 - Distances are the multiples of `--step` up to `--up-to`, which is refused if it's more than half
   the shorter side.
 - Fewer than 39 shuffles are refused.
-- Fewer than 30 stems is too few for a verdict, unless `--min-stems` says otherwise.
 - `--chart` refuses a species that's unknown or has too few stems.
 
 ### Counting and judging

@@ -1,20 +1,26 @@
 # Do These Trees Cluster
 
-This command reads a map of every stem in a rectangular plot. It computes Ripley's K for each
-species and each pair of species, compares it with 999 shuffles of the species labels, or with 999
-scatters and shifts, charts the results, and says at what distances the real pattern stands out.
+This command is for students who have mapped every stem in a rectangular plot. It answers two
+questions. Do the trees of a species grow in clumps, or keep their distance? And do two species grow
+together, or avoid each other? It counts each tree's neighbors within a range of distances, and says
+at which distances there are more or fewer of them than chance would give.
 
 ## Run it
+
+Your map, or *census*, is a CSV file with a row for each stem. It needs the columns `species`, `x`
+and `y`, with x and y in meters from the plot's corner. example/woodlot.csv is a made-up one:
+
+    tag,species,x,y,dbh
+    1,oak,1.31,17.34,47.9
+    2,oak,14.57,5.21,37.8
+
+Build the program in this folder, and then give it the census and the plot's sides in meters:
 
     stet build -o tmp/trees
     tmp/trees example/woodlot.csv --width 100 --height 80
 
-The census is a CSV file with the columns `species`, `x` and `y`, in meters from the plot's corner.
-A quoted cell may run over several lines, and is refused if it seems to have swallowed a row. But an
-open quote can still swallow a line that lacks both cells and readable coordinates, since that looks
-like part of a note.
-
-The example is made up. Here's part of its report, in which each mark is one distance:
+To see what chance would give, it *shuffles* the species' labels among the stems 999 times. Here's
+part of its report:
 
     Species  Stems  1 m             20 m  Verdict
     maple      260  ....................  like the shuffles
@@ -36,8 +42,16 @@ The example is made up. Here's part of its report, in which each mark is one dis
              └─────────────┬──────────────┬──────────────┬──────────────┬─
                            5              10             15             20 m
 
-The three commonest species are charted unless you name others. This looks closer at two, and saves
-every count and K. `--help` lists all the options.
+Each mark in the table is one distance. A `+` means that there are more neighbors within it than in
+the shuffles, a `-` fewer, and a `.` about as many. So these oaks have unusually few other oaks
+within 2 to 8 m. A `?` means that too few trees are that far from the plot's edge to say. A species
+with fewer than 30 stems gets no verdict, unless you set another number with `--min-stems`.
+
+In a chart, the shaded *band* shows what the shuffles gave. The real plot is an `o` where it's
+within the band, and a `+` or a `-` where it stands out.
+
+The three commonest species are charted unless you name others. This command looks closer at two,
+and saves the numbers behind the report as a CSV file. `--help` lists all the options.
 
     tmp/trees example/woodlot.csv --width 100 --height 80 --up-to 10 --step 0.5 \
       --chart oak --chart dogwood --csv tmp/k.csv
@@ -50,25 +64,23 @@ one file, give `--csv /dev/stdout`.
 `--csv` knows its own results only by their form. So it still replaces results whose rows were
 deleted, whose numbers were changed, or in which a pair was renamed throughout.
 
-It exits with 1 for a bad census, 2 for a bad option or an unreadable file, and 3 if it couldn't
-write the results.
+The program exits with 1 for a bad census, 2 for a bad option or an unreadable file, and 3 if it
+couldn't write the results. A quoted cell in a census may run over several lines, and is refused if
+it seems to have swallowed a row. But an open quote can still swallow a line that lacks both cells
+and readable coordinates, since that looks like part of a note.
 
-## Studying only the larger trees
+## What it measures
 
-Saplings can hide the canopy's pattern. With `--min-dbh CM`, only the stems whose diameter is at
-least CM take part. The census then needs a column `dbh`, in centimeters, which is rounded to two
-decimals. CM must be above 0, with at most two decimals.
+For each distance, the program draws a circle of that radius around a tree, and counts the other
+trees in it. That tree is the circle's *center*. Nobody mapped the ground outside the plot, so a
+tree is a center only for circles that lie wholly inside it.
 
-    tmp/trees example/woodlot.csv --width 100 --height 80 --min-dbh 12.7
+The counts are summed up as *Ripley's K*. That's the plot's area, times the share of a center's
+possible neighbors that are within the distance. For two species, each takes a turn as the centers,
+and the counts are pooled.
 
-With either comparison, the report, its warnings and charts, and the CSV are those of a census that
-holds only those stems. The report gains a second line:
-
-    Left out: 225 stems with a dbh under 12.7 cm.
-
-Every row is still checked. A dbh that's blank, `NA` or below 0, such as -999, stops the run by its
-line, since that stem may be a large one. So does a sapling that's outside the plot. The run exits
-with 1 for those, for a missing `dbh` column, and if no stem is large enough.
+K is worked out in the same way for the real plot, and for each version of it that chance made, such
+as a shuffle. Each of those, the real one included, is called a *forest*.
 
 ## Which comparison to use
 
@@ -101,14 +113,15 @@ shuffles, and just one against independence:
 Shifts have their limits:
 - A shift cuts clumps at the edges, so its odds are approximate.
 - A pair's two turns are ranked on the distances that they share. So the odds are also approximate
-  if each species could slide wholly into the plot's rim, where none of its stems is a center.
+  if each species could slide wholly into the plot's rim, so near the edge that none of its stems is
+  a center.
 - Two species that each fill one large patch may not stand out.
 - A shared liking for wet ground looks like a tie.
 
 ## Reading the results
 
-- **K** is the plot's area, times the share of a center's possible neighbors that are within the
-  distance. For two species, each takes a turn as the centers, and the counts are pooled.
+- **The charts** show K as L - r, in meters. That's the radius of a circle whose area is K, less the
+  distance, and it's near 0 for trees that are scattered at random.
 - **A circle holds all the smaller ones,** so tight clumps still show at longer distances.
 - **A shuffle moves labels and not stems.** So "clusters" means more than the stems as a whole do,
   and an evenly scattered species "avoids itself" in a forest that's otherwise clumped.
@@ -134,6 +147,23 @@ Shifts have their limits:
   K is below, within or above the band, and is blank where there's no verdict. Against independence,
   a last column, `against`, says `scatter` or `shifts`, and is blank wherever `side` is.
 
+## Studying only the larger trees
+
+Saplings can hide the canopy's pattern. With `--min-dbh CM`, only the stems whose diameter is at
+least CM take part. The census then needs a column `dbh`, for the diameter at breast height in
+centimeters, which is rounded to two decimals. CM must be above 0, with at most two decimals.
+
+    tmp/trees example/woodlot.csv --width 100 --height 80 --min-dbh 12.7
+
+With either comparison, the report, its warnings and charts, and the CSV are those of a census that
+holds only those stems. The report gains a second line:
+
+    Left out: 225 stems with a dbh under 12.7 cm.
+
+Every row is still checked. A dbh that's blank, `NA` or below 0, such as -999, stops the run by its
+line, since that stem may be a large one. So does a sapling that's outside the plot. The run exits
+with 1 for those, for a missing `dbh` column, and if no stem is large enough.
+
 ## Speed
 
 These times are for plots made up by bench/census.py, with the default options and `--csv`, on four
@@ -154,6 +184,90 @@ far more, and can still exhaust the memory.
 Independence is slower, since its stems move and every forest is counted afresh. It judges the pairs
 in batches of about 500 MB, so more species cost time rather than memory.
 
+## What's proved
+
+The compiler proves these statements for every input.
+- **Each forest's pair counts and K are what measuring every pair of trees would give,** in whole
+  centimeters. So a tree never counts itself, and is a center for just the circles that are wholly
+  inside the plot.
+- **The band and the p-value follow their definition,** which ranks the real forest like any other.
+  At most 1 forest in 20 leaves a band, however many distances there are.
+- **A species with too few stems is never judged,** alone or in a pair. Every other species and pair
+  is judged at just the distances where all of its forests have a center, which may be none. A
+  species' number of stems is exact.
+- **A shuffle changes only which stem has which label.** It treats the species that are too rare for
+  a verdict as one.
+- **Every scatter and shift keeps all of the species' stems, inside the plot,** and a shift never
+  brings two separate stems to one place.
+- **Against independence, a band and a p-value come from just their own species' maps.** A pair gets
+  a band that covers both of its turns' bands, and the larger p-value.
+- **Each row of a census that's accepted becomes one stem,** inside the plot, with the species and
+  place that were read from it. With `--min-dbh`, just the rows whose diameter is at least CM do.
+  The others are in the plot too, have a diameter of 0 or more, and are counted as left out.
+- **A refused run changes no file,** and a run doesn't succeed unless its writes of the report and
+  of any CSV did.
+- **A CSV isn't begun if its predicted number of rows is over the limit.**
+- **The warnings' arithmetic is exact.** That covers how many stems share a place with another of
+  their species, whether a span is under three quarters of a length, and the greatest length that
+  divides some coordinates.
+
+The proofs are about the answers that are given. They don't show that a run finishes. Indexes, sizes
+and arithmetic that doesn't wrap are checked at run time where they aren't proved, so a count that
+didn't fit would stop the run.
+
+## What's only tested
+
+These statements are tried on examples or generated inputs, and aren't proved.
+- **The options are read and passed on correctly,** and the right distances are chosen.
+- **A census's text is read correctly.** That covers finding the separator and the columns, reading
+  and rounding a number, noticing that a stray quote has made one row of several, and which censuses
+  are refused.
+- **Shuffles, scatters and shifts are fair,** and a shift slides the map as a whole, along both
+  sides. The promise that luck stands out at most 1 time in 20 rests on that. For shifts, those odds
+  are approximate, as their limits above say.
+- **The same census and seed give the same answer,** whatever the order of the rows or the number of
+  cores. Against independence, it doesn't matter which of a pair's species comes first.
+- **`--min-dbh` gives the same report and CSV as a census of just the larger stems,** but for its
+  one line. That's compared on generated censuses with both comparisons, and on 250,000 rows with
+  shuffles.
+- **The proved numbers reach the report, the charts and the CSV intact.** That includes telling
+  "clusters" from "avoids", which pairs are listed, and the numbers in the warnings and the "Left
+  out" line.
+- **The report shows the right warnings.** That covers which coordinates their arithmetic is given,
+  and comparing the length that divides them with the step.
+- **The report and the CSV are complete, and neither replaces the other.** The CSV replaces only an
+  empty file or earlier results.
+- **The CSV's predicted number of rows is right,** its limit is 50,000,000, and a smaller CSV is
+  accepted.
+- **Sides in centimeters and map coordinates take about as long as true sides**
+  (test/long_sides.py).
+- **The built program finishes at full size.** It's compared with a count in Python, with a lattice
+  of 115,000 stems, and with the untuned program's results for 119,000 stems of 100 species
+  (test/full_size.py). That also judges 20,000 stems in unrelated clumps against independence.
+  test/past_32_bits.sh counts a species that has over 8 billion pairs, and judges one that has over
+  4 billion. slow/past_32_bits.sh judges the larger one too.
+
+## For programmers
+
+These commands check the proofs, run the tests, and run the one slow test that `stet test` leaves
+out:
+
+    stet prove --thorough
+    stet test --thorough --scripts
+    PROGRAM=tmp/trees slow/past_32_bits.sh
+
+Start reading at src/main.stet. It reads the census (src/census.stet), checks what `--csv` would
+replace (src/overwrite.stet), and has src/study.stet run one of the two comparisons
+(src/shuffles.stet or src/independence.stet). Their findings become the report (src/report.stet) and
+the CSV (src/sheet.stet). The tests of the whole command are in src/main.tests and src/command/.
+
+src/model.stet says what the counts and K mean, by measuring every pair of trees. The claims stand
+at the top of their functions, and most of their lemmas are in src/proofs/. To print a file without
+them, run a command such as `stet doc src/pairs.stet --code`. The counters are also compared with a
+second plain version (src/plain.tests), on generated plots of up to 300 stems and 30 distances, and
+on woodlots of over 1,000 stems and 25 distances.
+
+The counting is fast for these reasons:
 - Empty ground is closed up before the search, so sides that are far too long cost little
   (src/ground.stet).
 - Vectors compare tiles of stems with the distance thresholds (src/tiles.stet).
@@ -163,68 +277,3 @@ in batches of about 500 MB, so more species cost time rather than memory.
 - Each shuffle's counts are kept in about 9 bits apiece until they're ranked (src/packed.stet).
 - Scatters and shifts are counted a forest at a time too. One count serves for all the pairs of a
   batch (src/independence.stet, src/overlay.stet).
-
-## What's proved, and what's tested
-
-src/model.stet says what the counts and K mean, by measuring every pair of trees in whole
-centimeters. The claims stand at the top of their functions, and their lemmas are in src/proofs/.
-`stet doc FILE --code` prints a file without them.
-
-Proved, for every input. A *forest* is the real plot, or one of its shuffles, scatters or shifts.
-- **Each forest's pair counts and K are what measuring every pair of trees would give.** So a tree
-  never counts itself, and is a center for just the circles that are wholly inside the plot.
-- **The band and the p-value follow their definition,** which ranks the real forest like any other.
-  At most 1 forest in 20 leaves a band, however many distances there are.
-- **A species with too few stems is never judged,** alone or in a pair. Every other species and pair
-  is judged at just the distances where all of its forests have a center, which may be none. A
-  species' number of stems is exact.
-- **A shuffle changes only which stem has which label.** It treats the species that are too rare for
-  a verdict as one.
-- **Every scatter and shift keeps all of the species' stems, inside the plot,** and a shift never
-  brings two separate stems to one place. That a shift slides the map as a whole, along both sides,
-  is only tested.
-- **Against independence, a band and a p-value come from just their own species' maps.** A pair gets
-  a band that covers both of its turns' bands, and the larger p-value. That it doesn't matter which
-  of the two species comes first is only tested.
-- **Each row of a census that's accepted becomes one stem,** with its own species and place, inside
-  the plot. With `--min-dbh`, just the rows whose diameter is at least CM do. The others are in the
-  plot too, have a diameter of 0 or more, and are counted as left out. Finding the separator and the
-  columns, reading and rounding a number, noticing that a stray quote has made one row of several,
-  and which censuses are refused are only tested.
-- **A refused run changes no file,** and a run doesn't succeed unless its writes of the report and
-  of any CSV did. That what's written is complete, that neither replaces the other, and that the CSV
-  replaces only an empty file or earlier results are only tested.
-- **A CSV isn't begun if its predicted number of rows is over the limit.** That the prediction is
-  right, that the limit is 50,000,000, and that a smaller CSV is accepted are only tested.
-- **The warnings' arithmetic is exact:** how many stems share a place with another of their species,
-  whether a span is under three quarters of a length, and the greatest length that divides some
-  coordinates. Which coordinates those are given, comparing that length with the step, and which
-  warnings the report then shows are only tested.
-
-The proofs are about the answers that are given. They don't show that a run finishes. Indexes, sizes
-and arithmetic that doesn't wrap are checked at run time where they aren't proved, so a count that
-didn't fit would stop the run.
-
-Only tested:
-- Reading the options and passing them on, and choosing the distances.
-- That shuffles, scatters and shifts are fair. The promise that luck stands out at most 1 time in 20
-  rests on that. For shifts, those odds are approximate, as their limits above say.
-- Passing on the proved numbers, and turning them into the report, the charts and the CSV. That
-  includes telling "clusters" from "avoids", which pairs are listed, and the numbers in the warnings
-  and the "Left out" line.
-- That sides in centimeters and map coordinates take about as long as true sides
-  (test/long_sides.py).
-- That the same census and seed give the same answer, whatever the order of the rows or the number
-  of cores.
-- That `--min-dbh` gives the same report and CSV as a census of just the larger stems, but for its
-  one line. That's compared on generated censuses with both comparisons, and on 250,000 rows with
-  shuffles.
-- That the built program finishes at full size. It's compared with a count in Python, with a lattice
-  of 115,000 stems, and with the untuned program's results for 119,000 stems of 100 species
-  (test/full_size.py). That also judges 20,000 stems in unrelated clumps against independence.
-  test/past_32_bits.sh counts a species that has over 8 billion pairs, and judges one that has over
-  4 billion. slow/past_32_bits.sh judges the larger one too. `stet test` doesn't run that, so run
-  `PROGRAM=tmp/trees slow/past_32_bits.sh`.
-
-The counters are also compared with a second plain version (src/plain.tests), on generated plots of
-up to 300 stems and 30 distances, and on woodlots of over 1,000 stems and 25 distances.
