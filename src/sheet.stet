@@ -95,24 +95,30 @@ fn pair_rows(
   Pair { a, b } = pair
   p_value = finding.map(each => "{each.p_value}") else ""
   chance: Chance = if a == b { :scatter } else { :shifts }
+
+  // The cells share one buffer, since a CSV may have hundreds of millions of them.
+  var cell = ""
   for k, distance in distances {
     reading = finding?.readings.get(k)
     for column in columns {
+      cell.clear()
       match column {
-        :species_a => writer.write_cell(census.species[a].name)
-        :species_b => writer.write_cell(census.species[b].name)
-        :distance_m => writer.write_cell(distance)
-        :centers_a => writer.write_cell("{counts.centers(a, k)}")
-        :centers_b => writer.write_cell("{counts.centers(b, k)}")
-        :b_around_a => writer.write_cell("{counts.pairs(a, b, k)}")
-        :a_around_b => writer.write_cell("{counts.pairs(b, a, k)}")
-        :k_m2 => writer.write_cell(k_text(ripley.k_value(census, counts, pair, k)))
-        :band_low_m2 => writer.write_cell(k_text(reading?.band.low))
-        :band_high_m2 => writer.write_cell(k_text(reading?.band.high))
-        :side => writer.write_cell(reading?.side().name else "")
-        :p_value => writer.write_cell(if reading is none { "" } else { p_value[..] })
-        :against => writer.write_cell(if reading is none { "" } else { chance.name })
+        :species_a => cell.add(census.species[a].name)
+        :species_b => cell.add(census.species[b].name)
+        :distance_m => cell.add(distance)
+        :centers_a => cell.add_int(counts.centers(a, k))
+        :centers_b => cell.add_int(counts.centers(b, k))
+        :b_around_a => cell.add_int(counts.pairs(a, b, k))
+        :a_around_b => cell.add_int(counts.pairs(b, a, k))
+        :k_m2 => add_k(ripley.k_value(census, counts, pair, k), edit cell)
+        :band_low_m2 => add_k(reading?.band.low, edit cell)
+        :band_high_m2 => add_k(reading?.band.high, edit cell)
+        :side => if reading is some(judged) { cell.add(judged.side().name) }
+        :p_value => if reading is not none { cell.add(p_value) }
+        :against => if reading is not none { cell.add(chance.name) }
       }
+
+      writer.write_cell(cell)
     }
 
     writer.end_row()
@@ -121,8 +127,10 @@ fn pair_rows(
   writer.take_text()
 }
 
-// This is the shortest text that reads back exactly, so K compares with its band as it did here.
-fn k_text(value: K?) -> Text { value.map(each => "{each}") else "" }
+// Adds the shortest text that reads back exactly, so K compares with its band as it did here.
+inline fn add_k(value: K?, edit cell: Text) {
+  if value is some(known) { cell.add("{known}") }
+}
 
 // Whether the first line is the CSV's header, for either comparison. Anything may follow it.
 pub fn begins_with_header(file: io.File) -> Bool {
